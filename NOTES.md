@@ -1,0 +1,40 @@
+# Notes
+
+## Open questions
+The brief is silent on these. Each has the answer that the app gives today.
+
+- **What is it to claim a corner?** It holds the corner for 30 minutes, while you fetch and bury your scraps. Then it lapses, so that a forgotten claim doesn't block the bin.
+- **Must people use the suggested corner and amount?** No. Any open corner may be fed, with any amount from ½ to 20 cups, since the record should say what really happened.
+- **What is "recently finished in a week"?** The weekly average of the cups that were seen gone in the last three weeks.
+- **Can a feeding be taken back?** No, since that would reopen a corner that nobody has looked at. Its amount can be corrected.
+- **How many bins are there?** One for each server, with four corners.
+
+## Rules that always hold
+
+### Who may see and do what
+- A visitor can only sign in, ask to join, or reset a password.
+- Someone who has asked to join sees nothing of the bin, and changes nothing in it, until a keeper lets them in.
+- A housemate sees the board, the history and the diary. They claim a corner, record a feeding, report what's under the lid, and correct the amount of their own feeding.
+- A keeper does all that too. Only a keeper sees the list of lingering and unchecked corners, sets when a corner counts as either, calls or lifts a pause, corrects someone else's amount, sees email addresses, and lets people in or out.
+
+### The bin
+- A corner reopens only after someone sees that its food is gone, however much time has passed.
+- A report about an earlier feeding never reopens a corner that has been fed since.
+- Nobody feeds or claims a corner that still has food in it.
+- The open corner that was fed longest ago is always suggested first, unless someone has claimed it.
+- Two housemates never hold the same corner, and nobody feeds a corner that someone else holds.
+- Nobody feeds or claims a corner during a pause, and only a keeper calls or lifts one.
+- Nobody feeds, claims or reports in someone else's name.
+- The diary, and the feedings that are over and have been replaced, are never rewritten.
+
+## Other rules
+- A corner that has never been fed counts as fed longest ago. Ties go clockwise from the back left.
+- Each person holds one corner at a time, so claiming another lets go of the first. A pause ends every claim.
+- Someone whose claim has lapsed can still record their feeding, if the corner is still free.
+- A lid check may leave corners out, and is allowed during a pause. If any part of it is refused, none of it is saved.
+- Food that's reported in an open corner closes it. Within an hour of the report that said "gone", that corrects the report. Later, it counts as a feeding of unknown size, made when it was found.
+- Nobody can report food in a corner that someone else holds, since it's probably theirs and about to be recorded.
+- The suggested amount tops the bin up to one week's food. Untouched food counts in full, partly eaten food as half, and food of unknown size as one cup. A week's food is taken to be at least one cup. With a week's food in the bin already, the board says that the worms are well fed, and suggests half a cup.
+- A bin that was first fed under three weeks ago is averaged over the weeks that it has begun. Food counts as finished on the day that it's seen gone.
+- A corner is lingering once its food is 10 days old, and unchecked once it has had food for 3 days with no report. A keeper can change both numbers.
+- An amount can be corrected until its corner is fed again.
