@@ -1,0 +1,15 @@
+// The bin's corners, and what someone can see in one.
+
+// These go clockwise, as seen from the front of the bin.
+pub table Corner | label: Str    | title: Str {
+  back_left      | "back left"   | "Back left"
+  back_right     | "back right"  | "Back right"
+  front_right    | "front right" | "Front right"
+  front_left     | "front left"  | "Front left"
+}
+
+pub table Level | label: Str     | title: Str {
+  untouched     | "untouched"    | "Untouched"
+  partly_eaten  | "partly eaten" | "Partly eaten"
+  gone          | "gone"         | "Gone"
+}

@@ -1,0 +1,23 @@
+// Food is counted in half cups, since nobody measures scraps more finely than that.
+
+pub const half_cup = 1
+pub const one_cup = 2
+pub const largest_amount = 40
+
+// The half cups in one feeding.
+pub type Amount = Int where half_cup <= it <= largest_amount, "Choose from ½ to 20 cups."
+
+// Writes half cups as a number of cups, such as "2½".
+pub fn number(half_cups: Int) -> Text {
+  whole = half_cups / one_cup
+  if half_cups % one_cup == 0 { return "{whole}" }
+  if whole == 0 { "½" } else { "{whole}½" }
+}
+
+// The same with its unit, such as "2½ cups".
+pub fn text(half_cups: Int) -> Text {
+  unit = if 0 < half_cups <= one_cup { "cup" } else { "cups" }
+  "{number(half_cups)} {unit}"
+}
+
+expect [0, 1, 2, 3, 40].map(text) == ["0 cups", "½ cup", "1 cup", "1½ cups", "20 cups"]

@@ -1,0 +1,29 @@
+pub fn day(number: Int) -> Moment { Moment.epoch() + 24h * number }
+
+// A patch that Ann fed on that day, and that Bo has since seen at that level.
+pub fn fed_on(number: Int, level: Level) -> Patch {
+  sighting = Sighting { level, reporter_id: "bo", seen_at: day(number + 1) }
+  Patch { meal: Meal { number: 1, feeder_id: "ann", buried_at: day(number), amount: 4, sighting } }
+}
+
+test "a new bin starts at the back left" { expect Bin {}.next_corner() == :back_left }
+
+test "the open corner that was fed longest ago comes next, and not an older one with food" {
+  patches = [fed_on(9, :gone), fed_on(1, :partly_eaten), fed_on(7, :gone), fed_on(5, :gone)]
+  expect Bin { patches }.next_corner() == :front_left
+}
+
+test "a corner that has never been fed comes first" {
+  patches = [fed_on(-9, :gone), fed_on(1, :gone), Patch {}, fed_on(5, :gone)]
+  expect Bin { patches }.next_corner() == :front_right
+}
+
+test "a tie goes clockwise" {
+  patches = [fed_on(3, :gone), fed_on(2, :gone), fed_on(2, :gone), fed_on(2, :gone)]
+  expect Bin { patches }.next_corner() == :back_right
+}
+
+test "no corner is next while they all have food" {
+  patch = fed_on(1, each(:untouched, :partly_eaten))
+  expect Bin { patches: [patch, patch, patch, patch] }.next_corner() is none
+}
