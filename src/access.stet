@@ -1,4 +1,23 @@
-// Who may see and do what. State's fields are private, so queries and mutations go through here.
+// Who may see and do what. State's fields are private, so queries and mutations go through here,
+// and don't test the caller themselves.
 part of state
 
-pub fn State.bin_for(self, _user: User) -> read Bin { @bin }
+// A caller who has been let in. Only this module can make one, so no export can skip the check.
+pub check Housemate { pub readonly id: Text, pub readonly is_keeper: Bool }
+
+fn admit(id: Str, rank: Int) -> Housemate {
+  claim succeeds == (rank >= Role.housemate.rank())
+  claim if succeeds {
+    result.id == id and result.is_keeper == (rank >= Role.keeper.rank())
+  }
+
+  if rank < Role.housemate.rank() {
+    fail calls.forbidden("The keeper hasn't let you in yet.").with_code(waiting_code)
+  }
+
+  Housemate { id, is_keeper: rank >= Role.keeper.rank() }
+}
+
+pub fn housemate(user: User) -> Housemate { admit(user.id, user.role) }
+
+pub fn State.bin_for(self, _viewer: Housemate) -> read Bin { @bin }

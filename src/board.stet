@@ -7,7 +7,7 @@ pub data CornerStatus { key corner: Corner, is_open: Bool }
 pub data Board { next: Corner?, corners: List<CornerStatus> }
 
 export query status(user: User, db: State) -> Board {
-  bin = db.bin_for(user)
+  bin = db.bin_for(state.housemate(user))
   Board {
     next: bin.next_corner(),
     corners: Corner.all.map(corner => CornerStatus {

@@ -1,12 +1,14 @@
 // The page. Each screen is a view with an address. Their files are imported here.
 import calls { CallError }
 import site
+import ../../share/joining { waiting_code }
 import ./layout { Layout }
 import ./account_screen
 import ./board_screen
 import ./people_screen
 import ./reset_screens
 import ./sign_in { SignInForm }
+import ./waiting_screen { WaitingScreen }
 
 // The page's settings, which an ordinary app leaves as they are.
 const config = site.Config {}
@@ -14,11 +16,15 @@ const config = site.Config {}
 // This takes a screen's place if there's no such address, or if a query that the screen awaits is
 // refused.
 view ErrorPage(error: CallError) at else in Layout {
-  // If a session has just ended, the layout is already offering a sign-in.
-  if error.kind is :signed_out and not Server.session_ended {
-    <SignInForm/>
-  } else {
-    <h1>{error.message}</h1>
-    <a href="/">"Go to the board"</a>
-  }
+  <main class="flow narrow">
+    // If a session has just ended, the layout is already offering a sign-in.
+    if error.kind is :signed_out and not Server.session_ended {
+      <SignInForm/>
+    } else if error.code == waiting_code {
+      <WaitingScreen/>
+    } else {
+      <h1>{error.message}</h1>
+      <a href="/">"Go to the board"</a>
+    }
+  </main>
 }
