@@ -13,3 +13,6 @@ pub table Level | label: Str     | title: Str {
   partly_eaten  | "partly eaten" | "Partly eaten"
   gone          | "gone"         | "Gone"
 }
+
+// How long a claim holds a corner, which is time enough to fetch some scraps and bury them.
+pub const claim_minutes = 30

@@ -13,3 +13,59 @@ fieldset[name=code] { display: contents }
 
 .account-link { color: inherit; text-decoration: none }
 .people > li { flex-wrap: wrap }
+
+/* The board */
+.board { display: grid; grid-template-columns: minmax(0, 5fr) minmax(0, 6fr); gap: 1.5rem }
+.verdict { justify-content: center; align-content: center; padding: 2rem }
+.verdict h1 { font-size: clamp(1.6rem, 3.2vw, 2.4rem); line-height: 1.12 }
+.verdict .lead { font-size: 1.2rem }
+.verdict button.primary { min-height: 3rem; font-size: 1.05rem }
+
+/* The bin is the same color by day and by night, as soil is. */
+.bin {
+  display: grid;
+  grid-template: "back_left back_right" 1fr "front_left front_right" 1fr "front front" auto / minmax(0, 1fr) minmax(0, 1fr);
+  gap: 0.5rem;
+  padding: 0.85rem 0.85rem 0.4rem;
+  border-radius: 1.6rem;
+  background: #3f5a3a;
+  color: #fbf3e4;
+}
+.bin-front { grid-area: front; text-align: center; font-size: 0.72rem; letter-spacing: 0.14em; text-transform: uppercase }
+[data-corner=back_left] { grid-area: back_left }
+[data-corner=back_right] { grid-area: back_right }
+[data-corner=front_right] { grid-area: front_right }
+[data-corner=front_left] { grid-area: front_left }
+
+.corner {
+  display: flex;
+  flex-direction: column;
+  gap: 0.4rem;
+  min-width: 0;
+  min-height: 12.5rem;
+  padding: 0.85rem;
+  border: 0;
+  border-radius: 0.95rem;
+  background:
+    radial-gradient(circle, #ffffff0d 1.5px, transparent 2px) 0 0 / 23px 19px,
+    radial-gradient(circle, #00000033 2px, transparent 2.5px) 9px 7px / 31px 29px,
+    #38271d;
+  overflow-wrap: anywhere;
+}
+.corner.is-chosen { box-shadow: inset 0 0 0 3px #c4e67c }
+.corner > header { display: flex; flex-wrap: wrap; align-items: center; justify-content: space-between; gap: 0.3rem 0.5rem }
+.corner h2 { font-size: 1.05rem; color: inherit }
+.corner button { align-self: start; border-color: #fbf3e466; background: #ffffff14; color: inherit }
+.corner button:hover { background: #ffffff2b }
+
+.tag { padding: 0.1rem 0.6rem; border-radius: 1rem; background: #ffffff24; font-size: 0.8rem; font-weight: 600 }
+.tag.go { background: #c4e67c; color: #22300b }
+.tag.held { background: #bcdcf5; color: #12293b }
+.tag.closed { background: #f6c177; color: #3d2503 }
+
+@media (max-width: 52rem) {
+  .board { grid-template-columns: minmax(0, 1fr); gap: 1rem }
+  .verdict { padding: 1.25rem }
+  .bin { padding: 0.5rem 0.5rem 0.3rem; gap: 0.35rem }
+  .corner { padding: 0.65rem }
+}

@@ -21,3 +21,8 @@ fn admit(id: Str, rank: Int) -> Housemate {
 pub fn housemate(user: User) -> Housemate { admit(user.id, user.role) }
 
 pub fn State.bin_for(self, _viewer: Housemate) -> read Bin { @bin }
+
+// The one who is making this change. The rules know them by `tx`, and so must a proof.
+pub fn acting_housemate(tx: saved_state.Tx) -> Housemate { admit(tx.user_id, tx.role) }
+
+pub fn State.save_bin(edit self, _actor: Housemate, take bin: Bin) { @bin = bin }

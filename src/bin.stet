@@ -1,5 +1,6 @@
 // The bin as a plain value. Nothing here reads the clock or the store.
-import ../share/corners { Corner, Level }
+import calls
+import ../share/corners { claim_minutes, Corner, Level }
 import ../share/cups { Amount }
 
 pub type Scraps = Text where it.char_count() <= 80, "Describe the scraps in up to 80 characters."
@@ -19,14 +20,29 @@ pub data Meal {
 
 pub fn Meal.level(self) -> Level { @sighting?.level else :untouched }
 
+// Someone's claim on a corner. It's kept once it has lapsed, so that they can be reminded of it.
+pub data Hold { holder_id: Text, until: Moment }
+
 // The bedding in one corner, with the last meal that was buried there.
-pub data Patch { meal: Meal? = none }
+pub data Patch { meal: Meal? = none, hold: Hold? = none }
 
 pub fn Patch.is_open(self) -> Bool {
   // The rules and the code both call this, so only this claim would notice a mistake in it.
   claim result == (@meal is none or @meal?.sighting?.level == :gone)
 
   if @meal is some(meal) { meal.level() is :gone } else { true }
+}
+
+pub fn Patch.is_held(self, now: Moment) -> Bool { @hold is some(hold) and now < hold.until }
+
+pub fn Patch.is_held_by_another(self, person_id: Str, now: Moment) -> Bool {
+  @hold is some(hold) and now < hold.until and hold.holder_id != person_id
+}
+
+pub fn Patch.is_free(self, now: Moment) -> Bool {
+  claim result == (@is_open() and (@hold is not some(hold) or hold.until <= now))
+
+  @is_open() and not @is_held(now)
 }
 
 // A corner that has never been fed comes before any that has.
@@ -39,22 +55,56 @@ pub data Bin { patches: [Patch; 4] = [Patch {}, Patch {}, Patch {}, Patch {}] }
 
 pub fn Bin.patch(self, corner: Corner) -> read Patch { @patches[Int(corner)] }
 
-// The corner to suggest, which is the open one that was fed longest ago.
-pub fn Bin.next_corner(self) -> Corner? {
-  claim (result is none) == (every corner: Corner { not @patch(corner).is_open() })
-  claim if result is some(next) { @patch(next).is_open() }
+// The corner to suggest, which is the free one that was fed longest ago.
+pub fn Bin.next_corner(self, now: Moment) -> Corner? {
+  claim (result is none) == (every corner: Corner { not @patch(corner).is_free(now) })
+  claim if result is some(next) { @patch(next).is_free(now) }
   claim every other: Corner {
-    if result is some(next) and @patch(next).meal is some(meal) and @patch(other).is_open() {
+    if result is some(next) and @patch(next).meal is some(meal) and @patch(other).is_free(now) {
       @patch(other).meal is some(other_meal) and meal.buried_at <= other_meal.buried_at
     }
   }
 
   var oldest: Corner? = none
   for corner in Corner.all {
-    if not @patch(corner).is_open() { continue }
+    if not @patch(corner).is_free(now) { continue }
     if oldest is some(best) and not @patch(corner).was_fed_before(@patch(best)) { continue }
     oldest = corner
   }
 
   oldest
+}
+
+// The corner that this person last claimed, even if their claim has lapsed.
+pub fn Bin.corner_claimed_by(self, person_id: Str) -> Corner? {
+  Corner.all.first_where(corner => @patch(corner).hold?.holder_id == person_id)
+}
+
+// State's rules would all hold if nobody could ever use a corner, so this claims exactly when they
+// can.
+fn Bin.check_usable(self, corner: Corner, person_id: Str, now: Moment) {
+  claim succeeds
+    == (@patch(corner).is_open()
+      and (@patch(corner).hold is not some(hold)
+        or hold.until <= now
+        or hold.holder_id == person_id))
+
+  if not @patch(corner).is_open() {
+    fail calls.invalid("The {corner.label} corner has food in it. Choose another.")
+  }
+
+  if @patch(corner).is_held_by_another(person_id, now) {
+    fail calls.invalid("Someone else has just claimed the {corner.label} corner.")
+  }
+}
+
+pub fn Bin.hold(edit self, corner: Corner, person_id: Str, now: Moment) {
+  @check_usable(corner, person_id, now)
+  for any_corner in Corner.all { @release(any_corner, person_id) }
+  @patches[Int(corner)].hold = Hold { holder_id: person_id, until: now + 1m * claim_minutes }
+}
+
+pub fn Bin.release(edit self, corner: Corner, person_id: Str) {
+  edit patch = @patches[Int(corner)]
+  if patch.hold?.holder_id == person_id { patch.hold = none }
 }

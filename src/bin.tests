@@ -6,24 +6,43 @@ pub fn fed_on(number: Int, level: Level) -> Patch {
   Patch { meal: Meal { number: 1, feeder_id: "ann", buried_at: day(number), amount: 4, sighting } }
 }
 
-test "a new bin starts at the back left" { expect Bin {}.next_corner() == :back_left }
+test "a new bin starts at the back left" { expect Bin {}.next_corner(day(20)) == :back_left }
 
 test "the open corner that was fed longest ago comes next, and not an older one with food" {
   patches = [fed_on(9, :gone), fed_on(1, :partly_eaten), fed_on(7, :gone), fed_on(5, :gone)]
-  expect Bin { patches }.next_corner() == :front_left
+  expect Bin { patches }.next_corner(day(20)) == :front_left
 }
 
 test "a corner that has never been fed comes first" {
   patches = [fed_on(-9, :gone), fed_on(1, :gone), Patch {}, fed_on(5, :gone)]
-  expect Bin { patches }.next_corner() == :front_right
+  expect Bin { patches }.next_corner(day(20)) == :front_right
 }
 
 test "a tie goes clockwise" {
   patches = [fed_on(3, :gone), fed_on(2, :gone), fed_on(2, :gone), fed_on(2, :gone)]
-  expect Bin { patches }.next_corner() == :back_right
+  expect Bin { patches }.next_corner(day(20)) == :back_right
 }
 
 test "no corner is next while they all have food" {
   patch = fed_on(1, each(:untouched, :partly_eaten))
-  expect Bin { patches: [patch, patch, patch, patch] }.next_corner() is none
+  expect Bin { patches: [patch, patch, patch, patch] }.next_corner(day(20)) is none
+}
+
+test "a claimed corner is passed over until the claim lapses" {
+  var bin = Bin {}
+  bin.hold(:back_left, "ann", day(0))
+  expect bin.next_corner(day(0) + 30m - 1ms) == :back_right
+  expect bin.hold(:back_left, "bo", day(0) + 30m - 1ms) fails _
+  expect bin.next_corner(day(0) + 30m) == :back_left
+  bin.hold(:back_left, "bo", day(0) + 30m)
+  expect bin.corner_claimed_by("ann") is none
+}
+
+test "claiming another corner lets go of the first, unless it's refused" {
+  var bin = Bin { patches: [Patch {}, Patch {}, Patch {}, fed_on(1, :untouched)] }
+  bin.hold(:back_left, "ann", day(3))
+  expect bin.hold(:front_left, "ann", day(3)) fails _
+  expect bin.corner_claimed_by("ann") == :back_left
+  bin.hold(:front_right, "ann", day(3))
+  expect bin.corner_claimed_by("ann") == :front_right and bin.next_corner(day(3)) == :back_left
 }

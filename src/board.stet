@@ -1,18 +1,51 @@
 // What the status board shows.
-import server/backend { User }
+import server/backend { Now, User }
 import ../share/corners { Corner }
-import ./state { State }
+import ./account
+import ./bin { Bin }
+import ./state { Housemate, State }
 
-pub data CornerStatus { key corner: Corner, is_open: Bool }
-pub data Board { next: Corner?, corners: List<CornerStatus> }
+pub data OwnClaim { corner: Corner, until: Moment, has_lapsed: Bool }
 
-export query status(user: User, db: State) -> Board {
-  bin = db.bin_for(state.housemate(user))
+// The board's answer to "can I feed them?", for the person who is asking.
+pub type Verdict = feed(Corner) | yours(OwnClaim) | all_claimed | full
+
+pub type Availability = suggested | free | held_by_you | held_by(Text) | closed
+
+pub data CornerStatus { key corner: Corner, availability: Availability }
+pub data Board { verdict: Verdict, corners: List<CornerStatus> }
+
+export query status(user: User, db: State, now: Now) -> Board {
+  viewer = state.housemate(user)
+  bin = db.bin_for(viewer)
   Board {
-    next: bin.next_corner(),
+    verdict: verdict(bin, viewer.id, now),
     corners: Corner.all.map(corner => CornerStatus {
       corner,
-      is_open: bin.patch(corner).is_open(),
+      availability: availability(db, viewer, corner, now),
     }),
   }
+}
+
+fn verdict(bin: Bin, viewer_id: Str, now: Moment) -> Verdict {
+  claim if result is :feed(corner) { bin.next_corner(now) == corner }
+
+  if bin.corner_claimed_by(viewer_id) is some(corner) and bin.patch(corner).hold is some(hold) {
+    return :yours(OwnClaim { corner, until: hold.until, has_lapsed: hold.until <= now })
+  }
+
+  if bin.next_corner(now) is some(corner) { return :feed(corner) }
+  if bin.patches.any(patch => patch.is_open()) { :all_claimed } else { :full }
+}
+
+fn availability(db: State, viewer: Housemate, corner: Corner, now: Moment) -> Availability {
+  bin = db.bin_for(viewer)
+  patch = bin.patch(corner)
+  if not patch.is_open() { return :closed }
+  if patch.is_held(now) and patch.hold is some(hold) {
+    if hold.holder_id == viewer.id { return :held_by_you }
+    return :held_by(account.name_of(db, hold.holder_id))
+  }
+
+  if bin.next_corner(now) == corner { :suggested } else { :free }
 }

@@ -1,12 +1,19 @@
-import test_tabs { css }
+// Helpers that read the board as a person would, and the board's own tests.
+import test_tabs { BrowserTab, css }
 import server/scenarios
-import ./account { signed_in }
 import ./main { play }
+import ./people { moved_in }
 
-test "a new bin has four open corners, and starts at the back left" with scenarios, test_tabs {
+pub fn headline(tab: BrowserTab) -> Text { tab.texts(css("h1")).join(" ") }
+
+// The tag on each corner, clockwise from the back left.
+pub fn tags(tab: BrowserTab) -> List<Text> { tab.texts(css(".corner .tag")) }
+
+test "a new bin is hungry, and starts at the back left" with scenarios, test_tabs {
   play(() => {
-    tab = signed_in("keeper").open_tab("/")
-    expect tab.texts(css("h1")) == ["Feed the back left corner"]
-    expect tab.count(css("main li"), showing: "open") == 4
+    tab = moved_in("Ann").open_tab("/")
+    expect headline(tab) == "Yes, they're hungry!"
+    expect tab.texts(css(".corner h2")) == ["Back left", "Back right", "Front right", "Front left"]
+    expect tags(tab) == ["Feed next", "Open", "Open", "Open"]
   })
 }

@@ -9,6 +9,7 @@ import server/saved_state
 import server/store
 import ../share/joining { waiting_code }
 import ./bin { Bin }
+import ./bin_rules { Change }
 import ./roles { Role }
 
 // A form shows the message that follows each `where`.
@@ -44,12 +45,23 @@ pub State is saved_state.Stored {
   // This runs after every change, whichever mutation, job or sign-up made it. If a rule is broken,
   // nothing is saved.
   fn rules(before: State, after: State, edit tx: saved_state.Tx) {
-    State { names, bin: _ } = after
+    State { names, bin } = after
+    is_keeper = tx.role >= Role.keeper.rank()
 
     only_own_name = names.all_changes(before.names, (member_id, _, _) => member_id == tx.user_id)
-    tx.guard_rule(
-      "only a keeper can set someone else's name",
-      only_own_name or tx.role >= Role.keeper.rank(),
-    )
+    tx.guard_rule("only a keeper can set someone else's name", only_own_name or is_keeper)
+
+    is_housemate = tx.role >= Role.housemate.rank()
+    kept_strangers_out =
+      tx.keeps_rule("only a housemate changes the bin", is_housemate or bin == before.bin)
+    proved require kept_strangers_out
+
+    change = Change { before: before.bin, after: bin, user_id: tx.user_id, now: tx.now }
+    kept_claims = tx.keeps_rule("nobody takes a corner that's claimed", change.respects_claims())
+    proved require kept_claims
+
+    kept_fair_claims =
+      tx.keeps_rule("a claim is one's own, brief, and on an open corner", change.claims_fairly())
+    proved require kept_fair_claims
   }
 }

@@ -1,17 +1,56 @@
 // These tests break each rule in `State.rules` on purpose. The mutations never do, so nothing else
 // would notice if a rule were weakened or removed.
+import ./bin { day, fed_on, Hold, Patch }
 
-// Returns whether the rules let `user_id` make this edit.
-fn is_allowed(user_id: Str, role: Int = 0, make_edit: fn(edit State)) -> Bool {
-  before = State {}
-  var after = copy before, tx = saved_state.fake_tx(user_id, Moment.epoch(), role)
+// The corners of `sample_state`.
+const has_food = 0
+const finished = 1
+const held_by_ann = 2
+const never_fed = 3
+
+fn today() -> Moment { day(10) }
+
+fn sample_state() -> State {
+  held = Patch { hold: Hold { holder_id: "ann", until: today() + 5m } }
+  State { bin: Bin { patches: [fed_on(1, :partly_eaten), fed_on(2, :gone), held, Patch {}] } }
+}
+
+// Returns the name of the first rule that this edit breaks, or "" if it breaks none.
+fn broken_rule(user_id: Str, role: Role = :housemate, make_edit: fn(edit State)) -> Text {
+  before = sample_state()
+  var after = copy before, tx = saved_state.fake_tx(user_id, today(), role.rank())
   make_edit(edit after)
   saved_state.run_rules(before, after, edit tx)
-  tx.broken_rule is none  // It's an Error, whose text() is the rule's message, or else its name.
+  if tx.broken_rule is some(rule) { "{rule.text()}" } else { "" }
+}
+
+fn force_hold(edit db: State, position: Int, holder_id: Str, length: Duration = 30m) {
+  db.bin.patches[position].hold = Hold { holder_id, until: today() + length }
 }
 
 test "only a keeper can set someone else's name" {
-  expect is_allowed("ann", current => current.names.put("ann", "Ann"))
-  expect not is_allowed("bo", current => current.names.put("ann", "Ann"))
-  expect is_allowed("bo", Role.keeper.rank(), current => current.names.put("ann", "Ann"))
+  expect broken_rule("ann", db => db.names.put("ann", "Ann")) == ""
+  expect broken_rule("bo", db => db.names.put("ann", "Ann")).contains("someone else's name")
+  expect broken_rule("bo", :keeper, db => db.names.put("ann", "Ann")) == ""
+}
+
+test "only a housemate changes the bin" {
+  expect broken_rule("bo", db => force_hold(edit db, never_fed, "bo")) == ""
+  expect broken_rule("bo", :waiting, db => force_hold(edit db, never_fed, "bo"))
+    .contains("only a housemate")
+}
+
+test "nobody takes a corner that's claimed" {
+  (role, rule) = (each(Role.housemate, Role.keeper), "nobody takes a corner")
+  expect broken_rule("bo", role, db => force_hold(edit db, held_by_ann, "bo")).contains(rule)
+  expect broken_rule("bo", role, db => db.bin.patches[held_by_ann].hold = none).contains(rule)
+  expect broken_rule("ann", db => db.bin.patches[held_by_ann].hold = none) == ""
+}
+
+test "a claim is one's own, brief, and on an open corner" {
+  rule = "a claim is one's own"
+  expect broken_rule("bo", db => force_hold(edit db, finished, "bo")) == ""
+  expect broken_rule("bo", db => force_hold(edit db, finished, "cy")).contains(rule)
+  expect broken_rule("bo", db => force_hold(edit db, finished, "bo", 31m)).contains(rule)
+  expect broken_rule("bo", db => force_hold(edit db, has_food, "bo")).contains(rule)
 }

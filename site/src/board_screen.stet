@@ -1,16 +1,17 @@
-// The status board.
+// The status board: the answer to "can I feed them?", beside a picture of the bin.
 import ../../src/board
+import ./bin_picture { BinPicture }
 import ./layout { Shell }
+import ./verdict { VerdictCard }
 
 view BoardScreen() at "/" in Shell {
   live status = await Server.board.status()
 
+  <title>"Are the Worms Hungry?"</title>
   <main class="flow">
-    if @status.next is some(next) { <h1>"Feed the {next.label} corner"</h1> }
-    <ul class="list">
-      for listed in @status.corners {
-        <li>"{listed.corner.title}: {if listed.is_open { "open" } else { "closed" }}"</li>
-      }
-    </ul>
+    <div class="board">
+      <VerdictCard verdict={@status.verdict}/>
+      <BinPicture corners={@status.corners}/>
+    </div>
   </main>
 }

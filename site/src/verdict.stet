@@ -1,0 +1,42 @@
+// The board's answer, and what to do about it.
+import locale
+import ../../share/corners { claim_minutes, Corner }
+import ../../src/board { OwnClaim, Verdict }
+import ../../src/feeding
+
+pub view VerdictCard(verdict: Verdict) {
+  <div class="card stack verdict">
+    match verdict {
+      :feed(corner) => <Invitation corner={corner} key={corner}/>
+      :yours(own) => <YourCorner own={own} key={own.corner}/>
+      :all_claimed => {
+        <h1>"Someone's on it"</h1>
+        <p class="lead">"Every open corner is claimed. Keep your scraps for now."</p>
+      }
+      :full => {
+        <h1>"No, they're still eating"</h1>
+        <p class="lead">"Every corner has food in it. Freeze your scraps for later."</p>
+      }
+    }
+  </div>
+}
+
+view Invitation(corner: Corner) {
+  <h1>"Yes, they're hungry!"</h1>
+  <p class="lead">"Use the " <strong>{corner.label}</strong> " corner."</p>
+  <button class="primary" on.click={await Server.feeding.claim_corner(corner)}>
+    "Claim the {corner.label} corner"
+  </button>
+  <p class="muted">"That holds it for {claim_minutes} minutes, while you fetch your scraps."</p>
+}
+
+view YourCorner(own: OwnClaim) {
+  if own.has_lapsed {
+    <h1>"Did you feed the {own.corner.label} corner?"</h1>
+    <p class="lead">"Your claim has lapsed, so someone else may take it."</p>
+  } else {
+    <h1>"The {own.corner.label} corner is yours"</h1>
+    <p class="lead">"It's held until {locale.moment_time(own.until)}."</p>
+  }
+  <button on.click={await Server.feeding.release_corner(own.corner)}>"Never mind"</button>
+}

@@ -1,0 +1,19 @@
+// Claiming a corner.
+import server/backend { Tx }
+import ../share/corners { Corner }
+import ./state { State }
+
+export mutation claim_corner(edit db: State, edit tx: Tx, corner: Corner) {
+  actor = state.acting_housemate(tx)
+  var bin = copy db.bin_for(actor)
+  bin.hold(corner, actor.id, tx.now)
+  db.save_bin(actor, bin)
+}
+
+// This does nothing if the corner isn't the caller's any more.
+export mutation release_corner(edit db: State, edit tx: Tx, corner: Corner) {
+  actor = state.acting_housemate(tx)
+  var bin = copy db.bin_for(actor)
+  bin.release(corner, actor.id)
+  db.save_bin(actor, bin)
+}
