@@ -21,6 +21,10 @@ fieldset[name=code] { display: contents }
 .verdict .lead { font-size: 1.2rem }
 .verdict button.primary { min-height: 3rem; font-size: 1.05rem }
 
+.stepper { display: flex; align-items: center; gap: 0.75rem }
+.stepper output { min-width: 6.5rem; text-align: center; font-size: 1.5rem; font-weight: 650 }
+.stepper button { width: 2.9rem; height: 2.9rem; border-radius: 50% }
+
 /* The bin is the same color by day and by night, as soil is. */
 .bin {
   display: grid;
@@ -57,6 +61,11 @@ fieldset[name=code] { display: contents }
 .corner h2 { font-size: 1.05rem; color: inherit }
 .corner button { align-self: start; border-color: #fbf3e466; background: #ffffff14; color: inherit }
 .corner button:hover { background: #ffffff2b }
+
+.corner p { margin: 0; font-size: 0.9rem; line-height: 1.3 }
+.corner .faint { color: #dcc9b0; font-size: 0.82rem }
+.soil { flex: 1; width: 100%; height: 4.5rem; min-height: 4.5rem }
+.little-worm { fill: none; stroke: #e5938c; stroke-width: 5; stroke-linecap: round }
 
 .tag { padding: 0.1rem 0.6rem; border-radius: 1rem; background: #ffffff24; font-size: 0.8rem; font-weight: 600 }
 .tag.go { background: #c4e67c; color: #22300b }

@@ -26,6 +26,8 @@ pub data Hold { holder_id: Text, until: Moment }
 // The bedding in one corner, with the last meal that was buried there.
 pub data Patch { meal: Meal? = none, hold: Hold? = none }
 
+pub fn Patch.meal_number(self) -> Int { @meal?.number else 0 }
+
 pub fn Patch.is_open(self) -> Bool {
   // The rules and the code both call this, so only this claim would notice a mistake in it.
   claim result == (@meal is none or @meal?.sighting?.level == :gone)
@@ -107,4 +109,19 @@ pub fn Bin.hold(edit self, corner: Corner, person_id: Str, now: Moment) {
 pub fn Bin.release(edit self, corner: Corner, person_id: Str) {
   edit patch = @patches[Int(corner)]
   if patch.hold?.holder_id == person_id { patch.hold = none }
+}
+
+// A claim isn't needed, since it may have lapsed while the person was at the bin.
+pub fn Bin.feed(
+  edit self,
+  corner: Corner,
+  feeder_id: Str,
+  now: Moment,
+  amount: Amount,
+  scraps: Scraps,
+) {
+  @check_usable(corner, feeder_id, now)
+  number = @patch(corner).meal_number() + 1
+  meal = Meal { number, feeder_id, buried_at: now, amount, scraps }
+  @patches[Int(corner)] = Patch { meal }
 }

@@ -46,3 +46,11 @@ test "claiming another corner lets go of the first, unless it's refused" {
   bin.hold(:front_right, "ann", day(3))
   expect bin.corner_claimed_by("ann") == :front_right and bin.next_corner(day(3)) == :back_left
 }
+
+test "a corner that has been fed stays closed, however much time passes" (later: Moment) {
+  var bin = Bin {}
+  bin.feed(:back_left, "ann", day(0), 4, "")
+  expect bin.next_corner(later) == :back_right
+  expect bin.feed(:back_left, each("ann", "bo"), later, 4, "") fails _
+  expect bin.hold(:back_left, each("ann", "bo"), later) fails _
+}

@@ -14,7 +14,8 @@ fn Change.in_every_corner(self, rule: fn(Patch, Patch) -> Bool) -> Bool {
 pub fn Change.respects_claims(self) -> Bool {
   @in_every_corner((before, after) => {
     hold = before.hold else return true
-    hold.holder_id == @user_id or hold.until <= @now or (after.hold == hold and after.is_open())
+    is_left_alone = after.hold == hold and after.is_open() == before.is_open()
+    hold.holder_id == @user_id or hold.until <= @now or is_left_alone
   })
 }
 
@@ -23,5 +24,14 @@ pub fn Change.claims_fairly(self) -> Bool {
     hold = after.hold else return true
     is_brief = hold.until <= @now + 1m * claim_minutes
     before.hold == hold or (hold.holder_id == @user_id and is_brief and after.is_open())
+  })
+}
+
+// A new meal only goes in an open corner, and is signed and dated by whoever records it.
+pub fn Change.feeds_only_open_corners(self) -> Bool {
+  @in_every_corner((before, after) => {
+    if after.meal?.number == before.meal?.number { return true }
+    meal = after.meal else return false
+    before.is_open() and meal.feeder_id == @user_id and meal.buried_at == @now
   })
 }

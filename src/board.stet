@@ -1,8 +1,9 @@
 // What the status board shows.
 import server/backend { Now, User }
 import ../share/corners { Corner }
+import ../share/cups { Amount }
 import ./account
-import ./bin { Bin }
+import ./bin { Bin, Meal }
 import ./state { Housemate, State }
 
 pub data OwnClaim { corner: Corner, until: Moment, has_lapsed: Bool }
@@ -12,7 +13,9 @@ pub type Verdict = feed(Corner) | yours(OwnClaim) | all_claimed | full
 
 pub type Availability = suggested | free | held_by_you | held_by(Text) | closed
 
-pub data CornerStatus { key corner: Corner, availability: Availability }
+pub data ShownMeal { number: Int, feeder: Text, buried_at: Moment, amount: Amount?, scraps: Text }
+
+pub data CornerStatus { key corner: Corner, availability: Availability, meal: ShownMeal? }
 pub data Board { verdict: Verdict, corners: List<CornerStatus> }
 
 export query status(user: User, db: State, now: Now) -> Board {
@@ -23,6 +26,7 @@ export query status(user: User, db: State, now: Now) -> Board {
     corners: Corner.all.map(corner => CornerStatus {
       corner,
       availability: availability(db, viewer, corner, now),
+      meal: bin.patch(corner).meal.map(meal => shown_meal(db, meal)),
     }),
   }
 }
@@ -48,4 +52,14 @@ fn availability(db: State, viewer: Housemate, corner: Corner, now: Moment) -> Av
   }
 
   if bin.next_corner(now) == corner { :suggested } else { :free }
+}
+
+fn shown_meal(db: State, meal: Meal) -> ShownMeal {
+  ShownMeal {
+    number: meal.number,
+    feeder: account.name_of(db, meal.feeder_id),
+    buried_at: meal.buried_at,
+    amount: meal.amount,
+    scraps: meal.scraps,
+  }
 }

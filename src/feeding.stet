@@ -1,6 +1,8 @@
-// Claiming a corner.
+// Claiming a corner, and recording what was buried in it.
 import server/backend { Tx }
 import ../share/corners { Corner }
+import ../share/cups { Amount }
+import ./bin { Scraps }
 import ./state { State }
 
 export mutation claim_corner(edit db: State, edit tx: Tx, corner: Corner) {
@@ -15,5 +17,18 @@ export mutation release_corner(edit db: State, edit tx: Tx, corner: Corner) {
   actor = state.acting_housemate(tx)
   var bin = copy db.bin_for(actor)
   bin.release(corner, actor.id)
+  db.save_bin(actor, bin)
+}
+
+export mutation record(
+  edit db: State,
+  edit tx: Tx,
+  corner: Corner,
+  amount: Amount,
+  scraps: Scraps,
+) {
+  actor = state.acting_housemate(tx)
+  var bin = copy db.bin_for(actor)
+  bin.feed(corner, actor.id, tx.now, amount, scraps)
   db.save_bin(actor, bin)
 }

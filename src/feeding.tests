@@ -1,7 +1,7 @@
 import tasks
 import test_tabs { css }
-import server/scenarios { becomes_true, wait }
-import ./board { headline, tags }
+import server/scenarios { becomes_true, kill, start, wait }
+import ./board { headline, tags, tile }
 import ./main { play }
 import ./people { moved_in }
 
@@ -74,5 +74,83 @@ test "the board says when every open corner is claimed" with test_tabs {
     }
 
     expect headline(moved_in("Ed").open_tab("/")) == "Someone's on it"
+  })
+}
+
+test "a housemate claims a corner, buries scraps there, and closes it" with test_tabs {
+  play(() => {
+    tab = moved_in("Ann").open_tab("/")
+    tab.click("Claim the back left corner")
+    for _ in 0..4 { tab.click("Half a cup more") }
+    tab.click("Half a cup less")
+    tab.type("What was it? (optional)", "apple cores")
+    tab.click("I buried 2½ cups")
+    expect tags(tab) == ["Has food", "Feed next", "Open", "Open"]
+    expect tile(tab, :back_left) == ["2½ cups of apple cores", "Fed by Ann, now"]
+  })
+}
+
+test "a lapsed claim can still be recorded, unless someone else has taken the corner" {
+  play(() => {
+    (ann, bo) = (moved_in("Ann"), moved_in("Bo"))
+    ann.send(Server.feeding.claim_corner(:back_left))
+    expect bo.send(Server.feeding.record(:back_left, 2, "")) fails e
+      and e.message.contains("claimed")
+    wait(31m)
+    if each(true, false) {
+      bo.send(Server.feeding.claim_corner(:back_left))
+      expect ann.send(Server.feeding.record(:back_left, 2, "")) fails e
+        and e.message.contains("claimed")
+    } else {
+      ann.send(Server.feeding.record(:back_left, 2, ""))
+      expect bo.send(Server.feeding.claim_corner(:back_left)) fails e
+        and e.message == "The back left corner has food in it. Choose another."
+    }
+  })
+}
+
+test "four people race to feed one corner, and it's fed once" {
+  play(() => {
+    simulate(only: [], () => {
+      house = ["Ann", "Bo", "Cy", "Di"].map(moved_in)
+      feeding = Server.feeding.record(:back_left, 2, "")
+      replies = tasks.map_index(house.size, i => house[i].post_call(feeding))
+      expect replies.count(reply => reply.status() == 200) == 1
+    })
+  })
+}
+
+test "a feeding is recorded once and with no complaint, whatever the network does" with test_tabs {
+  play(() => {
+    ann = moved_in("Ann")
+    tab = ann.open_tab("/")
+    tab.click("Claim the back left corner")
+    tab.set_network(each(:lost_request(1), :lost_reply(1), :repeat(5s)))
+    tab.click("I buried 1 cup")
+    wait(45s)
+    expect ann.send(Server.board.status()).corners[0].meal?.number == 1
+    expect not tab.has_text(css("body"), "has food in it")
+  })
+}
+
+test "feedings and claims outlast a restart" with test_tabs {
+  play(() => {
+    (ann, bo) = (moved_in("Ann"), moved_in("Bo"))
+    ann.send(Server.feeding.record(:back_left, 2, ""))
+    ann.send(Server.feeding.claim_corner(:back_right))
+    kill()
+    start([])
+    expect tags(bo.open_tab("/")) == ["Has food", "Claimed by Ann", "Feed next", "Open"]
+  })
+}
+
+test "a feeding is saved once, even if the server crashes or its disk fails" {
+  play(() => {
+    ann = moved_in("Ann")
+    same_call = ann.with_header("idempotency-key", "first-feeding")
+    _ = simulate(() => same_call.post_call(Server.feeding.record(:back_left, 3, "")))
+    same_call.send(Server.feeding.record(:back_left, 3, ""))
+    meal = ann.send(Server.board.status()).corners[0].meal else panic("it was fed")
+    expect meal.number == 1 and meal.amount == 3
   })
 }

@@ -63,5 +63,8 @@ pub State is saved_state.Stored {
     kept_fair_claims =
       tx.keeps_rule("a claim is one's own, brief, and on an open corner", change.claims_fairly())
     proved require kept_fair_claims
+
+    kept_feeding = tx.keeps_rule("only an open corner is fed", change.feeds_only_open_corners())
+    proved require kept_feeding
   }
 }

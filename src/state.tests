@@ -1,6 +1,6 @@
 // These tests break each rule in `State.rules` on purpose. The mutations never do, so nothing else
 // would notice if a rule were weakened or removed.
-import ./bin { day, fed_on, Hold, Patch }
+import ./bin { day, fed_on, Hold, Meal, Patch }
 
 // The corners of `sample_state`.
 const has_food = 0
@@ -28,6 +28,10 @@ fn force_hold(edit db: State, position: Int, holder_id: Str, length: Duration = 
   db.bin.patches[position].hold = Hold { holder_id, until: today() + length }
 }
 
+fn force_meal(edit db: State, position: Int, feeder_id: Str, buried_at: Moment = today()) {
+  db.bin.patches[position].meal = Meal { number: 2, feeder_id, buried_at, amount: 4 }
+}
+
 test "only a keeper can set someone else's name" {
   expect broken_rule("ann", db => db.names.put("ann", "Ann")) == ""
   expect broken_rule("bo", db => db.names.put("ann", "Ann")).contains("someone else's name")
@@ -44,6 +48,7 @@ test "nobody takes a corner that's claimed" {
   (role, rule) = (each(Role.housemate, Role.keeper), "nobody takes a corner")
   expect broken_rule("bo", role, db => force_hold(edit db, held_by_ann, "bo")).contains(rule)
   expect broken_rule("bo", role, db => db.bin.patches[held_by_ann].hold = none).contains(rule)
+  expect broken_rule("bo", role, db => force_meal(edit db, held_by_ann, "bo")).contains(rule)
   expect broken_rule("ann", db => db.bin.patches[held_by_ann].hold = none) == ""
 }
 
@@ -53,4 +58,13 @@ test "a claim is one's own, brief, and on an open corner" {
   expect broken_rule("bo", db => force_hold(edit db, finished, "cy")).contains(rule)
   expect broken_rule("bo", db => force_hold(edit db, finished, "bo", 31m)).contains(rule)
   expect broken_rule("bo", db => force_hold(edit db, has_food, "bo")).contains(rule)
+}
+
+test "only an open corner is fed" {
+  rule = "only an open corner is fed"
+  expect broken_rule("bo", db => force_meal(edit db, never_fed, "bo")) == ""
+  expect broken_rule("bo", :keeper, db => force_meal(edit db, has_food, "bo")) == rule
+  expect broken_rule("bo", db => force_meal(edit db, never_fed, "cy")) == rule
+  expect broken_rule("bo", db => force_meal(edit db, never_fed, "bo", day(0))) == rule
+  expect broken_rule("bo", :keeper, db => db.bin.patches[has_food].meal = none) == rule
 }

@@ -1,7 +1,10 @@
 // The bin from above, with a tile for each corner.
+import widgets/relative_time { RelativeTime }
 import ../../share/corners { Corner }
-import ../../src/board { Availability, CornerStatus }
+import ../../share/cups
+import ../../src/board { Availability, CornerStatus, ShownMeal }
 import ../../src/feeding
+import ./drawings { Soil }
 
 // Its children go where their corners are, by their `data-corner`.
 pub view BinFrame(children: view()) {
@@ -29,6 +32,12 @@ view CornerTile(status: CornerStatus) {
       <h2>{@corner.title}</h2>
       <AvailabilityTag availability={status.availability}/>
     </header>
+    <Soil level={if status.availability is :closed { :untouched } else { :gone }}/>
+    if status.meal is some(meal) {
+      <MealFacts meal={meal}/>
+    } else {
+      <p class="faint">"Never fed"</p>
+    }
     if status.availability is :free {
       <button
         class="small"
@@ -39,6 +48,14 @@ view CornerTile(status: CornerStatus) {
       </button>
     }
   </article>
+}
+
+view MealFacts(meal: ShownMeal) {
+  <p class="meal">
+    <strong>{meal.amount.map(amount => cups.text(amount)) else "Some food"}</strong>
+    if not meal.scraps.is_blank() { " of {meal.scraps}" }
+  </p>
+  <p class="faint">"Fed by {meal.feeder}, " <RelativeTime at={meal.buried_at} is_past={true}/></p>
 }
 
 view AvailabilityTag(availability: Availability) {

@@ -1,8 +1,10 @@
 // The board's answer, and what to do about it.
 import locale
 import ../../share/corners { claim_minutes, Corner }
+import ../../share/cups
 import ../../src/board { OwnClaim, Verdict }
 import ../../src/feeding
+import ./feeding_form { FeedingForm }
 
 pub view VerdictCard(verdict: Verdict) {
   <div class="card stack verdict">
@@ -36,7 +38,9 @@ view YourCorner(own: OwnClaim) {
     <p class="lead">"Your claim has lapsed, so someone else may take it."</p>
   } else {
     <h1>"The {own.corner.label} corner is yours"</h1>
-    <p class="lead">"It's held until {locale.moment_time(own.until)}."</p>
+    <p class="lead">
+      "It's held until {locale.moment_time(own.until)}. Bury your scraps, and say how much."
+    </p>
   }
-  <button on.click={await Server.feeding.release_corner(own.corner)}>"Never mind"</button>
+  <FeedingForm corner={own.corner} suggested={cups.one_cup}/>
 }
