@@ -19,7 +19,7 @@ fieldset[name=code] { display: contents }
 .verdict { justify-content: center; align-content: center; padding: 2rem }
 .verdict h1 { font-size: clamp(1.6rem, 3.2vw, 2.4rem); line-height: 1.12 }
 .verdict .lead { font-size: 1.2rem }
-.verdict button.primary { min-height: 3rem; font-size: 1.05rem }
+.verdict .primary { min-height: 3rem; font-size: 1.05rem }
 
 .stepper { display: flex; align-items: center; gap: 0.75rem }
 .stepper output { min-width: 6.5rem; text-align: center; font-size: 1.5rem; font-weight: 650 }
@@ -72,9 +72,20 @@ fieldset[name=code] { display: contents }
 .tag.held { background: #bcdcf5; color: #12293b }
 .tag.closed { background: #f6c177; color: #3d2503 }
 
+/* The lid check */
+.lid-check { width: 100%; max-width: 52rem; margin-inline: auto }
+.choices { display: grid; grid-template-columns: repeat(3, 1fr); gap: 0.4rem; margin-top: auto; padding-top: 0.4rem }
+.choices button { display: flex; flex-direction: column; align-self: stretch; gap: 0.1rem; height: auto; min-height: 2.75rem; padding: 0.4rem; overflow-wrap: normal }
+.choices .soil { flex: none; height: 2.6rem; min-height: 0 }
+.choices button[aria-pressed=true] { border-color: #c4e67c; background: #c4e67c2e; box-shadow: inset 0 0 0 2px #c4e67c; font-weight: 650 }
+.corner .caution { color: #f6c177; font-weight: 600 }
+
 @media (max-width: 52rem) {
   .board { grid-template-columns: minmax(0, 1fr); gap: 1rem }
   .verdict { padding: 1.25rem }
   .bin { padding: 0.5rem 0.5rem 0.3rem; gap: 0.35rem }
   .corner { padding: 0.65rem }
+  .choices { grid-template-columns: 1fr }
+  .choices button { flex-direction: row; justify-content: start; gap: 0.4rem }
+  .choices .soil { width: 2.6rem; height: 1.6rem }
 }

@@ -2,6 +2,7 @@ import server/access_test { Customer }
 import server/scenarios { anonymous }
 import server/two_worlds
 import ./account { joined, signed_in }
+import ./checking { sees }
 import ./main { play }
 import ./people { invited, moved_in }
 
@@ -18,6 +19,7 @@ test "only a keeper can tell what someone's email address is" with scenarios {
   set_time_limit(5m)
   two_worlds.run(play, worlds => {
     (keeper, bo) = (signed_in("keeper"), moved_in("bo"))
+    sees(bo, :back_left, :untouched)
     _ = worlds.secretly_either(
       owner: keeper,
       outsiders: [bo, anonymous()],

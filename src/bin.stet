@@ -13,6 +13,8 @@ pub data Meal {
   number: Int,
   feeder_id: Text,
   buried_at: Moment,
+  // If so, nobody recorded it, and the two above say who found it and when.
+  was_found: Bool = false,
   amount: Amount?,
   scraps: Scraps = "",
   sighting: Sighting? = none,  // the latest
@@ -24,7 +26,14 @@ pub fn Meal.level(self) -> Level { @sighting?.level else :untouched }
 pub data Hold { holder_id: Text, until: Moment }
 
 // The bedding in one corner, with the last meal that was buried there.
-pub data Patch { meal: Meal? = none, hold: Hold? = none }
+pub data Patch {
+  meal: Meal? = none,
+  hold: Hold? = none,
+
+  // How many times it has closed. A report says which time it's about, so that an old one can't
+  // reopen a corner that has new food in it.
+  closings: Int = 0,
+}
 
 pub fn Patch.meal_number(self) -> Int { @meal?.number else 0 }
 
@@ -123,5 +132,5 @@ pub fn Bin.feed(
   @check_usable(corner, feeder_id, now)
   number = @patch(corner).meal_number() + 1
   meal = Meal { number, feeder_id, buried_at: now, amount, scraps }
-  @patches[Int(corner)] = Patch { meal }
+  @patches[Int(corner)] = Patch { meal, closings: @patch(corner).closings + 1 }
 }

@@ -1,7 +1,7 @@
 // How the bin may change. State.rules holds every mutation to these. They compare the bin before
 // and after, and share no logic with the code that changes it, apart from what "open" means.
 import ../share/corners { claim_minutes }
-import ./bin { Bin, Patch }
+import ./bin { Bin, Patch, Sighting }
 
 pub data Change { before: Bin, after: Bin, user_id: Text, now: Moment }
 
@@ -33,5 +33,28 @@ pub fn Change.feeds_only_open_corners(self) -> Bool {
     if after.meal?.number == before.meal?.number { return true }
     meal = after.meal else return false
     before.is_open() and meal.feeder_id == @user_id and meal.buried_at == @now
+  })
+}
+
+// Nothing here depends on how much time has passed.
+pub fn Change.reopens_only_when_seen(self) -> Bool {
+  seen_gone = Sighting { level: :gone, reporter_id: @user_id, seen_at: @now }
+  @in_every_corner((before, after) => {
+    before.is_open() or not after.is_open() or after.meal?.sighting == seen_gone
+  })
+}
+
+pub fn Change.signs_sightings(self) -> Bool {
+  @in_every_corner((before, after) => {
+    sighting = after.meal?.sighting else return true
+    is_signed = sighting.reporter_id == @user_id and sighting.seen_at == @now
+    is_signed or before.meal?.sighting == sighting
+  })
+}
+
+pub fn Change.counts_closings(self) -> Bool {
+  @in_every_corner((before, after) => {
+    has_closed = before.is_open() and not after.is_open()
+    if has_closed { after.closings > before.closings } else { after.closings == before.closings }
   })
 }

@@ -1,6 +1,6 @@
 // What the status board shows.
 import server/backend { Now, User }
-import ../share/corners { Corner }
+import ../share/corners { Corner, Level }
 import ../share/cups { Amount }
 import ./account
 import ./bin { Bin, Meal }
@@ -13,9 +13,26 @@ pub type Verdict = feed(Corner) | yours(OwnClaim) | all_claimed | full
 
 pub type Availability = suggested | free | held_by_you | held_by(Text) | closed
 
-pub data ShownMeal { number: Int, feeder: Text, buried_at: Moment, amount: Amount?, scraps: Text }
+pub data ShownSighting { level: Level, reporter: Text, seen_at: Moment }
 
-pub data CornerStatus { key corner: Corner, availability: Availability, meal: ShownMeal? }
+pub data ShownMeal {
+  number: Int,
+  feeder: Text,
+  buried_at: Moment,
+  was_found: Bool,
+  amount: Amount?,
+  scraps: Text,
+  sighting: ShownSighting?,
+}
+
+pub data CornerStatus {
+  key corner: Corner,
+  availability: Availability,
+  level: Level,
+  closings: Int,
+  meal: ShownMeal?,
+}
+
 pub data Board { verdict: Verdict, corners: List<CornerStatus> }
 
 export query status(user: User, db: State, now: Now) -> Board {
@@ -26,6 +43,8 @@ export query status(user: User, db: State, now: Now) -> Board {
     corners: Corner.all.map(corner => CornerStatus {
       corner,
       availability: availability(db, viewer, corner, now),
+      level: bin.patch(corner).meal?.level() else :gone,
+      closings: bin.patch(corner).closings,
       meal: bin.patch(corner).meal.map(meal => shown_meal(db, meal)),
     }),
   }
@@ -59,7 +78,13 @@ fn shown_meal(db: State, meal: Meal) -> ShownMeal {
     number: meal.number,
     feeder: account.name_of(db, meal.feeder_id),
     buried_at: meal.buried_at,
+    was_found: meal.was_found,
     amount: meal.amount,
     scraps: meal.scraps,
+    sighting: meal.sighting.map(sighting => ShownSighting {
+      level: sighting.level,
+      reporter: account.name_of(db, sighting.reporter_id),
+      seen_at: sighting.seen_at,
+    }),
   }
 }

@@ -66,5 +66,17 @@ pub State is saved_state.Stored {
 
     kept_feeding = tx.keeps_rule("only an open corner is fed", change.feeds_only_open_corners())
     proved require kept_feeding
+
+    kept_reopening = tx.keeps_rule(
+      "a corner reopens only when someone sees that its food is gone",
+      change.reopens_only_when_seen(),
+    )
+    proved require kept_reopening
+
+    kept_sightings = tx.keeps_rule("a report is in one's own name", change.signs_sightings())
+    proved require kept_sightings
+
+    kept_closings = tx.keeps_rule("a corner counts its closings", change.counts_closings())
+    proved require kept_closings
   }
 }

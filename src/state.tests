@@ -1,6 +1,7 @@
 // These tests break each rule in `State.rules` on purpose. The mutations never do, so nothing else
 // would notice if a rule were weakened or removed.
-import ./bin { day, fed_on, Hold, Meal, Patch }
+import ../share/corners { Level }
+import ./bin { day, fed_on, Hold, Meal, Patch, Sighting }
 
 // The corners of `sample_state`.
 const has_food = 0
@@ -30,6 +31,13 @@ fn force_hold(edit db: State, position: Int, holder_id: Str, length: Duration = 
 
 fn force_meal(edit db: State, position: Int, feeder_id: Str, buried_at: Moment = today()) {
   db.bin.patches[position].meal = Meal { number: 2, feeder_id, buried_at, amount: 4 }
+  db.bin.patches[position].closings += 1
+}
+
+fn force_sighting(edit db: State, level: Level, reporter_id: Str, seen_at: Moment = today()) {
+  if edit db.bin.patches[has_food].meal is some(meal) {
+    meal.sighting = Sighting { level, reporter_id, seen_at }
+  }
 }
 
 test "only a keeper can set someone else's name" {
@@ -67,4 +75,24 @@ test "only an open corner is fed" {
   expect broken_rule("bo", db => force_meal(edit db, never_fed, "cy")) == rule
   expect broken_rule("bo", db => force_meal(edit db, never_fed, "bo", day(0))) == rule
   expect broken_rule("bo", :keeper, db => db.bin.patches[has_food].meal = none) == rule
+}
+
+test "a corner reopens only when someone sees that its food is gone" {
+  rule = "a corner reopens only"
+  expect broken_rule("bo", db => force_sighting(edit db, :gone, "bo")) == ""
+  expect broken_rule("bo", :keeper, db => force_sighting(edit db, :gone, "cy")).contains(rule)
+  expect broken_rule("bo", db => force_sighting(edit db, :gone, "bo", day(3))).contains(rule)
+}
+
+test "a report is in one's own name" {
+  expect broken_rule("bo", db => force_sighting(edit db, :untouched, "bo")) == ""
+  expect broken_rule("bo", db => force_sighting(edit db, :untouched, "cy")).contains("own name")
+}
+
+test "a corner counts its closings" {
+  expect broken_rule("bo", db => db.bin.patches[has_food].closings -= 1).contains("closings")
+  expect broken_rule("bo", db => {
+    force_meal(edit db, never_fed, "bo")
+    db.bin.patches[never_fed].closings = 0
+  }).contains("closings")
 }

@@ -5,6 +5,7 @@ import ../../share/joining { waiting_code }
 import ./layout { Layout }
 import ./account_screen
 import ./board_screen
+import ./check_screen
 import ./people_screen
 import ./reset_screens
 import ./sign_in { SignInForm }

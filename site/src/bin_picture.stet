@@ -2,7 +2,7 @@
 import widgets/relative_time { RelativeTime }
 import ../../share/corners { Corner }
 import ../../share/cups
-import ../../src/board { Availability, CornerStatus, ShownMeal }
+import ../../src/board { CornerStatus, ShownMeal }
 import ../../src/feeding
 import ./drawings { Soil }
 
@@ -30,14 +30,10 @@ view CornerTile(status: CornerStatus) {
   >
     <header>
       <h2>{@corner.title}</h2>
-      <AvailabilityTag availability={status.availability}/>
+      <CornerTag status={status}/>
     </header>
-    <Soil level={if status.availability is :closed { :untouched } else { :gone }}/>
-    if status.meal is some(meal) {
-      <MealFacts meal={meal}/>
-    } else {
-      <p class="faint">"Never fed"</p>
-    }
+    <Soil level={status.level}/>
+    <MealFacts last_meal={status.meal}/>
     if status.availability is :free {
       <button
         class="small"
@@ -50,20 +46,35 @@ view CornerTile(status: CornerStatus) {
   </article>
 }
 
-view MealFacts(meal: ShownMeal) {
-  <p class="meal">
-    <strong>{meal.amount.map(amount => cups.text(amount)) else "Some food"}</strong>
-    if not meal.scraps.is_blank() { " of {meal.scraps}" }
-  </p>
-  <p class="faint">"Fed by {meal.feeder}, " <RelativeTime at={meal.buried_at} is_past={true}/></p>
+pub view MealFacts(last_meal: ShownMeal?) {
+  if last_meal is some(meal) {
+    if meal.sighting?.level != :gone {
+      <p class="meal">
+        <strong>{meal.amount.map(amount => cups.text(amount)) else "Some food"}</strong>
+        if not meal.scraps.is_blank() { " of {meal.scraps}" }
+      </p>
+    }
+    <p class="faint">
+      if meal.was_found { "Found by {meal.feeder}, " } else { "Fed by {meal.feeder}, " }
+      <RelativeTime at={meal.buried_at} is_past={true}/>
+    </p>
+    if meal.sighting is some(sighting) {
+      <p class="faint">
+        "{sighting.reporter} saw it {sighting.level.label}, "
+        <RelativeTime at={sighting.seen_at} is_past={true}/>
+      </p>
+    }
+  } else {
+    <p class="faint">"Never fed"</p>
+  }
 }
 
-view AvailabilityTag(availability: Availability) {
-  match availability {
+view CornerTag(status: CornerStatus) {
+  match status.availability {
     :suggested => <span class="tag go">"Feed next"</span>
     :free => <span class="tag">"Open"</span>
     :held_by_you => <span class="tag go">"Yours"</span>
     :held_by(name) => <span class="tag held">"Claimed by {name}"</span>
-    :closed => <span class="tag closed">"Has food"</span>
+    :closed => <span class="tag closed">{status.level.title}</span>
   }
 }

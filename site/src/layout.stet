@@ -31,6 +31,7 @@ pub view Shell(children: view()) in Layout {
       <a class="brand" href="/"><Icon name={icons.worm}/>"Are the Worms Hungry?"</a>
       <nav>
         <NavLink to="/" section="" icon={icons.layout_grid} label="Board"/>
+        <NavLink to="/check" section="check" icon={icons.eye} label="Lid check"/>
         if @profile.is_keeper {
           <NavLink to="/people" section="people" icon={icons.users} label="People"/>
         }

@@ -18,6 +18,8 @@ pub view VerdictCard(verdict: Verdict) {
       :full => {
         <h1>"No, they're still eating"</h1>
         <p class="lead">"Every corner has food in it. Freeze your scraps for later."</p>
+        <a class="button primary" href="/check">"Lift the lid and check"</a>
+        <p class="muted">"A corner reopens when someone sees that its food is gone."</p>
       }
     }
   </div>

@@ -1,0 +1,69 @@
+// Where someone who has lifted the lid says what they saw.
+import router
+import widgets/toasts
+import ../../share/corners { Level }
+import ../../src/board { CornerStatus }
+import ../../src/checking
+import ../../src/lid_check { Finding }
+import ./bin_picture { BinFrame, MealFacts }
+import ./drawings { Soil }
+import ./layout { Shell }
+
+view CheckScreen() at "/check" in Shell {
+  live status = await Server.board.status()
+  var findings: [Finding?; 4] = [none, none, none, none]
+
+  fn save() {
+    await Server.checking.report(@findings)
+    toasts.show("Thanks for checking on them.", kind: :success)
+    router.push("/")
+  }
+
+  <title>"Lid check"</title>
+  <main class="flow">
+    <form class="lid-check" on.submit={await save()}>
+      <hgroup>
+        <h1>"What's under the lid?"</h1>
+        <p>"Part the bedding in each corner. Leave out any that you didn't look at."</p>
+      </hgroup>
+      <BinFrame>
+        for listed in @status.corners {
+          <CornerChoices status={listed} finding={edit @findings[Int(listed.corner)]}/>
+        }
+      </BinFrame>
+      <footer><button class="primary">"Save what I saw"</button></footer>
+    </form>
+  </main>
+}
+
+view CornerChoices(status: CornerStatus, edit finding: Finding?) {
+  // Pressing the chosen one again leaves the corner out.
+  fn choose(level: Level) {
+    choice = Finding { level, closings: status.closings }
+    @finding = if @finding == choice { none } else { choice }
+  }
+
+  <article class="corner" data-corner={status.corner.name}>
+    <h2>{status.corner.title}</h2>
+    <MealFacts last_meal={status.meal}/>
+    if status.availability is :held_by(name) {
+      <p class="caution">"{name} is about to feed here."</p>
+    }
+    if @finding is some(chosen) and chosen.closings != status.closings {
+      <p class="caution" role="status">"There's new food here since you chose. Look again."</p>
+    }
+    <div class="choices" role="group" aria-label={status.corner.title}>
+      for level in Level.all {
+        <button
+          type="button"
+          aria-label="{status.corner.title}: {level.title}"
+          aria-pressed={@finding == Finding { level, closings: status.closings }}
+          on.click={choose(level)}
+        >
+          <Soil level={level}/>
+          {level.title}
+        </button>
+      }
+    </div>
+  </article>
+}

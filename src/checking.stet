@@ -1,0 +1,11 @@
+// Reporting what's under the lid.
+import server/backend { Tx }
+import ./lid_check { Findings }
+import ./state { State }
+
+export mutation report(edit db: State, edit tx: Tx, findings: Findings) {
+  actor = state.acting_housemate(tx)
+  var bin = copy db.bin_for(actor)
+  lid_check.apply(edit bin, findings, actor.id, tx.now)
+  db.save_bin(actor, bin)
+}

@@ -1,0 +1,97 @@
+import test_tabs { css }
+import server/scenarios { becomes_true, TestClient, wait }
+import ../share/corners { Corner, Level }
+import ./board { headline, tags, tile }
+import ./feeding
+import ./lid_check { Finding }
+import ./main { play }
+import ./people { moved_in }
+
+with scenarios
+
+// Reports one corner, from a board that's up to date.
+pub fn sees(person: TestClient, corner: Corner, level: Level) {
+  closings = person.send(Server.board.status()).corners[Int(corner)].closings
+  var findings: Findings = [none, none, none, none]
+  findings[Int(corner)] = Finding { level, closings }
+  person.send(Server.checking.report(findings))
+}
+
+pub fn feeds(person: TestClient, corner: Corner, half_cups: Int = 4, scraps: Str = "") {
+  person.send(Server.feeding.record(corner, half_cups, scraps))
+}
+
+test "a full bin stays closed for weeks, until a lid check finds food gone" with test_tabs {
+  play(() => {
+    (ann, bo) = (moved_in("Ann"), moved_in("Bo"))
+    for corner in [Corner.front_left, :back_right, :front_right, :back_left] {
+      feeds(ann, corner)
+      wait(24h)
+    }
+
+    wait(24h * 20)
+    tab = bo.open_tab("/")
+    expect headline(tab) == "No, they're still eating"
+    tab.click("Lift the lid and check")
+    tab.click("Back left: Gone")
+    tab.click("Front right: Gone")
+    tab.click("Front left: Partly eaten")
+    tab.click("Save what I saw")
+    expect tab.address() == "/"
+    expect tags(tab) == ["Open", "Untouched", "Feed next", "Partly eaten"]
+    expect tile(tab, :front_left)
+      == ["2 cups", "Fed by Ann, 3 weeks ago", "Bo saw it partly eaten, now"]
+    expect tile(tab, :back_left) == ["Fed by Ann, 3 weeks ago", "Bo saw it gone, now"]
+  })
+}
+
+test "a corner that's fed while someone is choosing isn't reopened" with test_tabs {
+  play(() => {
+    (ann, tab) = (moved_in("Ann"), moved_in("Bo").open_tab("/check"))
+    tab.click("Back left: Gone")
+    feeds(ann, :back_left)
+    expect becomes_true(5s, () => tab.has_text(css("main"), "new food here since you chose"))
+    expect tab.attribute("Back left: Gone", "aria-pressed") == "false"
+    wait(1s)
+    tab.click("Save what I saw")
+    expect tab.has_text(css("main"), "The back left corner has new food since you looked.")
+    tab.click("Back left: Untouched")
+    tab.click("Save what I saw")
+    expect tags(tab)[0] == "Untouched"
+  })
+}
+
+test "a report that arrives after the next feeding saves nothing, in any corner" {
+  play(() => {
+    (ann, bo) = (moved_in("Ann"), moved_in("Bo"))
+    feeds(ann, :back_left)
+    feeds(ann, :back_right)
+    gone = Finding { level: :gone, closings: 1 }
+    sees(ann, :back_right, :gone)
+    feeds(ann, :back_right)
+    expect bo.send(Server.checking.report([gone, gone, none, none])) fails e and e.kind is :invalid
+    corners = bo.send(Server.board.status()).corners
+    expect corners[0].availability is :closed and corners[1].availability is :closed
+  })
+}
+
+test "food that nobody recorded closes its corner" with test_tabs {
+  play(() => {
+    bo = moved_in("Bo")
+    sees(bo, :back_left, :partly_eaten)
+    tab = bo.open_tab("/")
+    expect tags(tab) == ["Partly eaten", "Feed next", "Open", "Open"]
+    expect tile(tab, :back_left) == ["Some food", "Found by Bo, now", "Bo saw it partly eaten, now"]
+  })
+}
+
+test "a choice can be taken back, and an empty check is refused" with test_tabs {
+  play(() => {
+    tab = moved_in("Bo").open_tab("/check")
+    tab.click("Back left: Untouched")
+    wait(1s)
+    tab.click("Back left: Untouched")
+    tab.click("Save what I saw")
+    expect tab.is_visible("Say what you saw in at least one corner.")
+  })
+}

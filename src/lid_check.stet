@@ -1,0 +1,66 @@
+// What a look under the lid does to the bin.
+import calls
+import ../share/corners { Corner, Level }
+import ./bin { Bin, Meal, Patch, Sighting }
+
+// What someone saw in one corner. `closings` is the corner's count at the time that they said so.
+pub data Finding { level: Level, closings: Int }
+
+// One for each corner, in the order of `Corner.all`. It's none for a corner that was left out.
+pub type Findings = [Finding?; 4]
+
+// Food that's seen this soon after "gone" means that the "gone" was a mistake.
+const time_to_correct = 1h
+
+pub fn apply(edit bin: Bin, findings: Findings, reporter_id: Str, now: Moment) {
+  if findings.all(finding => finding is none) {
+    fail calls.invalid("Say what you saw in at least one corner.")
+  }
+
+  for corner in Corner.all {
+    finding = findings[Int(corner)] else continue
+    report(edit bin.patches[Int(corner)], corner, finding, reporter_id, now)
+  }
+}
+
+fn report(edit patch: Patch, corner: Corner, finding: Finding, reporter_id: Str, now: Moment) {
+  // A report about earlier food changes nothing, and any other leaves the corner as it was seen.
+  claim if finding.closings != old patch.closings { fails and patch == old patch }
+  claim if succeeds { patch.is_open() == (finding.level is :gone) }
+
+  // Whoever sees that the food is gone can always reopen the corner.
+  claim if finding.closings == old patch.closings and finding.level is :gone { succeeds }
+
+  if finding.closings != patch.closings {
+    fail calls.invalid("The {corner.label} corner has new food since you looked. Check it again.")
+  }
+
+  sighting = Sighting { level: finding.level, reporter_id, seen_at: now }
+  if not patch.is_open() {
+    if edit patch.meal is some(meal) { meal.sighting = sighting }
+  } else if finding.level is not :gone {
+    if patch.is_held_by_another(reporter_id, now) {
+      fail calls.invalid("Someone is feeding the {corner.label} corner, so leave that one out.")
+    }
+
+    patch = Patch { meal: meal_behind(patch, sighting), closings: patch.closings + 1 }
+  }
+}
+
+// The meal that explains a sighting of food in an open corner.
+fn meal_behind(patch: Patch, sighting: Sighting) -> Meal {
+  if patch.meal is some(meal)
+      and meal.sighting is some(gone)
+      and sighting.seen_at - gone.seen_at < time_to_correct {
+    return Meal { ..meal, sighting }
+  }
+
+  Meal {
+    number: patch.meal_number() + 1,
+    feeder_id: sighting.reporter_id,
+    buried_at: sighting.seen_at,
+    was_found: true,
+    amount: none,
+    sighting,
+  }
+}
