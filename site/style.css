@@ -35,7 +35,7 @@ fieldset[name=code] { display: contents }
   background: #3f5a3a;
   color: #fbf3e4;
 }
-.bin-front { grid-area: front; text-align: center; font-size: 0.72rem; letter-spacing: 0.14em; text-transform: uppercase }
+.bin-front { grid-area: front; max-width: none; text-align: center; font-size: 0.72rem; letter-spacing: 0.14em; text-transform: uppercase }
 [data-corner=back_left] { grid-area: back_left }
 [data-corner=back_right] { grid-area: back_right }
 [data-corner=front_right] { grid-area: front_right }
@@ -44,7 +44,7 @@ fieldset[name=code] { display: contents }
 .corner {
   display: flex;
   flex-direction: column;
-  gap: 0.4rem;
+  gap: 0.25rem;
   min-width: 0;
   min-height: 12.5rem;
   padding: 0.85rem;
@@ -62,9 +62,9 @@ fieldset[name=code] { display: contents }
 .corner button { align-self: start; border-color: #fbf3e466; background: #ffffff14; color: inherit }
 .corner button:hover { background: #ffffff2b }
 
-.corner p { margin: 0; font-size: 0.9rem; line-height: 1.3 }
+.corner p { margin: 0; max-width: none; font-size: 0.9rem; line-height: 1.3 }
 .corner .faint { color: #dcc9b0; font-size: 0.82rem }
-.soil { flex: 1; width: 100%; height: 4.5rem; min-height: 4.5rem }
+.soil { flex: 1 0 4.5rem; width: 100%; height: 0 }
 .little-worm { fill: none; stroke: #e5938c; stroke-width: 5; stroke-linecap: round }
 
 .tag { padding: 0.1rem 0.6rem; border-radius: 1rem; background: #ffffff24; font-size: 0.8rem; font-weight: 600 }

@@ -14,7 +14,7 @@ fn Change.in_every_corner(self, rule: fn(Patch, Patch) -> Bool) -> Bool {
 pub fn Change.respects_claims(self) -> Bool {
   @in_every_corner((before, after) => {
     hold = before.hold else return true
-    is_left_alone = after.hold == hold and after.is_open() == before.is_open()
+    is_left_alone = after.hold == hold and (after.is_open() or not before.is_open())
     hold.holder_id == @user_id or hold.until <= @now or is_left_alone
   })
 }

@@ -38,7 +38,7 @@ test "a full bin stays closed for weeks, until a lid check finds food gone" with
     tab.click("Front left: Partly eaten")
     tab.click("Save what I saw")
     expect tab.address() == "/"
-    expect tags(tab) == ["Open", "Untouched", "Feed next", "Partly eaten"]
+    expect tags(tab) == ["Open", "Has food", "Feed next", "Partly eaten"]
     expect tile(tab, :front_left)
       == ["2 cups", "Fed by Ann, 3 weeks ago", "Bo saw it partly eaten, now"]
     expect tile(tab, :back_left) == ["Fed by Ann, 3 weeks ago", "Bo saw it gone, now"]

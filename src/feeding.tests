@@ -85,7 +85,7 @@ test "a housemate claims a corner, buries scraps there, and closes it" with test
     tab.click("Half a cup less")
     tab.type("What was it? (optional)", "apple cores")
     tab.click("I buried 2½ cups")
-    expect tags(tab) == ["Untouched", "Feed next", "Open", "Open"]
+    expect tags(tab) == ["Has food", "Feed next", "Open", "Open"]
     expect tile(tab, :back_left) == ["2½ cups of apple cores", "Fed by Ann, now"]
   })
 }
@@ -140,7 +140,7 @@ test "feedings and claims outlast a restart" with test_tabs {
     ann.send(Server.feeding.claim_corner(:back_right))
     kill()
     start([])
-    expect tags(bo.open_tab("/")) == ["Untouched", "Claimed by Ann", "Feed next", "Open"]
+    expect tags(bo.open_tab("/")) == ["Has food", "Claimed by Ann", "Feed next", "Open"]
   })
 }
 

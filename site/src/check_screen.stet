@@ -28,6 +28,7 @@ view CheckScreen() at "/check" in Shell {
       </hgroup>
       <BinFrame>
         for listed in @status.corners {
+          // allow(old-index): each corner always has the same position.
           <CornerChoices status={listed} finding={edit @findings[Int(listed.corner)]}/>
         }
       </BinFrame>

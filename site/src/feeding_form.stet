@@ -18,6 +18,7 @@ pub view FeedingForm(corner: Corner, suggested: Amount) {
     )
   }
 
+  // allow(unchecked-edit): this adds a feeding, and its amount starts as a suggestion.
   <form on.submit={await record(form)}>
     <AmountStepper amount={@amount} on.change={@amount = value}/>
     <Field
