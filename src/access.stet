@@ -25,4 +25,20 @@ pub fn State.bin_for(self, _viewer: Housemate) -> read Bin { @bin }
 // The one who is making this change. The rules know them by `tx`, and so must a proof.
 pub fn acting_housemate(tx: saved_state.Tx) -> Housemate { admit(tx.user_id, tx.role) }
 
+pub fn acting_keeper(tx: saved_state.Tx) -> Housemate {
+  actor = acting_housemate(tx)
+  check_keeper(actor)
+  actor
+}
+
+fn check_keeper(caller: Housemate) {
+  if not caller.is_keeper { fail calls.forbidden("That's only for the bin's keeper.") }
+}
+
+pub fn keeper(user: User) -> Housemate {
+  viewer = housemate(user)
+  check_keeper(viewer)
+  viewer
+}
+
 pub fn State.save_bin(edit self, _actor: Housemate, take bin: Bin) { @bin = bin }

@@ -43,7 +43,7 @@ fn set_up_users(name: Str) -> Customer {
   Customer {
     people: [user],
     staff: [copy keeper],
-    staff_only: ["/_calls/people/*"],
+    staff_only: ["/_calls/people/*", "/_calls/keeping/*"],
     refused: [(signed_out, "/_calls/account/profile"), (newcomer, only_for_housemates)],
     leavers: [(leaver, keeper.new_call(Server.people.set_disabled(leaver_id, true)))],
   }

@@ -5,6 +5,9 @@ import ../share/cups { Amount }
 
 pub type Scraps = Text where it.char_count() <= 80, "Describe the scraps in up to 80 characters."
 
+pub type Reason = Text
+  where not it.is_blank() and it.char_count() <= 200, "Say why, in up to 200 characters."
+
 // What someone saw of a meal when they lifted the lid.
 pub data Sighting { level: Level, reporter_id: Text, seen_at: Moment }
 
@@ -62,7 +65,12 @@ fn Patch.was_fed_before(self, other: Patch) -> Bool {
   if @meal is some(ours) { ours.buried_at < theirs.buried_at } else { true }
 }
 
-pub data Bin { patches: [Patch; 4] = [Patch {}, Patch {}, Patch {}, Patch {}] }
+pub data Pause { keeper_id: Text, since: Moment, reason: Reason }
+
+pub data Bin {
+  patches: [Patch; 4] = [Patch {}, Patch {}, Patch {}, Patch {}],
+  pause: Pause? = none,
+}
 
 pub fn Bin.patch(self, corner: Corner) -> read Patch { @patches[Int(corner)] }
 
@@ -95,10 +103,17 @@ pub fn Bin.corner_claimed_by(self, person_id: Str) -> Corner? {
 // can.
 fn Bin.check_usable(self, corner: Corner, person_id: Str, now: Moment) {
   claim succeeds
-    == (@patch(corner).is_open()
+    == (@pause is none
+      and @patch(corner).is_open()
       and (@patch(corner).hold is not some(hold)
         or hold.until <= now
         or hold.holder_id == person_id))
+
+  if @pause is not none {
+    fail calls.invalid(
+      "The keeper has paused feeding. If you've already buried something, report it in a lid check."
+    )
+  }
 
   if not @patch(corner).is_open() {
     fail calls.invalid("The {corner.label} corner has food in it. Choose another.")
@@ -133,4 +148,10 @@ pub fn Bin.feed(
   number = @patch(corner).meal_number() + 1
   meal = Meal { number, feeder_id, buried_at: now, amount, scraps }
   @patches[Int(corner)] = Patch { meal, closings: @patch(corner).closings + 1 }
+}
+
+pub fn Bin.call_pause(edit self, keeper_id: Str, now: Moment, reason: Reason) {
+  if @pause is not none { fail calls.invalid("Feeding is already paused.") }
+  @pause = Pause { keeper_id, since: now, reason }
+  for corner in Corner.all { @patches[Int(corner)].hold = none }
 }

@@ -11,8 +11,9 @@ fn Change.in_every_corner(self, rule: fn(Patch, Patch) -> Bool) -> Bool {
   rule(was[0], now[0]) and rule(was[1], now[1]) and rule(was[2], now[2]) and rule(was[3], now[3])
 }
 
+// A pause ends everyone's claims.
 pub fn Change.respects_claims(self) -> Bool {
-  @in_every_corner((before, after) => {
+  @after.pause is not none or @in_every_corner((before, after) => {
     hold = before.hold else return true
     is_left_alone = after.hold == hold and (after.is_open() or not before.is_open())
     hold.holder_id == @user_id or hold.until <= @now or is_left_alone
@@ -56,5 +57,14 @@ pub fn Change.counts_closings(self) -> Bool {
   @in_every_corner((before, after) => {
     has_closed = before.is_open() and not after.is_open()
     if has_closed { after.closings > before.closings } else { after.closings == before.closings }
+  })
+}
+
+// Food that's found in a lid check was there already, so that isn't feeding.
+pub fn Change.obeys_pause(self) -> Bool {
+  if @before.pause is none and @after.pause is none { return true }
+  @in_every_corner((before, after) => {
+    is_unfed = after.meal?.number == before.meal?.number or after.meal?.was_found == true
+    is_unfed and (after.hold is none or after.hold == before.hold)
   })
 }

@@ -3,15 +3,16 @@ import server/backend { Now, User }
 import ../share/corners { Corner, Level }
 import ../share/cups { Amount }
 import ./account
-import ./bin { Bin, Meal }
+import ./bin { Meal, Pause }
 import ./state { Housemate, State }
 
+pub data ShownPause { keeper: Text, since: Moment, reason: Text }
 pub data OwnClaim { corner: Corner, until: Moment, has_lapsed: Bool }
 
 // The board's answer to "can I feed them?", for the person who is asking.
-pub type Verdict = feed(Corner) | yours(OwnClaim) | all_claimed | full
+pub type Verdict = paused(ShownPause) | feed(Corner) | yours(OwnClaim) | all_claimed | full
 
-pub type Availability = suggested | free | held_by_you | held_by(Text) | closed
+pub type Availability = suggested | free | held_by_you | held_by(Text) | resting | closed
 
 pub data ShownSighting { level: Level, reporter: Text, seen_at: Moment }
 
@@ -33,13 +34,13 @@ pub data CornerStatus {
   meal: ShownMeal?,
 }
 
-pub data Board { verdict: Verdict, corners: List<CornerStatus> }
+pub data Board { verdict: Verdict, corners: List<CornerStatus>, may_lift_pause: Bool }
 
 export query status(user: User, db: State, now: Now) -> Board {
   viewer = state.housemate(user)
   bin = db.bin_for(viewer)
   Board {
-    verdict: verdict(bin, viewer.id, now),
+    verdict: verdict(db, viewer, now),
     corners: Corner.all.map(corner => CornerStatus {
       corner,
       availability: availability(db, viewer, corner, now),
@@ -47,13 +48,24 @@ export query status(user: User, db: State, now: Now) -> Board {
       closings: bin.patch(corner).closings,
       meal: bin.patch(corner).meal.map(meal => shown_meal(db, meal)),
     }),
+    may_lift_pause: viewer.is_keeper,
   }
 }
 
-fn verdict(bin: Bin, viewer_id: Str, now: Moment) -> Verdict {
-  claim if result is :feed(corner) { bin.next_corner(now) == corner }
+pub fn shown_pause(db: State, pause: Pause) -> ShownPause {
+  keeper = account.name_of(db, pause.keeper_id)
+  ShownPause { keeper, since: pause.since, reason: pause.reason }
+}
 
-  if bin.corner_claimed_by(viewer_id) is some(corner) and bin.patch(corner).hold is some(hold) {
+fn verdict(db: State, viewer: Housemate, now: Moment) -> Verdict {
+  // The board only invites someone to the next corner, and never during a pause.
+  claim if result is :feed(corner) {
+    db.bin_for(viewer).pause is none and db.bin_for(viewer).next_corner(now) == corner
+  }
+
+  bin = db.bin_for(viewer)
+  if bin.pause is some(pause) { return :paused(shown_pause(db, pause)) }
+  if bin.corner_claimed_by(viewer.id) is some(corner) and bin.patch(corner).hold is some(hold) {
     return :yours(OwnClaim { corner, until: hold.until, has_lapsed: hold.until <= now })
   }
 
@@ -65,6 +77,7 @@ fn availability(db: State, viewer: Housemate, corner: Corner, now: Moment) -> Av
   bin = db.bin_for(viewer)
   patch = bin.patch(corner)
   if not patch.is_open() { return :closed }
+  if bin.pause is not none { return :resting }
   if patch.is_held(now) and patch.hold is some(hold) {
     if hold.holder_id == viewer.id { return :held_by_you }
     return :held_by(account.name_of(db, hold.holder_id))

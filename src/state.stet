@@ -56,6 +56,12 @@ pub State is saved_state.Stored {
       tx.keeps_rule("only a housemate changes the bin", is_housemate or bin == before.bin)
     proved require kept_strangers_out
 
+    kept_pause = tx.keeps_rule(
+      "only a keeper calls or lifts a pause",
+      is_keeper or bin.pause == before.bin.pause,
+    )
+    proved require kept_pause
+
     change = Change { before: before.bin, after: bin, user_id: tx.user_id, now: tx.now }
     kept_claims = tx.keeps_rule("nobody takes a corner that's claimed", change.respects_claims())
     proved require kept_claims
@@ -66,6 +72,9 @@ pub State is saved_state.Stored {
 
     kept_feeding = tx.keeps_rule("only an open corner is fed", change.feeds_only_open_corners())
     proved require kept_feeding
+
+    kept_resting = tx.keeps_rule("nobody feeds or claims during a pause", change.obeys_pause())
+    proved require kept_resting
 
     kept_reopening = tx.keeps_rule(
       "a corner reopens only when someone sees that its food is gone",

@@ -1,7 +1,7 @@
 // These tests break each rule in `State.rules` on purpose. The mutations never do, so nothing else
 // would notice if a rule were weakened or removed.
 import ../share/corners { Level }
-import ./bin { day, fed_on, Hold, Meal, Patch, Sighting }
+import ./bin { day, fed_on, Hold, Meal, Patch, Pause, Sighting }
 
 // The corners of `sample_state`.
 const has_food = 0
@@ -17,8 +17,14 @@ fn sample_state() -> State {
 }
 
 // Returns the name of the first rule that this edit breaks, or "" if it breaks none.
-fn broken_rule(user_id: Str, role: Role = :housemate, make_edit: fn(edit State)) -> Text {
-  before = sample_state()
+fn broken_rule(
+  user_id: Str,
+  role: Role = :housemate,
+  pause: Pause? = none,
+  make_edit: fn(edit State),
+) -> Text {
+  var before = sample_state()
+  before.bin.pause = pause
   var after = copy before, tx = saved_state.fake_tx(user_id, today(), role.rank())
   make_edit(edit after)
   saved_state.run_rules(before, after, edit tx)
@@ -95,4 +101,23 @@ test "a corner counts its closings" {
     force_meal(edit db, never_fed, "bo")
     db.bin.patches[never_fed].closings = 0
   }).contains("closings")
+}
+
+fn flies() -> Pause {
+  Pause { keeper_id: "kim", since: today(), reason: "Fruit flies" }
+}
+
+test "only a keeper calls or lifts a pause" {
+  rule = "only a keeper calls or lifts a pause"
+  expect broken_rule("kim", :keeper, db => db.bin.pause = flies()) == ""
+  expect broken_rule("kim", :keeper, flies(), db => db.bin.pause = none) == ""
+  expect broken_rule("bo", db => db.bin.pause = flies()) == rule
+  expect broken_rule("bo", pause: flies(), db => db.bin.pause = none) == rule
+}
+
+test "nobody feeds or claims during a pause" {
+  (role, rule) = (each(Role.housemate, Role.keeper), "nobody feeds or claims during a pause")
+  expect broken_rule("bo", role, flies(), db => force_meal(edit db, never_fed, "bo")) == rule
+  expect broken_rule("bo", role, flies(), db => force_hold(edit db, never_fed, "bo")) == rule
+  expect broken_rule("bo", role, flies(), db => force_sighting(edit db, :gone, "bo")) == ""
 }

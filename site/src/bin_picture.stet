@@ -75,6 +75,7 @@ view CornerTag(status: CornerStatus) {
     :free => <span class="tag">"Open"</span>
     :held_by_you => <span class="tag go">"Yours"</span>
     :held_by(name) => <span class="tag held">"Claimed by {name}"</span>
+    :resting => <span class="tag">"Paused"</span>
     :closed => <span class="tag closed">{status.meal?.sighting?.level.title else "Has food"}</span>
   }
 }

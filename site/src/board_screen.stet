@@ -10,7 +10,7 @@ view BoardScreen() at "/" in Shell {
   <title>"Are the Worms Hungry?"</title>
   <main class="flow">
     <div class="board">
-      <VerdictCard verdict={@status.verdict}/>
+      <VerdictCard status={@status}/>
       <BinPicture corners={@status.corners}/>
     </div>
   </main>

@@ -33,6 +33,7 @@ pub view Shell(children: view()) in Layout {
         <NavLink to="/" section="" icon={icons.layout_grid} label="Board"/>
         <NavLink to="/check" section="check" icon={icons.eye} label="Lid check"/>
         if @profile.is_keeper {
+          <NavLink to="/keeper" section="keeper" icon={icons.shovel} label="Keeper"/>
           <NavLink to="/people" section="people" icon={icons.users} label="People"/>
         }
       </nav>

@@ -2,13 +2,23 @@
 import locale
 import ../../share/corners { claim_minutes, Corner }
 import ../../share/cups
-import ../../src/board { OwnClaim, Verdict }
+import ../../src/board { Board, OwnClaim }
 import ../../src/feeding
 import ./feeding_form { FeedingForm }
+import ./pausing { LiftPauseButton, PauseNotice }
 
-pub view VerdictCard(verdict: Verdict) {
+pub view VerdictCard(status: Board) {
   <div class="card stack verdict">
-    match verdict {
+    match status.verdict {
+      :paused(pause) => {
+        <h1>"No, feeding is paused"</h1>
+        <PauseNotice pause={pause}/>
+        if status.may_lift_pause {
+          <LiftPauseButton pause={pause}/>
+        } else {
+          <p class="muted">"Only the keeper can lift a pause. Lid checks still help."</p>
+        }
+      }
       :feed(corner) => <Invitation corner={corner} key={corner}/>
       :yours(own) => <YourCorner own={own} key={own.corner}/>
       :all_claimed => {

@@ -1,0 +1,88 @@
+import tasks
+import test_tabs { css }
+import server/scenarios { becomes_true, kill, start, TestClient, wait }
+import ./account { signed_in }
+import ./board { headline, tags }
+import ./checking { feeds, sees }
+import ./main { play }
+import ./people { invited, moved_in }
+import ./feeding
+
+with scenarios
+
+pub fn seen_pause(keeper: TestClient) -> Seen<ShownPause> {
+  Seen.of(keeper.send(Server.keeping.overview()).pause else panic("there's no pause"))
+}
+
+test "a pause stops the house and ends its claims, until the keeper lifts it" with test_tabs {
+  play(() => {
+    (keeper, ann) = (signed_in("keeper").open_tab("/"), moved_in("Ann").open_tab("/"))
+    ann.click("Claim front left instead")
+    keeper.click("Keeper")
+    keeper.type("Tell the house why", "Fruit flies")
+    keeper.click("Pause feeding")
+    expect becomes_true(5s, () => headline(ann) == "No, feeding is paused")
+    expect ann.texts(css(".pause-reason p")) == ["“Fruit flies”", "Keeper, now"]
+    expect tags(ann) == ["Paused", "Paused", "Paused", "Paused"]
+    expect ann.count(css("main button")) == 0
+
+    keeper.click("Board")
+    keeper.click("Lift the pause")
+    expect becomes_true(5s, () => tags(ann) == ["Feed next", "Open", "Open", "Open"])
+  })
+}
+
+test "a pause outlasts time, a restart and an empty bin, and binds the keeper too" {
+  play(() => {
+    (keeper, ann) = (signed_in("keeper"), moved_in("Ann"))
+    feeds(ann, :back_left)
+    keeper.send(Server.keeping.call_pause("Too wet"))
+    wait(24h * 20)
+    kill()
+    start([])
+    sees(ann, :back_left, :gone)
+    for person in [keeper, ann] {
+      expect feeds(person, :back_left) fails e and e.message.contains("paused feeding")
+      expect person.send(Server.feeding.claim_corner(:back_right)) fails e
+        and e.message.contains("paused feeding")
+    }
+  })
+}
+
+test "a housemate can't call or lift a pause, or open the keeper's screen" with test_tabs {
+  play(() => {
+    (keeper, ann, refusal) =
+      (signed_in("keeper"), moved_in("Ann"), "That's only for the bin's keeper.")
+    expect ann.send(Server.keeping.call_pause("Mine")) fails e and e.message == refusal
+    keeper.send(Server.keeping.call_pause("Too wet"))
+    expect ann.send(Server.keeping.lift_pause(seen_pause(keeper))) fails e and e.message == refusal
+    expect headline(ann.open_tab("/keeper")) == refusal
+  })
+}
+
+test "one keeper doesn't replace or lift another's pause without having seen it" {
+  play(() => {
+    (first, (second, _)) = (signed_in("keeper"), invited("Kim", :keeper))
+    first.send(Server.keeping.call_pause("Too wet"))
+    expect second.send(Server.keeping.call_pause("Mites")) fails e and e.message.contains("already")
+    earlier = seen_pause(first)
+    second.send(Server.keeping.lift_pause(earlier))
+    second.send(Server.keeping.call_pause("Mites"))
+    expect first.send(Server.keeping.lift_pause(earlier)) fails e and e.code == "changed_elsewhere"
+  })
+}
+
+test "a claim that races a pause never outlasts it" {
+  play(() => {
+    simulate(only: [], () => {
+      (keeper, ann) = (signed_in("keeper"), moved_in("Ann"))
+      _ = tasks.map_index(2, i => match i {
+        0 => ann.post_call(Server.feeding.claim_corner(:back_left))
+        else => keeper.post_call(Server.keeping.call_pause("Too wet"))
+      })
+
+      keeper.send(Server.keeping.lift_pause(seen_pause(keeper)))
+      expect ann.send(Server.board.status()).verdict == :feed(:back_left)
+    })
+  })
+}
