@@ -35,6 +35,6 @@ The brief is silent on these. Each has the answer that the app gives today.
 - Food that's reported in an open corner closes it. Within an hour of the report that said "gone", that corrects the report. Later, it counts as a feeding of unknown size, made when it was found.
 - Nobody can report food in a corner that someone else holds, since it's probably theirs and about to be recorded.
 - The suggested amount tops the bin up to one week's food. Untouched food counts in full, partly eaten food as half, and food of unknown size as one cup. A week's food is taken to be at least one cup. With a week's food in the bin already, the board says that the worms are well fed, and suggests half a cup.
-- A bin that was first fed under three weeks ago is averaged over the weeks that it has begun. Food counts as finished on the day that it's seen gone.
+- The average goes back to the earliest burial among the feedings that it counts, but over no fewer than 7 days and no more than 21, and is rounded down to a half cup. Food counts as finished on the day that it's seen gone.
 - A corner is lingering once its food is 10 days old, and unchecked once it has had food for 3 days with no report. A keeper can change both numbers.
 - An amount can be corrected until its corner is fed again.

@@ -41,4 +41,19 @@ pub fn keeper(user: User) -> Housemate {
   viewer
 }
 
-pub fn State.save_bin(edit self, _actor: Housemate, take bin: Bin) { @bin = bin }
+// Saves the bin, and files away each meal that a new one has replaced.
+pub fn State.save_bin(edit self, _actor: Housemate, edit tx: saved_state.Tx, take bin: Bin) {
+  for corner in Corner.all {
+    meal = @bin.patch(corner).meal else continue
+    if bin.patch(corner).meal_number() == meal.number { continue }
+    finished_at = meal.finished_at() else panic("only a finished meal is replaced")
+    @past_meals.insert((finished_at, tx.new_id()), CornerMeal { corner, meal })
+  }
+
+  @bin = bin
+}
+
+// Each corner's last meal, and every earlier one that was finished at `since` or later.
+pub fn State.meals_since(self, _viewer: Housemate, since: Moment) -> List<Meal> {
+  @bin.meals() + @past_meals.all().from(since).map(row => row.value().meal)
+}

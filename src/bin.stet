@@ -25,6 +25,11 @@ pub data Meal {
 
 pub fn Meal.level(self) -> Level { @sighting?.level else :untouched }
 
+pub fn Meal.finished_at(self) -> Moment? {
+  sighting = try @sighting
+  if sighting.level is :gone { sighting.seen_at } else { none }
+}
+
 // Someone's claim on a corner. It's kept once it has lapsed, so that they can be reminded of it.
 pub data Hold { holder_id: Text, until: Moment }
 
@@ -73,6 +78,9 @@ pub data Bin {
 }
 
 pub fn Bin.patch(self, corner: Corner) -> read Patch { @patches[Int(corner)] }
+
+// The last meal of each corner that has had one.
+pub fn Bin.meals(self) -> List<Meal> { @patches.filter_map(patch => patch.meal) }
 
 // The corner to suggest, which is the free one that was fed longest ago.
 pub fn Bin.next_corner(self, now: Moment) -> Corner? {

@@ -3,6 +3,7 @@ import server/backend { Now, User }
 import ../share/corners { Corner, Level }
 import ../share/cups { Amount }
 import ./account
+import ./appetite { Appetite }
 import ./bin { Meal, Pause }
 import ./state { Housemate, State }
 
@@ -34,7 +35,12 @@ pub data CornerStatus {
   meal: ShownMeal?,
 }
 
-pub data Board { verdict: Verdict, corners: List<CornerStatus>, may_lift_pause: Bool }
+pub data Board {
+  verdict: Verdict,
+  corners: List<CornerStatus>,
+  appetite: Appetite,
+  may_lift_pause: Bool,
+}
 
 export query status(user: User, db: State, now: Now) -> Board {
   viewer = state.housemate(user)
@@ -48,6 +54,7 @@ export query status(user: User, db: State, now: Now) -> Board {
       closings: bin.patch(corner).closings,
       meal: bin.patch(corner).meal.map(meal => shown_meal(db, meal)),
     }),
+    appetite: appetite.estimate(bin, db.meals_since(viewer, appetite.recent_since(now)), now),
     may_lift_pause: viewer.is_keeper,
   }
 }

@@ -1,6 +1,7 @@
 // Helpers that read the board as a person would, and the board's own tests.
 import test_tabs { BrowserTab, css }
-import server/scenarios
+import server/scenarios { wait }
+import ./checking { feeds, sees }
 import ./main { play }
 import ./people { moved_in }
 
@@ -20,5 +21,45 @@ test "a new bin is hungry, and starts at the back left" with scenarios, test_tab
     expect headline(tab) == "Yes, they're hungry!"
     expect tab.texts(css(".corner h2")) == ["Back left", "Back right", "Front right", "Front left"]
     expect tags(tab) == ["Feed next", "Open", "Open", "Open"]
+    expect tab.texts(css(".lead")) == ["Bury about 1 cup in the back left corner."]
+  })
+}
+
+test "the amount follows what was finished, even in corners that have been fed again"
+    with scenarios, test_tabs {
+  play(() => {
+    ann = moved_in("Ann")
+    feeds(ann, :back_left, 9)
+    wait(24h * 5)
+    sees(ann, :back_left, :gone)
+    feeds(ann, :back_left, 11)
+    wait(24h * 9)
+    sees(ann, :back_left, :gone)
+    feeds(ann, :back_right, 6)
+    sees(ann, :back_right, :partly_eaten)
+
+    // 10 cups in 14 days is 5 a week, and half of the 3 in the back right are left.
+    tab = ann.open_tab("/")
+    expect tab.texts(css(".appetite dd")) == ["5 cups", "1½ cups", "3½ cups"]
+    expect tab.has_text(css(".appetite"), "They finished 10 cups in the last 14 days.")
+    expect tab.texts(css(".lead")) == ["Bury about 3½ cups in the front right corner."]
+
+    tab.click("Claim the front right corner")
+    tab.click("I buried 3½ cups")
+    expect headline(tab) == "Not really, they're well fed"
+    expect tab.has_text(css(".lead"), "bury just ½ cup in the front left corner.")
+    expect tab.texts(css(".appetite dd")) == ["5 cups", "5 cups", "0 cups"]
+  })
+}
+
+test "a gone that was a mistake doesn't count as finished" with scenarios {
+  play(() => {
+    ann = moved_in("Ann")
+    feeds(ann, :back_left, 8)
+    sees(ann, :back_left, :gone)
+    expect ann.send(Server.board.status()).appetite.finished == 8
+    sees(ann, :back_left, :untouched)
+    corrected = ann.send(Server.board.status()).appetite
+    expect corrected.finished == 0 and corrected.uneaten == 8
   })
 }

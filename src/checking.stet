@@ -7,5 +7,5 @@ export mutation report(edit db: State, edit tx: Tx, findings: Findings) {
   actor = state.acting_housemate(tx)
   var bin = copy db.bin_for(actor)
   lid_check.apply(edit bin, findings, actor.id, tx.now)
-  db.save_bin(actor, bin)
+  db.save_bin(actor, edit tx, bin)
 }

@@ -9,7 +9,7 @@ export mutation claim_corner(edit db: State, edit tx: Tx, corner: Corner) {
   actor = state.acting_housemate(tx)
   var bin = copy db.bin_for(actor)
   bin.hold(corner, actor.id, tx.now)
-  db.save_bin(actor, bin)
+  db.save_bin(actor, edit tx, bin)
 }
 
 // This does nothing if the corner isn't the caller's any more.
@@ -17,7 +17,7 @@ export mutation release_corner(edit db: State, edit tx: Tx, corner: Corner) {
   actor = state.acting_housemate(tx)
   var bin = copy db.bin_for(actor)
   bin.release(corner, actor.id)
-  db.save_bin(actor, bin)
+  db.save_bin(actor, edit tx, bin)
 }
 
 export mutation record(
@@ -30,5 +30,5 @@ export mutation record(
   actor = state.acting_housemate(tx)
   var bin = copy db.bin_for(actor)
   bin.feed(corner, actor.id, tx.now, amount, scraps)
-  db.save_bin(actor, bin)
+  db.save_bin(actor, edit tx, bin)
 }

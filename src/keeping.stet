@@ -16,7 +16,7 @@ export mutation call_pause(edit db: State, edit tx: Tx, reason: Reason) {
   keeper = state.acting_keeper(tx)
   var bin = copy db.bin_for(keeper)
   bin.call_pause(keeper.id, tx.now, reason)
-  db.save_bin(keeper, bin)
+  db.save_bin(keeper, edit tx, bin)
 }
 
 // `seen` keeps a screen that's out of date from lifting a newer pause.
@@ -26,5 +26,5 @@ export mutation lift_pause(edit db: State, edit tx: Tx, seen: Seen<ShownPause>) 
   pause = bin.pause else return
   seen.check_unchanged(board.shown_pause(db, pause))
   bin.pause = none
-  db.save_bin(keeper, bin)
+  db.save_bin(keeper, edit tx, bin)
 }

@@ -7,8 +7,9 @@ import server/backend { User }
 import server/members
 import server/saved_state
 import server/store
+import ../share/corners { Corner }
 import ../share/joining { waiting_code }
-import ./bin { Bin }
+import ./bin { Bin, Meal }
 import ./bin_rules { Change }
 import ./roles { Role }
 
@@ -16,11 +17,16 @@ import ./roles { Role }
 pub type UserName = Text
   where not it.is_blank() and it.char_count() <= 100, "Enter a name of up to 100 characters."
 
+pub data CornerMeal { corner: Corner, meal: Meal }
+
 // Only the names are public. The rest is reached through access.stet.
 pub type State {
   // By user id. Show these to others, and not email addresses.
   pub names: store.Table<Text, UserName> = store.Table(),
   bin: Bin = Bin {},
+
+  // The meals that newer ones have replaced, by when they were finished and then by an id.
+  past_meals: store.Table<(Moment, Text), CornerMeal> = store.Table(),
 }
 
 pub State is store.Tables
@@ -45,7 +51,7 @@ pub State is saved_state.Stored {
   // This runs after every change, whichever mutation, job or sign-up made it. If a rule is broken,
   // nothing is saved.
   fn rules(before: State, after: State, edit tx: saved_state.Tx) {
-    State { names, bin } = after
+    State { names, bin, past_meals } = after
     is_keeper = tx.role >= Role.keeper.rank()
 
     only_own_name = names.all_changes(before.names, (member_id, _, _) => member_id == tx.user_id)
@@ -87,5 +93,9 @@ pub State is saved_state.Stored {
 
     kept_closings = tx.keeps_rule("a corner counts its closings", change.counts_closings())
     proved require kept_closings
+
+    is_past_fixed = past_meals.all_old_rows(before.past_meals, _ => false)
+    kept_past = tx.keeps_rule("the past is never rewritten", is_past_fixed)
+    proved require kept_past
   }
 }

@@ -13,7 +13,17 @@ fn today() -> Moment { day(10) }
 
 fn sample_state() -> State {
   held = Patch { hold: Hold { holder_id: "ann", until: today() + 5m } }
-  State { bin: Bin { patches: [fed_on(1, :partly_eaten), fed_on(2, :gone), held, Patch {}] } }
+  var sample = State {
+    bin: Bin { patches: [fed_on(1, :partly_eaten), fed_on(2, :gone), held, Patch {}] },
+  }
+
+  sample.past_meals.insert((day(1), "old"), past_meal(4))
+  sample
+}
+
+fn past_meal(half_cups: Int) -> CornerMeal {
+  meal = Meal { number: 1, feeder_id: "bo", buried_at: day(0), amount: half_cups }
+  CornerMeal { corner: :back_left, meal }
 }
 
 // Returns the name of the first rule that this edit breaks, or "" if it breaks none.
@@ -120,4 +130,11 @@ test "nobody feeds or claims during a pause" {
   expect broken_rule("bo", role, flies(), db => force_meal(edit db, never_fed, "bo")) == rule
   expect broken_rule("bo", role, flies(), db => force_hold(edit db, never_fed, "bo")) == rule
   expect broken_rule("bo", role, flies(), db => force_sighting(edit db, :gone, "bo")) == ""
+}
+
+test "the past is never rewritten" {
+  rule = "the past is never rewritten"
+  expect broken_rule("bo", db => db.past_meals.put((day(1), "new"), past_meal(9))) == ""
+  expect broken_rule("bo", :keeper, db => db.past_meals.put((day(1), "old"), past_meal(9))) == rule
+  expect broken_rule("bo", :keeper, db => db.past_meals.remove((day(1), "old"))) == rule
 }

@@ -1,5 +1,6 @@
 // The status board: the answer to "can I feed them?", beside a picture of the bin.
 import ../../src/board
+import ./appetite_card { AppetiteCard }
 import ./bin_picture { BinPicture }
 import ./layout { Shell }
 import ./verdict { VerdictCard }
@@ -13,5 +14,6 @@ view BoardScreen() at "/" in Shell {
       <VerdictCard status={@status}/>
       <BinPicture corners={@status.corners}/>
     </div>
+    <AppetiteCard appetite={@status.appetite}/>
   </main>
 }

@@ -2,6 +2,7 @@
 import locale
 import ../../share/corners { claim_minutes, Corner }
 import ../../share/cups
+import ../../src/appetite { Appetite }
 import ../../src/board { Board, OwnClaim }
 import ../../src/feeding
 import ./feeding_form { FeedingForm }
@@ -19,8 +20,8 @@ pub view VerdictCard(status: Board) {
           <p class="muted">"Only the keeper can lift a pause. Lid checks still help."</p>
         }
       }
-      :feed(corner) => <Invitation corner={corner} key={corner}/>
-      :yours(own) => <YourCorner own={own} key={own.corner}/>
+      :feed(corner) => <Invitation corner={corner} appetite={status.appetite} key={corner}/>
+      :yours(own) => <YourCorner own={own} suggested={status.appetite.suggested} key={own.corner}/>
       :all_claimed => {
         <h1>"Someone's on it"</h1>
         <p class="lead">"Every open corner is claimed. Keep your scraps for now."</p>
@@ -35,16 +36,28 @@ pub view VerdictCard(status: Board) {
   </div>
 }
 
-view Invitation(corner: Corner) {
-  <h1>"Yes, they're hungry!"</h1>
-  <p class="lead">"Use the " <strong>{corner.label}</strong> " corner."</p>
+view Invitation(corner: Corner, appetite: Appetite) {
+  live amount = cups.text(appetite.suggested)
+
+  if appetite.room > 0 {
+    <h1>"Yes, they're hungry!"</h1>
+    <p class="lead">
+      "Bury about " <strong>{@amount}</strong> " in the " <strong>{corner.label}</strong> " corner."
+    </p>
+  } else {
+    <h1>"Not really, they're well fed"</h1>
+    <p class="lead">
+      "They have a week's food already. If it can't wait, bury just " <strong>{@amount}</strong>
+      " in the " <strong>{corner.label}</strong> " corner."
+    </p>
+  }
   <button class="primary" on.click={await Server.feeding.claim_corner(corner)}>
     "Claim the {corner.label} corner"
   </button>
   <p class="muted">"That holds it for {claim_minutes} minutes, while you fetch your scraps."</p>
 }
 
-view YourCorner(own: OwnClaim) {
+view YourCorner(own: OwnClaim, suggested: cups.Amount) {
   if own.has_lapsed {
     <h1>"Did you feed the {own.corner.label} corner?"</h1>
     <p class="lead">"Your claim has lapsed, so someone else may take it."</p>
@@ -54,5 +67,5 @@ view YourCorner(own: OwnClaim) {
       "It's held until {locale.moment_time(own.until)}. Bury your scraps, and say how much."
     </p>
   }
-  <FeedingForm corner={own.corner} suggested={cups.one_cup}/>
+  <FeedingForm corner={own.corner} suggested={suggested}/>
 }

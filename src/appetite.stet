@@ -1,0 +1,65 @@
+// How much to suggest. The aim is to keep one week's food in the bin, so the amount grows when the
+// worms are quick, and shrinks when they're slow. Every amount here is in half cups.
+import ../share/cups { Amount, half_cup, largest_amount, one_cup }
+import ./bin { Bin, Meal }
+
+const week_days = 7
+const recent_days = 21
+
+// With no history to go by, the worms still need something.
+const least_per_week = one_cup
+
+// What food counts as if nobody recorded its size.
+const unknown_amount = one_cup
+
+pub data Appetite {
+  finished: Int,  // what has been seen gone recently
+  days: Int,      // how long that took
+  per_week: Int,
+  uneaten: Int,
+  room: Int,
+  suggested: Amount,
+}
+
+// Only the meals that were finished after this have any effect.
+pub fn recent_since(now: Moment) -> Moment { now - 24h * recent_days }
+
+pub fn estimate(bin: Bin, meals: [Meal], now: Moment) -> Appetite {
+  recent = meals.filter(meal => meal.finished_at() is some(time) and time > recent_since(now))
+  finished = recent.sum(meal => meal.amount else 0)
+  started = recent.map(meal => meal.buried_at).min() else now
+  days = ((now - started) / 24h).clamp(week_days, recent_days)
+  advise(finished, days, bin.meals().sum(uneaten_part))
+}
+
+fn uneaten_part(meal: Meal) -> Size {
+  amount: Int = meal.amount else unknown_amount
+  match meal.level() {
+    :untouched => amount
+    :partly_eaten => amount.ceil_div(2)
+    :gone => 0
+  }
+}
+
+fn advise(finished: Size, days: Int, uneaten: Size) -> Appetite {
+  require week_days <= days <= recent_days
+
+  // It tops the bin up to a week's food, as far as one feeding can.
+  spec weeks_food = max(finished * 7 / days, one_cup)
+  claim result.suggested == min(max(weeks_food - uneaten, half_cup), largest_amount)
+
+  // The harm would be overfeeding. Beyond a token half cup, it never fills the bin with more than
+  // the worms have really finished lately, or with more than one cup if that's next to nothing.
+  claim result.suggested == half_cup or result.suggested + uneaten <= max(finished, one_cup)
+
+  per_week = max(finished * week_days / days, least_per_week)
+  room = max(per_week - uneaten, 0)
+  Appetite {
+    finished,
+    days,
+    per_week,
+    uneaten,
+    room,
+    suggested: room.clamp(half_cup, largest_amount),
+  }
+}

@@ -1,0 +1,51 @@
+import ../share/corners { Level }
+import ./bin { day, Patch, Sighting }
+
+fn meal(half_cups: Amount?, buried: Int, seen: Int, level: Level = :gone) -> Meal {
+  sighting = Sighting { level, reporter_id: "bo", seen_at: day(seen) }
+  Meal { number: 1, feeder_id: "ann", buried_at: day(buried), amount: half_cups, sighting }
+}
+
+test "a new bin starts with one cup" {
+  expect estimate(Bin {}, [], day(0))
+    == Appetite { finished: 0, days: 7, per_week: 2, uneaten: 0, room: 2, suggested: 2 }
+}
+
+test "three weeks are averaged, in any order, and earlier ones are forgotten" {
+  meals = [meal(8, 20, 26), meal(40, 2, 9), meal(6, 5, 10), meal(10, 25, 30)]
+  expect estimate(Bin {}, meals, day(30))
+    == Appetite { finished: 24, days: 21, per_week: 8, uneaten: 0, room: 8, suggested: 8 }
+}
+
+test "a young bin is averaged over its own days, but never over less than a week" {
+  expect estimate(Bin {}, [meal(6, 0, 1)], day(1)).per_week == 6
+  expect estimate(Bin {}, [meal(6, 0, 4), meal(4, 4, 9)], day(10)).per_week == 7
+}
+
+test "what's left in the bin comes off: all that's untouched, and half that's partly eaten" {
+  left = [meal(3, 4, 5, :untouched), meal(5, 2, 5, :partly_eaten), meal(none, 5, 5, :untouched)]
+  eaten = meal(14, 0, 5)
+  bin = Bin {
+    patches: [
+      Patch { meal: left[0] },
+      Patch { meal: left[1] },
+      Patch { meal: left[2] },
+      Patch { meal: eaten },
+    ],
+  }
+
+  expect estimate(bin, bin.meals(), day(5))
+    == Appetite { finished: 14, days: 7, per_week: 14, uneaten: 8, room: 6, suggested: 6 }
+}
+
+test "a bin that holds over a week's food has no room" {
+  expect advise(8, 7, 9).room == 0 and advise(8, 7, 9).suggested == half_cup
+}
+
+test "the suggestion is one that can be recorded, however much they eat" {
+  expect advise(300, 7, 0).suggested == largest_amount
+}
+
+test "a clock that has been set back doesn't inflate the suggestion" {
+  expect estimate(Bin {}, [meal(6, 900, 903)], day(0)).suggested == 6
+}
