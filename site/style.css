@@ -82,6 +82,10 @@ fieldset[name=code] { display: contents }
 .choices button[aria-pressed=true] { border-color: #c4e67c; background: #c4e67c2e; box-shadow: inset 0 0 0 2px #c4e67c; font-weight: 650 }
 .corner .caution { color: #f6c177; font-weight: 600 }
 
+/* The keeper's round */
+.watched { display: grid; gap: 0.35rem; overflow-wrap: anywhere }
+.watched.needs-attention { border-inline-start: 4px solid var(--warning-mark) }
+
 @media (max-width: 52rem) {
   .board { grid-template-columns: minmax(0, 1fr); gap: 1rem }
   .verdict { padding: 1.25rem }

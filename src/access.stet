@@ -20,26 +20,23 @@ fn admit(id: Str, rank: Int) -> Housemate {
 
 pub fn housemate(user: User) -> Housemate { admit(user.id, user.role) }
 
-pub fn State.bin_for(self, _viewer: Housemate) -> read Bin { @bin }
-
 // The one who is making this change. The rules know them by `tx`, and so must a proof.
 pub fn acting_housemate(tx: saved_state.Tx) -> Housemate { admit(tx.user_id, tx.role) }
 
-pub fn acting_keeper(tx: saved_state.Tx) -> Housemate {
-  actor = acting_housemate(tx)
-  check_keeper(actor)
-  actor
-}
+// The same for a keeper.
+pub check Keeper { pub readonly housemate: Housemate }
 
-fn check_keeper(caller: Housemate) {
+fn promote(caller: Housemate) -> Keeper {
   if not caller.is_keeper { fail calls.forbidden("That's only for the bin's keeper.") }
+  Keeper { housemate: caller }
 }
 
-pub fn keeper(user: User) -> Housemate {
-  viewer = housemate(user)
-  check_keeper(viewer)
-  viewer
-}
+pub fn keeper(user: User) -> Keeper { promote(housemate(user)) }
+pub fn acting_keeper(tx: saved_state.Tx) -> Keeper { promote(acting_housemate(tx)) }
+
+// ## The bin
+
+pub fn State.bin_for(self, _viewer: Housemate) -> read Bin { @bin }
 
 // Saves the bin, and files away each meal that a new one has replaced.
 pub fn State.save_bin(edit self, _actor: Housemate, edit tx: saved_state.Tx, take bin: Bin) {
@@ -57,3 +54,8 @@ pub fn State.save_bin(edit self, _actor: Housemate, edit tx: saved_state.Tx, tak
 pub fn State.meals_since(self, _viewer: Housemate, since: Moment) -> List<Meal> {
   @bin.meals() + @past_meals.all().from(since).map(row => row.value().meal)
 }
+
+// ## The keeper's limits
+
+pub fn State.limits_for(self, _keeper: Keeper) -> Limits { @limits }
+pub fn State.save_limits(edit self, _keeper: Keeper, limits: Limits) { @limits = limits }

@@ -39,7 +39,7 @@ pub data Board {
   verdict: Verdict,
   corners: List<CornerStatus>,
   appetite: Appetite,
-  may_lift_pause: Bool,
+  is_keeper: Bool,
 }
 
 export query status(user: User, db: State, now: Now) -> Board {
@@ -55,7 +55,7 @@ export query status(user: User, db: State, now: Now) -> Board {
       meal: bin.patch(corner).meal.map(meal => shown_meal(db, meal)),
     }),
     appetite: appetite.estimate(bin, db.meals_since(viewer, appetite.recent_since(now)), now),
-    may_lift_pause: viewer.is_keeper,
+    is_keeper: viewer.is_keeper,
   }
 }
 
@@ -93,7 +93,7 @@ fn availability(db: State, viewer: Housemate, corner: Corner, now: Moment) -> Av
   if bin.next_corner(now) == corner { :suggested } else { :free }
 }
 
-fn shown_meal(db: State, meal: Meal) -> ShownMeal {
+pub fn shown_meal(db: State, meal: Meal) -> ShownMeal {
   ShownMeal {
     number: meal.number,
     feeder: account.name_of(db, meal.feeder_id),

@@ -1,19 +1,48 @@
 // What only a keeper sees and does.
-import calls { Seen }
-import server/backend { Tx, User }
+import calls { Edit, Seen }
+import server/backend { Now, Tx, User }
+import ../share/corners { Corner }
 import ./bin { Reason }
-import ./board { ShownPause }
+import ./board { ShownMeal, ShownPause }
 import ./state { State }
+import ./watch { Days, Limits, Watch }
 
-pub data Overview { pause: ShownPause? }
+pub data WatchedCorner { key corner: Corner, meal: ShownMeal, watch: Watch }
 
-export query overview(user: User, db: State) -> Overview {
-  bin = db.bin_for(state.keeper(user))
-  Overview { pause: bin.pause.map(pause => board.shown_pause(db, pause)) }
+pub data ShownLimits { lingering_days: Days, unchecked_days: Days }
+
+fn ShownLimits.new(limits: Limits) -> ShownLimits {
+  ShownLimits { lingering_days: limits.lingering_days, unchecked_days: limits.unchecked_days }
+}
+
+// `corners` has those with food in them, oldest first.
+pub data Overview { corners: List<WatchedCorner>, limits: ShownLimits, pause: ShownPause? }
+
+export query overview(user: User, db: State, now: Now) -> Overview {
+  keeper = state.keeper(user)
+  (bin, limits) = (db.bin_for(keeper.housemate), db.limits_for(keeper))
+  var corners = List<WatchedCorner>()
+  for corner in Corner.all {
+    meal = bin.patch(corner).meal else continue
+    if meal.level() is :gone { continue }
+    shown = board.shown_meal(db, meal)
+    corners.push(WatchedCorner { corner, meal: shown, watch: watch.assess(meal, limits, now) })
+  }
+
+  corners.sort_by(watched => watched.meal.buried_at)
+  pause = bin.pause.map(current => board.shown_pause(db, current))
+  Overview { corners, limits: ShownLimits(limits), pause }
+}
+
+export mutation set_limits(edit db: State, edit tx: Tx, change: Edit<ShownLimits>) -> ShownLimits {
+  keeper = state.acting_keeper(tx)
+  ShownLimits { lingering_days, unchecked_days } = change.over(ShownLimits(db.limits_for(keeper)))
+  db.save_limits(keeper, Limits { lingering_days, unchecked_days })
+  ShownLimits(db.limits_for(keeper))
 }
 
 export mutation call_pause(edit db: State, edit tx: Tx, reason: Reason) {
-  keeper = state.acting_keeper(tx)
+  keeper = state.acting_keeper(tx).housemate
   var bin = copy db.bin_for(keeper)
   bin.call_pause(keeper.id, tx.now, reason)
   db.save_bin(keeper, edit tx, bin)
@@ -21,7 +50,7 @@ export mutation call_pause(edit db: State, edit tx: Tx, reason: Reason) {
 
 // `seen` keeps a screen that's out of date from lifting a newer pause.
 export mutation lift_pause(edit db: State, edit tx: Tx, seen: Seen<ShownPause>) {
-  keeper = state.acting_keeper(tx)
+  keeper = state.acting_keeper(tx).housemate
   var bin = copy db.bin_for(keeper)
   pause = bin.pause else return
   seen.check_unchanged(board.shown_pause(db, pause))

@@ -1,7 +1,7 @@
 import tasks
 import test_tabs { css }
 import server/scenarios { becomes_true, kill, start, TestClient, wait }
-import ./account { signed_in }
+import ./account { joined, signed_in }
 import ./board { headline, tags }
 import ./checking { feeds, sees }
 import ./main { play }
@@ -49,13 +49,15 @@ test "a pause outlasts time, a restart and an empty bin, and binds the keeper to
   })
 }
 
-test "a housemate can't call or lift a pause, or open the keeper's screen" with test_tabs {
+test "a housemate can't do the keeper's jobs, or open their screen" with test_tabs {
   play(() => {
     (keeper, ann, refusal) =
       (signed_in("keeper"), moved_in("Ann"), "That's only for the bin's keeper.")
     expect ann.send(Server.keeping.call_pause("Mine")) fails e and e.message == refusal
     keeper.send(Server.keeping.call_pause("Too wet"))
     expect ann.send(Server.keeping.lift_pause(seen_pause(keeper))) fails e and e.message == refusal
+    loosening = Edit.of(ShownLimits(Limits {}), ShownLimits(Limits { lingering_days: 60 }))
+    expect ann.send(Server.keeping.set_limits(loosening)) fails e and e.message == refusal
     expect headline(ann.open_tab("/keeper")) == refusal
   })
 }
@@ -84,5 +86,54 @@ test "a claim that races a pause never outlasts it" {
       keeper.send(Server.keeping.lift_pause(seen_pause(keeper)))
       expect ann.send(Server.board.status()).verdict == :feed(:back_left)
     })
+  })
+}
+
+test "the keeper sees which corners are lingering or unchecked" with test_tabs {
+  play(() => {
+    (keeper, ann) = (signed_in("keeper"), moved_in("Ann"))
+    feeds(ann, :front_left, 5, "melon")
+    feeds(ann, :back_left)
+    wait(24h * 7)
+    feeds(ann, :back_right, 2)
+    wait(1h)
+    feeds(ann, :front_right, 3)
+    wait(47h)
+    sees(ann, :front_left, :partly_eaten)
+    sees(ann, :back_left, :gone)
+    wait(24h + 1m)
+
+    tab = keeper.open_tab("/")
+    expect tab.has_text(css(".alert"), "Lingering or unchecked: front left and back right.")
+    tab.click("Do your round")
+    expect tab.texts(css(".watched .row"))
+      == ["Front left Lingering", "Back right Unchecked", "Front right"]
+    expect tab.texts(css(".watched p")) == [
+      "2½ cups of melon, buried by Ann 10 days ago.",
+      "Ann saw it partly eaten 1 day ago.",
+      "1 cup, buried by Ann 3 days ago.",
+      "Nobody has looked at it since.",
+      "1½ cups, buried by Ann 2 days ago.",
+      "Nobody has looked at it since.",
+    ]
+    expect ann.open_tab("/").count(css(".alert")) == 0
+
+    tab.type("Lingering: days since it was fed", "11")
+    tab.type("Unchecked: days since anyone looked", "0")
+    tab.click("Save")
+    expect tab.is_visible("Choose from 1 to 60 days.")
+    tab.type("Unchecked: days since anyone looked", "1")
+    tab.click("Save")
+    expect tab.texts(css(".watched .badge")) == ["Unchecked", "Unchecked", "Unchecked"]
+  })
+}
+
+test "with an empty bin, the keeper is only told who is waiting" with test_tabs {
+  play(() => {
+    _ = (joined("Cy"), moved_in("Ann"))
+    tab = signed_in("keeper").open_tab("/")
+    expect tab.texts(css(".alert")) == ["1 person is waiting to be let in. See who"]
+    tab.click("Keeper")
+    expect tab.is_visible("There's no food in the bin, so there's nothing to watch.")
   })
 }

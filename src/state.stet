@@ -12,6 +12,7 @@ import ../share/joining { waiting_code }
 import ./bin { Bin, Meal }
 import ./bin_rules { Change }
 import ./roles { Role }
+import ./watch { Limits }
 
 // A form shows the message that follows each `where`.
 pub type UserName = Text
@@ -24,6 +25,7 @@ pub type State {
   // By user id. Show these to others, and not email addresses.
   pub names: store.Table<Text, UserName> = store.Table(),
   bin: Bin = Bin {},
+  limits: Limits = Limits {},
 
   // The meals that newer ones have replaced, by when they were finished and then by an id.
   past_meals: store.Table<(Moment, Text), CornerMeal> = store.Table(),
@@ -51,7 +53,7 @@ pub State is saved_state.Stored {
   // This runs after every change, whichever mutation, job or sign-up made it. If a rule is broken,
   // nothing is saved.
   fn rules(before: State, after: State, edit tx: saved_state.Tx) {
-    State { names, bin, past_meals } = after
+    State { names, bin, limits, past_meals } = after
     is_keeper = tx.role >= Role.keeper.rank()
 
     only_own_name = names.all_changes(before.names, (member_id, _, _) => member_id == tx.user_id)
@@ -67,6 +69,10 @@ pub State is saved_state.Stored {
       is_keeper or bin.pause == before.bin.pause,
     )
     proved require kept_pause
+
+    kept_limits =
+      tx.keeps_rule("only a keeper sets the limits", is_keeper or limits == before.limits)
+    proved require kept_limits
 
     change = Change { before: before.bin, after: bin, user_id: tx.user_id, now: tx.now }
     kept_claims = tx.keeps_rule("nobody takes a corner that's claimed", change.respects_claims())

@@ -138,3 +138,8 @@ test "the past is never rewritten" {
   expect broken_rule("bo", :keeper, db => db.past_meals.put((day(1), "old"), past_meal(9))) == rule
   expect broken_rule("bo", :keeper, db => db.past_meals.remove((day(1), "old"))) == rule
 }
+
+test "only a keeper sets the limits" {
+  expect broken_rule("kim", :keeper, db => db.limits.lingering_days = 5) == ""
+  expect broken_rule("bo", db => db.limits.lingering_days = 5) == "only a keeper sets the limits"
+}

@@ -2,6 +2,7 @@
 import ../../src/board
 import ./appetite_card { AppetiteCard }
 import ./bin_picture { BinPicture }
+import ./keeper_alerts { KeeperAlerts }
 import ./layout { Shell }
 import ./verdict { VerdictCard }
 
@@ -10,6 +11,7 @@ view BoardScreen() at "/" in Shell {
 
   <title>"Are the Worms Hungry?"</title>
   <main class="flow">
+    if @status.is_keeper { <KeeperAlerts/> }
     <div class="board">
       <VerdictCard status={@status}/>
       <BinPicture corners={@status.corners}/>

@@ -1,6 +1,9 @@
 // The keeper's own screen. For anyone else its query is refused.
-import ../../src/keeping
-import ./layout { Shell }
+import editing { Draft }
+import widgets/toasts
+import ../../share/cups
+import ../../src/keeping { ShownLimits, WatchedCorner }
+import ./layout { Field, Shell }
 import ./pausing { PauseCard }
 
 view KeeperScreen() at "/keeper" in Shell {
@@ -8,7 +11,85 @@ view KeeperScreen() at "/keeper" in Shell {
 
   <title>"Keeper's round"</title>
   <main class="flow">
-    <h1>"Keeper's round"</h1>
-    <PauseCard current={@overview.pause}/>
+    <header>
+      <hgroup>
+        <h1>"Keeper's round"</h1>
+        <p>"The corners that have food in them, with the oldest first."</p>
+      </hgroup>
+      <a class="button" href="/check">"Do a lid check"</a>
+    </header>
+    <div class="columns">
+      <div class="wide stack">
+        if @overview.corners.is_empty() {
+          <p class="empty">"There's no food in the bin, so there's nothing to watch."</p>
+        }
+        for watched in @overview.corners { <WatchedCard watched={watched}/> }
+      </div>
+      <div class="stack">
+        <PauseCard current={@overview.pause}/>
+        <LimitsForm limits={@overview.limits}/>
+      </div>
+    </div>
   </main>
+}
+
+fn days_ago(days: Int) -> Text {
+  if days < 1 { "under a day ago" } else { "{days.with_noun("day", "days")} ago" }
+}
+
+view WatchedCard(watched: WatchedCorner) {
+  live meal = watched.meal
+  live progress = watched.watch
+
+  <article
+    class="card watched"
+    class.needs-attention={@progress.is_lingering or @progress.is_unchecked}
+  >
+    <div class="row">
+      <h2>{watched.corner.title}</h2>
+      if @progress.is_lingering { <span class="badge danger">"Lingering"</span> }
+      if @progress.is_unchecked { <span class="badge warning">"Unchecked"</span> }
+    </div>
+    <p>
+      {@meal.amount.map(amount => cups.text(amount)) else "Some food"}
+      if not @meal.scraps.is_blank() { " of {@meal.scraps}" }
+      ", {if @meal.was_found { "found" } else { "buried" }} by {@meal.feeder} {days_ago(@progress.age_days)}."
+    </p>
+    <p class="muted">
+      if @meal.sighting is some(last) {
+        "{last.reporter} saw it {last.level.label} {days_ago(@progress.unseen_days)}."
+      } else {
+        "Nobody has looked at it since."
+      }
+    </p>
+  </article>
+}
+
+view LimitsForm(limits: ShownLimits) {
+  var draft = Draft.of(limits)
+
+  <form
+    class="card"
+    edits={edit @draft}
+    key={1}
+    on.submit={
+      await Server.keeping.set_limits(form)
+      toasts.show("Saved.", kind: :success)
+    }
+  >
+    <h2>"When to flag a corner"</h2>
+    <Field
+      label="Lingering: days since it was fed"
+      type="number"
+      value={edit @draft.lingering_days}
+      required
+    />
+    <Field
+      label="Unchecked: days since anyone looked"
+      type="number"
+      value={edit @draft.unchecked_days}
+      required
+    />
+    <div><button>"Save"</button></div>
+  </form>
 }

@@ -14,7 +14,7 @@ pub view VerdictCard(status: Board) {
       :paused(pause) => {
         <h1>"No, feeding is paused"</h1>
         <PauseNotice pause={pause}/>
-        if status.may_lift_pause {
+        if status.is_keeper {
           <LiftPauseButton pause={pause}/>
         } else {
           <p class="muted">"Only the keeper can lift a pause. Lid checks still help."</p>
