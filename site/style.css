@@ -12,6 +12,7 @@
 fieldset[name=code] { display: contents }
 
 .account-link { color: inherit; text-decoration: none }
+.diary p { margin: 0; overflow-wrap: anywhere }
 .people > li { flex-wrap: wrap }
 
 /* The board */

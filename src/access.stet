@@ -59,3 +59,11 @@ pub fn State.meals_since(self, _viewer: Housemate, since: Moment) -> List<Meal> 
 
 pub fn State.limits_for(self, _keeper: Keeper) -> Limits { @limits }
 pub fn State.save_limits(edit self, _keeper: Keeper, limits: Limits) { @limits = limits }
+
+// ## The diary
+
+pub fn State.diary_for(self, _viewer: Housemate) -> read store.Table<Text, Entry> { @diary }
+
+pub fn State.add_to_diary(edit self, actor: Housemate, edit tx: saved_state.Tx, take event: Event) {
+  @diary.insert(tx.new_id(), Entry { author_id: actor.id, time: tx.now, event })
+}

@@ -3,6 +3,8 @@ import server/scenarios { anonymous }
 import server/two_worlds
 import ./account { joined, signed_in }
 import ./checking { sees }
+import ./feeding
+import ./lid_check { Finding, Findings }
 import ./main { play }
 import ./people { invited, moved_in }
 
@@ -26,6 +28,22 @@ test "only a keeper can tell what someone's email address is" with scenarios {
       () => keeper.post_call(Server.people.invite("Ann", "ann@example.com", :housemate)),
       () => keeper.post_call(Server.people.invite("Ann", "amy@example.com", :housemate)),
     )
+  })
+}
+
+test "someone who hasn't been let in can't tell what goes on in the bin" with scenarios {
+  set_time_limit(5m)
+  two_worlds.run(play, worlds => {
+    (ann, newcomer) = (moved_in("ann"), joined("mal"))
+    _ = worlds.secretly(owner: ann, outsiders: [newcomer, anonymous()], () => {
+      sees(ann, :front_left, :untouched)
+      ann.post_call(Server.feeding.record(:back_left, 4, "melon"))
+    })
+
+    findings: Findings = [Finding { level: :gone, closings: 1 }, none, none, none]
+    for outsider in [newcomer, anonymous()] {
+      _ = outsider.post_call(Server.checking.report(findings))
+    }
   })
 }
 

@@ -8,4 +8,6 @@ export mutation report(edit db: State, edit tx: Tx, findings: Findings) {
   var bin = copy db.bin_for(actor)
   lid_check.apply(edit bin, findings, actor.id, tx.now)
   db.save_bin(actor, edit tx, bin)
+  [a, b, c, d] = findings
+  db.add_to_diary(actor, edit tx, :checked([a?.level, b?.level, c?.level, d?.level]))
 }

@@ -31,4 +31,5 @@ export mutation record(
   var bin = copy db.bin_for(actor)
   bin.feed(corner, actor.id, tx.now, amount, scraps)
   db.save_bin(actor, edit tx, bin)
+  db.add_to_diary(actor, edit tx, :fed(corner, amount, scraps))
 }

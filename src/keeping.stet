@@ -46,6 +46,7 @@ export mutation call_pause(edit db: State, edit tx: Tx, reason: Reason) {
   var bin = copy db.bin_for(keeper)
   bin.call_pause(keeper.id, tx.now, reason)
   db.save_bin(keeper, edit tx, bin)
+  db.add_to_diary(keeper, edit tx, :paused(reason))
 }
 
 // `seen` keeps a screen that's out of date from lifting a newer pause.
@@ -56,4 +57,5 @@ export mutation lift_pause(edit db: State, edit tx: Tx, seen: Seen<ShownPause>) 
   seen.check_unchanged(board.shown_pause(db, pause))
   bin.pause = none
   db.save_bin(keeper, edit tx, bin)
+  db.add_to_diary(keeper, edit tx, :resumed)
 }

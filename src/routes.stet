@@ -5,6 +5,7 @@ import ./account
 import ./account_mail
 import ./board
 import ./checking
+import ./diary
 import ./feeding
 import ./keeping
 import ./people
@@ -23,6 +24,7 @@ pub fn add(edit router: backend.Router) {
   account.add_routes(edit router)
   board.add_routes(edit router)
   checking.add_routes(edit router)
+  diary.add_routes(edit router)
   feeding.add_routes(edit router)
   keeping.add_routes(edit router)
   people.add_routes(edit router)

@@ -7,9 +7,10 @@ import server/backend { User }
 import server/members
 import server/saved_state
 import server/store
-import ../share/corners { Corner }
+import ../share/corners { Corner, Level }
+import ../share/cups { Amount }
 import ../share/joining { waiting_code }
-import ./bin { Bin, Meal }
+import ./bin { Bin, Meal, Reason, Scraps }
 import ./bin_rules { Change }
 import ./roles { Role }
 import ./watch { Limits }
@@ -20,6 +21,10 @@ pub type UserName = Text
 
 pub data CornerMeal { corner: Corner, meal: Meal }
 
+pub type Event = fed(Corner, Amount, Scraps) | checked([Level?; 4]) | paused(Reason) | resumed
+
+pub data Entry { author_id: Text, time: Moment, event: Event }
+
 // Only the names are public. The rest is reached through access.stet.
 pub type State {
   // By user id. Show these to others, and not email addresses.
@@ -29,6 +34,7 @@ pub type State {
 
   // The meals that newer ones have replaced, by when they were finished and then by an id.
   past_meals: store.Table<(Moment, Text), CornerMeal> = store.Table(),
+  diary: store.Table<Text, Entry> = store.Table(),  // by id, and so oldest first
 }
 
 pub State is store.Tables
@@ -53,7 +59,7 @@ pub State is saved_state.Stored {
   // This runs after every change, whichever mutation, job or sign-up made it. If a rule is broken,
   // nothing is saved.
   fn rules(before: State, after: State, edit tx: saved_state.Tx) {
-    State { names, bin, limits, past_meals } = after
+    State { names, bin, limits, past_meals, diary } = after
     is_keeper = tx.role >= Role.keeper.rank()
 
     only_own_name = names.all_changes(before.names, (member_id, _, _) => member_id == tx.user_id)
@@ -101,7 +107,12 @@ pub State is saved_state.Stored {
     proved require kept_closings
 
     is_past_fixed = past_meals.all_old_rows(before.past_meals, _ => false)
+      and diary.all_old_rows(before.diary, _ => false)
     kept_past = tx.keeps_rule("the past is never rewritten", is_past_fixed)
     proved require kept_past
+
+    is_signed = diary.all_new_values(before.diary, entry => entry.author_id, id => id == tx.user_id)
+    kept_diary = tx.keeps_rule("a diary entry is in one's own name", is_signed)
+    proved require kept_diary
   }
 }

@@ -18,8 +18,11 @@ fn sample_state() -> State {
   }
 
   sample.past_meals.insert((day(1), "old"), past_meal(4))
+  sample.diary.insert("old", entry_by("bo"))
   sample
 }
+
+fn entry_by(author_id: Str) -> Entry { Entry { author_id, time: today(), event: :resumed } }
 
 fn past_meal(half_cups: Int) -> CornerMeal {
   meal = Meal { number: 1, feeder_id: "bo", buried_at: day(0), amount: half_cups }
@@ -137,6 +140,12 @@ test "the past is never rewritten" {
   expect broken_rule("bo", db => db.past_meals.put((day(1), "new"), past_meal(9))) == ""
   expect broken_rule("bo", :keeper, db => db.past_meals.put((day(1), "old"), past_meal(9))) == rule
   expect broken_rule("bo", :keeper, db => db.past_meals.remove((day(1), "old"))) == rule
+  expect broken_rule("bo", :keeper, db => db.diary.remove("old")) == rule
+}
+
+test "a diary entry is in one's own name" {
+  expect broken_rule("bo", db => db.diary.put("new", entry_by("bo"))) == ""
+  expect broken_rule("bo", db => db.diary.put("new", entry_by("cy"))).contains("own name")
 }
 
 test "only a keeper sets the limits" {

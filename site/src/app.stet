@@ -6,6 +6,7 @@ import ./layout { Layout }
 import ./account_screen
 import ./board_screen
 import ./check_screen
+import ./diary_screen
 import ./keeper_screen
 import ./people_screen
 import ./reset_screens

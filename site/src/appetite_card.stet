@@ -3,7 +3,7 @@ import ../../share/cups
 import ../../src/appetite { Appetite }
 
 pub view AppetiteCard(appetite: Appetite) {
-  <section class="appetite">
+  <div class="card stack appetite">
     <h2>"Their appetite"</h2>
     <dl class="stats">
       <div><dt>"A week's food"</dt><dd>{cups.text(appetite.per_week)}</dd></div>
@@ -18,5 +18,5 @@ pub view AppetiteCard(appetite: Appetite) {
       }
       " The aim is to keep a week's food in the bin. What's partly eaten counts as half."
     </p>
-  </section>
+  </div>
 }

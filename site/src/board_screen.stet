@@ -1,13 +1,16 @@
 // The status board: the answer to "can I feed them?", beside a picture of the bin.
 import ../../src/board
+import ../../src/diary
 import ./appetite_card { AppetiteCard }
 import ./bin_picture { BinPicture }
+import ./diary_screen { DiaryList }
 import ./keeper_alerts { KeeperAlerts }
 import ./layout { Shell }
 import ./verdict { VerdictCard }
 
 view BoardScreen() at "/" in Shell {
   live status = await Server.board.status()
+  live latest = await Server.diary.latest()
 
   <title>"Are the Worms Hungry?"</title>
   <main class="flow">
@@ -16,6 +19,15 @@ view BoardScreen() at "/" in Shell {
       <VerdictCard status={@status}/>
       <BinPicture corners={@status.corners}/>
     </div>
-    <AppetiteCard appetite={@status.appetite}/>
+    <div class="board">
+      <AppetiteCard appetite={@status.appetite}/>
+      <div class="card stack">
+        <div class="row">
+          <h2>"Lately"</h2>
+          <a class="end" href="/diary">"The whole diary"</a>
+        </div>
+        <DiaryList entries={@latest}/>
+      </div>
+    </div>
   </main>
 }

@@ -1,0 +1,61 @@
+// The diary, and the list of its entries that the board also shows.
+import avatar { Avatar }
+import locale
+import widgets/relative_time { RelativeTime }
+import ../../share/corners { Corner, Level }
+import ../../share/cups
+import ../../src/diary { ShownEntry }
+import ../../src/state { Event }
+import ./layout { Shell }
+
+view DiaryScreen(before: Text? = none) at "/diary" in Shell {
+  live page = await Server.diary.page(before)
+
+  <title>"Diary"</title>
+  <main class="flow narrow">
+    <h1>"Diary"</h1>
+    <DiaryList entries={@page.entries}/>
+    <nav class="row">
+      if before is not none { <a href="/diary">"Newest"</a> }
+      if @page.next is some(next) { <a href="/diary?before={next}" class="end">"Older"</a> }
+    </nav>
+  </main>
+}
+
+pub view DiaryList(entries: [ShownEntry]) {
+  if entries.is_empty() {
+    <p class="empty">"Feedings, lid checks and pauses will be listed here."</p>
+  } else {
+    <ul class="list diary">
+      for entry in entries {
+        <li>
+          <Avatar name={entry.author}/>
+          <div>
+            <p>"{entry.author} {describe(entry.event)}"</p>
+            <small><RelativeTime at={entry.time} is_past={true}/></small>
+          </div>
+        </li>
+      }
+    </ul>
+  }
+}
+
+fn describe(event: Event) -> Text {
+  match event {
+    :fed(corner, amount, scraps) => {
+      kind = if scraps.is_blank() { "" } else { " of {scraps}" }
+      "buried {cups.text(amount)}{kind} in the {corner.label}"
+    }
+    :checked(levels) => "found {describe_levels(levels)}"
+    :paused(reason) => "paused feeding: “{reason}”"
+    :resumed => "lifted the pause"
+  }
+}
+
+fn describe_levels(levels: [Level?; 4]) -> Text {
+  seen: List<Text> = Corner.all.filter_map(corner => {
+    levels[Int(corner)].map(level => "the {corner.label} {level.label}")
+  })
+
+  locale.list(seen)
+}

@@ -1,0 +1,53 @@
+import test_tabs { css }
+import server/scenarios { wait }
+import ./account { signed_in }
+import ./checking { feeds }
+import ./keeping { seen_pause }
+import ./lid_check { Finding }
+import ./main { play }
+import ./people { moved_in }
+
+with scenarios
+
+test "the diary says who did what, newest first, and leaves out what was refused" with test_tabs {
+  play(() => {
+    (keeper, ann, bo) = (signed_in("keeper"), moved_in("Ann"), moved_in("Bo"))
+    tab = bo.open_tab("/diary")
+    expect tab.is_visible("Feedings, lid checks and pauses will be listed here.")
+
+    feeds(ann, :back_right, 3, "tea leaves")
+    expect feeds(bo, :back_right) fails _
+    (gone, eaten) =
+      (Finding { level: :gone, closings: 0 }, Finding { level: :partly_eaten, closings: 1 })
+    bo.send(Server.checking.report([none, eaten, none, gone]))
+    wait(2h + 1m)
+    keeper.send(Server.keeping.call_pause("Too wet"))
+    keeper.send(Server.keeping.lift_pause(seen_pause(keeper)))
+    tab.reload()
+    expect tab.texts(css(".diary p")) == [
+      "Keeper lifted the pause",
+      "Keeper paused feeding: “Too wet”",
+      "Bo found the back right partly eaten and the front left gone",
+      "Ann buried 1½ cups of tea leaves in the back right",
+    ]
+    expect tab.texts(css(".diary small")) == ["now", "now", "2 hours ago", "2 hours ago"]
+  })
+}
+
+test "the board has the last five entries, and the diary's pages have them all" with test_tabs {
+  play(() => {
+    keeper = signed_in("keeper")
+    for number in 1..=16 {
+      keeper.send(Server.keeping.call_pause("{number}"))
+      keeper.send(Server.keeping.lift_pause(seen_pause(keeper)))
+    }
+
+    tab = keeper.open_tab("/")
+    expect tab.count(css(".diary li")) == 5
+    expect tab.texts(css(".diary p"))[1] == "Keeper paused feeding: “16”"
+    tab.click("The whole diary")
+    expect tab.count(css(".diary li")) == 30
+    tab.click("Older")
+    expect tab.texts(css(".diary p")) == ["Keeper lifted the pause", "Keeper paused feeding: “1”"]
+  })
+}
