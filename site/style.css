@@ -83,6 +83,19 @@ fieldset[name=code] { display: contents }
 .choices button[aria-pressed=true] { border-color: #c4e67c; background: #c4e67c2e; box-shadow: inset 0 0 0 2px #c4e67c; font-weight: 650 }
 .corner .caution { color: #f6c177; font-weight: 600 }
 
+/* The weekly chart */
+.chart { display: grid; gap: 0.5rem; margin-inline: 0 }
+.chart h2 { color: var(--foreground) }
+.chart ol { display: grid; grid-auto-flow: column; grid-auto-columns: minmax(0, 1fr); margin: 0; padding: 0; max-width: none; list-style: none; text-align: center }
+.chart li { margin: 0 }
+.chart small { display: block; padding: 0.35rem 0.2rem 0; color: var(--muted-foreground); line-height: 1.2 }
+.bars { display: flex; align-items: end; justify-content: center; gap: 3px; height: 10rem; padding: 1.4rem 0.15rem 0; border-bottom: 1px solid var(--border) }
+.bar { position: relative; flex: 0 1 2.2rem; border-radius: 0.3rem 0.3rem 0 0; background: var(--series) }
+.bar span { position: absolute; inset: auto -1rem 100%; font-size: 0.8rem; font-weight: 600 }
+.key::before { content: ""; display: inline-block; width: 0.7rem; height: 0.7rem; margin-inline-end: 0.35rem; border-radius: 0.2rem; background: var(--series) }
+.buried { --series: #e09a3e }
+.finished { --series: var(--chart-1) }
+
 /* The keeper's round */
 .watched { display: grid; gap: 0.35rem; overflow-wrap: anywhere }
 .watched.needs-attention { border-inline-start: 4px solid var(--warning-mark) }
@@ -92,6 +105,7 @@ fieldset[name=code] { display: contents }
   .verdict { padding: 1.25rem }
   .bin { padding: 0.5rem 0.5rem 0.3rem; gap: 0.35rem }
   .corner { padding: 0.65rem }
+  .bar span { font-size: 0.65rem }
   .choices { grid-template-columns: 1fr }
   .choices button { flex-direction: row; justify-content: start; gap: 0.4rem }
   .choices .soil { width: 2.6rem; height: 1.6rem }

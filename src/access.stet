@@ -55,6 +55,16 @@ pub fn State.meals_since(self, _viewer: Housemate, since: Moment) -> List<Meal> 
   @bin.meals() + @past_meals.all().from(since).map(row => row.value().meal)
 }
 
+// Every meal that there has been, in no useful order.
+pub fn State.all_meals(self, _viewer: Housemate) -> List<CornerMeal> {
+  var meals = @past_meals.all().values()
+  for corner in Corner.all {
+    if @bin.patch(corner).meal is some(meal) { meals.push(CornerMeal { corner, meal }) }
+  }
+
+  meals
+}
+
 // ## The keeper's limits
 
 pub fn State.limits_for(self, _keeper: Keeper) -> Limits { @limits }

@@ -7,6 +7,7 @@ import ./board
 import ./checking
 import ./diary
 import ./feeding
+import ./history
 import ./keeping
 import ./people
 import ./reset
@@ -26,6 +27,7 @@ pub fn add(edit router: backend.Router) {
   checking.add_routes(edit router)
   diary.add_routes(edit router)
   feeding.add_routes(edit router)
+  history.add_routes(edit router)
   keeping.add_routes(edit router)
   people.add_routes(edit router)
   reset.add_routes(edit router)

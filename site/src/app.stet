@@ -7,6 +7,7 @@ import ./account_screen
 import ./board_screen
 import ./check_screen
 import ./diary_screen
+import ./history_screen
 import ./keeper_screen
 import ./people_screen
 import ./reset_screens

@@ -32,6 +32,7 @@ pub view Shell(children: view()) in Layout {
       <nav>
         <NavLink to="/" section="" icon={icons.layout_grid} label="Board"/>
         <NavLink to="/check" section="check" icon={icons.eye} label="Lid check"/>
+        <NavLink to="/history" section="history" icon={icons.chart_column} label="History"/>
         if @profile.is_keeper {
           <NavLink to="/keeper" section="keeper" icon={icons.shovel} label="Keeper"/>
           <NavLink to="/people" section="people" icon={icons.users} label="People"/>

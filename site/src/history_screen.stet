@@ -1,0 +1,60 @@
+// How the worms have kept up, week by week and feeding by feeding.
+import locale
+import extra/data_table { DataTable, FilterOption }
+import ../../share/corners { Corner }
+import ../../share/cups
+import ../../src/history { Feeding }
+import ./layout { Shell }
+import ./weekly_chart { WeeklyChart }
+
+view HistoryScreen() at "/history" in Shell {
+  live weeks = await Server.history.weeks()
+  live feedings = await Server.history.feedings()
+
+  <title>"History"</title>
+  <main class="flow">
+    <h1>"History"</h1>
+    <WeeklyChart weeks={@weeks}/>
+    <h2>"Every feeding"</h2>
+    <FeedingsTable feedings={@feedings}/>
+  </main>
+}
+
+view FeedingsTable(feedings: List<Feeding>) {
+  live corner_options = Corner.all.map(it => FilterOption { value: it.name, label: it.title })
+  live columns = [
+    data_table.column("buried_at", "Date"),
+    data_table.column("corner", "Corner", options: @corner_options),
+    data_table.column("feeder", "Who", filter: true),
+    data_table.column("scraps", "What", cell_class: "wrap"),
+    data_table.column("amount", "Amount", searchable: false),
+    data_table.column("days_taken", "Outcome", searchable: false),
+  ]
+  live table = data_table.table(
+    feedings,
+    feeding => "{feeding.corner.name}-{feeding.number}",
+    @columns,
+    default_sort: "-buried_at",
+  )
+
+  <DataTable table={@table} label="Feedings" empty="Nothing has been buried yet.">
+    view cell(feeding, field) {
+      match field {
+        "buried_at" => "{locale.moment_date(feeding.buried_at)}"
+        "corner" => "{feeding.corner.title}"
+        "feeder" => if feeding.was_found { "Found by {feeding.feeder}" } else { "{feeding.feeder}" }
+        "amount" => "{feeding.amount.map(amount => cups.text(amount)) else "Unknown"}"
+        "days_taken" => <Outcome feeding={feeding}/>
+        else => "{feeding.scraps}"
+      }
+    }
+  </DataTable>
+}
+
+view Outcome(feeding: Feeding) {
+  match feeding.days_taken {
+    some(0) => <span class="badge success">"Gone within a day"</span>
+    some(days) => <span class="badge success">"Gone in {days.with_noun("day", "days")}"</span>
+    none => <span class="badge warning">{feeding.level?.title else "Not checked yet"}</span>
+  }
+}
