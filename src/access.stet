@@ -50,6 +50,20 @@ pub fn State.save_bin(edit self, _actor: Housemate, edit tx: saved_state.Tx, tak
   @bin = bin
 }
 
+// The history asks this too, so that the page offers only what the server would allow.
+pub fn State.meal_to_correct(self, actor: Housemate, corner: Corner, number: Int) -> Meal {
+  meal = @bin.patch(corner).meal else fail calls.not_found("That corner has never been fed.")
+  if meal.number != number {
+    fail calls.invalid("That corner has been fed again, so this can't be changed any more.")
+  }
+
+  if meal.feeder_id != actor.id and not actor.is_keeper {
+    fail calls.forbidden("Only the keeper can correct someone else's feeding.")
+  }
+
+  meal
+}
+
 // Each corner's last meal, and every earlier one that was finished at `since` or later.
 pub fn State.meals_since(self, _viewer: Housemate, since: Moment) -> List<Meal> {
   @bin.meals() + @past_meals.all().from(since).map(row => row.value().meal)

@@ -2,7 +2,7 @@ import server/access_test { Customer }
 import server/scenarios { anonymous }
 import server/two_worlds
 import ./account { joined, signed_in }
-import ./checking { sees }
+import ./checking { feeds, sees }
 import ./feeding
 import ./lid_check { Finding, Findings }
 import ./main { play }
@@ -43,6 +43,7 @@ test "someone who hasn't been let in can't tell what goes on in the bin" with sc
     findings: Findings = [Finding { level: :gone, closings: 1 }, none, none, none]
     for outsider in [newcomer, anonymous()] {
       _ = outsider.post_call(Server.checking.report(findings))
+      _ = outsider.post_call(Server.feeding.correct_amount(:back_left, 1, calls.Edit.of(4, 5)))
     }
   })
 }
@@ -58,6 +59,12 @@ fn set_up_users(name: Str) -> Customer {
   signed_out = moved_in("old-{name}")
   expect signed_out.post("/_calls/sign_out", "").status() == 204
   (leaver, leaver_id) = invited("left-{name}", :keeper)
+
+  // The test can't guess a meal's number, so this shows it a correction that works.
+  corner: Corner = if name == access_test.names[0] { :back_left } else { :back_right }
+  feeds(user, corner, 4)
+  _ = user.send(Server.feeding.correct_amount(corner, 1, calls.Edit.of(4, 5)))
+
   Customer {
     people: [user],
     staff: [copy keeper],

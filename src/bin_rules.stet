@@ -1,7 +1,7 @@
 // How the bin may change. State.rules holds every mutation to these. They compare the bin before
 // and after, and share no logic with the code that changes it, apart from what "open" means.
 import ../share/corners { claim_minutes }
-import ./bin { Bin, Patch, Sighting }
+import ./bin { Bin, Meal, Patch, Sighting }
 
 pub data Change { before: Bin, after: Bin, user_id: Text, now: Moment }
 
@@ -34,6 +34,15 @@ pub fn Change.feeds_only_open_corners(self) -> Bool {
     if after.meal?.number == before.meal?.number { return true }
     meal = after.meal else return false
     before.is_open() and meal.feeder_id == @user_id and meal.buried_at == @now
+  })
+}
+
+pub fn Change.keeps_meals(self, is_keeper: Bool) -> Bool {
+  @in_every_corner((before, after) => {
+    (some(was), some(meal)) = (before.meal, after.meal) else return true
+    if meal.number != was.number { return true }
+    amount = if is_keeper or was.feeder_id == @user_id { meal.amount } else { was.amount }
+    meal == Meal { ..was, amount, sighting: meal.sighting }
   })
 }
 

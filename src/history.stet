@@ -5,7 +5,7 @@ import ../share/corners { Corner, Level }
 import ../share/cups { Amount }
 import ./account
 import ./bin { Meal }
-import ./state { CornerMeal, State }
+import ./state { CornerMeal, Housemate, State }
 
 pub data Feeding {
   corner: Corner,
@@ -17,12 +17,14 @@ pub data Feeding {
   scraps: Text,
   level: Level?,     // none until someone has looked
   days_taken: Int?,  // to the nearest day, once it's gone
+  may_correct: Bool,
 }
 
 pub Feeding is fields.Fields
 
 export query feedings(user: User, db: State) -> List<Feeding> {
-  db.all_meals(state.housemate(user)).map((CornerMeal { corner, meal }) => Feeding {
+  viewer = state.housemate(user)
+  db.all_meals(viewer).map((CornerMeal { corner, meal }) => Feeding {
     corner,
     number: meal.number,
     buried_at: meal.buried_at,
@@ -32,7 +34,13 @@ export query feedings(user: User, db: State) -> List<Feeding> {
     scraps: meal.scraps,
     level: meal.sighting?.level,
     days_taken: meal.finished_at().map(time => (time - meal.buried_at + 12h) / 24h),
+    may_correct: may_correct(db, viewer, corner, meal),
   })
+}
+
+fn may_correct(db: State, viewer: Housemate, corner: Corner, meal: Meal) -> Bool {
+  _ = db.meal_to_correct(viewer, corner, meal.number) catch _ { return false }
+  true
 }
 
 // The half cups that went in, and that were seen gone, in seven days.

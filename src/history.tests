@@ -1,6 +1,9 @@
+import calls { Edit }
 import test_tabs { BrowserTab, css }
 import server/scenarios { wait }
+import ./account { signed_in }
 import ./checking { feeds, sees }
+import ./feeding
 import ./main { play }
 import ./people { moved_in }
 
@@ -46,5 +49,42 @@ test "a new bin's history is empty" with test_tabs {
     tab = moved_in("Ann").open_tab("/history")
     expect tab.is_visible("Nothing has been buried yet.")
     expect tab.count(css(".chart li")) == 8 and tab.count(css(".bar span")) == 0
+  })
+}
+
+test "a feeder corrects their amount, and the board and the diary follow" with test_tabs {
+  play(() => {
+    (ann, bo) = (moved_in("Ann"), moved_in("Bo"))
+    feeds(ann, :back_left, 30)
+    sees(bo, :back_left, :gone)
+    expect bo.open_tab("/history").count(css("tbody button")) == 0
+
+    tab = ann.open_tab("/history")
+    tab.click("Correct the amount in the back left")
+    tab.type(css("dialog select"), "1½ cups")
+    tab.click("Save")
+    expect tab.texts(css("tbody tr")) == ["Mar 1, 2027 Back left Ann 1½ cups Gone within a day"]
+    tab.click("Board")
+    expect tab.texts(css(".appetite dd")) == ["1½ cups", "0 cups", "1½ cups"]
+    expect tab.texts(css(".diary p"))[0] == "Ann corrected the back left to 1½ cups"
+  })
+}
+
+fn correction(number: Int, was: Amount?, amount: Amount?) -> calls.ExportCall<Amount?> {
+  Server.feeding.correct_amount(:back_left, number, Edit.of(was, amount))
+}
+
+test "a correction is refused if it's someone else's, out of date, or too late" {
+  play(() => {
+    (keeper, ann, bo) = (signed_in("keeper"), moved_in("Ann"), moved_in("Bo"))
+    expect ann.send(correction(0, none, 2)) fails e and e.kind is :not_found
+    feeds(ann, :back_left, 4)
+    expect bo.send(correction(1, 4, 2)) fails e and e.kind is :forbidden
+    expect keeper.send(correction(1, 4, 6)) == 6
+    expect ann.send(correction(1, 4, 2)) fails e and e.code == "changed_elsewhere"
+    sees(bo, :back_left, :gone)
+    feeds(ann, :back_left, 6)
+    expect ann.send(correction(1, 6, 2)) fails e and e.message.contains("fed again")
+    expect ann.send(Server.history.feedings()).map(row => row.may_correct) == [false, true]
   })
 }

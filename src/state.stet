@@ -21,7 +21,12 @@ pub type UserName = Text
 
 pub data CornerMeal { corner: Corner, meal: Meal }
 
-pub type Event = fed(Corner, Amount, Scraps) | checked([Level?; 4]) | paused(Reason) | resumed
+pub type Event =
+  | fed(Corner, Amount, Scraps)
+  | checked([Level?; 4])
+  | paused(Reason)
+  | resumed
+  | corrected(Corner, Amount?)
 
 pub data Entry { author_id: Text, time: Moment, event: Event }
 
@@ -90,6 +95,12 @@ pub State is saved_state.Stored {
 
     kept_feeding = tx.keeps_rule("only an open corner is fed", change.feeds_only_open_corners())
     proved require kept_feeding
+
+    kept_meals = tx.keeps_rule(
+      "only its feeder or a keeper corrects a meal, and only its amount",
+      change.keeps_meals(is_keeper),
+    )
+    proved require kept_meals
 
     kept_resting = tx.keeps_rule("nobody feeds or claims during a pause", change.obeys_pause())
     proved require kept_resting

@@ -103,6 +103,20 @@ test "a corner reopens only when someone sees that its food is gone" {
   expect broken_rule("bo", db => force_sighting(edit db, :gone, "bo", day(3))).contains(rule)
 }
 
+test "only its feeder or a keeper corrects a meal, and only its amount" {
+  (fed, rule) = (fed_on(1, :partly_eaten).meal else panic("it has one"), "corrects a meal")
+  expect broken_rule("ann", db => db.bin.patches[has_food].meal = Meal { ..fed, amount: 9 }) == ""
+  expect broken_rule("kim", :keeper, db => db.bin.patches[has_food].meal = Meal {
+    ..fed,
+    amount: 9,
+  }) == ""
+
+  expect broken_rule("bo", db => db.bin.patches[has_food].meal = Meal { ..fed, amount: 9 })
+    .contains(rule)
+  expect broken_rule("ann", db => db.bin.patches[has_food].meal = Meal { ..fed, buried_at: day(0) })
+    .contains(rule)
+}
+
 test "a report is in one's own name" {
   expect broken_rule("bo", db => force_sighting(edit db, :untouched, "bo")) == ""
   expect broken_rule("bo", db => force_sighting(edit db, :untouched, "cy")).contains("own name")

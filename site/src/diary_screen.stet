@@ -49,6 +49,8 @@ fn describe(event: Event) -> Text {
     :checked(levels) => "found {describe_levels(levels)}"
     :paused(reason) => "paused feeding: “{reason}”"
     :resumed => "lifted the pause"
+    :corrected(corner, some(amount)) => "corrected the {corner.label} to {cups.text(amount)}"
+    :corrected(corner, none) => "corrected the {corner.label} to an unknown amount"
   }
 }
 

@@ -1,9 +1,11 @@
 // How the worms have kept up, week by week and feeding by feeding.
+import icons { Icon }
 import locale
 import extra/data_table { DataTable, FilterOption }
 import ../../share/corners { Corner }
 import ../../share/cups
 import ../../src/history { Feeding }
+import ./amount_editor { AmountEditor }
 import ./layout { Shell }
 import ./weekly_chart { WeeklyChart }
 
@@ -20,7 +22,11 @@ view HistoryScreen() at "/history" in Shell {
   </main>
 }
 
+fn id_of(feeding: Feeding) -> Text { "{feeding.corner.name}-{feeding.number}" }
+
 view FeedingsTable(feedings: List<Feeding>) {
+  var editing_id: Text? = none
+  live edited = feedings.first_where(feeding => @editing_id == id_of(feeding))
   live corner_options = Corner.all.map(it => FilterOption { value: it.name, label: it.title })
   live columns = [
     data_table.column("buried_at", "Date"),
@@ -29,13 +35,9 @@ view FeedingsTable(feedings: List<Feeding>) {
     data_table.column("scraps", "What", cell_class: "wrap"),
     data_table.column("amount", "Amount", searchable: false),
     data_table.column("days_taken", "Outcome", searchable: false),
+    data_table.actions_column("Correct"),
   ]
-  live table = data_table.table(
-    feedings,
-    feeding => "{feeding.corner.name}-{feeding.number}",
-    @columns,
-    default_sort: "-buried_at",
-  )
+  live table = data_table.table(feedings, id_of, @columns, default_sort: "-buried_at")
 
   <DataTable table={@table} label="Feedings" empty="Nothing has been buried yet.">
     view cell(feeding, field) {
@@ -45,10 +47,21 @@ view FeedingsTable(feedings: List<Feeding>) {
         "feeder" => if feeding.was_found { "Found by {feeding.feeder}" } else { "{feeding.feeder}" }
         "amount" => "{feeding.amount.map(amount => cups.text(amount)) else "Unknown"}"
         "days_taken" => <Outcome feeding={feeding}/>
+        "actions" => if feeding.may_correct {
+          <button
+            class="icon ghost small"
+            aria-label="Correct the amount in the {feeding.corner.label}"
+            title="Correct the amount"
+            on.click={@editing_id = id_of(feeding)}
+          >
+            <Icon name={icons.pencil}/>
+          </button>
+        }
         else => "{feeding.scraps}"
       }
     }
   </DataTable>
+  if @edited is some(row) { <AmountEditor row={row} on.close={@editing_id = none}/> }
 }
 
 view Outcome(feeding: Feeding) {
