@@ -3,6 +3,8 @@
 /* The build works out the page's colors from this leaf green. */
 @palette { color: #4d7c2a; gray: warm }
 
+:root { --radius: 0.7rem; --font-size: 15px }
+
 .sign-in { width: 100%; max-width: 24rem; margin-inline: auto }
 .signed-out { visibility: hidden }
 .sign-in-again { width: 26rem; border: 0; background: none; box-shadow: none }
@@ -15,13 +17,30 @@ fieldset[name=code] { display: contents }
 .diary p { margin: 0; overflow-wrap: anywhere }
 .people > li { flex-wrap: wrap }
 
+/* The worm */
+.mascot { width: 13rem; max-width: 100% }
+.sign-in .mascot { margin-inline: auto }
+.mascot-skin, .mascot-band, .mascot-line, .mascot-snore { fill: none; stroke-linecap: round; stroke-linejoin: round }
+.mascot-skin { stroke: #ec9a94; stroke-width: 28 }
+.mascot-band { stroke: #d97c78; stroke-width: 3 }
+.mascot-line { stroke: #38271d; stroke-width: 2.5 }
+.mascot-snore { stroke: var(--muted-foreground); stroke-width: 2.5 }
+@media (prefers-reduced-motion: no-preference) {
+  [data-mood=hungry] .mascot-body { transform-origin: 50% 95%; animation: wiggle 0.9s ease-in-out 3 }
+}
+@keyframes wiggle { 30% { transform: skewX(-4deg) } 70% { transform: skewX(3deg) } }
+
 /* The board */
 .board { display: grid; grid-template-columns: minmax(0, 5fr) minmax(0, 6fr); gap: 1.5rem }
 .verdict { justify-content: center; align-content: center; padding: 2rem }
+.verdict:has([data-mood=hungry]) { background: var(--selected) }
+.verdict:has([data-mood=asleep]) { background: var(--warning-soft) }
 .verdict h1 { font-size: clamp(1.6rem, 3.2vw, 2.4rem); line-height: 1.12 }
 .verdict .lead { font-size: 1.2rem }
 .verdict .primary { min-height: 3rem; font-size: 1.05rem }
 
+.board-notes { display: grid; gap: inherit }
+.menu .status { display: flex; font-weight: 600 }
 .pause-reason { margin: 0; padding: 0.1rem 0 0.1rem 1rem; border-inline-start: 4px solid var(--warning-mark); color: inherit; overflow-wrap: anywhere }
 .pause-reason > :first-child { font-size: 1.2rem }
 .stepper { display: flex; align-items: center; gap: 0.75rem }
@@ -103,6 +122,7 @@ fieldset[name=code] { display: contents }
 @media (max-width: 52rem) {
   .board { grid-template-columns: minmax(0, 1fr); gap: 1rem }
   .verdict { padding: 1.25rem }
+  .verdict .mascot { width: 8rem }
   .bin { padding: 0.5rem 0.5rem 0.3rem; gap: 0.35rem }
   .corner { padding: 0.65rem }
   .bar span { font-size: 0.65rem }

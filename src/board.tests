@@ -21,6 +21,7 @@ test "a new bin is hungry, and starts at the back left" with scenarios, test_tab
     expect headline(tab) == "Yes, they're hungry!"
     expect tab.texts(css(".corner h2")) == ["Back left", "Back right", "Front right", "Front left"]
     expect tags(tab) == ["Feed next", "Open", "Open", "Open"]
+    expect tab.attribute(css(".mascot"), "data-mood") == "hungry"
     expect tab.texts(css(".lead")) == ["Bury about 1 cup in the back left corner."]
   })
 }
@@ -47,6 +48,7 @@ test "the amount follows what was finished, even in corners that have been fed a
     tab.click("Claim the front right corner")
     tab.click("I buried 3½ cups")
     expect headline(tab) == "Not really, they're well fed"
+    expect tab.attribute(css(".mascot"), "data-mood") == "content"
     expect tab.has_text(css(".lead"), "bury just ½ cup in the front left corner.")
     expect tab.texts(css(".appetite dd")) == ["5 cups", "5 cups", "0 cups"]
   })

@@ -1,4 +1,4 @@
-import test_tabs { css }
+import test_tabs { BrowserTab, css }
 import server/scenarios { becomes_true, TestClient, wait }
 import ../share/corners { Corner, Level }
 import ./board { headline, tags, tile }
@@ -21,6 +21,10 @@ pub fn feeds(person: TestClient, corner: Corner, half_cups: Int = 4, scraps: Str
   person.send(Server.feeding.record(corner, half_cups, scraps))
 }
 
+fn drawn_level(tab: BrowserTab, corner: Corner) -> Text {
+  tab.attribute(css("[data-corner={corner.name}] .soil"), "data-level") else ""
+}
+
 test "a full bin stays closed for weeks, until a lid check finds food gone" with test_tabs {
   play(() => {
     (ann, bo) = (moved_in("Ann"), moved_in("Bo"))
@@ -39,6 +43,8 @@ test "a full bin stays closed for weeks, until a lid check finds food gone" with
     tab.click("Save what I saw")
     expect tab.address() == "/"
     expect tags(tab) == ["Open", "Has food", "Feed next", "Partly eaten"]
+    expect Corner.all.map(corner => drawn_level(tab, corner))
+      == ["gone", "untouched", "gone", "partly_eaten"]
     expect tile(tab, :front_left)
       == ["2 cups", "Fed by Ann, 3 weeks ago", "Bo saw it partly eaten, now"]
     expect tile(tab, :back_left) == ["Fed by Ann, 3 weeks ago", "Bo saw it gone, now"]

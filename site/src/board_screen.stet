@@ -6,6 +6,7 @@ import ./bin_picture { BinPicture }
 import ./diary_screen { DiaryList }
 import ./keeper_alerts { KeeperAlerts }
 import ./layout { Shell }
+import ./menu_card { MenuCard }
 import ./verdict { VerdictCard }
 
 view BoardScreen() at "/" in Shell {
@@ -20,7 +21,10 @@ view BoardScreen() at "/" in Shell {
       <BinPicture corners={@status.corners}/>
     </div>
     <div class="board">
-      <AppetiteCard appetite={@status.appetite}/>
+      <div class="board-notes">
+        <AppetiteCard appetite={@status.appetite}/>
+        <MenuCard/>
+      </div>
       <div class="card stack">
         <div class="row">
           <h2>"Lately"</h2>

@@ -6,10 +6,12 @@ import ../../src/appetite { Appetite }
 import ../../src/board { Board, OwnClaim }
 import ../../src/feeding
 import ./feeding_form { FeedingForm }
+import ./mascot { Mascot, Mood }
 import ./pausing { LiftPauseButton, PauseNotice }
 
 pub view VerdictCard(status: Board) {
   <div class="card stack verdict">
+    <Mascot mood={mood_of(status)}/>
     match status.verdict {
       :paused(pause) => {
         <h1>"No, feeding is paused"</h1>
@@ -34,6 +36,14 @@ pub view VerdictCard(status: Board) {
       }
     }
   </div>
+}
+
+fn mood_of(status: Board) -> Mood {
+  match status.verdict {
+    :paused(_) => :asleep
+    :feed(_) | :yours(_) if status.appetite.room > 0 => :hungry
+    else => :content
+  }
 }
 
 view Invitation(corner: Corner, appetite: Appetite) {

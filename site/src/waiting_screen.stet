@@ -1,5 +1,6 @@
 // What someone sees between joining and being let in.
 import ../../src/account
+import ./mascot { Mascot }
 
 pub view WaitingScreen() {
   live has_keeper = Server.account.has_keeper()
@@ -8,6 +9,7 @@ pub view WaitingScreen() {
   task live { await Server.follow_changes() }
 
   <div class="card stack sign-in">
+    <Mascot mood={:content}/>
     <h1>"Nearly there"</h1>
     if @has_keeper == false {
       <p>
