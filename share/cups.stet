@@ -20,4 +20,13 @@ pub fn text(half_cups: Int) -> Text {
   "{number(half_cups)} {unit}"
 }
 
+// Says what was buried, such as "2 cups of kale".
+pub fn describe(amount: Amount?, scraps: Str) -> Text {
+  size = amount.map(half_cups => text(half_cups)) else "Some food"
+  if scraps.is_blank() { return size }
+  if amount is none { "Some {scraps}" } else { "{size} of {scraps}" }
+}
+
+expect describe(3, "kale") == "1½ cups of kale" and describe(3, " ") == "1½ cups"
+expect describe(none, "kale") == "Some kale" and describe(none, "") == "Some food"
 expect [0, 1, 2, 3, 40].map(text) == ["0 cups", "½ cup", "1 cup", "1½ cups", "20 cups"]

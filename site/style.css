@@ -15,7 +15,10 @@ fieldset[name=code] { display: contents }
 
 .account-link { color: inherit; text-decoration: none }
 .diary p { margin: 0; overflow-wrap: anywhere }
-.people > li { flex-wrap: wrap }
+.people > li { flex-wrap: wrap; align-items: center }
+.people > li > div { flex: 1 1 14rem }
+.with-side { display: grid; grid-template-columns: minmax(0, 1fr) 23rem; gap: 1.5rem; align-items: start }
+.card > p { margin-block: 0 }
 
 /* The worm */
 .mascot { width: 13rem; max-width: 100% }
@@ -31,21 +34,24 @@ fieldset[name=code] { display: contents }
 @keyframes wiggle { 30% { transform: skewX(-4deg) } 70% { transform: skewX(3deg) } }
 
 /* The board */
-.board { display: grid; grid-template-columns: minmax(0, 5fr) minmax(0, 6fr); gap: 1.5rem }
+.board { display: grid; grid-template-columns: minmax(0, 5fr) minmax(0, 6fr); gap: 1rem }
 .verdict { justify-content: center; align-content: center; padding: 2rem }
 .verdict:has([data-mood=hungry]) { background: var(--selected) }
 .verdict:has([data-mood=asleep]) { background: var(--warning-soft) }
 .verdict h1 { font-size: clamp(1.6rem, 3.2vw, 2.4rem); line-height: 1.12 }
 .verdict .lead { font-size: 1.2rem }
-.verdict .primary { min-height: 3rem; font-size: 1.05rem }
+.verdict .primary { min-height: 3rem; padding-inline: 1.4rem; font-size: 1.05rem }
 
 .board-notes { display: grid; gap: inherit }
+.appetite .stats { display: grid; grid-template-columns: repeat(3, minmax(0, 1fr)); gap: 1rem }
+.appetite dt { font-size: 0.9rem }
+.appetite dd { font-size: clamp(1.1rem, 2vw, 1.6rem) }
 .menu .status { display: flex; font-weight: 600 }
 .pause-reason { margin: 0; padding: 0.1rem 0 0.1rem 1rem; border-inline-start: 4px solid var(--warning-mark); color: inherit; overflow-wrap: anywhere }
 .pause-reason > :first-child { font-size: 1.2rem }
 .stepper { display: flex; align-items: center; gap: 0.75rem }
 .stepper output { min-width: 6.5rem; text-align: center; font-size: 1.5rem; font-weight: 650 }
-.stepper button { width: 2.9rem; height: 2.9rem; border-radius: 50% }
+.stepper button { width: 2.9rem; height: 2.9rem; border: 1px solid var(--input); border-radius: 50%; background: var(--card) }
 
 /* The bin is the same color by day and by night, as soil is. */
 .bin {
@@ -81,7 +87,9 @@ fieldset[name=code] { display: contents }
 .corner.is-chosen { box-shadow: inset 0 0 0 3px #c4e67c }
 .corner > header { display: flex; flex-wrap: wrap; align-items: center; justify-content: space-between; gap: 0.3rem 0.5rem }
 .corner h2 { font-size: 1.05rem; color: inherit }
-.corner button { align-self: start; border-color: #fbf3e466; background: #ffffff14; color: inherit }
+.corner > button { margin-top: 0.3rem }
+.corner time { white-space: nowrap }
+.corner button { align-self: start; border: 1px solid #fbf3e44d; background: #ffffff14; color: inherit }
 .corner button:hover { background: #ffffff2b }
 
 .corner p { margin: 0; max-width: none; font-size: 0.9rem; line-height: 1.3 }
@@ -116,11 +124,16 @@ fieldset[name=code] { display: contents }
 .finished { --series: var(--chart-1) }
 
 /* The keeper's round */
-.watched { display: grid; gap: 0.35rem; overflow-wrap: anywhere }
-.watched.needs-attention { border-inline-start: 4px solid var(--warning-mark) }
+.watched { display: grid; grid-template-columns: min(8.5rem, 28%) minmax(0, 1fr); gap: 0.2rem 1rem; align-content: center; overflow-wrap: anywhere }
+.watched .soil { grid-row: span 3; height: 100%; min-height: 5rem; border-radius: 0.7rem; background: #38271d }
+.watched p, .watched .row { margin: 0 }
+.keeper-alerts { display: flex; flex-wrap: wrap; gap: 0.5rem 1rem }
+.keeper-alerts:not(:has(.alert)) { display: none }
+.keeper-alerts .alert { flex: 1 1 20rem; max-width: none; margin: 0 }
 
 @media (max-width: 52rem) {
-  .board { grid-template-columns: minmax(0, 1fr); gap: 1rem }
+  .board, .with-side { grid-template-columns: minmax(0, 1fr) }
+  .chart small { font-size: 0.7rem }
   .verdict { padding: 1.25rem }
   .verdict .mascot { width: 8rem }
   .bin { padding: 0.5rem 0.5rem 0.3rem; gap: 0.35rem }

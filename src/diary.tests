@@ -27,7 +27,7 @@ test "the diary says who did what, newest first, and leaves out what was refused
     expect tab.texts(css(".diary p")) == [
       "Keeper lifted the pause",
       "Keeper paused feeding: “Too wet”",
-      "Bo found the back right partly eaten and the front left gone",
+      "Bo checked the bin: back right partly eaten, front left gone",
       "Ann buried 1½ cups of tea leaves in the back right",
     ]
     expect tab.texts(css(".diary small")) == ["now", "now", "2 hours ago", "2 hours ago"]

@@ -49,10 +49,7 @@ view CornerTile(status: CornerStatus) {
 pub view MealFacts(last_meal: ShownMeal?) {
   if last_meal is some(meal) {
     if meal.sighting?.level != :gone {
-      <p class="meal">
-        <strong>{meal.amount.map(amount => cups.text(amount)) else "Some food"}</strong>
-        if not meal.scraps.is_blank() { " of {meal.scraps}" }
-      </p>
+      <p><strong>{cups.describe(meal.amount, meal.scraps)}</strong></p>
     }
     <p class="faint">
       if meal.was_found { "Found by {meal.feeder}, " } else { "Fed by {meal.feeder}, " }

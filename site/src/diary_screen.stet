@@ -1,6 +1,5 @@
 // The diary, and the list of its entries that the board also shows.
 import avatar { Avatar }
-import locale
 import widgets/relative_time { RelativeTime }
 import ../../share/corners { Corner, Level }
 import ../../share/cups
@@ -42,11 +41,8 @@ pub view DiaryList(entries: [ShownEntry]) {
 
 fn describe(event: Event) -> Text {
   match event {
-    :fed(corner, amount, scraps) => {
-      kind = if scraps.is_blank() { "" } else { " of {scraps}" }
-      "buried {cups.text(amount)}{kind} in the {corner.label}"
-    }
-    :checked(levels) => "found {describe_levels(levels)}"
+    :fed(corner, amount, scraps) => "buried {cups.describe(amount, scraps)} in the {corner.label}"
+    :checked(levels) => "checked the bin: {describe_levels(levels)}"
     :paused(reason) => "paused feeding: “{reason}”"
     :resumed => "lifted the pause"
     :corrected(corner, some(amount)) => "corrected the {corner.label} to {cups.text(amount)}"
@@ -56,8 +52,8 @@ fn describe(event: Event) -> Text {
 
 fn describe_levels(levels: [Level?; 4]) -> Text {
   seen: List<Text> = Corner.all.filter_map(corner => {
-    levels[Int(corner)].map(level => "the {corner.label} {level.label}")
+    levels[Int(corner)].map(level => "{corner.label} {level.label}")
   })
 
-  locale.list(seen)
+  seen.join(", ")
 }

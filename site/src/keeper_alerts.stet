@@ -7,26 +7,28 @@ pub view KeeperAlerts() {
   live overview = Server.keeping.overview()
   live everyone = Server.people.list()
 
-  if @overview is some(overview) {
-    flagged = overview.corners.filter(it => it.watch.is_lingering or it.watch.is_unchecked)
-    if not flagged.is_empty() {
-      <p class="alert warning">
-        <span>
-          "Lingering or unchecked: {locale.list(flagged.map(it => Text(it.corner.label)))}. "
-          <a href="/keeper">"Do your round"</a>
-        </span>
-      </p>
+  <div class="keeper-alerts">
+    if @overview is some(overview) {
+      flagged = overview.corners.filter(it => it.watch.is_lingering or it.watch.is_unchecked)
+      if not flagged.is_empty() {
+        <p class="alert warning">
+          <span>
+            "Lingering or unchecked: {locale.list(flagged.map(it => Text(it.corner.label)))}. "
+            <a href="/keeper">"Do your round"</a>
+          </span>
+        </p>
+      }
     }
-  }
-  if @everyone is some(everyone) {
-    waiting = everyone.count(person => person.role is :waiting and not person.is_disabled)
-    if waiting > 0 {
-      <p class="alert">
-        <span>
-          "{waiting.with_noun("person is", "people are")} waiting to be let in. "
-          <a href="/people">"See who"</a>
-        </span>
-      </p>
+    if @everyone is some(everyone) {
+      waiting = everyone.count(person => person.role is :waiting and not person.is_disabled)
+      if waiting > 0 {
+        <p class="alert">
+          <span>
+            "{waiting.with_noun("person is", "people are")} waiting to be let in. "
+            <a href="/people">"See who"</a>
+          </span>
+        </p>
+      }
     }
-  }
+  </div>
 }

@@ -3,6 +3,7 @@ import editing { Draft }
 import widgets/toasts
 import ../../share/cups
 import ../../src/keeping { ShownLimits, WatchedCorner }
+import ./drawings { Soil }
 import ./layout { Field, Shell }
 import ./pausing { PauseCard }
 
@@ -18,8 +19,8 @@ view KeeperScreen() at "/keeper" in Shell {
       </hgroup>
       <a class="button" href="/check">"Do a lid check"</a>
     </header>
-    <div class="columns">
-      <div class="wide stack">
+    <div class="with-side">
+      <div class="stack">
         if @overview.corners.is_empty() {
           <p class="empty">"There's no food in the bin, so there's nothing to watch."</p>
         }
@@ -41,19 +42,17 @@ view WatchedCard(watched: WatchedCorner) {
   live meal = watched.meal
   live progress = watched.watch
 
-  <article
-    class="card watched"
-    class.needs-attention={@progress.is_lingering or @progress.is_unchecked}
-  >
+  <article class="card watched">
+    <Soil level={@meal.sighting?.level else :untouched}/>
     <div class="row">
       <h2>{watched.corner.title}</h2>
       if @progress.is_lingering { <span class="badge danger">"Lingering"</span> }
       if @progress.is_unchecked { <span class="badge warning">"Unchecked"</span> }
     </div>
     <p>
-      {@meal.amount.map(amount => cups.text(amount)) else "Some food"}
-      if not @meal.scraps.is_blank() { " of {@meal.scraps}" }
-      ", {if @meal.was_found { "found" } else { "buried" }} by {@meal.feeder} {days_ago(@progress.age_days)}."
+      {cups.describe(@meal.amount, @meal.scraps)}
+      if @meal.was_found { ", found" } else { ", buried" }
+      " by {@meal.feeder} {days_ago(@progress.age_days)}."
     </p>
     <p class="muted">
       if @meal.sighting is some(last) {

@@ -40,7 +40,7 @@ pub view PauseCard(current: ShownPause?) {
         <Field
           label="Tell the house why"
           name="reason"
-          placeholder="It smells sour, so let them catch up"
+          placeholder="It smells a bit sour"
           required
           autocomplete="off"
         />

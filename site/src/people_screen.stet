@@ -15,8 +15,8 @@ view PeopleScreen() at "/people" in Shell {
         <p>"Housemates can create an account by themselves, and then wait here to be let in."</p>
       </hgroup>
     </header>
-    <div class="columns">
-      <ul class="list wide people">
+    <div class="with-side">
+      <ul class="list people">
         for person in @everyone { <PersonRow person={person}/> }
       </ul>
       <InviteForm/>
@@ -28,13 +28,13 @@ view PersonRow(person: Person) {
   <li tabindex="-1">
     <Avatar name={person.name}/>
     <div>
-      {person.name}
+      "{person.name} "
+      <span class="badge" class.warning={person.role is :waiting and not person.is_disabled}>
+        if person.is_disabled { "disabled" } else { {person.role.name} }
+        if person.is_invited { ", invited" }
+      </span>
       <small>{person.email}</small>
     </div>
-    <span class="badge" class.warning={person.role is :waiting and not person.is_disabled}>
-      if person.is_disabled { "disabled" } else { {person.role.name} }
-      if person.is_invited { ", invited" }
-    </span>
     if person.may_change {
       <span class="row">
         if not person.is_disabled { <RoleButton person={person}/> }
@@ -102,6 +102,6 @@ view InviteForm() {
       </select>
     </label>
     <p class="muted">"A keeper can demote or disable any other keeper, including you."</p>
-    <footer><button>"Invite"</button></footer>
+    <div><button>"Invite"</button></div>
   </form>
 }

@@ -19,8 +19,11 @@ pub view VerdictCard(status: Board) {
         if status.is_keeper {
           <LiftPauseButton pause={pause}/>
         } else {
-          <p class="muted">"Only the keeper can lift a pause. Lid checks still help."</p>
+          <p class="muted">"Only the keeper can lift a pause."</p>
         }
+        <p class="muted">
+          "Already buried something? Report it in a " <a href="/check">"lid check"</a> "."
+        </p>
       }
       :feed(corner) => <Invitation corner={corner} appetite={status.appetite} key={corner}/>
       :yours(own) => <YourCorner own={own} suggested={status.appetite.suggested} key={own.corner}/>
