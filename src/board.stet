@@ -90,7 +90,9 @@ fn availability(db: State, viewer: Housemate, corner: Corner, now: Moment) -> Av
     return :held_by(account.name_of(db, hold.holder_id))
   }
 
-  if bin.next_corner(now) == corner { :suggested } else { :free }
+  // Someone who holds a corner is only pointed to that one.
+  holds_one = bin.corner_claimed_by(viewer.id) is some(own) and bin.patch(own).is_held(now)
+  if bin.next_corner(now) == corner and not holds_one { :suggested } else { :free }
 }
 
 pub fn shown_meal(db: State, meal: Meal) -> ShownMeal {

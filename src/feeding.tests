@@ -15,8 +15,11 @@ test "a claim shows on everyone's board, until it's let go" with test_tabs {
     expect ann.has_text(css(".verdict"), "until 9:30")
     expect becomes_true(5s, () => tags(bo) == ["Claimed by Ann", "Feed next", "Open", "Open"])
 
+    expect bo.has_text(css(".verdict"), "Someone else is about to feed them too")
+    expect ann.count(css(".alert")) == 0
+
     ann.click("Claim front left instead")
-    expect tags(ann) == ["Feed next", "Open", "Open", "Yours"]
+    expect tags(ann) == ["Open", "Open", "Open", "Yours"] and ann.is_focused(css(".verdict"))
     ann.click("Never mind")
     expect becomes_true(5s, () => tags(bo) == ["Feed next", "Open", "Open", "Open"])
   })
@@ -86,6 +89,7 @@ test "a housemate claims a corner, buries scraps there, and closes it" with test
     tab.type("What was it? (optional)", "apple cores")
     tab.click("I buried 2½ cups")
     expect tags(tab) == ["Has food", "Feed next", "Open", "Open"]
+    expect tab.has_text(css(".toast"), "The back left corner is closed until its food is gone.")
     expect tile(tab, :back_left) == ["2½ cups of apple cores", "Fed by Ann, now"]
   })
 }

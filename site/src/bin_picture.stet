@@ -23,6 +23,11 @@ pub view BinPicture(corners: [CornerStatus]) {
 view CornerTile(status: CornerStatus) {
   live corner: Corner = status.corner
 
+  fn claim_instead() {
+    await Server.feeding.claim_corner(@corner)
+    Window.focus("verdict")  // On a phone, the form that this opens is above the screen.
+  }
+
   <article
     class="corner"
     class.is-chosen={status.availability is :suggested | :held_by_you}
@@ -38,7 +43,7 @@ view CornerTile(status: CornerStatus) {
       <button
         class="small"
         aria-label="Claim {@corner.label} instead"
-        on.click={await Server.feeding.claim_corner(@corner)}
+        on.click={await claim_instead()}
       >
         "Claim instead"
       </button>

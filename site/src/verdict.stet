@@ -3,14 +3,14 @@ import locale
 import ../../share/corners { claim_minutes, Corner }
 import ../../share/cups
 import ../../src/appetite { Appetite }
-import ../../src/board { Board, OwnClaim }
+import ../../src/board { Board, CornerStatus, OwnClaim }
 import ../../src/feeding
 import ./feeding_form { FeedingForm }
 import ./mascot { Mascot, Mood }
 import ./pausing { LiftPauseButton, PauseNotice }
 
 pub view VerdictCard(status: Board) {
-  <div class="card stack verdict">
+  <div id="verdict" class="card stack verdict" tabindex="-1">
     <Mascot mood={mood_of(status)}/>
     match status.verdict {
       :paused(pause) => {
@@ -38,6 +38,7 @@ pub view VerdictCard(status: Board) {
         <p class="muted">"A corner reopens when someone sees that its food is gone."</p>
       }
     }
+    if status.verdict is :feed(_) | :yours(_) { <OthersFeeding corners={status.corners}/> }
   </div>
 }
 
@@ -68,6 +69,13 @@ view Invitation(corner: Corner, appetite: Appetite) {
     "Claim the {corner.label} corner"
   </button>
   <p class="muted">"That holds it for {claim_minutes} minutes, while you fetch your scraps."</p>
+}
+
+// The suggested amount can't count what other people haven't buried yet.
+view OthersFeeding(corners: [CornerStatus]) {
+  if corners.any(status => status.availability is :held_by(_)) {
+    <p class="alert warning">"Someone else is about to feed them too, so bury less."</p>
+  }
 }
 
 view YourCorner(own: OwnClaim, suggested: cups.Amount) {
