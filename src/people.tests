@@ -76,3 +76,13 @@ test "a keeper can disable another, even the first, but not themselves" with sce
     expect ann.send(Server.people.set_role(ann_id, :housemate)) fails e and e.kind is :forbidden
   })
 }
+
+test "making someone a keeper asks first" with scenarios, test_tabs {
+  play(() => {
+    (ann, tab) = (moved_in("ann"), signed_in("keeper").open_tab("/people"))
+    tab.click("Make ann@example.com a keeper")
+    is_sure = each(true, false)
+    tab.click(if is_sure { "Yes" } else { "Cancel" })
+    expect ann.send(Server.account.profile()).is_keeper == is_sure
+  })
+}

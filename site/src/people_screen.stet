@@ -1,5 +1,6 @@
 // The keeper's list of accounts. For anyone else the query is refused, and they get the error page.
 import avatar { Avatar }
+import widgets/dialog
 import ../../src/people { Person }
 import ../../src/roles { Role }
 import ./layout { Field, Shell }
@@ -48,6 +49,16 @@ view RoleButton(person: Person) {
   live role: Role = if person.role is :housemate { :keeper } else { :housemate }
   live is_waiting = person.role is :waiting
 
+  // "Make keeper" takes the place of "Let in", so a second press mustn't be enough.
+  fn give(new_role: Role) {
+    if new_role is :keeper {
+      detail = "They'll be able to lift a pause, and to demote or disable you."
+      if not await dialog.confirm("Make {person.name} a keeper?", detail, accept: "Yes") { return }
+    }
+
+    await Server.people.set_role(person.id, new_role)
+  }
+
   <button
     class="small"
     class.primary={@is_waiting}
@@ -55,7 +66,7 @@ view RoleButton(person: Person) {
       if @is_waiting { "Let {person.email} in" } else { "Make {person.email} a {@role.name}" }
     }
     key={person.role}
-    on.click={await Server.people.set_role(person.id, @role)}
+    on.click={await give(@role)}
   >
     if @is_waiting { "Let in" } else { "Make {@role.name}" }
   </button>
