@@ -133,6 +133,8 @@ fn Bin.check_usable(self, corner: Corner, person_id: Str, now: Moment) {
 }
 
 pub fn Bin.hold(edit self, corner: Corner, person_id: Str, now: Moment) {
+  claim if succeeds { @patch(corner).hold?.holder_id == person_id }
+
   @check_usable(corner, person_id, now)
   for any_corner in Corner.all { @release(any_corner, person_id) }
   @patches[Int(corner)].hold = Hold { holder_id: person_id, until: now + 1m * claim_minutes }
@@ -152,6 +154,14 @@ pub fn Bin.feed(
   amount: Amount,
   scraps: Scraps,
 ) {
+  // The harm would be a corner that's offered again with this food still in it.
+  claim if succeeds {
+    not @patch(corner).is_open() and @patch(corner).meal?.amount == amount
+  }
+
+  // Any report that was made up before this is then refused.
+  claim if succeeds { @patch(corner).closings > (old self).patch(corner).closings }
+
   @check_usable(corner, feeder_id, now)
   number = @patch(corner).meal_number() + 1
   meal = Meal { number, feeder_id, buried_at: now, amount, scraps }

@@ -1,3 +1,4 @@
+import tasks
 import test_tabs { BrowserTab, css }
 import server/scenarios { becomes_true, TestClient, wait }
 import ../share/corners { Corner, Level }
@@ -78,6 +79,21 @@ test "a report that arrives after the next feeding saves nothing, in any corner"
     expect bo.send(Server.checking.report([gone, gone, none, none])) fails e and e.kind is :invalid
     corners = bo.send(Server.board.status()).corners
     expect corners[0].availability is :closed and corners[1].availability is :closed
+  })
+}
+
+test "a gone that races a new feeding never reopens it" {
+  play(() => {
+    simulate(only: [], () => {
+      (ann, bo) = (moved_in("Ann"), moved_in("Bo"))
+      gone = Server.checking.report([Finding { level: :gone, closings: 0 }, none, none, none])
+      _ = tasks.map_index(2, i => match i {
+        0 => ann.post_call(Server.feeding.record(:back_left, 2, ""))
+        else => bo.post_call(gone)
+      })
+
+      expect bo.send(Server.board.status()).corners[0].availability is :closed
+    })
   })
 }
 

@@ -137,6 +137,15 @@ test "a feeding is recorded once and with no complaint, whatever the network doe
   })
 }
 
+test "the server refuses an amount that the form doesn't offer" {
+  play(() => {
+    body = "\{\"corner\":\"back_left\",\"amount\":{each(-2, 0, 41)},\"scraps\":\"\"}"
+    expect moved_in("Ann")
+      .post("/_calls/feeding/record", body)
+      .contains("Choose from ½ to 20 cups.")
+  })
+}
+
 test "feedings and claims outlast a restart" with test_tabs {
   play(() => {
     (ann, bo) = (moved_in("Ann"), moved_in("Bo"))

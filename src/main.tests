@@ -1,15 +1,26 @@
 // Scenes run the real main on a simulated network, disk and clock.
+import test_tabs { css }
 import server/scenarios
+import ./account { joined }
 
 // Starts the server and runs a scene.
 pub fn play(scene: fn()) {
-  settings: [Str] = [
-    "ADMIN_EMAIL=keeper@example.com",
-    "ADMIN_PASSWORD=a-password",
+  play_with(["ADMIN_EMAIL=keeper@example.com", "ADMIN_PASSWORD=a-password"], scene)
+}
+
+fn play_with(settings: [Text], scene: fn()) {
+  mail_settings: List<Text> = [
     "SMTP={scenarios.mail_relay_address("smtp")}",
     "MAIL_FROM=app@example.com",
     "SITE_URL=https://app.example",
   ]
 
-  scenarios.run(main, settings: settings, scene)
+  scenarios.run(main, settings: (settings + mail_settings).map(it => it[..]), scene)
+}
+
+test "on a server with no keeper, the first to join is told so, and isn't made one"
+    with scenarios, test_tabs {
+  play_with([], () => {
+    expect joined("ann").open_tab("/").has_text(css("main"), "This bin has no keeper yet")
+  })
 }
