@@ -16,11 +16,13 @@ pub data Meal {
   number: Int,
   feeder_id: Text,
   buried_at: Moment,
-  // If so, nobody recorded it, and the two above say who found it and when.
-  was_found: Bool = false,
   amount: Amount?,
   scraps: Scraps = "",
   sighting: Sighting? = none,  // the latest
+
+  // This is for food that nobody recorded. Its feeder and its time are then those of the lid check
+  // that found it.
+  was_found: Bool = false,
 }
 
 pub fn Meal.level(self) -> Level { @sighting?.level else :untouched }

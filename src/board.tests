@@ -1,6 +1,7 @@
 // Helpers that read the board as a person would, and the board's own tests.
-import test_tabs { BrowserTab, css }
+import test_tabs { browser_only, BrowserTab, css }
 import server/scenarios { wait }
+import ./account { signed_in }
 import ./checking { feeds, sees }
 import ./main { play }
 import ./people { moved_in }
@@ -63,5 +64,29 @@ test "a gone that was a mistake doesn't count as finished" with scenarios {
     sees(ann, :back_left, :untouched)
     corrected = ann.send(Server.board.status()).appetite
     expect corrected.finished == 0 and corrected.uneaten == 8
+  })
+}
+
+// A corner that's drawn in the wrong place would send someone's scraps to the wrong one.
+test "each corner is drawn where it is, and every screen fits a phone" with scenarios, test_tabs {
+  browser_only()
+  set_time_limit(2m)
+  play(() => {
+    keeper = signed_in("keeper")
+    feeds(keeper, :back_left, 39, "w".repeat(80))
+    tab = keeper.open_tab("/")
+    tab.resize(360, 740)
+    for address in ["/", "/check"] {
+      tab.visit(address)
+      [back_left, back_right, front_right, front_left] =
+        tab.bounding_boxes(css(".corner")) else panic("there are four")
+      expect back_left.x < back_right.x and front_left.x < front_right.x
+      expect back_left.y < front_left.y and back_right.y < front_right.y
+    }
+
+    for address in ["/", "/check", "/history", "/diary", "/keeper", "/people", "/account"] {
+      tab.visit(address)
+      expect not tab.overflows_horizontally(css("html"))
+    }
   })
 }
