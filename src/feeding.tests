@@ -94,6 +94,15 @@ test "a housemate claims a corner, buries scraps there, and closes it" with test
   })
 }
 
+test "the amount goes down to half a cup, and no further" with test_tabs {
+  play(() => {
+    tab = moved_in("Ann").open_tab("/")
+    tab.click("Claim the back left corner")
+    tab.click("Half a cup less")
+    expect tab.is_enabled("I buried ½ cup") and tab.is_disabled("Half a cup less")
+  })
+}
+
 test "a lapsed claim can still be recorded, unless someone else has taken the corner" {
   play(() => {
     (ann, bo) = (moved_in("Ann"), moved_in("Bo"))

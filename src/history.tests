@@ -44,6 +44,21 @@ test "the history lists each feeding, and adds up each week" with test_tabs {
   })
 }
 
+test "the chart goes back eight weeks, and fits a week when more went than came" with test_tabs {
+  play(() => {
+    ann = moved_in("Ann")
+    feeds(ann, :back_left, 8)
+    wait(24h * 9)
+    sees(ann, :back_left, :gone)
+    feeds(ann, :back_left, 2)
+    wait(24h * 50)
+
+    tab = signed_in("Ann").open_tab("/history")
+    expect tab.texts(css(".chart li"))[..2] == ["1 4 7 wk ago", "6 wk ago"]
+    expect bar_heights(tab, 1)[0].contains("25%") and bar_heights(tab, 1)[1].contains("100%")
+  })
+}
+
 test "a new bin's history is empty" with test_tabs {
   play(() => {
     tab = moved_in("Ann").open_tab("/history")

@@ -133,6 +133,10 @@ test "with an empty bin, the keeper is only told who is waiting" with test_tabs 
     _ = (joined("Cy"), moved_in("Ann"))
     tab = signed_in("keeper").open_tab("/")
     expect tab.texts(css(".alert")) == ["1 person is waiting to be let in. See who"]
+    tab.click("See who")
+    tab.click("Disable Cy@example.com")
+    tab.click("Board")
+    expect tab.count(css(".alert")) == 0
     tab.click("Keeper")
     expect tab.is_visible("There's no food in the bin, so there's nothing to watch.")
   })
