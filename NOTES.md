@@ -30,11 +30,13 @@ The brief is silent on these. Each has the answer that the app gives today.
 ## Other rules
 - A corner that has never been fed counts as fed longest ago. Ties go clockwise from the back left.
 - Each person holds one corner at a time, so claiming another lets go of the first. A pause ends every claim.
-- Someone whose claim has lapsed can still record their feeding, if the corner is still free.
+- Someone whose claim has lapsed is asked whether they fed that corner, and can still record it if the corner is free. Someone who holds a corner isn't shown another as next.
+- A feeding is dated when it's recorded.
 - A lid check may leave corners out, and is allowed during a pause. If any part of it is refused, none of it is saved.
 - Food that's reported in an open corner closes it. Within an hour of the report that said "gone", that corrects the report. Later, it counts as a feeding of unknown size, made when it was found.
 - Nobody can report food in a corner that someone else holds, since it's probably theirs and about to be recorded.
 - The suggested amount tops the bin up to one week's food. Untouched food counts in full, partly eaten food as half, and food of unknown size as one cup. A week's food is taken to be at least one cup. With a week's food in the bin already, the board says that the worms are well fed, and suggests half a cup.
 - The average goes back to the earliest burial among the feedings that it counts, but over no fewer than 7 days and no more than 21, and is rounded down to a half cup. Food counts as finished on the day that it's seen gone.
 - A corner is lingering once its food is 10 days old, and unchecked once it has had food for 3 days with no report. A keeper can change both numbers.
-- An amount can be corrected until its corner is fed again.
+- An amount can be corrected, from the history, until its corner is fed again. Food of unknown size adds nothing to what was finished.
+- The chart's weeks are counted back from now, and aren't calendar weeks.
