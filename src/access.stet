@@ -91,3 +91,8 @@ pub fn State.diary_for(self, _viewer: Housemate) -> read store.Table<Text, Entry
 pub fn State.add_to_diary(edit self, actor: Housemate, edit tx: saved_state.Tx, take event: Event) {
   @diary.insert(tx.new_id(), Entry { author_id: actor.id, time: tx.now, event })
 }
+
+// ## For claims
+// Code can't call a `spec fn`, so these need no `Housemate`.
+
+pub spec fn State.saved_bin(self) -> Bin { @bin }

@@ -25,7 +25,11 @@ pub data Meal {
   was_found: Bool = false,
 }
 
-pub fn Meal.level(self) -> Level { @sighting?.level else :untouched }
+pub fn Meal.level(self) -> Level {
+  claim if @sighting is some(seen) { result == seen.level } else { result is :untouched }
+
+  @sighting?.level else :untouched
+}
 
 pub fn Meal.finished_at(self) -> Moment? {
   sighting = try @sighting
@@ -57,6 +61,8 @@ pub fn Patch.is_open(self) -> Bool {
 pub fn Patch.is_held(self, now: Moment) -> Bool { @hold is some(hold) and now < hold.until }
 
 pub fn Patch.is_held_by_another(self, person_id: Str, now: Moment) -> Bool {
+  claim result != (@hold is not some(hold) or hold.until <= now or hold.holder_id == person_id)
+
   @hold is some(hold) and now < hold.until and hold.holder_id != person_id
 }
 

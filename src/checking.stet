@@ -1,9 +1,44 @@
 // Reporting what's under the lid.
 import server/backend { Tx }
-import ./lid_check { Findings }
+import ../share/corners { Corner }
+import ./lid_check { Finding, Findings }
+import ./roles { Role }
 import ./state { State }
 
 export mutation report(edit db: State, edit tx: Tx, findings: Findings) {
+  spec was = (old db).saved_bin()
+
+  // The harm would be a corner that reopens though the caller didn't say that this food is gone.
+  claim every corner: Corner {
+    if not was.patch(corner).is_open() and db.saved_bin().patch(corner).is_open() {
+      findings[Int(corner)] == Finding { level: :gone, closings: was.patch(corner).closings }
+    }
+  }
+
+  // Each corner ends up as it was reported, and one that was left out is left alone.
+  claim if succeeds {
+    every corner: Corner {
+      match findings[Int(corner)] {
+        some(finding) => (db.saved_bin().patch(corner).meal?.level() else :gone) == finding.level
+        none => db.saved_bin().patch(corner) == was.patch(corner)
+      }
+    }
+  }
+
+  // A housemate's check is only refused if it's empty, is out of date, or finds food in a corner
+  // that someone else holds.
+  claim succeeds
+    == (old tx.role >= Role.housemate.rank()
+      and (any corner: Corner { findings[Int(corner)] is not none })
+      and (every corner: Corner {
+        if findings[Int(corner)] is some(finding) {
+          finding.closings == was.patch(corner).closings
+            and (finding.level is :gone
+              or not was.patch(corner).is_open()
+              or not was.patch(corner).is_held_by_another(old tx.user_id, old tx.now))
+        }
+      }))
+
   actor = state.acting_housemate(tx)
   var bin = copy db.bin_for(actor)
   lid_check.apply(edit bin, findings, actor.id, tx.now)

@@ -41,3 +41,11 @@ test "only its holder can report food in a claimed corner, which ends their clai
   apply(edit bin, findings, "ann", day(0))
   expect not bin.patch(:back_left).is_open() and bin.corner_claimed_by("ann") is none
 }
+
+test "a corner that's left out stays as it was, however old its food is" (later: Moment) {
+  patches = [fed_on(1, :untouched), fed_on(1, :partly_eaten), fed_on(1, :untouched), Patch {}]
+  var bin = Bin { patches }
+  findings: Findings = [Finding { level: :gone, closings: 0 }, none, none, none]
+  apply(edit bin, findings, "bo", each(day(50), day(4000), later))
+  expect bin.patch(:back_left).is_open() and bin.patches[1..] == patches[1..]
+}
