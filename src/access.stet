@@ -96,3 +96,4 @@ pub fn State.add_to_diary(edit self, actor: Housemate, edit tx: saved_state.Tx, 
 // Code can't call a `spec fn`, so these need no `Housemate`.
 
 pub spec fn State.saved_bin(self) -> Bin { @bin }
+pub spec fn State.saved_limits(self) -> Limits { @limits }

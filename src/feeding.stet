@@ -3,10 +3,25 @@ import calls { Edit }
 import server/backend { Tx }
 import ../share/corners { Corner }
 import ../share/cups { Amount }
-import ./bin { Scraps }
+import ./bin { Bin, Hold, Meal, Scraps }
+import ./roles { Role }
 import ./state { State }
 
+// State's rules would all hold if every call were refused, so the claims here say when one isn't.
+spec fn may_use(db: State, tx: Tx, corner: Corner) -> Bool {
+  patch = db.saved_bin().patch(corner)
+  tx.role >= Role.housemate.rank()
+    and db.saved_bin().pause is none
+    and patch.is_open()
+    and not patch.is_held_by_another(tx.user_id, tx.now)
+}
+
 export mutation claim_corner(edit db: State, edit tx: Tx, corner: Corner) {
+  claim succeeds == may_use(old db, old tx, corner)
+  claim if succeeds {
+    db.saved_bin().patch(corner).hold == Hold { holder_id: tx.user_id, until: tx.now + 30m }
+  }
+
   actor = state.acting_housemate(tx)
   var bin = copy db.bin_for(actor)
   bin.hold(corner, actor.id, tx.now)
@@ -15,6 +30,9 @@ export mutation claim_corner(edit db: State, edit tx: Tx, corner: Corner) {
 
 // This does nothing if the corner isn't the caller's any more.
 export mutation release_corner(edit db: State, edit tx: Tx, corner: Corner) {
+  claim succeeds == (old tx.role >= Role.housemate.rank())
+  claim if succeeds { db.saved_bin().patch(corner).hold?.holder_id != tx.user_id }
+
   actor = state.acting_housemate(tx)
   var bin = copy db.bin_for(actor)
   bin.release(corner, actor.id)
@@ -28,6 +46,13 @@ export mutation record(
   amount: Amount,
   scraps: Scraps,
 ) {
+  claim succeeds == may_use(old db, old tx, corner)
+  claim if succeeds {
+    db.saved_bin().patch(corner).meal is some(meal)
+      and meal
+        == Meal { number: meal.number, feeder_id: tx.user_id, buried_at: tx.now, amount, scraps }
+  }
+
   actor = state.acting_housemate(tx)
   var bin = copy db.bin_for(actor)
   bin.feed(corner, actor.id, tx.now, amount, scraps)
@@ -43,6 +68,12 @@ export mutation correct_amount(
   number: Int,
   change: Edit<Amount?>,
 ) -> Amount? {
+  claim if succeeds {
+    (old db).saved_bin().patch(corner).meal is some(was)
+      and was.number == number
+      and db.saved_bin().patch(corner).meal == Meal { ..was, amount: result }
+  }
+
   actor = state.acting_housemate(tx)
   var meal = db.meal_to_correct(actor, corner, number)
   amount = change.over(meal.amount)

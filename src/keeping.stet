@@ -2,8 +2,9 @@
 import calls { Edit, Seen }
 import server/backend { Now, Tx, User }
 import ../share/corners { Corner }
-import ./bin { Reason }
+import ./bin { Pause, Reason }
 import ./board { ShownMeal, ShownPause }
+import ./roles { Role }
 import ./state { State }
 import ./watch { Days, Limits, Watch }
 
@@ -35,6 +36,8 @@ export query overview(user: User, db: State, now: Now) -> Overview {
 }
 
 export mutation set_limits(edit db: State, edit tx: Tx, change: Edit<ShownLimits>) -> ShownLimits {
+  claim db.saved_bin() == (old db).saved_bin()
+
   keeper = state.acting_keeper(tx)
   ShownLimits { lingering_days, unchecked_days } = change.over(ShownLimits(db.limits_for(keeper)))
   db.save_limits(keeper, Limits { lingering_days, unchecked_days })
@@ -42,6 +45,11 @@ export mutation set_limits(edit db: State, edit tx: Tx, change: Edit<ShownLimits
 }
 
 export mutation call_pause(edit db: State, edit tx: Tx, reason: Reason) {
+  claim succeeds == (old tx.role >= Role.keeper.rank() and (old db).saved_bin().pause is none)
+  claim if succeeds {
+    db.saved_bin().pause == Pause { keeper_id: tx.user_id, since: tx.now, reason }
+  }
+
   keeper = state.acting_keeper(tx).housemate
   var bin = copy db.bin_for(keeper)
   bin.call_pause(keeper.id, tx.now, reason)
@@ -51,6 +59,12 @@ export mutation call_pause(edit db: State, edit tx: Tx, reason: Reason) {
 
 // `seen` keeps a screen that's out of date from lifting a newer pause.
 export mutation lift_pause(edit db: State, edit tx: Tx, seen: Seen<ShownPause>) {
+  claim if succeeds { db.saved_bin().pause is none }
+  claim if (old db).saved_bin().pause is some(pause) {
+    succeeds
+      == (old tx.role >= Role.keeper.rank() and seen.value == board.shown_pause(old db, pause))
+  }
+
   keeper = state.acting_keeper(tx).housemate
   var bin = copy db.bin_for(keeper)
   pause = bin.pause else return

@@ -49,6 +49,23 @@ test "a pause outlasts time, a restart and an empty bin, and binds the keeper to
   })
 }
 
+test "a pause outlasts everything else that a keeper does" {
+  play(() => {
+    (keeper, (kim, kim_id)) = (signed_in("keeper"), invited("Kim", :keeper))
+    feeds(kim, :back_left)
+    kim.send(Server.keeping.call_pause("Too wet"))
+    loosening = Edit.of(ShownLimits(Limits {}), ShownLimits(Limits { lingering_days: 60 }))
+    _ = keeper.send(Server.keeping.set_limits(loosening))
+    _ = keeper.send(Server.feeding.correct_amount(:back_left, 1, Edit.of(4, 5)))
+    sees(keeper, :back_left, :gone)
+    keeper.send(Server.feeding.release_corner(:back_left))
+    keeper.send(Server.people.set_role(kim_id, :housemate))
+    keeper.send(Server.people.set_disabled(kim_id, true))
+    expect moved_in("Ann").send(Server.board.status()).verdict is :paused(pause)
+      and pause.keeper == "Kim"
+  })
+}
+
 test "a housemate can't do the keeper's jobs, or open their screen" with test_tabs {
   play(() => {
     (keeper, ann, refusal) =
