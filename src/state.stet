@@ -12,6 +12,7 @@ import ../share/cups { Amount }
 import ../share/joining { waiting_code }
 import ./bin { Bin, Meal, Reason, Scraps }
 import ./bin_rules { Change }
+import ./record_rules
 import ./roles { Role }
 import ./watch { Limits }
 
@@ -125,5 +126,19 @@ pub State is saved_state.Stored {
     is_signed = diary.all_new_values(before.diary, entry => entry.author_id, id => id == tx.user_id)
     kept_diary = tx.keeps_rule("a diary entry is in one's own name", is_signed)
     proved require kept_diary
+
+    is_true = diary.all_changes(before.diary, (_, _, added) => {
+      added is some(entry) and entry.time == tx.now and record_rules.tells(change, entry.event)
+    })
+
+    kept_truth = tx.keeps_rule("a diary entry says just what happened", is_true)
+    proved require kept_truth
+
+    new_entries = diary.total_change(before.diary, _ => 1)
+    kept_telling = tx.keeps_rule(
+      "a change to the food or the pause gets one diary entry",
+      new_entries == 1 or (new_entries == 0 and not record_rules.needs_entry(change)),
+    )
+    proved require kept_telling
   }
 }

@@ -22,24 +22,33 @@ fn sample_state() -> State {
   sample
 }
 
-fn entry_by(author_id: Str) -> Entry { Entry { author_id, time: today(), event: :resumed } }
+// This is true of a change that does nothing else, since that corner is empty already.
+fn entry_by(author_id: Str) -> Entry {
+  Entry { author_id, time: today(), event: :checked([none, none, none, :gone]) }
+}
 
 fn past_meal(half_cups: Int) -> CornerMeal {
   meal = Meal { number: 1, feeder_id: "bo", buried_at: day(0), amount: half_cups }
   CornerMeal { corner: :back_left, meal }
 }
 
-// Returns the name of the first rule that this edit breaks, or "" if it breaks none.
+// Returns the name of the first rule that this edit breaks, or "" if it breaks none. `told` is what
+// the change writes in the diary.
 fn broken_rule(
   user_id: Str,
   role: Role = :housemate,
   pause: Pause? = none,
+  told: Event? = none,
   make_edit: fn(edit State),
 ) -> Text {
   var before = sample_state()
   before.bin.pause = pause
   var after = copy before, tx = saved_state.fake_tx(user_id, today(), role.rank())
   make_edit(edit after)
+  if told is some(event) {
+    after.diary.insert("told", Entry { author_id: user_id, time: today(), event })
+  }
+
   saved_state.run_rules(before, after, edit tx)
   if tx.broken_rule is some(rule) { "{rule.text()}" } else { "" }
 }
@@ -58,6 +67,15 @@ fn force_sighting(edit db: State, level: Level, reporter_id: Str, seen_at: Momen
     meal.sighting = Sighting { level, reporter_id, seen_at }
   }
 }
+
+fn force_amount(edit db: State, amount: Amount) {
+  if edit db.bin.patches[has_food].meal is some(meal) { meal.amount = amount }
+}
+
+fn feeding_of(position: Int) -> Event { :fed(Corner.all[position], 4, "") }
+
+// A lid check of just the corner that has food.
+fn sight_of(level: Level) -> Event { :checked([level, none, none, none]) }
 
 test "only a keeper can set someone else's name" {
   expect broken_rule("ann", db => db.names.put("ann", "Ann")) == ""
@@ -89,7 +107,8 @@ test "a claim is one's own, brief, and on an open corner" {
 
 test "only an open corner is fed" {
   rule = "only an open corner is fed"
-  expect broken_rule("bo", db => force_meal(edit db, never_fed, "bo")) == ""
+  expect broken_rule("bo", told: feeding_of(never_fed), db => force_meal(edit db, never_fed, "bo"))
+    == ""
   expect broken_rule("bo", :keeper, db => force_meal(edit db, has_food, "bo")) == rule
   expect broken_rule("bo", db => force_meal(edit db, never_fed, "cy")) == rule
   expect broken_rule("bo", db => force_meal(edit db, never_fed, "bo", day(0))) == rule
@@ -98,27 +117,27 @@ test "only an open corner is fed" {
 
 test "a corner reopens only when someone sees that its food is gone" {
   rule = "a corner reopens only"
-  expect broken_rule("bo", db => force_sighting(edit db, :gone, "bo")) == ""
+  expect broken_rule("bo", told: sight_of(:gone), db => force_sighting(edit db, :gone, "bo")) == ""
   expect broken_rule("bo", :keeper, db => force_sighting(edit db, :gone, "cy")).contains(rule)
   expect broken_rule("bo", db => force_sighting(edit db, :gone, "bo", day(3))).contains(rule)
 }
 
 test "only its feeder or a keeper corrects a meal, and only its amount" {
   (fed, rule) = (fed_on(1, :partly_eaten).meal else panic("it has one"), "corrects a meal")
-  expect broken_rule("ann", db => db.bin.patches[has_food].meal = Meal { ..fed, amount: 9 }) == ""
-  expect broken_rule("kim", :keeper, db => db.bin.patches[has_food].meal = Meal {
-    ..fed,
-    amount: 9,
-  }) == ""
-
-  expect broken_rule("bo", db => db.bin.patches[has_food].meal = Meal { ..fed, amount: 9 })
-    .contains(rule)
+  told = Event.corrected(:back_left, 9)
+  expect broken_rule("ann", told: told, db => force_amount(edit db, 9)) == ""
+  expect broken_rule("kim", :keeper, told: told, db => force_amount(edit db, 9)) == ""
+  expect broken_rule("bo", db => force_amount(edit db, 9)).contains(rule)
   expect broken_rule("ann", db => db.bin.patches[has_food].meal = Meal { ..fed, buried_at: day(0) })
     .contains(rule)
 }
 
 test "a report is in one's own name" {
-  expect broken_rule("bo", db => force_sighting(edit db, :untouched, "bo")) == ""
+  expect broken_rule(
+    "bo",
+    told: sight_of(:untouched),
+    db => force_sighting(edit db, :untouched, "bo"),
+  ) == ""
   expect broken_rule("bo", db => force_sighting(edit db, :untouched, "cy")).contains("own name")
 }
 
@@ -136,8 +155,9 @@ fn flies() -> Pause {
 
 test "only a keeper calls or lifts a pause" {
   rule = "only a keeper calls or lifts a pause"
-  expect broken_rule("kim", :keeper, db => db.bin.pause = flies()) == ""
-  expect broken_rule("kim", :keeper, flies(), db => db.bin.pause = none) == ""
+  expect broken_rule("kim", :keeper, told: :paused("Fruit flies"), db => db.bin.pause = flies())
+    == ""
+  expect broken_rule("kim", :keeper, flies(), :resumed, db => db.bin.pause = none) == ""
   expect broken_rule("bo", db => db.bin.pause = flies()) == rule
   expect broken_rule("bo", pause: flies(), db => db.bin.pause = none) == rule
 }
@@ -146,7 +166,13 @@ test "nobody feeds or claims during a pause" {
   (role, rule) = (each(Role.housemate, Role.keeper), "nobody feeds or claims during a pause")
   expect broken_rule("bo", role, flies(), db => force_meal(edit db, never_fed, "bo")) == rule
   expect broken_rule("bo", role, flies(), db => force_hold(edit db, never_fed, "bo")) == rule
-  expect broken_rule("bo", role, flies(), db => force_sighting(edit db, :gone, "bo")) == ""
+  expect broken_rule(
+    "bo",
+    role,
+    flies(),
+    sight_of(:gone),
+    db => force_sighting(edit db, :gone, "bo"),
+  ) == ""
 }
 
 test "the past is never rewritten" {
@@ -165,4 +191,88 @@ test "a diary entry is in one's own name" {
 test "only a keeper sets the limits" {
   expect broken_rule("kim", :keeper, db => db.limits.lingering_days = 5) == ""
   expect broken_rule("bo", db => db.limits.lingering_days = 5) == "only a keeper sets the limits"
+}
+
+test "a change to the food or the pause gets one diary entry" {
+  rule = "a change to the food or the pause gets one diary entry"
+  expect broken_rule("kim", :keeper, flies(), db => db.bin.pause = none) == rule
+  expect broken_rule("kim", :keeper, db => db.bin.pause = flies()) == rule
+  expect broken_rule("bo", db => force_meal(edit db, never_fed, "bo")) == rule
+  expect broken_rule("bo", db => force_sighting(edit db, :gone, "bo")) == rule
+  expect broken_rule("ann", db => force_amount(edit db, 9)) == rule
+  expect broken_rule("bo", db => {
+    for id in ["once", "twice"] { db.diary.put(id, entry_by("bo")) }
+  }) == rule
+}
+
+const untrue_entry = "a diary entry says just what happened"
+
+test "the diary can't tell of something that didn't happen" {
+  told = each(
+    feeding_of(never_fed),
+    feeding_of(has_food),
+    sight_of(:gone),
+    Event.corrected(:back_left, 9),
+    Event.corrected(:back_left, 4),
+    Event.paused("Fruit flies"),
+    Event.resumed,
+  )
+  expect broken_rule("kim", :keeper, each(none, some(flies())), told, _ => {}) == untrue_entry
+}
+
+test "the diary can't get a detail wrong" {
+  for told in [Event.fed(:front_left, 5, ""), :fed(:front_left, 4, "kale"), feeding_of(finished)] {
+    expect broken_rule("bo", told: told, db => force_meal(edit db, never_fed, "bo")) == untrue_entry
+  }
+
+  expect broken_rule("bo", told: sight_of(:untouched), db => force_sighting(edit db, :gone, "bo"))
+    == untrue_entry
+  expect broken_rule("ann", told: :corrected(:back_left, 8), db => force_amount(edit db, 9))
+    == untrue_entry
+  expect broken_rule("kim", :keeper, told: :paused("Mites"), db => db.bin.pause = flies())
+    == untrue_entry
+  expect broken_rule("bo", db => db.diary.put("new", Entry { ..entry_by("bo"), time: day(3) }))
+    == untrue_entry
+}
+
+test "a corner can't be reopened under an entry about another" {
+  expect broken_rule("bo", told: entry_by("bo").event, db => force_sighting(edit db, :gone, "bo"))
+    == untrue_entry
+  expect broken_rule("bo", told: feeding_of(never_fed), db => {
+    force_meal(edit db, never_fed, "bo")
+    force_sighting(edit db, :gone, "bo")
+  }) == untrue_entry
+
+  expect broken_rule("ann", told: :corrected(:back_right, 9), db => {
+    if edit db.bin.patches[finished].meal is some(meal) { meal.amount = 9 }
+    force_sighting(edit db, :gone, "ann")
+  }) == untrue_entry
+}
+
+test "a pause can't be lifted under an entry about something else" {
+  expect broken_rule("kim", :keeper, flies(), entry_by("kim").event, db => db.bin.pause = none)
+    == untrue_entry
+  expect broken_rule("kim", :keeper, flies(), :corrected(:back_left, 9), db => {
+    force_amount(edit db, 9)
+    db.bin.pause = none
+  }) == untrue_entry
+}
+
+test "calling or lifting a pause doesn't reopen a corner" {
+  (pause, told) = each<(Pause?, Event)>((none, :paused("Fruit flies")), (flies(), :resumed))
+  expect broken_rule("kim", :keeper, pause, told, db => {
+    db.bin.pause = if pause is none { flies() } else { none }
+    force_sighting(edit db, :gone, "kim")
+  }) == untrue_entry
+}
+
+test "a feeding can't get past a pause as food that was found" {
+  amount: Amount? = each(none, some(4))
+  sighting = Sighting { level: :untouched, reporter_id: "bo", seen_at: today() }
+  meal = Meal { number: 1, feeder_id: "bo", buried_at: today(), amount, sighting, was_found: true }
+  broken = broken_rule("bo", pause: flies(), told: :checked([none, none, none, :untouched]), db => {
+    db.bin.patches[never_fed] = Patch { meal, closings: 1 }
+  })
+
+  expect broken == if amount is none { "" } else { untrue_entry }
 }

@@ -1,0 +1,64 @@
+// What the diary and the filed meals have to say about a change to the bin. Like bin_rules.stet,
+// this shares no logic with the code that writes them.
+import ../share/corners { Corner, Level }
+import ./bin { Meal, Pause, Sighting }
+import ./bin_rules { Change }
+import ./state { Event }
+
+// Claims come and go without an entry.
+pub fn needs_entry(change: Change) -> Bool {
+  change.after.pause != change.before.pause or not leaves_meals(change)
+}
+
+// Whether the event happened, and is all that happened to the meals and the pause.
+pub fn tells(change: Change, event: Event) -> Bool {
+  Change { before, after, user_id, now } = change
+  leaves_pause = after.pause == before.pause
+  match event {
+    :fed(corner, amount, scraps) => {
+      meal = after.patch(corner).meal else return false
+      meal.number > (before.patch(corner).meal?.number else 0)
+        and meal == Meal { number: meal.number, feeder_id: user_id, buried_at: now, amount, scraps }
+        and leaves_meals(change, but: corner)
+        and leaves_pause
+    }
+    :checked(levels) => {
+      leaves_pause and Corner.all.all(corner => was_seen(change, corner, levels[Int(corner)]))
+    }
+    :corrected(corner, amount) => {
+      was = before.patch(corner).meal else return false
+      was.amount != amount
+        and after.patch(corner).meal == Meal { ..was, amount }
+        and leaves_meals(change, but: corner)
+        and leaves_pause
+    }
+    :paused(reason) => {
+      before.pause is none
+        and after.pause == Pause { keeper_id: user_id, since: now, reason }
+        and leaves_meals(change)
+    }
+    :resumed => before.pause is not none and after.pause is none and leaves_meals(change)
+  }
+}
+
+fn leaves_meals(change: Change, but: Corner? = none) -> Bool {
+  Corner.all.all(corner => {
+    corner == but or change.after.patch(corner).meal == change.before.patch(corner).meal
+  })
+}
+
+// `reported` is none for a corner that was left out.
+fn was_seen(change: Change, corner: Corner, reported: Level?) -> Bool {
+  (before, after) = (change.before.patch(corner), change.after.patch(corner))
+  level = reported else return after.meal == before.meal
+  if before.is_open() and level is :gone { return after.meal == before.meal }
+
+  meal = after.meal else return false
+  if meal.sighting != Sighting { level, reporter_id: change.user_id, seen_at: change.now } {
+    return false
+  }
+
+  // A look can find food, but it can't feed a corner or change an amount.
+  if before.meal is some(was) and was.number == meal.number { return meal.amount == was.amount }
+  meal.number > (before.meal?.number else 0) and meal.was_found and meal.amount is none
+}
