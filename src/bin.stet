@@ -32,6 +32,8 @@ pub fn Meal.level(self) -> Level {
 }
 
 pub fn Meal.finished_at(self) -> Moment? {
+  claim if @sighting?.level == :gone { result == @sighting?.seen_at } else { result is none }
+
   sighting = try @sighting
   if sighting.level is :gone { sighting.seen_at } else { none }
 }

@@ -62,3 +62,9 @@ fn was_seen(change: Change, corner: Corner, reported: Level?) -> Bool {
   if before.meal is some(was) and was.number == meal.number { return meal.amount == was.amount }
   meal.number > (before.meal?.number else 0) and meal.was_found and meal.amount is none
 }
+
+// The meal that this change takes out of a corner, as it was. That's what has to be filed.
+pub fn replaced_meal(change: Change, corner: Corner) -> Meal? {
+  was = try change.before.patch(corner).meal
+  if change.after.patch(corner).meal?.number == was.number { none } else { was }
+}

@@ -140,5 +140,26 @@ pub State is saved_state.Stored {
       new_entries == 1 or (new_entries == 0 and not record_rules.needs_entry(change)),
     )
     proved require kept_telling
+
+    // The suggested amount finds meals by the time in their keys.
+    is_real = past_meals.all_changes(before.past_meals, ((time, _), _, added) => {
+      added is some(filed)
+        and record_rules.replaced_meal(change, filed.corner) == filed.meal
+        and filed.meal.finished_at() == time
+    })
+
+    kept_filing = tx.keeps_rule("only a replaced meal is filed, and as it was", is_real)
+    proved require kept_filing
+
+    is_all_filed = Corner.all.all(corner => {
+      past_meals.total_change(before.past_meals, filed => if filed.corner == corner {
+        1
+      } else {
+        0
+      }) == if record_rules.replaced_meal(change, corner) is none { 0 } else { 1 }
+    })
+
+    kept_history = tx.keeps_rule("a replaced meal is filed once", is_all_filed)
+    proved require kept_history
   }
 }

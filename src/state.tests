@@ -175,9 +175,38 @@ test "nobody feeds or claims during a pause" {
   ) == ""
 }
 
+// The meal in the finished corner, which was seen gone on day 3.
+fn replaced() -> CornerMeal {
+  CornerMeal { corner: :back_right, meal: fed_on(2, :gone).meal else panic("it has one") }
+}
+
+// Feeds the finished corner, and files each of these meals under its time.
+fn broken_by_filing(rows: [(Moment, CornerMeal)]) -> Text {
+  broken_rule("bo", told: feeding_of(finished), db => {
+    force_meal(edit db, finished, "bo")
+    for i, (time, row) in rows { db.past_meals.put((time, "new {i}"), row) }
+  })
+}
+
+test "only a replaced meal is filed, and as it was" {
+  (rule, real) = ("only a replaced meal is filed, and as it was", replaced())
+  expect broken_by_filing([(day(3), CornerMeal { ..real, meal: Meal { ..real.meal, amount: 9 } })])
+    == rule
+  expect broken_by_filing([(day(3), CornerMeal { ..real, corner: :back_left })]) == rule
+  expect broken_by_filing([(day(2), real)]) == rule
+  expect broken_rule("bo", db => db.past_meals.put((day(3), "new"), real)) == rule
+  expect broken_rule("bo", db => db.past_meals.put((day(1), "new"), past_meal(9))) == rule
+}
+
+test "a replaced meal is filed once" {
+  rule = "a replaced meal is filed once"
+  expect broken_by_filing([]) == rule
+  expect broken_by_filing([(day(3), replaced()), (day(3), replaced())]) == rule
+}
+
 test "the past is never rewritten" {
   rule = "the past is never rewritten"
-  expect broken_rule("bo", db => db.past_meals.put((day(1), "new"), past_meal(9))) == ""
+  expect broken_by_filing([(day(3), replaced())]) == ""
   expect broken_rule("bo", :keeper, db => db.past_meals.put((day(1), "old"), past_meal(9))) == rule
   expect broken_rule("bo", :keeper, db => db.past_meals.remove((day(1), "old"))) == rule
   expect broken_rule("bo", :keeper, db => db.diary.remove("old")) == rule
