@@ -15,6 +15,8 @@ export mutation report(edit db: State, edit tx: Tx, findings: Findings) {
     }
   }
 
+  claim db.saved_bin().pause == was.pause
+
   // Each corner ends up as it was reported, and one that was left out is left alone.
   claim if succeeds {
     every corner: Corner {

@@ -16,6 +16,11 @@ spec fn may_use(db: State, tx: Tx, corner: Corner) -> Bool {
     and not patch.is_held_by_another(tx.user_id, tx.now)
 }
 
+spec fn changes_only(corner: Corner, before: Bin, after: Bin) -> Bool {
+  after.pause == before.pause
+    and (every other: Corner { other == corner or after.patch(other) == before.patch(other) })
+}
+
 export mutation claim_corner(edit db: State, edit tx: Tx, corner: Corner) {
   claim succeeds == may_use(old db, old tx, corner)
   claim if succeeds {
@@ -46,6 +51,7 @@ export mutation record(
   amount: Amount,
   scraps: Scraps,
 ) {
+  claim changes_only(corner, (old db).saved_bin(), db.saved_bin())
   claim succeeds == may_use(old db, old tx, corner)
   claim if succeeds {
     db.saved_bin().patch(corner).meal is some(meal)
@@ -68,6 +74,7 @@ export mutation correct_amount(
   number: Int,
   change: Edit<Amount?>,
 ) -> Amount? {
+  claim changes_only(corner, (old db).saved_bin(), db.saved_bin())
   claim if succeeds {
     (old db).saved_bin().patch(corner).meal is some(was)
       and was.number == number

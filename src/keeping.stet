@@ -2,7 +2,7 @@
 import calls { Edit, Seen }
 import server/backend { Now, Tx, User }
 import ../share/corners { Corner }
-import ./bin { Pause, Reason }
+import ./bin { Bin, Pause, Reason }
 import ./board { ShownMeal, ShownPause }
 import ./roles { Role }
 import ./state { State }
@@ -44,7 +44,12 @@ export mutation set_limits(edit db: State, edit tx: Tx, change: Edit<ShownLimits
   ShownLimits(db.limits_for(keeper))
 }
 
+spec fn has_same_food(before: Bin, after: Bin) -> Bool {
+  every corner: Corner { after.patch(corner).meal == before.patch(corner).meal }
+}
+
 export mutation call_pause(edit db: State, edit tx: Tx, reason: Reason) {
+  claim has_same_food((old db).saved_bin(), db.saved_bin())
   claim succeeds == (old tx.role >= Role.keeper.rank() and (old db).saved_bin().pause is none)
   claim if succeeds {
     db.saved_bin().pause == Pause { keeper_id: tx.user_id, since: tx.now, reason }
@@ -59,6 +64,7 @@ export mutation call_pause(edit db: State, edit tx: Tx, reason: Reason) {
 
 // `seen` keeps a screen that's out of date from lifting a newer pause.
 export mutation lift_pause(edit db: State, edit tx: Tx, seen: Seen<ShownPause>) {
+  claim has_same_food((old db).saved_bin(), db.saved_bin())
   claim if succeeds { db.saved_bin().pause is none }
   claim if (old db).saved_bin().pause is some(pause) {
     succeeds

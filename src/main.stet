@@ -11,9 +11,23 @@ import server/config
 import server/earlier_pages
 import server/http
 import server/saved_state
+import ./checking
+import ./feeding
+import ./keeping
 import ./people
 import ./routes
 import ./state { database }
+
+// By State.rules, neither the food nor the pause can change without a diary entry. So only these
+// can change them, and each claims what it leaves alone. Before you list another, have it claim
+// that it neither lifts a pause nor reopens a corner.
+claim never uses state.State.add_to_diary except [
+  checking.report,
+  feeding.record,
+  feeding.correct_amount,
+  keeping.call_pause,
+  keeping.lift_pause,
+]
 
 fn main() {
   system.private_file_modes()  // so that this machine's other users can't read what it saves
