@@ -1,6 +1,6 @@
 // How the bin may change. State.rules holds every mutation to these. They compare the bin before
 // and after, and share no logic with the code that changes it, apart from what "open" means.
-import ../share/corners { claim_minutes }
+import ../share/corners { claim_minutes, Corner }
 import ./bin { Bin, Meal, Patch, Sighting }
 
 pub data Change { before: Bin, after: Bin, user_id: Text, now: Moment }
@@ -25,6 +25,23 @@ pub fn Change.claims_fairly(self) -> Bool {
     hold = after.hold else return true
     is_brief = hold.until <= @now + 1m * claim_minutes
     before.hold == hold or (hold.holder_id == @user_id and is_brief and after.is_open())
+  })
+}
+
+// The board tells a holder to feed their corner, so it relies on this.
+pub fn Change.ends_spent_claims(self) -> Bool {
+  has_paused = @before.pause is none and @after.pause is not none
+  Corner.all.all(corner => {
+    (before, after) = (@before.patch(corner), @after.patch(corner))
+    hold = after.hold else return true
+    has_closed = before.is_open() and not after.is_open()
+    has_moved = Corner.all.any(other => {
+      other != corner
+        and @after.patch(other).hold != @before.patch(other).hold
+        and @after.patch(other).hold?.holder_id == hold.holder_id
+    })
+
+    not (has_paused or has_closed or has_moved)
   })
 }
 

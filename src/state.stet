@@ -118,6 +118,12 @@ pub State is saved_state.Stored {
     kept_closings = tx.keeps_rule("a corner counts its closings", change.counts_closings())
     proved require kept_closings
 
+    kept_endings = tx.keeps_rule(
+      "a claim ends with a pause, with food in its corner, or with its holder's next claim",
+      change.ends_spent_claims(),
+    )
+    proved require kept_endings
+
     is_past_fixed = past_meals.all_old_rows(before.past_meals, _ => false)
       and diary.all_old_rows(before.diary, _ => false)
     kept_past = tx.keeps_rule("the past is never rewritten", is_past_fixed)

@@ -153,12 +153,27 @@ fn flies() -> Pause {
   Pause { keeper_id: "kim", since: today(), reason: "Fruit flies" }
 }
 
+fn force_pause(edit db: State) {
+  db.bin.pause = flies()
+  db.bin.patches[held_by_ann].hold = none
+}
+
+test "a claim ends with a pause, with food in its corner, or with its holder's next claim" {
+  rule = "a claim ends with"
+  expect broken_rule("kim", :keeper, db => db.bin.pause = flies()).contains(rule)
+  expect broken_rule("ann", db => force_meal(edit db, held_by_ann, "ann")).contains(rule)
+  expect broken_rule("ann", db => force_hold(edit db, never_fed, "ann")).contains(rule)
+  expect broken_rule("ann", db => {
+    db.bin.patches[held_by_ann].hold = none
+    force_hold(edit db, never_fed, "ann")
+  }) == ""
+}
+
 test "only a keeper calls or lifts a pause" {
   rule = "only a keeper calls or lifts a pause"
-  expect broken_rule("kim", :keeper, told: :paused("Fruit flies"), db => db.bin.pause = flies())
-    == ""
+  expect broken_rule("kim", :keeper, told: :paused("Fruit flies"), db => force_pause(edit db)) == ""
   expect broken_rule("kim", :keeper, flies(), :resumed, db => db.bin.pause = none) == ""
-  expect broken_rule("bo", db => db.bin.pause = flies()) == rule
+  expect broken_rule("bo", db => force_pause(edit db)) == rule
   expect broken_rule("bo", pause: flies(), db => db.bin.pause = none) == rule
 }
 
@@ -225,7 +240,7 @@ test "only a keeper sets the limits" {
 test "a change to the food or the pause gets one diary entry" {
   rule = "a change to the food or the pause gets one diary entry"
   expect broken_rule("kim", :keeper, flies(), db => db.bin.pause = none) == rule
-  expect broken_rule("kim", :keeper, db => db.bin.pause = flies()) == rule
+  expect broken_rule("kim", :keeper, db => force_pause(edit db)) == rule
   expect broken_rule("bo", db => force_meal(edit db, never_fed, "bo")) == rule
   expect broken_rule("bo", db => force_sighting(edit db, :gone, "bo")) == rule
   expect broken_rule("ann", db => force_amount(edit db, 9)) == rule
@@ -258,7 +273,7 @@ test "the diary can't get a detail wrong" {
     == untrue_entry
   expect broken_rule("ann", told: :corrected(:back_left, 8), db => force_amount(edit db, 9))
     == untrue_entry
-  expect broken_rule("kim", :keeper, told: :paused("Mites"), db => db.bin.pause = flies())
+  expect broken_rule("kim", :keeper, told: :paused("Mites"), db => force_pause(edit db))
     == untrue_entry
   expect broken_rule("bo", db => db.diary.put("new", Entry { ..entry_by("bo"), time: day(3) }))
     == untrue_entry
@@ -290,7 +305,7 @@ test "a pause can't be lifted under an entry about something else" {
 test "calling or lifting a pause doesn't reopen a corner" {
   (pause, told) = each<(Pause?, Event)>((none, :paused("Fruit flies")), (flies(), :resumed))
   expect broken_rule("kim", :keeper, pause, told, db => {
-    db.bin.pause = if pause is none { flies() } else { none }
+    if pause is none { force_pause(edit db) } else { db.bin.pause = none }
     force_sighting(edit db, :gone, "kim")
   }) == untrue_entry
 }
