@@ -102,6 +102,13 @@ pub fn Bin.next_corner(self, now: Moment) -> Corner? {
     }
   }
 
+  // Ties go clockwise.
+  claim every other: Corner {
+    if result is some(next) and Int(other) < Int(next) and @patch(other).is_free(now) {
+      @patch(other).meal?.buried_at != @patch(next).meal?.buried_at
+    }
+  }
+
   var oldest: Corner? = none
   for corner in Corner.all {
     if not @patch(corner).is_free(now) { continue }

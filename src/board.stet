@@ -5,6 +5,7 @@ import ../share/cups { Amount }
 import ./account
 import ./appetite { Appetite }
 import ./bin { Meal, Pause }
+import ./board_claims { is_true_tag, is_true_verdict }
 import ./state { Housemate, State }
 
 pub data ShownPause { keeper: Text, since: Moment, reason: Text }
@@ -43,6 +44,26 @@ pub data Board {
 }
 
 export query status(user: User, db: State, now: Now) -> Board {
+  spec saved = db.saved_bin()
+  claim if succeeds { is_true_verdict(result.verdict, saved, user.id, now) }
+
+  // A lid check sends `closings` back, to say which food it's about.
+  claim if succeeds {
+    result.corners.size == 4
+      and (every corner: Corner {
+        shown = result.corners[Int(corner)]
+        shown.corner == corner
+          and is_true_tag(shown.availability, db, corner, user.id, now)
+          and shown.level == (saved.patch(corner).meal?.level() else :gone)
+          and shown.closings == saved.patch(corner).closings
+      })
+  }
+
+  // The harm would be a headline and a picture that send someone to different corners.
+  claim if succeeds and result.verdict is :feed(next) {
+    every shown in result.corners { (shown.availability is :suggested) == (shown.corner == next) }
+  }
+
   viewer = state.housemate(user)
   bin = db.bin_for(viewer)
   Board {
@@ -91,7 +112,7 @@ fn availability(db: State, viewer: Housemate, corner: Corner, now: Moment) -> Av
   }
 
   // Someone who holds a corner is only pointed to that one.
-  holds_one = bin.corner_claimed_by(viewer.id) is some(own) and bin.patch(own).is_held(now)
+  holds_one = bin.patches.any(own => own.is_held(now) and own.hold?.holder_id == viewer.id)
   if bin.next_corner(now) == corner and not holds_one { :suggested } else { :free }
 }
 

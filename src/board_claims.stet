@@ -1,0 +1,54 @@
+// What each thing that the board can say has to mean. `board.status` claims these of its reply.
+import ../share/corners { Corner }
+import ./account
+import ./bin { Bin, Hold }
+import ./board { Availability, Verdict }
+import ./state { State }
+
+// Just one case fits any bin, so the board can neither invite nor turn away someone wrongly.
+pub spec fn is_true_verdict(verdict: Verdict, bin: Bin, viewer_id: Str, now: Moment) -> Bool {
+  has_claimed = any corner: Corner { bin.patch(corner).hold?.holder_id == viewer_id }
+  needs_corner = bin.pause is none and not has_claimed
+  is_any_open = any corner: Corner { bin.patch(corner).is_open() }
+  is_any_free = any corner: Corner { bin.patch(corner).is_free(now) }
+  match verdict {
+    :paused(shown) => bin.pause?.reason == shown.reason and bin.pause?.since == shown.since
+    :yours(own) => {
+      bin.pause is none
+        and bin.patch(own.corner).hold == Hold { holder_id: viewer_id, until: own.until }
+        and own.has_lapsed == (own.until <= now)
+    }
+    :feed(corner) => needs_corner and bin.next_corner(now) == corner
+    :all_claimed => needs_corner and is_any_open and not is_any_free
+    :full => needs_corner and not is_any_open
+  }
+}
+
+// The same for the tag on one corner of the picture.
+pub spec fn is_true_tag(
+  tag: Availability,
+  db: State,
+  corner: Corner,
+  viewer_id: Str,
+  now: Moment,
+) -> Bool {
+  bin = db.saved_bin()
+  is_usable = bin.patch(corner).is_open() and bin.pause is none
+  holder = holder_of(bin, corner, now)
+  holds_one = any own: Corner { holder_of(bin, own, now) == viewer_id }
+  is_next = bin.next_corner(now) == corner and not holds_one
+  match tag {
+    :closed => not bin.patch(corner).is_open()
+    :resting => bin.patch(corner).is_open() and bin.pause is not none
+    :held_by_you => is_usable and holder == viewer_id
+    :held_by(name) => {
+      is_usable and holder is some(id) and id != viewer_id and name == account.name_of(db, id)
+    }
+    :suggested => is_usable and holder is none and is_next
+    :free => is_usable and holder is none and not is_next
+  }
+}
+
+spec fn holder_of(bin: Bin, corner: Corner, now: Moment) -> Text? {
+  if bin.patch(corner).hold is some(hold) and now < hold.until { hold.holder_id } else { none }
+}
