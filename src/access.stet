@@ -66,7 +66,32 @@ pub fn State.meal_to_correct(self, actor: Housemate, corner: Corner, number: Int
 
 // Each corner's last meal, and every earlier one that was finished at `since` or later.
 pub fn State.meals_since(self, _viewer: Housemate, since: Moment) -> List<Meal> {
-  @bin.meals() + @past_meals.all().from(since).map(row => row.value().meal)
+  claim identical(result, @saved_meals_since(since))
+
+  rows = @past_meals.all().from(since).to_list()
+
+  // The walk and the filter have the same rows, and both are in the order of their keys.
+  spec wanted = @past_meals.entries().filter(row => row.0.0 >= since)
+  prove every row in rows { row.0.0 >= since }
+  prove every row in rows { identical(@past_meals.row(row.0), some(row.1)) }
+  prove every row in rows {
+    any other in @past_meals.entries() { identical(other, row) }
+  }
+
+  prove every row in rows {
+    any other in wanted { identical(other, row) }
+  }
+
+  prove every row in wanted {
+    row.0.0 >= since and identical(@past_meals.row(row.0), some(row.1))
+  }
+
+  prove every row in wanted {
+    any other in rows { identical(other, row) }
+  }
+
+  proof same_members_sorted(rows, wanted, (a, b) => a.0 < b.0)
+  @bin.meals() + rows.map(row => row.1.meal)
 }
 
 // Every meal that there has been, in no useful order.
@@ -97,3 +122,9 @@ pub fn State.add_to_diary(edit self, actor: Housemate, edit tx: saved_state.Tx, 
 
 pub spec fn State.saved_bin(self) -> Bin { @bin }
 pub spec fn State.saved_limits(self) -> Limits { @limits }
+
+// State.rules has each meal filed under the time that it was seen gone.
+pub spec fn State.saved_meals_since(self, since: Moment) -> [Meal] {
+  @bin.patches.filter_map(patch => patch.meal)
+    + @past_meals.entries().filter(row => row.0.0 >= since).map(row => row.1.meal)
+}

@@ -1,7 +1,7 @@
 // How much to suggest. The aim is to keep one week's food in the bin, so the amount grows when the
 // worms are quick, and shrinks when they're slow. Every amount here is in half cups.
 import ../share/cups { Amount, half_cup, largest_amount, one_cup }
-import ./bin { Bin, Meal }
+import ./bin { Bin, Meal, Patch }
 
 const week_days = 7
 const recent_days = 21
@@ -24,15 +24,40 @@ pub data Appetite {
 // Only the meals that were finished after this have any effect.
 pub fn recent_since(now: Moment) -> Moment { now - 24h * recent_days }
 
+// The rule in NOTES.md, with its own numbers.
+pub spec fn is_right(appetite: Appetite, bin: Bin, meals: [Meal], now: Moment) -> Bool {
+  recent = meals.filter(meal => meal.finished_at() is some(time) and time > now - 24h * 21)
+  first_burial = recent.map(meal => meal.buried_at).min() else now
+  appetite.finished == recent.sum(meal => meal.amount else 0)
+    and appetite.days == min(max((now - first_burial) / 24h, 7), 21)
+    and appetite.per_week == max(appetite.finished * 7 / appetite.days, 2)
+    and appetite.uneaten == bin.patches.sum(patch => left_of(patch.meal))
+    and appetite.room == max(appetite.per_week - appetite.uneaten, 0)
+    and appetite.suggested == min(max(appetite.room, 1), 40)
+}
+
+spec fn left_of(last_meal: Meal?) -> Int {
+  meal = last_meal else return 0
+  buried: Int = meal.amount else 2
+  match meal.sighting?.level {
+    some(:gone) => 0
+    some(:partly_eaten) => (buried + 1) / 2
+    else => buried
+  }
+}
+
 pub fn estimate(bin: Bin, meals: [Meal], now: Moment) -> Appetite {
+  claim is_right(result, bin, meals, now)
+
   recent = meals.filter(meal => meal.finished_at() is some(time) and time > recent_since(now))
   finished = recent.sum(meal => meal.amount else 0)
   started = recent.map(meal => meal.buried_at).min() else now
   days = ((now - started) / 24h).clamp(week_days, recent_days)
-  advise(finished, days, bin.meals().sum(uneaten_part))
+  advise(finished, days, bin.patches.sum(uneaten_part))
 }
 
-fn uneaten_part(meal: Meal) -> Size {
+fn uneaten_part(patch: Patch) -> Size {
+  meal = patch.meal else return 0
   amount: Int = meal.amount else unknown_amount
   match meal.level() {
     :untouched => amount

@@ -1,5 +1,5 @@
 import ../share/corners { Level }
-import ./bin { day, Patch, Sighting }
+import ./bin { day, Sighting }
 
 fn meal(half_cups: Amount?, buried: Int, seen: Int, level: Level = :gone) -> Meal {
   sighting = Sighting { level, reporter_id: "bo", seen_at: day(seen) }

@@ -47,6 +47,10 @@ export query status(user: User, db: State, now: Now) -> Board {
   spec saved = db.saved_bin()
   claim if succeeds { is_true_verdict(result.verdict, saved, user.id, now) }
 
+  claim if succeeds {
+    appetite.is_right(result.appetite, saved, db.saved_meals_since(now - 24h * 21), now)
+  }
+
   // A lid check sends `closings` back, to say which food it's about.
   claim if succeeds {
     result.corners.size == 4

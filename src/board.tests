@@ -55,6 +55,22 @@ test "the amount follows what was finished, even in corners that have been fed a
   })
 }
 
+test "a filed feeding counts for three weeks from when it was seen gone" with scenarios {
+  play(() => {
+    ann = moved_in("Ann")
+    feeds(ann, :back_left, 30)
+    wait(24h * 2)
+    sees(ann, :back_left, :gone)
+    feeds(ann, :back_left, 3)
+    wait(24h * 21 - 1m)
+    expect ann.send(Server.board.status()).appetite
+      == Appetite { finished: 30, days: 21, per_week: 10, uneaten: 3, room: 7, suggested: 7 }
+    wait(2m)
+    expect ann.send(Server.board.status()).appetite
+      == Appetite { finished: 0, days: 7, per_week: 2, uneaten: 3, room: 0, suggested: 1 }
+  })
+}
+
 test "a gone that was a mistake doesn't count as finished" with scenarios {
   play(() => {
     ann = moved_in("Ann")
