@@ -6,6 +6,7 @@ import ./account
 import ./appetite { Appetite }
 import ./bin { Meal, Pause }
 import ./board_claims { is_true_tag, is_true_verdict }
+import ./roles { Role }
 import ./state { Housemate, State }
 
 pub data ShownPause { keeper: Text, since: Moment, reason: Text }
@@ -44,6 +45,8 @@ pub data Board {
 }
 
 export query status(user: User, db: State, now: Now) -> Board {
+  claim succeeds == (user.role >= Role.housemate.rank())
+
   spec saved = db.saved_bin()
   claim if succeeds { is_true_verdict(result.verdict, saved, user.id, now) }
 

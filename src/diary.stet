@@ -1,6 +1,7 @@
 // Who has done what to the bin.
 import server/backend { User }
 import ./account
+import ./roles { Role }
 import ./state { Event, State }
 
 pub data ShownEntry { key id: Text, author: Text, time: Moment, event: Event }
@@ -12,10 +13,14 @@ const page_size = 30
 const latest_size = 5
 
 export query page(user: User, db: State, before: Text?) -> DiaryPage {
+  claim if succeeds { user.role >= Role.housemate.rank() }
+
   newest_first(user, db, before else "", page_size)
 }
 
 export query latest(user: User, db: State) -> List<ShownEntry> {
+  claim if succeeds { user.role >= Role.housemate.rank() }
+
   newest_first(user, db, "", latest_size).entries
 }
 

@@ -5,6 +5,7 @@ import ../share/corners { Corner, Level }
 import ../share/cups { Amount }
 import ./account
 import ./bin { Meal }
+import ./roles { Role }
 import ./state { CornerMeal, Housemate, State }
 
 pub data Feeding {
@@ -23,6 +24,8 @@ pub data Feeding {
 pub Feeding is fields.Fields
 
 export query feedings(user: User, db: State) -> List<Feeding> {
+  claim succeeds == (user.role >= Role.housemate.rank())
+
   viewer = state.housemate(user)
   db.all_meals(viewer).map((CornerMeal { corner, meal }) => Feeding {
     corner,
@@ -51,6 +54,8 @@ const week_length = 24h * 7
 
 // The weeks are counted back from now, so that they need no time zone. The oldest comes first.
 export query weeks(user: User, db: State, now: Now) -> List<Week> {
+  claim succeeds == (user.role >= Role.housemate.rank())
+
   meals = db.meals_since(state.housemate(user), now - week_length * week_count)
   List.filled_by(week_count, i => add_up_week(meals, week_count - 1 - i, now))
 }

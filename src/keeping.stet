@@ -19,7 +19,26 @@ fn ShownLimits.new(limits: Limits) -> ShownLimits {
 // `corners` has those with food in them, oldest first.
 pub data Overview { corners: List<WatchedCorner>, limits: ShownLimits, pause: ShownPause? }
 
+spec fn is_rightly_flagged(listed: WatchedCorner, db: State, now: Moment) -> Bool {
+  meal = db.saved_bin().patch(listed.corner).meal else return false
+  (limits, last_seen) = (db.saved_limits(), meal.sighting?.seen_at else meal.buried_at)
+  listed.watch.is_lingering == (now - meal.buried_at >= 24h * limits.lingering_days)
+    and listed.watch.is_unchecked == (now - last_seen >= 24h * limits.unchecked_days)
+}
+
 export query overview(user: User, db: State, now: Now) -> Overview {
+  claim succeeds == (user.role >= Role.keeper.rank())
+  claim if succeeds {
+    every corner: Corner {
+      result.corners.any(listed => listed.corner == corner)
+        != db.saved_bin().patch(corner).is_open()
+    }
+  }
+
+  claim if succeeds {
+    result.corners.all(listed => is_rightly_flagged(listed, db, now))
+  }
+
   keeper = state.keeper(user)
   (bin, limits) = (db.bin_for(keeper.housemate), db.limits_for(keeper))
   var corners = List<WatchedCorner>()
