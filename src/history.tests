@@ -103,3 +103,61 @@ test "a correction is refused if it's someone else's, out of date, or too late" 
     expect ann.send(Server.history.feedings()).map(row => row.may_correct) == [false, true]
   })
 }
+
+type Hours = Int where 0 <= it <= 240
+
+// Someone feeds the corner if it's open, and otherwise sees its food gone.
+data Visit { corner: Corner, is_ann: Bool, amount: Amount, hours_to_next: Hours }
+type Visits = List<Visit> where it.size <= 12
+
+data PlainFeeding {
+  corner: Corner,
+  feeder: Text,
+  amount: Int,
+  buried_hour: Int,
+  gone_hour: Int? = none,
+}
+
+test "the history and the chart agree with a plain list of feedings" (visits: Visits) {
+  set_time_limit(120s)
+  play(() => {
+    _ = (moved_in("Ann"), moved_in("Bo"))
+    var model = List<PlainFeeding>(), hour = 0
+    for Visit { corner, is_ann, amount, hours_to_next } in visits {
+      name = if is_ann { "Ann" } else { "Bo" }
+      if model.find_where(fed => fed.corner == corner and fed.gone_hour is none) is some(i) {
+        sees(signed_in(name), corner, :gone)
+        model[i].gone_hour = hour
+      } else {
+        feeds(signed_in(name), corner, amount)
+        model.push(PlainFeeding { corner, feeder: name, amount, buried_hour: hour })
+      }
+
+      wait(1h * hours_to_next)
+      hour += hours_to_next
+    }
+
+    ann = signed_in("Ann")
+    listed = ann.send(Server.history.feedings())
+    for corner in Corner.all {
+      expect listed
+          .filter(row => row.corner == corner)
+          .sorted_by(row => row.number)
+          .map(row => (row.feeder, Int(row.amount else 0), row.level == :gone))
+        == model
+          .filter(fed => fed.corner == corner)
+          .map(fed => (fed.feeder, fed.amount, fed.gone_hour is not none))
+    }
+
+    expect ann.send(Server.history.weeks()) == [7, 6, 5, 4, 3, 2, 1, 0].map(weeks_ago => {
+      (start, end) = (hour - 168 * (weeks_ago + 1), hour - 168 * weeks_ago)
+      buried = model.filter(fed => start < fed.buried_hour <= end)
+      finished = model.filter(fed => fed.gone_hour is some(gone) and start < gone <= end)
+      Week {
+        weeks_ago,
+        buried: buried.sum(fed => fed.amount),
+        finished: finished.sum(fed => fed.amount),
+      }
+    })
+  })
+}
