@@ -79,6 +79,16 @@ test "a housemate can't do the keeper's jobs, or open their screen" with test_ta
   })
 }
 
+test "a keeper who has been demoted can't lift even their own pause" {
+  play(() => {
+    (kim, kim_id) = invited("Kim", :keeper)
+    kim.send(Server.keeping.call_pause("Too wet"))
+    seen = seen_pause(kim)
+    signed_in("keeper").send(Server.people.set_role(kim_id, :housemate))
+    expect kim.send(Server.keeping.lift_pause(seen)) fails e and e.kind is :forbidden
+  })
+}
+
 test "one keeper doesn't replace or lift another's pause without having seen it" {
   play(() => {
     (first, (second, _)) = (signed_in("keeper"), invited("Kim", :keeper))

@@ -1,3 +1,4 @@
+import tasks
 import test_tabs { css, open_tab }
 import server/scenarios { TestClient, anonymous, becomes_true, checkpoint }
 import ./account { join_by_form, joined, mailed_code, signed_in }
@@ -74,6 +75,26 @@ test "a keeper can disable another, even the first, but not themselves" with sce
     expect first.send(Server.people.list()) fails e and e.kind is :signed_out
     expect ann.send(Server.people.set_disabled(ann_id, true)) fails e and e.kind is :forbidden
     expect ann.send(Server.people.set_role(ann_id, :housemate)) fails e and e.kind is :forbidden
+  })
+}
+
+test "two keepers who remove each other at once leave one keeper" with scenarios {
+  is_disabling = each(true, false)
+  play(() => {
+    simulate(only: [], () => {
+      ((ann, ann_id), first) = (invited("ann", :keeper), signed_in("keeper"))
+      (rivals, keepers) = ([id_of(ann, "keeper"), ann_id], [ann, first])
+      replies = tasks.map_index(2, i => {
+        if is_disabling {
+          return keepers[i].post_call(Server.people.set_disabled(rivals[i], true))
+        }
+
+        keepers[i].post_call(Server.people.set_role(rivals[i], :housemate))
+      })
+
+      expect replies.count(reply => reply.status() == 200) == 1
+      expect keepers.count(keeper => keeper.post_call(Server.people.list()).status() == 200) == 1
+    })
   })
 }
 
