@@ -25,6 +25,9 @@ The brief is silent on these. Each has the answer that the app gives today.
 - Two housemates never hold the same corner, and nobody feeds a corner that someone else holds.
 - Nobody feeds or claims a corner during a pause, and only a keeper calls or lifts one.
 - Nobody feeds, claims or reports in someone else's name.
+- A pause ends only when a keeper chooses to lift it.
+- Each feeding, lid check, correction, pause and end of a pause gets one diary entry, which says just what happened.
+- A feeding that's replaced stays in the history as it was, and the history has no feeding that didn't happen.
 - The diary, and the feedings that are over and have been replaced, are never rewritten.
 
 ## Other rules

@@ -16,27 +16,42 @@ Open http://127.0.0.1:8081 and sign in with those, as the keeper. Housemates cre
 `stet test` runs the tests, and `stet prove` the proofs. The tests and `--watch` need Node 22.15 or later.
 
 ## What's proved
-These are proved for every mutation, and checked again on each save (`State.rules` in src/state.stet, with src/bin_rules.stet):
+These are proved for every mutation, and checked again on each save (`State.rules` in src/state.stet, with src/bin_rules.stet and src/record_rules.stet):
 
-- A corner reopens only in a change where the caller reports its food gone, however much time has passed.
 - A feeding only goes in an open corner. So does a claim, which lasts 30 minutes at most.
-- While someone's claim lasts, nobody else can take it over or close that corner, unless feeding has been paused.
+- While someone's claim lasts, nobody else can take it over or close that corner, unless feeding has been paused. A claim ends with a pause, with food in its corner, or with its holder's next claim.
 - Only a keeper calls or lifts a pause, or sets the limits. During a pause, nobody records a feeding or makes a claim.
 - Someone who hasn't been let in can't change the bin. Nobody feeds, claims, reports or writes in the diary in someone else's name.
 - Only its feeder or a keeper corrects a feeding's amount. Diary entries and filed feedings are never edited or removed.
+- Each change to the food or the pause gets one diary entry, and each entry says just what happened to them, and when.
+- A feeding that's replaced is filed once, as it was, under the time that it was seen gone. Nothing else is filed.
 
-These are proved of the functions that decide them:
+These are proved of the mutations, from what the caller sent to what's saved:
 
-- The corner that the board invites you to is open and unclaimed, and no other such corner was fed longer ago. One is found whenever there is one.
-- Outside a pause, an open corner that nobody else holds passes the check for claiming and feeding. Feeding it closes it, with the amount that was given.
-- A report about earlier food is refused and leaves that corner alone. A "gone" about the present food always reopens it.
-- The suggested amount tops the bin up to a week's food, within ½ to 20 cups. Beyond a token half cup, it never fills the bin with more than was recently finished, or one cup if that's more. Adding up what was finished and what's left is only tested.
-- Food is lingering or unchecked exactly when the keeper's number of days has passed. Listing those corners is only tested.
+- A corner reopens only by a lid check whose caller said that its present food is gone, however much time has passed. Each corner ends up as it was reported, and one that was left out is left alone.
+- A housemate's lid check is refused just when it's empty, is about earlier food, or finds food in a corner that someone else holds.
+- A pause ends only when a keeper asks to lift it, having seen that very pause. A keeper can always do that, or call a pause if there's none.
+- Outside a pause, a housemate can claim or feed any open corner that nobody else holds. Feeding it closes it, with the amount and the scraps that were given.
 
-The proofs assume that Stet's store works as it says.
+These are proved of the queries, from what's saved to the reply:
+
+- The board says that the bin is paused, full or all claimed, or that a corner is yours, only when that's so. Otherwise it invites you to a corner that's open and unclaimed, and no other such corner was fed longer ago. Ties go clockwise.
+- Each corner's tag is true, and when the board invites you to a corner, that one alone is tagged "Feed next" (src/board_claims.stet).
+- The suggested amount follows the rule in NOTES.md, from what's left in the bin and all that was seen gone in the last 21 days. Beyond a token half cup, it never fills the bin with more than was recently finished, or one cup if that's more.
+- The keeper's list has just the corners with food. Each is lingering or unchecked exactly when the keeper's number of days has passed.
+- The board, the history and the diary refuse anyone who hasn't been let in, and the keeper's list anyone but a keeper.
+
+The proofs stop at the server's calls, so none covers the page. They assume that Stet's store works as it says, and take its word for who is calling, their role and the time. They say nothing of a call that panics, which saves nothing. The rules are about changes, so they don't vouch for rows that an earlier build saved.
+
+## What's only checked on each save
+That only a keeper sets someone else's name.
 
 ## What's only tested
-Everything that the page shows and sends, including the chart and the history. That a stranger can't read anything of the bin, and that only keepers see email addresses. That each change gets its diary entry, and each replaced feeding is filed. Accounts and roles. People acting at once, stale screens, lost replies, crashes and restarts. Where the corners are drawn, and that the screens fit a phone, is only tested by `stet test --browser`.
+- Everything that the page shows and sends. Where the corners are drawn, and that the screens fit a phone, is only tested by `stet test --browser`.
+- The history and the chart, which are compared with a plain list of generated feedings. The diary's pages, the details that are shown of each feeding, and the order of the keeper's list.
+- Whether food that's seen in an open corner corrects the last report, or is a new feeding. That a corrected amount or a new limit is accepted, and is the one that was typed.
+- That a stranger learns nothing of the bin from any route, even by a refusal, and that only keepers see email addresses. Accounts and roles.
+- People acting at once, stale screens, lost replies, crashes and restarts.
 
 The app takes people's word for what they bury and see.
 
