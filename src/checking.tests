@@ -4,6 +4,7 @@ import server/scenarios { becomes_true, TestClient, wait }
 import ../share/corners { Corner, Level }
 import ./board { headline, tags, tile }
 import ./feeding
+import ./history
 import ./lid_check { Finding }
 import ./main { play }
 import ./people { moved_in }
@@ -65,6 +66,36 @@ test "a corner that's fed while someone is choosing isn't reopened" with test_ta
     tab.click("Back left: Untouched")
     tab.click("Save what I saw")
     expect tags(tab)[0] == "Untouched"
+  })
+}
+
+test "a gone that's saved late doesn't reopen a corner where food has been seen since"
+    with test_tabs {
+  play(() => {
+    (ann, bo) = (moved_in("Ann"), moved_in("Bo"))
+    feeds(ann, :back_left)
+    tab = ann.open_tab("/check")
+    tab.click("Back left: Gone")
+    sees(bo, :back_left, :untouched)
+    wait(5s)
+    tab.click("Save what I saw")
+    expect bo.send(Server.board.status()).corners[0].availability is :closed
+  })
+}
+
+test "food that's reported late doesn't come back once it has been seen gone" with test_tabs {
+  play(() => {
+    (ann, bo) = (moved_in("Ann"), moved_in("Bo"))
+    feeds(ann, :back_left)
+    tab = ann.open_tab("/check")
+    tab.click("Back left: Partly eaten")
+    tab.hide()
+    sees(bo, :back_left, :gone)
+    wait(each(5m, 2h))
+    tab.show()
+    wait(5s)
+    tab.click("Save what I saw")
+    expect bo.send(Server.history.feedings()).map(row => row.level) == [some(:gone)]
   })
 }
 
