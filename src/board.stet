@@ -54,7 +54,7 @@ export query status(user: User, db: State, now: Now) -> Board {
     appetite.is_right(result.appetite, saved, db.saved_meals_since(now - 24h * 21), now)
   }
 
-  // A lid check sends `closings` back, to say which food it's about.
+  // A lid check sends back `closings` and the sighting's time, to say what its caller knew.
   claim if succeeds {
     result.corners.size == 4
       and (every corner: Corner {
@@ -63,6 +63,7 @@ export query status(user: User, db: State, now: Now) -> Board {
           and is_true_tag(shown.availability, db, corner, user.id, now)
           and shown.level == (saved.patch(corner).meal?.level() else :gone)
           and shown.closings == saved.patch(corner).closings
+          and shown.meal?.sighting?.seen_at == saved.patch(corner).meal?.sighting?.seen_at
       })
   }
 

@@ -1,7 +1,7 @@
 // Reporting what's under the lid.
 import server/backend { Tx }
 import ../share/corners { Corner }
-import ./lid_check { Finding, Findings }
+import ./lid_check { Findings }
 import ./roles { Role }
 import ./state { State }
 
@@ -11,7 +11,18 @@ export mutation report(edit db: State, edit tx: Tx, findings: Findings) {
   // The harm would be a corner that reopens though the caller didn't say that this food is gone.
   claim every corner: Corner {
     if not was.patch(corner).is_open() and db.saved_bin().patch(corner).is_open() {
-      findings[Int(corner)] == Finding { level: :gone, closings: was.patch(corner).closings }
+      findings[Int(corner)] is some(finding)
+        and finding.level is :gone
+        and finding.closings == was.patch(corner).closings
+    }
+  }
+
+  // Another would be an older look that overturns a newer one. Only someone who knew of a corner's
+  // latest report can change what it says.
+  claim every corner: Corner {
+    if was.patch(corner).meal?.sighting is some(latest)
+        and findings[Int(corner)]?.last_report_at != latest.seen_at {
+      db.saved_bin().patch(corner).meal?.sighting?.level == latest.level
     }
   }
 

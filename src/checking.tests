@@ -13,9 +13,14 @@ with scenarios
 
 // Reports one corner, from a board that's up to date.
 pub fn sees(person: TestClient, corner: Corner, level: Level) {
-  closings = person.send(Server.board.status()).corners[Int(corner)].closings
+  shown = person.send(Server.board.status()).corners[Int(corner)]
   var findings: Findings = [none, none, none, none]
-  findings[Int(corner)] = Finding { level, closings }
+  findings[Int(corner)] = Finding {
+    level,
+    closings: shown.closings,
+    last_report_at: shown.meal?.sighting?.seen_at,
+  }
+
   person.send(Server.checking.report(findings))
 }
 

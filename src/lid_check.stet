@@ -3,8 +3,9 @@ import calls
 import ../share/corners { Corner, Level }
 import ./bin { Bin, Meal, Patch, Sighting }
 
-// What someone saw in one corner. `closings` is the corner's count at the time that they said so.
-pub data Finding { level: Level, closings: Int }
+// What someone saw in one corner. It may be saved long afterward, so it has the corner's count of
+// closings, and the time of its latest report, as they were when the person said so.
+pub data Finding { level: Level, closings: Int, last_report_at: Moment? = none }
 
 // One for each corner, in the order of `Corner.all`. It's none for a corner that was left out.
 pub type Findings = [Finding?; 4]

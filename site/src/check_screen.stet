@@ -38,10 +38,14 @@ view CheckScreen() at "/check" in Shell {
 }
 
 view CornerChoices(status: CornerStatus, edit finding: Finding?) {
+  live latest = status.meal?.sighting
+  live has_new_food = @finding is some(chosen) and chosen.closings != status.closings
+  live chosen_level: Level? = if @has_new_food { none } else { @finding?.level }
+
   // Pressing the chosen one again leaves the corner out.
   fn choose(level: Level) {
-    choice = Finding { level, closings: status.closings }
-    @finding = if @finding == choice { none } else { choice }
+    choice = Finding { level, closings: status.closings, last_report_at: @latest?.seen_at }
+    @finding = if @chosen_level == level { none } else { choice }
   }
 
   <article class="corner" data-corner={status.corner.name}>
@@ -50,7 +54,7 @@ view CornerChoices(status: CornerStatus, edit finding: Finding?) {
     if status.availability is :held_by(name) {
       <p class="caution">"{name} is about to feed here."</p>
     }
-    if @finding is some(chosen) and chosen.closings != status.closings {
+    if @has_new_food {
       <p class="caution" role="status">"There's new food here since you chose. Look again."</p>
     }
     <div class="choices" role="group" aria-label={status.corner.title}>
@@ -58,7 +62,7 @@ view CornerChoices(status: CornerStatus, edit finding: Finding?) {
         <button
           type="button"
           aria-label="{status.corner.title}: {level.title}"
-          aria-pressed={@finding == Finding { level, closings: status.closings }}
+          aria-pressed={@chosen_level == level}
           on.click={choose(level)}
         >
           <Soil level={level}/>
