@@ -29,7 +29,8 @@ These are proved for every mutation, and checked again on each save (`State.rule
 These are proved of the mutations, from what the caller sent to what's saved:
 
 - A corner reopens only by a lid check whose caller said that its present food is gone, however much time has passed. Each corner ends up as it was reported, and one that was left out is left alone.
-- A housemate's lid check is refused just when it's empty, is about earlier food, or finds food in a corner that someone else holds.
+- Only someone who was shown a corner's latest report can change what it says. That the page sends what it showed is only tested.
+- A housemate's lid check is refused just when it's empty, is about earlier food, disagrees with a report that they hadn't been shown, or finds food in a corner that someone else holds.
 - A pause ends only when a keeper asks to lift it, having seen that very pause. A keeper can always do that, or call a pause if there's none.
 - Outside a pause, a housemate can claim or feed any open corner that nobody else holds. Feeding it closes it, with the amount and the scraps that were given.
 

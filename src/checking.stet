@@ -38,14 +38,17 @@ export mutation report(edit db: State, edit tx: Tx, findings: Findings) {
     }
   }
 
-  // A housemate's check is only refused if it's empty, is out of date, or finds food in a corner
-  // that someone else holds.
+  // A housemate's check is only refused if it's empty, is about earlier food, disagrees with a
+  // report that they hadn't seen, or finds food in a corner that someone else holds.
   claim succeeds
     == (old tx.role >= Role.housemate.rank()
       and (any corner: Corner { findings[Int(corner)] is not none })
       and (every corner: Corner {
         if findings[Int(corner)] is some(finding) {
           finding.closings == was.patch(corner).closings
+            and (was.patch(corner).meal?.sighting is not some(latest)
+              or finding.last_report_at == latest.seen_at
+              or finding.level == latest.level)
             and (finding.level is :gone
               or not was.patch(corner).is_open()
               or not was.patch(corner).is_held_by_another(old tx.user_id, old tx.now))

@@ -104,6 +104,62 @@ test "food that's reported late doesn't come back once it has been seen gone" wi
   })
 }
 
+test "a choice is only taken back if a newer report disagrees with it" with test_tabs {
+  (chosen, newer) = (Level.all[each(0..3)], Level.all[each(0..3)])
+  play(() => {
+    (ann, bo) = (moved_in("Ann"), moved_in("Bo"))
+    feeds(ann, :back_left)
+    sees(ann, :back_left, :untouched)
+    (tab, choice) = (ann.open_tab("/check"), "Back left: {chosen.title}")
+    tab.click(choice)
+    sees(bo, :back_left, newer)
+    wait(5s)
+    expect tab.attribute(choice, "aria-pressed") == "{chosen == newer}"
+    expect tab.has_text(css("main"), "seen something else here") == (chosen != newer)
+    tab.click("Save what I saw")
+    if chosen != newer {
+      expect tab.has_text(css("main"), "has been reported {newer.label} since you looked.")
+      tab.click(choice)
+      tab.click("Save what I saw")
+    }
+
+    expect tab.address() == "/" and drawn_level(tab, :back_left) == chosen.name
+  })
+}
+
+test "a choice that's out of date can be left out, and the others saved" with test_tabs {
+  play(() => {
+    (ann, bo) = (moved_in("Ann"), moved_in("Bo"))
+    feeds(ann, :back_left)
+    feeds(ann, :back_right)
+    tab = ann.open_tab("/check")
+    tab.click("Back left: Gone")
+    tab.click("Back right: Gone")
+    sees(bo, :back_left, :partly_eaten)
+    wait(5s)
+    tab.click("Leave it out: back left")
+    tab.click("Save what I saw")
+    expect tags(tab)[..2] == ["Partly eaten", "Open"]
+  })
+}
+
+test "of two who disagree at once, one is saved and the other is told" {
+  play(() => {
+    simulate(only: [], () => {
+      (house, levels) = (["Ann", "Bo"].map(moved_in), [Level.gone, Level.partly_eaten])
+      feeds(house[0], :back_left)
+      replies = tasks.map_index(2, i => {
+        finding = Finding { level: levels[i], closings: 1 }
+        house[i].post_call(Server.checking.report([finding, none, none, none]))
+      })
+
+      expect replies.count(reply => reply.status() == 200) == 1
+      saved = house[0].send(Server.board.status()).corners[0].level
+      expect saved == levels[if replies[0].status() == 200 { 0 } else { 1 }]
+    })
+  })
+}
+
 test "a report that arrives after the next feeding saves nothing, in any corner" {
   play(() => {
     (ann, bo) = (moved_in("Ann"), moved_in("Bo"))

@@ -29,11 +29,22 @@ fn report(edit patch: Patch, corner: Corner, finding: Finding, reporter_id: Str,
   claim if finding.closings != old patch.closings { fails and patch == old patch }
   claim if succeeds { patch.is_open() == (finding.level is :gone) }
 
-  // Whoever sees that the food is gone can always reopen the corner.
-  claim if finding.closings == old patch.closings and finding.level is :gone { succeeds }
+  // Whoever is up to date, and sees that the food is gone, can always reopen the corner.
+  spec is_up_to_date = finding.closings == old patch.closings
+    and finding.last_report_at == (old patch).meal?.sighting?.seen_at
+  claim if is_up_to_date and finding.level is :gone { succeeds }
 
   if finding.closings != patch.closings {
     fail calls.invalid("The {corner.label} corner has new food since you looked. Check it again.")
+  }
+
+  // Two people may lift the lid together, so a report that they missed only matters if it differs.
+  if patch.meal?.sighting is some(latest)
+      and latest.seen_at != finding.last_report_at
+      and latest.level != finding.level {
+    fail calls.invalid(
+      "The {corner.label} corner has been reported {latest.level.label} since you looked. Check it again."
+    )
   }
 
   sighting = Sighting { level: finding.level, reporter_id, seen_at: now }

@@ -2,7 +2,9 @@ import ./bin { day, fed_on }
 
 fn reported(before: Patch, level: Level, now: Moment) -> Patch {
   var patch = copy before
-  report(edit patch, :back_left, Finding { level, closings: patch.closings }, "cy", now)
+  last_report_at = patch.meal?.sighting?.seen_at
+  finding = Finding { level, closings: patch.closings, last_report_at }
+  report(edit patch, :back_left, finding, "cy", now)
   patch
 }
 
@@ -45,7 +47,7 @@ test "only its holder can report food in a claimed corner, which ends their clai
 test "a corner that's left out stays as it was, however old its food is" (later: Moment) {
   patches = [fed_on(1, :untouched), fed_on(1, :partly_eaten), fed_on(1, :untouched), Patch {}]
   var bin = Bin { patches }
-  findings: Findings = [Finding { level: :gone, closings: 0 }, none, none, none]
-  apply(edit bin, findings, "bo", each(day(50), day(4000), later))
+  gone = Finding { level: :gone, closings: 0, last_report_at: day(2) }
+  apply(edit bin, [gone, none, none, none], "bo", each(day(50), day(4000), later))
   expect bin.patch(:back_left).is_open() and bin.patches[1..] == patches[1..]
 }

@@ -40,7 +40,12 @@ view CheckScreen() at "/check" in Shell {
 view CornerChoices(status: CornerStatus, edit finding: Finding?) {
   live latest = status.meal?.sighting
   live has_new_food = @finding is some(chosen) and chosen.closings != status.closings
-  live chosen_level: Level? = if @has_new_food { none } else { @finding?.level }
+  live is_contradicted = @finding is some(chosen)
+    and @latest is some(report)
+    and report.seen_at != chosen.last_report_at
+    and report.level != chosen.level
+  live is_out_of_date = @has_new_food or @is_contradicted
+  live chosen_level: Level? = if @is_out_of_date { none } else { @finding?.level }
 
   // Pressing the chosen one again leaves the corner out.
   fn choose(level: Level) {
@@ -54,8 +59,22 @@ view CornerChoices(status: CornerStatus, edit finding: Finding?) {
     if status.availability is :held_by(name) {
       <p class="caution">"{name} is about to feed here."</p>
     }
-    if @has_new_food {
-      <p class="caution" role="status">"There's new food here since you chose. Look again."</p>
+    if @is_out_of_date {
+      <p class="caution" role="status">
+        if @has_new_food {
+          "There's new food here since you chose. Look again."
+        } else {
+          "Someone has seen something else here since you chose. Look again."
+        }
+      </p>
+      <button
+        type="button"
+        class="small"
+        aria-label="Leave it out: {status.corner.label}"
+        on.click={@finding = none}
+      >
+        "Leave it out"
+      </button>
     }
     <div class="choices" role="group" aria-label={status.corner.title}>
       for level in Level.all {
