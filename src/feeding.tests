@@ -35,6 +35,18 @@ test "a forgotten claim lapses on a board that has been left open" with test_tab
   })
 }
 
+test "someone whose claim has lapsed can claim the corner that's next" with test_tabs {
+  play(() => {
+    ann = moved_in("Ann")
+    ann.send(Server.feeding.claim_corner(each(:front_left, :back_left)))
+    wait(24h * 7)
+    tab = ann.open_tab("/")
+    expect tags(tab) == ["Feed next", "Open", "Open", "Open"]
+    tab.click(css("[data-corner=back_left] button"))
+    expect headline(tab) == "The back left corner is yours"
+  })
+}
+
 test "of two who both see a corner as free, the second is told, and offered the next"
     with test_tabs {
   play(() => {
