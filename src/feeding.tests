@@ -2,6 +2,7 @@ import tasks
 import test_tabs { css }
 import server/scenarios { becomes_true, kill, start, wait }
 import ./board { headline, tags, tile }
+import ./checking { sees }
 import ./main { play }
 import ./people { moved_in }
 
@@ -44,6 +45,39 @@ test "someone whose claim has lapsed can claim the corner that's next" with test
     expect tags(tab) == ["Feed next", "Open", "Open", "Open"]
     tab.click(css("[data-corner=back_left] button"))
     expect headline(tab) == "The back left corner is yours"
+  })
+}
+
+type Move = ann_claims(Corner) | bo_claims(Corner) | bo_feeds(Corner) | seen_gone(Corner) | lapse
+type Moves = List<Move> where it.size <= 10
+
+test "the board has one button for each corner that someone could claim, and for no other" (
+  moves: Moves,
+) with test_tabs {
+  set_time_limit(120s)
+  play(() => {
+    (ann, bo) = (moved_in("Ann"), moved_in("Bo"))
+    for move in moves {
+      match move {
+        :ann_claims(corner) => _ = ann.post_call(Server.feeding.claim_corner(corner))
+        :bo_claims(corner) => _ = bo.post_call(Server.feeding.claim_corner(corner))
+        :bo_feeds(corner) => _ = bo.post_call(Server.feeding.record(corner, 2, ""))
+        :seen_gone(corner) => sees(bo, corner, :gone)
+        :lapse => wait(31m)
+      }
+    }
+
+    tab = ann.open_tab("/")
+    shown_tags = tags(tab)
+    buttons = Corner.all.map(corner => {
+      labels: List<Text> = ["Claim the {corner.label} corner", "Claim {corner.label} instead"]
+      labels.count(label => tab.is_visible(label))
+    })
+
+    for i, corner in Corner.all {
+      is_accepted = ann.post_call(Server.feeding.claim_corner(corner)).status() == 200
+      expect buttons[i] == if is_accepted and shown_tags[i] != "Yours" { 1 } else { 0 }
+    }
   })
 }
 
