@@ -34,7 +34,7 @@ The brief is silent on these. Each has the answer that the app gives today.
 ## Other rules
 - A corner that has never been fed counts as fed longest ago. Ties go clockwise from the back left.
 - Each person holds one corner at a time, so claiming another lets go of the first. A pause ends every claim.
-- Someone whose claim has lapsed is asked whether they fed that corner, and can still record it if the corner is free. Someone who holds a corner isn't shown another as next.
+- Someone whose claim has lapsed is asked whether they fed that corner, and can still record it if the corner is free. They can also claim any free corner, including the one that's next. Someone who holds a corner isn't shown another as next.
 - A feeding or a lid check is dated when it's recorded.
 - A lid check may leave corners out, and is allowed during a pause. If any part of it is refused, none of it is saved. A choice that disagrees with a report that has come in since has to be made again, or left out.
 - Food that's reported in an open corner closes it. Within an hour of the report that said "gone", that corrects the report. Later, it counts as a feeding of unknown size, made when it was found.

@@ -2,7 +2,7 @@
 import widgets/relative_time { RelativeTime }
 import ../../share/corners { Corner }
 import ../../share/cups
-import ../../src/board { CornerStatus, ShownMeal }
+import ../../src/board { CornerStatus, ShownMeal, Verdict }
 import ../../src/feeding
 import ./drawings { Soil }
 
@@ -14,13 +14,16 @@ pub view BinFrame(children: view()) {
   </div>
 }
 
-pub view BinPicture(corners: [CornerStatus]) {
+pub view BinPicture(corners: [CornerStatus], verdict: Verdict) {
   <BinFrame>
-    for status in corners { <CornerTile status={status}/> }
+    for status in corners {
+      <CornerTile status={status} has_invitation={verdict == :feed(status.corner)}/>
+    }
   </BinFrame>
 }
 
-view CornerTile(status: CornerStatus) {
+// An invitation has its own button. There's none while the board asks about a lapsed claim.
+view CornerTile(status: CornerStatus, has_invitation: Bool) {
   live corner: Corner = status.corner
 
   fn claim_instead() {
@@ -39,7 +42,7 @@ view CornerTile(status: CornerStatus) {
     </header>
     <Soil level={status.level}/>
     <MealFacts last_meal={status.meal}/>
-    if status.availability is :free {
+    if status.availability is :free | :suggested and not has_invitation {
       <button
         class="small"
         aria-label="Claim {@corner.label} instead"

@@ -18,7 +18,7 @@ view BoardScreen() at "/" in Shell {
     if @status.is_keeper { <KeeperAlerts/> }
     <div class="board">
       <VerdictCard status={@status}/>
-      <BinPicture corners={@status.corners}/>
+      <BinPicture corners={@status.corners} verdict={@status.verdict}/>
     </div>
     <div class="board">
       <div class="board-notes">
