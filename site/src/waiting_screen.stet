@@ -13,7 +13,7 @@ pub view WaitingScreen() {
     <h1>"Nearly there"</h1>
     if @has_keeper == false {
       <p>
-        "This bin has no keeper yet, so there's nobody to let you in. Whoever runs the server adds one, by starting it with ADMIN_EMAIL and ADMIN_PASSWORD."
+        "This bin has no keeper yet, so there's nobody to let you in. Whoever runs the server adds one, by starting it with ADMIN_EMAIL and ADMIN_PASSWORD. It has to be an address that has no account here yet."
       </p>
     } else {
       <p>"Ask the bin's keeper to let you in. This page will open by itself when they do."</p>
