@@ -29,6 +29,11 @@ claim never uses state.State.add_to_diary except [
   keeping.lift_pause,
 ]
 
+// The claims of these two are about what their caller sent, so other files may not call them. That
+// still lets off any export that's added beside one.
+claim never uses checking.report except [checking.add_routes]
+claim never uses keeping.lift_pause except [keeping.add_routes]
+
 fn main() {
   system.private_file_modes()  // so that this machine's other users can't read what it saves
   host = settings.host("HOST") else "127.0.0.1"
