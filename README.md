@@ -33,6 +33,8 @@ These are proved of the mutations, from what the caller sent to what's saved:
 - A housemate's lid check is refused just when it's empty, is about earlier food, disagrees with a report that they hadn't been shown, or finds food in a corner that someone else holds.
 - A pause ends only when a keeper asks to lift it, having seen that very pause. A keeper can always do that, or call a pause if there's none.
 - Outside a pause, a housemate can claim or feed any open corner that nobody else holds. Feeding it closes it, with the amount and the scraps that were given.
+- Claiming or letting go leaves other people's claims alone, even lapsed ones, apart from a lapsed one on the corner that's claimed.
+- A corrected amount or a new limit is saved as it was typed. It's accepted just when the caller may change it, and saw its present value.
 
 These are proved of the queries, from what's saved to the reply:
 
@@ -50,7 +52,7 @@ That only a keeper sets someone else's name.
 ## What's only tested
 - Everything that the page shows and sends. Where the corners are drawn, and that the screens fit a phone, is only tested by `stet test --browser`.
 - The history and the chart, which are compared with a plain list of generated feedings. The diary's pages, the details that are shown of each feeding, and the order of the keeper's list.
-- Whether food that's seen in an open corner corrects the last report, or is a new feeding. That a corrected amount or a new limit is accepted, and is the one that was typed.
+- Whether food that's seen in an open corner corrects the last report, or is a new feeding.
 - That a stranger learns nothing of the bin from any route, even by a refusal, and that only keepers see email addresses. Accounts and roles.
 - People acting at once, stale screens, lost replies, crashes and restarts.
 

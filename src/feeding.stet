@@ -21,7 +21,17 @@ spec fn changes_only(corner: Corner, before: Bin, after: Bin) -> Bool {
     and (every other: Corner { other == corner or after.patch(other) == before.patch(other) })
 }
 
+// Even a lapsed claim matters, since it's what reminds its holder to record their feeding.
+spec fn keeps_others_claims(user_id: Str, before: Bin, after: Bin, but: Corner?) -> Bool {
+  every corner: Corner {
+    corner == but
+      or before.patch(corner).hold?.holder_id == user_id
+      or after.patch(corner).hold == before.patch(corner).hold
+  }
+}
+
 export mutation claim_corner(edit db: State, edit tx: Tx, corner: Corner) {
+  claim keeps_others_claims(old tx.user_id, (old db).saved_bin(), db.saved_bin(), corner)
   claim succeeds == may_use(old db, old tx, corner)
   claim if succeeds {
     db.saved_bin().patch(corner).hold == Hold { holder_id: tx.user_id, until: tx.now + 30m }
@@ -35,6 +45,8 @@ export mutation claim_corner(edit db: State, edit tx: Tx, corner: Corner) {
 
 // This does nothing if the corner isn't the caller's any more.
 export mutation release_corner(edit db: State, edit tx: Tx, corner: Corner) {
+  claim changes_only(corner, (old db).saved_bin(), db.saved_bin())
+  claim keeps_others_claims(old tx.user_id, (old db).saved_bin(), db.saved_bin(), none)
   claim succeeds == (old tx.role >= Role.housemate.rank())
   claim if succeeds { db.saved_bin().patch(corner).hold?.holder_id != tx.user_id }
 
@@ -79,6 +91,16 @@ export mutation correct_amount(
     (old db).saved_bin().patch(corner).meal is some(was)
       and was.number == number
       and db.saved_bin().patch(corner).meal == Meal { ..was, amount: result }
+  }
+
+  // It saves what was typed, for the feeder or a keeper who saw the present amount.
+  claim every seen: Amount?, typed: Amount? {
+    if change == Edit.of(seen, typed) and (old db).saved_bin().patch(corner).meal is some(was) {
+      is_allowed = old tx.role >= Role.keeper.rank()
+        or (old tx.role >= Role.housemate.rank() and was.feeder_id == old tx.user_id)
+      succeeds == (is_allowed and was.number == number and was.amount == seen)
+        and (if succeeds { result == typed })
+    }
   }
 
   actor = state.acting_housemate(tx)

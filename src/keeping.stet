@@ -54,8 +54,20 @@ export query overview(user: User, db: State, now: Now) -> Overview {
   Overview { corners, limits: ShownLimits(limits), pause }
 }
 
+spec fn are_same(shown: ShownLimits, saved: Limits) -> Bool {
+  shown.lingering_days == saved.lingering_days and shown.unchecked_days == saved.unchecked_days
+}
+
 export mutation set_limits(edit db: State, edit tx: Tx, change: Edit<ShownLimits>) -> ShownLimits {
   claim db.saved_bin() == (old db).saved_bin()
+
+  // It saves what was typed, for a keeper who saw the present limits.
+  claim every seen: ShownLimits, typed: ShownLimits {
+    if change == Edit.of(seen, typed) {
+      succeeds == (old tx.role >= Role.keeper.rank() and are_same(seen, (old db).saved_limits()))
+        and (if succeeds { are_same(typed, db.saved_limits()) and result == typed })
+    }
+  }
 
   keeper = state.acting_keeper(tx)
   ShownLimits { lingering_days, unchecked_days } = change.over(ShownLimits(db.limits_for(keeper)))
