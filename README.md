@@ -30,6 +30,7 @@ These are proved of the mutations, from what the caller sent to what's saved:
 
 - A corner reopens only by a lid check whose caller said that its present food is gone, however much time has passed. Each corner ends up as it was reported, and one that was left out is left alone.
 - Only someone who was shown a corner's latest report can change what it says. That the page sends what it showed is only tested.
+- Food that's reported in an open corner corrects a "gone" from the last hour, and is otherwise a new feeding. That's a guess at what happened, which NOTES.md asks about.
 - A housemate's lid check is refused just when it's empty, is about earlier food, disagrees with a report that they hadn't been shown, or finds food in a corner that someone else holds.
 - A pause ends only when a keeper asks to lift it, having seen that very pause. A keeper can always do that, or call a pause if there's none.
 - Outside a pause, a housemate can claim or feed any open corner that nobody else holds. Feeding it closes it, with the amount and the scraps that were given.
@@ -52,7 +53,6 @@ That only a keeper sets someone else's name.
 ## What's only tested
 - Everything that the page shows and sends. Where the corners are drawn, and that the screens fit a phone, is only tested by `stet test --browser`.
 - The history and the chart, which are compared with a plain list of generated feedings. The diary's pages, the details that are shown of each feeding, and the order of the keeper's list.
-- Whether food that's seen in an open corner corrects the last report, or is a new feeding.
 - That a stranger learns nothing of the bin from any route, even by a refusal, and that only keepers see email addresses. Accounts and roles.
 - People acting at once, stale screens, lost replies, crashes and restarts.
 

@@ -38,6 +38,16 @@ export mutation report(edit db: State, edit tx: Tx, findings: Findings) {
     }
   }
 
+  // Food in an open corner is the last feeding if that was seen gone within the hour, and otherwise
+  // a new one.
+  claim every corner: Corner {
+    if was.patch(corner).is_open() and not db.saved_bin().patch(corner).is_open() {
+      (last, found) = (was.patch(corner).meal, db.saved_bin().patch(corner).meal)
+      (found?.number == last?.number)
+        == (last?.sighting is some(gone) and tx.now - gone.seen_at < 1h)
+    }
+  }
+
   // A housemate's check is only refused if it's empty, is about earlier food, disagrees with a
   // report that they hadn't seen, or finds food in a corner that someone else holds.
   claim succeeds

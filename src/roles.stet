@@ -10,6 +10,9 @@ pub table Role.rank(self) -> Int {
   :keeper    => 5
 }
 
+// The claims about who may do what go by these ranks, as the code does. A new account has rank 0.
+claim Role.waiting.rank() == 0 and 0 < Role.housemate.rank() < Role.keeper.rank()
+
 pub fn with_rank(rank: Int) -> Role {
   Role.all.filter(role => role.rank() <= rank).max_by(role => role.rank()) else :waiting
 }
