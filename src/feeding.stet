@@ -78,6 +78,12 @@ export mutation record(
   db.add_to_diary(actor, edit tx, :fed(corner, amount, scraps))
 }
 
+// This is none if the edit began from another amount.
+spec fn corrected(meal: Meal, change: Edit<Amount?>) -> Meal? {
+  amount = change.over(meal.amount) catch _ { return none }
+  Meal { ..meal, amount }
+}
+
 // `number` says which of the corner's meals is meant. Only its last can be corrected.
 export mutation correct_amount(
   edit db: State,
@@ -94,12 +100,13 @@ export mutation correct_amount(
   }
 
   // It saves what was typed, for the feeder or a keeper who saw the present amount.
-  claim every seen: Amount?, typed: Amount? {
-    if change == Edit.of(seen, typed) and (old db).saved_bin().patch(corner).meal is some(was) {
-      is_allowed = old tx.role >= Role.keeper.rank()
-        or (old tx.role >= Role.housemate.rank() and was.feeder_id == old tx.user_id)
-      succeeds == (is_allowed and was.number == number and was.amount == seen)
-        and (if succeeds { result == typed })
+  claim if (old db).saved_bin().patch(corner).meal is some(was) {
+    is_allowed = old tx.role >= Role.keeper.rank()
+      or (old tx.role >= Role.housemate.rank() and was.feeder_id == old tx.user_id)
+    match corrected(was, change) {
+      some(typed) => succeeds == (is_allowed and was.number == number)
+        and (if succeeds { db.saved_bin().patch(corner).meal == typed })
+      none => fails
     }
   }
 

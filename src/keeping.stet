@@ -54,20 +54,24 @@ export query overview(user: User, db: State, now: Now) -> Overview {
   Overview { corners, limits: ShownLimits(limits), pause }
 }
 
-spec fn are_same(shown: ShownLimits, saved: Limits) -> Bool {
-  shown.lingering_days == saved.lingering_days and shown.unchecked_days == saved.unchecked_days
+// This is none if the edit began from other limits.
+spec fn edited(limits: Limits, change: Edit<ShownLimits>) -> Limits? {
+  saved = ShownLimits {
+    lingering_days: limits.lingering_days,
+    unchecked_days: limits.unchecked_days,
+  }
+
+  typed = change.over(saved) catch _ { return none }
+  Limits { lingering_days: typed.lingering_days, unchecked_days: typed.unchecked_days }
 }
 
 export mutation set_limits(edit db: State, edit tx: Tx, change: Edit<ShownLimits>) -> ShownLimits {
   claim db.saved_bin() == (old db).saved_bin()
 
   // It saves what was typed, for a keeper who saw the present limits.
-  claim every seen: ShownLimits, typed: ShownLimits {
-    if change == Edit.of(seen, typed) {
-      succeeds == (old tx.role >= Role.keeper.rank() and are_same(seen, (old db).saved_limits()))
-        and (if succeeds { are_same(typed, db.saved_limits()) and result == typed })
-    }
-  }
+  spec typed = edited((old db).saved_limits(), change)
+  claim succeeds == (old tx.role >= Role.keeper.rank() and typed is not none)
+  claim if succeeds { db.saved_limits() == typed }
 
   keeper = state.acting_keeper(tx)
   ShownLimits { lingering_days, unchecked_days } = change.over(ShownLimits(db.limits_for(keeper)))
