@@ -3,7 +3,15 @@
 ## Open questions
 The brief is silent on these. Each has the answer that the app gives today.
 
-- **What is it to claim a corner?** It holds the corner for 30 minutes, while you fetch and bury your scraps. Then it lapses, so that a forgotten claim doesn't block the bin.
+- **When food is seen in an open corner, is it the old food or new?** The app guesses by the clock: old within an hour of "gone", and new after that. It could ask the person instead, since each guess can do harm.
+  - If someone buries scraps in that hour and reports them in a lid check, as the board tells them to during a pause, the old feeding comes back with its old date and size. It shows as lingering, and the corner's next turn comes too soon.
+  - If a mistaken "gone" is noticed later, its cups still count as finished. With 10 uneaten cups in the bin, the board can suggest 9 more.
+- **Can a report of food in an empty corner be taken back?** No. Saying "gone" reopens the corner, but the history keeps a feeding of unknown size, and the corner goes to the back of the line. A quick "gone" could undo it instead.
+- **May two people have the same name?** Yes, so a housemate can call themselves "Ann" or "Keeper", and the board and the diary then can't tell them apart. Names could be unique, or set by a keeper.
+- **Do a removed keeper's invitations still work?** Yes, even one to be a keeper, for its week or until someone withdraws it under People. They could end with the keeper's role.
+- **Should food of unknown size lower the average?** It adds no cups, but its days count. So 7 cups that were eaten in five days make 2 a week, and not 7, if food that was found three weeks ago is seen gone too. It could be left out.
+- **What is it to claim a corner?** It holds the corner for 30 minutes, while you fetch and bury your scraps. Then it lapses, so that a forgotten claim doesn't block the bin. If its holder did bury something, the corner is offered to others with that in it, and once another claims it they can't record it. It could wait for a lid check instead.
+- **Should unsaved choices outlast a reload?** They don't: a lid check starts empty, and a feeding goes back to the suggested amount. They could be kept as drafts, which might then be saved long after the look.
 - **Must people use the suggested corner and amount?** No. Any open corner may be fed, with any amount from ½ to 20 cups, since the record should say what really happened.
 - **What is "recently finished in a week"?** The weekly average of the cups that were seen gone in the last three weeks.
 - **Can a feeding be taken back?** No, since that would reopen a corner that nobody has looked at. Its amount can be corrected.
@@ -25,7 +33,7 @@ The brief is silent on these. Each has the answer that the app gives today.
 - The open corner that was fed longest ago is always suggested first, unless someone has claimed it.
 - Two housemates never hold the same corner, and nobody feeds a corner that someone else holds.
 - Nobody feeds or claims a corner during a pause, and only a keeper calls or lifts one.
-- Nobody feeds, claims or reports in someone else's name.
+- Nobody feeds, claims or reports under someone else's account.
 - A pause ends only when a keeper chooses to lift it.
 - Each feeding, lid check, correction, pause and end of a pause gets one diary entry, which says just what happened.
 - A feeding that's replaced stays in the history as it was, and the history has no feeding that didn't happen.

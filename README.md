@@ -18,10 +18,10 @@ Open http://127.0.0.1:8081 and sign in with those, as the keeper. Housemates cre
 ## What's proved
 These are proved for every mutation, and checked again on each save (`State.rules` in src/state.stet, with src/bin_rules.stet and src/record_rules.stet):
 
-- A feeding only goes in an open corner. So does a claim, which lasts 30 minutes at most.
+- A feeding only goes in an open corner. So does a claim, which lasts 30 minutes at most unless its holder makes it again.
 - While someone's claim lasts, nobody else can take it over or close that corner, unless feeding has been paused. A claim ends with a pause, with food in its corner, or with its holder's next claim.
 - Only a keeper calls or lifts a pause, or sets the limits. During a pause, nobody records a feeding or makes a claim.
-- Someone who hasn't been let in can't change the bin. Nobody feeds, claims, reports or writes in the diary in someone else's name.
+- Someone who hasn't been let in can't change the bin. Nobody feeds, claims, reports or writes in the diary under someone else's account. The page shows only names, though, and two accounts can have the same one.
 - Only its feeder or a keeper corrects a feeding's amount. Diary entries and filed feedings are never edited or removed.
 - Each change to the food or the pause gets one diary entry, and each entry says just what happened to them, and when.
 - A feeding that's replaced is filed once, as it was, under the time that it was seen gone. Nothing else is filed.
@@ -29,23 +29,25 @@ These are proved for every mutation, and checked again on each save (`State.rule
 These are proved of the mutations, from what the caller sent to what's saved:
 
 - A corner reopens only by a lid check whose caller said that its present food is gone, however much time has passed. Each corner ends up as it was reported, and one that was left out is left alone.
-- Only someone who was shown a corner's latest report can change what it says. That the page sends what it showed is only tested.
+- A lid check only contradicts a corner's latest report if its caller says that they were shown that report.
 - Food that's reported in an open corner corrects a "gone" from the last hour, and is otherwise a new feeding. That's a guess at what happened, which NOTES.md asks about.
 - A housemate's lid check is refused just when it's empty, is about earlier food, disagrees with a report that they hadn't been shown, or finds food in a corner that someone else holds.
 - A pause ends only when a keeper asks to lift it, having seen that very pause. A keeper can always do that, or call a pause if there's none.
 - Outside a pause, a housemate can claim or feed any open corner that nobody else holds. Feeding it closes it, with the amount and the scraps that were given.
 - Claiming or letting go leaves other people's claims alone, even lapsed ones, apart from a lapsed one on the corner that's claimed.
-- A corrected amount or a new limit is saved as it was typed. It's accepted just when the caller may change it, and saw its present value.
+- A corrected amount or a new limit is saved as it was typed. It's accepted just when the caller may change it and saw its present value, and for an amount, until its corner is fed again.
 
 These are proved of the queries, from what's saved to the reply:
 
 - The board says that the bin is paused, full or all claimed, or that a corner is yours, only when that's so. Otherwise it invites you to a corner that's open and unclaimed, and no other such corner was fed longer ago. Ties go clockwise.
 - Each corner's tag is true, and when the board invites you to a corner, that one alone is tagged "Feed next" (src/board_claims.stet).
-- The suggested amount follows the rule in NOTES.md, from what's left in the bin and all that was seen gone in the last 21 days. Beyond a token half cup, it never fills the bin with more than was recently finished, or one cup if that's more.
+- The suggested amount follows the rule in NOTES.md, from what's left in the bin and all that was seen gone in the last 21 days. Beyond a token half cup, it never fills the bin with more than was finished in those 21 days, or one cup if that's more. That goes by the record, so a mistaken "gone" can make it too large.
 - The keeper's list has just the corners with food. Each is lingering or unchecked exactly when the keeper's number of days has passed.
 - The board, the history and the diary refuse anyone who hasn't been let in, and the keeper's list anyone but a keeper.
 
 The proofs stop at the server's calls, so none covers the page. They assume that Stet's store works as it says, and take its word for who is calling, their role and the time. They say nothing of a call that panics, which saves nothing. The rules are about changes, so they don't vouch for rows that an earlier build saved.
+
+The second list is about today's mutations. src/main.stet keeps a new one from changing the food or the pause, but not if it writes to the diary's table from inside src/access.stet or state.stet, or calls one of today's. Only checking.stet may call `report`, and only keeping.stet `lift_pause`.
 
 ## What's only checked on each save
 That only a keeper sets someone else's name.
