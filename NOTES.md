@@ -28,7 +28,7 @@ The brief is silent on these. Each has the answer that the app gives today.
 ### The bin
 - A corner reopens only after someone sees that its food is gone, however much time has passed.
 - A report about an earlier feeding never reopens a corner that has been fed since.
-- An older look never overturns a newer one: only someone who was shown a corner's latest report can change what it says.
+- Only someone who was shown a corner's latest report can change what it says, so a choice that's saved late doesn't overturn a newer one.
 - Nobody feeds or claims a corner that still has food in it.
 - The open corner that was fed longest ago is always suggested first, unless someone has claimed it.
 - Two housemates never hold the same corner, and nobody feeds a corner that someone else holds.
@@ -45,6 +45,7 @@ The brief is silent on these. Each has the answer that the app gives today.
 - Someone whose claim has lapsed is asked whether they fed that corner, and can still record it if the corner is free. They can also claim any free corner, including the one that's next. Someone who holds a corner isn't shown another as next.
 - A feeding or a lid check is dated when it's recorded.
 - A lid check may leave corners out, and is allowed during a pause. If any part of it is refused, none of it is saved. A choice that disagrees with a report that has come in since has to be made again, or left out.
+- Saying "gone" of a corner that's open already goes in the diary, but doesn't count as that corner's latest report.
 - Food that's reported in an open corner closes it. Within an hour of the report that said "gone", that corrects the report. Later, it counts as a feeding of unknown size, made when it was found.
 - Nobody can report food in a corner that someone else holds, since it's probably theirs and about to be recorded.
 - The suggested amount tops the bin up to one week's food. Untouched food counts in full, partly eaten food as half, and food of unknown size as one cup. A week's food is taken to be at least one cup. With a week's food in the bin already, the board says that the worms are well fed, and suggests half a cup.
