@@ -6,16 +6,8 @@ The brief is silent on these. Each has the answer that the app gives today.
 - **When food is seen in an open corner, is it the old food or new?** The app guesses by the clock: old within an hour of "gone", and new after that. It could ask the person instead, since each guess can do harm.
   - If someone buries scraps in that hour and reports them in a lid check, as the board tells them to during a pause, the old feeding comes back with its old date and size. It shows as lingering, and the corner's next turn comes too soon.
   - If a mistaken "gone" is noticed later, its cups still count as finished. With 10 uneaten cups in the bin, the board can suggest 9 more.
-- **Can a report of food in an empty corner be taken back?** No. Saying "gone" reopens the corner, but the history keeps a feeding of unknown size, and the corner goes to the back of the line. A quick "gone" could undo it instead.
-- **May two people have the same name?** Yes, so a housemate can call themselves "Ann" or "Keeper", and the board and the diary then can't tell them apart. Names could be unique, or set by a keeper.
 - **Do a removed keeper's invitations still work?** Yes, even one to be a keeper, for its week or until someone withdraws it under People. They could end with the keeper's role.
 - **Should food of unknown size lower the average?** It adds no cups, but its days count. So 7 cups that were eaten in five days make 2 a week, and not 7, if food that was found three weeks ago is seen gone too. It could be left out.
-- **What is it to claim a corner?** It holds the corner for 30 minutes, while you fetch and bury your scraps. Then it lapses, so that a forgotten claim doesn't block the bin. If its holder did bury something, the corner is offered to others with that in it, and once another claims it they can't record it. It could wait for a lid check instead.
-- **Should unsaved choices outlast a reload?** They don't: a lid check starts empty, and a feeding goes back to the suggested amount. They could be kept as drafts, which might then be saved long after the look.
-- **Must people use the suggested corner and amount?** No. Any open corner may be fed, with any amount from ½ to 20 cups, since the record should say what really happened.
-- **What is "recently finished in a week"?** The weekly average of the cups that were seen gone in the last three weeks.
-- **Can a feeding be taken back?** No, since that would reopen a corner that nobody has looked at. Its amount can be corrected.
-- **How many bins are there?** One for each server, with four corners.
 
 ## Rules that always hold
 
@@ -41,15 +33,29 @@ The brief is silent on these. Each has the answer that the app gives today.
 
 ## Other rules
 - A corner that has never been fed counts as fed longest ago. Ties go clockwise from the back left.
+- A claim holds its corner for 30 minutes, and then lapses.
 - Each person holds one corner at a time, so claiming another lets go of the first. A pause ends every claim.
 - Someone whose claim has lapsed is asked whether they fed that corner, and can still record it if the corner is free. They can also claim any free corner, including the one that's next. Someone who holds a corner isn't shown another as next.
+- Everyone else is told, on that corner and in an invitation to it, whose claim lapsed and to look before they bury. The corner is still suggested in its turn. The notice goes when its holder says "Never mind" or claims again, when anyone claims the corner or records food in it, and at a pause.
 - A feeding or a lid check is dated when it's recorded.
 - A lid check may leave corners out, and is allowed during a pause. If any part of it is refused, none of it is saved. A choice that disagrees with a report that has come in since has to be made again, or left out.
 - Saying "gone" of a corner that's open already goes in the diary, but doesn't count as that corner's latest report.
 - Food that's reported in an open corner closes it. Within an hour of the report that said "gone", that corrects the report. Later, it counts as a feeding of unknown size, made when it was found.
 - Nobody can report food in a corner that someone else holds, since it's probably theirs and about to be recorded.
 - The suggested amount tops the bin up to one week's food. Untouched food counts in full, partly eaten food as half, and food of unknown size as one cup. A week's food is taken to be at least one cup. With a week's food in the bin already, the board says that the worms are well fed, and suggests half a cup.
+- A week's food is the weekly average of the cups that were seen gone in the last three weeks.
 - The average goes back to the earliest burial among the feedings that it counts, but over no fewer than 7 days and no more than 21, and is rounded down to a half cup. Food counts as finished on the day that it's seen gone.
-- A corner is lingering once its food is 10 days old, and unchecked once it has had food for 3 days with no report. A keeper can change both numbers.
+- A corner is lingering once its food is 10 days old, and unchecked once it has had food for 3 days with no report. A keeper can change both numbers. The keeper's banner names the lingering corners and the unchecked ones apart, and a corner can be both.
+- From two days on, a corner's ages are given in whole days of 24 hours, rounded down, as they are for lingering.
 - An amount can be corrected, from the history, until its corner is fed again. Food of unknown size adds nothing to what was finished.
 - The chart's weeks are counted back from now, and aren't calendar weeks.
+- A feeding's amount can be picked from a list, or stepped by half a cup.
+- On a phone, "Save what I saw" stays in view throughout a lid check.
+- Each diary entry shows its date and time, in the reader's time zone.
+
+### Settled by the owner
+- Two people may share a name.
+- A reload drops unsaved choices: a lid check starts empty, and a feeding goes back to the suggested amount.
+- Neither a feeding nor found food can be taken back. Its amount can be corrected.
+- Any open corner may be fed, with any amount from ½ to 20 cups.
+- There's one bin for each server, with four corners.
