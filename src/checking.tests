@@ -209,3 +209,35 @@ test "a choice can be taken back, and an empty check is refused" with test_tabs 
     expect tab.is_visible("Say what you saw in at least one corner.")
   })
 }
+
+// Says that the back left is untouched, and not which food that is.
+fn sees_some_food(person: TestClient) {
+  shown = person.send(Server.board.status()).corners[0]
+  last_report_at = shown.meal?.sighting?.seen_at
+  finding = Finding { level: :untouched, closings: shown.closings, last_report_at }
+  _ = person.post_call(Server.checking.report([finding, none, none, none]))
+}
+
+test "food that's seen hours after a gone isn't taken for new food unasked" {
+  play(() => {
+    ann = moved_in("Ann")
+    feeds(ann, :back_left, 20)
+    wait(48h)
+    sees(ann, :back_left, :gone)
+    wait(2h)
+    sees_some_food(ann)
+    expect ann.send(Server.history.feedings()).map(row => row.was_found) == [false]
+  })
+}
+
+test "food that's seen minutes after a gone isn't taken for the earlier feeding unasked" {
+  play(() => {
+    ann = moved_in("Ann")
+    feeds(ann, :back_left, 8)
+    wait(24h * 12)
+    sees(ann, :back_left, :gone)
+    wait(20m)
+    sees_some_food(ann)
+    expect ann.send(Server.history.feedings()).map(row => row.days_taken) == [some(12)]
+  })
+}
