@@ -14,5 +14,11 @@ pub table Level | label: Str     | title: Str {
   gone          | "gone"         | "Gone"
 }
 
+// Which food it is that someone sees in an open corner: its last feeding after all, or another.
+pub table Food | label: Str         | title: Str {
+  earlier      | "the earlier food" | "Earlier food"
+  new          | "new food"         | "New food"
+}
+
 // How long a claim holds a corner, which is time enough to fetch some scraps and bury them.
 pub const claim_minutes = 30

@@ -1,6 +1,7 @@
 // Reporting what's under the lid.
 import server/backend { Tx }
 import ../share/corners { Corner }
+import ./bin { Meal }
 import ./lid_check { Findings }
 import ./roles { Role }
 import ./state { State }
@@ -38,13 +39,28 @@ export mutation report(edit db: State, edit tx: Tx, findings: Findings) {
     }
   }
 
-  // Food in an open corner is the last feeding if that was seen gone within the hour, and otherwise
-  // a new one.
+  // Another would be a guess at which food is in an open corner. A finished feeding comes back only
+  // if the caller says that it's the one, and is replaced only if they say that it isn't.
+  claim every corner: Corner {
+    if was.patch(corner).meal is some(last)
+        and last.finished_at() is not none
+        and db.saved_bin().patch(corner).meal != last {
+      findings[Int(corner)]?.food
+        == if db.saved_bin().patch(corner).meal?.number == last.number { :earlier } else { :new }
+    }
+  }
+
+  // The earlier food is back as it was buried, and isn't finished. New food is dated now, and has
+  // no size. By State.rules, the feeding that it replaces is filed as finished.
   claim every corner: Corner {
     if was.patch(corner).is_open() and not db.saved_bin().patch(corner).is_open() {
-      (last, found) = (was.patch(corner).meal, db.saved_bin().patch(corner).meal)
-      (found?.number == last?.number)
-        == (last?.sighting is some(gone) and tx.now - gone.seen_at < 1h)
+      db.saved_bin().patch(corner).meal is some(meal)
+        and meal.finished_at() is none
+        and (if was.patch(corner).meal is some(last) and findings[Int(corner)]?.food == :earlier {
+          meal == Meal { ..last, sighting: meal.sighting }
+        } else {
+          meal.was_found and meal.amount is none and meal.buried_at == tx.now
+        })
     }
   }
 

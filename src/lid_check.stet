@@ -1,11 +1,16 @@
 // What a look under the lid does to the bin.
 import calls
-import ../share/corners { Corner, Level }
+import ../share/corners { Corner, Food, Level }
 import ./bin { Bin, Meal, Patch, Sighting }
 
 // What someone saw in one corner. It may be saved long afterward, so it has the corner's count of
 // closings, and the time of its latest report, as they were when the person said so.
-pub data Finding { level: Level, closings: Int, last_report_at: Moment? = none }
+pub data Finding {
+  level: Level,
+  closings: Int,
+  last_report_at: Moment? = none,
+  food: Food? = none,  // This only matters for food in an open corner that has had a feeding.
+}
 
 // One for each corner, in the order of `Corner.all`. It's none for a corner that was left out.
 pub type Findings = [Finding?; 4]
