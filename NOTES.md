@@ -3,9 +3,6 @@
 ## Open questions
 The brief is silent on these. Each has the answer that the app gives today.
 
-- **When food is seen in an open corner, is it the old food or new?** The app guesses by the clock: old within an hour of "gone", and new after that. It could ask the person instead, since each guess can do harm.
-  - If someone buries scraps in that hour and reports them in a lid check, as the board tells them to during a pause, the old feeding comes back with its old date and size. It shows as lingering, and the corner's next turn comes too soon.
-  - If a mistaken "gone" is noticed later, its cups still count as finished. With 10 uneaten cups in the bin, the board can suggest 9 more.
 - **Do a removed keeper's invitations still work?** Yes, even one to be a keeper, for its week or until someone withdraws it under People. They could end with the keeper's role.
 - **Should food of unknown size lower the average?** It adds no cups, but its days count. So 7 cups that were eaten in five days make 2 a week, and not 7, if food that was found three weeks ago is seen gone too. It could be left out.
 
@@ -21,6 +18,7 @@ The brief is silent on these. Each has the answer that the app gives today.
 - A corner reopens only after someone sees that its food is gone, however much time has passed.
 - A report about an earlier feeding never reopens a corner that has been fed since.
 - Only someone who was shown a corner's latest report can change what it says, so a choice that's saved late doesn't overturn a newer one.
+- Food in an open corner is taken for the earlier feeding only when its reporter says so, and a feeding never counts as finished while it's in the bin.
 - Nobody feeds or claims a corner that still has food in it.
 - The open corner that was fed longest ago is always suggested first, unless someone has claimed it.
 - Two housemates never hold the same corner, and nobody feeds a corner that someone else holds.
@@ -40,7 +38,8 @@ The brief is silent on these. Each has the answer that the app gives today.
 - A feeding or a lid check is dated when it's recorded.
 - A lid check may leave corners out, and is allowed during a pause. If any part of it is refused, none of it is saved. A choice that disagrees with a report that has come in since has to be made again, or left out.
 - Saying "gone" of a corner that's open already goes in the diary, but doesn't count as that corner's latest report.
-- Food that's reported in an open corner closes it. Within an hour of the report that said "gone", that corrects the report. Later, it counts as a feeding of unknown size, made when it was found.
+- Food that's reported in an open corner closes it. If the corner has had a feeding, the lid check describes that and asks whether this is the earlier food or new food. Neither is chosen at first, and without an answer none of the check is saved. The clock plays no part.
+- The earlier food is back with its own feeder, date and amount, and no longer counts as finished. New food is a feeding of unknown size, dated when it was found, and the earlier one stays finished. Food in a corner that has never been fed is new.
 - Nobody can report food in a corner that someone else holds, since it's probably theirs and about to be recorded.
 - The suggested amount tops the bin up to one week's food. Untouched food counts in full, partly eaten food as half, and food of unknown size as one cup. A week's food is taken to be at least one cup. With a week's food in the bin already, the board says that the worms are well fed, and suggests half a cup.
 - A week's food is the weekly average of the cups that were seen gone in the last three weeks.

@@ -109,6 +109,9 @@ fieldset[name=code] { display: contents }
 .choices .soil { flex: none; height: 2.6rem; min-height: 0 }
 .choices button[aria-pressed=true] { border-color: #c4e67c; background: #c4e67c2e; box-shadow: inset 0 0 0 2px #c4e67c; font-weight: 650 }
 .corner .caution { color: #f6c177; font-weight: 600 }
+.which-food { display: grid; gap: 0.25rem; margin-top: 0.5rem }
+.which-food .choices { grid-template-columns: repeat(auto-fit, minmax(7rem, 1fr)) }
+.which-food .choices button { justify-content: center }
 
 /* The weekly chart */
 .chart { display: grid; gap: 0.5rem; margin-inline: 0 }

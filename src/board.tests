@@ -77,7 +77,7 @@ test "a gone that was a mistake doesn't count as finished" with scenarios {
     feeds(ann, :back_left, 8)
     sees(ann, :back_left, :gone)
     expect ann.send(Server.board.status()).appetite.finished == 8
-    sees(ann, :back_left, :untouched)
+    sees(ann, :back_left, :untouched, :earlier)
     corrected = ann.send(Server.board.status()).appetite
     expect corrected.finished == 0 and corrected.uneaten == 8
   })

@@ -65,7 +65,8 @@ export mutation report(edit db: State, edit tx: Tx, findings: Findings) {
   }
 
   // A housemate's check is only refused if it's empty, is about earlier food, disagrees with a
-  // report that they hadn't seen, or finds food in a corner that someone else holds.
+  // report that they hadn't seen, finds food in a corner that someone else holds, or doesn't say
+  // which food is in an open corner that has had a feeding.
   claim succeeds
     == (old tx.role >= Role.housemate.rank()
       and (any corner: Corner { findings[Int(corner)] is not none })
@@ -77,7 +78,8 @@ export mutation report(edit db: State, edit tx: Tx, findings: Findings) {
               or finding.level == latest.level)
             and (finding.level is :gone
               or not was.patch(corner).is_open()
-              or not was.patch(corner).is_held_by_another(old tx.user_id, old tx.now))
+              or (not was.patch(corner).is_held_by_another(old tx.user_id, old tx.now)
+                and (was.patch(corner).meal is none or finding.food is not none)))
         }
       }))
 

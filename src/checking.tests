@@ -1,24 +1,28 @@
 import tasks
 import test_tabs { BrowserTab, css }
 import server/scenarios { becomes_true, TestClient, wait }
-import ../share/corners { Corner, Level }
+import ../share/corners { Corner, Food, Level }
+import ./account { signed_in }
 import ./board { headline, tags, tile }
 import ./feeding
 import ./history
+import ./keeping { seen_pause }
 import ./lid_check { Finding }
 import ./main { play }
 import ./people { moved_in }
+import ./diary
 
 with scenarios
 
 // Reports one corner, from a board that's up to date.
-pub fn sees(person: TestClient, corner: Corner, level: Level) {
+pub fn sees(person: TestClient, corner: Corner, level: Level, food: Food? = none) {
   shown = person.send(Server.board.status()).corners[Int(corner)]
   var findings: Findings = [none, none, none, none]
   findings[Int(corner)] = Finding {
     level,
     closings: shown.closings,
     last_report_at: shown.meal?.sighting?.seen_at,
+    food,
   }
 
   person.send(Server.checking.report(findings))
@@ -120,6 +124,7 @@ test "a choice is only taken back if a newer report disagrees with it" with test
     if chosen != newer {
       expect tab.has_text(css("main"), "has been reported {newer.label} since you looked.")
       tab.click(choice)
+      if newer is :gone { tab.click("Back left: Earlier food") }
       tab.click("Save what I saw")
     }
 
@@ -210,14 +215,6 @@ test "a choice can be taken back, and an empty check is refused" with test_tabs 
   })
 }
 
-// Says that the back left is untouched, and not which food that is.
-fn sees_some_food(person: TestClient) {
-  shown = person.send(Server.board.status()).corners[0]
-  last_report_at = shown.meal?.sighting?.seen_at
-  finding = Finding { level: :untouched, closings: shown.closings, last_report_at }
-  _ = person.post_call(Server.checking.report([finding, none, none, none]))
-}
-
 test "food that's seen hours after a gone isn't taken for new food unasked" {
   play(() => {
     ann = moved_in("Ann")
@@ -225,7 +222,7 @@ test "food that's seen hours after a gone isn't taken for new food unasked" {
     wait(48h)
     sees(ann, :back_left, :gone)
     wait(2h)
-    sees_some_food(ann)
+    expect sees(ann, :back_left, :untouched) fails e and e.kind is :invalid
     expect ann.send(Server.history.feedings()).map(row => row.was_found) == [false]
   })
 }
@@ -237,7 +234,147 @@ test "food that's seen minutes after a gone isn't taken for the earlier feeding 
     wait(24h * 12)
     sees(ann, :back_left, :gone)
     wait(20m)
-    sees_some_food(ann)
+    expect sees(ann, :back_left, :untouched) fails e and e.kind is :invalid
     expect ann.send(Server.history.feedings()).map(row => row.days_taken) == [some(12)]
+  })
+}
+
+fn pressed(tab: BrowserTab) -> List<Text> { tab.texts(css(".choices [aria-pressed=true]")) }
+
+test "the earlier food comes back as its own feeding, and isn't finished" with test_tabs {
+  play(() => {
+    feeds(moved_in("Ann"), :back_left, 20, "melon")
+    wait(48h)
+    bo = moved_in("Bo")
+    sees(bo, :back_left, :gone)
+    wait(2h)
+    tab = bo.open_tab("/check")
+    tab.click("Back left: Untouched")
+    expect tab.texts(css(".which-food p")) == [
+      "Is this the earlier food, or new food?",
+      "Earlier: 10 cups of melon, buried by Ann on Mar 1, 2027.",
+    ]
+    expect pressed(tab) == ["Untouched"]
+    tab.click("Back left: Earlier food")
+    tab.click("Save what I saw")
+    expect headline(tab) == "Not really, they're well fed"
+    expect tab.has_text(css(".lead"), "bury just ½ cup in the back right corner.")
+    tab.click("History")
+    expect tab.texts(css("tbody tr")) == ["Mar 1, 2027 Back left Ann melon 10 cups Untouched"]
+    expect tab.texts(css(".bar.buried span")) == ["10"]
+    expect tab.count(css(".bar.finished span")) == 0
+  })
+}
+
+test "new food is a feeding of its own, and the earlier one stays finished" with test_tabs {
+  play(() => {
+    (keeper, ann) = (signed_in("keeper"), moved_in("Ann"))
+    feeds(ann, :back_left, 8)
+    wait(24h * 12)
+    sees(ann, :back_left, :gone)
+    keeper.send(Server.keeping.call_pause("Too wet"))
+    wait(20m)
+    tab = ann.open_tab("/check")
+    tab.click("Back left: Untouched")
+    tab.click("Back left: New food")
+    tab.click("Save what I saw")
+    expect tags(tab) == ["Untouched", "Paused", "Paused", "Paused"]
+    expect keeper.send(Server.keeping.overview()).corners.map(it => it.watch.is_lingering)
+      == [false]
+    tab.click("History")
+    expect tab.texts(css("tbody tr")) == [
+      "Mar 13, 2027 Back left Found by Ann Unknown Untouched",
+      "Mar 1, 2027 Back left Ann 4 cups Gone in 12 days",
+    ]
+
+    keeper.send(Server.keeping.lift_pause(seen_pause(keeper)))
+    tab.click("Board")
+    expect tab.texts(css(".appetite dd")) == ["2 cups", "1 cup", "1 cup"]
+    expect tab.texts(css(".lead")) == ["Bury about 1 cup in the back right corner."]
+  })
+}
+
+test "without an answer nothing is saved, and a corner that was never fed needs none"
+    with test_tabs {
+  play(() => {
+    ann = moved_in("Ann")
+    feeds(ann, :back_left)
+    sees(ann, :back_left, :gone)
+    feeds(ann, :back_right)
+    (before, entries) = (ann.send(Server.board.status()), ann.send(Server.diary.latest()))
+    refusal = "Say whether the back left corner has the earlier food or new food."
+
+    tab = ann.open_tab("/check")
+    tab.click("Back left: Partly eaten")
+    tab.click("Back right: Gone")
+    tab.click("Save what I saw")
+    expect tab.is_visible(refusal)
+    last_report_at = before.corners[0].meal?.sighting?.seen_at
+    unanswered = Finding { level: :partly_eaten, closings: 1, last_report_at }
+    gone = Finding { level: :gone, closings: 1 }
+    expect ann.send(Server.checking.report([unanswered, gone, none, none])) fails e
+      and e.message == refusal
+    expect ann.send(Server.board.status()) == before and ann.send(Server.diary.latest()) == entries
+
+    tab.reload()
+    tab.click("Front left: Untouched")
+    expect tab.count(css(".which-food")) == 0
+    tab.click("Save what I saw")
+    expect tags(tab) == ["Open", "Has food", "Feed next", "Untouched"]
+  })
+}
+
+test "only food in an open corner that has had a feeding is asked about" with test_tabs {
+  level = Level.all[each(0..3)]
+  play(() => {
+    ann = moved_in("Ann")
+    sees(ann, :back_left, :untouched)
+    sees(ann, :back_left, :gone)
+    feeds(ann, :back_right)
+    tab = ann.open_tab("/check")
+    for corner in Corner.all { tab.click("{corner.title}: {level.title}") }
+    expect tab.texts(css(".which-food p:not(.caution)"))
+      == if level is :gone { [] } else { ["Earlier: Some food, found by Ann on Mar 1, 2027."] }
+  })
+}
+
+test "an answer outlasts a change of level, but not another feeding" with test_tabs {
+  play(() => {
+    (ann, bo) = (moved_in("Ann"), moved_in("Bo"))
+    feeds(ann, :back_left, 4)
+    sees(ann, :back_left, :gone)
+    tab = ann.open_tab("/check")
+    tab.click("Back left: Untouched")
+    tab.click("Back left: Earlier food")
+    tab.click("Back left: Partly eaten")
+    expect pressed(tab) == ["Partly eaten", "Earlier food"]
+
+    feeds(bo, :back_left, 6)
+    sees(bo, :back_left, :gone)
+    wait(5s)
+    tab.click("Save what I saw")
+    expect tab.has_text(css("main"), "The back left corner has new food since you looked.")
+    tab.click("Back left: Partly eaten")
+    expect pressed(tab) == ["Partly eaten"]
+    expect tab.has_text(css(".which-food"), "3 cups, buried by Bo")
+  })
+}
+
+test "of two who answer differently at once, just one is saved" {
+  play(() => {
+    simulate(only: [], () => {
+      house = ["Ann", "Bo"].map(moved_in)
+      feeds(house[0], :back_left)
+      sees(house[0], :back_left, :gone)
+      last_report_at = house[0].send(Server.board.status()).corners[0].meal?.sighting?.seen_at
+      replies = tasks.map_index(2, i => {
+        finding = Finding { level: :untouched, closings: 1, last_report_at, food: Food.all[i] }
+        house[i].post_call(Server.checking.report([finding, none, none, none]))
+      })
+
+      expect replies.count(reply => reply.status() == 200) == 1
+      expect house[0].send(Server.history.feedings()).map(row => row.was_found)
+        == if replies[0].status() == 200 { [false] } else { [false, true] }
+    })
   })
 }

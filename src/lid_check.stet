@@ -15,9 +15,6 @@ pub data Finding {
 // One for each corner, in the order of `Corner.all`. It's none for a corner that was left out.
 pub type Findings = [Finding?; 4]
 
-// Food that's seen this soon after "gone" means that the "gone" was a mistake.
-const time_to_correct = 1h
-
 pub fn apply(edit bin: Bin, findings: Findings, reporter_id: Str, now: Moment) {
   if findings.all(finding => finding is none) {
     fail calls.invalid("Say what you saw in at least one corner.")
@@ -60,16 +57,19 @@ fn report(edit patch: Patch, corner: Corner, finding: Finding, reporter_id: Str,
       fail calls.invalid("Someone is feeding the {corner.label} corner, so leave that one out.")
     }
 
-    patch = Patch { meal: meal_behind(patch, sighting), closings: patch.closings + 1 }
+    meal = meal_behind(patch, corner, finding.food, sighting)
+    patch = Patch { meal, closings: patch.closings + 1 }
   }
 }
 
 // The meal that explains a sighting of food in an open corner.
-fn meal_behind(patch: Patch, sighting: Sighting) -> Meal {
-  if patch.meal is some(meal)
-      and meal.sighting is some(gone)
-      and sighting.seen_at - gone.seen_at < time_to_correct {
-    return Meal { ..meal, sighting }
+fn meal_behind(patch: Patch, corner: Corner, answer: Food?, sighting: Sighting) -> Meal {
+  if patch.meal is some(earlier) {
+    food = answer else fail calls.invalid(
+      "Say whether the {corner.label} corner has the earlier food or new food."
+    )
+
+    if food is :earlier { return Meal { ..earlier, sighting } }
   }
 
   Meal {

@@ -1,9 +1,9 @@
 import ./bin { day, fed_on }
 
-fn reported(before: Patch, level: Level, now: Moment) -> Patch {
+fn reported(before: Patch, level: Level, now: Moment, food: Food? = none) -> Patch {
   var patch = copy before
   last_report_at = patch.meal?.sighting?.seen_at
-  finding = Finding { level, closings: patch.closings, last_report_at }
+  finding = Finding { level, closings: patch.closings, last_report_at, food }
   report(edit patch, :back_left, finding, "cy", now)
   patch
 }
@@ -19,19 +19,34 @@ test "food is finished when it's first seen gone, and not again at each later lo
   expect reported(Patch {}, :gone, day(9)) == Patch {}
 }
 
-test "food that's seen within an hour of gone corrects that report" {
-  after = reported(fed_on(1, :gone), :partly_eaten, day(2) + 59m)
-  expect not after.is_open() and after.meal?.amount == 4 and after.meal?.buried_at == day(1)
+test "the earlier food is back as it was buried, whenever it's seen" (later: Moment) {
+  after = reported(fed_on(1, :gone), :partly_eaten, each(day(2), day(400), later), :earlier)
+  meal = after.meal else panic("it's back")
+  expect not after.is_open() and meal.finished_at() is none
+  expect (meal.number, meal.feeder_id, meal.buried_at) == (1, "ann", day(1)) and meal.amount == 4
 }
 
-test "food that's seen later, or where there never was any, is a feeding of unknown size" {
-  before = each(fed_on(1, :gone), Patch {})
-  meal = reported(before, :untouched, day(2) + 1h).meal else panic("it was found")
-  expect meal.was_found and meal.amount is none and meal.buried_at == day(2) + 1h
+test "new food is a feeding of unknown size, whenever it's seen" (later: Moment) {
+  now = each(day(2), day(400), later)
+  meal = reported(fed_on(1, :gone), :untouched, now, :new).meal else panic("it was found")
+  expect meal.number == 2 and meal.was_found and meal.amount is none and meal.buried_at == now
+}
+
+test "food where there never was any is new, whatever the answer" {
+  food: Food? = each(none, some(Food.earlier), some(Food.new))
+  meal = reported(Patch {}, :untouched, day(2), food).meal else panic("it was found")
+  expect meal.was_found and meal.amount is none and meal.buried_at == day(2)
+}
+
+test "an answer changes nothing where there was no question" {
+  food = each(Food.earlier, Food.new)
+  expect reported(fed_on(1, :gone), :gone, day(9), food) == fed_on(1, :gone)
+  expect reported(fed_on(1, :untouched), :partly_eaten, day(2), food)
+    == reported(fed_on(1, :untouched), :partly_eaten, day(2))
 }
 
 test "a late gone doesn't undo a correction" {
-  var patch = reported(fed_on(1, :gone), :untouched, day(2))
+  var patch = reported(fed_on(1, :gone), :untouched, day(2), :earlier)
   expect report(edit patch, :back_left, Finding { level: :gone, closings: 0 }, "bo", day(2)) fails _
 }
 

@@ -1,8 +1,10 @@
 // Where someone who has lifted the lid says what they saw.
+import locale
 import router
 import widgets/toasts
-import ../../share/corners { Level }
-import ../../src/board { CornerStatus }
+import ../../share/corners { Corner, Food, Level }
+import ../../share/cups
+import ../../src/board { CornerStatus, ShownMeal }
 import ../../src/checking
 import ../../src/lid_check { Finding }
 import ./bin_picture { BinFrame, MealFacts }
@@ -49,8 +51,14 @@ view CornerChoices(status: CornerStatus, edit finding: Finding?) {
 
   // Pressing the chosen one again leaves the corner out.
   fn choose(level: Level) {
-    choice = Finding { level, closings: status.closings, last_report_at: @latest?.seen_at }
+    // An answer that's out of date may have been about another feeding.
+    food: Food? = if @is_out_of_date { none } else { @finding?.food }
+    choice = Finding { level, closings: status.closings, last_report_at: @latest?.seen_at, food }
     @finding = if @chosen_level == level { none } else { choice }
+  }
+
+  fn answer(food: Food) {
+    if @finding is some(chosen) { @finding = Finding { ..chosen, food } }
   }
 
   <article class="corner" data-corner={status.corner.name}>
@@ -89,5 +97,38 @@ view CornerChoices(status: CornerStatus, edit finding: Finding?) {
         </button>
       }
     </div>
+    if @chosen_level is some(:untouched | :partly_eaten)
+        and status.level is :gone
+        and status.meal is some(earlier) {
+      <WhichFood
+        corner={status.corner}
+        earlier={earlier}
+        chosen={@finding?.food}
+        on.answer={answer(value)}
+      />
+    }
   </article>
+}
+
+view WhichFood(corner: Corner, earlier: ShownMeal, chosen: Food?, on.answer: Food) {
+  <div class="which-food" role="group" aria-label="{corner.title}: which food?">
+    <p class="caution">"Is this the earlier food, or new food?"</p>
+    <p>
+      "Earlier: {cups.describe(earlier.amount, earlier.scraps)}"
+      if earlier.was_found { ", found" } else { ", buried" }
+      " by {earlier.feeder} on {locale.moment_date(earlier.buried_at)}."
+    </p>
+    <div class="choices">
+      for food in Food.all {
+        <button
+          type="button"
+          aria-label="{corner.title}: {food.title}"
+          aria-pressed={chosen == food}
+          on.click={on.answer(food)}
+        >
+          {food.title}
+        </button>
+      }
+    </div>
+  </div>
 }
