@@ -23,7 +23,7 @@ These are proved for every mutation, and checked again on each save (`State.rule
 - Only a keeper calls or lifts a pause, or sets the limits. During a pause, nobody records a feeding or makes a claim.
 - Someone who hasn't been let in can't change the bin. Nobody feeds, claims, reports or writes in the diary under someone else's account. The page shows only names, though, and two accounts can have the same one.
 - Only its feeder or a keeper corrects a feeding's amount. Diary entries and filed feedings are never edited or removed.
-- Each change to the food or the pause gets one diary entry, and each entry says just what happened to them, and when.
+- Each change to the food or the pause gets one diary entry, and each entry says just what happened to them, and when. That includes which food was seen in an open corner.
 - A feeding that's replaced is filed once, as it was, under the time that it was seen gone. Nothing else is filed.
 
 These are proved of the mutations, from what the caller sent to what's saved:

@@ -85,8 +85,8 @@ export mutation report(edit db: State, edit tx: Tx, findings: Findings) {
 
   actor = state.acting_housemate(tx)
   var bin = copy db.bin_for(actor)
+  looks = lid_check.looks(bin, findings)
   lid_check.apply(edit bin, findings, actor.id, tx.now)
   db.save_bin(actor, edit tx, bin)
-  [a, b, c, d] = findings
-  db.add_to_diary(actor, edit tx, :checked([a?.level, b?.level, c?.level, d?.level]))
+  db.add_to_diary(actor, edit tx, :looked(looks))
 }

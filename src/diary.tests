@@ -1,7 +1,7 @@
 import test_tabs { css }
 import server/scenarios { wait }
 import ./account { signed_in }
-import ./checking { feeds }
+import ./checking { feeds, sees }
 import ./keeping { seen_pause }
 import ./lid_check { Finding }
 import ./main { play }
@@ -49,5 +49,25 @@ test "the board has the last five entries, and the diary's pages have them all" 
     expect tab.count(css(".diary li")) == 30
     tab.click("Older")
     expect tab.texts(css(".diary p")) == ["Keeper lifted the pause", "Keeper paused feeding: “1”"]
+  })
+}
+
+test "the diary says which food was seen in an open corner" with test_tabs {
+  play(() => {
+    ann = moved_in("Ann")
+    feeds(ann, :back_left)
+    sees(ann, :back_left, :gone)
+    sees(ann, :back_left, :untouched, :earlier)
+    sees(ann, :back_left, :gone, :new)
+    sees(ann, :back_left, :partly_eaten, :new)
+    sees(ann, :back_left, :partly_eaten, :earlier)
+    sees(ann, :front_left, :untouched, each(none, some(:earlier)))
+    expect ann.open_tab("/").texts(css(".diary p")) == [
+      "Ann checked the bin: front left untouched (new food)",
+      "Ann checked the bin: back left partly eaten",
+      "Ann checked the bin: back left partly eaten (new food)",
+      "Ann checked the bin: back left gone",
+      "Ann checked the bin: back left untouched (the earlier food)",
+    ]
   })
 }

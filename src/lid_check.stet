@@ -15,6 +15,21 @@ pub data Finding {
 // One for each corner, in the order of `Corner.all`. It's none for a corner that was left out.
 pub type Findings = [Finding?; 4]
 
+// What the diary says of one corner. `food` is only there for food that was seen in an open corner.
+pub data Look { level: Level, food: Food? = none }
+
+// The diary's account of these findings, given the bin as it was before them.
+pub fn looks(bin: Bin, findings: Findings) -> [Look?; 4] {
+  [a, b, c, d] = bin.patches
+  [look(a, findings[0]), look(b, findings[1]), look(c, findings[2]), look(d, findings[3])]
+}
+
+fn look(patch: Patch, reported: Finding?) -> Look? {
+  Finding { level, food, .. } = try reported
+  if level is :gone or not patch.is_open() { return Look { level } }
+  Look { level, food: if patch.meal is none { :new } else { food } }
+}
+
 pub fn apply(edit bin: Bin, findings: Findings, reporter_id: Str, now: Moment) {
   if findings.all(finding => finding is none) {
     fail calls.invalid("Say what you saw in at least one corner.")

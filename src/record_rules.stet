@@ -1,8 +1,9 @@
 // What the diary and the filed meals have to say about a change to the bin. Like bin_rules.stet,
 // this shares no logic with the code that writes them.
-import ../share/corners { Corner, Level }
+import ../share/corners { Corner }
 import ./bin { Meal, Pause, Sighting }
 import ./bin_rules { Change }
+import ./lid_check { Look }
 import ./state { Event }
 
 // Claims come and go without an entry.
@@ -22,8 +23,8 @@ pub fn tells(change: Change, event: Event) -> Bool {
         and leaves_meals(change, but: corner)
         and leaves_pause
     }
-    :checked(levels) => {
-      leaves_pause and Corner.all.all(corner => was_seen(change, corner, levels[Int(corner)]))
+    :looked(looks) => {
+      leaves_pause and Corner.all.all(corner => was_seen(change, corner, looks[Int(corner)]))
     }
     :corrected(corner, amount) => {
       was = before.patch(corner).meal else return false
@@ -38,6 +39,7 @@ pub fn tells(change: Change, event: Event) -> Bool {
         and leaves_meals(change)
     }
     :resumed => before.pause is not none and after.pause is none and leaves_meals(change)
+    :checked(_) => false  // Only old entries have this, which doesn't say which food it was.
   }
 }
 
@@ -48,10 +50,10 @@ fn leaves_meals(change: Change, but: Corner? = none) -> Bool {
 }
 
 // `reported` is none for a corner that was left out.
-fn was_seen(change: Change, corner: Corner, reported: Level?) -> Bool {
+fn was_seen(change: Change, corner: Corner, reported: Look?) -> Bool {
   (before, after) = (change.before.patch(corner), change.after.patch(corner))
-  level = reported else return after.meal == before.meal
-  if before.is_open() and level is :gone { return after.meal == before.meal }
+  Look { level, food } = reported else return after.meal == before.meal
+  if before.is_open() and level is :gone { return after.meal == before.meal and food is none }
 
   meal = after.meal else return false
   if meal.sighting != Sighting { level, reporter_id: change.user_id, seen_at: change.now } {
@@ -59,8 +61,15 @@ fn was_seen(change: Change, corner: Corner, reported: Level?) -> Bool {
   }
 
   // A look can find food, but it can't feed a corner or change an amount.
-  if before.meal is some(was) and was.number == meal.number { return meal.amount == was.amount }
-  meal.number > (before.meal?.number else 0) and meal.was_found and meal.amount is none
+  if before.meal is some(was) and was.number == meal.number {
+    return meal.amount == was.amount
+      and if before.is_open() { food == :earlier } else { food is none }
+  }
+
+  meal.number > (before.meal?.number else 0)
+    and meal.was_found
+    and meal.amount is none
+    and food == :new
 }
 
 // The meal that this change takes out of a corner, as it was. That's what has to be filed.

@@ -12,6 +12,7 @@ import ../share/cups { Amount }
 import ../share/joining { waiting_code }
 import ./bin { Bin, Meal, Reason, Scraps }
 import ./bin_rules { Change }
+import ./lid_check { Look }
 import ./record_rules
 import ./roles { Role }
 import ./watch { Limits }
@@ -24,10 +25,11 @@ pub data CornerMeal { corner: Corner, meal: Meal }
 
 pub type Event =
   | fed(Corner, Amount, Scraps)
-  | checked([Level?; 4])
+  | looked([Look?; 4])
   | paused(Reason)
   | resumed
   | corrected(Corner, Amount?)
+  | checked([Level?; 4])  // a lid check that was saved before they said which food it was
 
 pub data Entry { author_id: Text, time: Moment, event: Event }
 

@@ -1,6 +1,6 @@
 // These tests break each rule in `State.rules` on purpose. The mutations never do, so nothing else
 // would notice if a rule were weakened or removed.
-import ../share/corners { Level }
+import ../share/corners { Food, Level }
 import ./bin { day, fed_on, Hold, Meal, Patch, Pause, Sighting }
 
 // The corners of `sample_state`.
@@ -24,7 +24,7 @@ fn sample_state() -> State {
 
 // This is true of a change that does nothing else, since that corner is empty already.
 fn entry_by(author_id: Str) -> Entry {
-  Entry { author_id, time: today(), event: :checked([none, none, none, :gone]) }
+  Entry { author_id, time: today(), event: :looked([none, none, none, Look { level: :gone }]) }
 }
 
 fn past_meal(half_cups: Int) -> CornerMeal {
@@ -75,7 +75,7 @@ fn force_amount(edit db: State, amount: Amount) {
 fn feeding_of(position: Int) -> Event { :fed(Corner.all[position], 4, "") }
 
 // A lid check of just the corner that has food.
-fn sight_of(level: Level) -> Event { :checked([level, none, none, none]) }
+fn sight_of(level: Level) -> Event { :looked([Look { level }, none, none, none]) }
 
 test "only a keeper can set someone else's name" {
   expect broken_rule("ann", db => db.names.put("ann", "Ann")) == ""
@@ -314,9 +314,50 @@ test "a feeding can't get past a pause as food that was found" {
   amount: Amount? = each(none, some(4))
   sighting = Sighting { level: :untouched, reporter_id: "bo", seen_at: today() }
   meal = Meal { number: 1, feeder_id: "bo", buried_at: today(), amount, sighting, was_found: true }
-  broken = broken_rule("bo", pause: flies(), told: :checked([none, none, none, :untouched]), db => {
+  told = Event.looked([none, none, none, Look { level: :untouched, food: :new }])
+  broken = broken_rule("bo", pause: flies(), told: told, db => {
     db.bin.patches[never_fed] = Patch { meal, closings: 1 }
   })
 
   expect broken == if amount is none { "" } else { untrue_entry }
+}
+
+test "the diary says which food was seen in an open corner, and only there" {
+  said: Food? = each(none, some(Food.earlier), some(Food.new))
+  look = Look { level: :untouched, food: said }
+  sighting = Sighting { level: :untouched, reporter_id: "bo", seen_at: today() }
+  broken = broken_rule("bo", told: :looked([none, look, none, none]), db => {
+    db.bin.patches[finished] = Patch { meal: Meal { ..replaced().meal, sighting }, closings: 1 }
+  })
+
+  expect broken == if said == :earlier { "" } else { untrue_entry }
+
+  found = Meal {
+    number: 2,
+    feeder_id: "bo",
+    buried_at: today(),
+    amount: none,
+    sighting,
+    was_found: true,
+  }
+
+  broken_by_new = broken_rule("bo", told: :looked([none, look, none, none]), db => {
+    db.bin.patches[finished] = Patch { meal: found, closings: 1 }
+    db.past_meals.put((day(3), "new"), replaced())
+  })
+
+  expect broken_by_new == if said == :new { "" } else { untrue_entry }
+
+  told = Event.looked([look, none, none, Look { level: :gone }])
+  expect broken_rule("bo", told: told, db => force_sighting(edit db, :untouched, "bo"))
+    == if said is none { "" } else { untrue_entry }
+  expect broken_rule(
+    "bo",
+    told: :looked([none, none, none, Look { level: :gone, food: said }]),
+    _ => {},
+  ) == if said is none { "" } else { untrue_entry }
+}
+
+test "a lid check can't be written in the old way" {
+  expect broken_rule("bo", told: :checked([none, none, none, :gone]), _ => {}) == untrue_entry
 }

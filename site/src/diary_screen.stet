@@ -1,9 +1,10 @@
 // The diary, and the list of its entries that the board also shows.
 import avatar { Avatar }
 import widgets/relative_time { RelativeTime }
-import ../../share/corners { Corner, Level }
+import ../../share/corners { Corner }
 import ../../share/cups
 import ../../src/diary { ShownEntry }
+import ../../src/lid_check { Look }
 import ../../src/state { Event }
 import ./layout { Shell }
 
@@ -42,7 +43,8 @@ pub view DiaryList(entries: [ShownEntry]) {
 fn describe(event: Event) -> Text {
   match event {
     :fed(corner, amount, scraps) => "buried {cups.describe(amount, scraps)} in the {corner.label}"
-    :checked(levels) => "checked the bin: {describe_levels(levels)}"
+    :looked(looks) => describe_check(looks)
+    :checked(levels) => describe_check(levels.map(seen => seen.map(level => Look { level })))
     :paused(reason) => "paused feeding: “{reason}”"
     :resumed => "lifted the pause"
     :corrected(corner, some(amount)) => "corrected the {corner.label} to {cups.text(amount)}"
@@ -50,10 +52,15 @@ fn describe(event: Event) -> Text {
   }
 }
 
-fn describe_levels(levels: [Level?; 4]) -> Text {
+fn describe_check(looks: [Look?]) -> Text {
   seen: List<Text> = Corner.all.filter_map(corner => {
-    levels[Int(corner)].map(level => "{corner.label} {level.label}")
+    Look { level, food } = try looks[Int(corner)]
+    which = food.map(it => " ({it.label})") else ""
+    "{corner.label} {level.label}{which}"
   })
 
-  seen.join(", ")
+  "checked the bin: {seen.join(", ")}"
 }
+
+expect describe(:checked([:untouched, none, :gone, :partly_eaten]))
+  == "checked the bin: back left untouched, front right gone, front left partly eaten"
