@@ -107,3 +107,40 @@ test "making someone a keeper asks first" with scenarios, test_tabs {
     expect ann.send(Server.account.profile()).is_keeper == is_sure
   })
 }
+
+// Returns the code in the link that's mailed to them.
+fn invites(keeper: TestClient, name: Str, role: Role = :housemate) -> Text {
+  since = checkpoint()
+  keeper.send(Server.people.invite(name, "{name}@example.com", role))
+  mailed_code(name, since)
+}
+
+fn accepts(code: Str) -> Bool {
+  anonymous().post_call(Server.reset.set_password(code, "a-password")).status() == 200
+}
+
+test "a keeper's invitations end when they're disabled or demoted, and stay ended"
+    with scenarios, test_tabs {
+  (is_disabling, is_back) = (each(true, false), each(true, false))
+  play(() => {
+    (first, (second, second_id)) = (signed_in("keeper"), invited("kim", :keeper))
+    (a, b) = (invites(second, "a", :keeper), invites(second, "b"))
+    expect accepts(invites(second, "c"))
+    _ = invites(second, "d")
+    d = invites(first, "d")
+
+    if is_disabling {
+      first.send(Server.people.set_disabled(second_id, true))
+      if is_back { first.send(Server.people.set_disabled(second_id, false)) }
+    } else {
+      first.send(Server.people.set_role(second_id, :housemate))
+      if is_back { first.send(Server.people.set_role(second_id, :keeper)) }
+    }
+
+    expect not accepts(a) and not accepts(b)
+    expect first.open_tab("/people").texts(css(".people small")).sorted()
+      == ["c@example.com", "d@example.com", "keeper@example.com", "kim@example.com"]
+    expect accepts(d)
+    for name in ["c", "d"] { _ = signed_in(name).send(Server.board.status()) }
+  })
+}
