@@ -117,6 +117,12 @@ pub fn State.add_to_diary(edit self, actor: Housemate, edit tx: saved_state.Tx, 
   @diary.insert(tx.new_id(), Entry { author_id: actor.id, time: tx.now, event })
 }
 
+// ## Invitations
+
+pub fn State.save_inviter(edit self, inviter: Keeper, invitee_id: Str) {
+  @inviters.put(invitee_id, inviter.housemate.id)
+}
+
 // ## For claims
 // Code can't call a `spec fn`, so these need no `Housemate`.
 

@@ -10,6 +10,7 @@ import server/compression
 import server/config
 import server/earlier_pages
 import server/http
+import server/password_reset
 import server/saved_state
 import ./checking
 import ./feeding
@@ -33,6 +34,9 @@ claim never uses state.State.add_to_diary except [
 // still lets off any export that's added beside one.
 claim never uses checking.report except [checking.add_routes]
 claim never uses keeping.lift_pause except [keeping.add_routes]
+
+// State.rules only knows of an invitation if its sender is saved with it, as this one does.
+claim never uses password_reset.invite except [people.Invitation.save]
 
 fn main() {
   system.private_file_modes()  // so that this machine's other users can't read what it saves

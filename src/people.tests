@@ -1,3 +1,4 @@
+import random
 import tasks
 import test_tabs { css, open_tab }
 import server/scenarios { TestClient, anonymous, becomes_true, checkpoint }
@@ -142,5 +143,55 @@ test "a keeper's invitations end when they're disabled or demoted, and stay ende
       == ["c@example.com", "d@example.com", "keeper@example.com", "kim@example.com"]
     expect accepts(d)
     for name in ["c", "d"] { _ = signed_in(name).send(Server.board.status()) }
+  })
+}
+
+data PlainSender { name: Text, id: Text, role: Role = :keeper, is_disabled: Bool = false }
+
+fn PlainSender.is_keeper(self) -> Bool { @role is :keeper and not @is_disabled }
+
+data PlainGuest { name: Text, code: Text = "", sender: Int = 0, has_link: Bool = false }
+
+// The steps come from a seed, since a generated list is seldom long enough for them to meet.
+test "a link works just if its last sender has been a keeper ever since" (seed: u32)
+    with scenarios {
+  set_time_limit(120s)
+  play(() => {
+    first = signed_in("keeper")
+    var senders = ["kim", "lee"].map(name => PlainSender { name, id: invited(name, :keeper).1 })
+    var guests = ["ann", "bo"].map(name => PlainGuest { name }), rng = random.new(seed)
+    for step in 0..60 {
+      (s, role) =
+        (rng.below(2), if rng.below(2) == 0 { Role.keeper } else { Role.all[rng.below(2)] })
+      edit guest = guests[rng.below(2)]
+      match rng.below(6) {
+        0 => {
+          senders[s].is_disabled = rng.below(3) == 0
+          first.send(Server.people.set_disabled(senders[s].id, senders[s].is_disabled))
+        }
+        1 => {
+          senders[s].role = role
+          first.send(Server.people.set_role(senders[s].id, role))
+        }
+        2 => {
+          expect accepts(guest.code) == guest.has_link
+          if guest.has_link { guest = PlainGuest { name: "guest{step}" } }
+        }
+        else => if senders[s].is_keeper() {
+          code = invites(signed_in(senders[s].name), guest.name, role)
+          guest = PlainGuest { name: guest.name, code, sender: s, has_link: true }
+        }
+      }
+
+      for edit other in guests {
+        if not senders[other.sender].is_keeper() { other.has_link = false }
+      }
+
+      expect first.send(Server.people.list())
+          .filter(it => it.is_invited)
+          .map(it => it.name)
+          .sorted()
+        == guests.filter(it => it.has_link).map(it => it.name).sorted()
+    }
   })
 }

@@ -43,6 +43,10 @@ pub type State {
   // The meals that newer ones have replaced, by when they were finished and then by an id.
   past_meals: store.Table<(Moment, Text), CornerMeal> = store.Table(),
   diary: store.Table<Text, Entry> = store.Table(),  // by id, and so oldest first
+
+  // Who last invited each person, both by user id. It lacks those who were invited before it was
+  // added, and whoever is in it may have accepted since.
+  inviters: store.Table<Text, Text> = store.Table(),
 }
 
 pub State is store.Tables
@@ -67,11 +71,21 @@ pub State is saved_state.Stored {
   // This runs after every change, whichever mutation, job or sign-up made it. If a rule is broken,
   // nothing is saved.
   fn rules(before: State, after: State, edit tx: saved_state.Tx) {
-    State { names, bin, limits, past_meals, diary } = after
+    State { names, bin, limits, past_meals, diary, inviters } = after
     is_keeper = tx.role >= Role.keeper.rank()
 
     only_own_name = names.all_changes(before.names, (member_id, _, _) => member_id == tx.user_id)
     tx.guard_rule("only a keeper can set someone else's name", only_own_name or is_keeper)
+
+    // A change to an account doesn't show in State, so this reads every row.
+    are_vouched_for = inviters.all().to_list().all(((invitee_id, inviter_id)) => {
+      tx.members.get(invitee_id)?.invited != true
+        or (tx.members.get(inviter_id) is some(inviter)
+          and inviter.role >= Role.keeper.rank()
+          and not inviter.disabled)
+    })
+
+    tx.guard_rule("an open invitation's sender is still a keeper", are_vouched_for)
 
     is_housemate = tx.role >= Role.housemate.rank()
     kept_strangers_out =

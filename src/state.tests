@@ -361,3 +361,19 @@ test "the diary says which food was seen in an open corner, and only there" {
 test "a lid check can't be written in the old way" {
   expect broken_rule("bo", told: :checked([none, none, none, :gone]), _ => {}) == untrue_entry
 }
+
+test "an open invitation's sender is still a keeper" {
+  (role, is_disabled, is_recorded) = (Role.all[each(0..3)], each(true, false), each(true, false))
+  var sample = sample_state(), tx = saved_state.fake_tx("kim", today(), Role.keeper.rank())
+  inviter = members.add_account(edit tx, "lee@example.com", members.no_password(), database)
+  invitee = members.add_account(edit tx, "cy@example.com", members.no_password(), database)
+  members.set_role(edit tx, inviter.id, role.rank(), members.allowed_by_app(), database)
+  if is_disabled {
+    members.disable(edit tx, inviter.id, members.allowed_by_app(), database)
+  }
+
+  if is_recorded { sample.inviters.put(invitee.id, inviter.id) }
+
+  saved_state.run_rules(sample, sample, edit tx)
+  expect (tx.broken_rule is none) == (not is_recorded or (role is :keeper and not is_disabled))
+}
