@@ -3,7 +3,6 @@
 ## Open questions
 The brief is silent on these. Each has the answer that the app gives today.
 
-- **Do a removed keeper's invitations still work?** Yes, even one to be a keeper, for its week or until someone withdraws it under People. They could end with the keeper's role.
 - **Should food of unknown size lower the average?** It adds no cups, but its days count. So 7 cups that were eaten in five days make 2 a week, and not 7, if food that was found three weeks ago is seen gone too. It could be left out.
 
 ## Rules that always hold
@@ -13,6 +12,7 @@ The brief is silent on these. Each has the answer that the app gives today.
 - Someone who has asked to join sees nothing of the bin, and changes nothing in it, until a keeper lets them in.
 - A housemate sees the board, the history and the diary. They claim a corner, record a feeding, report what's under the lid, and correct the amount of their own feeding.
 - A keeper does all that too. Only a keeper sees the list of lingering and unchecked corners, sets when a corner counts as either, calls or lifts a pause, corrects someone else's amount, sees email addresses, and lets people in or out.
+- Nobody gets in by an invitation whose sender has since stopped being a keeper.
 
 ### The bin
 - A corner reopens only after someone sees that its food is gone, however much time has passed.
@@ -52,6 +52,7 @@ The brief is silent on these. Each has the answer that the app gives today.
 - A feeding's amount can be picked from a list, or stepped by half a cup.
 - On a phone, "Save what I saw" stays in view throughout a lid check.
 - Each diary entry shows its date and time, in the reader's time zone.
+- When a keeper is disabled or loses the role, each invitation of theirs that hasn't been accepted ends, as if withdrawn, and stays ended if they come back. An invitation belongs to the keeper who sent it last. One that was sent before senders were recorded belongs to nobody, until it's sent again.
 
 ### Settled by the owner
 - Two people may share a name.

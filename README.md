@@ -50,7 +50,8 @@ The proofs stop at the server's calls, so none covers the page. They assume that
 The second list is about today's mutations. src/main.stet keeps a new one from changing the food or the pause, but not if it writes to the diary's table from inside src/access.stet or state.stet, or calls one of today's. Only checking.stet may call `report`, and only keeping.stet `lift_pause`.
 
 ## What's only checked on each save
-That only a keeper sets someone else's name.
+- That only a keeper sets someone else's name.
+- That the last sender of each open invitation is still a keeper, and isn't disabled. That leaves out invitations from before senders were recorded. Ending a removed keeper's invitations, and no others, is only tested.
 
 ## What's only tested
 - Everything that the page shows and sends. Where the corners are drawn, and that the screens fit a phone, is only tested by `stet test --browser`.
@@ -74,5 +75,5 @@ For a hosting service, run `stet release --verify --target x86_64-linux-gnu` and
 - HOST=0.0.0.0 serves other machines, and PORT is 8080 by default. HOSTS lists the names that people call it by, separated by commas, such as notes.example.com or a router's nas.lan or nas.fritz.box. The server refuses any other, apart from an address or a local name such as localhost.
 - STET_BEHIND_PROXY=https says that a proxy in front of it handles TLS. With no proxy, as on a local network, set it to `none`. Passwords and cookies then travel unencrypted.
 - DATA is the folder that it saves in, which has to be on a disk that lasts. After the first start, set DATA_THERE=1, so that it won't start empty if that disk is missing. Back it up with `out/backup --from FOLDER --to NEW_FOLDER`, and never with cp.
-- ADMIN_EMAIL and ADMIN_PASSWORD add a keeper. Use an address that's yours, since its mail can reset the password, and that has no account here yet, since an existing one isn't promoted. Any keeper can demote or disable the others. If no keeper can sign in, a new address adds another.
+- ADMIN_EMAIL and ADMIN_PASSWORD add a keeper. Use an address that's yours, since its mail can reset the password, and that has no account here yet, since an existing one isn't promoted. Any keeper can demote or disable the others, which ends their open invitations. If no keeper can sign in, a new address adds another.
 - SMTP is the mail relay's HOST:PORT, and SMTP_LOGIN is user:password@HOST if it needs a login. MAIL_FROM is the sender's address, and SITE_URL is where a mail's links lead.

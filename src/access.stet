@@ -123,6 +123,16 @@ pub fn State.save_inviter(edit self, inviter: Keeper, invitee_id: Str) {
   @inviters.put(invitee_id, inviter.housemate.id)
 }
 
+// Everyone whom this person was the last to invite, whether or not they've accepted.
+pub fn State.invited_by(self, _viewer: Keeper, inviter_id: Str) -> List<Text> {
+  @inviters.all().to_list().filter(row => row.1 == inviter_id).map(row => row.0)
+}
+
+pub fn State.forget_invitee(edit self, _keeper: Keeper, invitee_id: Str) {
+  @inviters.remove(invitee_id)
+  @names.remove(invitee_id)
+}
+
 // ## For claims
 // Code can't call a `spec fn`, so these need no `Housemate`.
 

@@ -146,6 +146,31 @@ test "a keeper's invitations end when they're disabled or demoted, and stay ende
   })
 }
 
+test "an invitation that races its sender's removal doesn't outlast it" with scenarios {
+  is_disabling = each(true, false)
+  play(() => {
+    simulate(only: [], () => {
+      (first, (second, second_id)) = (signed_in("keeper"), invited("kim", :keeper))
+      code = invites(second, "a")
+      removal = if is_disabling {
+        Server.people.set_disabled(second_id, true)
+      } else {
+        Server.people.set_role(second_id, :housemate)
+      }
+
+      statuses = tasks.map_index(3, i => match i {
+        0 => first.post_call(removal).status()
+        1 => anonymous().post_call(Server.reset.set_password(code, "a-password")).status()
+        else => second.post_call(Server.people.invite("b", "b@example.com", :keeper)).status()
+      })
+
+      listed = first.send(Server.people.list())
+      expect statuses[0] == 200 and statuses[2] < 500 and not listed.any(it => it.is_invited)
+      expect listed.any(it => it.name == "a") == (statuses[1] == 200)
+    })
+  })
+}
+
 data PlainSender { name: Text, id: Text, role: Role = :keeper, is_disabled: Bool = false }
 
 fn PlainSender.is_keeper(self) -> Bool { @role is :keeper and not @is_disabled }
