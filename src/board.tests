@@ -1,8 +1,10 @@
 // Helpers that read the board as a person would, and the board's own tests.
+import calls { Edit }
 import test_tabs { browser_only, BrowserTab, css }
 import server/scenarios { wait }
 import ./account { signed_in }
 import ./checking { feeds, sees }
+import ./feeding
 import ./main { play }
 import ./people { moved_in }
 
@@ -80,6 +82,25 @@ test "a gone that was a mistake doesn't count as finished" with scenarios {
     sees(ann, :back_left, :untouched, :earlier)
     corrected = ann.send(Server.board.status()).appetite
     expect corrected.finished == 0 and corrected.uneaten == 8
+  })
+}
+
+test "food of unknown size is left out of the average, until it's given an amount"
+    with scenarios, test_tabs {
+  play(() => {
+    ann = moved_in("Ann")
+    sees(ann, :front_left, :untouched)
+    wait(24h * 16)
+    feeds(ann, :back_left, 14)
+    wait(24h * 5)
+    sees(ann, :back_left, :gone)
+    sees(ann, :front_left, :gone)
+    tab = ann.open_tab("/")
+    expect tab.texts(css(".appetite dd"))[0] == "7 cups"
+
+    _ = ann.send(Server.feeding.correct_amount(:front_left, 1, Edit.of(none, 4)))
+    tab.reload()
+    expect tab.texts(css(".appetite dd"))[0] == "3 cups"
   })
 }
 
