@@ -56,6 +56,12 @@ pub fn estimate(bin: Bin, meals: [Meal], now: Moment) -> Appetite {
   advise(finished, days, bin.patches.sum(uneaten_part))
 }
 
+// The harm would be food that nobody measured making the worms look slower, or quicker.
+pub proof fn ignores_unmeasured_food(bin: Bin, meals: [Meal], now: Moment) {
+  claim estimate(bin, meals, now)
+    == estimate(bin, meals.filter(meal => meal.amount is not none), now)
+}
+
 fn uneaten_part(patch: Patch) -> Size {
   meal = patch.meal else return 0
   amount: Int = meal.amount else unknown_amount
