@@ -1,9 +1,7 @@
 # Notes
 
 ## Open questions
-The brief is silent on these. Each has the answer that the app gives today.
-
-- **Should food of unknown size lower the average?** It adds no cups, but its days count. So 7 cups that were eaten in five days make 2 a week, and not 7, if food that was found three weeks ago is seen gone too. It could be left out.
+None.
 
 ## Rules that always hold
 
@@ -45,9 +43,10 @@ The brief is silent on these. Each has the answer that the app gives today.
 - The suggested amount tops the bin up to one week's food. Untouched food counts in full, partly eaten food as half, and food of unknown size as one cup. A week's food is taken to be at least one cup. With a week's food in the bin already, the board says that the worms are well fed, and suggests half a cup.
 - A week's food is the weekly average of the cups that were seen gone in the last three weeks.
 - The average goes back to the earliest burial among the feedings that it counts, but over no fewer than 7 days and no more than 21, and is rounded down to a half cup. Food counts as finished on the day that it's seen gone.
+- A feeding of unknown size is left out of the average, both its cups and its days, until it's given an amount.
 - A corner is lingering once its food is 10 days old, and unchecked once it has had food for 3 days with no report. A keeper can change both numbers. The keeper's banner names the lingering corners and the unchecked ones apart, and a corner can be both.
 - From two days on, a corner's ages are given in whole days of 24 hours, rounded down, as they are for lingering.
-- An amount can be corrected, from the history, until its corner is fed again. Food of unknown size adds nothing to what was finished.
+- An amount can be corrected, from the history, until its corner is fed again.
 - The chart's weeks are counted back from now, and aren't calendar weeks.
 - A feeding's amount can be picked from a list, or stepped by half a cup.
 - On a phone, "Save what I saw" stays in view throughout a lid check.

@@ -41,7 +41,7 @@ These are proved of the queries, from what's saved to the reply:
 
 - The board says that the bin is paused, full or all claimed, or that a corner is yours, only when that's so. Otherwise it invites you to a corner that's open and unclaimed, and no other such corner was fed longer ago. Ties go clockwise.
 - Each corner's tag is true, and when the board invites you to a corner, that one alone is tagged "Feed next" (src/board_claims.stet).
-- The suggested amount follows the rule in NOTES.md, from what's left in the bin and all that was seen gone in the last 21 days. Beyond a token half cup, it never fills the bin with more than was finished in those 21 days, or one cup if that's more. That goes by the record, so a mistaken "gone" can make it too large.
+- The suggested amount follows the rule in NOTES.md, from what's left in the bin and all that was seen gone in the last 21 days. Food of unknown size has no effect on the average. Beyond a token half cup, it never fills the bin with more than was finished in those 21 days, or one cup if that's more. That goes by the record, so a mistaken "gone" can make it too large.
 - The keeper's list has just the corners with food. Each is lingering or unchecked exactly when the keeper's number of days has passed.
 - The board, the history and the diary refuse anyone who hasn't been let in, and the keeper's list anyone but a keeper.
 

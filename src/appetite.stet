@@ -9,7 +9,7 @@ const recent_days = 21
 // With no history to go by, the worms still need something.
 const least_per_week = one_cup
 
-// What food counts as if nobody recorded its size.
+// What food counts as while it's in the bin, if nobody recorded its size.
 const unknown_amount = one_cup
 
 pub data Appetite {
@@ -26,7 +26,10 @@ pub fn recent_since(now: Moment) -> Moment { now - 24h * recent_days }
 
 // The rule in NOTES.md, with its own numbers.
 pub spec fn is_right(appetite: Appetite, bin: Bin, meals: [Meal], now: Moment) -> Bool {
-  recent = meals.filter(meal => meal.finished_at() is some(time) and time > now - 24h * 21)
+  recent = meals.filter(meal => {
+    meal.amount is not none and meal.finished_at() is some(time) and time > now - 24h * 21
+  })
+
   first_burial = recent.map(meal => meal.buried_at).min() else now
   appetite.finished == recent.sum(meal => meal.amount else 0)
     and appetite.days == min(max((now - first_burial) / 24h, 7), 21)
@@ -49,7 +52,7 @@ spec fn left_of(last_meal: Meal?) -> Int {
 pub fn estimate(bin: Bin, meals: [Meal], now: Moment) -> Appetite {
   claim is_right(result, bin, meals, now)
 
-  recent = meals.filter(meal => meal.finished_at() is some(time) and time > recent_since(now))
+  recent = counted(meals, now)
   finished = recent.sum(meal => meal.amount else 0)
   started = recent.map(meal => meal.buried_at).min() else now
   days = ((now - started) / 24h).clamp(week_days, recent_days)
@@ -58,8 +61,17 @@ pub fn estimate(bin: Bin, meals: [Meal], now: Moment) -> Appetite {
 
 // The harm would be food that nobody measured making the worms look slower, or quicker.
 pub proof fn ignores_unmeasured_food(bin: Bin, meals: [Meal], now: Moment) {
-  claim estimate(bin, meals, now)
-    == estimate(bin, meals.filter(meal => meal.amount is not none), now)
+  spec measured = meals.filter(meal => meal.amount is not none)
+  claim estimate(bin, meals, now) == estimate(bin, measured, now)
+
+  prove identical(counted(meals, now), counted(measured, now))
+}
+
+// The meals that the average is taken over.
+fn counted(meals: [Meal], now: Moment) -> List<Meal> {
+  meals.filter(meal => {
+    meal.amount is not none and meal.finished_at() is some(time) and time > recent_since(now)
+  })
 }
 
 fn uneaten_part(patch: Patch) -> Size {
