@@ -17,12 +17,14 @@ pub type Verdict = paused(ShownPause) | feed(Corner) | yours(OwnClaim) | all_cla
 
 pub type Availability = suggested | free | held_by_you | held_by(Text) | resting | closed
 
-pub data ShownSighting { level: Level, reporter: Text, seen_at: Moment }
+// Each `age_days` is in whole days by the server's clock, as the keeper's limits are.
+pub data ShownSighting { level: Level, reporter: Text, seen_at: Moment, age_days: Int }
 
 pub data ShownMeal {
   number: Int,
   feeder: Text,
   buried_at: Moment,
+  age_days: Int,
   was_found: Bool,
   amount: Amount?,
   scraps: Text,
@@ -81,7 +83,7 @@ export query status(user: User, db: State, now: Now) -> Board {
       availability: availability(db, viewer, corner, now),
       level: bin.patch(corner).meal?.level() else :gone,
       closings: bin.patch(corner).closings,
-      meal: bin.patch(corner).meal.map(meal => shown_meal(db, meal)),
+      meal: bin.patch(corner).meal.map(meal => shown_meal(db, meal, now)),
     }),
     appetite: appetite.estimate(bin, db.meals_since(viewer, appetite.recent_since(now)), now),
     is_keeper: viewer.is_keeper,
@@ -124,11 +126,12 @@ fn availability(db: State, viewer: Housemate, corner: Corner, now: Moment) -> Av
   if bin.next_corner(now) == corner and not holds_one { :suggested } else { :free }
 }
 
-pub fn shown_meal(db: State, meal: Meal) -> ShownMeal {
+pub fn shown_meal(db: State, meal: Meal, now: Moment) -> ShownMeal {
   ShownMeal {
     number: meal.number,
     feeder: account.name_of(db, meal.feeder_id),
     buried_at: meal.buried_at,
+    age_days: (now - meal.buried_at) / 24h,
     was_found: meal.was_found,
     amount: meal.amount,
     scraps: meal.scraps,
@@ -136,6 +139,7 @@ pub fn shown_meal(db: State, meal: Meal) -> ShownMeal {
       level: sighting.level,
       reporter: account.name_of(db, sighting.reporter_id),
       seen_at: sighting.seen_at,
+      age_days: (now - sighting.seen_at) / 24h,
     }),
   }
 }

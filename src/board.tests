@@ -104,6 +104,24 @@ test "food of unknown size is left out of the average, until it's given an amoun
   })
 }
 
+test "from two days on, a corner's ages are in whole days, on a screen that's left open too"
+    with scenarios, test_tabs {
+  address = each("/", "/check")
+  play(() => {
+    ann = moved_in("Ann")
+    feeds(ann, :back_left)
+    wait(24h * 8)
+    sees(ann, :back_left, :untouched)
+    wait(48h - 1m)
+    tab = ann.open_tab(address)
+    expect tile(tab, :back_left)[1..]
+      == ["Fed by Ann, 9 days ago", "Ann saw it untouched, 1 day ago"]
+    wait(70s)
+    expect tile(tab, :back_left)[1..]
+      == ["Fed by Ann, 10 days ago", "Ann saw it untouched, 2 days ago"]
+  })
+}
+
 // A corner that's drawn in the wrong place would send someone's scraps to the wrong one.
 test "each corner is drawn where it is, and every screen fits a phone" with scenarios, test_tabs {
   browser_only()

@@ -57,8 +57,8 @@ test "a full bin stays closed for weeks, until a lid check finds food gone" with
     expect Corner.all.map(corner => drawn_level(tab, corner))
       == ["gone", "untouched", "gone", "partly_eaten"]
     expect tile(tab, :front_left)
-      == ["2 cups", "Fed by Ann, 3 weeks ago", "Bo saw it partly eaten, now"]
-    expect tile(tab, :back_left) == ["Fed by Ann, 3 weeks ago", "Bo saw it gone, now"]
+      == ["2 cups", "Fed by Ann, 24 days ago", "Bo saw it partly eaten, now"]
+    expect tile(tab, :back_left) == ["Fed by Ann, 21 days ago", "Bo saw it gone, now"]
   })
 }
 

@@ -45,7 +45,7 @@ export query overview(user: User, db: State, now: Now) -> Overview {
   for corner in Corner.all {
     meal = bin.patch(corner).meal else continue
     if meal.level() is :gone { continue }
-    shown = board.shown_meal(db, meal)
+    shown = board.shown_meal(db, meal, now)
     corners.push(WatchedCorner { corner, meal: shown, watch: watch.assess(meal, limits, now) })
   }
 

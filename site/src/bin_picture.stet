@@ -1,4 +1,5 @@
 // The bin from above, with a tile for each corner.
+import locale
 import widgets/relative_time { RelativeTime }
 import ../../share/corners { Corner }
 import ../../share/cups
@@ -61,16 +62,25 @@ pub view MealFacts(last_meal: ShownMeal?) {
     }
     <p class="faint">
       if meal.was_found { "Found by {meal.feeder}, " } else { "Fed by {meal.feeder}, " }
-      <RelativeTime at={meal.buried_at} is_past={true}/>
+      <Age since={meal.buried_at} days={meal.age_days}/>
     </p>
     if meal.sighting is some(sighting) {
       <p class="faint">
         "{sighting.reporter} saw it {sighting.level.label}, "
-        <RelativeTime at={sighting.seen_at} is_past={true}/>
+        <Age since={sighting.seen_at} days={sighting.age_days}/>
       </p>
     }
   } else {
     <p class="faint">"Never fed"</p>
+  }
+}
+
+// RelativeTime goes on to weeks, which would hide whether a corner is lingering.
+view Age(since: Moment, days: Int) {
+  if days < 2 {
+    <RelativeTime at={since} is_past={true}/>
+  } else {
+    <time datetime="{since}" title={locale.date_time(since)}>"{days} days ago"</time>
   }
 }
 
