@@ -2,7 +2,7 @@ import tasks
 import test_tabs { css }
 import server/scenarios { becomes_true, kill, start, TestClient, wait }
 import ./account { joined, signed_in }
-import ./board { headline, tags }
+import ./board { headline, tags, tile }
 import ./checking { feeds, sees }
 import ./main { play }
 import ./people { invited, moved_in }
@@ -131,7 +131,7 @@ test "the keeper sees which corners are lingering or unchecked" with test_tabs {
     wait(24h + 1m)
 
     tab = keeper.open_tab("/")
-    expect tab.has_text(css(".alert"), "Lingering or unchecked: front left and back right.")
+    expect tab.has_text(css(".alert"), "Lingering: front left. Unchecked: back right.")
     tab.click("Do your round")
     expect tab.texts(css(".watched .row"))
       == ["Front left Lingering", "Back right Unchecked", "Front right"]
@@ -153,6 +153,38 @@ test "the keeper sees which corners are lingering or unchecked" with test_tabs {
     tab.click("Save")
     expect tab.texts(css(".watched .badge")) == ["Unchecked", "Unchecked", "Unchecked"]
   })
+}
+
+test "the keeper's banner says which corners are lingering, and which unchecked" with test_tabs {
+  play(() => {
+    (keeper, ann) = (signed_in("keeper"), moved_in("Ann"))
+    feeds(ann, :back_left)
+    wait(24h * 4)
+    expect banner(keeper) == ["Unchecked: back left. Do your round"]
+    for corner in [Corner.back_right, :front_right] {
+      feeds(ann, corner)
+      wait(24h * 4)
+    }
+
+    expect banner(keeper)
+      == ["Lingering: back left. Unchecked: back left, back right, and front right. Do your round"]
+    sees(ann, :back_left, :untouched)
+    sees(ann, :back_right, :untouched)
+    expect banner(keeper) == ["Lingering: back left. Unchecked: front right. Do your round"]
+    tab = keeper.open_tab("/")
+    expect [Corner.back_left, :back_right, :front_right].map(corner => tile(tab, corner)[1])
+      == ["Fed by Ann, 12 days ago", "Fed by Ann, 8 days ago", "Fed by Ann, 4 days ago"]
+
+    sees(ann, :front_right, :untouched)
+    expect banner(keeper) == ["Lingering: back left. Do your round"]
+  })
+}
+
+fn banner(keeper: TestClient) -> List<Text> {
+  tab = keeper.open_tab("/")
+  alerts = tab.texts(css(".keeper-alerts .alert"))
+  tab.close()
+  alerts
 }
 
 test "with an empty bin, the keeper is only told who is waiting" with test_tabs {

@@ -1,6 +1,6 @@
 // What a keeper is told at the top of the board, so that they needn't go looking for it.
 import locale
-import ../../src/keeping
+import ../../src/keeping { WatchedCorner }
 import ../../src/people
 
 pub view KeeperAlerts() {
@@ -9,11 +9,13 @@ pub view KeeperAlerts() {
 
   <div class="keeper-alerts">
     if @overview is some(overview) {
-      flagged = overview.corners.filter(it => it.watch.is_lingering or it.watch.is_unchecked)
-      if not flagged.is_empty() {
+      lingering = overview.corners.filter(it => it.watch.is_lingering)
+      unchecked = overview.corners.filter(it => it.watch.is_unchecked)
+      if not lingering.is_empty() or not unchecked.is_empty() {
         <p class="alert warning">
           <span>
-            "Lingering or unchecked: {locale.list(flagged.map(it => Text(it.corner.label)))}. "
+            if not lingering.is_empty() { "Lingering: {labels(lingering)}. " }
+            if not unchecked.is_empty() { "Unchecked: {labels(unchecked)}. " }
             <a href="/keeper">"Do your round"</a>
           </span>
         </p>
@@ -31,4 +33,8 @@ pub view KeeperAlerts() {
       }
     }
   </div>
+}
+
+fn labels(corners: [WatchedCorner]) -> Text {
+  locale.list(corners.map(it => Text(it.corner.label)))
 }
