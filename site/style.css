@@ -50,7 +50,7 @@ fieldset[name=code] { display: contents }
 .pause-reason { margin: 0; padding: 0.1rem 0 0.1rem 1rem; border-inline-start: 4px solid var(--warning-mark); color: inherit; overflow-wrap: anywhere }
 .pause-reason > :first-child { font-size: 1.2rem }
 .stepper { display: flex; align-items: center; gap: 0.75rem }
-.stepper output { min-width: 6.5rem; text-align: center; font-size: 1.5rem; font-weight: 650 }
+.stepper select { width: auto; height: 2.9rem; font-size: 1.3rem; font-weight: 650 }
 .stepper button { width: 2.9rem; height: 2.9rem; border: 1px solid var(--input); border-radius: 50%; background: var(--card) }
 
 /* The bin is the same color by day and by night, as soil is. */

@@ -149,6 +149,35 @@ test "the amount goes down to half a cup, and no further" with test_tabs {
   })
 }
 
+test "any amount from half a cup to 20 can be picked directly, and then stepped" with test_tabs {
+  (picked, step, buried) = each(
+    ("4 cups", "", "4 cups"),
+    ("½ cup", "Half a cup more", "1 cup"),
+    ("20 cups", "Half a cup less", "19½ cups"),
+  )
+  play(() => {
+    tab = moved_in("Ann").open_tab("/")
+    tab.click("Claim the back left corner")
+    expect tab.count(css(".stepper option")) == 40 and tab.value("Cups buried") == "2"
+    tab.type("Cups buried", picked)
+    if step != "" { tab.click(step) }
+    expect tab.texts(css(".stepper option:checked")) == [buried]
+    tab.click("I buried {buried}")
+    expect tile(tab, :back_left)[0] == buried
+  })
+}
+
+test "a reload puts the amount back to the one that's suggested" with test_tabs {
+  play(() => {
+    tab = moved_in("Ann").open_tab("/")
+    tab.click("Claim the back left corner")
+    tab.type("Cups buried", "4 cups")
+    wait(5s)
+    tab.reload()
+    expect tab.is_visible("I buried 1 cup") and tab.value("Cups buried") == "2"
+  })
+}
+
 test "a lapsed claim can still be recorded, unless someone else has taken the corner" {
   play(() => {
     (ann, bo) = (moved_in("Ann"), moved_in("Bo"))

@@ -1,9 +1,9 @@
 // A dialog that corrects how much went into a corner.
 import editing { Draft }
 import widgets/dialog { Dialog }
-import ../../share/cups
 import ../../src/feeding
 import ../../src/history { Feeding }
+import ./feeding_form { AmountOptions }
 
 pub view AmountEditor(row: Feeding, on.close) {
   var draft = Draft.of(row.amount)
@@ -22,9 +22,7 @@ pub view AmountEditor(row: Feeding, on.close) {
         "Amount"
         <select value={edit @draft}>
           <option value="">"Unknown"</option>
-          for amount in cups.half_cup..=cups.largest_amount {
-            <option value={amount}>{cups.text(amount)}</option>
-          }
+          <AmountOptions/>
         </select>
       </label>
       <footer>

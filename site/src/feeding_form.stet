@@ -51,7 +51,14 @@ pub view AmountStepper(amount: Amount, on.change: Amount) {
     >
       <Icon name={icons.minus}/>
     </button>
-    <output>{cups.text(amount)}</output>
+    <select
+      aria-label="Cups buried"
+      data-never-store=""
+      value={amount}
+      on.change={on.change(value)}
+    >
+      <AmountOptions/>
+    </select>
     <button
       type="button"
       class="icon"
@@ -62,4 +69,10 @@ pub view AmountStepper(amount: Amount, on.change: Amount) {
       <Icon name={icons.plus}/>
     </button>
   </div>
+}
+
+pub view AmountOptions() {
+  for amount in cups.half_cup..=cups.largest_amount {
+    <option value={amount}>{cups.text(amount)}</option>
+  }
 }
