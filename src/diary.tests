@@ -30,7 +30,11 @@ test "the diary says who did what, newest first, and leaves out what was refused
       "Bo checked the bin: back right partly eaten, front left gone",
       "Ann buried 1½ cups of tea leaves in the back right",
     ]
-    expect tab.texts(css(".diary small")) == ["now", "now", "2 hours ago", "2 hours ago"]
+    (later, earlier) = ("Mar 1, 2027, 11:01 AM · now", "Mar 1, 2027, 9:00 AM · 2 hours ago")
+    for address in ["/diary", "/"] {
+      tab.visit(address)
+      expect tab.texts(css(".diary small")) == [later, later, earlier, earlier]
+    }
   })
 }
 

@@ -1,5 +1,6 @@
 // The diary, and the list of its entries that the board also shows.
 import avatar { Avatar }
+import locale
 import widgets/relative_time { RelativeTime }
 import ../../share/corners { Corner }
 import ../../share/cups
@@ -32,7 +33,10 @@ pub view DiaryList(entries: [ShownEntry]) {
           <Avatar name={entry.author}/>
           <div>
             <p>"{entry.author} {describe(entry.event)}"</p>
-            <small><RelativeTime at={entry.time} is_past={true}/></small>
+            <small>
+              "{locale.date_time(entry.time)} · "
+              <RelativeTime at={entry.time} is_past={true}/>
+            </small>
           </div>
         </li>
       }
