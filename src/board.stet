@@ -5,7 +5,7 @@ import ../share/cups { Amount }
 import ./account
 import ./appetite { Appetite }
 import ./bin { Meal, Pause }
-import ./board_claims { is_true_tag, is_true_verdict }
+import ./board_claims { is_true_notice, is_true_tag, is_true_verdict }
 import ./roles { Role }
 import ./state { Housemate, State }
 
@@ -37,6 +37,9 @@ pub data CornerStatus {
   level: Level,
   closings: Int,
   meal: ShownMeal?,
+
+  // Someone else whose claim here has lapsed, and who may have buried something all the same.
+  lapsed_holder: Text?,
 }
 
 pub data Board {
@@ -63,6 +66,7 @@ export query status(user: User, db: State, now: Now) -> Board {
         shown = result.corners[Int(corner)]
         shown.corner == corner
           and is_true_tag(shown.availability, db, corner, user.id, now)
+          and is_true_notice(shown.lapsed_holder, db, corner, user.id, now)
           and shown.level == (saved.patch(corner).meal?.level() else :gone)
           and shown.closings == saved.patch(corner).closings
           and shown.meal?.sighting?.seen_at == saved.patch(corner).meal?.sighting?.seen_at
@@ -84,6 +88,7 @@ export query status(user: User, db: State, now: Now) -> Board {
       level: bin.patch(corner).meal?.level() else :gone,
       closings: bin.patch(corner).closings,
       meal: bin.patch(corner).meal.map(meal => shown_meal(db, meal, now)),
+      lapsed_holder: lapsed_holder(db, viewer, corner, now),
     }),
     appetite: appetite.estimate(bin, db.meals_since(viewer, appetite.recent_since(now)), now),
     is_keeper: viewer.is_keeper,
@@ -124,6 +129,12 @@ fn availability(db: State, viewer: Housemate, corner: Corner, now: Moment) -> Av
   // Someone who holds a corner is only pointed to that one.
   holds_one = bin.patches.any(own => own.is_held(now) and own.hold?.holder_id == viewer.id)
   if bin.next_corner(now) == corner and not holds_one { :suggested } else { :free }
+}
+
+fn lapsed_holder(db: State, viewer: Housemate, corner: Corner, now: Moment) -> Text? {
+  hold = try db.bin_for(viewer).patch(corner).hold
+  if now < hold.until or hold.holder_id == viewer.id { return none }
+  account.name_of(db, hold.holder_id)
 }
 
 pub fn shown_meal(db: State, meal: Meal, now: Moment) -> ShownMeal {

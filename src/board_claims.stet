@@ -49,6 +49,21 @@ pub spec fn is_true_tag(
   }
 }
 
+// The same for the name in a corner's notice of a lapsed claim.
+pub spec fn is_true_notice(
+  name: Text?,
+  db: State,
+  corner: Corner,
+  viewer_id: Str,
+  now: Moment,
+) -> Bool {
+  match db.saved_bin().patch(corner).hold {
+    some(hold) if hold.until <= now and hold.holder_id != viewer_id =>
+      name == account.name_of(db, hold.holder_id)
+    else => name is none
+  }
+}
+
 spec fn holder_of(bin: Bin, corner: Corner, now: Moment) -> Text? {
   if bin.patch(corner).hold is some(hold) and now < hold.until { hold.holder_id } else { none }
 }

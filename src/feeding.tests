@@ -5,6 +5,7 @@ import ./board { headline, tags, tile }
 import ./checking { sees }
 import ./main { play }
 import ./people { moved_in }
+import ./account
 
 with scenarios
 
@@ -33,6 +34,38 @@ test "a forgotten claim lapses on a board that has been left open" with test_tab
     wait(31m)
     expect becomes_true(40s, () => tags(bo) == ["Feed next", "Open", "Open", "Open"])
     expect becomes_true(40s, () => headline(ann) == "Did you feed the back left corner?")
+  })
+}
+
+const anns_lapse =
+  "Ann's claim on this corner has lapsed. Look before you bury, in case they fed it."
+
+test "the others are told whose claim lapsed, until its holder says never mind" with test_tabs {
+  play(() => {
+    (ann, bo) = (moved_in("Ann").open_tab("/"), moved_in("Bo").open_tab("/"))
+    ann.click("Claim the back left corner")
+    wait(29m)
+    expect not bo.has_text(css("main"), "lapsed")
+    wait(2m)
+    expect bo.texts(css(".lead")) == ["Bury about 1 cup in the back left corner."]
+    expect bo.texts(css(".verdict .alert")) == [anns_lapse]
+    expect tile(bo, :back_left) == ["Never fed", anns_lapse]
+      and tile(ann, :back_left) == ["Never fed"]
+
+    ann.click("Never mind")
+    expect becomes_true(5s, () => not bo.has_text(css("main"), "lapsed"))
+  })
+}
+
+test "a lapsed claim is only told of on its own corner, even to a namesake" with test_tabs {
+  play(() => {
+    (ann, bo) = (moved_in("Ann"), moved_in("Bo"))
+    _ = bo.send(Server.account.rename(Edit.of("Bo", "Ann")))
+    ann.send(Server.feeding.claim_corner(:front_left))
+    wait(31m)
+    tab = bo.open_tab("/")
+    expect tab.texts(css(".caution")) == [anns_lapse] and tile(tab, :front_left)[1] == anns_lapse
+    expect tab.count(css(".verdict .alert")) == 0
   })
 }
 

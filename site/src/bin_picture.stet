@@ -43,6 +43,7 @@ view CornerTile(status: CornerStatus, has_invitation: Bool) {
     </header>
     <Soil level={status.level}/>
     <MealFacts last_meal={status.meal}/>
+    if status.lapsed_holder is some(name) { <p class="caution">{lapse_notice(name)}</p> }
     if status.availability is :free | :suggested and not has_invitation {
       <button
         class="small"
@@ -53,6 +54,10 @@ view CornerTile(status: CornerStatus, has_invitation: Bool) {
       </button>
     }
   </article>
+}
+
+pub fn lapse_notice(holder: Str) -> Text {
+  "{holder}'s claim on this corner has lapsed. Look before you bury, in case they fed it."
 }
 
 pub view MealFacts(last_meal: ShownMeal?) {

@@ -5,6 +5,7 @@ import ../../share/cups
 import ../../src/appetite { Appetite }
 import ../../src/board { Board, CornerStatus, OwnClaim }
 import ../../src/feeding
+import ./bin_picture { lapse_notice }
 import ./feeding_form { FeedingForm }
 import ./mascot { Mascot, Mood }
 import ./pausing { LiftPauseButton, PauseNotice }
@@ -25,7 +26,12 @@ pub view VerdictCard(status: Board) {
           "Already buried something? Report it in a " <a href="/check">"lid check"</a> "."
         </p>
       }
-      :feed(corner) => <Invitation corner={corner} appetite={status.appetite} key={corner}/>
+      :feed(corner) => <Invitation
+        corner={corner}
+        appetite={status.appetite}
+        lapsed_holder={status.corners[Int(corner)].lapsed_holder}
+        key={corner}
+      />
       :yours(own) => <YourCorner own={own} suggested={status.appetite.suggested} key={own.corner}/>
       :all_claimed => {
         <h1>"Someone's on it"</h1>
@@ -50,7 +56,7 @@ fn mood_of(status: Board) -> Mood {
   }
 }
 
-view Invitation(corner: Corner, appetite: Appetite) {
+view Invitation(corner: Corner, appetite: Appetite, lapsed_holder: Text?) {
   live amount = cups.text(appetite.suggested)
 
   if appetite.room > 0 {
@@ -65,6 +71,7 @@ view Invitation(corner: Corner, appetite: Appetite) {
       " in the " <strong>{corner.label}</strong> " corner."
     </p>
   }
+  if lapsed_holder is some(name) { <p class="alert warning">{lapse_notice(name)}</p> }
   <button class="primary" on.click={await Server.feeding.claim_corner(corner)}>
     "Claim the {corner.label} corner"
   </button>
