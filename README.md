@@ -40,7 +40,7 @@ These are proved of the mutations, from what the caller sent to what's saved:
 These are proved of the queries, from what's saved to the reply:
 
 - The board says that the bin is paused, full or all claimed, or that a corner is yours, only when that's so. Otherwise it invites you to a corner that's open and unclaimed, and no other such corner was fed longer ago. Ties go clockwise.
-- Each corner's tag is true, and when the board invites you to a corner, that one alone is tagged "Feed next" (src/board_claims.stet).
+- Each corner's tag is true, and when the board invites you to a corner, that one alone is tagged "Feed next" (src/board_claims.stet). A corner names someone whose claim has lapsed just when that's so, and it isn't you.
 - The suggested amount follows the rule in NOTES.md, from what's left in the bin and all that was seen gone in the last 21 days. Food of unknown size has no effect on the average. Beyond a token half cup, it never fills the bin with more than was finished in those 21 days, or one cup if that's more. That goes by the record, so a mistaken "gone" can make it too large.
 - The keeper's list has just the corners with food. Each is lingering or unchecked exactly when the keeper's number of days has passed.
 - The board, the history and the diary refuse anyone who hasn't been let in, and the keeper's list anyone but a keeper.
@@ -54,7 +54,7 @@ The second list is about today's mutations. src/main.stet keeps a new one from c
 - That the last sender of each open invitation is still a keeper, and isn't disabled. That leaves out invitations from before senders were recorded. Ending a removed keeper's invitations, and no others, is only tested.
 
 ## What's only tested
-- Everything that the page shows and sends. Where the corners are drawn, and that the screens fit a phone, is only tested by `stet test --browser`.
+- Everything that the page shows and sends. Where the corners are drawn, that the screens fit a phone, and that "Save what I saw" stays in view, is only tested by `stet test --browser`.
 - The history and the chart, which are compared with a plain list of generated feedings. The diary's pages, the details that are shown of each feeding, and the order of the keeper's list.
 - That a stranger learns nothing of the bin from any route, even by a refusal, and that only keepers see email addresses. Accounts and roles.
 - People acting at once, stale screens, lost replies, crashes and restarts.

@@ -109,9 +109,18 @@ fieldset[name=code] { display: contents }
 .choices .soil { flex: none; height: 2.6rem; min-height: 0 }
 .choices button[aria-pressed=true] { border-color: #c4e67c; background: #c4e67c2e; box-shadow: inset 0 0 0 2px #c4e67c; font-weight: 650 }
 .corner .caution { color: #f6c177; font-weight: 600 }
+.lid-check .bin { grid-template-rows: none } /* so that a question in one row doesn't stretch the other */
+.lid-check:has(.which-food) .choices { margin-top: 0 }
 .which-food { display: grid; gap: 0.25rem; margin-top: 0.5rem }
 .which-food .choices { grid-template-columns: repeat(auto-fit, minmax(7rem, 1fr)) }
 .which-food .choices button { justify-content: center }
+
+/* The button, and any refusal, stay in view above a phone's nav. That's the look's bars, less its top one. */
+.lid-check { --nav-height: calc(var(--look-bars) - 3.25rem); --footer-height: 4rem }
+.lid-check > footer { position: sticky; bottom: var(--nav-height); order: 1; height: var(--footer-height); margin: 0; padding-block: 0.6rem; background: var(--background) }
+.lid-check > footer button { height: 100% }
+.lid-check > .form-error { position: sticky; bottom: calc(var(--nav-height) + var(--footer-height)) }
+.lid-check .corner button { scroll-margin-bottom: calc(var(--nav-height) + var(--footer-height)) }
 
 /* The weekly chart */
 .chart { display: grid; gap: 0.5rem; margin-inline: 0 }

@@ -1,5 +1,5 @@
 import tasks
-import test_tabs { BrowserTab, css }
+import test_tabs { browser_only, BrowserTab, css }
 import server/scenarios { becomes_true, TestClient, wait }
 import ../share/corners { Corner, Food, Level }
 import ./account { signed_in }
@@ -376,5 +376,34 @@ test "of two who answer differently at once, just one is saved" {
       expect house[0].send(Server.history.feedings()).map(row => row.was_found)
         == if replies[0].status() == 200 { [false] } else { [false, true] }
     })
+  })
+}
+
+// Whether all of it shows, between the top bar and whatever is below.
+fn is_in_view(tab: BrowserTab, target: Str, bottom: F64) -> Bool {
+  (box, bar) = (tab.bounding_box(target), tab.bounding_box(css(".shell > header")))
+  bar.y + bar.height <= box.y and box.y + box.height <= bottom
+}
+
+test "on a phone, the button that saves and its refusal stay in view" with test_tabs {
+  browser_only()
+  set_time_limit(2m)
+  (width, height) = each((360, 640), (844, 390))
+  play(() => {
+    ann = moved_in("Ann")
+    feeds(ann, :back_left, 39, "w".repeat(80))
+    sees(ann, :back_left, :gone)
+    tab = ann.open_tab("/check")
+    tab.resize(width, height)
+    bottom = if width < height { tab.bounding_box(css(".shell nav")).y } else { F64(height) }
+    expect is_in_view(tab, "Save what I saw", bottom)
+    tab.click("Back left: Untouched")
+    tab.click("Save what I saw")
+    expect not tab.overflows_horizontally(css("html"))
+    for distance in [-5000.0, 200.0, 5000.0] {
+      tab.scroll_by(css("html"), 0.0, distance)
+      expect is_in_view(tab, "Save what I saw", bottom)
+      expect is_in_view(tab, css(".form-error"), tab.bounding_box("Save what I saw").y)
+    }
   })
 }
