@@ -55,7 +55,7 @@ The second list is about today's mutations. src/main.stet keeps a new one from c
 
 ## What's only tested
 - Everything that the page shows and sends. Where the corners are drawn, that the screens fit a phone, and that "Save what I saw" stays in view, is only tested by `stet test --browser`.
-- The history and the chart, which are compared with a plain list of generated feedings. The diary's pages, the details that are shown of each feeding, and the order of the keeper's list.
+- The history and the chart, which are compared with a plain list of generated feedings. The diary's pages, the details and ages that are shown of each feeding, and the order of the keeper's list.
 - That a stranger learns nothing of the bin from any route, even by a refusal, and that only keepers see email addresses. Accounts and roles.
 - People acting at once, stale screens, lost replies, crashes and restarts.
 

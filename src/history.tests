@@ -1,11 +1,13 @@
 import calls { Edit }
 import test_tabs { BrowserTab, css }
 import server/scenarios { wait }
+import ../share/corners { Food }
 import ./account { signed_in }
 import ./checking { feeds, sees }
 import ./feeding
 import ./main { play }
 import ./people { moved_in }
+import ./board
 
 with scenarios
 
@@ -106,28 +108,36 @@ test "a correction is refused if it's someone else's, out of date, or too late" 
 
 type Hours = Int where 0 <= it <= 240
 
-// Someone feeds the corner if it's open, and otherwise sees its food gone.
-data Visit { corner: Corner, is_ann: Bool, amount: Amount, hours_to_next: Hours }
+// If the corner is open, someone feeds it, or else finds food there and says which. Otherwise they
+// see its food gone.
+data Visit { corner: Corner, is_ann: Bool, amount: Amount, finds: Food?, hours_to_next: Hours }
 type Visits = List<Visit> where it.size <= 12
 
 data PlainFeeding {
   corner: Corner,
   feeder: Text,
-  amount: Int,
+  amount: Int,  // 0 if it's unknown
   buried_hour: Int,
   gone_hour: Int? = none,
 }
 
-test "the history and the chart agree with a plain list of feedings" (visits: Visits) {
+test "the history, the chart and the average agree with a plain list of feedings" (visits: Visits) {
   set_time_limit(120s)
   play(() => {
     _ = (moved_in("Ann"), moved_in("Bo"))
     var model = List<PlainFeeding>(), hour = 0
-    for Visit { corner, is_ann, amount, hours_to_next } in visits {
+    for Visit { corner, is_ann, amount, finds, hours_to_next } in visits {
       name = if is_ann { "Ann" } else { "Bo" }
       if model.find_where(fed => fed.corner == corner and fed.gone_hour is none) is some(i) {
         sees(signed_in(name), corner, :gone)
         model[i].gone_hour = hour
+      } else if finds is some(food) {
+        sees(signed_in(name), corner, :untouched, food)
+        if food is :earlier and model.find_last_where(fed => fed.corner == corner) is some(last) {
+          model[last].gone_hour = none
+        } else {
+          model.push(PlainFeeding { corner, feeder: name, amount: 0, buried_hour: hour })
+        }
       } else {
         feeds(signed_in(name), corner, amount)
         model.push(PlainFeeding { corner, feeder: name, amount, buried_hour: hour })
@@ -148,6 +158,12 @@ test "the history and the chart agree with a plain list of feedings" (visits: Vi
           .filter(fed => fed.corner == corner)
           .map(fed => (fed.feeder, fed.amount, fed.gone_hour is not none))
     }
+
+    recent =
+      model.filter(fed => fed.amount > 0 and fed.gone_hour is some(gone) and hour - gone < 21 * 24)
+    days = (recent.map(fed => (hour - fed.buried_hour) / 24).max() else 0).clamp(7, 21)
+    appetite = ann.send(Server.board.status()).appetite
+    expect (appetite.finished, appetite.days) == (recent.sum(fed => fed.amount), days)
 
     expect ann.send(Server.history.weeks()) == [7, 6, 5, 4, 3, 2, 1, 0].map(weeks_ago => {
       (start, end) = (hour - 168 * (weeks_ago + 1), hour - 168 * weeks_ago)
