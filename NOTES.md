@@ -1,7 +1,7 @@
 # Notes
 
 ## Open questions
-None.
+- **Should the notice of a lapsed claim outlast the next claim?** It doesn't. Whoever claims that corner has been shown it, but it's gone while they bury, and doesn't come back if they say "Never mind". It could stay until someone feeds or checks the corner.
 
 ## Rules that always hold
 
