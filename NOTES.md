@@ -38,7 +38,7 @@
 - Saying "gone" of a corner that's open already goes in the diary, but doesn't count as that corner's latest report.
 - Food that's reported in an open corner closes it. If the corner has had a feeding, the lid check describes that and asks whether this is the earlier food or new food. Neither is chosen at first, and without an answer none of the check is saved. The clock plays no part.
 - The earlier food is back with its own feeder, date and amount, and no longer counts as finished. New food is a feeding of unknown size, dated when it was found, and the earlier one stays finished. Food in a corner that has never been fed is new.
-- The diary says whether food in an open corner was the earlier food or new food. Entries that were saved before it did say neither.
+- The diary says whether food in an open corner was the earlier food or new food. Older entries say neither.
 - Nobody can report food in a corner that someone else holds, since it's probably theirs and about to be recorded.
 - The suggested amount tops the bin up to one week's food. Untouched food counts in full, partly eaten food as half, and food of unknown size as one cup. A week's food is taken to be at least one cup. With a week's food in the bin already, the board says that the worms are well fed, and suggests half a cup.
 - A week's food is the weekly average of the cups that were seen gone in the last three weeks.

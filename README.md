@@ -31,7 +31,7 @@ These are proved of the mutations, from what the caller sent to what's saved:
 - A corner reopens only by a lid check whose caller said that its present food is gone, however much time has passed. Each corner ends up as it was reported, and one that was left out is left alone.
 - A lid check only contradicts a corner's latest report if its caller says that they were shown that report.
 - Food in an open corner that has had a feeding is taken for the earlier food, or for new food, only when the caller says which. The earlier food is then back as it was buried, and isn't finished. New food has no size, and is dated now.
-- A housemate's lid check is refused just when it's empty, is about earlier food, disagrees with a report that they hadn't been shown, finds food in a corner that someone else holds, or leaves out that answer.
+- A housemate's lid check is refused just when it's empty, was made before its corner last closed, disagrees with a report that they hadn't been shown, finds food in a corner that someone else holds, or doesn't say which food is in an open corner that has had a feeding.
 - A pause ends only when a keeper asks to lift it, having seen that very pause. A keeper can always do that, or call a pause if there's none.
 - Outside a pause, a housemate can claim or feed any open corner that nobody else holds. Feeding it closes it, with the amount and the scraps that were given.
 - Claiming or letting go leaves other people's claims alone, even lapsed ones, apart from a lapsed one on the corner that's claimed.

@@ -64,9 +64,9 @@ export mutation report(edit db: State, edit tx: Tx, findings: Findings) {
     }
   }
 
-  // A housemate's check is only refused if it's empty, is about earlier food, disagrees with a
-  // report that they hadn't seen, finds food in a corner that someone else holds, or doesn't say
-  // which food is in an open corner that has had a feeding.
+  // A housemate's check is only refused if it's empty, was made before its corner last closed,
+  // disagrees with a report that they hadn't seen, finds food in a corner that someone else holds,
+  // or doesn't say which food is in an open corner that has had a feeding.
   claim succeeds
     == (old tx.role >= Role.housemate.rank()
       and (any corner: Corner { findings[Int(corner)] is not none })

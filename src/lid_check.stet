@@ -42,7 +42,8 @@ pub fn apply(edit bin: Bin, findings: Findings, reporter_id: Str, now: Moment) {
 }
 
 fn report(edit patch: Patch, corner: Corner, finding: Finding, reporter_id: Str, now: Moment) {
-  // A report about earlier food changes nothing, and any other leaves the corner as it was seen.
+  // A report from before the corner last closed changes nothing. Any other leaves it as it was
+  // seen.
   claim if finding.closings != old patch.closings { fails and patch == old patch }
   claim if succeeds { patch.is_open() == (finding.level is :gone) }
 
