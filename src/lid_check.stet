@@ -52,6 +52,17 @@ fn report(edit patch: Patch, corner: Corner, finding: Finding, reporter_id: Str,
     and finding.last_report_at == (old patch).meal?.sighting?.seen_at
   claim if is_up_to_date and finding.level is :gone { succeeds }
 
+  // This is one corner's part of the claim in checking.stet, whose proof is slow without it.
+  claim succeeds
+    == (finding.closings == old patch.closings
+      and ((old patch).meal?.sighting is not some(latest)
+        or finding.last_report_at == latest.seen_at
+        or finding.level == latest.level)
+      and (finding.level is :gone
+        or not (old patch).is_open()
+        or (not (old patch).is_held_by_another(reporter_id, now)
+          and ((old patch).meal is none or finding.food is not none))))
+
   if finding.closings != patch.closings {
     fail calls.invalid("The {corner.label} corner has new food since you looked. Check it again.")
   }
