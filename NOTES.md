@@ -1,19 +1,22 @@
 # Notes
 
 ## Open questions
-- **Should the notice of a lapsed claim outlast the next claim?** It doesn't. Whoever claims that corner has been shown it, but it's gone while they bury, and doesn't come back if they say "Never mind". It could stay until someone feeds or checks the corner.
+- **Should a second "taken out" be accepted, when two people report it together?** It's refused, since the corner is open by then, and the second person is told to leave that corner out. A second "gone" is accepted, as any late report that agrees is.
 
 ## Rules that always hold
 
 ### Who may see and do what
 - A visitor can only sign in, ask to join, or reset a password.
 - Someone who has asked to join sees nothing of the bin, and changes nothing in it, until a keeper lets them in.
-- A housemate sees the board, the history and the diary. They claim a corner, record a feeding, report what's under the lid, and correct the amount of their own feeding.
-- A keeper does all that too. Only a keeper sees the list of lingering and unchecked corners, sets when a corner counts as either, calls or lifts a pause, corrects someone else's amount, sees email addresses, and lets people in or out.
+- A housemate sees the board, the history and the diary. They claim a corner, record a feeding, report what's under the lid, including signs of trouble, and correct the amount of their own feeding.
+- A keeper does all that too. Only a keeper sees the list of lingering and unchecked corners, sets when a corner counts as either, sets the range for a week's food, clears a sign of trouble, calls or lifts a pause, corrects someone else's amount, sees email addresses, and lets people in or out.
 - Nobody gets in by an invitation whose sender has since stopped being a keeper.
 
 ### The bin
-- A corner reopens only after someone sees that its food is gone, however much time has passed.
+- A corner reopens only after someone sees that its food is gone, or says that it was taken out, however much time has passed.
+- Food that was taken out never counts as eaten.
+- Beyond the token half cup, the board never suggests an amount that takes the last seven days past the keeper's most.
+- A sign of trouble stays until a keeper who has seen its latest report clears it.
 - A report about an earlier feeding never reopens a corner that has been fed since.
 - Only someone who was shown a corner's latest report can change what it says, so a choice that's saved late doesn't overturn a newer one.
 - Food in an open corner is taken for the earlier feeding only when its reporter says so, and a feeding never counts as finished while it's in the bin.
@@ -23,7 +26,7 @@
 - Nobody feeds or claims a corner during a pause, and only a keeper calls or lifts one.
 - Nobody feeds, claims or reports under someone else's account.
 - A pause ends only when a keeper chooses to lift it.
-- Each feeding, lid check, correction, pause and end of a pause gets one diary entry, which says just what happened.
+- Each feeding, lid check, correction, change of the range, clearing of a sign, pause and end of a pause gets one diary entry, which says just what happened.
 - A feeding that's replaced stays in the history as it was, and the history has no feeding that didn't happen.
 - The diary, and the feedings that are over and have been replaced, are never rewritten.
 
@@ -36,12 +39,23 @@
 - A feeding or a lid check is dated when it's recorded.
 - A lid check may leave corners out, and is allowed during a pause. If any part of it is refused, none of it is saved. A choice that disagrees with a report that has come in since has to be made again, or left out.
 - Saying "gone" of a corner that's open already goes in the diary, but doesn't count as that corner's latest report.
+- "Taken out" is only for a corner that has food. It reopens the corner, which keeps its turn. It disagrees with "gone", so whichever of them is saved late is refused.
+- A feeding that was taken out counts as buried, but never as finished. It's left out of the average, both its cups and its days, even if its open corner is then reported gone. The picture, the history and the diary say that it was taken out.
 - Food that's reported in an open corner closes it. If the corner has had a feeding, the lid check describes that and asks whether this is the earlier food or new food. Neither is chosen at first, and without an answer none of the check is saved. The clock plays no part.
-- The earlier food is back with its own feeder, date and amount, and no longer counts as finished. New food is a feeding of unknown size, dated when it was found, and the earlier one stays finished. Food in a corner that has never been fed is new.
+- The earlier food is back with its own feeder, date and amount, and no longer counts as finished or taken out. New food is a feeding of unknown size, dated when it was found, and the earlier one stays as it ended. Food in a corner that has never been fed is new.
 - The diary says whether food in an open corner was the earlier food or new food. Older entries say neither.
 - Nobody can report food in a corner that someone else holds, since it's probably theirs and about to be recorded.
-- The suggested amount tops the bin up to one week's food. Untouched food counts in full, partly eaten food as half, and food of unknown size as one cup. A week's food is taken to be at least one cup. With a week's food in the bin already, the board says that the worms are well fed, and suggests half a cup.
-- A week's food is the weekly average of the cups that were seen gone in the last three weeks.
+- A lid check can report any of three signs of trouble: a bad smell, too wet, and flies. A sign alone is enough for a check.
+- Each open sign shows once on everyone's board and on the keeper's round, with who last reported it and when. Clearing it is refused if it isn't open, or has been reported again since the keeper was shown it. Time, later checks and pauses clear nothing, and claims and feedings go on.
+- The keeper's range is a least and an optional most for a week's food, each from 1 to 40 cups in half cups. The most is never below the least. Every bin starts with a least of 1 cup and no most.
+- A change of the range is refused if it has been changed meanwhile, even if it was changed back. Saving the range as it is gets no diary entry.
+- A week's food is the average, raised to the least or lowered to the most. While any sign is open, that's halved, once, and rounded down to a half cup, even below the least.
+- The room is a week's food less what's in the bin. Untouched food counts in full, partly eaten food as half, and food of unknown size as one cup.
+- The room is never more than the most less everything that was buried under 7 days ago, whatever became of it, with unknown sizes as one cup. It's never below nothing.
+- The board suggests the room, from ½ to 20 cups. With no room, it says that the worms are well fed, but it only says that they have a week's food already when that's in the bin. While there's trouble, it says to go easy in place of hungry or well fed.
+- The board tells everyone whenever the least, the most, the last seven days or trouble has changed its figures.
+- A feeding's form keeps the amount that was suggested when it appeared, unless that would now go past the most. It then drops to the present suggestion, and says so. An amount that someone picked never changes.
+- The average is the cups that were seen gone in the last three weeks, per week.
 - The average goes back to the earliest burial among the feedings that it counts, but over no fewer than 7 days and no more than 21, and is rounded down to a half cup. Food counts as finished on the day that it's seen gone.
 - A feeding of unknown size is left out of the average, both its cups and its days, until it's given an amount.
 - A corner is lingering once its food is 10 days old, and unchecked once it has had food for 3 days with no report. A keeper can change both numbers. The keeper's banner names the lingering corners and the unchecked ones apart, and a corner can be both.
@@ -49,12 +63,13 @@
 - An amount can be corrected, from the history, until its corner is fed again.
 - The chart's weeks are counted back from now, and aren't calendar weeks.
 - A feeding's amount can be picked from a list, or stepped by half a cup.
-- On a phone, "Save what I saw" stays in view throughout a lid check.
+- On a phone, "Save what I saw" stays in view throughout a lid check, and the "earlier food" and "new food" buttons are brought into view when they're asked for.
 - Each diary entry shows its date and time, in the reader's time zone.
 - When a keeper is disabled or loses the role, each invitation of theirs that hasn't been accepted ends, as if withdrawn, and stays ended if they come back. An invitation belongs to the keeper who sent it last. One that was sent before senders were recorded belongs to nobody, until it's sent again.
 
 ### Settled by the owner
 - Two people may share a name.
+- The notice of a lapsed claim doesn't outlast the next claim on its corner.
 - A reload drops unsaved choices: a lid check starts empty, and a feeding goes back to the suggested amount.
 - Neither a feeding nor found food can be taken back. Its amount can be corrected.
 - Any open corner may be fed, with any amount from ½ to 20 cups.
