@@ -3,9 +3,13 @@
 pub const half_cup = 1
 pub const one_cup = 2
 pub const largest_amount = 40
+pub const largest_week = 80
 
 // The half cups in one feeding.
 pub type Amount = Int where half_cup <= it <= largest_amount, "Choose from ½ to 20 cups."
+
+// The half cups at either end of the keeper's range.
+pub type WeeklyAmount = Int where one_cup <= it <= largest_week, "Choose from 1 to 40 cups."
 
 // Writes half cups as a number of cups, such as "2½".
 pub fn number(half_cups: Int) -> Text {

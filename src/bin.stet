@@ -1,7 +1,7 @@
 // The bin as a plain value. Nothing here reads the clock or the store.
 import calls
 import ../share/corners { claim_minutes, Corner, Level }
-import ../share/cups { Amount }
+import ../share/cups { Amount, one_cup, WeeklyAmount }
 
 pub type Scraps = Text where it.char_count() <= 80, "Describe the scraps in up to 80 characters."
 
@@ -82,9 +82,15 @@ fn Patch.was_fed_before(self, other: Patch) -> Bool {
 
 pub data Pause { keeper_id: Text, since: Moment, reason: Reason }
 
+// What a keeper allows a week's food to be. Even with no history, the worms need something.
+pub data Range { least: WeeklyAmount = one_cup, most: WeeklyAmount? = none }
+  where least <= (most else least), "The most can't be below the least."
+
 pub data Bin {
   patches: [Patch; 4] = [Patch {}, Patch {}, Patch {}, Patch {}],
   pause: Pause? = none,
+  range: Range = Range {},
+  range_changes: Int = 0,  // so that a late edit is refused even if the range was changed back
 }
 
 pub fn Bin.patch(self, corner: Corner) -> read Patch { @patches[Int(corner)] }

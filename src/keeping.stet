@@ -2,7 +2,7 @@
 import calls { Edit, Seen }
 import server/backend { Now, Tx, User }
 import ../share/corners { Corner }
-import ./bin { Bin, Pause, Reason }
+import ./bin { Bin, Pause, Range, Reason }
 import ./board { ShownMeal, ShownPause }
 import ./roles { Role }
 import ./state { State }
@@ -16,8 +16,19 @@ fn ShownLimits.new(limits: Limits) -> ShownLimits {
   ShownLimits { lingering_days: limits.lingering_days, unchecked_days: limits.unchecked_days }
 }
 
+pub data ShownRange { range: Range, changes: Int }
+
+fn ShownRange.new(bin: Bin) -> ShownRange {
+  ShownRange { range: bin.range, changes: bin.range_changes }
+}
+
 // `corners` has those with food in them, oldest first.
-pub data Overview { corners: List<WatchedCorner>, limits: ShownLimits, pause: ShownPause? }
+pub data Overview {
+  corners: List<WatchedCorner>,
+  limits: ShownLimits,
+  range: ShownRange,
+  pause: ShownPause?,
+}
 
 spec fn is_rightly_flagged(listed: WatchedCorner, db: State, now: Moment) -> Bool {
   meal = db.saved_bin().patch(listed.corner).meal else return false
@@ -51,7 +62,7 @@ export query overview(user: User, db: State, now: Now) -> Overview {
 
   corners.sort_by(watched => watched.meal.buried_at)
   pause = bin.pause.map(current => board.shown_pause(db, current))
-  Overview { corners, limits: ShownLimits(limits), pause }
+  Overview { corners, limits: ShownLimits(limits), range: ShownRange(bin), pause }
 }
 
 // This is none if the edit began from other limits.
@@ -77,6 +88,35 @@ export mutation set_limits(edit db: State, edit tx: Tx, change: Edit<ShownLimits
   ShownLimits { lingering_days, unchecked_days } = change.over(ShownLimits(db.limits_for(keeper)))
   db.save_limits(keeper, Limits { lingering_days, unchecked_days })
   ShownLimits(db.limits_for(keeper))
+}
+
+// This is none if the range has been changed since the edit began.
+spec fn edited_range(bin: Bin, change: Edit<ShownRange>) -> Range? {
+  saved = ShownRange { range: bin.range, changes: bin.range_changes }
+  typed = change.over(saved) catch _ { return none }
+  typed.range
+}
+
+export mutation set_range(edit db: State, edit tx: Tx, change: Edit<ShownRange>) -> ShownRange {
+  spec was = (old db).saved_bin()
+  claim db.saved_bin()
+    == Bin { ..was, range: db.saved_bin().range, range_changes: db.saved_bin().range_changes }
+
+  // It saves what was typed, for a keeper who saw the latest change.
+  spec typed = edited_range(was, change)
+  claim succeeds == (old tx.role >= Role.keeper.rank() and typed is not none)
+  claim if succeeds { db.saved_bin().range == typed }
+
+  keeper = state.acting_keeper(tx).housemate
+  var bin = copy db.bin_for(keeper)
+  range = change.over(ShownRange(bin)).range
+  if range == bin.range { return ShownRange(bin) }
+
+  bin.range = range
+  bin.range_changes += 1
+  db.save_bin(keeper, edit tx, bin)
+  db.add_to_diary(keeper, edit tx, :set_range(range))
+  ShownRange(db.bin_for(keeper))
 }
 
 spec fn has_same_food(before: Bin, after: Bin) -> Bool {

@@ -1,11 +1,13 @@
 import tasks
 import test_tabs { css }
 import server/scenarios { becomes_true, kill, start, TestClient, wait }
+import ../share/cups { WeeklyAmount }
 import ./account { joined, signed_in }
 import ./board { headline, tags, tile }
 import ./checking { feeds, sees }
 import ./main { play }
 import ./people { invited, moved_in }
+import ./diary
 import ./feeding
 
 with scenarios
@@ -198,5 +200,97 @@ test "with an empty bin, the keeper is only told who is waiting" with test_tabs 
     expect tab.count(css(".alert")) == 0
     tab.click("Keeper")
     expect tab.is_visible("There's no food in the bin, so there's nothing to watch.")
+  })
+}
+
+// An edit that begins from the range as it is now.
+fn range_edit(keeper: TestClient, range: Range) -> Edit<ShownRange> {
+  shown = keeper.send(Server.keeping.overview()).range
+  Edit.of(shown, ShownRange { ..shown, range })
+}
+
+pub fn sets_range(keeper: TestClient, least: WeeklyAmount, most: WeeklyAmount? = none) {
+  _ = keeper.send(Server.keeping.set_range(range_edit(keeper, Range { least, most })))
+}
+
+test "the keeper sets the range, and the diary tells of each change" with test_tabs {
+  play(() => {
+    tab = signed_in("keeper").open_tab("/keeper")
+    expect tab.texts(css("option:checked")) == ["1 cup", "No most"]
+    tab.type("The least", "8 cups")
+    tab.type("The most", "6 cups")
+    tab.click("Save the range")
+    expect tab.is_visible("The most can't be below the least.")
+    for (least, most) in [("6 cups", "6 cups"), ("6 cups", "6 cups"), ("40 cups", "No most")] {
+      wait(1s)
+      tab.type("The least", least)
+      tab.type("The most", most)
+      tab.click("Save the range")
+    }
+
+    expect moved_in("Ann").open_tab("/diary").texts(css(".diary p")) == [
+      "Keeper set a week's food to a least of 40 cups and no most",
+      "Keeper set a week's food to a least of 6 cups and a most of 6 cups",
+    ]
+  })
+}
+
+test "a housemate's range is refused, and so is one that's backward or out of bounds" {
+  play(() => {
+    (keeper, ann) = (signed_in("keeper"), moved_in("Ann"))
+    sets_range(keeper, 12, 20)
+    expect ann.send(Server.keeping.set_range(range_edit(keeper, Range {}))) fails e
+      and e.kind is :forbidden
+    for (least, most, refusal) in [
+      (16, 12, "below the least."),
+      (1, 20, "Choose from 1 to 40 cups."),
+      (12, 81, "Choose from 1 to 40 cups."),
+    ] {
+      was = `{"range":{"least":12,"most":20},"changes":1}`
+      now = "\{\"range\":\{\"least\":{least},\"most\":{most}},\"changes\":1}"
+      body = "\{\"change\":\{\"was\":{was},\"now\":{now}}}"
+      expect keeper.post("/_calls/keeping/set_range", body).contains(refusal)
+    }
+
+    expect ann.send(Server.diary.latest()).map(entry => entry.event)
+      == [:set_range(Range { least: 12, most: 20 })]
+  })
+}
+
+test "a range is refused if another keeper has changed it meanwhile, even back again" {
+  play(() => {
+    (first, (second, _)) = (signed_in("keeper"), invited("Kim", :keeper))
+    late = range_edit(first, Range { least: 12 })
+    sets_range(second, 2, 20)
+    if each(false, true) { sets_range(second, 2) }
+    expect first.send(Server.keeping.set_range(late)) fails e and e.code == "changed_elsewhere"
+  })
+}
+
+test "a keeper's form shows another's range before it saves over it" with test_tabs {
+  play(() => {
+    (tab, (kim, _)) = (signed_in("keeper").open_tab("/keeper"), invited("Kim", :keeper))
+    tab.type("The least", "6 cups")
+    sets_range(kim, 2, 20)
+    wait(5s)
+    tab.click("Save the range")
+    expect kim.send(Server.keeping.overview()).range.range == Range { most: 20 }
+    wait(1s)
+    tab.click("Save the range")
+    expect kim.send(Server.keeping.overview()).range.range == Range { least: 12, most: 20 }
+  })
+}
+
+test "of two keepers who set the range at once, just one is saved" {
+  play(() => {
+    simulate(only: [], () => {
+      keepers = [signed_in("keeper"), invited("Kim", :keeper).0]
+      ranges = [Range { least: 12 }, Range { most: 20 }]
+      edits = ranges.map(range => range_edit(keepers[0], range))
+      replies = tasks.map_index(2, i => keepers[i].post_call(Server.keeping.set_range(edits[i])))
+      expect replies.count(reply => reply.status() == 200) == 1
+      expect keepers[0].send(Server.keeping.overview()).range.range
+        == ranges[if replies[0].status() == 200 { 0 } else { 1 }]
+    })
   })
 }

@@ -19,8 +19,8 @@ import ./people
 import ./routes
 import ./state { database }
 
-// By State.rules, neither the food nor the pause can change without a diary entry. So only these
-// can change them, and each claims what it leaves alone. Before you list another, have it claim
+// By State.rules, nothing in the bin but a claim can change without a diary entry. So only these
+// can change it, and each claims what it leaves alone. Before you list another, have it claim
 // that it neither lifts a pause nor reopens a corner.
 claim never uses state.State.add_to_diary except [
   checking.report,
@@ -28,6 +28,7 @@ claim never uses state.State.add_to_diary except [
   feeding.correct_amount,
   keeping.call_pause,
   keeping.lift_pause,
+  keeping.set_range,
 ]
 
 // The claims of these two are about what their caller sent, so other files may not call them. That

@@ -8,11 +8,27 @@ import ./state { Event }
 
 // Claims come and go without an entry.
 pub fn needs_entry(change: Change) -> Bool {
-  change.after.pause != change.before.pause or not leaves_meals(change)
+  change.after.pause != change.before.pause or not leaves_meals(change) or not leaves_range(change)
 }
 
-// Whether the event happened, and is all that happened to the meals and the pause.
+// Whether the event happened, and is all that happened, apart from claims.
 pub fn tells(change: Change, event: Event) -> Bool {
+  tells_of_meals_and_pause(change, event) and tells_of_range(change, event)
+}
+
+fn tells_of_range(change: Change, event: Event) -> Bool {
+  :set_range(range) = event else return leaves_range(change)
+  change.before.range != range
+    and change.after.range == range
+    and change.after.range_changes > change.before.range_changes
+}
+
+fn leaves_range(change: Change) -> Bool {
+  change.after.range == change.before.range
+    and change.after.range_changes == change.before.range_changes
+}
+
+fn tells_of_meals_and_pause(change: Change, event: Event) -> Bool {
   Change { before, after, user_id, now } = change
   leaves_pause = after.pause == before.pause
   match event {
@@ -39,6 +55,7 @@ pub fn tells(change: Change, event: Event) -> Bool {
         and leaves_meals(change)
     }
     :resumed => before.pause is not none and after.pause is none and leaves_meals(change)
+    :set_range(_) => leaves_pause and leaves_meals(change)
     :checked(_) => false  // Only old entries have this, which doesn't say which food it was.
   }
 }

@@ -10,7 +10,7 @@ import server/store
 import ../share/corners { Corner, Level }
 import ../share/cups { Amount }
 import ../share/joining { waiting_code }
-import ./bin { Bin, Meal, Reason, Scraps }
+import ./bin { Bin, Meal, Range, Reason, Scraps }
 import ./bin_rules { Change }
 import ./lid_check { Look }
 import ./record_rules
@@ -30,6 +30,7 @@ pub type Event =
   | resumed
   | corrected(Corner, Amount?)
   | checked([Level?; 4])  // a lid check that was saved before they said which food it was
+  | set_range(Range)
 
 pub data Entry { author_id: Text, time: Moment, event: Event }
 
@@ -102,6 +103,10 @@ pub State is saved_state.Stored {
       tx.keeps_rule("only a keeper sets the limits", is_keeper or limits == before.limits)
     proved require kept_limits
 
+    kept_range =
+      tx.keeps_rule("only a keeper sets the range", is_keeper or bin.range == before.bin.range)
+    proved require kept_range
+
     change = Change { before: before.bin, after: bin, user_id: tx.user_id, now: tx.now }
     kept_claims = tx.keeps_rule("nobody takes a corner that's claimed", change.respects_claims())
     proved require kept_claims
@@ -158,7 +163,7 @@ pub State is saved_state.Stored {
 
     new_entries = diary.total_change(before.diary, _ => 1)
     kept_telling = tx.keeps_rule(
-      "a change to the food or the pause gets one diary entry",
+      "any change to the bin but a claim gets one diary entry",
       new_entries == 1 or (new_entries == 0 and not record_rules.needs_entry(change)),
     )
     proved require kept_telling

@@ -237,13 +237,25 @@ test "only a keeper sets the limits" {
   expect broken_rule("bo", db => db.limits.lingering_days = 5) == "only a keeper sets the limits"
 }
 
-test "a change to the food or the pause gets one diary entry" {
-  rule = "a change to the food or the pause gets one diary entry"
+fn force_range(edit db: State) {
+  db.bin.range = Range { least: 12 }
+  db.bin.range_changes += 1
+}
+
+test "only a keeper sets the range" {
+  told = Event.set_range(Range { least: 12 })
+  expect broken_rule("kim", :keeper, told: told, db => force_range(edit db)) == ""
+  expect broken_rule("bo", told: told, db => force_range(edit db)) == "only a keeper sets the range"
+}
+
+test "any change to the bin but a claim gets one diary entry" {
+  rule = "any change to the bin but a claim gets one diary entry"
   expect broken_rule("kim", :keeper, flies(), db => db.bin.pause = none) == rule
   expect broken_rule("kim", :keeper, db => force_pause(edit db)) == rule
   expect broken_rule("bo", db => force_meal(edit db, never_fed, "bo")) == rule
   expect broken_rule("bo", db => force_sighting(edit db, :gone, "bo")) == rule
   expect broken_rule("ann", db => force_amount(edit db, 9)) == rule
+  expect broken_rule("kim", :keeper, db => force_range(edit db)) == rule
   expect broken_rule("bo", db => {
     for id in ["once", "twice"] { db.diary.put(id, entry_by("bo")) }
   }) == rule
@@ -260,6 +272,7 @@ test "the diary can't tell of something that didn't happen" {
     Event.corrected(:back_left, 4),
     Event.paused("Fruit flies"),
     Event.resumed,
+    Event.set_range(Range {}),
   )
   expect broken_rule("kim", :keeper, each(none, some(flies())), told, _ => {}) == untrue_entry
 }
@@ -298,6 +311,20 @@ test "a pause can't be lifted under an entry about something else" {
     == untrue_entry
   expect broken_rule("kim", :keeper, flies(), :corrected(:back_left, 9), db => {
     force_amount(edit db, 9)
+    db.bin.pause = none
+  }) == untrue_entry
+}
+
+test "a change of the range is told as it was, is counted, and changes nothing else" {
+  told = Event.set_range(Range { least: 12 })
+  for wrong in [Event.set_range(Range { least: 12, most: 20 }), entry_by("kim").event] {
+    expect broken_rule("kim", :keeper, told: wrong, db => force_range(edit db)) == untrue_entry
+  }
+
+  expect broken_rule("kim", :keeper, told: told, db => db.bin.range = Range { least: 12 })
+    == untrue_entry
+  expect broken_rule("kim", :keeper, flies(), told, db => {
+    force_range(edit db)
     db.bin.pause = none
   }) == untrue_entry
 }

@@ -2,7 +2,7 @@
 import editing { Draft }
 import widgets/toasts
 import ../../share/cups
-import ../../src/keeping { ShownLimits, WatchedCorner }
+import ../../src/keeping { ShownLimits, ShownRange, WatchedCorner }
 import ./drawings { Soil }
 import ./layout { Field, Shell }
 import ./pausing { PauseCard }
@@ -28,6 +28,7 @@ view KeeperScreen() at "/keeper" in Shell {
       </div>
       <div class="stack">
         <PauseCard current={@overview.pause}/>
+        <RangeForm saved={@overview.range}/>
         <LimitsForm limits={@overview.limits}/>
       </div>
     </div>
@@ -62,6 +63,38 @@ view WatchedCard(watched: WatchedCorner) {
       }
     </p>
   </article>
+}
+
+view RangeForm(saved: ShownRange) {
+  var draft = Draft.of(saved)
+
+  <form
+    class="card"
+    edits={edit @draft}
+    key={1}
+    on.submit={
+      await Server.keeping.set_range(form)
+      toasts.show("Saved.", kind: :success)
+    }
+  >
+    <h2>"A week's food"</h2>
+    <p class="muted">"It follows what the worms finish, within this range."</p>
+    <label>"The least" <select value={edit @draft.range.least}><WeeklyOptions/></select></label>
+    <label>
+      "The most"
+      <select value={edit @draft.range.most}>
+        <option value="">"No most"</option>
+        <WeeklyOptions/>
+      </select>
+    </label>
+    <div><button>"Save the range"</button></div>
+  </form>
+}
+
+view WeeklyOptions() {
+  for amount in cups.one_cup..=cups.largest_week {
+    <option value={amount}>{cups.text(amount)}</option>
+  }
 }
 
 view LimitsForm(limits: ShownLimits) {
