@@ -1,22 +1,25 @@
 // How much to suggest. The aim is to keep one week's food in the bin, so the amount grows when the
 // worms are quick, and shrinks when they're slow. Every amount here is in half cups.
 import ../share/cups { Amount, half_cup, largest_amount, one_cup }
-import ./bin { Bin, Meal, Patch }
+import ./bin { Bin, Meal, Patch, Range }
 
 const week_days = 7
 const recent_days = 21
 
-// With no history to go by, the worms still need something.
-const least_per_week = one_cup
-
-// What food counts as while it's in the bin, if nobody recorded its size.
+// What food counts as in the bin, and against the keeper's most, if nobody recorded its size.
 const unknown_amount = one_cup
 
+// What the keeper's most leaves, after all that was buried in the last seven days.
+pub data Allowance { most: Int, buried: Int, left: Int }
+
+// This has the figure after each step, so that the board can say which steps changed it.
 pub data Appetite {
   finished: Int,  // what has been seen gone recently
   days: Int,      // how long that took
+  average: Int,
   per_week: Int,
   uneaten: Int,
+  allowance: Allowance? = none,
   room: Int,
   suggested: Amount,
 }
@@ -31,12 +34,30 @@ pub spec fn is_right(appetite: Appetite, bin: Bin, meals: [Meal], now: Moment) -
   })
 
   first_burial = recent.map(meal => meal.buried_at).min() else now
+  topping_up = appetite.per_week - appetite.uneaten
   appetite.finished == recent.sum(meal => meal.amount else 0)
     and appetite.days == min(max((now - first_burial) / 24h, 7), 21)
-    and appetite.per_week == max(appetite.finished * 7 / appetite.days, 2)
+    and appetite.average == appetite.finished * 7 / appetite.days
+    and appetite.per_week
+      == (if bin.range.most is some(most) and appetite.average > most {
+        most
+      } else {
+        max(appetite.average, bin.range.least)
+      })
     and appetite.uneaten == bin.patches.sum(patch => left_of(patch.meal))
-    and appetite.room == max(appetite.per_week - appetite.uneaten, 0)
+    and appetite.allowance?.most == bin.range.most.map(most => Int(most))
+    and (if appetite.allowance is some(allowance) {
+      allowance.buried == last_seven_days(meals, now)
+        and allowance.left == max(allowance.most - allowance.buried, 0)
+        and appetite.room == max(min(topping_up, allowance.left), 0)
+    } else {
+      appetite.room == max(topping_up, 0)
+    })
     and appetite.suggested == min(max(appetite.room, 1), 40)
+}
+
+pub spec fn last_seven_days(meals: [Meal], now: Moment) -> Int {
+  meals.filter(meal => meal.buried_at > now - 24h * 7).sum(meal => meal.amount else 2)
 }
 
 spec fn left_of(last_meal: Meal?) -> Int {
@@ -56,15 +77,25 @@ pub fn estimate(bin: Bin, meals: [Meal], now: Moment) -> Appetite {
   finished = recent.sum(meal => meal.amount else 0)
   started = recent.map(meal => meal.buried_at).min() else now
   days = ((now - started) / 24h).clamp(week_days, recent_days)
-  advise(finished, days, bin.patches.sum(uneaten_part))
+  this_week = meals.filter(meal => meal.buried_at > now - 24h * week_days)
+  buried = this_week.sum(meal => meal.amount else unknown_amount)
+  advise(finished, days, bin.patches.sum(uneaten_part), buried, bin.range)
 }
 
 // The harm would be food that nobody measured making the worms look slower, or quicker.
 pub proof fn ignores_unmeasured_food(bin: Bin, meals: [Meal], now: Moment) {
   spec measured = meals.filter(meal => meal.amount is not none)
-  claim estimate(bin, meals, now) == estimate(bin, measured, now)
+  claim same_pace(estimate(bin, meals, now), estimate(bin, measured, now))
+  claim if bin.range.most is none { estimate(bin, meals, now) == estimate(bin, measured, now) }
 
   prove identical(counted(meals, now), counted(measured, now))
+}
+
+spec fn same_pace(a: Appetite, b: Appetite) -> Bool {
+  a.finished == b.finished
+    and a.days == b.days
+    and a.average == b.average
+    and a.per_week == b.per_week
 }
 
 // The meals that the average is taken over.
@@ -84,24 +115,25 @@ fn uneaten_part(patch: Patch) -> Size {
   }
 }
 
-fn advise(finished: Size, days: Int, uneaten: Size) -> Appetite {
+fn advise(finished: Size, days: Int, uneaten: Size, buried: Size, range: Range) -> Appetite {
   require week_days <= days <= recent_days
 
-  // It tops the bin up to a week's food, as far as one feeding can.
-  spec weeks_food = max(finished * 7 / days, one_cup)
-  claim result.suggested == min(max(weeks_food - uneaten, half_cup), largest_amount)
-
   // The harm would be overfeeding. Beyond a token half cup, it never fills the bin with more than
-  // the worms have really finished lately, or with more than one cup if that's next to nothing.
-  claim result.suggested == half_cup or result.suggested + uneaten <= max(finished, one_cup)
+  // the worms have really finished lately, or with more than the keeper's least if that's more.
+  claim result.suggested == half_cup or result.suggested + uneaten <= max(finished, range.least)
 
-  per_week = max(finished * week_days / days, least_per_week)
-  room = max(per_week - uneaten, 0)
+  average = finished * week_days / days
+  per_week = max(min(average, range.most else average), range.least)
+  allowance = range.most.map(most => Allowance { most, buried, left: max(most - buried, 0) })
+  shortfall = max(per_week - uneaten, 0)
+  room = min(shortfall, allowance?.left else shortfall)
   Appetite {
     finished,
     days,
+    average,
     per_week,
     uneaten,
+    allowance,
     room,
     suggested: room.clamp(half_cup, largest_amount),
   }

@@ -8,13 +8,20 @@ fn meal(half_cups: Amount?, buried: Int, seen: Int, level: Level = :gone) -> Mea
 
 test "a new bin starts with one cup" {
   expect estimate(Bin {}, [], day(0))
-    == Appetite { finished: 0, days: 7, per_week: 2, uneaten: 0, room: 2, suggested: 2 }
+    == Appetite { finished: 0, days: 7, average: 0, per_week: 2, uneaten: 0, room: 2, suggested: 2 }
 }
 
 test "three weeks are averaged, in any order, and earlier ones are forgotten" {
   meals = [meal(8, 20, 26), meal(40, 2, 9), meal(6, 5, 10), meal(10, 25, 30)]
-  expect estimate(Bin {}, meals, day(30))
-    == Appetite { finished: 24, days: 21, per_week: 8, uneaten: 0, room: 8, suggested: 8 }
+  expect estimate(Bin {}, meals, day(30)) == Appetite {
+    finished: 24,
+    days: 21,
+    average: 8,
+    per_week: 8,
+    uneaten: 0,
+    room: 8,
+    suggested: 8,
+  }
 }
 
 test "a young bin is averaged over its own days, but never over less than a week" {
@@ -34,18 +41,34 @@ test "what's left in the bin comes off: all that's untouched, and half that's pa
     ],
   }
 
-  expect estimate(bin, bin.meals(), day(5))
-    == Appetite { finished: 14, days: 7, per_week: 14, uneaten: 8, room: 6, suggested: 6 }
+  expect estimate(bin, bin.meals(), day(5)) == Appetite {
+    finished: 14,
+    days: 7,
+    average: 14,
+    per_week: 14,
+    uneaten: 8,
+    room: 6,
+    suggested: 6,
+  }
 }
 
 test "a bin that holds over a week's food has no room" {
-  expect advise(8, 7, 9).room == 0 and advise(8, 7, 9).suggested == half_cup
+  expect advise(8, 7, 9, 0, Range {}).room == 0
+    and advise(8, 7, 9, 0, Range {}).suggested == half_cup
 }
 
 test "the suggestion is one that can be recorded, however much they eat" {
-  expect advise(300, 7, 0).suggested == largest_amount
+  expect advise(300, 7, 0, 0, Range {}).suggested == largest_amount
 }
 
 test "a clock that has been set back doesn't inflate the suggestion" {
   expect estimate(Bin {}, [meal(6, 900, 903)], day(0)).suggested == 6
+}
+
+test "the last seven days count against the most, whatever became of the food" {
+  meals = [meal(40, 3, 4), meal(5, 4, 5), meal(none, 6, 7), meal(3, 9, 9, :partly_eaten)]
+  bin = Bin { range: Range { most: 20 } }
+  expect estimate(bin, meals, day(10)).allowance == Allowance { most: 20, buried: 10, left: 10 }
+  expect estimate(bin, meals, day(10) - 1ms).allowance
+    == Allowance { most: 20, buried: 50, left: 0 }
 }

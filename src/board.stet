@@ -59,6 +59,12 @@ export query status(user: User, db: State, now: Now) -> Board {
     appetite.is_right(result.appetite, saved, db.saved_meals_since(now - 24h * 21), now)
   }
 
+  // The harm would be a suggestion that takes the last seven days past the keeper's most.
+  claim if succeeds and saved.range.most is some(most) and result.appetite.suggested > 1 {
+    result.appetite.suggested + appetite.last_seven_days(db.saved_meals_since(now - 24h * 21), now)
+      <= most
+  }
+
   // A lid check sends back `closings` and the sighting's time, to say what its caller knew.
   claim if succeeds {
     result.corners.size == 4

@@ -5,6 +5,7 @@ import server/scenarios { wait }
 import ./account { signed_in }
 import ./checking { feeds, sees }
 import ./feeding
+import ./keeping { sets_range }
 import ./main { play }
 import ./people { moved_in }
 
@@ -17,6 +18,14 @@ pub fn tags(tab: BrowserTab) -> List<Text> { tab.texts(css(".corner .tag")) }
 pub fn tile(tab: BrowserTab, corner: Corner) -> List<Text> {
   tab.texts(css("[data-corner={corner.name}] p"))
 }
+
+// A week's food, what's still in the bin, and the room.
+pub fn figures(tab: BrowserTab) -> List<Text> { tab.texts(css(".appetite dd")) }
+
+pub fn advice(tab: BrowserTab) -> Text { tab.texts(css(".lead")).join(" ") }
+
+// What the board says has changed its figures.
+pub fn reasons(tab: BrowserTab) -> List<Text> { tab.texts(css(".reason")) }
 
 test "a new bin is hungry, and starts at the back left" with scenarios, test_tabs {
   play(() => {
@@ -65,11 +74,26 @@ test "a filed feeding counts for three weeks from when it was seen gone" with sc
     sees(ann, :back_left, :gone)
     feeds(ann, :back_left, 3)
     wait(24h * 21 - 1m)
-    expect ann.send(Server.board.status()).appetite
-      == Appetite { finished: 30, days: 21, per_week: 10, uneaten: 3, room: 7, suggested: 7 }
+    expect ann.send(Server.board.status()).appetite == Appetite {
+      finished: 30,
+      days: 21,
+      average: 10,
+      per_week: 10,
+      uneaten: 3,
+      room: 7,
+      suggested: 7,
+    }
+
     wait(2m)
-    expect ann.send(Server.board.status()).appetite
-      == Appetite { finished: 0, days: 7, per_week: 2, uneaten: 3, room: 0, suggested: 1 }
+    expect ann.send(Server.board.status()).appetite == Appetite {
+      finished: 0,
+      days: 7,
+      average: 0,
+      per_week: 2,
+      uneaten: 3,
+      room: 0,
+      suggested: 1,
+    }
   })
 }
 
@@ -101,6 +125,86 @@ test "food of unknown size is left out of the average, until it's given an amoun
     _ = ann.send(Server.feeding.correct_amount(:front_left, 1, Edit.of(none, 4)))
     tab.reload()
     expect tab.texts(css(".appetite dd"))[0] == "3 cups"
+  })
+}
+
+test "a week's food is raised to the keeper's least, and the board says so"
+    with scenarios, test_tabs {
+  play(() => {
+    tab = moved_in("Ann").open_tab("/")
+    expect tab.has_text(css(".appetite"), "seen gone lately, so start small.")
+    sets_range(signed_in("keeper"), 12, 20)
+    wait(5s)
+    expect figures(tab) == ["6 cups", "0 cups", "6 cups"]
+    expect advice(tab) == "Bury about 6 cups in the back left corner."
+    expect reasons(tab)
+      == ["Their average of 0 cups a week is raised to the keeper's least, 6 cups."]
+    expect not tab.has_text(css(".appetite"), "start small")
+  })
+}
+
+test "what was buried in the last seven days limits the room, even once it's gone"
+    with scenarios, test_tabs {
+  play(() => {
+    ann = moved_in("Ann")
+    sets_range(signed_in("keeper"), 12, 20)
+    feeds(ann, :back_left, 16)
+    wait(24h * 3)
+    sees(ann, :back_left, :gone)
+    tab = ann.open_tab("/")
+    expect figures(tab) == ["8 cups", "0 cups", "2 cups"]
+    expect advice(tab) == "Bury about 2 cups in the back right corner."
+    expect reasons(tab) == [
+      "The house has buried 8 cups in the last seven days, and the keeper's most is 10 cups. That leaves room for 2 cups.",
+    ]
+
+    tab.close()
+    feeds(ann, :back_right, 4)
+    wait(24h)
+    sees(ann, :back_right, :gone)
+    wait(24h * 3 - 1m)
+    later = ann.open_tab("/")
+    expect figures(later) == ["10 cups", "0 cups", "0 cups"]
+    expect advice(later)
+      == "The last seven days have used up the keeper's most. If it can't wait, bury just ½ cup in the front right corner."
+    expect reasons(later) == [
+      "The house has buried 10 cups in the last seven days, and the keeper's most is 10 cups. That leaves no room.",
+    ]
+
+    wait(2m)
+    expect advice(later) == "Bury about 8 cups in the front right corner."
+  })
+}
+
+test "a week's food is lowered to the keeper's most, and the board says so"
+    with scenarios, test_tabs {
+  play(() => {
+    ann = moved_in("Ann")
+    feeds(ann, :back_left, 40)
+    wait(24h * 8)
+    sees(ann, :back_left, :gone)
+    tab = ann.open_tab("/")
+    expect advice(tab) == "Bury about 17½ cups in the back right corner." and reasons(tab) == []
+
+    sets_range(signed_in("keeper"), 2, 20)
+    wait(5s)
+    expect advice(tab) == "Bury about 10 cups in the back right corner."
+    sees(ann, :front_left, :untouched)
+    wait(5s)
+    expect advice(tab) == "Bury about 9 cups in the back right corner."
+    expect reasons(tab)
+      == ["Their average of 17½ cups a week is lowered to the keeper's most, 10 cups."]
+  })
+}
+
+test "any amount may be recorded, even past the most" with scenarios, test_tabs {
+  play(() => {
+    ann = moved_in("Ann")
+    sets_range(signed_in("keeper"), 2, 2)
+    feeds(ann, :back_left, 40)
+    tab = ann.open_tab("/")
+    expect figures(tab) == ["1 cup", "20 cups", "0 cups"]
+    expect advice(tab).starts_with("They have a week's food already. If it can't wait")
   })
 }
 

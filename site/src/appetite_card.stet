@@ -1,6 +1,6 @@
 // Shows how the suggested amount was worked out.
 import ../../share/cups
-import ../../src/appetite { Appetite }
+import ../../src/appetite { Allowance, Appetite }
 
 pub view AppetiteCard(appetite: Appetite) {
   <div class="card stack appetite">
@@ -10,13 +10,39 @@ pub view AppetiteCard(appetite: Appetite) {
       <div><dt>"Still in the bin"</dt><dd>{cups.text(appetite.uneaten)}</dd></div>
       <div><dt>"Room for"</dt><dd>{cups.text(appetite.room)}</dd></div>
     </dl>
+    for reason in reasons(appetite) { <p class="reason">{reason}</p> }
     <p class="muted">
       if appetite.finished == 0 {
-        "No recorded feeding has been seen gone lately, so start small."
+        "No recorded feeding has been seen gone lately"
+        if appetite.per_week <= cups.one_cup { ", so start small." } else { "." }
       } else {
         "They finished {cups.text(appetite.finished)} in the last {appetite.days} days."
       }
       " The aim is to keep a week's food in the bin. What's partly eaten counts as half."
     </p>
   </div>
+}
+
+// A sentence for each thing that has changed the figures, in the order that they're applied.
+fn reasons(appetite: Appetite) -> List<Text> {
+  Appetite { average, per_week, uneaten, allowance, room, .. } = appetite
+  var said = List<Text>()
+  if per_week != average {
+    bound = if per_week > average {
+      "raised to the keeper's least"
+    } else {
+      "lowered to the keeper's most"
+    }
+
+    said.push("Their average of {cups.text(average)} a week is {bound}, {cups.text(per_week)}.")
+  }
+
+  if allowance is some(Allowance { most, buried, left }) and room < per_week - uneaten {
+    said.push(
+      "The house has buried {cups.text(buried)} in the last seven days, and the keeper's most is {cups.text(most)}. "
+        + if left == 0 { "That leaves no room." } else { "That leaves room for {cups.text(left)}." }
+    )
+  }
+
+  said
 }

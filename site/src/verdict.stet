@@ -67,7 +67,12 @@ view Invitation(corner: Corner, appetite: Appetite, lapsed_holder: Text?) {
   } else {
     <h1>"Not really, they're well fed"</h1>
     <p class="lead">
-      "They have a week's food already. If it can't wait, bury just " <strong>{@amount}</strong>
+      if appetite.uneaten >= appetite.per_week {
+        "They have a week's food already."
+      } else {
+        "The last seven days have used up the keeper's most."
+      }
+      " If it can't wait, bury just " <strong>{@amount}</strong>
       " in the " <strong>{corner.label}</strong> " corner."
     </p>
   }
