@@ -2,10 +2,11 @@ import tasks
 import test_tabs { css }
 import server/scenarios { becomes_true, kill, start, wait }
 import ./board { headline, tags, tile }
-import ./checking { sees }
+import ./checking { feeds, sees }
 import ./main { play }
 import ./people { moved_in }
-import ./account
+import ./keeping { sets_range }
+import ./account { signed_in }
 
 with scenarios
 
@@ -208,6 +209,24 @@ test "a reload puts the amount back to the one that's suggested" with test_tabs 
     wait(5s)
     tab.reload()
     expect tab.is_visible("I buried 1 cup") and tab.value("Cups buried") == "2"
+  })
+}
+
+test "an open form only drops its suggestion once that would go past the most" with test_tabs {
+  (bos_amount, picked, expected) =
+    each((8, "", "6 cups"), (9, "", "1½ cups"), (9, "7 cups", "7 cups"))
+  play(() => {
+    sets_range(signed_in("keeper"), 12, 20)
+    tab = moved_in("Ann").open_tab("/")
+    tab.click("Claim the back left corner")
+    if picked != "" { tab.type("Cups buried", picked) }
+    feeds(moved_in("Bo"), :back_right, bos_amount)
+    wait(5s)
+    expect tab.texts(css(".stepper option:checked")) == [expected]
+    expect tab.has_text(css(".verdict"), "The suggestion is down from 6 cups to 1½ cups")
+      == (bos_amount == 9)
+    tab.click("I buried {expected}")
+    expect tile(tab, :back_left)[0] == expected
   })
 }
 

@@ -3,12 +3,18 @@ import icons { Icon }
 import widgets/toasts
 import ../../share/corners { Corner }
 import ../../share/cups { Amount }
+import ../../src/appetite { Appetite }
 import ../../src/bin { Scraps }
 import ../../src/feeding
 import ./layout { Field }
 
-pub view FeedingForm(corner: Corner, suggested: Amount) {
-  var amount: Amount = suggested
+pub view FeedingForm(corner: Corner, appetite: Appetite) {
+  // They may have buried this already, so it stands unless it would now go past the keeper's most.
+  var first_suggested: Amount = appetite.suggested
+  var picked: Amount? = none
+  live is_past_most = appetite.allowance is some(allowance)
+    and @first_suggested > max(allowance.left, cups.half_cup)
+  live amount: Amount = @picked else if @is_past_most { appetite.suggested } else { @first_suggested }
 
   fn record(scraps: Scraps) {
     await Server.feeding.record(corner, @amount, scraps)
@@ -20,7 +26,12 @@ pub view FeedingForm(corner: Corner, suggested: Amount) {
 
   // allow(unchecked-edit): this adds a feeding, and its amount starts as a suggestion.
   <form on.submit={await record(form)}>
-    <AmountStepper amount={@amount} on.change={@amount = value}/>
+    if @is_past_most {
+      <p class="alert warning" role="status">
+        "The suggestion is down from {cups.text(@first_suggested)} to {cups.text(appetite.suggested)}, because of the keeper's most. If you've already buried more, say how much."
+      </p>
+    }
+    <AmountStepper amount={@amount} on.change={@picked = value}/>
     <Field
       label="What was it? (optional)"
       name="scraps"

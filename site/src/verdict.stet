@@ -32,7 +32,7 @@ pub view VerdictCard(status: Board) {
         lapsed_holder={status.corners[Int(corner)].lapsed_holder}
         key={corner}
       />
-      :yours(own) => <YourCorner own={own} suggested={status.appetite.suggested} key={own.corner}/>
+      :yours(own) => <YourCorner own={own} appetite={status.appetite} key={own.corner}/>
       :all_claimed => {
         <h1>"Someone's on it"</h1>
         <p class="lead">"Every open corner is claimed. Keep your scraps for now."</p>
@@ -90,7 +90,7 @@ view OthersFeeding(corners: [CornerStatus]) {
   }
 }
 
-view YourCorner(own: OwnClaim, suggested: cups.Amount) {
+view YourCorner(own: OwnClaim, appetite: Appetite) {
   if own.has_lapsed {
     <h1>"Did you feed the {own.corner.label} corner?"</h1>
     <p class="lead">"Your claim has lapsed, so someone else may take it."</p>
@@ -100,5 +100,5 @@ view YourCorner(own: OwnClaim, suggested: cups.Amount) {
       "It's held until {locale.moment_time(own.until)}. Bury your scraps, and say how much."
     </p>
   }
-  <FeedingForm corner={own.corner} suggested={suggested}/>
+  <FeedingForm corner={own.corner} appetite={appetite}/>
 }
