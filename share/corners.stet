@@ -12,7 +12,10 @@ pub table Level | label: Str     | title: Str {
   untouched     | "untouched"    | "Untouched"
   partly_eaten  | "partly eaten" | "Partly eaten"
   gone          | "gone"         | "Gone"
+  taken_out     | "taken out"    | "Taken out"
 }
+
+pub fn Level.has_food(self) -> Bool { self is :untouched | :partly_eaten }
 
 // Which food it is that someone sees in an open corner: its last feeding after all, or another.
 pub table Food | label: Str         | title: Str {

@@ -104,7 +104,7 @@ fieldset[name=code] { display: contents }
 
 /* The lid check */
 .lid-check { width: 100%; max-width: 52rem; margin-inline: auto }
-.choices { display: grid; grid-template-columns: repeat(3, 1fr); gap: 0.4rem; margin-top: auto; padding-top: 0.4rem }
+.choices { display: grid; grid-template-columns: repeat(auto-fit, minmax(4.5rem, 1fr)); gap: 0.4rem; margin-top: auto; padding-top: 0.4rem }
 .choices button { display: flex; flex-direction: column; align-self: stretch; gap: 0.1rem; height: auto; min-height: 2.75rem; padding: 0.4rem; overflow-wrap: normal }
 .choices .soil { flex: none; height: 2.6rem; min-height: 0 }
 .choices button[aria-pressed=true] { border-color: #c4e67c; background: #c4e67c2e; box-shadow: inset 0 0 0 2px #c4e67c; font-weight: 650 }

@@ -43,8 +43,8 @@ pub fn State.save_bin(edit self, _actor: Housemate, edit tx: saved_state.Tx, tak
   for corner in Corner.all {
     meal = @bin.patch(corner).meal else continue
     if bin.patch(corner).meal_number() == meal.number { continue }
-    finished_at = meal.finished_at() else panic("only a finished meal is replaced")
-    @past_meals.insert((finished_at, tx.new_id()), CornerMeal { corner, meal })
+    ended_at = meal.ended_at() else panic("only a meal that has left the bin is replaced")
+    @past_meals.insert((ended_at, tx.new_id()), CornerMeal { corner, meal })
   }
 
   @bin = bin
@@ -64,7 +64,7 @@ pub fn State.meal_to_correct(self, actor: Housemate, corner: Corner, number: Int
   meal
 }
 
-// Each corner's last meal, and every earlier one that was finished at `since` or later.
+// Each corner's last meal, and every earlier one that left the bin at `since` or later.
 pub fn State.meals_since(self, _viewer: Housemate, since: Moment) -> List<Meal> {
   claim identical(result, @saved_meals_since(since))
 
@@ -139,7 +139,7 @@ pub fn State.forget_invitee(edit self, _keeper: Keeper, invitee_id: Str) {
 pub spec fn State.saved_bin(self) -> Bin { @bin }
 pub spec fn State.saved_limits(self) -> Limits { @limits }
 
-// State.rules has each meal filed under the time that it was seen gone.
+// State.rules has each meal filed under the time that it left the bin.
 pub spec fn State.saved_meals_since(self, since: Moment) -> [Meal] {
   @bin.patches.filter_map(patch => patch.meal)
     + @past_meals.entries().filter(row => row.0.0 >= since).map(row => row.1.meal)

@@ -24,7 +24,7 @@ pub data Appetite {
   suggested: Amount,
 }
 
-// Only the meals that were finished after this have any effect.
+// Only the meals that were still in the bin after this have any effect.
 pub fn recent_since(now: Moment) -> Moment { now - 24h * recent_days }
 
 // The rule in NOTES.md, with its own numbers.
@@ -64,7 +64,7 @@ spec fn left_of(last_meal: Meal?) -> Int {
   meal = last_meal else return 0
   buried: Int = meal.amount else 2
   match meal.sighting?.level {
-    some(:gone) => 0
+    some(:gone | :taken_out) => 0
     some(:partly_eaten) => (buried + 1) / 2
     else => buried
   }
@@ -91,6 +91,14 @@ pub proof fn ignores_unmeasured_food(bin: Bin, meals: [Meal], now: Moment) {
   prove identical(counted(meals, now), counted(measured, now))
 }
 
+// Another would be food that was dug out counting as eaten, or its days counting against them.
+pub proof fn ignores_food_taken_out(bin: Bin, meals: [Meal], now: Moment) {
+  spec others = meals.filter(meal => meal.sighting?.level != :taken_out)
+  claim same_pace(estimate(bin, meals, now), estimate(bin, others, now))
+
+  prove identical(counted(meals, now), counted(others, now))
+}
+
 spec fn same_pace(a: Appetite, b: Appetite) -> Bool {
   a.finished == b.finished
     and a.days == b.days
@@ -111,7 +119,7 @@ fn uneaten_part(patch: Patch) -> Size {
   match meal.level() {
     :untouched => amount
     :partly_eaten => amount.ceil_div(2)
-    :gone => 0
+    :gone | :taken_out => 0
   }
 }
 

@@ -38,6 +38,18 @@ pub fn Meal.finished_at(self) -> Moment? {
   if sighting.level is :gone { sighting.seen_at } else { none }
 }
 
+// When it left the bin, whether it was eaten or taken out.
+pub fn Meal.ended_at(self) -> Moment? {
+  claim if @sighting?.level is some(:gone | :taken_out) {
+    result == @sighting?.seen_at
+  } else {
+    result is none
+  }
+
+  sighting = try @sighting
+  if sighting.level.has_food() { none } else { sighting.seen_at }
+}
+
 // Someone's claim on a corner. It's kept once it has lapsed, so that they can be reminded of it.
 pub data Hold { holder_id: Text, until: Moment }
 
@@ -55,9 +67,9 @@ pub fn Patch.meal_number(self) -> Int { @meal?.number else 0 }
 
 pub fn Patch.is_open(self) -> Bool {
   // The rules and the code both call this, so only this claim would notice a mistake in it.
-  claim result == (@meal is none or @meal?.sighting?.level == :gone)
+  claim result == (@meal is none or @meal?.sighting?.level is some(:gone | :taken_out))
 
-  if @meal is some(meal) { meal.level() is :gone } else { true }
+  if @meal is some(meal) { not meal.level().has_food() } else { true }
 }
 
 pub fn Patch.is_held(self, now: Moment) -> Bool { @hold is some(hold) and now < hold.until }

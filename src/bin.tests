@@ -13,6 +13,11 @@ test "the open corner that was fed longest ago comes next, and not an older one 
   expect Bin { patches }.next_corner(day(20)) == :front_left
 }
 
+test "a corner whose food was taken out keeps its turn" {
+  patches = [fed_on(3, :gone), fed_on(2, :taken_out), fed_on(4, :gone), fed_on(5, :taken_out)]
+  expect Bin { patches }.next_corner(day(20)) == :back_right
+}
+
 test "a corner that has never been fed comes first" {
   patches = [fed_on(-9, :gone), fed_on(1, :gone), Patch {}, fed_on(5, :gone)]
   expect Bin { patches }.next_corner(day(20)) == :front_right

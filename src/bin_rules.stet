@@ -66,8 +66,12 @@ pub fn Change.keeps_meals(self, is_keeper: Bool) -> Bool {
 // Nothing here depends on how much time has passed.
 pub fn Change.reopens_only_when_seen(self) -> Bool {
   seen_gone = Sighting { level: :gone, reporter_id: @user_id, seen_at: @now }
+  taken_out = Sighting { ..seen_gone, level: :taken_out }
   @in_every_corner((before, after) => {
-    before.is_open() or not after.is_open() or after.meal?.sighting == seen_gone
+    before.is_open()
+      or not after.is_open()
+      or after.meal?.sighting == seen_gone
+      or after.meal?.sighting == taken_out
   })
 }
 

@@ -9,11 +9,12 @@ import ./state { State }
 export mutation report(edit db: State, edit tx: Tx, findings: Findings) {
   spec was = (old db).saved_bin()
 
-  // The harm would be a corner that reopens though the caller didn't say that this food is gone.
+  // The harm would be a corner that reopens though the caller didn't say that this food is gone,
+  // or was taken out.
   claim every corner: Corner {
     if not was.patch(corner).is_open() and db.saved_bin().patch(corner).is_open() {
       findings[Int(corner)] is some(finding)
-        and finding.level is :gone
+        and finding.level is :gone | :taken_out
         and finding.closings == was.patch(corner).closings
     }
   }
@@ -29,21 +30,24 @@ export mutation report(edit db: State, edit tx: Tx, findings: Findings) {
 
   claim db.saved_bin().pause == was.pause
 
-  // Each corner ends up as it was reported, and one that was left out is left alone.
+  // Each corner ends up as it was reported, and one that was left out is left alone. So is an
+  // open one that's reported gone, which keeps food that was taken out from counting as eaten.
   claim if succeeds {
     every corner: Corner {
       match findings[Int(corner)] {
+        some(finding) if finding.level is :gone and was.patch(corner).is_open() =>
+          db.saved_bin().patch(corner) == was.patch(corner)
         some(finding) => (db.saved_bin().patch(corner).meal?.level() else :gone) == finding.level
         none => db.saved_bin().patch(corner) == was.patch(corner)
       }
     }
   }
 
-  // Another would be a guess at which food is in an open corner. A finished feeding comes back only
-  // if the caller says that it's the one, and is replaced only if they say that it isn't.
+  // Another would be a guess at which food is in an open corner. A feeding that ended comes back
+  // only if the caller says that it's the one, and is replaced only if they say that it isn't.
   claim every corner: Corner {
     if was.patch(corner).meal is some(last)
-        and last.finished_at() is not none
+        and last.ended_at() is not none
         and db.saved_bin().patch(corner).meal != last {
       findings[Int(corner)]?.food
         == if db.saved_bin().patch(corner).meal?.number == last.number { :earlier } else { :new }
@@ -51,11 +55,11 @@ export mutation report(edit db: State, edit tx: Tx, findings: Findings) {
   }
 
   // The earlier food is back as it was buried, and isn't finished. New food is dated now, and has
-  // no size. By State.rules, the feeding that it replaces is filed as finished.
+  // no size. By State.rules, the feeding that it replaces is filed as it was.
   claim every corner: Corner {
     if was.patch(corner).is_open() and not db.saved_bin().patch(corner).is_open() {
       db.saved_bin().patch(corner).meal is some(meal)
-        and meal.finished_at() is none
+        and meal.ended_at() is none
         and (if was.patch(corner).meal is some(last) and findings[Int(corner)]?.food == :earlier {
           meal == Meal { ..last, sighting: meal.sighting }
         } else {
@@ -66,7 +70,7 @@ export mutation report(edit db: State, edit tx: Tx, findings: Findings) {
 
   // A housemate's check is only refused if it's empty, was made before its corner last closed,
   // disagrees with a report that they hadn't seen, finds food in a corner that someone else holds,
-  // or doesn't say which food is in an open corner that has had a feeding.
+  // takes food out of an open corner, or doesn't say which food is in one that has had a feeding.
   claim succeeds
     == (old tx.role >= Role.housemate.rank()
       and (any corner: Corner { findings[Int(corner)] is not none })
@@ -78,7 +82,8 @@ export mutation report(edit db: State, edit tx: Tx, findings: Findings) {
               or finding.level == latest.level)
             and (finding.level is :gone
               or not was.patch(corner).is_open()
-              or (not was.patch(corner).is_held_by_another(old tx.user_id, old tx.now)
+              or (finding.level is not :taken_out
+                and not was.patch(corner).is_held_by_another(old tx.user_id, old tx.now)
                 and (was.patch(corner).meal is none or finding.food is not none)))
         }
       }))

@@ -3,7 +3,7 @@ import test_tabs { browser_only, BrowserTab, css }
 import server/scenarios { becomes_true, TestClient, wait }
 import ../share/corners { Corner, Food, Level }
 import ./account { signed_in }
-import ./board { headline, tags, tile }
+import ./board { advice, figures, headline, tags, tile }
 import ./feeding
 import ./history
 import ./keeping { seen_pause }
@@ -109,7 +109,7 @@ test "food that's reported late doesn't come back once it has been seen gone" wi
 }
 
 test "a choice is only taken back if a newer report disagrees with it" with test_tabs {
-  (chosen, newer) = (Level.all[each(0..3)], Level.all[each(0..3)])
+  (chosen, newer) = (Level.all[each(0..3)], Level.all[each(0..4)])
   play(() => {
     (ann, bo) = (moved_in("Ann"), moved_in("Bo"))
     feeds(ann, :back_left)
@@ -124,11 +124,12 @@ test "a choice is only taken back if a newer report disagrees with it" with test
     if chosen != newer {
       expect tab.has_text(css("main"), "has been reported {newer.label} since you looked.")
       tab.click(choice)
-      if newer is :gone { tab.click("Back left: Earlier food") }
+      if chosen.has_food() and not newer.has_food() { tab.click("Back left: Earlier food") }
       tab.click("Save what I saw")
     }
 
-    expect tab.address() == "/" and drawn_level(tab, :back_left) == chosen.name
+    saved = if chosen is :gone and newer is :taken_out { newer } else { chosen }
+    expect tab.address() == "/" and drawn_level(tab, :back_left) == saved.name
   })
 }
 
@@ -149,9 +150,10 @@ test "a choice that's out of date can be left out, and the others saved" with te
 }
 
 test "of two who disagree at once, one is saved and the other is told" {
+  other = each(Level.partly_eaten, Level.taken_out)
   play(() => {
     simulate(only: [], () => {
-      (house, levels) = (["Ann", "Bo"].map(moved_in), [Level.gone, Level.partly_eaten])
+      (house, levels) = (["Ann", "Bo"].map(moved_in), [Level.gone, other])
       feeds(house[0], :back_left)
       replies = tasks.map_index(2, i => {
         finding = Finding { level: levels[i], closings: 1 }
@@ -376,6 +378,88 @@ test "of two who answer differently at once, just one is saved" {
       expect house[0].send(Server.history.feedings()).map(row => row.was_found)
         == if replies[0].status() == 200 { [false] } else { [false, true] }
     })
+  })
+}
+
+test "food that's taken out reopens its corner, isn't eaten, and can come back" with test_tabs {
+  play(() => {
+    ann = moved_in("Ann")
+    feeds(ann, :back_left, 20)
+    wait(24h * 7)
+    feeds(ann, :back_right, 6)
+    wait(24h * 5)
+    tab = ann.open_tab("/check")
+    expect Corner.all.map(corner => tab.is_visible("{corner.title}: Taken out"))
+      == [true, true, false, false]
+    tab.click("Back left: Taken out")
+    tab.click("Back right: Gone")
+    tab.click("Save what I saw")
+    expect tab.texts(css(".diary p"))[0]
+      == "Ann checked the bin: back left taken out, back right gone"
+    expect signed_in("keeper").send(Server.keeping.overview()).corners.is_empty()
+
+    for _ in 0..2 {
+      tab.visit("/")
+      expect tags(tab) == ["Open", "Open", "Feed next", "Open"]
+      expect tile(tab, :back_left) == ["Fed by Ann, 12 days ago", "Taken out by Ann, now"]
+      expect figures(tab) == ["3 cups", "0 cups", "3 cups"]
+      expect advice(tab) == "Bury about 3 cups in the front right corner."
+      tab.click("History")
+      expect tab.texts(css("tbody tr"))[1]
+        == "Mar 1, 2027 Back left Ann 10 cups Taken out after 12 days"
+      expect tab.texts(css(".bar.buried span")) == ["10", "3"]
+      expect tab.texts(css(".bar.finished span")) == ["3"]
+      sees(ann, :back_left, :gone)
+    }
+
+    tab.click("Lid check")
+    expect not tab.is_visible("Back left: Taken out")
+    tab.click("Back left: Untouched")
+    tab.click("Back left: Earlier food")
+    tab.click("Save what I saw")
+    expect figures(tab) == ["3 cups", "10 cups", "0 cups"]
+    expect advice(tab).ends_with("bury just ½ cup in the front right corner.")
+    expect signed_in("keeper").open_tab("/").has_text(css(".alert"), "Lingering: back left.")
+  })
+}
+
+test "a gone is refused after a taken out, until its reporter has looked again" with test_tabs {
+  play(() => {
+    (ann, bo) = (moved_in("Ann"), moved_in("Bo"))
+    feeds(ann, :back_left)
+    tab = bo.open_tab("/check")
+    tab.click("Back left: Gone")
+    sees(ann, :back_left, :taken_out)
+    tab.click("Save what I saw")
+    expect tab.has_text(css("main"), "has been reported taken out since you looked.")
+    wait(5s)
+    tab.click("Back left: Gone")
+    tab.click("Save what I saw")
+    tab.click("History")
+    expect tab.texts(css("tbody .badge")) == ["Taken out within a day"]
+  })
+}
+
+test "a taken out is refused once its corner has reopened, and can be left out" with test_tabs {
+  (newer, caution) = each(
+    (Level.gone, "Someone has seen something else here"),
+    (Level.taken_out, "Someone else has already said that this was taken out."),
+  )
+  play(() => {
+    (ann, bo) = (moved_in("Ann"), moved_in("Bo"))
+    feeds(ann, :back_left)
+    feeds(ann, :back_right)
+    tab = bo.open_tab("/check")
+    tab.click("Back left: Taken out")
+    tab.click("Back right: Gone")
+    sees(ann, :back_left, newer)
+    wait(5s)
+    tab.click("Save what I saw")
+    expect tab.address() == "/check" and tab.has_text(css(".caution"), caution)
+    tab.click("Leave it out: back left")
+    tab.click("Save what I saw")
+    expect [Corner.back_left, :back_right].map(corner => drawn_level(tab, corner))
+      == [newer.name, "gone"]
   })
 }
 

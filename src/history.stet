@@ -17,7 +17,7 @@ pub data Feeding {
   amount: Amount?,
   scraps: Text,
   level: Level?,     // none until someone has looked
-  days_taken: Int?,  // to the nearest day, once it's gone
+  days_taken: Int?,  // to the nearest day, once it's gone or taken out
   may_correct: Bool,
 }
 
@@ -36,7 +36,7 @@ export query feedings(user: User, db: State) -> List<Feeding> {
     amount: meal.amount,
     scraps: meal.scraps,
     level: meal.sighting?.level,
-    days_taken: meal.finished_at().map(time => (time - meal.buried_at + 12h) / 24h),
+    days_taken: meal.ended_at().map(time => (time - meal.buried_at + 12h) / 24h),
     may_correct: may_correct(db, viewer, corner, meal),
   })
 }

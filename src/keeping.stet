@@ -55,7 +55,7 @@ export query overview(user: User, db: State, now: Now) -> Overview {
   var corners = List<WatchedCorner>()
   for corner in Corner.all {
     meal = bin.patch(corner).meal else continue
-    if meal.level() is :gone { continue }
+    if not meal.level().has_food() { continue }
     shown = board.shown_meal(db, meal, now)
     corners.push(WatchedCorner { corner, meal: shown, watch: watch.assess(meal, limits, now) })
   }

@@ -26,7 +26,7 @@ pub fn looks(bin: Bin, findings: Findings) -> [Look?; 4] {
 
 fn look(patch: Patch, reported: Finding?) -> Look? {
   Finding { level, food, .. } = try reported
-  if level is :gone or not patch.is_open() { return Look { level } }
+  if not level.has_food() or not patch.is_open() { return Look { level } }
   Look { level, food: if patch.meal is none { :new } else { food } }
 }
 
@@ -45,7 +45,7 @@ fn report(edit patch: Patch, corner: Corner, finding: Finding, reporter_id: Str,
   // A report from before the corner last closed changes nothing. Any other leaves it as it was
   // seen.
   claim if finding.closings != old patch.closings { fails and patch == old patch }
-  claim if succeeds { patch.is_open() == (finding.level is :gone) }
+  claim if succeeds { patch.is_open() == (finding.level is :gone | :taken_out) }
 
   // Whoever is up to date, and sees that the food is gone, can always reopen the corner.
   spec is_up_to_date = finding.closings == old patch.closings
@@ -60,7 +60,8 @@ fn report(edit patch: Patch, corner: Corner, finding: Finding, reporter_id: Str,
         or finding.level == latest.level)
       and (finding.level is :gone
         or not (old patch).is_open()
-        or (not (old patch).is_held_by_another(reporter_id, now)
+        or (finding.level is not :taken_out
+          and not (old patch).is_held_by_another(reporter_id, now)
           and ((old patch).meal is none or finding.food is not none))))
 
   if finding.closings != patch.closings {
@@ -79,6 +80,8 @@ fn report(edit patch: Patch, corner: Corner, finding: Finding, reporter_id: Str,
   sighting = Sighting { level: finding.level, reporter_id, seen_at: now }
   if not patch.is_open() {
     if edit patch.meal is some(meal) { meal.sighting = sighting }
+  } else if finding.level is :taken_out {
+    fail calls.invalid("The {corner.label} corner has no food to take out, so leave that one out.")
   } else if finding.level is not :gone {
     if patch.is_held_by_another(reporter_id, now) {
       fail calls.invalid("Someone is feeding the {corner.label} corner, so leave that one out.")

@@ -8,15 +8,26 @@ fn reported(before: Patch, level: Level, now: Moment, food: Food? = none) -> Pat
   patch
 }
 
-test "only a report of gone reopens a corner" {
-  level = each(Level.untouched, Level.partly_eaten, Level.gone)
+test "only a report of gone or taken out reopens a corner" {
+  level = each(Level.untouched, Level.partly_eaten, Level.gone, Level.taken_out)
   after = reported(fed_on(1, :partly_eaten), level, day(400))
-  expect after.is_open() == (level is :gone) and after.meal?.buried_at == day(1)
+  expect after.is_open() == (level is :gone | :taken_out) and after.meal?.buried_at == day(1)
 }
 
 test "food is finished when it's first seen gone, and not again at each later look" {
   expect reported(fed_on(1, :gone), :gone, day(9)) == fed_on(1, :gone)
   expect reported(Patch {}, :gone, day(9)) == Patch {}
+}
+
+test "food that was taken out isn't finished, even once its corner is reported gone" {
+  after = reported(reported(fed_on(1, :partly_eaten), :taken_out, day(3)), :gone, day(4))
+  expect after.meal?.ended_at() == day(3) and after.meal?.finished_at() is none
+}
+
+test "nothing can be taken out of an open corner" {
+  patch = each(Patch {}, fed_on(1, :gone), fed_on(1, :taken_out))
+  food: Food? = each(none, some(Food.earlier), some(Food.new))
+  expect reported(patch, :taken_out, day(3), food) fails e and e.message.contains("no food to take")
 }
 
 test "the earlier food is back as it was buried, whenever it's seen" (later: Moment) {

@@ -71,6 +71,7 @@ fn was_seen(change: Change, corner: Corner, reported: Look?) -> Bool {
   (before, after) = (change.before.patch(corner), change.after.patch(corner))
   Look { level, food } = reported else return after.meal == before.meal
   if before.is_open() and level is :gone { return after.meal == before.meal and food is none }
+  if before.is_open() and level is :taken_out { return false }
 
   meal = after.meal else return false
   if meal.sighting != Sighting { level, reporter_id: change.user_id, seen_at: change.now } {

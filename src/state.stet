@@ -41,7 +41,7 @@ pub type State {
   bin: Bin = Bin {},
   limits: Limits = Limits {},
 
-  // The meals that newer ones have replaced, by when they were finished and then by an id.
+  // The meals that newer ones have replaced, by when they left the bin and then by an id.
   past_meals: store.Table<(Moment, Text), CornerMeal> = store.Table(),
   diary: store.Table<Text, Entry> = store.Table(),  // by id, and so oldest first
 
@@ -128,7 +128,7 @@ pub State is saved_state.Stored {
     proved require kept_resting
 
     kept_reopening = tx.keeps_rule(
-      "a corner reopens only when someone sees that its food is gone",
+      "a corner reopens only when someone sees that its food is gone, or takes it out",
       change.reopens_only_when_seen(),
     )
     proved require kept_reopening
@@ -172,7 +172,7 @@ pub State is saved_state.Stored {
     is_real = past_meals.all_changes(before.past_meals, ((time, _), _, added) => {
       added is some(filed)
         and record_rules.replaced_meal(change, filed.corner) == filed.meal
-        and filed.meal.finished_at() == time
+        and filed.meal.ended_at() == time
     })
 
     kept_filing = tx.keeps_rule("only a replaced meal is filed, and as it was", is_real)

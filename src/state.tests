@@ -115,11 +115,11 @@ test "only an open corner is fed" {
   expect broken_rule("bo", :keeper, db => db.bin.patches[has_food].meal = none) == rule
 }
 
-test "a corner reopens only when someone sees that its food is gone" {
-  rule = "a corner reopens only"
-  expect broken_rule("bo", told: sight_of(:gone), db => force_sighting(edit db, :gone, "bo")) == ""
-  expect broken_rule("bo", :keeper, db => force_sighting(edit db, :gone, "cy")).contains(rule)
-  expect broken_rule("bo", db => force_sighting(edit db, :gone, "bo", day(3))).contains(rule)
+test "a corner reopens only when someone sees that its food is gone, or takes it out" {
+  (rule, level) = ("a corner reopens only", each(Level.gone, Level.taken_out))
+  expect broken_rule("bo", told: sight_of(level), db => force_sighting(edit db, level, "bo")) == ""
+  expect broken_rule("bo", :keeper, db => force_sighting(edit db, level, "cy")).contains(rule)
+  expect broken_rule("bo", db => force_sighting(edit db, level, "bo", day(3))).contains(rule)
 }
 
 test "only its feeder or a keeper corrects a meal, and only its amount" {
@@ -383,6 +383,18 @@ test "the diary says which food was seen in an open corner, and only there" {
     told: :looked([none, none, none, Look { level: :gone, food: said }]),
     _ => {},
   ) == if said is none { "" } else { untrue_entry }
+}
+
+test "food that has left the bin can't be changed between gone and taken out" {
+  (was, level) = each((Level.gone, Level.taken_out), (Level.taken_out, Level.gone))
+  var before = sample_state(), tx = saved_state.fake_tx("bo", today(), Role.housemate.rank())
+  before.bin.patches[has_food] = fed_on(1, was)
+  var after = copy before
+  force_sighting(edit after, level, "bo")
+  event = Event.looked([Look { level, food: each(none, some(Food.earlier)) }, none, none, none])
+  after.diary.insert("told", Entry { ..entry_by("bo"), event })
+  saved_state.run_rules(before, after, edit tx)
+  expect tx.broken_rule is some(rule) and "{rule.text()}" == untrue_entry
 }
 
 test "a lid check can't be written in the old way" {

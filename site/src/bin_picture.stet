@@ -62,7 +62,7 @@ pub fn lapse_notice(holder: Str) -> Text {
 
 pub view MealFacts(last_meal: ShownMeal?) {
   if last_meal is some(meal) {
-    if meal.sighting?.level != :gone {
+    if (meal.sighting?.level else :untouched).has_food() {
       <p><strong>{cups.describe(meal.amount, meal.scraps)}</strong></p>
     }
     <p class="faint">
@@ -71,7 +71,11 @@ pub view MealFacts(last_meal: ShownMeal?) {
     </p>
     if meal.sighting is some(sighting) {
       <p class="faint">
-        "{sighting.reporter} saw it {sighting.level.label}, "
+        if sighting.level is :taken_out {
+          "Taken out by {sighting.reporter}, "
+        } else {
+          "{sighting.reporter} saw it {sighting.level.label}, "
+        }
         <Age since={sighting.seen_at} days={sighting.age_days}/>
       </p>
     }

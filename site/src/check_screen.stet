@@ -46,7 +46,8 @@ view CornerChoices(status: CornerStatus, edit finding: Finding?) {
     and @latest is some(report)
     and report.seen_at != chosen.last_report_at
     and report.level != chosen.level
-  live is_out_of_date = @has_new_food or @is_contradicted
+  live has_none_to_take = @finding?.level == :taken_out and not status.level.has_food()
+  live is_out_of_date = @has_new_food or @is_contradicted or @has_none_to_take
   live chosen_level: Level? = if @is_out_of_date { none } else { @finding?.level }
 
   // Pressing the chosen one again leaves the corner out.
@@ -71,8 +72,10 @@ view CornerChoices(status: CornerStatus, edit finding: Finding?) {
       <p class="caution" role="status">
         if @has_new_food {
           "There's new food here since you chose. Look again."
-        } else {
+        } else if @is_contradicted {
           "Someone has seen something else here since you chose. Look again."
+        } else {
+          "Someone else has already said that this was taken out."
         }
       </p>
       <button
@@ -85,7 +88,7 @@ view CornerChoices(status: CornerStatus, edit finding: Finding?) {
       </button>
     }
     <div class="choices" role="group" aria-label={status.corner.title}>
-      for level in Level.all {
+      for level in Level.all if level is not :taken_out or status.level.has_food() {
         <button
           type="button"
           aria-label="{status.corner.title}: {level.title}"
@@ -98,7 +101,7 @@ view CornerChoices(status: CornerStatus, edit finding: Finding?) {
       }
     </div>
     if @chosen_level is some(:untouched | :partly_eaten)
-        and status.level is :gone
+        and not status.level.has_food()
         and status.meal is some(earlier) {
       <WhichFood
         corner={status.corner}

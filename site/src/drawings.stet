@@ -1,7 +1,8 @@
 // Pictures that only repeat what the words beside them say, so screen readers skip them.
 import ../../share/corners { Level }
 
-// A patch of bedding. It has a heap of scraps, or a few with worms at work, or just a worm.
+// A patch of bedding. It has a heap of scraps, or a few with worms at work, just a worm, or the
+// hole that food was dug out of.
 pub view Soil(level: Level) {
   <svg class="soil" viewBox="0 0 160 64" aria-hidden="true" data-level={level.name}>
     match level {
@@ -22,6 +23,10 @@ pub view Soil(level: Level) {
         <path class="little-worm" d="M142 40q-7 13-14 3t-15-1"/>
       }
       :gone => <path class="little-worm" d="M54 36q8-15 17-2t18 0 17-4"/>
+      :taken_out => {
+        <ellipse cx="72" cy="42" rx="34" ry="12" fill="#1c130e" stroke="#7a5a43" stroke-width="3"/>
+        <Trowel/>
+      }
     }
   </svg>
 }
@@ -58,6 +63,13 @@ view Carrot(x: Int, y: Int, turn: Int) {
     d="M-13-6l28 6l-28 6q-5-6 0-12z"
     fill="#ee8f3b"
   />
+}
+
+view Trowel() {
+  <g transform="translate(100 26) rotate(-35)">
+    <path d="M-26 0q10-12 28-9v18q-18 3-28-9z" fill="#c9d1d6"/>
+    <path d="M4 0h22" stroke="#d9a066" stroke-width="6" stroke-linecap="round"/>
+  </g>
 }
 
 view Crumbs() {

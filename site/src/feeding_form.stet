@@ -12,9 +12,10 @@ pub view FeedingForm(corner: Corner, appetite: Appetite) {
   // They may have buried this already, so it stands unless it would now go past the keeper's most.
   var first_suggested: Amount = appetite.suggested
   var picked: Amount? = none
-  live is_past_most = appetite.allowance is some(allowance)
-    and @first_suggested > max(allowance.left, cups.half_cup)
-  live amount: Amount = @picked else if @is_past_most { appetite.suggested } else { @first_suggested }
+  live is_past_most =
+    appetite.allowance is some(allowance) and @first_suggested > max(allowance.left, cups.half_cup)
+  live amount: Amount = @picked
+    else if @is_past_most { appetite.suggested } else { @first_suggested }
 
   fn record(scraps: Scraps) {
     await Server.feeding.record(corner, @amount, scraps)

@@ -66,6 +66,13 @@ view FeedingsTable(feedings: List<Feeding>) {
 
 view Outcome(feeding: Feeding) {
   match feeding.days_taken {
+    some(days) if feeding.level == :taken_out => <span class="badge danger">
+      if days == 0 {
+        "Taken out within a day"
+      } else {
+        "Taken out after {days.with_noun("day", "days")}"
+      }
+    </span>
     some(0) => <span class="badge success">"Gone within a day"</span>
     some(days) => <span class="badge success">"Gone in {days.with_noun("day", "days")}"</span>
     none => <span class="badge warning">{feeding.level?.title else "Not checked yet"}</span>
