@@ -122,6 +122,11 @@ fieldset[name=code] { display: contents }
 .lid-check > .form-error { position: sticky; bottom: calc(var(--nav-height) + var(--footer-height)) }
 .lid-check .corner button { scroll-margin-bottom: calc(var(--nav-height) + var(--footer-height)) }
 
+/* Trouble */
+.signs { display: flex; flex-flow: row wrap; gap: 0 1.5rem }
+.signs label { min-height: 2.75rem; align-items: center }
+.trouble { --gap: 0.25rem; background: var(--warning-soft); overflow-wrap: anywhere }
+
 /* The weekly chart */
 .chart { display: grid; gap: 0.5rem; margin-inline: 0 }
 .chart h2 { color: var(--foreground) }

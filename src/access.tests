@@ -2,7 +2,7 @@ import server/access_test { Customer }
 import server/scenarios { anonymous }
 import server/two_worlds
 import ./account { joined, signed_in }
-import ./checking { feeds, sees }
+import ./checking { feeds, notices, sees }
 import ./feeding
 import ./lid_check { Finding, Findings }
 import ./main { play }
@@ -37,6 +37,7 @@ test "someone who hasn't been let in can't tell what goes on in the bin" with sc
     (ann, newcomer) = (moved_in("ann"), joined("mal"))
     _ = worlds.secretly(owner: ann, outsiders: [newcomer, anonymous()], () => {
       sees(ann, :front_left, :untouched)
+      notices(ann, :flies)
       ann.post_call(Server.feeding.record(:back_left, 4, "melon"))
     })
 

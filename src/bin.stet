@@ -2,6 +2,7 @@
 import calls
 import ../share/corners { claim_minutes, Corner, Level }
 import ../share/cups { Amount, one_cup, WeeklyAmount }
+import ../share/signs { Sign }
 
 pub type Scraps = Text where it.char_count() <= 80, "Describe the scraps in up to 80 characters."
 
@@ -98,14 +99,27 @@ pub data Pause { keeper_id: Text, since: Moment, reason: Reason }
 pub data Range { least: WeeklyAmount = one_cup, most: WeeklyAmount? = none }
   where least <= (most else least), "The most can't be below the least."
 
+pub data SignReport { reporter_id: Text, reported_at: Moment }
+
+// How things stand with one sign of trouble.
+pub data Trouble {
+  open: SignReport? = none,  // the latest, until a keeper clears it
+
+  // How many times it has ever been reported. A clearing says which report its keeper was shown.
+  reports: Int = 0,
+}
+
 pub data Bin {
   patches: [Patch; 4] = [Patch {}, Patch {}, Patch {}, Patch {}],
   pause: Pause? = none,
   range: Range = Range {},
   range_changes: Int = 0,  // so that a late edit is refused even if the range was changed back
+  troubles: [Trouble; 3] = [Trouble {}, Trouble {}, Trouble {}],
 }
 
 pub fn Bin.patch(self, corner: Corner) -> read Patch { @patches[Int(corner)] }
+
+pub fn Bin.trouble(self, sign: Sign) -> read Trouble { @troubles[Int(sign)] }
 
 // The last meal of each corner that has had one.
 pub fn Bin.meals(self) -> List<Meal> { @patches.filter_map(patch => patch.meal) }

@@ -2,10 +2,11 @@
 import server/backend { Now, User }
 import ../share/corners { Corner, Level }
 import ../share/cups { Amount }
+import ../share/signs { Sign }
 import ./account
 import ./appetite { Appetite }
-import ./bin { Meal, Pause }
-import ./board_claims { is_true_notice, is_true_tag, is_true_verdict }
+import ./bin { Bin, Meal, Pause, SignReport }
+import ./board_claims { are_true_troubles, is_true_notice, is_true_tag, is_true_verdict }
 import ./roles { Role }
 import ./state { Housemate, State }
 
@@ -42,10 +43,14 @@ pub data CornerStatus {
   lapsed_holder: Text?,
 }
 
+// An open sign, with its latest report. `reports` counts them all.
+pub data ShownTrouble { key sign: Sign, reporter: Text, reported_at: Moment, reports: Int }
+
 pub data Board {
   verdict: Verdict,
   corners: List<CornerStatus>,
   appetite: Appetite,
+  troubles: List<ShownTrouble>,
   is_keeper: Bool,
 }
 
@@ -54,6 +59,7 @@ export query status(user: User, db: State, now: Now) -> Board {
 
   spec saved = db.saved_bin()
   claim if succeeds { is_true_verdict(result.verdict, saved, user.id, now) }
+  claim if succeeds { are_true_troubles(result.troubles, db) }
 
   claim if succeeds {
     appetite.is_right(result.appetite, saved, db.saved_meals_since(now - 24h * 21), now)
@@ -97,6 +103,7 @@ export query status(user: User, db: State, now: Now) -> Board {
       lapsed_holder: lapsed_holder(db, viewer, corner, now),
     }),
     appetite: appetite.estimate(bin, db.meals_since(viewer, appetite.recent_since(now)), now),
+    troubles: shown_troubles(db, bin),
     is_keeper: viewer.is_keeper,
   }
 }
@@ -104,6 +111,14 @@ export query status(user: User, db: State, now: Now) -> Board {
 pub fn shown_pause(db: State, pause: Pause) -> ShownPause {
   keeper = account.name_of(db, pause.keeper_id)
   ShownPause { keeper, since: pause.since, reason: pause.reason }
+}
+
+pub fn shown_troubles(db: State, bin: Bin) -> List<ShownTrouble> {
+  Sign.all.filter_map(sign => {
+    SignReport { reporter_id, reported_at } = try bin.trouble(sign).open
+    reporter = account.name_of(db, reporter_id)
+    ShownTrouble { sign, reporter, reported_at, reports: bin.trouble(sign).reports }
+  })
 }
 
 fn verdict(db: State, viewer: Housemate, now: Moment) -> Verdict {

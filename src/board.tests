@@ -27,6 +27,12 @@ pub fn advice(tab: BrowserTab) -> Text { tab.texts(css(".lead")).join(" ") }
 // What the board says has changed its figures.
 pub fn reasons(tab: BrowserTab) -> List<Text> { tab.texts(css(".reason")) }
 
+// Each open sign, with who last reported it and when.
+pub fn troubles(tab: BrowserTab) -> List<Text> {
+  (signs, reports) = (tab.texts(css(".trouble strong")), tab.texts(css(".trouble small")))
+  List.filled_by(signs.size, i => "{signs[i]}: {reports[i].cut_text(" · ").0}")
+}
+
 test "a new bin is hungry, and starts at the back left" with scenarios, test_tabs {
   play(() => {
     tab = moved_in("Ann").open_tab("/")

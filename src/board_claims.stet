@@ -1,8 +1,9 @@
 // What each thing that the board can say has to mean. `board.status` claims these of its reply.
 import ../share/corners { Corner }
+import ../share/signs { Sign }
 import ./account
 import ./bin { Bin, Hold }
-import ./board { Availability, Verdict }
+import ./board { Availability, ShownTrouble, Verdict }
 import ./state { State }
 
 // Just one case fits any bin, so the board can neither invite nor turn away someone wrongly.
@@ -62,6 +63,20 @@ pub spec fn is_true_notice(
       name == account.name_of(db, hold.holder_id)
     else => name is none
   }
+}
+
+// Each open sign is listed once, with its latest report, and no other is.
+pub spec fn are_true_troubles(listed: [ShownTrouble], db: State) -> Bool {
+  bin = db.saved_bin()
+  (every sign: Sign {
+    listed.count(shown => shown.sign == sign) == if bin.trouble(sign).open is none { 0 } else { 1 }
+  })
+    and (every shown in listed {
+      bin.trouble(shown.sign).open is some(latest)
+        and shown.reporter == account.name_of(db, latest.reporter_id)
+        and shown.reported_at == latest.reported_at
+        and shown.reports == bin.trouble(shown.sign).reports
+    })
 }
 
 spec fn holder_of(bin: Bin, corner: Corner, now: Moment) -> Text? {

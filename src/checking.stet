@@ -1,12 +1,13 @@
 // Reporting what's under the lid.
 import server/backend { Tx }
 import ../share/corners { Corner }
-import ./bin { Meal }
+import ../share/signs { no_signs, Sign, Signs }
+import ./bin { Meal, SignReport }
 import ./lid_check { Findings }
 import ./roles { Role }
-import ./state { State }
+import ./state { Event, State }
 
-export mutation report(edit db: State, edit tx: Tx, findings: Findings) {
+export mutation report(edit db: State, edit tx: Tx, findings: Findings, signs: Signs = no_signs) {
   spec was = (old db).saved_bin()
 
   // The harm would be a corner that reopens though the caller didn't say that this food is gone,
@@ -28,7 +29,20 @@ export mutation report(edit db: State, edit tx: Tx, findings: Findings) {
     }
   }
 
-  claim db.saved_bin().pause == was.pause
+  claim db.saved_bin().pause == was.pause and db.saved_bin().range == was.range
+
+  // Each sign that's named is open, under this report. The others are left alone.
+  claim if succeeds {
+    every sign: Sign {
+      if signs[Int(sign)] {
+        db.saved_bin().trouble(sign).open
+            == SignReport { reporter_id: tx.user_id, reported_at: tx.now }
+          and db.saved_bin().trouble(sign).reports > was.trouble(sign).reports
+      } else {
+        db.saved_bin().trouble(sign) == was.trouble(sign)
+      }
+    }
+  }
 
   // Each corner ends up as it was reported, and one that was left out is left alone. So is an
   // open one that's reported gone, which keeps food that was taken out from counting as eaten.
@@ -73,7 +87,7 @@ export mutation report(edit db: State, edit tx: Tx, findings: Findings) {
   // takes food out of an open corner, or doesn't say which food is in one that has had a feeding.
   claim succeeds
     == (old tx.role >= Role.housemate.rank()
-      and (any corner: Corner { findings[Int(corner)] is not none })
+      and (signs != no_signs or (any corner: Corner { findings[Int(corner)] is not none }))
       and (every corner: Corner {
         if findings[Int(corner)] is some(finding) {
           finding.closings == was.patch(corner).closings
@@ -91,7 +105,8 @@ export mutation report(edit db: State, edit tx: Tx, findings: Findings) {
   actor = state.acting_housemate(tx)
   var bin = copy db.bin_for(actor)
   looks = lid_check.looks(bin, findings)
-  lid_check.apply(edit bin, findings, actor.id, tx.now)
+  lid_check.apply(edit bin, findings, signs, actor.id, tx.now)
   db.save_bin(actor, edit tx, bin)
-  db.add_to_diary(actor, edit tx, :looked(looks))
+  event: Event = if signs == no_signs { :looked(looks) } else { :saw_trouble(looks, signs) }
+  db.add_to_diary(actor, edit tx, event)
 }

@@ -1,9 +1,10 @@
 import tasks
 import test_tabs { browser_only, BrowserTab, css }
-import server/scenarios { becomes_true, TestClient, wait }
+import server/scenarios { becomes_true, kill, start, TestClient, wait }
 import ../share/corners { Corner, Food, Level }
+import ../share/signs { Sign }
 import ./account { signed_in }
-import ./board { advice, figures, headline, tags, tile }
+import ./board { advice, figures, headline, tags, tile, troubles }
 import ./feeding
 import ./history
 import ./keeping { seen_pause }
@@ -26,6 +27,12 @@ pub fn sees(person: TestClient, corner: Corner, level: Level, food: Food? = none
   }
 
   person.send(Server.checking.report(findings))
+}
+
+pub fn notices(person: TestClient, sign: Sign) {
+  var signs = no_signs
+  signs[Int(sign)] = true
+  person.send(Server.checking.report([none, none, none, none], signs))
 }
 
 pub fn feeds(person: TestClient, corner: Corner, half_cups: Int = 4, scraps: Str = "") {
@@ -213,7 +220,7 @@ test "a choice can be taken back, and an empty check is refused" with test_tabs 
     wait(1s)
     tab.click("Back left: Untouched")
     tab.click("Save what I saw")
-    expect tab.is_visible("Say what you saw in at least one corner.")
+    expect tab.is_visible("Say what you saw in at least one corner, or tick a sign of trouble.")
   })
 }
 
@@ -460,6 +467,69 @@ test "a taken out is refused once its corner has reopened, and can be left out" 
     tab.click("Save what I saw")
     expect [Corner.back_left, :back_right].map(corner => drawn_level(tab, corner))
       == [newer.name, "gone"]
+  })
+}
+
+test "signs alone make a check, and outlast time, other checks and a restart" with test_tabs {
+  play(() => {
+    ann = moved_in("Ann")
+    tab = ann.open_tab("/check")
+    tab.click("Flies")
+    tab.click("Too wet")
+    tab.click("Save what I saw")
+    expect tab.texts(css(".diary p")) == ["Ann checked the bin: too wet, flies"]
+    tab.close()
+
+    wait(24h * 30)
+    sees(signed_in("Ann"), :back_left, :gone)
+    kill()
+    start([])
+    for (name, address) in [("Ann", "/"), ("keeper", "/keeper")] {
+      expect troubles(signed_in(name).open_tab(address)) == [
+        "Too wet: Reported by Ann, Mar 1, 2027, 9:00 AM",
+        "Flies: Reported by Ann, Mar 1, 2027, 9:00 AM",
+      ]
+    }
+  })
+}
+
+test "a sign that's reported again is shown once, under its latest report" with test_tabs {
+  play(() => {
+    notices(moved_in("Ann"), :smell)
+    wait(2h)
+    tab = moved_in("Bo").open_tab("/check")
+    expect not tab.is_checked("A bad smell")
+    tab.click("A bad smell")
+    tab.click("Back left: Untouched")
+    tab.click("Save what I saw")
+    expect troubles(tab) == ["A bad smell: Reported by Bo, Mar 1, 2027, 11:00 AM"]
+    expect tab.texts(css(".diary p")) == [
+      "Bo checked the bin: back left untouched (new food), a bad smell",
+      "Ann checked the bin: a bad smell",
+    ]
+  })
+}
+
+test "a check that's refused saves none of its corners or its signs" {
+  play(() => {
+    ann = moved_in("Ann")
+    feeds(ann, :back_left)
+    (before, entries) = (ann.send(Server.board.status()), ann.send(Server.diary.latest()))
+    taken = Finding { level: :taken_out, closings: 1 }
+    findings: Findings = [taken, Finding { ..taken, closings: 0 }, none, none]
+    expect ann.send(Server.checking.report(findings, [false, false, true])) fails e
+      and e.message == "The back right corner has no food to take out, so leave that one out."
+    expect ann.send(Server.board.status()) == before and ann.send(Server.diary.latest()) == entries
+  })
+}
+
+test "a reload drops a sign that hasn't been saved" with test_tabs {
+  play(() => {
+    tab = moved_in("Ann").open_tab("/check")
+    tab.click("Flies")
+    wait(5s)
+    tab.reload()
+    expect not tab.is_checked("Flies")
   })
 }
 

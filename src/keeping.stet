@@ -3,7 +3,8 @@ import calls { Edit, Seen }
 import server/backend { Now, Tx, User }
 import ../share/corners { Corner }
 import ./bin { Bin, Pause, Range, Reason }
-import ./board { ShownMeal, ShownPause }
+import ./board { ShownMeal, ShownPause, ShownTrouble }
+import ./board_claims { are_true_troubles }
 import ./roles { Role }
 import ./state { State }
 import ./watch { Days, Limits, Watch }
@@ -28,6 +29,7 @@ pub data Overview {
   limits: ShownLimits,
   range: ShownRange,
   pause: ShownPause?,
+  troubles: List<ShownTrouble>,
 }
 
 spec fn is_rightly_flagged(listed: WatchedCorner, db: State, now: Moment) -> Bool {
@@ -50,6 +52,8 @@ export query overview(user: User, db: State, now: Now) -> Overview {
     result.corners.all(listed => is_rightly_flagged(listed, db, now))
   }
 
+  claim if succeeds { are_true_troubles(result.troubles, db) }
+
   keeper = state.keeper(user)
   (bin, limits) = (db.bin_for(keeper.housemate), db.limits_for(keeper))
   var corners = List<WatchedCorner>()
@@ -62,7 +66,8 @@ export query overview(user: User, db: State, now: Now) -> Overview {
 
   corners.sort_by(watched => watched.meal.buried_at)
   pause = bin.pause.map(current => board.shown_pause(db, current))
-  Overview { corners, limits: ShownLimits(limits), range: ShownRange(bin), pause }
+  troubles = board.shown_troubles(db, bin)
+  Overview { corners, limits: ShownLimits(limits), range: ShownRange(bin), pause, troubles }
 }
 
 // This is none if the edit began from other limits.

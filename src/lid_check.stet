@@ -1,7 +1,8 @@
 // What a look under the lid does to the bin.
 import calls
 import ../share/corners { Corner, Food, Level }
-import ./bin { Bin, Meal, Patch, Sighting }
+import ../share/signs { no_signs, Sign, Signs }
+import ./bin { Bin, Meal, Patch, Sighting, SignReport, Trouble }
 
 // What someone saw in one corner. It may be saved long afterward, so it has the corner's count of
 // closings, and the time of its latest report, as they were when the person said so.
@@ -30,14 +31,20 @@ fn look(patch: Patch, reported: Finding?) -> Look? {
   Look { level, food: if patch.meal is none { :new } else { food } }
 }
 
-pub fn apply(edit bin: Bin, findings: Findings, reporter_id: Str, now: Moment) {
-  if findings.all(finding => finding is none) {
-    fail calls.invalid("Say what you saw in at least one corner.")
+pub fn apply(edit bin: Bin, findings: Findings, signs: Signs, reporter_id: Str, now: Moment) {
+  if findings.all(finding => finding is none) and signs == no_signs {
+    fail calls.invalid("Say what you saw in at least one corner, or tick a sign of trouble.")
   }
 
   for corner in Corner.all {
     finding = findings[Int(corner)] else continue
     report(edit bin.patches[Int(corner)], corner, finding, reporter_id, now)
+  }
+
+  for sign in Sign.all {
+    if not signs[Int(sign)] { continue }
+    open = SignReport { reporter_id, reported_at: now }
+    bin.troubles[Int(sign)] = Trouble { open, reports: bin.trouble(sign).reports + 1 }
   }
 }
 

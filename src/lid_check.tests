@@ -65,8 +65,9 @@ test "only its holder can report food in a claimed corner, which ends their clai
   var bin = Bin {}
   bin.hold(:back_left, "ann", day(0))
   findings: Findings = [Finding { level: :untouched, closings: 0 }, none, none, none]
-  expect apply(edit bin, findings, "bo", day(0)) fails e and e.message.contains("is feeding")
-  apply(edit bin, findings, "ann", day(0))
+  expect apply(edit bin, findings, no_signs, "bo", day(0)) fails e
+    and e.message.contains("is feeding")
+  apply(edit bin, findings, no_signs, "ann", day(0))
   expect not bin.patch(:back_left).is_open() and bin.corner_claimed_by("ann") is none
 }
 
@@ -74,6 +75,6 @@ test "a corner that's left out stays as it was, however old its food is" (later:
   patches = [fed_on(1, :untouched), fed_on(1, :partly_eaten), fed_on(1, :untouched), Patch {}]
   var bin = Bin { patches }
   gone = Finding { level: :gone, closings: 0, last_report_at: day(2) }
-  apply(edit bin, [gone, none, none, none], "bo", each(day(50), day(4000), later))
+  apply(edit bin, [gone, none, none, none], no_signs, "bo", each(day(50), day(4000), later))
   expect bin.patch(:back_left).is_open() and bin.patches[1..] == patches[1..]
 }

@@ -1,19 +1,36 @@
 // What the diary and the filed meals have to say about a change to the bin. Like bin_rules.stet,
 // this shares no logic with the code that writes them.
 import ../share/corners { Corner }
-import ./bin { Meal, Pause, Sighting }
+import ../share/signs { Sign }
+import ./bin { Meal, Pause, Sighting, SignReport }
 import ./bin_rules { Change }
 import ./lid_check { Look }
 import ./state { Event }
 
 // Claims come and go without an entry.
 pub fn needs_entry(change: Change) -> Bool {
-  change.after.pause != change.before.pause or not leaves_meals(change) or not leaves_range(change)
+  change.after.pause != change.before.pause
+    or not leaves_meals(change)
+    or not leaves_range(change)
+    or change.after.troubles != change.before.troubles
 }
 
 // Whether the event happened, and is all that happened, apart from claims.
 pub fn tells(change: Change, event: Event) -> Bool {
-  tells_of_meals_and_pause(change, event) and tells_of_range(change, event)
+  tells_of_meals_and_pause(change, event)
+    and tells_of_range(change, event)
+    and Sign.all.all(sign => tells_of_sign(change, event, sign))
+}
+
+fn tells_of_sign(change: Change, event: Event, sign: Sign) -> Bool {
+  (before, after) = (change.before.trouble(sign), change.after.trouble(sign))
+  match event {
+    :saw_trouble(_, signs) if signs[Int(sign)] => {
+      after.open == SignReport { reporter_id: change.user_id, reported_at: change.now }
+        and after.reports > before.reports
+    }
+    else => after == before
+  }
 }
 
 fn tells_of_range(change: Change, event: Event) -> Bool {
@@ -39,7 +56,7 @@ fn tells_of_meals_and_pause(change: Change, event: Event) -> Bool {
         and leaves_meals(change, but: corner)
         and leaves_pause
     }
-    :looked(looks) => {
+    :looked(looks) | :saw_trouble(looks, _) => {
       leaves_pause and Corner.all.all(corner => was_seen(change, corner, looks[Int(corner)]))
     }
     :corrected(corner, amount) => {

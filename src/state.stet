@@ -10,6 +10,7 @@ import server/store
 import ../share/corners { Corner, Level }
 import ../share/cups { Amount }
 import ../share/joining { waiting_code }
+import ../share/signs { Signs }
 import ./bin { Bin, Meal, Range, Reason, Scraps }
 import ./bin_rules { Change }
 import ./lid_check { Look }
@@ -31,6 +32,7 @@ pub type Event =
   | corrected(Corner, Amount?)
   | checked([Level?; 4])  // a lid check that was saved before they said which food it was
   | set_range(Range)
+  | saw_trouble([Look?; 4], Signs)  // a lid check that reported a sign
 
 pub data Entry { author_id: Text, time: Moment, event: Event }
 

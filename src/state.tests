@@ -1,7 +1,7 @@
 // These tests break each rule in `State.rules` on purpose. The mutations never do, so nothing else
 // would notice if a rule were weakened or removed.
 import ../share/corners { Food, Level }
-import ./bin { day, fed_on, Hold, Meal, Patch, Pause, Sighting }
+import ./bin { day, fed_on, Hold, Meal, Patch, Pause, Sighting, SignReport, Trouble }
 
 // The corners of `sample_state`.
 const has_food = 0
@@ -11,12 +11,18 @@ const never_fed = 3
 
 fn today() -> Moment { day(10) }
 
+fn reported_by(reporter_id: Str, reports: Int, reported_at: Moment = today()) -> Trouble {
+  Trouble { open: SignReport { reporter_id, reported_at }, reports }
+}
+
+// It has a bad smell, and no other sign of trouble.
 fn sample_state() -> State {
   held = Patch { hold: Hold { holder_id: "ann", until: today() + 5m } }
   var sample = State {
     bin: Bin { patches: [fed_on(1, :partly_eaten), fed_on(2, :gone), held, Patch {}] },
   }
 
+  sample.bin.troubles[0] = reported_by("ann", 1, day(4))
   sample.past_meals.insert((day(1), "old"), past_meal(4))
   sample.diary.insert("old", entry_by("bo"))
   sample
@@ -256,6 +262,7 @@ test "any change to the bin but a claim gets one diary entry" {
   expect broken_rule("bo", db => force_sighting(edit db, :gone, "bo")) == rule
   expect broken_rule("ann", db => force_amount(edit db, 9)) == rule
   expect broken_rule("kim", :keeper, db => force_range(edit db)) == rule
+  expect broken_rule("bo", db => db.bin.troubles[1] = reported_by("bo", 1)) == rule
   expect broken_rule("bo", db => {
     for id in ["once", "twice"] { db.diary.put(id, entry_by("bo")) }
   }) == rule
@@ -273,6 +280,7 @@ test "the diary can't tell of something that didn't happen" {
     Event.paused("Fruit flies"),
     Event.resumed,
     Event.set_range(Range {}),
+    Event.saw_trouble([none, none, none, none], [true, false, false]),
   )
   expect broken_rule("kim", :keeper, each(none, some(flies())), told, _ => {}) == untrue_entry
 }
@@ -327,6 +335,17 @@ test "a change of the range is told as it was, is counted, and changes nothing e
     force_range(edit db)
     db.bin.pause = none
   }) == untrue_entry
+}
+
+test "a sign's report is told, signed, dated and counted" {
+  told = Event.saw_trouble([none, none, none, none], [true, false, false])
+  expect broken_rule("bo", told: told, db => db.bin.troubles[0] = reported_by("bo", 2)) == ""
+  for wrong in [reported_by("cy", 2), reported_by("bo", 2, day(5)), reported_by("bo", 1)] {
+    expect broken_rule("bo", told: told, db => db.bin.troubles[0] = wrong) == untrue_entry
+  }
+
+  expect broken_rule("bo", told: told, db => db.bin.troubles.fill(reported_by("bo", 2)))
+    == untrue_entry
 }
 
 test "calling or lifting a pause doesn't reopen a corner" {

@@ -7,6 +7,7 @@ import ./diary_screen { DiaryList }
 import ./keeper_alerts { KeeperAlerts }
 import ./layout { Shell }
 import ./menu_card { MenuCard }
+import ./trouble { TroubleCard }
 import ./verdict { VerdictCard }
 
 view BoardScreen() at "/" in Shell {
@@ -16,6 +17,7 @@ view BoardScreen() at "/" in Shell {
   <title>"Are the Worms Hungry?"</title>
   <main class="flow">
     if @status.is_keeper { <KeeperAlerts/> }
+    <TroubleCard troubles={@status.troubles}/>
     <div class="board">
       <VerdictCard status={@status}/>
       <BinPicture corners={@status.corners} verdict={@status.verdict}/>

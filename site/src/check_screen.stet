@@ -4,19 +4,22 @@ import router
 import widgets/toasts
 import ../../share/corners { Corner, Food, Level }
 import ../../share/cups
+import ../../share/signs { no_signs, Signs }
 import ../../src/board { CornerStatus, ShownMeal }
 import ../../src/checking
 import ../../src/lid_check { Finding }
 import ./bin_picture { BinFrame, MealFacts }
 import ./drawings { Soil }
 import ./layout { Shell }
+import ./trouble { SignChoices }
 
 view CheckScreen() at "/check" in Shell {
   live status = await Server.board.status()
   var findings: [Finding?; 4] = [none, none, none, none]
+  var signs: Signs = no_signs
 
   fn save() {
-    await Server.checking.report(@findings)
+    await Server.checking.report(@findings, @signs)
     toasts.show("Thanks for checking on them.", kind: :success)
     router.push("/")
   }
@@ -34,6 +37,7 @@ view CheckScreen() at "/check" in Shell {
           <CornerChoices status={listed} finding={edit @findings[Int(listed.corner)]}/>
         }
       </BinFrame>
+      <SignChoices signs={edit @signs}/>
       <footer><button class="primary">"Save what I saw"</button></footer>
     </form>
   </main>

@@ -4,6 +4,7 @@ import locale
 import widgets/relative_time { RelativeTime }
 import ../../share/corners { Corner }
 import ../../share/cups
+import ../../share/signs { no_signs, Sign, Signs }
 import ../../src/diary { ShownEntry }
 import ../../src/lid_check { Look }
 import ../../src/state { Event }
@@ -48,6 +49,7 @@ fn describe(event: Event) -> Text {
   match event {
     :fed(corner, amount, scraps) => "buried {cups.describe(amount, scraps)} in the {corner.label}"
     :looked(looks) => describe_check(looks)
+    :saw_trouble(looks, signs) => describe_check(looks, signs)
     :checked(levels) => describe_check(levels.map(seen => seen.map(level => Look { level })))
     :paused(reason) => "paused feeding: “{reason}”"
     :resumed => "lifted the pause"
@@ -60,14 +62,15 @@ fn describe(event: Event) -> Text {
   }
 }
 
-fn describe_check(looks: [Look?]) -> Text {
+fn describe_check(looks: [Look?], signs: Signs = no_signs) -> Text {
   seen: List<Text> = Corner.all.filter_map(corner => {
     Look { level, food } = try looks[Int(corner)]
     which = food.map(it => " ({it.label})") else ""
     "{corner.label} {level.label}{which}"
   })
 
-  "checked the bin: {seen.join(", ")}"
+  troubles: List<Text> = Sign.all.filter(sign => signs[Int(sign)]).map(sign => sign.label)
+  "checked the bin: {(seen + troubles).join(", ")}"
 }
 
 expect describe(:checked([:untouched, none, :gone, :partly_eaten]))

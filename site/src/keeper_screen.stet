@@ -6,6 +6,7 @@ import ../../src/keeping { ShownLimits, ShownRange, WatchedCorner }
 import ./drawings { Soil }
 import ./layout { Field, Shell }
 import ./pausing { PauseCard }
+import ./trouble { TroubleCard }
 
 view KeeperScreen() at "/keeper" in Shell {
   live overview = await Server.keeping.overview()
@@ -21,6 +22,7 @@ view KeeperScreen() at "/keeper" in Shell {
     </header>
     <div class="with-side">
       <div class="stack">
+        <TroubleCard troubles={@overview.troubles}/>
         if @overview.corners.is_empty() {
           <p class="empty">"There's no food in the bin, so there's nothing to watch."</p>
         }
