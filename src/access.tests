@@ -1,9 +1,10 @@
 import server/access_test { Customer }
-import server/scenarios { anonymous }
+import server/scenarios { anonymous, TestClient }
 import server/two_worlds
 import ./account { joined, signed_in }
 import ./checking { feeds, notices, sees }
 import ./feeding
+import ./keeping { ReportNumber }
 import ./lid_check { Finding, Findings }
 import ./main { play }
 import ./people { invited, moved_in }
@@ -28,6 +29,8 @@ test "only a keeper can tell what someone's email address is" with scenarios {
       () => keeper.post_call(Server.people.invite("Ann", "ann@example.com", :housemate)),
       () => keeper.post_call(Server.people.invite("Ann", "amy@example.com", :housemate)),
     )
+
+    for outsider in [bo, anonymous()] { try_to_clear_flies(outsider) }
   })
 }
 
@@ -45,8 +48,14 @@ test "someone who hasn't been let in can't tell what goes on in the bin" with sc
     for outsider in [newcomer, anonymous()] {
       _ = outsider.post_call(Server.checking.report(findings))
       _ = outsider.post_call(Server.feeding.correct_amount(:back_left, 1, calls.Edit.of(4, 5)))
+      try_to_clear_flies(outsider)
     }
   })
+}
+
+fn try_to_clear_flies(outsider: TestClient) {
+  seen = calls.Seen.of(ReportNumber { sign: :flies, reports: 1 })
+  _ = outsider.post_call(Server.keeping.clear_sign(seen))
 }
 
 // What a newcomer may use follows `except`, so that a route that's added later is refused too.

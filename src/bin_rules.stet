@@ -1,6 +1,7 @@
 // How the bin may change. State.rules holds every mutation to these. They compare the bin before
 // and after, and share no logic with the code that changes it, apart from what "open" means.
 import ../share/corners { claim_minutes, Corner }
+import ../share/signs { Sign }
 import ./bin { Bin, Meal, Patch, Sighting }
 
 pub data Change { before: Bin, after: Bin, user_id: Text, now: Moment }
@@ -97,4 +98,8 @@ pub fn Change.obeys_pause(self) -> Bool {
     is_unfed = after.meal?.number == before.meal?.number or after.meal?.was_found == true
     is_unfed and (after.hold is none or after.hold == before.hold)
   })
+}
+
+pub fn Change.keeps_signs(self) -> Bool {
+  Sign.all.all(sign => @before.trouble(sign).open is none or @after.trouble(sign).open is not none)
 }

@@ -18,6 +18,8 @@ spec fn may_use(db: State, tx: Tx, corner: Corner) -> Bool {
 
 spec fn changes_only(corner: Corner, before: Bin, after: Bin) -> Bool {
   after.pause == before.pause
+    and after.range == before.range
+    and after.troubles == before.troubles
     and (every other: Corner { other == corner or after.patch(other) == before.patch(other) })
 }
 

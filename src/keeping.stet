@@ -2,6 +2,7 @@
 import calls { Edit, Seen }
 import server/backend { Now, Tx, User }
 import ../share/corners { Corner }
+import ../share/signs { Sign }
 import ./bin { Bin, Pause, Range, Reason }
 import ./board { ShownMeal, ShownPause, ShownTrouble }
 import ./board_claims { are_true_troubles }
@@ -124,12 +125,14 @@ export mutation set_range(edit db: State, edit tx: Tx, change: Edit<ShownRange>)
   ShownRange(db.bin_for(keeper))
 }
 
-spec fn has_same_food(before: Bin, after: Bin) -> Bool {
-  every corner: Corner { after.patch(corner).meal == before.patch(corner).meal }
+spec fn changes_only_pause_and_claims(before: Bin, after: Bin) -> Bool {
+  after.range == before.range
+    and after.troubles == before.troubles
+    and (every corner: Corner { after.patch(corner).meal == before.patch(corner).meal })
 }
 
 export mutation call_pause(edit db: State, edit tx: Tx, reason: Reason) {
-  claim has_same_food((old db).saved_bin(), db.saved_bin())
+  claim changes_only_pause_and_claims((old db).saved_bin(), db.saved_bin())
   claim succeeds == (old tx.role >= Role.keeper.rank() and (old db).saved_bin().pause is none)
   claim if succeeds {
     db.saved_bin().pause == Pause { keeper_id: tx.user_id, since: tx.now, reason }
@@ -144,7 +147,7 @@ export mutation call_pause(edit db: State, edit tx: Tx, reason: Reason) {
 
 // `seen` keeps a screen that's out of date from lifting a newer pause.
 export mutation lift_pause(edit db: State, edit tx: Tx, seen: Seen<ShownPause>) {
-  claim has_same_food((old db).saved_bin(), db.saved_bin())
+  claim changes_only_pause_and_claims((old db).saved_bin(), db.saved_bin())
   claim if succeeds { db.saved_bin().pause is none }
   claim if (old db).saved_bin().pause is some(pause) {
     succeeds
@@ -158,4 +161,36 @@ export mutation lift_pause(edit db: State, edit tx: Tx, seen: Seen<ShownPause>) 
   bin.pause = none
   db.save_bin(keeper, edit tx, bin)
   db.add_to_diary(keeper, edit tx, :resumed)
+}
+
+// Which report of a sign a keeper was shown, by the count of its reports at the time.
+pub data ReportNumber { sign: Sign, reports: Int }
+
+export mutation clear_sign(edit db: State, edit tx: Tx, seen: Seen<ReportNumber>) {
+  spec was = (old db).saved_bin()
+  claim db.saved_bin() == Bin { ..was, troubles: db.saved_bin().troubles }
+  claim if succeeds { db.saved_bin().trouble(seen.value.sign).open is none }
+  claim succeeds
+    == (old tx.role >= Role.keeper.rank()
+      and was.trouble(seen.value.sign).open is not none
+      and was.trouble(seen.value.sign).reports == seen.value.reports)
+
+  // The harm would be a report that's wiped out before any keeper has seen it.
+  claim every sign: Sign {
+    db.saved_bin().trouble(sign) == was.trouble(sign)
+      or seen.value == ReportNumber { sign, reports: was.trouble(sign).reports }
+  }
+
+  keeper = state.acting_keeper(tx).housemate
+  var bin = copy db.bin_for(keeper)
+  sign = seen.value.sign
+  if bin.trouble(sign).open is none { fail calls.invalid("That sign isn't open any more.") }
+  seen.check_unchanged(
+    ReportNumber { sign, reports: bin.trouble(sign).reports },
+    message: "That sign has been reported again since you looked.",
+  )
+
+  bin.troubles[Int(sign)].open = none
+  db.save_bin(keeper, edit tx, bin)
+  db.add_to_diary(keeper, edit tx, :cleared(sign))
 }

@@ -3,8 +3,8 @@ import test_tabs { css }
 import server/scenarios { becomes_true, kill, start, TestClient, wait }
 import ../share/cups { WeeklyAmount }
 import ./account { joined, signed_in }
-import ./board { headline, tags, tile }
-import ./checking { feeds, sees }
+import ./board { headline, tags, tile, troubles }
+import ./checking { feeds, notices, sees }
 import ./main { play }
 import ./people { invited, moved_in }
 import ./diary
@@ -291,6 +291,86 @@ test "of two keepers who set the range at once, just one is saved" {
       expect replies.count(reply => reply.status() == 200) == 1
       expect keepers[0].send(Server.keeping.overview()).range.range
         == ranges[if replies[0].status() == 200 { 0 } else { 1 }]
+    })
+  })
+}
+
+pub fn clearing(keeper: TestClient, sign: Sign) -> calls.ExportCall<()> {
+  listed = keeper.send(Server.keeping.overview()).troubles
+  shown = listed.first_where(it => it.sign == sign) else panic("it isn't open")
+  Server.keeping.clear_sign(Seen.of(ReportNumber { sign, reports: shown.reports }))
+}
+
+test "only a keeper clears a sign, once, and the diary says so" with test_tabs {
+  address = each("/", "/keeper")
+  play(() => {
+    (keeper, ann) = (signed_in("keeper"), moved_in("Ann"))
+    notices(ann, :wet)
+    notices(ann, :flies)
+    clear_flies = clearing(keeper, :flies)
+    expect ann.send(clear_flies) fails e and e.kind is :forbidden
+    expect ann.open_tab("/").count(css(".trouble button")) == 0
+
+    tab = keeper.open_tab(address)
+    tab.click("Clear: flies")
+    expect troubles(tab) == ["Too wet: Reported by Ann, Mar 1, 2027, 9:00 AM"]
+    expect keeper.send(clear_flies) fails e and e.message == "That sign isn't open any more."
+    tab.visit("/diary")
+    expect tab.texts(css(".diary p"))[..2]
+      == ["Keeper cleared a sign of trouble: flies", "Ann checked the bin: flies"]
+  })
+}
+
+test "a sign that's reported again isn't cleared unseen, and clearing it lifts no pause"
+    with test_tabs {
+  is_on_its_way = each(true, false)
+  play(() => {
+    (keeper, bo) = (signed_in("keeper"), moved_in("Bo"))
+    notices(moved_in("Ann"), :smell)
+    tab = keeper.open_tab("/keeper")
+    if is_on_its_way {
+      tab.set_network(:late_request(2s))
+      tab.click("Clear: a bad smell")
+      notices(bo, :smell)
+      tab.set_network(:ok)
+      expect becomes_true(5s, () => tab.has_text(css("body"), "reported again since you looked"))
+    } else {
+      notices(bo, :smell)
+      wait(5s)
+      tab.click("Clear: a bad smell")
+    }
+
+    wait(5s)
+    expect troubles(tab) == ["A bad smell: Reported by Bo, Mar 1, 2027, 9:00 AM"]
+    keeper.send(Server.keeping.call_pause("It smells"))
+    tab.click("Clear: a bad smell")
+    expect troubles(tab) == [] and headline(bo.open_tab("/")) == "No, feeding is paused"
+  })
+}
+
+test "a late clearing doesn't clear a sign that has been cleared and has come back" {
+  play(() => {
+    (keeper, ann) = (signed_in("keeper"), moved_in("Ann"))
+    notices(ann, :flies)
+    late = clearing(keeper, :flies)
+    invited("Kim", :keeper).0.send(late)
+    notices(ann, :flies)
+    expect keeper.send(late) fails e and e.code == "changed_elsewhere"
+  })
+}
+
+test "a report that races a clearing is never lost" {
+  play(() => {
+    simulate(only: [], () => {
+      (keeper, ann, bo) = (signed_in("keeper"), moved_in("Ann"), moved_in("Bo"))
+      notices(ann, :smell)
+      clear = clearing(keeper, :smell)
+      _ = tasks.map_index(2, i => match i {
+        0 => keeper.post_call(clear)
+        else => bo.post_call(Server.checking.report([none, none, none, none], [true, false, false]))
+      })
+
+      expect ann.send(Server.board.status()).troubles.map(it => it.reporter) == ["Bo"]
     })
   })
 }

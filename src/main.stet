@@ -21,7 +21,7 @@ import ./state { database }
 
 // By State.rules, nothing in the bin but a claim can change without a diary entry. So only these
 // can change it, and each claims what it leaves alone. Before you list another, have it claim
-// that it neither lifts a pause nor reopens a corner.
+// that it doesn't lift a pause, reopen a corner or clear a sign.
 claim never uses state.State.add_to_diary except [
   checking.report,
   feeding.record,
@@ -29,12 +29,14 @@ claim never uses state.State.add_to_diary except [
   keeping.call_pause,
   keeping.lift_pause,
   keeping.set_range,
+  keeping.clear_sign,
 ]
 
-// The claims of these two are about what their caller sent, so other files may not call them. That
-// still lets off any export that's added beside one.
+// The claims of these three are about what their caller sent, so other files may not call them.
+// That still lets off any export that's added beside one.
 claim never uses checking.report except [checking.add_routes]
 claim never uses keeping.lift_pause except [keeping.add_routes]
+claim never uses keeping.clear_sign except [keeping.add_routes]
 
 // State.rules only knows of an invitation if its sender is saved with it, as this one does.
 claim never uses password_reset.invite except [people.Invitation.save]

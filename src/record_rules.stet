@@ -29,6 +29,9 @@ fn tells_of_sign(change: Change, event: Event, sign: Sign) -> Bool {
       after.open == SignReport { reporter_id: change.user_id, reported_at: change.now }
         and after.reports > before.reports
     }
+    :cleared(cleared) if cleared == sign => {
+      before.open is not none and after.open is none and after.reports == before.reports
+    }
     else => after == before
   }
 }
@@ -72,7 +75,7 @@ fn tells_of_meals_and_pause(change: Change, event: Event) -> Bool {
         and leaves_meals(change)
     }
     :resumed => before.pause is not none and after.pause is none and leaves_meals(change)
-    :set_range(_) => leaves_pause and leaves_meals(change)
+    :set_range(_) | :cleared(_) => leaves_pause and leaves_meals(change)
     :checked(_) => false  // Only old entries have this, which doesn't say which food it was.
   }
 }

@@ -10,7 +10,7 @@ import server/store
 import ../share/corners { Corner, Level }
 import ../share/cups { Amount }
 import ../share/joining { waiting_code }
-import ../share/signs { Signs }
+import ../share/signs { Sign, Signs }
 import ./bin { Bin, Meal, Range, Reason, Scraps }
 import ./bin_rules { Change }
 import ./lid_check { Look }
@@ -33,6 +33,7 @@ pub type Event =
   | checked([Level?; 4])  // a lid check that was saved before they said which food it was
   | set_range(Range)
   | saw_trouble([Look?; 4], Signs)  // a lid check that reported a sign
+  | cleared(Sign)
 
 pub data Entry { author_id: Text, time: Moment, event: Event }
 
@@ -110,6 +111,9 @@ pub State is saved_state.Stored {
     proved require kept_range
 
     change = Change { before: before.bin, after: bin, user_id: tx.user_id, now: tx.now }
+    kept_signs = tx.keeps_rule("only a keeper clears a sign", is_keeper or change.keeps_signs())
+    proved require kept_signs
+
     kept_claims = tx.keeps_rule("nobody takes a corner that's claimed", change.respects_claims())
     proved require kept_claims
 

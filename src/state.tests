@@ -262,6 +262,7 @@ test "any change to the bin but a claim gets one diary entry" {
   expect broken_rule("bo", db => force_sighting(edit db, :gone, "bo")) == rule
   expect broken_rule("ann", db => force_amount(edit db, 9)) == rule
   expect broken_rule("kim", :keeper, db => force_range(edit db)) == rule
+  expect broken_rule("kim", :keeper, db => db.bin.troubles[0].open = none) == rule
   expect broken_rule("bo", db => db.bin.troubles[1] = reported_by("bo", 1)) == rule
   expect broken_rule("bo", db => {
     for id in ["once", "twice"] { db.diary.put(id, entry_by("bo")) }
@@ -280,6 +281,8 @@ test "the diary can't tell of something that didn't happen" {
     Event.paused("Fruit flies"),
     Event.resumed,
     Event.set_range(Range {}),
+    Event.cleared(:smell),
+    Event.cleared(:flies),
     Event.saw_trouble([none, none, none, none], [true, false, false]),
   )
   expect broken_rule("kim", :keeper, each(none, some(flies())), told, _ => {}) == untrue_entry
@@ -345,6 +348,22 @@ test "a sign's report is told, signed, dated and counted" {
   }
 
   expect broken_rule("bo", told: told, db => db.bin.troubles.fill(reported_by("bo", 2)))
+    == untrue_entry
+}
+
+test "only a keeper clears a sign" {
+  role = each(Role.housemate, Role.keeper)
+  expect broken_rule("bo", role, told: :cleared(:smell), db => db.bin.troubles[0].open = none)
+    == if role is :keeper { "" } else { "only a keeper clears a sign" }
+}
+
+test "a sign isn't cleared under another entry, and clearing it keeps its count" {
+  for told in [entry_by("kim").event, Event.cleared(:flies)] {
+    expect broken_rule("kim", :keeper, told: told, db => db.bin.troubles[0].open = none)
+      == untrue_entry
+  }
+
+  expect broken_rule("kim", :keeper, told: :cleared(:smell), db => db.bin.troubles[0] = Trouble {})
     == untrue_entry
 }
 

@@ -17,7 +17,7 @@ view BoardScreen() at "/" in Shell {
   <title>"Are the Worms Hungry?"</title>
   <main class="flow">
     if @status.is_keeper { <KeeperAlerts/> }
-    <TroubleCard troubles={@status.troubles}/>
+    <TroubleCard troubles={@status.troubles} is_keeper={@status.is_keeper}/>
     <div class="board">
       <VerdictCard status={@status}/>
       <BinPicture corners={@status.corners} verdict={@status.verdict}/>

@@ -55,6 +55,7 @@ fn describe(event: Event) -> Text {
     :resumed => "lifted the pause"
     :corrected(corner, some(amount)) => "corrected the {corner.label} to {cups.text(amount)}"
     :corrected(corner, none) => "corrected the {corner.label} to an unknown amount"
+    :cleared(sign) => "cleared a sign of trouble: {sign.label}"
     :set_range(range) => {
       most = range.most.map(it => "a most of {cups.text(it)}") else "no most"
       "set a week's food to a least of {cups.text(range.least)} and {most}"

@@ -22,7 +22,7 @@ view KeeperScreen() at "/keeper" in Shell {
     </header>
     <div class="with-side">
       <div class="stack">
-        <TroubleCard troubles={@overview.troubles}/>
+        <TroubleCard troubles={@overview.troubles} is_keeper={true}/>
         if @overview.corners.is_empty() {
           <p class="empty">"There's no food in the bin, so there's nothing to watch."</p>
         }

@@ -1,8 +1,10 @@
-// Reporting and showing signs of trouble.
+// Reporting, showing and clearing signs of trouble.
+import calls
 import locale
 import widgets/relative_time { RelativeTime }
 import ../../share/signs { Sign, Signs }
 import ../../src/board { ShownTrouble }
+import ../../src/keeping { ReportNumber }
 
 pub view SignChoices(edit signs: Signs) {
   <fieldset class="signs" data-never-store="">
@@ -14,18 +16,21 @@ pub view SignChoices(edit signs: Signs) {
   </fieldset>
 }
 
-pub view TroubleCard(troubles: [ShownTrouble]) {
+pub view TroubleCard(troubles: [ShownTrouble], is_keeper: Bool) {
   if not troubles.is_empty() {
     <div class="card stack trouble">
       <h2>"Trouble in the bin"</h2>
       <ul class="list">
-        for trouble in troubles { <TroubleRow trouble={trouble}/> }
+        for trouble in troubles { <TroubleRow trouble={trouble} is_keeper={is_keeper}/> }
       </ul>
+      if not is_keeper { <p class="muted">"Only the keeper can clear a sign."</p> }
     </div>
   }
 }
 
-view TroubleRow(trouble: ShownTrouble) {
+view TroubleRow(trouble: ShownTrouble, is_keeper: Bool) {
+  live decision = calls.deciding_on(ReportNumber { sign: trouble.sign, reports: trouble.reports })
+
   <li>
     <div>
       <strong>{trouble.sign.title}</strong>
@@ -34,5 +39,13 @@ view TroubleRow(trouble: ShownTrouble) {
         <RelativeTime at={trouble.reported_at} is_past={true}/>
       </small>
     </div>
+    if is_keeper {
+      <button
+        aria-label="Clear: {trouble.sign.label}"
+        on.click={await Server.keeping.clear_sign(@decision.seen)}
+      >
+        "Clear"
+      </button>
+    }
   </li>
 }
