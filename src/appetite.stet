@@ -17,6 +17,7 @@ pub data Appetite {
   finished: Int,  // what has been seen gone recently
   days: Int,      // how long that took
   average: Int,
+  in_range: Int,
   per_week: Int,
   uneaten: Int,
   allowance: Allowance? = none,
@@ -34,16 +35,18 @@ pub spec fn is_right(appetite: Appetite, bin: Bin, meals: [Meal], now: Moment) -
   })
 
   first_burial = recent.map(meal => meal.buried_at).min() else now
+  has_trouble = any trouble in bin.troubles { trouble.open is not none }
   topping_up = appetite.per_week - appetite.uneaten
   appetite.finished == recent.sum(meal => meal.amount else 0)
     and appetite.days == min(max((now - first_burial) / 24h, 7), 21)
     and appetite.average == appetite.finished * 7 / appetite.days
-    and appetite.per_week
+    and appetite.in_range
       == (if bin.range.most is some(most) and appetite.average > most {
         most
       } else {
         max(appetite.average, bin.range.least)
       })
+    and appetite.per_week == (if has_trouble { appetite.in_range / 2 } else { appetite.in_range })
     and appetite.uneaten == bin.patches.sum(patch => left_of(patch.meal))
     and appetite.allowance?.most == bin.range.most.map(most => Int(most))
     and (if appetite.allowance is some(allowance) {
@@ -79,7 +82,8 @@ pub fn estimate(bin: Bin, meals: [Meal], now: Moment) -> Appetite {
   days = ((now - started) / 24h).clamp(week_days, recent_days)
   this_week = meals.filter(meal => meal.buried_at > now - 24h * week_days)
   buried = this_week.sum(meal => meal.amount else unknown_amount)
-  advise(finished, days, bin.patches.sum(uneaten_part), buried, bin.range)
+  has_trouble = bin.troubles.any(trouble => trouble.open is not none)
+  advise(finished, days, bin.patches.sum(uneaten_part), buried, bin.range, has_trouble)
 }
 
 // The harm would be food that nobody measured making the worms look slower, or quicker.
@@ -123,7 +127,14 @@ fn uneaten_part(patch: Patch) -> Size {
   }
 }
 
-fn advise(finished: Size, days: Int, uneaten: Size, buried: Size, range: Range) -> Appetite {
+fn advise(
+  finished: Size,
+  days: Int,
+  uneaten: Size,
+  buried: Size,
+  range: Range,
+  has_trouble: Bool = false,
+) -> Appetite {
   require week_days <= days <= recent_days
 
   // The harm would be overfeeding. Beyond a token half cup, it never fills the bin with more than
@@ -131,7 +142,8 @@ fn advise(finished: Size, days: Int, uneaten: Size, buried: Size, range: Range) 
   claim result.suggested == half_cup or result.suggested + uneaten <= max(finished, range.least)
 
   average = finished * week_days / days
-  per_week = max(min(average, range.most else average), range.least)
+  in_range = max(min(average, range.most else average), range.least)
+  per_week = if has_trouble { in_range / 2 } else { in_range }
   allowance = range.most.map(most => Allowance { most, buried, left: max(most - buried, 0) })
   shortfall = max(per_week - uneaten, 0)
   room = min(shortfall, allowance?.left else shortfall)
@@ -139,6 +151,7 @@ fn advise(finished: Size, days: Int, uneaten: Size, buried: Size, range: Range) 
     finished,
     days,
     average,
+    in_range,
     per_week,
     uneaten,
     allowance,

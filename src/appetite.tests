@@ -7,8 +7,16 @@ fn meal(half_cups: Amount?, buried: Int, seen: Int, level: Level = :gone) -> Mea
 }
 
 test "a new bin starts with one cup" {
-  expect estimate(Bin {}, [], day(0))
-    == Appetite { finished: 0, days: 7, average: 0, per_week: 2, uneaten: 0, room: 2, suggested: 2 }
+  expect estimate(Bin {}, [], day(0)) == Appetite {
+    finished: 0,
+    days: 7,
+    average: 0,
+    in_range: 2,
+    per_week: 2,
+    uneaten: 0,
+    room: 2,
+    suggested: 2,
+  }
 }
 
 test "three weeks are averaged, in any order, and earlier ones are forgotten" {
@@ -17,6 +25,7 @@ test "three weeks are averaged, in any order, and earlier ones are forgotten" {
     finished: 24,
     days: 21,
     average: 8,
+    in_range: 8,
     per_week: 8,
     uneaten: 0,
     room: 8,
@@ -45,6 +54,7 @@ test "what's left in the bin comes off: all that's untouched, and half that's pa
     finished: 14,
     days: 7,
     average: 14,
+    in_range: 14,
     per_week: 14,
     uneaten: 8,
     room: 6,

@@ -3,9 +3,9 @@ import calls { Edit }
 import test_tabs { browser_only, BrowserTab, css }
 import server/scenarios { wait }
 import ./account { signed_in }
-import ./checking { feeds, sees }
+import ./checking { feeds, notices, sees }
 import ./feeding
-import ./keeping { sets_range }
+import ./keeping { clearing, seen_pause, sets_range }
 import ./main { play }
 import ./people { moved_in }
 
@@ -84,6 +84,7 @@ test "a filed feeding counts for three weeks from when it was seen gone" with sc
       finished: 30,
       days: 21,
       average: 10,
+      in_range: 10,
       per_week: 10,
       uneaten: 3,
       room: 7,
@@ -95,6 +96,7 @@ test "a filed feeding counts for three weeks from when it was seen gone" with sc
       finished: 0,
       days: 7,
       average: 0,
+      in_range: 2,
       per_week: 2,
       uneaten: 3,
       room: 0,
@@ -200,6 +202,56 @@ test "a week's food is lowered to the keeper's most, and the board says so"
     expect advice(tab) == "Bury about 9 cups in the back right corner."
     expect reasons(tab)
       == ["Their average of 17½ cups a week is lowered to the keeper's most, 10 cups."]
+
+    notices(ann, :smell)
+    wait(5s)
+    expect figures(tab) == ["5 cups", "1 cup", "4 cups"]
+    expect advice(tab) == "Bury about 4 cups in the back right corner."
+    expect reasons(tab) == [
+      "Their average of 17½ cups a week is lowered to the keeper's most, 10 cups.",
+      "While there's trouble, a week's food is halved, from 10 cups to 5 cups.",
+    ]
+  })
+}
+
+test "trouble halves a week's food once, even below the least, until every sign is cleared"
+    with scenarios, test_tabs {
+  play(() => {
+    (keeper, ann) = (signed_in("keeper"), moved_in("Ann"))
+    sets_range(keeper, 13)
+    ann.send(Server.checking.report([none, none, none, none], [false, true, true]))
+    tab = ann.open_tab("/")
+    expect headline(tab) == "Go easy, there's trouble" and figures(tab)[0] == "3 cups"
+    expect tab.attribute(css(".mascot"), "data-mood") == "content"
+    expect advice(tab) == "Bury about 3 cups in the back left corner."
+    tab.click("Claim the back left corner")
+    expect headline(tab) == "The back left corner is yours" and tab.is_visible("I buried 3 cups")
+
+    keeper.send(clearing(keeper, :flies))
+    keeper.send(Server.keeping.call_pause("Too wet"))
+    keeper.send(Server.keeping.lift_pause(seen_pause(keeper)))
+    wait(5s)
+    expect figures(tab)[0] == "3 cups" and troubles(tab).size == 1
+    keeper.send(clearing(keeper, :wet))
+    wait(5s)
+    expect headline(tab) == "Yes, they're hungry!" and figures(tab)[0] == "6½ cups"
+  })
+}
+
+test "with trouble, feedings go on, and the board says to go easy in place of well fed"
+    with scenarios, test_tabs {
+  play(() => {
+    ann = moved_in("Ann")
+    notices(ann, :wet)
+    tab = ann.open_tab("/")
+    expect figures(tab) == ["½ cup", "0 cups", "½ cup"]
+    feeds(ann, :back_left)
+    wait(5s)
+    expect headline(tab) == "Go easy, there's trouble"
+    expect advice(tab).starts_with("They have a week's food already.")
+    for corner in Corner.all[1..] { feeds(ann, corner) }
+    wait(5s)
+    expect headline(tab) == "No, they're still eating" and troubles(tab).size == 1
   })
 }
 

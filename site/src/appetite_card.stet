@@ -14,7 +14,7 @@ pub view AppetiteCard(appetite: Appetite) {
     <p class="muted">
       if appetite.finished == 0 {
         "No recorded feeding has been seen gone lately"
-        if appetite.per_week <= cups.one_cup { ", so start small." } else { "." }
+        if appetite.in_range == cups.one_cup { ", so start small." } else { "." }
       } else {
         "They finished {cups.text(appetite.finished)} in the last {appetite.days} days."
       }
@@ -25,16 +25,22 @@ pub view AppetiteCard(appetite: Appetite) {
 
 // A sentence for each thing that has changed the figures, in the order that they're applied.
 fn reasons(appetite: Appetite) -> List<Text> {
-  Appetite { average, per_week, uneaten, allowance, room, .. } = appetite
+  Appetite { average, in_range, per_week, uneaten, allowance, room, .. } = appetite
   var said = List<Text>()
-  if per_week != average {
-    bound = if per_week > average {
+  if in_range != average {
+    bound = if in_range > average {
       "raised to the keeper's least"
     } else {
       "lowered to the keeper's most"
     }
 
-    said.push("Their average of {cups.text(average)} a week is {bound}, {cups.text(per_week)}.")
+    said.push("Their average of {cups.text(average)} a week is {bound}, {cups.text(in_range)}.")
+  }
+
+  if per_week != in_range {
+    said.push(
+      "While there's trouble, a week's food is halved, from {cups.text(in_range)} to {cups.text(per_week)}."
+    )
   }
 
   if allowance is some(Allowance { most, buried, left }) and room < per_week - uneaten {

@@ -29,6 +29,7 @@ pub view VerdictCard(status: Board) {
       :feed(corner) => <Invitation
         corner={corner}
         appetite={status.appetite}
+        has_trouble={not status.troubles.is_empty()}
         lapsed_holder={status.corners[Int(corner)].lapsed_holder}
         key={corner}
       />
@@ -51,21 +52,26 @@ pub view VerdictCard(status: Board) {
 fn mood_of(status: Board) -> Mood {
   match status.verdict {
     :paused(_) => :asleep
-    :feed(_) | :yours(_) if status.appetite.room > 0 => :hungry
+    :feed(_) | :yours(_) if status.appetite.room > 0 and status.troubles.is_empty() => :hungry
     else => :content
   }
 }
 
-view Invitation(corner: Corner, appetite: Appetite, lapsed_holder: Text?) {
+view Invitation(corner: Corner, appetite: Appetite, has_trouble: Bool, lapsed_holder: Text?) {
   live amount = cups.text(appetite.suggested)
 
-  if appetite.room > 0 {
+  if has_trouble {
+    <h1>"Go easy, there's trouble"</h1>
+  } else if appetite.room > 0 {
     <h1>"Yes, they're hungry!"</h1>
+  } else {
+    <h1>"Not really, they're well fed"</h1>
+  }
+  if appetite.room > 0 {
     <p class="lead">
       "Bury about " <strong>{@amount}</strong> " in the " <strong>{corner.label}</strong> " corner."
     </p>
   } else {
-    <h1>"Not really, they're well fed"</h1>
     <p class="lead">
       if appetite.uneaten >= appetite.per_week {
         "They have a week's food already."
