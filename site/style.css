@@ -121,6 +121,7 @@ fieldset[name=code] { display: contents }
 .lid-check > footer button { height: 100% }
 .lid-check > .form-error { position: sticky; bottom: calc(var(--nav-height) + var(--footer-height)) }
 .lid-check .corner button { scroll-margin-bottom: calc(var(--nav-height) + var(--footer-height)) }
+.which-food .choices { scroll-margin-bottom: calc(var(--nav-height) + var(--footer-height) + 5rem) } /* with room for a refusal */
 
 /* Trouble */
 .signs { display: flex; flex-flow: row wrap; gap: 0 1.5rem }

@@ -561,3 +561,26 @@ test "on a phone, the button that saves and its refusal stay in view" with test_
     }
   })
 }
+
+test "on a phone, the earlier and new food buttons come into view when they're asked for"
+    with test_tabs {
+  browser_only()
+  set_time_limit(2m)
+  (width, height) = each((360, 640), (844, 390))
+  corner = each(Corner.back_left, Corner.front_right)
+  play(() => {
+    ann = moved_in("Ann")
+    feeds(ann, corner, 39, "w".repeat(80))
+    sees(ann, corner, :gone)
+    tab = ann.open_tab("/check")
+    tab.resize(width, height)
+    tab.click("{corner.title}: Untouched")
+    answers = Food.all.map(food => "{corner.title}: {food.title}")
+    expect answers.all(answer => is_in_view(tab, answer, tab.bounding_box("Save what I saw").y))
+
+    // The refusal asks again.
+    tab.scroll_by(css("html"), 0.0, -5000.0)
+    tab.click("Save what I saw")
+    expect answers.all(answer => is_in_view(tab, answer, tab.bounding_box(css(".form-error")).y))
+  })
+}

@@ -19,6 +19,14 @@ view CheckScreen() at "/check" in Shell {
   var signs: Signs = no_signs
 
   fn save() {
+    // The refusal will ask about this corner.
+    unanswered = @status.corners.first_where(listed => {
+      @findings[Int(listed.corner)] is some(finding)
+        and needs_answer(listed, finding.level)
+        and finding.food is none
+    })
+
+    if unanswered is some(listed) { Window.scroll_into_view(answers_id(listed.corner)) }
     await Server.checking.report(@findings, @signs)
     toasts.show("Thanks for checking on them.", kind: :success)
     router.push("/")
@@ -42,6 +50,12 @@ view CheckScreen() at "/check" in Shell {
     </form>
   </main>
 }
+
+fn needs_answer(status: CornerStatus, seen: Level) -> Bool {
+  seen.has_food() and not status.level.has_food() and status.meal is not none
+}
+
+fn answers_id(corner: Corner) -> HtmlName { "which-food-{corner.name}" }
 
 view CornerChoices(status: CornerStatus, edit finding: Finding?) {
   live latest = status.meal?.sighting
@@ -104,8 +118,8 @@ view CornerChoices(status: CornerStatus, edit finding: Finding?) {
         </button>
       }
     </div>
-    if @chosen_level is some(:untouched | :partly_eaten)
-        and not status.level.has_food()
+    if @chosen_level is some(level)
+        and needs_answer(status, level)
         and status.meal is some(earlier) {
       <WhichFood
         corner={status.corner}
@@ -118,6 +132,8 @@ view CornerChoices(status: CornerStatus, edit finding: Finding?) {
 }
 
 view WhichFood(corner: Corner, earlier: ShownMeal, chosen: Food?, on.answer: Food) {
+  task show_answers { Window.scroll_into_view(answers_id(corner)) }
+
   <div class="which-food" role="group" aria-label="{corner.title}: which food?">
     <p class="caution">"Is this the earlier food, or new food?"</p>
     <p>
@@ -125,7 +141,7 @@ view WhichFood(corner: Corner, earlier: ShownMeal, chosen: Food?, on.answer: Foo
       if earlier.was_found { ", found" } else { ", buried" }
       " by {earlier.feeder} on {locale.moment_date(earlier.buried_at)}."
     </p>
-    <div class="choices">
+    <div class="choices" id={answers_id(corner)}>
       for food in Food.all {
         <button
           type="button"
