@@ -106,6 +106,7 @@ fieldset[name=code] { display: contents }
 .lid-check { width: 100%; max-width: 52rem; margin-inline: auto }
 .choices { display: grid; grid-template-columns: repeat(auto-fit, minmax(4.5rem, 1fr)); gap: 0.4rem; margin-top: auto; padding-top: 0.4rem }
 .choices button { display: flex; flex-direction: column; align-self: stretch; gap: 0.1rem; height: auto; min-height: 2.75rem; padding: 0.4rem; overflow-wrap: normal }
+.choices:has(> :nth-child(4)) button { white-space: normal }
 .choices .soil { flex: none; height: 2.6rem; min-height: 0 }
 .choices button[aria-pressed=true] { border-color: #c4e67c; background: #c4e67c2e; box-shadow: inset 0 0 0 2px #c4e67c; font-weight: 650 }
 .corner .caution { color: #f6c177; font-weight: 600 }
@@ -125,8 +126,9 @@ fieldset[name=code] { display: contents }
 
 /* Trouble */
 .signs { display: flex; flex-flow: row wrap; gap: 0 1.5rem }
-.signs label { min-height: 2.75rem; align-items: center }
+.signs label { padding-block: 0.4rem }
 .trouble { --gap: 0.25rem; background: var(--warning-soft); overflow-wrap: anywhere }
+.trouble small { white-space: normal }
 
 /* The weekly chart */
 .chart { display: grid; gap: 0.5rem; margin-inline: 0 }

@@ -291,6 +291,7 @@ test "each corner is drawn where it is, and every screen fits a phone" with scen
   play(() => {
     keeper = signed_in("keeper")
     feeds(keeper, :back_left, 39, "w".repeat(80))
+    notices(keeper, :smell)
     tab = keeper.open_tab("/")
     tab.resize(360, 740)
     for address in ["/", "/check"] {
@@ -301,6 +302,8 @@ test "each corner is drawn where it is, and every screen fits a phone" with scen
       expect back_left.y < front_left.y and back_right.y < front_right.y
     }
 
+    tab.visit("/")
+    expect not tab.overflows_horizontally(css(".trouble small"))
     for address in ["/", "/check", "/history", "/diary", "/keeper", "/people", "/account"] {
       tab.visit(address)
       expect not tab.overflows_horizontally(css("html"))

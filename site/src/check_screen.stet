@@ -39,13 +39,14 @@ view CheckScreen() at "/check" in Shell {
         <h1>"What's under the lid?"</h1>
         <p>"Part the bedding in each corner. Leave out any that you didn't look at."</p>
       </hgroup>
+      // Below the bin, these would be hidden behind the button that saves.
+      <SignChoices signs={edit @signs}/>
       <BinFrame>
         for listed in @status.corners {
           // allow(old-index): each corner always has the same position.
           <CornerChoices status={listed} finding={edit @findings[Int(listed.corner)]}/>
         }
       </BinFrame>
-      <SignChoices signs={edit @signs}/>
       <footer><button class="primary">"Save what I saw"</button></footer>
     </form>
   </main>

@@ -42,7 +42,9 @@ pub view VerdictCard(status: Board) {
         <h1>"No, they're still eating"</h1>
         <p class="lead">"Every corner has food in it. Freeze your scraps for later."</p>
         <a class="button primary" href="/check">"Lift the lid and check"</a>
-        <p class="muted">"A corner reopens when someone sees that its food is gone."</p>
+        <p class="muted">
+          "A corner reopens when someone sees that its food is gone, or takes it out."
+        </p>
       }
     }
     if status.verdict is :feed(_) | :yours(_) { <OthersFeeding corners={status.corners}/> }
