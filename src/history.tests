@@ -2,9 +2,12 @@ import calls { Edit }
 import test_tabs { BrowserTab, css }
 import server/scenarios { wait }
 import ../share/corners { Food }
+import ../share/cups { WeeklyAmount }
+import ../share/signs { Sign }
 import ./account { signed_in }
-import ./checking { feeds, sees }
+import ./checking { feeds, notices, sees }
 import ./feeding
+import ./keeping { sets_range }
 import ./main { play }
 import ./people { moved_in }
 import ./board
@@ -109,8 +112,16 @@ test "a correction is refused if it's someone else's, out of date, or too late" 
 type Hours = Int where 0 <= it <= 240
 
 // If the corner is open, someone feeds it, or else finds food there and says which. Otherwise they
-// see its food gone.
-data Visit { corner: Corner, is_ann: Bool, amount: Amount, finds: Food?, hours_to_next: Hours }
+// see its food gone, or take it out.
+data Visit {
+  corner: Corner,
+  is_ann: Bool,
+  amount: Amount,
+  finds: Food?,
+  takes_out: Bool,
+  hours_to_next: Hours,
+}
+
 type Visits = List<Visit> where it.size <= 12
 
 data PlainFeeding {
@@ -119,22 +130,35 @@ data PlainFeeding {
   amount: Int,  // 0 if it's unknown
   buried_hour: Int,
   gone_hour: Int? = none,
+  was_taken_out: Bool = false,
 }
 
-test "the history, the chart and the average agree with a plain list of feedings" (visits: Visits) {
+fn PlainFeeding.is_in_bin(self) -> Bool { @gone_hour is none and not @was_taken_out }
+
+fn PlainFeeding.counts_as(self) -> Int {
+  if @amount == 0 { 2 } else { @amount }
+}
+
+test "the history, the chart and the amount agree with a plain list of feedings" (
+  visits: Visits,
+  ends: [WeeklyAmount; 2],
+  has_most: Bool,
+  sign: Sign?,
+) {
   set_time_limit(120s)
   play(() => {
     _ = (moved_in("Ann"), moved_in("Bo"))
     var model = List<PlainFeeding>(), hour = 0
-    for Visit { corner, is_ann, amount, finds, hours_to_next } in visits {
+    for Visit { corner, is_ann, amount, finds, takes_out, hours_to_next } in visits {
       name = if is_ann { "Ann" } else { "Bo" }
-      if model.find_where(fed => fed.corner == corner and fed.gone_hour is none) is some(i) {
-        sees(signed_in(name), corner, :gone)
-        model[i].gone_hour = hour
+      if model.find_where(fed => fed.corner == corner and fed.is_in_bin()) is some(i) {
+        sees(signed_in(name), corner, if takes_out { :taken_out } else { :gone })
+        if takes_out { model[i].was_taken_out = true } else { model[i].gone_hour = hour }
       } else if finds is some(food) {
         sees(signed_in(name), corner, :untouched, food)
         if food is :earlier and model.find_last_where(fed => fed.corner == corner) is some(last) {
           model[last].gone_hour = none
+          model[last].was_taken_out = false
         } else {
           model.push(PlainFeeding { corner, feeder: name, amount: 0, buried_hour: hour })
         }
@@ -148,15 +172,22 @@ test "the history, the chart and the average agree with a plain list of feedings
     }
 
     ann = signed_in("Ann")
+    least = min(ends[0], ends[1])
+    most: WeeklyAmount? = if has_most { max(ends[0], ends[1]) } else { none }
+    sets_range(signed_in("keeper"), least, most)
+    if sign is some(seen) { notices(ann, seen) }
+
     listed = ann.send(Server.history.feedings())
     for corner in Corner.all {
       expect listed
           .filter(row => row.corner == corner)
           .sorted_by(row => row.number)
-          .map(row => (row.feeder, Int(row.amount else 0), row.level == :gone))
+          .map(
+            row => (row.feeder, Int(row.amount else 0), row.level == :gone, row.level == :taken_out)
+          )
         == model
           .filter(fed => fed.corner == corner)
-          .map(fed => (fed.feeder, fed.amount, fed.gone_hour is not none))
+          .map(fed => (fed.feeder, fed.amount, fed.gone_hour is not none, fed.was_taken_out))
     }
 
     recent =
@@ -164,6 +195,16 @@ test "the history, the chart and the average agree with a plain list of feedings
     days = (recent.map(fed => (hour - fed.buried_hour) / 24).max() else 0).clamp(7, 21)
     appetite = ann.send(Server.board.status()).appetite
     expect (appetite.finished, appetite.days) == (recent.sum(fed => fed.amount), days)
+
+    var weeks_food = recent.sum(fed => fed.amount) * 7 / days
+    if weeks_food < least { weeks_food = least }
+    if most is some(limit) and weeks_food > limit { weeks_food = limit }
+    if sign is not none { weeks_food /= 2 }
+    var room = weeks_food - model.filter(fed => fed.is_in_bin()).sum(fed => fed.counts_as())
+    lately = model.filter(fed => hour - fed.buried_hour < 7 * 24).sum(fed => fed.counts_as())
+    if most is some(limit) and room > limit - lately { room = limit - lately }
+    expect (appetite.per_week, appetite.room) == (weeks_food, max(room, 0))
+    expect appetite.suggested == room.clamp(1, 40)
 
     expect ann.send(Server.history.weeks()) == [7, 6, 5, 4, 3, 2, 1, 0].map(weeks_ago => {
       (start, end) = (hour - 168 * (weeks_ago + 1), hour - 168 * weeks_ago)
