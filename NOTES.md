@@ -2,6 +2,7 @@
 
 ## Open questions
 - **Should a second "taken out" be accepted, when two people report it together?** It's refused, since the corner is open by then, and the second person is told to leave that corner out. A second "gone" is accepted, as any late report that agrees is.
+- **Should a claim hold back its share of the most?** It doesn't. Two people who claim at once can each be offered all that the most leaves. They're told to bury less, and the second's suggestion drops once the first has recorded theirs.
 
 ## Rules that always hold
 
