@@ -1,8 +1,8 @@
 # Notes
 
 ## Open questions
-- **Should a second "taken out" be accepted, when two people report it together?** It's refused, since the corner is open by then, and the second person is told to leave that corner out. A second "gone" is accepted, as any late report that agrees is.
-- **Should a claim hold back its share of the most?** It doesn't. Two people who claim at once can each be offered all that the most leaves. They're told to bury less, and the second's suggestion drops once the first has recorded theirs.
+- **May a feeding be dated before its corner reopened?** It's refused, since nobody feeds a corner that still has food in it, and an older date would also move the corner ahead of its turn. So someone who reports the old food gone today, and then records what they buried there on Monday, can only say "Just now".
+- **May a feeding be dated inside a pause that has since been lifted?** It's refused, since nobody feeds during a pause. They can choose a day outside the pause, or report the food in a lid check.
 
 ## Rules that always hold
 
@@ -27,6 +27,7 @@
 - Nobody feeds or claims a corner during a pause, and only a keeper calls or lifts one.
 - Nobody feeds, claims or reports under someone else's account.
 - A pause ends only when a keeper chooses to lift it.
+- Every figure goes by when the food was buried, and the diary goes by when it was recorded.
 - Each feeding, lid check, correction, change of the range, clearing of a sign, pause and end of a pause gets one diary entry, which says just what happened.
 - A feeding that's replaced stays in the history as it was, and the history has no feeding that didn't happen.
 - The diary, and the feedings that are over and have been replaced, are never rewritten.
@@ -37,7 +38,11 @@
 - Each person holds one corner at a time, so claiming another lets go of the first. A pause ends every claim.
 - Someone whose claim has lapsed is asked whether they fed that corner, and can still record it if the corner is free. They can also claim any free corner, including the one that's next. Someone who holds a corner isn't shown another as next.
 - Everyone else is told, on that corner and in an invitation to it, whose claim lapsed and to look before they bury. The corner is still suggested in its turn. The notice goes when its holder says "Never mind" or claims again, when anyone claims the corner or records food in it, and at a pause.
-- A feeding or a lid check is dated when it's recorded.
+- A feeding was buried "Just now", or from 1 to 7 whole days ago, and anything else is refused. Each day is 24 hours, counted back from when it's saved. That's its date everywhere but in the diary, and it can't be corrected.
+- Every new form starts at "Just now", and so does one that's reloaded. A refused feeding saves nothing, and its form says why and keeps what was entered.
+- Whatever its date, a feeding needs a corner that's open and that nobody else holds, and no pause, when it's recorded. An earlier date is also refused if it's before the corner's last food was seen gone or taken out, or if feeding was paused then. Past claims aren't kept, so they play no part.
+- A feeding's diary entry is dated when it's recorded. Unless it was "Just now", the entry says how many days earlier the food was buried.
+- A lid check is dated when it's recorded.
 - A lid check may leave corners out, and is allowed during a pause. If any part of it is refused, none of it is saved. A choice that disagrees with a report that has come in since has to be made again, or left out.
 - Saying "gone" of a corner that's open already goes in the diary, but doesn't count as that corner's latest report.
 - "Taken out" is only for a corner that has food. It reopens the corner, which keeps its turn. It disagrees with "gone", so whichever of them is saved late is refused.
@@ -70,6 +75,8 @@
 
 ### Settled by the owner
 - Two people may share a name.
+- A second "taken out" is refused, since the corner is open by then. A second "gone" is accepted.
+- A claim holds back none of the most, so two people who claim at once can each be offered all that it leaves.
 - The notice of a lapsed claim doesn't outlast the next claim on its corner.
 - A reload drops unsaved choices: a lid check starts empty, and a feeding goes back to the suggested amount.
 - Neither a feeding nor found food can be taken back. Its amount can be corrected.
