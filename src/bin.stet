@@ -1,5 +1,6 @@
 // The bin as a plain value. Nothing here reads the clock or the store.
 import calls
+import ../share/burial { DaysAgo, just_now }
 import ../share/corners { claim_minutes, Corner, Level }
 import ../share/cups { Amount, one_cup, WeeklyAmount }
 import ../share/signs { Sign }
@@ -202,6 +203,7 @@ pub fn Bin.feed(
   now: Moment,
   amount: Amount,
   scraps: Scraps,
+  days_ago: DaysAgo = just_now,
 ) {
   // The harm would be a corner that's offered again with this food still in it.
   claim if succeeds {
@@ -212,8 +214,19 @@ pub fn Bin.feed(
   claim if succeeds { @patch(corner).closings > (old self).patch(corner).closings }
 
   @check_usable(corner, feeder_id, now)
+  buried_at = now - 24h * days_ago
+
+  // "Just now" is left out, so that it works even if the clock has been set back.
+  if days_ago != just_now
+      and @patch(corner).meal?.ended_at() is some(reopened_at)
+      and buried_at < reopened_at {
+    fail calls.invalid(
+      "The {corner.label} corner was still closed {burial.label(days_ago)}. Choose a later time, or another corner."
+    )
+  }
+
   number = @patch(corner).meal_number() + 1
-  meal = Meal { number, feeder_id, buried_at: now, amount, scraps }
+  meal = Meal { number, feeder_id, buried_at, amount, scraps }
   @patches[Int(corner)] = Patch { meal, closings: @patch(corner).closings + 1 }
 }
 

@@ -46,12 +46,18 @@ pub fn Change.ends_spent_claims(self) -> Bool {
   })
 }
 
-// A new meal only goes in an open corner, and is signed and dated by whoever records it.
+// A new meal only goes in an open corner, and is signed by whoever records it. It's dated now, or
+// up to seven whole days earlier if it wasn't found and the corner was open by then.
 pub fn Change.feeds_only_open_corners(self) -> Bool {
   @in_every_corner((before, after) => {
     if after.meal?.number == before.meal?.number { return true }
     meal = after.meal else return false
-    before.is_open() and meal.feeder_id == @user_id and meal.buried_at == @now
+    is_fairly_backdated = not meal.was_found
+      and [1, 2, 3, 4, 5, 6, 7].any(days => meal.buried_at == @now - 24h * days)
+      and (before.meal?.sighting is not some(last) or last.seen_at <= meal.buried_at)
+    before.is_open()
+      and meal.feeder_id == @user_id
+      and (meal.buried_at == @now or is_fairly_backdated)
   })
 }
 

@@ -35,8 +35,14 @@ pub fn notices(person: TestClient, sign: Sign) {
   person.send(Server.checking.report([none, none, none, none], signs))
 }
 
-pub fn feeds(person: TestClient, corner: Corner, half_cups: Int = 4, scraps: Str = "") {
-  person.send(Server.feeding.record(corner, half_cups, scraps))
+pub fn feeds(
+  person: TestClient,
+  corner: Corner,
+  half_cups: Int = 4,
+  scraps: Str = "",
+  days_ago: Int = 0,
+) {
+  person.send(Server.feeding.record(corner, half_cups, scraps, days_ago))
 }
 
 fn drawn_level(tab: BrowserTab, corner: Corner) -> Text {

@@ -75,3 +75,18 @@ test "the diary says which food was seen in an open corner" with test_tabs {
     ]
   })
 }
+
+test "an earlier feeding has one entry, dated when it was recorded" with test_tabs {
+  (days_ago, ending) = each((0, ""), (1, ", 1 day earlier"), (7, ", 7 days earlier"))
+  play(() => {
+    ann = moved_in("Ann")
+    feeds(ann, :back_left)
+    feeds(ann, :back_right, 3, "kale", days_ago)
+    tab = ann.open_tab("/diary")
+    expect tab.texts(css(".diary p")) == [
+      "Ann buried 1½ cups of kale in the back right{ending}",
+      "Ann buried 2 cups in the back left",
+    ]
+    expect tab.texts(css(".diary small"))[0] == "Mar 1, 2027, 9:00 AM · now"
+  })
+}

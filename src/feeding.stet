@@ -1,11 +1,12 @@
 // Claiming a corner, and recording what was buried in it.
 import calls { Edit }
 import server/backend { Tx }
+import ../share/burial { DaysAgo, just_now }
 import ../share/corners { Corner }
 import ../share/cups { Amount }
 import ./bin { Bin, Hold, Meal, Scraps }
 import ./roles { Role }
-import ./state { State }
+import ./state { Event, State }
 
 // State's rules would all hold if every call were refused, so the claims here say when one isn't.
 spec fn may_use(db: State, tx: Tx, corner: Corner) -> Bool {
@@ -58,26 +59,39 @@ export mutation release_corner(edit db: State, edit tx: Tx, corner: Corner) {
   db.save_bin(actor, edit tx, bin)
 }
 
+spec fn could_be_fed_at(db: State, corner: Corner, time: Moment) -> Bool {
+  db.saved_bin().patch(corner).meal?.sighting is not some(last) or last.seen_at <= time
+}
+
 export mutation record(
   edit db: State,
   edit tx: Tx,
   corner: Corner,
   amount: Amount,
   scraps: Scraps,
+  days_ago: DaysAgo = just_now,
 ) {
+  spec buried_at = old tx.now - 24h * days_ago
   claim changes_only(corner, (old db).saved_bin(), db.saved_bin())
-  claim succeeds == may_use(old db, old tx, corner)
+  claim succeeds
+    == (may_use(old db, old tx, corner)
+      and (days_ago == 0 or could_be_fed_at(old db, corner, buried_at)))
   claim if succeeds {
     db.saved_bin().patch(corner).meal is some(meal)
-      and meal
-        == Meal { number: meal.number, feeder_id: tx.user_id, buried_at: tx.now, amount, scraps }
+      and meal == Meal { number: meal.number, feeder_id: tx.user_id, buried_at, amount, scraps }
   }
 
   actor = state.acting_housemate(tx)
   var bin = copy db.bin_for(actor)
-  bin.feed(corner, actor.id, tx.now, amount, scraps)
+  bin.feed(corner, actor.id, tx.now, amount, scraps, days_ago)
   db.save_bin(actor, edit tx, bin)
-  db.add_to_diary(actor, edit tx, :fed(corner, amount, scraps))
+  event: Event = if days_ago == just_now {
+    :fed(corner, amount, scraps)
+  } else {
+    :fed_earlier(corner, amount, scraps, days_ago)
+  }
+
+  db.add_to_diary(actor, edit tx, event)
 }
 
 // This is none if the edit began from another amount.

@@ -1,10 +1,12 @@
 import tasks
 import test_tabs { css }
-import server/scenarios { becomes_true, kill, start, wait }
+import server/scenarios { becomes_true, kill, start, TestClient, wait }
 import ./board { headline, tags, tile }
 import ./checking { feeds, sees }
 import ./main { play }
 import ./people { moved_in }
+import ./diary
+import ./history
 import ./keeping { sets_range }
 import ./account { signed_in }
 
@@ -301,5 +303,54 @@ test "a feeding is saved once, even if the server crashes or its disk fails" {
     same_call.send(Server.feeding.record(:back_left, 3, ""))
     meal = ann.send(Server.board.status()).corners[0].meal else panic("it was fed")
     expect meal.number == 1 and meal.amount == 3
+  })
+}
+
+// Ann holds the back left, and nothing else has ever been saved.
+fn expect_only_claim(ann: TestClient) {
+  shown = ann.send(Server.board.status()).corners[0]
+  expect shown.availability == :held_by_you and shown.meal is none
+  expect ann.send(Server.history.feedings()).is_empty()
+  expect ann.send(Server.diary.latest()).is_empty()
+}
+
+test "the server refuses a time that the form doesn't offer, and saves nothing" {
+  play(() => {
+    ann = moved_in("Ann")
+    ann.send(Server.feeding.claim_corner(:back_left))
+    body = `{"corner":"back_left","amount":4,"scraps":"","days_ago":`
+    for days_ago in ["8", "1.5", "-1", `"tomorrow"`] {
+      reply = ann.post("/_calls/feeding/record", "{body}{days_ago}}")
+      expect reply.status() == 400 and reply.contains("days_ago")
+      expect_only_claim(ann)
+    }
+
+    expect ann.post("/_calls/feeding/record", "{body}7}").status() == 200
+  })
+}
+
+test "a page from before the form asked when still records a feeding as just now" with test_tabs {
+  play(() => {
+    ann = moved_in("Ann")
+    body = `{"corner":"back_left","amount":4,"scraps":""}`
+    expect ann.post("/_calls/feeding/record", body).status() == 200
+    expect tile(ann.open_tab("/"), :back_left) == ["2 cups", "Fed by Ann, now"]
+  })
+}
+
+test "a feeding can't be dated while its corner still had food" {
+  play(() => {
+    ann = moved_in("Ann")
+    feeds(ann, :back_left)
+    wait(24h * 2)
+    sees(ann, :back_left, each(:gone, :taken_out))
+    wait(24h * 2 + 1h)
+    for days_ago in 3..=7 {
+      expect feeds(ann, :back_left, days_ago: days_ago) fails e
+        and e.message.contains("was still closed {days_ago} days ago")
+    }
+
+    expect ann.send(Server.diary.latest()).size == 2
+    feeds(ann, :back_left, days_ago: 2)
   })
 }

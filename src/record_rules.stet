@@ -1,8 +1,9 @@
 // What the diary and the filed meals have to say about a change to the bin. Like bin_rules.stet,
 // this shares no logic with the code that writes them.
 import ../share/corners { Corner }
+import ../share/cups { Amount }
 import ../share/signs { Sign }
-import ./bin { Meal, Pause, Sighting, SignReport }
+import ./bin { Meal, Pause, Scraps, Sighting, SignReport }
 import ./bin_rules { Change }
 import ./lid_check { Look }
 import ./state { Event }
@@ -52,12 +53,9 @@ fn tells_of_meals_and_pause(change: Change, event: Event) -> Bool {
   Change { before, after, user_id, now } = change
   leaves_pause = after.pause == before.pause
   match event {
-    :fed(corner, amount, scraps) => {
-      meal = after.patch(corner).meal else return false
-      meal.number > (before.patch(corner).meal?.number else 0)
-        and meal == Meal { number: meal.number, feeder_id: user_id, buried_at: now, amount, scraps }
-        and leaves_meals(change, but: corner)
-        and leaves_pause
+    :fed(corner, amount, scraps) => leaves_pause and was_fed(change, corner, amount, scraps, now)
+    :fed_earlier(corner, amount, scraps, days) => {
+      days > 0 and leaves_pause and was_fed(change, corner, amount, scraps, now - 24h * days)
     }
     :looked(looks) | :saw_trouble(looks, _) => {
       leaves_pause and Corner.all.all(corner => was_seen(change, corner, looks[Int(corner)]))
@@ -84,6 +82,19 @@ fn leaves_meals(change: Change, but: Corner? = none) -> Bool {
   Corner.all.all(corner => {
     corner == but or change.after.patch(corner).meal == change.before.patch(corner).meal
   })
+}
+
+fn was_fed(
+  change: Change,
+  corner: Corner,
+  amount: Amount,
+  scraps: Scraps,
+  buried_at: Moment,
+) -> Bool {
+  meal = change.after.patch(corner).meal else return false
+  meal.number > (change.before.patch(corner).meal?.number else 0)
+    and meal == Meal { number: meal.number, feeder_id: change.user_id, buried_at, amount, scraps }
+    and leaves_meals(change, but: corner)
 }
 
 // `reported` is none for a corner that was left out.

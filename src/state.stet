@@ -7,6 +7,7 @@ import server/backend { User }
 import server/members
 import server/saved_state
 import server/store
+import ../share/burial { DaysAgo }
 import ../share/corners { Corner, Level }
 import ../share/cups { Amount }
 import ../share/joining { waiting_code }
@@ -34,6 +35,7 @@ pub type Event =
   | set_range(Range)
   | saw_trouble([Look?; 4], Signs)  // a lid check that reported a sign
   | cleared(Sign)
+  | fed_earlier(Corner, Amount, Scraps, DaysAgo)  // a feeding that wasn't "Just now"
 
 pub data Entry { author_id: Text, time: Moment, event: Event }
 

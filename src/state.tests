@@ -121,6 +121,55 @@ test "only an open corner is fed" {
   expect broken_rule("bo", :keeper, db => db.bin.patches[has_food].meal = none) == rule
 }
 
+// Feeds a corner at that time, under an entry that says how many days earlier it was.
+fn broken_by_backdating(position: Int, buried_at: Moment, days: DaysAgo) -> Text {
+  broken_rule("bo", told: :fed_earlier(Corner.all[position], 4, "", days), db => {
+    force_meal(edit db, position, "bo", buried_at)
+    if position == finished { db.past_meals.put((day(3), "new"), replaced()) }
+  })
+}
+
+test "a feeding is dated up to seven whole days back, and the diary says how many" {
+  (rule, days) = ("only an open corner is fed", each(1..8))
+  expect broken_by_backdating(each(never_fed, finished), day(10 - days), days) == ""
+  for wrong in [day(2), day(11), day(9) - 12h] {
+    expect broken_by_backdating(never_fed, wrong, days) == rule
+  }
+
+  expect broken_by_backdating(never_fed, day(10 - days), days - 1) == untrue_entry
+  expect broken_by_backdating(never_fed, today(), days - 1) == untrue_entry
+  expect broken_rule("bo", told: feeding_of(never_fed), db => {
+    force_meal(edit db, never_fed, "bo", day(10 - days))
+  }) == untrue_entry
+}
+
+test "a feeding isn't dated before its corner reopened" {
+  var before = sample_state(), tx = saved_state.fake_tx("bo", today(), Role.housemate.rank())
+  before.bin.patches[finished] = fed_on(5, each(:gone, :taken_out))
+  var after = copy before
+  force_meal(edit after, finished, "bo", day(each(4, 5)))
+  saved_state.run_rules(before, after, edit tx)
+  expect tx.broken_rule is some(rule) and "{rule.text()}" == "only an open corner is fed"
+}
+
+test "food that's found isn't dated earlier" {
+  sighting = Sighting { level: :untouched, reporter_id: "bo", seen_at: today() }
+  meal = Meal {
+    number: 1,
+    feeder_id: "bo",
+    buried_at: day(9),
+    amount: none,
+    sighting,
+    was_found: true,
+  }
+
+  told = Event.looked([none, none, none, Look { level: :untouched, food: :new }])
+  expect broken_rule("bo", told: told, db => db.bin.patches[never_fed] = Patch {
+    meal,
+    closings: 1,
+  }) == "only an open corner is fed"
+}
+
 test "a corner reopens only when someone sees that its food is gone, or takes it out" {
   (rule, level) = ("a corner reopens only", each(Level.gone, Level.taken_out))
   expect broken_rule("bo", told: sight_of(level), db => force_sighting(edit db, level, "bo")) == ""

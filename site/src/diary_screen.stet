@@ -48,6 +48,9 @@ pub view DiaryList(entries: [ShownEntry]) {
 fn describe(event: Event) -> Text {
   match event {
     :fed(corner, amount, scraps) => "buried {cups.describe(amount, scraps)} in the {corner.label}"
+    :fed_earlier(corner, amount, scraps, days) => {
+      "{describe(:fed(corner, amount, scraps))}, {days.with_noun("day", "days")} earlier"
+    }
     :looked(looks) => describe_check(looks)
     :saw_trouble(looks, signs) => describe_check(looks, signs)
     :checked(levels) => describe_check(levels.map(seen => seen.map(level => Look { level })))
