@@ -113,6 +113,18 @@ pub fn State.save_limits(edit self, _keeper: Keeper, limits: Limits) { @limits =
 
 pub fn State.diary_for(self, _viewer: Housemate) -> read store.Table<Text, Entry> { @diary }
 
+pub fn State.was_paused_for(self, _viewer: Housemate, time: Moment) -> Bool { @was_paused(time) }
+
+// Only the diary remembers a pause that has been lifted.
+fn State.was_paused(self, time: Moment) -> Bool {
+  claim result == @had_pause_at(time)
+
+  entries = @diary.all().to_list()
+  called = entries.count(row => row.1.time <= time and row.1.event is :paused(_))
+  lifted = entries.count(row => row.1.time <= time and row.1.event is :resumed)
+  called > lifted
+}
+
 pub fn State.add_to_diary(edit self, actor: Housemate, edit tx: saved_state.Tx, take event: Event) {
   @diary.insert(tx.new_id(), Entry { author_id: actor.id, time: tx.now, event })
 }
@@ -143,4 +155,10 @@ pub spec fn State.saved_limits(self) -> Limits { @limits }
 pub spec fn State.saved_meals_since(self, since: Moment) -> [Meal] {
   @bin.patches.filter_map(patch => patch.meal)
     + @past_meals.entries().filter(row => row.0.0 >= since).map(row => row.1.meal)
+}
+
+// More pauses had been called by then than had been lifted. State.rules has each in the diary.
+pub spec fn State.had_pause_at(self, time: Moment) -> Bool {
+  @diary.entries().count(row => row.1.time <= time and row.1.event is :paused(_))
+    > @diary.entries().count(row => row.1.time <= time and row.1.event is :resumed)
 }

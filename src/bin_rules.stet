@@ -106,6 +106,14 @@ pub fn Change.obeys_pause(self) -> Bool {
   })
 }
 
+// The same for a pause that was over by the time that the feeding was recorded.
+pub fn Change.obeys_past_pauses(self, was_paused: fn(Moment) -> Bool) -> Bool {
+  @in_every_corner((before, after) => {
+    meal = after.meal else return true
+    meal.number == before.meal?.number or meal.buried_at == @now or not was_paused(meal.buried_at)
+  })
+}
+
 pub fn Change.keeps_signs(self) -> Bool {
   Sign.all.all(sign => @before.trouble(sign).open is none or @after.trouble(sign).open is not none)
 }

@@ -60,7 +60,8 @@ export mutation release_corner(edit db: State, edit tx: Tx, corner: Corner) {
 }
 
 spec fn could_be_fed_at(db: State, corner: Corner, time: Moment) -> Bool {
-  db.saved_bin().patch(corner).meal?.sighting is not some(last) or last.seen_at <= time
+  not db.had_pause_at(time)
+    and (db.saved_bin().patch(corner).meal?.sighting is not some(last) or last.seen_at <= time)
 }
 
 export mutation record(
@@ -84,6 +85,12 @@ export mutation record(
   actor = state.acting_housemate(tx)
   var bin = copy db.bin_for(actor)
   bin.feed(corner, actor.id, tx.now, amount, scraps, days_ago)
+  if days_ago != just_now and db.was_paused_for(actor, tx.now - 24h * days_ago) {
+    fail calls.invalid(
+      "Feeding was paused {burial.label(days_ago)}. Choose another time, or report the food in a lid check."
+    )
+  }
+
   db.save_bin(actor, edit tx, bin)
   event: Event = if days_ago == just_now {
     :fed(corner, amount, scraps)

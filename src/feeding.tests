@@ -7,7 +7,7 @@ import ./main { play }
 import ./people { moved_in }
 import ./diary
 import ./history
-import ./keeping { sets_range }
+import ./keeping { seen_pause, sets_range }
 import ./account { signed_in }
 
 with scenarios
@@ -352,5 +352,44 @@ test "a feeding can't be dated while its corner still had food" {
 
     expect ann.send(Server.diary.latest()).size == 2
     feeds(ann, :back_left, days_ago: 2)
+  })
+}
+
+fn pauses_for(length: Duration) {
+  keeper = signed_in("keeper")
+  keeper.send(Server.keeping.call_pause("Too wet"))
+  wait(length)
+  keeper.send(Server.keeping.lift_pause(seen_pause(keeper)))
+}
+
+test "a feeding can be dated before, between or after pauses, but not in one" {
+  days_ago = each(0..8)
+  play(() => {
+    ann = moved_in("Ann")
+    pauses_for(24h * 2)  // from 6½ days before the feeding is recorded, to 4½
+    wait(24h * 2)
+    pauses_for(24h)  // from 2½ to 1½
+    wait(36h)
+    if days_ago is 2 | 5 | 6 {
+      expect feeds(ann, :back_left, days_ago: days_ago) fails e
+        and e.message.contains("Feeding was paused {days_ago} days ago.")
+      expect ann.send(Server.history.feedings()).is_empty()
+      expect ann.send(Server.diary.latest()).size == 4
+    } else {
+      feeds(ann, :back_left, days_ago: days_ago)
+      expect ann.send(Server.board.status()).corners[0].meal?.age_days == days_ago
+    }
+  })
+}
+
+test "an earlier date doesn't get a feeding past a pause, a claim or food that's there now" {
+  play(() => {
+    (ann, bo) = (moved_in("Ann"), moved_in("Bo"))
+    bo.send(Server.feeding.claim_corner(:back_left))
+    feeds(bo, :back_right)
+    expect feeds(ann, :back_left, days_ago: 3) fails e and e.message.contains("claimed")
+    expect feeds(ann, :back_right, days_ago: 3) fails e and e.message.contains("has food")
+    signed_in("keeper").send(Server.keeping.call_pause("Too wet"))
+    expect feeds(ann, :front_left, days_ago: 3) fails e and e.message.contains("paused feeding")
   })
 }

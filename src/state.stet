@@ -135,6 +135,12 @@ pub State is saved_state.Stored {
     kept_resting = tx.keeps_rule("nobody feeds or claims during a pause", change.obeys_pause())
     proved require kept_resting
 
+    kept_past_pauses = tx.keeps_rule(
+      "no feeding is dated in an earlier pause",
+      change.obeys_past_pauses(time => before.was_paused(time)),
+    )
+    proved require kept_past_pauses
+
     kept_reopening = tx.keeps_rule(
       "a corner reopens only when someone sees that its food is gone, or takes it out",
       change.reopens_only_when_seen(),

@@ -245,6 +245,23 @@ test "nobody feeds or claims during a pause" {
   ) == ""
 }
 
+test "no feeding is dated in an earlier pause" {
+  days = each(1..8)
+  var before = sample_state(), tx = saved_state.fake_tx("bo", today(), Role.housemate.rank())
+  before.diary.insert("pause 1", Entry { author_id: "kim", time: day(5), event: :paused("Mites") })
+  before.diary.insert("pause 2", Entry { author_id: "kim", time: day(7), event: :resumed })
+  var after = copy before
+  force_meal(edit after, never_fed, "bo", day(10 - days))
+  after.diary.insert("told", Entry {
+    ..entry_by("bo"),
+    event: :fed_earlier(:front_left, 4, "", days),
+  })
+
+  saved_state.run_rules(before, after, edit tx)
+  expect (tx.broken_rule.map(rule => "{rule.text()}") else "")
+    == if days is 4 | 5 { "no feeding is dated in an earlier pause" } else { "" }
+}
+
 // The meal in the finished corner, which was seen gone on day 3.
 fn replaced() -> CornerMeal {
   CornerMeal { corner: :back_right, meal: fed_on(2, :gone).meal else panic("it has one") }
