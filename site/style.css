@@ -163,3 +163,8 @@ fieldset[name=code] { display: contents }
   .choices button { flex-direction: row; justify-content: start; gap: 0.4rem }
   .choices .soil { width: 2.6rem; height: 1.6rem }
 }
+
+/* On a short phone, the worm makes way for the feeding form's button. */
+@media (max-width: 52rem) and (max-height: 45rem) {
+  .verdict:has(form) .mascot { display: none }
+}

@@ -540,7 +540,7 @@ test "a reload drops a sign that hasn't been saved" with test_tabs {
 }
 
 // Whether all of it shows, between the top bar and whatever is below.
-fn is_in_view(tab: BrowserTab, target: Str, bottom: F64) -> Bool {
+pub fn is_in_view(tab: BrowserTab, target: Str, bottom: F64) -> Bool {
   (box, bar) = (tab.bounding_box(target), tab.bounding_box(css(".shell > header")))
   bar.y + bar.height <= box.y and box.y + box.height <= bottom
 }

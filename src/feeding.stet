@@ -87,7 +87,8 @@ export mutation record(
   bin.feed(corner, actor.id, tx.now, amount, scraps, days_ago)
   if days_ago != just_now and db.was_paused_for(actor, tx.now - 24h * days_ago) {
     fail calls.invalid(
-      "Feeding was paused {burial.label(days_ago)}. Choose another time, or report the food in a lid check."
+      "Feeding was paused {burial.label(days_ago)}. Choose another time, or report the food in a lid check.",
+      field: "days_ago",
     )
   }
 

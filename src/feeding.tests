@@ -1,8 +1,8 @@
 import tasks
-import test_tabs { css }
+import test_tabs { browser_only, BrowserTab, css }
 import server/scenarios { becomes_true, kill, start, TestClient, wait }
 import ./board { headline, tags, tile }
-import ./checking { feeds, sees }
+import ./checking { feeds, is_in_view, sees }
 import ./main { play }
 import ./people { moved_in }
 import ./diary
@@ -391,5 +391,147 @@ test "an earlier date doesn't get a feeding past a pause, a claim or food that's
     expect feeds(ann, :back_right, days_ago: 3) fails e and e.message.contains("has food")
     signed_in("keeper").send(Server.keeping.call_pause("Too wet"))
     expect feeds(ann, :front_left, days_ago: 3) fails e and e.message.contains("paused feeding")
+  })
+}
+
+const when = "When did you bury it?"
+
+fn chosen_time(tab: BrowserTab) -> Text { tab.texts(css("form label option:checked")).join(" ") }
+
+test "a housemate records scraps from four days ago, and every screen goes by that" with test_tabs {
+  play(() => {
+    tab = moved_in("Ann").open_tab("/")
+    tab.click("Claim the back left corner")
+    expect chosen_time(tab) == "Just now"
+    expect tab.texts(css("form label option")).join(", ")
+      == "Just now, 1 day ago, 2 days ago, 3 days ago, 4 days ago, 5 days ago, 6 days ago, 7 days ago"
+    tab.type("Cups buried", "3 cups")
+    tab.type(when, "4 days ago")
+    tab.click("I buried 3 cups")
+    expect tags(tab) == ["Has food", "Feed next", "Open", "Open"]
+    expect tile(tab, :back_left) == ["3 cups", "Fed by Ann, 4 days ago"]
+    expect tab.texts(css(".diary p")) == ["Ann buried 3 cups in the back left, 4 days earlier"]
+    expect tab.texts(css(".diary small")) == ["Mar 1, 2027, 9:00 AM · now"]
+    tab.click("Claim the back right corner")
+    expect chosen_time(tab) == "Just now"
+    tab.click("Lid check")
+    expect tile(tab, :back_left) == ["3 cups", "Fed by Ann, 4 days ago"]
+    tab.click("History")
+    expect tab.texts(css("tbody tr")) == ["Feb 25, 2027 Back left Ann 3 cups Not checked yet"]
+    tab.close()
+
+    for (delay, badges) in [
+      (0s, "Unchecked"),
+      (24h * 6 - 1m, "Unchecked"),
+      (1m, "Lingering Unchecked"),
+    ] {
+      wait(delay)
+      round = signed_in("keeper").open_tab("/keeper")
+      expect round.texts(css(".watched .badge")).join(" ") == badges
+      round.close()
+    }
+  })
+}
+
+type Restart = never_mind | other_corner | reload | record | record_and_go_back
+
+test "every new form starts at just now" with test_tabs {
+  restart = Restart.all[each(0..5)]
+  play(() => {
+    ann = moved_in("Ann")
+    tab = ann.open_tab("/")
+    tab.click("Claim the back left corner")
+    tab.type(when, "3 days ago")
+    tab.type("What was it? (optional)", "kale")
+    wait(5s)
+    match restart {
+      :never_mind => {
+        tab.click("Never mind")
+        tab.click("Claim the back left corner")
+      }
+      :other_corner => tab.click("Claim front left instead")
+      :reload => tab.reload()
+      :record => {
+        tab.click("I buried 1 cup")
+        tab.click("Claim the back right corner")
+      }
+      :record_and_go_back => {
+        tab.click("History")
+        feeds(ann, :back_left)
+        ann.send(Server.feeding.claim_corner(:back_right))
+        tab.back()
+      }
+    }
+
+    wait(5s)
+    expect chosen_time(tab) == "Just now"
+  })
+}
+
+test "a refused date is explained, and the form keeps what was entered" with test_tabs {
+  (chosen, refusal) = each(
+    (
+      "4 days ago",
+      "The back left corner was still closed 4 days ago. Choose a later time, or another corner.",
+    ),
+    (
+      "2 days ago",
+      "Feeding was paused 2 days ago. Choose another time, or report the food in a lid check.",
+    ),
+  )
+  play(() => {
+    ann = moved_in("Ann")
+    feeds(ann, :back_left)
+    sees(ann, :back_left, :gone)
+    wait(12h)
+    pauses_for(24h)
+    wait(36h)
+    tab = ann.open_tab("/")
+    tab.click("Claim back left instead")
+    tab.type("Cups buried", "3 cups")
+    tab.type(when, chosen)
+    tab.type("What was it? (optional)", "kale")
+    tab.click("I buried 3 cups")
+    expect tab.texts(css(".verdict .field-error")) == [refusal]
+    expect chosen_time(tab) == chosen and tags(tab)[0] == "Yours"
+
+    tab.type(when, "1 day ago")
+    tab.click("I buried 3 cups")
+    expect tile(tab, :back_left) == ["3 cups of kale", "Fed by Ann, 1 day ago"]
+  })
+}
+
+test "the days are counted from when it's saved, and not from when the form appeared"
+    with test_tabs {
+  play(() => {
+    ann = moved_in("Ann")
+    tab = ann.open_tab("/")
+    tab.click("Claim the back left corner")
+    tab.type(when, "2 days ago")
+    wait(2h)
+    tab.set_network(each(:ok, :lost_reply(1)))
+    tab.click("I buried 1 cup")
+    wait(45s)
+    [entry] = ann.send(Server.diary.latest()) else panic("there's one entry")
+    expect ann.send(Server.history.feedings()).map(row => row.buried_at) == [entry.time - 48h]
+  })
+}
+
+test "on a phone, the feeding form's button and its refusal are in view" with test_tabs {
+  browser_only()
+  set_time_limit(2m)
+  height = each(640, 740)
+  play(() => {
+    pauses_for(25h)
+    wait(1h)
+    tab = moved_in("Ann").open_tab("/")
+    tab.resize(360, height)
+    tab.click("Claim the back left corner")
+    bottom = tab.bounding_box(css(".shell nav")).y
+    expect is_in_view(tab, "I buried 1 cup", bottom)
+    tab.type(when, "1 day ago")
+    tab.click("I buried 1 cup")
+    expect is_in_view(tab, css(".field-error"), bottom)
+    expect not tab.overflows_horizontally(css("html"))
   })
 }

@@ -1,6 +1,7 @@
 // The form that records what someone buried.
 import icons { Icon }
 import widgets/toasts
+import ../../share/burial { DaysAgo, just_now }
 import ../../share/corners { Corner }
 import ../../share/cups { Amount }
 import ../../src/appetite { Appetite }
@@ -12,13 +13,14 @@ pub view FeedingForm(corner: Corner, appetite: Appetite) {
   // They may have buried this already, so it stands unless it would now go past the keeper's most.
   var first_suggested: Amount = appetite.suggested
   var picked: Amount? = none
+  var days_ago: DaysAgo = just_now
   live is_past_most =
     appetite.allowance is some(allowance) and @first_suggested > max(allowance.left, cups.half_cup)
   live amount: Amount = @picked
     else if @is_past_most { appetite.suggested } else { @first_suggested }
 
   fn record(scraps: Scraps) {
-    await Server.feeding.record(corner, @amount, scraps)
+    await Server.feeding.record(corner, @amount, scraps, @days_ago)
     toasts.show(
       "Thanks! The {corner.label} corner is closed until its food is gone.",
       kind: :success,
@@ -33,6 +35,7 @@ pub view FeedingForm(corner: Corner, appetite: Appetite) {
       </p>
     }
     <AmountStepper amount={@amount} on.change={@picked = value}/>
+    <WhenField days_ago={edit @days_ago}/>
     <Field
       label="What was it? (optional)"
       name="scraps"
@@ -46,6 +49,20 @@ pub view FeedingForm(corner: Corner, appetite: Appetite) {
       </button>
     </div>
   </form>
+}
+
+// A refusal that names this field is shown after its label, inside the div.
+view WhenField(edit days_ago: DaysAgo) {
+  <div>
+    <label>
+      "When did you bury it?"
+      <select name="days_ago" data-never-store="" value={edit @days_ago}>
+        for days in just_now..=burial.most_days_ago {
+          <option value={days}>{burial.label(days)}</option>
+        }
+      </select>
+    </label>
+  </div>
 }
 
 pub view AmountStepper(amount: Amount, on.change: Amount) {
