@@ -284,6 +284,46 @@ test "from two days on, a corner's ages are in whole days, on a screen that's le
   })
 }
 
+test "the keeper's round and a corner's turn go by when its food was buried"
+    with scenarios, test_tabs {
+  play(() => {
+    ann = moved_in("Ann")
+    for corner in Corner.all {
+      feeds(ann, corner, days_ago: if corner is :back_right { 3 } else { 0 })
+    }
+
+    round = signed_in("keeper").open_tab("/keeper")
+    expect round.texts(css(".watched h2"))
+      == ["Back right", "Back left", "Front right", "Front left"]
+    expect round.texts(css(".watched p"))[0] == "2 cups, buried by Ann 3 days ago."
+    round.close()
+
+    wait(24h * 2)
+    tab = ann.open_tab("/check")
+    for corner in Corner.all { tab.click("{corner.title}: Gone") }
+    tab.click("Save what I saw")
+    expect tags(tab) == ["Open", "Feed next", "Open", "Open"]
+  })
+}
+
+test "the average and the last seven days go by when food was buried" with scenarios, test_tabs {
+  play(() => {
+    ann = moved_in("Ann")
+    sets_range(signed_in("keeper"), 12, 20)
+    feeds(ann, :back_left, 16, days_ago: 6)
+    sees(ann, :back_left, :gone)
+    tab = ann.open_tab("/history")
+    expect tab.texts(css("tbody tr")) == ["Feb 23, 2027 Back left Ann 8 cups Gone in 6 days"]
+    tab.click("Board")
+    expect figures(tab)[0] == "8 cups"
+    expect advice(tab) == "Bury about 2 cups in the back right corner."
+    tab.close()
+
+    wait(24h)
+    expect advice(ann.open_tab("/")) == "Bury about 8 cups in the back right corner."
+  })
+}
+
 // A corner that's drawn in the wrong place would send someone's scraps to the wrong one.
 test "each corner is drawn where it is, and every screen fits a phone" with scenarios, test_tabs {
   browser_only()

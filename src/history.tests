@@ -1,6 +1,7 @@
 import calls { Edit }
 import test_tabs { BrowserTab, css }
-import server/scenarios { wait }
+import server/scenarios { kill, start, wait }
+import ../share/burial { DaysAgo }
 import ../share/corners { Food }
 import ../share/cups { WeeklyAmount }
 import ../share/signs { Sign }
@@ -10,7 +11,7 @@ import ./feeding
 import ./keeping { sets_range }
 import ./main { play }
 import ./people { moved_in }
-import ./board
+import ./board { figures, tile }
 
 with scenarios
 
@@ -109,6 +110,59 @@ test "a correction is refused if it's someone else's, out of date, or too late" 
   })
 }
 
+test "food from seven days ago is under “1 wk ago”, and its days count from then" with test_tabs {
+  play(() => {
+    ann = moved_in("Ann")
+    feeds(ann, :back_left, 20, days_ago: 7)
+    tab = ann.open_tab("/history")
+    expect tab.texts(css(".chart li"))[6..] == ["10 1 wk ago", "Last 7 days"]
+    expect tab.texts(css(".bar.buried span")) == ["10"]
+    tab.close()
+
+    wait(24h * 7)
+    sees(ann, :back_left, :gone)
+    later = ann.open_tab("/history")
+    expect later.texts(css("tbody tr")) == ["Feb 22, 2027 Back left Ann 10 cups Gone in 14 days"]
+    later.click("Board")
+    expect figures(later)[0] == "5 cups"
+  })
+}
+
+test "an earlier feeding leaves the one that it replaces as it was" with test_tabs {
+  play(() => {
+    ann = moved_in("Ann")
+    feeds(ann, :back_left, 4)
+    wait(24h * 2)
+    sees(ann, :back_left, :gone)
+    wait(24h * 5)
+    feeds(ann, :back_left, 2, days_ago: 1)
+    tab = ann.open_tab("/history")
+    expect tab.texts(css("tbody tr")) == [
+      "Mar 7, 2027 Back left Ann 1 cup Not checked yet",
+      "Mar 1, 2027 Back left Ann 2 cups Gone in 2 days",
+    ]
+    tab.click("Board")
+    expect tile(tab, :back_left) == ["1 cup", "Fed by Ann, 1 day ago"]
+  })
+}
+
+test "an earlier feeding keeps its date through a correction, a mistaken gone and a restart"
+    with test_tabs {
+  play(() => {
+    ann = moved_in("Ann")
+    feeds(ann, :back_left, 8, days_ago: 5)
+    expect ann.send(correction(1, 8, 6)) == 6
+    sees(ann, :back_left, :gone)
+    sees(ann, :back_left, :untouched, :earlier)
+    kill()
+    start([])
+    tab = ann.open_tab("/")
+    expect tile(tab, :back_left)
+      == ["3 cups", "Fed by Ann, 5 days ago", "Ann saw it untouched, now"]
+    expect tab.texts(css(".diary p"))[3] == "Ann buried 4 cups in the back left, 5 days earlier"
+  })
+}
+
 type Hours = Int where 0 <= it <= 240
 
 // If the corner is open, someone feeds it, or else finds food there and says which. Otherwise they
@@ -117,6 +171,7 @@ data Visit {
   corner: Corner,
   is_ann: Bool,
   amount: Amount,
+  days_ago: DaysAgo,
   finds: Food?,
   takes_out: Bool,
   hours_to_next: Hours,
@@ -148,12 +203,13 @@ test "the history, the chart and the amount agree with a plain list of feedings"
   set_time_limit(120s)
   play(() => {
     _ = (moved_in("Ann"), moved_in("Bo"))
-    var model = List<PlainFeeding>(), hour = 0
-    for Visit { corner, is_ann, amount, finds, takes_out, hours_to_next } in visits {
+    var model = List<PlainFeeding>(), hour = 0, reopened_hours = Map<Corner, Int>()
+    for Visit { corner, is_ann, amount, days_ago, finds, takes_out, hours_to_next } in visits {
       name = if is_ann { "Ann" } else { "Bo" }
       if model.find_where(fed => fed.corner == corner and fed.is_in_bin()) is some(i) {
         sees(signed_in(name), corner, if takes_out { :taken_out } else { :gone })
         if takes_out { model[i].was_taken_out = true } else { model[i].gone_hour = hour }
+        reopened_hours[corner] = hour
       } else if finds is some(food) {
         sees(signed_in(name), corner, :untouched, food)
         if food is :earlier and model.find_last_where(fed => fed.corner == corner) is some(last) {
@@ -162,9 +218,12 @@ test "the history, the chart and the amount agree with a plain list of feedings"
         } else {
           model.push(PlainFeeding { corner, feeder: name, amount: 0, buried_hour: hour })
         }
+      } else if reopened_hours.get(corner) is some(reopened) and hour - 24 * days_ago < reopened {
+        expect feeds(signed_in(name), corner, amount, days_ago: days_ago) fails e
+          and e.message.contains("still closed")
       } else {
-        feeds(signed_in(name), corner, amount)
-        model.push(PlainFeeding { corner, feeder: name, amount, buried_hour: hour })
+        feeds(signed_in(name), corner, amount, days_ago: days_ago)
+        model.push(PlainFeeding { corner, feeder: name, amount, buried_hour: hour - 24 * days_ago })
       }
 
       wait(1h * hours_to_next)
