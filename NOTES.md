@@ -70,6 +70,7 @@
 - The chart's weeks are counted back from now, and aren't calendar weeks.
 - A feeding's amount can be picked from a list, or stepped by half a cup.
 - On a phone, "Save what I saw" stays in view throughout a lid check, and the "earlier food" and "new food" buttons are brought into view when they're asked for.
+- On a short phone, the worm is hidden while a feeding's form is open, so that its button shows.
 - Each diary entry shows its date and time, in the reader's time zone.
 - When a keeper is disabled or loses the role, each invitation of theirs that hasn't been accepted ends, as if withdrawn, and stays ended if they come back. An invitation belongs to the keeper who sent it last. One that was sent before senders were recorded belongs to nobody, until it's sent again.
 

@@ -2,7 +2,7 @@
 
 A status board for one household's worm bin. It says whether the worms can take scraps, in which corner, and how much, from how earlier feedings are disappearing.
 
-- **Housemates** claim the suggested corner, bury their scraps, and record the cups. Whoever lifts the lid reports each corner as untouched, partly eaten, gone or taken out, and is asked whether food in an open corner is the earlier feeding or a new one. They can also report a bad smell, wet bedding or flies, which halves a week's food. There's a history with a weekly chart, and a diary of who did what.
+- **Housemates** claim the suggested corner, bury their scraps, and record the cups, at once or up to seven days later. Whoever lifts the lid reports each corner as untouched, partly eaten, gone or taken out, and is asked whether food in an open corner is the earlier feeding or a new one. They can also report a bad smell, wet bedding or flies, which halves a week's food. There's a history with a weekly chart, and a diary of who did what.
 - **The keeper** also sees which corners are lingering or unchecked, sets the least and the most for a week's food, clears signs of trouble, calls and lifts a pause, and lets people in.
 
 NOTES.md has the rules, and the questions that the brief left open.
@@ -19,11 +19,12 @@ Open http://127.0.0.1:8081 and sign in with those, as the keeper. Housemates cre
 These are proved for every mutation, and checked again on each save (`State.rules` in src/state.stet, with src/bin_rules.stet and src/record_rules.stet):
 
 - A feeding only goes in an open corner. So does a claim, which lasts 30 minutes at most unless its holder makes it again.
+- A feeding is dated when it's recorded, or 1 to 7 whole days earlier. An earlier date is never before its corner reopened, or inside a pause that the diary tells of. Food that's found is dated when it's reported.
 - While someone's claim lasts, nobody else can take it over or close that corner, unless feeding has been paused. A claim ends with a pause, with food in its corner, or with its holder's next claim.
 - Only a keeper calls or lifts a pause, sets the limits or the range, or clears a sign. During a pause, nobody records a feeding or makes a claim.
 - Someone who hasn't been let in can't change the bin. Nobody feeds, claims, reports or writes in the diary under someone else's account. The page shows only names, though, and two accounts can have the same one.
 - Only its feeder or a keeper corrects a feeding's amount. Diary entries and filed feedings are never edited or removed.
-- Each change to the food, the pause, the range or the signs gets one diary entry, and each entry says just what happened to them, and when. That includes which food was seen in an open corner.
+- Each change to the food, the pause, the range or the signs gets one diary entry, and each entry says just what happened to them, and when. That includes which food was seen in an open corner. An entry is dated when it's recorded, and a feeding's says how many days earlier it was buried, unless that was just now.
 - A feeding that's replaced is filed once, as it was, under the time that it was seen gone or taken out. Nothing else is filed.
 
 These are proved of the mutations, from what the caller sent to what's saved:
@@ -35,7 +36,7 @@ These are proved of the mutations, from what the caller sent to what's saved:
 - A lid check opens each sign that it names, under its caller and its time, and leaves the others alone. A sign stays until a keeper asks to clear it and names its latest report, and that's always accepted.
 - A range is saved as it was typed. It's accepted just when a keeper sends it who saw the latest change.
 - A pause ends only when a keeper asks to lift it, having seen that very pause. A keeper can always do that, or call a pause if there's none.
-- Outside a pause, a housemate can claim or feed any open corner that nobody else holds. Feeding it closes it, with the amount and the scraps that were given.
+- Outside a pause, a housemate can claim or feed any open corner that nobody else holds. A feeding from an earlier day is also refused just when the corner hadn't reopened by then, or the diary has feeding paused then. Feeding a corner closes it, with the amount and the scraps that were given, and dated that many times 24 hours ago.
 - Claiming or letting go leaves other people's claims alone, even lapsed ones, apart from a lapsed one on the corner that's claimed.
 - A corrected amount or a new limit is saved as it was typed. It's accepted just when the caller may change it and saw its present value, and for an amount, until its corner is fed again.
 
@@ -44,7 +45,7 @@ These are proved of the queries, from what's saved to the reply:
 - The board says that the bin is paused, full or all claimed, or that a corner is yours, only when that's so. Otherwise it invites you to a corner that's open and unclaimed, and no other such corner was fed longer ago. Ties go clockwise.
 - Each corner's tag is true, and when the board invites you to a corner, that one alone is tagged "Feed next" (src/board_claims.stet). A corner names someone whose claim has lapsed just when that's so, and it isn't you.
 - The suggested amount follows the rule in NOTES.md, from the range, the signs, and all the food that has been in the bin in the last 21 days. Food that was taken out, or whose size is unknown, has no effect on the average.
-- Beyond a token half cup, the suggestion never takes that food's last seven days past the keeper's most. Nor does it fill the bin with more than was finished in the 21 days, or the keeper's least if that's more. That goes by the record, so a mistaken "gone" can make it too large, and so can food that someone is about to bury.
+- Beyond a token half cup, the suggestion never takes that food's last seven days past the keeper's most. Nor does it fill the bin with more than was finished in the 21 days, or the keeper's least if that's more. That goes by the record, so a mistaken "gone" can make it too large, and so can food that someone is about to bury, or hasn't recorded yet.
 - The board and the keeper's round list each open sign once, with who last reported it and when, and no other.
 - The keeper's list has just the corners with food. Each is lingering or unchecked exactly when the keeper's number of days has passed.
 - The board, the history and the diary refuse anyone who hasn't been let in, and the keeper's list anyone but a keeper.
@@ -58,12 +59,12 @@ The second list is about today's mutations. src/main.stet keeps a new one from c
 - That the last sender of each open invitation is still a keeper, and isn't disabled. That leaves out invitations from before senders were recorded. Ending a removed keeper's invitations, and no others, is only tested.
 
 ## What's only tested
-- Everything that the page shows and sends, including the reasons that it gives for its figures, and the amount in a form that has been left open. Where the corners are drawn, that the screens fit a phone, that "Save what I saw" stays in view, and that "Earlier food" and "New food" come into view, is only tested by `stet test --browser`.
+- Everything that the page shows and sends, including the reasons that it gives for its figures, the amount in a form that has been left open, and that each new form starts at "Just now". Where the corners are drawn, that the screens fit a phone, that the feeding form's button and its refusal show on one, that "Save what I saw" stays in view, and that "Earlier food" and "New food" come into view, is only tested by `stet test --browser`.
 - The history and the chart, which are compared with a plain list of generated feedings. So it's only tested that they don't show food that was taken out as eaten. The diary's pages, the details and ages that are shown of each feeding, and the order of the keeper's list.
 - That a stranger learns nothing of the bin from any route, even by a refusal, and that only keepers see email addresses. Accounts and roles.
 - People acting at once, stale screens, lost replies, crashes and restarts.
 
-The app takes people's word for what they bury and see.
+The app takes people's word for what they bury and when, and for what they see.
 
 ## Finding your way
 - src/bin.stet, lid_check.stet, appetite.stet and watch.stet are the bin's logic, on plain values.
