@@ -221,7 +221,7 @@ pub fn Bin.feed(
       and @patch(corner).meal?.ended_at() is some(reopened_at)
       and buried_at < reopened_at {
     fail calls.invalid(
-      "The {corner.label} corner was still closed {burial.label(days_ago)}. Choose a later time, or another corner.",
+      "The {corner.label} corner was still closed {burial.label(days_ago)}. Choose a later time.",
       field: "days_ago",
     )
   }

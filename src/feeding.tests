@@ -470,10 +470,7 @@ test "every new form starts at just now" with test_tabs {
 
 test "a refused date is explained, and the form keeps what was entered" with test_tabs {
   (chosen, refusal) = each(
-    (
-      "4 days ago",
-      "The back left corner was still closed 4 days ago. Choose a later time, or another corner.",
-    ),
+    ("4 days ago", "The back left corner was still closed 4 days ago. Choose a later time."),
     (
       "2 days ago",
       "Feeding was paused 2 days ago. Choose another time, or report the food in a lid check.",
