@@ -16,18 +16,18 @@ Open http://127.0.0.1:8081 and sign in with those, as the keeper. Housemates cre
 `stet test` runs the tests, and `stet prove` the proofs. The tests and `--watch` need Node 22.15 or later.
 
 ## What's proved
-These are proved for every mutation, and checked again on each save (`State.rules` in src/state.stet, with src/bin_rules.stet and src/record_rules.stet):
+These are proved of every change, and checked again on each save (`State.rules` in src/state.stet, with src/bin_rules.stet and src/record_rules.stet):
 
 - A feeding only goes in an open corner. So does a claim, which lasts 30 minutes at most unless its holder makes it again.
 - A feeding is dated when it's recorded, or 1 to 7 whole days earlier. An earlier date is never before its corner reopened, or inside a pause that the diary tells of. Food that's found is dated when it's reported.
 - While someone's claim lasts, nobody else can take it over or close that corner, unless feeding has been paused. A claim ends with a pause, with food in its corner, or with its holder's next claim.
 - Only a keeper calls or lifts a pause, sets the limits or the range, or clears a sign. During a pause, nobody records a feeding or makes a claim.
 - Someone who hasn't been let in can't change the bin. Nobody feeds, claims, reports or writes in the diary under someone else's account. The page shows only names, though, and two accounts can have the same one.
-- Only its feeder or a keeper corrects a feeding's amount. Diary entries and filed feedings are never edited or removed.
+- Only its feeder or a keeper corrects a feeding's amount. For food that a lid check found, the feeder is whoever found it.
 - Each change to the food, the pause, the range or the signs gets one diary entry, and each entry says just what happened to them, and when. That includes which food was seen in an open corner. An entry is dated when it's recorded, and a feeding's says how many days earlier it was buried, unless that was just now.
-- A feeding that's replaced is filed once, as it was, under the time that it was seen gone or taken out. Nothing else is filed.
+- When a corner gets new food, its last feeding is filed once, just as it was. Nothing else is filed. Filed feedings and diary entries are never edited or removed.
 
-These are proved of the mutations, from what the caller sent to what's saved:
+These are proved of the calls that change the bin, from what the caller sent to what's saved:
 
 - A corner reopens only by a lid check whose caller said that its present food is gone or was taken out, however much time has passed. Each corner ends up as it was reported, and one that was left out is left alone. So is an open one that's reported gone, so food that was taken out stays that way.
 - A lid check only contradicts a corner's latest report if its caller says that they were shown that report.
@@ -36,23 +36,26 @@ These are proved of the mutations, from what the caller sent to what's saved:
 - A lid check opens each sign that it names, under its caller and its time, and leaves the others alone. A sign stays until a keeper asks to clear it and names its latest report, and that's always accepted.
 - A range is saved as it was typed. It's accepted just when a keeper sends it who saw the latest change.
 - A pause ends only when a keeper asks to lift it, having seen that very pause. A keeper can always do that, or call a pause if there's none.
-- Outside a pause, a housemate can claim or feed any open corner that nobody else holds. A feeding from an earlier day is also refused just when the corner hadn't reopened by then, or the diary has feeding paused then. Feeding a corner closes it, with the amount and the scraps that were given, and dated that many times 24 hours ago.
+- Outside a pause, a housemate can claim or feed any open corner that nobody else holds. The one exception is a feeding that's dated before the corner reopened, or inside an earlier pause.
+- A feeding closes its corner, and is saved with the amount, the scraps and the day that were chosen. Each day back is 24 hours.
 - Claiming or letting go leaves other people's claims alone, even lapsed ones, apart from a lapsed one on the corner that's claimed.
 - A corrected amount or a new limit is saved as it was typed. It's accepted just when the caller may change it and saw its present value, and for an amount, until its corner is fed again.
 
-These are proved of the queries, from what's saved to the reply:
+These are proved of what the server tells the page, from what's saved to the reply:
 
 - The board says that the bin is paused, full or all claimed, or that a corner is yours, only when that's so. Otherwise it invites you to a corner that's open and unclaimed, and no other such corner was fed longer ago. Ties go clockwise.
-- Each corner's tag is true, and when the board invites you to a corner, that one alone is tagged "Feed next" (src/board_claims.stet). A corner names someone whose claim has lapsed just when that's so, and it isn't you.
-- The suggested amount follows the rule in NOTES.md, from the range, the signs, and all the food that has been in the bin in the last 21 days. Food that was taken out, or whose size is unknown, has no effect on the average.
-- Beyond a token half cup, the suggestion never takes that food's last seven days past the keeper's most. Nor does it fill the bin with more than was finished in the 21 days, or the keeper's least if that's more. That goes by the record, so a mistaken "gone" can make it too large, and so can food that someone is about to bury, or hasn't recorded yet.
+- Each corner's tag says truly whether it's open, claimed, paused or has food. Whether the tag calls that food untouched or partly eaten is only tested. When the board invites you to a corner, that one alone is tagged "Feed next" (src/board_claims.stet).
+- A corner tells you of a lapsed claim just when it has one that isn't yours.
+- The suggested amount follows the rule in NOTES.md, from the range, the signs, and all the food that has been in the bin in the last 21 days. The average counts whole days, rounded down. Food that was taken out, or whose size is unknown, has no effect on the average.
+- Beyond a token half cup, the suggestion never takes what was buried in the last seven days past the keeper's most. Nor does it fill the bin with more than was finished in the last 21 days, or the keeper's least if that's more. Partly eaten food fills half as much.
+- Both of those limits go by the record, where food of unknown size counts as one cup, however much there is. So that food can make the suggestion too large. So can a mistaken "gone", or food that nobody has recorded yet.
 - The board and the keeper's round list each open sign once, with who last reported it and when, and no other.
 - The keeper's list has just the corners with food. Each is lingering or unchecked exactly when the keeper's number of days has passed.
 - The board, the history and the diary refuse anyone who hasn't been let in, and the keeper's list anyone but a keeper.
 
-The proofs stop at the server's calls, so none covers the page. They assume that Stet's store works as it says, and take its word for who is calling, their role and the time. They say nothing of a call that panics, which saves nothing. The rules are about changes, so they don't vouch for rows that an earlier build saved.
+The proofs stop at the server's calls, so none covers the page. Where they say who did something, they mean the account, and looking up its name is only tested. They assume that Stet's store works as it says, and take its word for who is calling, their role and the time. They say nothing of a call that panics, which saves nothing. The rules are about changes, so they don't vouch for rows that an earlier build saved.
 
-The second list is about today's mutations. src/main.stet keeps a new one from changing the food, the pause, the range or the signs, but not if it writes to the diary's table from inside src/access.stet or state.stet, or calls one of today's. Only checking.stet may call `report`, and only keeping.stet `lift_pause` and `clear_sign`.
+The second list only covers the calls that exist today. src/main.stet stops a new call from changing the food, the pause, the range or the signs, but there are two ways around that. One is to write to the diary's table from inside src/access.stet or state.stet. The other is to use one of today's calls, though only checking.stet may use `report`, and only keeping.stet `lift_pause` and `clear_sign`.
 
 ## What's only checked on each save
 - That only a keeper sets someone else's name.
