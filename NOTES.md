@@ -1,8 +1,7 @@
 # Notes
 
 ## Open questions
-- **May a feeding be dated before its corner reopened?** It's refused, since nobody feeds a corner that still has food in it, and an older date would also move the corner ahead of its turn. So someone who reports the old food gone today, and then records what they buried there on Monday, can only say "Just now".
-- **May a feeding be dated inside a pause that has since been lifted?** It's refused, since nobody feeds during a pause. They can choose a day outside the pause, or report the food in a lid check.
+There are none.
 
 ## Rules that always hold
 
@@ -40,6 +39,7 @@
 - Everyone else is told, on that corner and in an invitation to it, whose claim lapsed and to look before they bury. The corner is still suggested in its turn. The notice goes when its holder says "Never mind" or claims again, when anyone claims the corner or records food in it, and at a pause.
 - A feeding was buried "Just now", or from 1 to 7 whole days ago, and anything else is refused. Each day is 24 hours, counted back from when it's saved. That's its date everywhere but in the diary, and it can't be corrected.
 - Every new form starts at "Just now", and so does one that's reloaded. A refused feeding saves nothing, and its form says why and keeps what was entered.
+- A pause, or someone else's claim on its corner, removes a feeding's form, along with what was entered.
 - Whatever its date, a feeding needs a corner that's open and that nobody else holds, and no pause, when it's recorded. An earlier date is also refused if it's before the corner's last food was seen gone or taken out, or if feeding was paused then. Past claims aren't kept, so they play no part.
 - A feeding's diary entry is dated when it's recorded. Unless it was "Just now", the entry says how many days earlier the food was buried.
 - A lid check is dated when it's recorded.
@@ -62,7 +62,7 @@
 - The board tells everyone whenever the least, the most, the last seven days or trouble has changed its figures.
 - A feeding's form keeps the amount that was suggested when it appeared, unless that would now go past the most. It then drops to the present suggestion, and says so. An amount that someone picked never changes.
 - The average is the cups that were seen gone in the last three weeks, per week.
-- The average goes back to the earliest burial among the feedings that it counts, but over no fewer than 7 days and no more than 21, and is rounded down to a half cup. Food counts as finished on the day that it's seen gone.
+- The average goes back to the earliest burial among the feedings that it counts, in whole days of 24 hours, rounded down. It's over no fewer than 7 days and no more than 21, and is rounded down to a half cup. Food counts as finished on the day that it's seen gone.
 - A feeding of unknown size is left out of the average, both its cups and its days, until it's given an amount.
 - A corner is lingering once its food is 10 days old, and unchecked once it has had food for 3 days with no report. A keeper can change both numbers. The keeper's banner names the lingering corners and the unchecked ones apart, and a corner can be both.
 - From two days on, a corner's ages are given in whole days of 24 hours, rounded down, as they are for lingering.
@@ -80,6 +80,8 @@
 - A claim holds back none of the most, so two people who claim at once can each be offered all that it leaves.
 - The notice of a lapsed claim doesn't outlast the next claim on its corner.
 - A reload drops unsaved choices: a lid check starts empty, and a feeding goes back to the suggested amount.
+- A feeding can't be dated before its corner reopened, even if the old food was only reported gone days late.
+- A feeding can't be dated inside a pause, even one that has since been lifted.
 - Neither a feeding nor found food can be taken back. Its amount can be corrected.
 - Any open corner may be fed, with any amount from ½ to 20 cups.
 - There's one bin for each server, with four corners.
