@@ -281,6 +281,38 @@ test "the earlier food comes back as its own feeding, and isn't finished" with t
   })
 }
 
+// Ann's 20 cups in the back left are reported gone a day later, and she claims that corner.
+fn claimed_after_gone() -> TestClient {
+  ann = moved_in("Ann")
+  feeds(ann, :back_left, 40)
+  wait(24h)
+  sees(ann, :back_left, :gone)
+  ann.send(Server.feeding.claim_corner(:back_left))
+  ann
+}
+
+test "the earlier food can be reported in a claimed corner, which ends the claim" with test_tabs {
+  play(() => {
+    (ann, bo) = (claimed_after_gone(), moved_in("Bo"))
+    (holder, tab) = (ann.open_tab("/"), bo.open_tab("/check"))
+    expect holder.is_visible("I buried 20 cups")
+    tab.click("Back left: Untouched")
+    tab.click("Back left: Earlier food")
+    tab.click("Save what I saw")
+    expect tab.texts(css(".diary p")) == [
+      "Bo checked the bin: back left untouched (the earlier food)",
+      "Ann checked the bin: back left gone",
+      "Ann buried 20 cups in the back left",
+    ]
+    expect tile(tab, :back_left) == ["20 cups", "Fed by Ann, 1 day ago", "Bo saw it untouched, now"]
+    expect figures(tab)[0] == "1 cup"
+
+    expect becomes_true(5s, () => holder.count(css("form")) == 0)
+    expect advice(holder).ends_with("bury just ½ cup in the back right corner.")
+    expect feeds(ann, :back_left) fails e and e.message.contains("has food in it")
+  })
+}
+
 test "new food is a feeding of its own, and the earlier one stays finished" with test_tabs {
   play(() => {
     (keeper, ann) = (signed_in("keeper"), moved_in("Ann"))
