@@ -20,6 +20,7 @@ There are none.
 - A report about an earlier feeding never reopens a corner that has been fed since.
 - Only someone who was shown a corner's latest report can change what it says, so a choice that's saved late doesn't overturn a newer one.
 - Food in an open corner is taken for the earlier feeding only when its reporter says so, and a feeding never counts as finished while it's in the bin.
+- A claim never stops someone from saying that the earlier food is still there.
 - Nobody feeds or claims a corner that still has food in it.
 - The open corner that was fed longest ago is always suggested first, unless someone has claimed it.
 - Two housemates never hold the same corner, and nobody feeds a corner that someone else holds.

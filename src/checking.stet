@@ -2,10 +2,21 @@
 import server/backend { Tx }
 import ../share/corners { Corner }
 import ../share/signs { no_signs, Sign, Signs }
-import ./bin { Meal, SignReport }
-import ./lid_check { Findings }
+import ./bin { Meal, Patch, SignReport }
+import ./lid_check { Finding, Findings }
 import ./roles { Role }
 import ./state { Event, State }
+
+spec fn is_up_to_date(finding: Finding, patch: Patch) -> Bool {
+  finding.closings == patch.closings and finding.last_report_at == patch.meal?.sighting?.seen_at
+}
+
+spec fn sees_earlier_food(finding: Finding, patch: Patch) -> Bool {
+  is_up_to_date(finding, patch)
+    and patch.meal is not none
+    and finding.level is :untouched | :partly_eaten
+    and finding.food == :earlier
+}
 
 export mutation report(edit db: State, edit tx: Tx, findings: Findings, signs: Signs = no_signs) {
   spec was = (old db).saved_bin()
@@ -80,6 +91,16 @@ export mutation report(edit db: State, edit tx: Tx, findings: Findings, signs: S
           meal.was_found and meal.amount is none and meal.buried_at == tx.now
         })
     }
+  }
+
+  // Another would be a mistaken "gone" that can't be taken back. Whoever is up to date can always
+  // say that the earlier food is still there, whatever has been claimed or paused.
+  claim if old tx.role >= Role.housemate.rank()
+      and (any corner: Corner { findings[Int(corner)] is not none })
+      and (every corner: Corner {
+        findings[Int(corner)] is not some(finding) or sees_earlier_food(finding, was.patch(corner))
+      }) {
+    succeeds
   }
 
   // A housemate's check is only refused if it's empty, was made before its corner last closed,

@@ -8,7 +8,6 @@ import ./board { advice, figures, headline, tags, tile, troubles }
 import ./feeding
 import ./history
 import ./keeping { seen_pause }
-import ./lid_check { Finding }
 import ./main { play }
 import ./people { moved_in }
 import ./diary
