@@ -12,13 +12,18 @@ fn Change.in_every_corner(self, rule: fn(Patch, Patch) -> Bool) -> Bool {
   rule(was[0], now[0]) and rule(was[1], now[1]) and rule(was[2], now[2]) and rule(was[3], now[3])
 }
 
-// A pause ends everyone's claims.
+// A pause ends everyone's claims, and a corner's earlier food coming back ends the one on it.
 pub fn Change.respects_claims(self) -> Bool {
   @after.pause is not none or @in_every_corner((before, after) => {
     hold = before.hold else return true
     is_left_alone = after.hold == hold and (after.is_open() or not before.is_open())
-    hold.holder_id == @user_id or hold.until <= @now or is_left_alone
+    is_overruled = after.hold is none and has_earlier_food_back(before, after)
+    hold.holder_id == @user_id or hold.until <= @now or is_left_alone or is_overruled
   })
+}
+
+fn has_earlier_food_back(before: Patch, after: Patch) -> Bool {
+  before.is_open() and not after.is_open() and after.meal?.number == before.meal?.number
 }
 
 pub fn Change.claims_fairly(self) -> Bool {

@@ -104,8 +104,9 @@ export mutation report(edit db: State, edit tx: Tx, findings: Findings, signs: S
   }
 
   // A housemate's check is only refused if it's empty, was made before its corner last closed,
-  // disagrees with a report that they hadn't seen, finds food in a corner that someone else holds,
-  // takes food out of an open corner, or doesn't say which food is in one that has had a feeding.
+  // disagrees with a report that they hadn't seen, finds new food in a corner that someone else
+  // holds, takes food out of an open corner, or doesn't say which food is in one that has had a
+  // feeding.
   claim succeeds
     == (old tx.role >= Role.housemate.rank()
       and (signs != no_signs or (any corner: Corner { findings[Int(corner)] is not none }))
@@ -118,8 +119,9 @@ export mutation report(edit db: State, edit tx: Tx, findings: Findings, signs: S
             and (finding.level is :gone
               or not was.patch(corner).is_open()
               or (finding.level is not :taken_out
-                and not was.patch(corner).is_held_by_another(old tx.user_id, old tx.now)
-                and (was.patch(corner).meal is none or finding.food is not none)))
+                and (was.patch(corner).meal is none or finding.food is not none)
+                and ((was.patch(corner).meal is not none and finding.food == :earlier)
+                  or not was.patch(corner).is_held_by_another(old tx.user_id, old tx.now))))
         }
       }))
 

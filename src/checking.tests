@@ -312,6 +312,46 @@ test "the earlier food can be reported in a claimed corner, which ends the claim
   })
 }
 
+test "in a claimed corner, new food is refused, and so is the earlier food once it's fed"
+    with test_tabs {
+  play(() => {
+    (ann, bo) = (claimed_after_gone(), moved_in("Bo"))
+    tab = bo.open_tab("/check")
+    tab.click("Back left: Untouched")
+    tab.click("Save what I saw")
+    expect tab.has_text(css(".form-error"), "Say whether the back left corner has the earlier food")
+    tab.click("Back left: New food")
+    tab.click("Save what I saw")
+    expect tab.is_visible("Someone is feeding the back left corner, so leave that one out.")
+    expect ann.send(Server.board.status()).verdict is :yours(_)
+
+    tab.click("Back left: Earlier food")
+    feeds(ann, :back_left, 4)
+    wait(5s)
+    tab.click("Save what I saw")
+    expect tab.has_text(css(".form-error"), "The back left corner has new food since you looked.")
+    expect tile(tab, :back_left)[..2] == ["2 cups", "Fed by Ann, now"]
+  })
+}
+
+test "of a holder's feeding and a report of the earlier food at once, just one is saved" {
+  play(() => {
+    simulate(only: [], () => {
+      (ann, bo) = (claimed_after_gone(), moved_in("Bo"))
+      last_report_at = bo.send(Server.board.status()).corners[0].meal?.sighting?.seen_at
+      earlier = Finding { level: :untouched, closings: 1, last_report_at, food: :earlier }
+      replies = tasks.map_index(2, i => match i {
+        0 => ann.post_call(Server.feeding.record(:back_left, 4, ""))
+        else => bo.post_call(Server.checking.report([earlier, none, none, none]))
+      })
+
+      expect replies.count(reply => reply.status() == 200) == 1
+      expect bo.send(Server.board.status()).corners[0].meal?.amount
+        == if replies[0].status() == 200 { 4 } else { 40 }
+    })
+  })
+}
+
 test "new food is a feeding of its own, and the earlier one stays finished" with test_tabs {
   play(() => {
     (keeper, ann) = (signed_in("keeper"), moved_in("Ann"))

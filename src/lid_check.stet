@@ -68,8 +68,9 @@ fn report(edit patch: Patch, corner: Corner, finding: Finding, reporter_id: Str,
       and (finding.level is :gone
         or not (old patch).is_open()
         or (finding.level is not :taken_out
-          and not (old patch).is_held_by_another(reporter_id, now)
-          and ((old patch).meal is none or finding.food is not none))))
+          and ((old patch).meal is none or finding.food is not none)
+          and (((old patch).meal is not none and finding.food == :earlier)
+            or not (old patch).is_held_by_another(reporter_id, now)))))
 
   if finding.closings != patch.closings {
     fail calls.invalid("The {corner.label} corner has new food since you looked. Check it again.")
@@ -90,11 +91,14 @@ fn report(edit patch: Patch, corner: Corner, finding: Finding, reporter_id: Str,
   } else if finding.level is :taken_out {
     fail calls.invalid("The {corner.label} corner has no food to take out, so leave that one out.")
   } else if finding.level is not :gone {
-    if patch.is_held_by_another(reporter_id, now) {
+    meal = meal_behind(patch, corner, finding.food, sighting)
+    is_new = meal.number != patch.meal_number()
+
+    // New food is probably the holder's, and about to be recorded.
+    if is_new and patch.is_held_by_another(reporter_id, now) {
       fail calls.invalid("Someone is feeding the {corner.label} corner, so leave that one out.")
     }
 
-    meal = meal_behind(patch, corner, finding.food, sighting)
     patch = Patch { meal, closings: patch.closings + 1 }
   }
 }

@@ -61,10 +61,11 @@ test "a late gone doesn't undo a correction" {
   expect report(edit patch, :back_left, Finding { level: :gone, closings: 0 }, "bo", day(2)) fails _
 }
 
-test "only its holder can report food in a claimed corner, which ends their claim" {
+test "only its holder can report food in a claimed corner that was never fed, which ends their claim" {
   var bin = Bin {}
   bin.hold(:back_left, "ann", day(0))
-  findings: Findings = [Finding { level: :untouched, closings: 0 }, none, none, none]
+  food: Food? = each(none, some(Food.earlier), some(Food.new))
+  findings: Findings = [Finding { level: :untouched, closings: 0, food }, none, none, none]
   expect apply(edit bin, findings, no_signs, "bo", day(0)) fails e
     and e.message.contains("is feeding")
   apply(edit bin, findings, no_signs, "ann", day(0))

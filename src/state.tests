@@ -103,6 +103,26 @@ test "nobody takes a corner that's claimed" {
   expect broken_rule("ann", db => db.bin.patches[held_by_ann].hold = none) == ""
 }
 
+// Ann holds the finished corner, and Bo reports food there.
+fn broken_by_food_in_claim(food: Food) -> Text {
+  var before = sample_state(), tx = saved_state.fake_tx("bo", today(), Role.housemate.rank())
+  before.bin.patches[held_by_ann].hold = none
+  force_hold(edit before, finished, "ann")
+  sighting = Sighting { level: :untouched, reporter_id: "bo", seen_at: today() }
+  meal = Meal { ..replaced().meal, sighting, number: if food is :earlier { 1 } else { 2 } }
+  var after = copy before
+  after.bin.patches[finished] = Patch { meal, closings: 1 }
+  event = Event.looked([none, Look { level: :untouched, food }, none, none])
+  after.diary.insert("told", Entry { ..entry_by("bo"), event })
+  saved_state.run_rules(before, after, edit tx)
+  tx.broken_rule.map(rule => "{rule.text()}") else ""
+}
+
+test "the earlier food can end someone else's claim, but new food can't" {
+  expect broken_by_food_in_claim(:earlier) == ""
+  expect broken_by_food_in_claim(:new).contains("nobody takes a corner")
+}
+
 test "a claim is one's own, brief, and on an open corner" {
   rule = "a claim is one's own"
   expect broken_rule("bo", db => force_hold(edit db, finished, "bo")) == ""
