@@ -52,6 +52,7 @@ There are none.
 - The earlier food is back with its own feeder, date and amount, and no longer counts as finished or taken out. New food is a feeding of unknown size, dated when it was found, and the earlier one stays as it ended. Food in a corner that has never been fed is new.
 - The diary says whether food in an open corner was the earlier food or new food. Older entries say neither.
 - Nobody can report new food in a corner that someone else holds, since it's probably theirs and about to be recorded. The earlier food is accepted there, and ends the claim.
+- While that food is there, for the rest of the claim's 30 minutes, the holder's board says why it ended, and not to bury there. That's so during a pause too, and if they reported the food themselves. Nobody else sees it, and it goes for good when they make another claim.
 - A lid check can report any of three signs of trouble: a bad smell, too wet, and flies. A sign alone is enough for a check.
 - Each open sign shows once on everyone's board and on the keeper's round, with who last reported it and when. Clearing it is refused if it isn't open, or has been reported again since the keeper was shown it. Time, later checks and pauses clear nothing, and claims and feedings go on.
 - The keeper's range is a least and an optional most for a week's food, each from 1 to 40 cups in half cups. The most is never below the least. Every bin starts with a least of 1 cup and no most.

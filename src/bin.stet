@@ -63,6 +63,10 @@ pub data Patch {
   // How many times it has closed. A report says which time it's about, so that an old one can't
   // reopen a corner that has new food in it.
   closings: Int = 0,
+
+  // The claims that ended because this meal was still here, so that their holders can be warned.
+  // Each is kept until the next meal, or its holder's next claim.
+  overruled: List<Hold> = [],
 }
 
 pub fn Patch.meal_number(self) -> Int { @meal?.number else 0 }
@@ -157,6 +161,14 @@ pub fn Bin.corner_claimed_by(self, person_id: Str) -> Corner? {
   Corner.all.first_where(corner => @patch(corner).hold?.holder_id == person_id)
 }
 
+// The corner where this person's claim would still be running, but for the food that's there.
+pub fn Bin.corner_lost_by(self, person_id: Str, now: Moment) -> Corner? {
+  Corner.all.first_where(corner => {
+    not @patch(corner).is_open()
+      and @patch(corner).overruled.any(hold => hold.holder_id == person_id and now < hold.until)
+  })
+}
+
 // State's rules would all hold if nobody could ever use a corner, so this claims exactly when they
 // can.
 fn Bin.check_usable(self, corner: Corner, person_id: Str, now: Moment) {
@@ -186,7 +198,11 @@ pub fn Bin.hold(edit self, corner: Corner, person_id: Str, now: Moment) {
   claim if succeeds { @patch(corner).hold?.holder_id == person_id }
 
   @check_usable(corner, person_id, now)
-  for any_corner in Corner.all { @release(any_corner, person_id) }
+  for any_corner in Corner.all {
+    @release(any_corner, person_id)
+    @patches[Int(any_corner)].overruled.retain(hold => hold.holder_id != person_id)
+  }
+
   @patches[Int(corner)].hold = Hold { holder_id: person_id, until: now + 1m * claim_minutes }
 }
 
@@ -228,7 +244,7 @@ pub fn Bin.feed(
 
   number = @patch(corner).meal_number() + 1
   meal = Meal { number, feeder_id, buried_at, amount, scraps }
-  @patches[Int(corner)] = Patch { meal, closings: @patch(corner).closings + 1 }
+  @patches[Int(corner)] = Patch { meal, closings: @patch(corner).closings + 1, overruled: [] }
 }
 
 pub fn Bin.call_pause(edit self, keeper_id: Str, now: Moment, reason: Reason) {

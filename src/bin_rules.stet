@@ -12,12 +12,14 @@ fn Change.in_every_corner(self, rule: fn(Patch, Patch) -> Bool) -> Bool {
   rule(was[0], now[0]) and rule(was[1], now[1]) and rule(was[2], now[2]) and rule(was[3], now[3])
 }
 
-// A pause ends everyone's claims, and a corner's earlier food coming back ends the one on it.
+// A pause ends everyone's claims. A corner's earlier food coming back ends the one on it, which is
+// kept so that its holder is warned.
 pub fn Change.respects_claims(self) -> Bool {
   @after.pause is not none or @in_every_corner((before, after) => {
     hold = before.hold else return true
     is_left_alone = after.hold == hold and (after.is_open() or not before.is_open())
-    is_overruled = after.hold is none and has_earlier_food_back(before, after)
+    is_overruled =
+      has_earlier_food_back(before, after) and after.hold is none and after.overruled.has(hold)
     hold.holder_id == @user_id or hold.until <= @now or is_left_alone or is_overruled
   })
 }

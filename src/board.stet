@@ -6,7 +6,7 @@ import ../share/signs { Sign }
 import ./account
 import ./appetite { Appetite }
 import ./bin { Bin, Meal, Pause, SignReport }
-import ./board_claims { are_true_troubles, is_true_notice, is_true_tag, is_true_verdict }
+import ./board_claims { are_true_troubles, is_true_notice, is_true_tag, is_true_verdict, is_true_warning }
 import ./roles { Role }
 import ./state { Housemate, State }
 
@@ -48,6 +48,7 @@ pub data ShownTrouble { key sign: Sign, reporter: Text, reported_at: Moment, rep
 
 pub data Board {
   verdict: Verdict,
+  lost_corner: Corner?,  // where the earlier food has ended the viewer's claim
   corners: List<CornerStatus>,
   appetite: Appetite,
   troubles: List<ShownTrouble>,
@@ -59,6 +60,7 @@ export query status(user: User, db: State, now: Now) -> Board {
 
   spec saved = db.saved_bin()
   claim if succeeds { is_true_verdict(result.verdict, saved, user.id, now) }
+  claim if succeeds { is_true_warning(result.lost_corner, saved, user.id, now) }
   claim if succeeds { are_true_troubles(result.troubles, db) }
 
   claim if succeeds {
@@ -94,6 +96,7 @@ export query status(user: User, db: State, now: Now) -> Board {
   bin = db.bin_for(viewer)
   Board {
     verdict: verdict(db, viewer, now),
+    lost_corner: bin.corner_lost_by(viewer.id, now),
     corners: Corner.all.map(corner => CornerStatus {
       corner,
       availability: availability(db, viewer, corner, now),

@@ -2,7 +2,7 @@
 import ../share/corners { Corner }
 import ../share/signs { Sign }
 import ./account
-import ./bin { Bin, Hold }
+import ./bin { Bin, Hold, Patch }
 import ./board { Availability, ShownTrouble, Verdict }
 import ./state { State }
 
@@ -63,6 +63,19 @@ pub spec fn is_true_notice(
       name == account.name_of(db, hold.holder_id)
     else => name is none
   }
+}
+
+// The same for the warning that the earlier food has ended the viewer's claim.
+pub spec fn is_true_warning(named: Corner?, bin: Bin, viewer_id: Str, now: Moment) -> Bool {
+  match named {
+    some(corner) => has_lost(bin.patch(corner), viewer_id, now)
+    none => every corner: Corner { not has_lost(bin.patch(corner), viewer_id, now) }
+  }
+}
+
+spec fn has_lost(patch: Patch, viewer_id: Str, now: Moment) -> Bool {
+  not patch.is_open()
+    and (any hold in patch.overruled { hold.holder_id == viewer_id and now < hold.until })
 }
 
 // Each open sign is listed once, with its latest report, and no other is.

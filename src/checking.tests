@@ -312,6 +312,75 @@ test "the earlier food can be reported in a claimed corner, which ends the claim
   })
 }
 
+const lost_back_left = "The earlier food is still in the back left corner, so your claim has ended. Don't bury anything there."
+
+fn warnings(tab: BrowserTab) -> List<Text> { tab.texts(css(".lost-claim")) }
+
+fn is_warned(person: TestClient) -> Bool {
+  person.send(Server.board.status()).lost_corner == :back_left
+}
+
+test "only its holder is told why the claim ended, for the rest of its 30 minutes" with test_tabs {
+  play(() => {
+    (ann, bo) = (claimed_after_gone(), moved_in("Bo"))
+    tab = ann.open_tab("/")
+    wait(10m)
+    sees(bo, :back_left, :untouched, :earlier)
+    expect becomes_true(5s, () => warnings(tab) == [lost_back_left])
+    for other in [bo, signed_in("keeper")] { expect warnings(other.open_tab("/")) == [] }
+
+    wait(19m)
+    tab.reload()
+    expect warnings(tab) == [lost_back_left]
+    wait(1m)
+    expect not is_warned(ann) and becomes_true(40s, () => warnings(tab) == [])
+  })
+}
+
+test "that warning outlasts a late never mind, a restart, a pause and others' claims"
+    with test_tabs {
+  play(() => {
+    (ann, bo) = (claimed_after_gone(), moved_in("Bo"))
+    sees(bo, :back_left, :untouched, :earlier)
+    ann.send(Server.feeding.release_corner(:back_left))
+    expect ann.send(Server.feeding.claim_corner(:back_left)) fails _
+    bo.send(Server.feeding.claim_corner(:back_right))
+    sees(bo, :back_left, :partly_eaten)
+    signed_in("keeper").send(Server.keeping.call_pause("Too wet"))
+    kill()
+    start([])
+    expect warnings(ann.open_tab("/")) == [lost_back_left]
+  })
+}
+
+test "that warning goes for good once its holder claims another corner" with test_tabs {
+  play(() => {
+    ann = claimed_after_gone()
+    sees(moved_in("Bo"), :back_left, :untouched, :earlier)
+    tab = ann.open_tab("/")
+    tab.click("Claim the back right corner")
+    expect warnings(tab) == []
+    tab.click("Never mind")
+    expect warnings(tab) == []
+  })
+}
+
+test "that warning is only given while the same food is there, to each who lost a claim to it" {
+  play(() => {
+    (ann, bo, cy) = (claimed_after_gone(), moved_in("Bo"), moved_in("Cy"))
+    sees(bo, :back_left, :untouched, :earlier)
+    sees(bo, :back_left, each(:gone, :taken_out))
+    expect not is_warned(ann)
+    cy.send(Server.feeding.claim_corner(:back_left))
+    sees(bo, :back_left, :untouched, :earlier)
+    expect [ann, bo, cy].map(is_warned) == [true, false, true]
+
+    sees(bo, :back_left, :gone)
+    if each(true, false) { feeds(bo, :back_left) } else { sees(bo, :back_left, :untouched, :new) }
+    expect not [ann, bo, cy].any(is_warned)
+  })
+}
+
 test "in a claimed corner, new food is refused, and so is the earlier food once it's fed"
     with test_tabs {
   play(() => {

@@ -92,14 +92,16 @@ fn report(edit patch: Patch, corner: Corner, finding: Finding, reporter_id: Str,
     fail calls.invalid("The {corner.label} corner has no food to take out, so leave that one out.")
   } else if finding.level is not :gone {
     meal = meal_behind(patch, corner, finding.food, sighting)
-    is_new = meal.number != patch.meal_number()
-
-    // New food is probably the holder's, and about to be recorded.
-    if is_new and patch.is_held_by_another(reporter_id, now) {
+    if meal.number == patch.meal_number() {
+      if patch.hold is some(hold) { patch.overruled.push(hold) }
+    } else if patch.is_held_by_another(reporter_id, now) {
+      // New food is probably the holder's, and about to be recorded.
       fail calls.invalid("Someone is feeding the {corner.label} corner, so leave that one out.")
+    } else {
+      patch.overruled.clear()
     }
 
-    patch = Patch { meal, closings: patch.closings + 1 }
+    patch = Patch { ..patch, meal, hold: none, closings: patch.closings + 1 }
   }
 }
 

@@ -104,7 +104,7 @@ test "nobody takes a corner that's claimed" {
 }
 
 // Ann holds the finished corner, and Bo reports food there.
-fn broken_by_food_in_claim(food: Food) -> Text {
+fn broken_by_food_in_claim(food: Food, is_holder_warned: Bool) -> Text {
   var before = sample_state(), tx = saved_state.fake_tx("bo", today(), Role.housemate.rank())
   before.bin.patches[held_by_ann].hold = none
   force_hold(edit before, finished, "ann")
@@ -112,15 +112,21 @@ fn broken_by_food_in_claim(food: Food) -> Text {
   meal = Meal { ..replaced().meal, sighting, number: if food is :earlier { 1 } else { 2 } }
   var after = copy before
   after.bin.patches[finished] = Patch { meal, closings: 1 }
+  if is_holder_warned and before.bin.patches[finished].hold is some(hold) {
+    after.bin.patches[finished].overruled.push(hold)
+  }
+
   event = Event.looked([none, Look { level: :untouched, food }, none, none])
   after.diary.insert("told", Entry { ..entry_by("bo"), event })
   saved_state.run_rules(before, after, edit tx)
   tx.broken_rule.map(rule => "{rule.text()}") else ""
 }
 
-test "the earlier food can end someone else's claim, but new food can't" {
-  expect broken_by_food_in_claim(:earlier) == ""
-  expect broken_by_food_in_claim(:new).contains("nobody takes a corner")
+test "the earlier food can end someone else's claim if they're warned, but new food can't" {
+  rule = "nobody takes a corner"
+  expect broken_by_food_in_claim(:earlier, true) == ""
+  expect broken_by_food_in_claim(:earlier, false).contains(rule)
+  expect broken_by_food_in_claim(:new, each(true, false)).contains(rule)
 }
 
 test "a claim is one's own, brief, and on an open corner" {

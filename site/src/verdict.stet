@@ -12,6 +12,11 @@ import ./pausing { LiftPauseButton, PauseNotice }
 
 pub view VerdictCard(status: Board) {
   <div id="verdict" class="card stack verdict" tabindex="-1">
+    if status.lost_corner is some(corner) {
+      <p class="alert danger lost-claim" role="alert">
+        "The earlier food is still in the {corner.label} corner, so your claim has ended. Don't bury anything there."
+      </p>
+    }
     <Mascot mood={mood_of(status)}/>
     match status.verdict {
       :paused(pause) => {
