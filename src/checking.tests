@@ -616,6 +616,40 @@ test "a taken out is refused once its corner has reopened, and can be left out" 
   })
 }
 
+test "food that was reported gone can be said to have been taken out" with test_tabs {
+  play(() => {
+    (keeper, ann) = (signed_in("keeper"), moved_in("Ann"))
+    feeds(ann, :back_left, 40)
+    wait(24h * 3)
+    sees(ann, :back_left, :gone)
+    tab = keeper.open_tab("/")
+    expect advice(tab) == "Bury about 20 cups in the back right corner."
+    ann.send(Server.feeding.claim_corner(:back_left))
+    tab.click("Lid check")
+    tab.click("Back left: Taken out")
+    tab.click("Save what I saw")
+    expect tab.texts(css(".diary p")) == [
+      "Keeper checked the bin: back left taken out",
+      "Ann checked the bin: back left gone",
+      "Ann buried 20 cups in the back left",
+    ]
+
+    for _ in 0..2 {
+      tab.visit("/")
+      expect tags(tab) == ["Claimed by Ann", "Feed next", "Open", "Open"]
+      expect tile(tab, :back_left) == ["Fed by Ann, 3 days ago", "Taken out by Keeper, now"]
+      expect advice(tab) == "Bury about 1 cup in the back right corner."
+      tab.click("History")
+      expect tab.texts(css("tbody .badge")) == ["Taken out after 3 days"]
+      expect tab.texts(css(".bar.buried span")) == ["20"]
+      expect tab.count(css(".bar.finished span")) == 0
+      sees(ann, :back_left, :gone)
+    }
+
+    expect sees(ann, :back_left, :taken_out) fails e and e.message.contains("no food to take out")
+  })
+}
+
 test "signs alone make a check, and outlast time, other checks and a restart" with test_tabs {
   play(() => {
     ann = moved_in("Ann")
