@@ -14,7 +14,7 @@ There are none.
 
 ### The bin
 - A corner reopens only after someone sees that its food is gone, or says that it was taken out, however much time has passed.
-- Food that was taken out never counts as eaten.
+- Food that's reported taken out never counts as eaten, even if it was reported gone first.
 - Beyond the token half cup, the board never suggests an amount that takes the last seven days past the keeper's most.
 - A sign of trouble stays until a keeper who has seen its latest report clears it.
 - A report about an earlier feeding never reopens a corner that has been fed since.

@@ -6,7 +6,9 @@ import ../share/signs { Sign }
 import ./account
 import ./appetite { Appetite }
 import ./bin { Bin, Meal, Pause, SignReport }
-import ./board_claims { are_true_troubles, is_true_notice, is_true_tag, is_true_verdict, is_true_warning }
+import ./board_claims {
+  are_true_troubles, is_true_notice, is_true_tag, is_true_verdict, is_true_warning,
+}
 import ./roles { Role }
 import ./state { Housemate, State }
 

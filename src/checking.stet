@@ -7,15 +7,16 @@ import ./lid_check { Finding, Findings }
 import ./roles { Role }
 import ./state { Event, State }
 
-spec fn is_up_to_date(finding: Finding, patch: Patch) -> Bool {
-  finding.closings == patch.closings and finding.last_report_at == patch.meal?.sighting?.seen_at
-}
-
-spec fn sees_earlier_food(finding: Finding, patch: Patch) -> Bool {
-  is_up_to_date(finding, patch)
-    and patch.meal is not none
-    and finding.level is :untouched | :partly_eaten
-    and finding.food == :earlier
+// Whether this is up to date, and says that the corner's last feeding wasn't eaten.
+spec fn says_uneaten(finding: Finding, patch: Patch) -> Bool {
+  meal = patch.meal else return false
+  finding.closings == patch.closings
+    and finding.last_report_at == meal.sighting?.seen_at
+    and match finding.level {
+      :untouched | :partly_eaten => finding.food == :earlier
+      :taken_out => meal.sighting?.level != :taken_out
+      :gone => false
+    }
 }
 
 export mutation report(edit db: State, edit tx: Tx, findings: Findings, signs: Signs = no_signs) {
@@ -94,13 +95,21 @@ export mutation report(edit db: State, edit tx: Tx, findings: Findings, signs: S
   }
 
   // Another would be a mistaken "gone" that can't be taken back. Whoever is up to date can always
-  // say that the earlier food is still there, whatever has been claimed or paused.
+  // say that the earlier food is still there, or was taken out, whatever has been claimed or
+  // paused.
   claim if old tx.role >= Role.housemate.rank()
       and (any corner: Corner { findings[Int(corner)] is not none })
       and (every corner: Corner {
-        findings[Int(corner)] is not some(finding) or sees_earlier_food(finding, was.patch(corner))
+        findings[Int(corner)] is not some(finding) or says_uneaten(finding, was.patch(corner))
       }) {
     succeeds
+  }
+
+  // Another would be food that counts as eaten, though this check said that it was taken out.
+  claim every corner: Corner {
+    if succeeds and findings[Int(corner)]?.level == :taken_out {
+      db.saved_bin().patch(corner).meal is some(meal) and meal.finished_at() is none
+    }
   }
 
   // A housemate's check is only refused if it's empty, was made before its corner last closed,
