@@ -41,12 +41,14 @@ There are none.
 - A feeding was buried "Just now", or from 1 to 7 whole days ago, and anything else is refused. Each day is 24 hours, counted back from when it's saved. That's its date everywhere but in the diary, and it can't be corrected.
 - Every new form starts at "Just now", and so does one that's reloaded. A refused feeding saves nothing, and its form says why and keeps what was entered.
 - A pause, or someone else's claim on its corner, removes a feeding's form, along with what was entered.
-- Whatever its date, a feeding needs a corner that's open and that nobody else holds, and no pause, when it's recorded. An earlier date is also refused if it's before the corner's last food was seen gone or taken out, or if feeding was paused then. Past claims aren't kept, so they play no part.
+- Whatever its date, a feeding needs a corner that's open and that nobody else holds, and no pause, when it's recorded. An earlier date is also refused if it's before the corner last reopened, or if feeding was paused then. Past claims aren't kept, so they play no part.
 - A feeding's diary entry is dated when it's recorded. Unless it was "Just now", the entry says how many days earlier the food was buried.
 - A lid check is dated when it's recorded.
 - A lid check may leave corners out, and is allowed during a pause. If any part of it is refused, none of it is saved. A choice that disagrees with a report that has come in since has to be made again, or left out.
 - Saying "gone" of a corner that's open already goes in the diary, but doesn't count as that corner's latest report.
-- "Taken out" is only for a corner that has food. It reopens the corner, which keeps its turn. It disagrees with "gone", so whichever of them is saved late is refused.
+- "Taken out" reopens a corner that has food, which keeps its turn. It disagrees with "gone", so whichever of them is saved late is refused.
+- While an open corner's last feeding is recorded as gone, anyone who was shown that can say that it was taken out. That becomes its latest report. The corner stays open, and keeps its turn and any claim. "Taken out" is refused in any other open corner.
+- Such food still left the bin when it was reported gone. The history counts its days up to then, and the next feeding can be dated back to then.
 - A feeding that was taken out counts as buried, but never as finished. It's left out of the average, both its cups and its days, even if its open corner is then reported gone. The picture, the history and the diary say that it was taken out.
 - Food that's reported in an open corner closes it. If the corner has had a feeding, the lid check describes that and asks whether this is the earlier food or new food. Neither is chosen at first, and without an answer none of the check is saved. The clock plays no part.
 - The earlier food is back with its own feeder, date and amount, and no longer counts as finished or taken out. New food is a feeding of unknown size, dated when it was found, and the earlier one stays as it ended. Food in a corner that has never been fed is new.
@@ -78,7 +80,7 @@ There are none.
 
 ### Settled by the owner
 - Two people may share a name.
-- A second "taken out" is refused, since the corner is open by then. A second "gone" is accepted.
+- A second "taken out" is refused. A second "gone" is accepted.
 - A claim holds back none of the most, so two people who claim at once can each be offered all that it leaves.
 - The notice of a lapsed claim doesn't outlast the next claim on its corner.
 - A reload drops unsaved choices: a lid check starts empty, and a feeding goes back to the suggested amount.

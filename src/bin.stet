@@ -11,7 +11,14 @@ pub type Reason = Text
   where not it.is_blank() and it.char_count() <= 200, "Say why, in up to 200 characters."
 
 // What someone saw of a meal when they lifted the lid.
-pub data Sighting { level: Level, reporter_id: Text, seen_at: Moment }
+pub data Sighting {
+  level: Level,
+  reporter_id: Text,
+  seen_at: Moment,
+
+  // For a "taken out" that puts a "gone" right, this is when that was reported.
+  gone_at: Moment? = none,
+}
 
 // One feeding of one corner. Each corner numbers its meals from 1.
 pub data Meal {
@@ -40,16 +47,16 @@ pub fn Meal.finished_at(self) -> Moment? {
   if sighting.level is :gone { sighting.seen_at } else { none }
 }
 
-// When it left the bin, whether it was eaten or taken out.
+// When it left the bin and its corner reopened, whether it was eaten or taken out.
 pub fn Meal.ended_at(self) -> Moment? {
-  claim if @sighting?.level is some(:gone | :taken_out) {
-    result == @sighting?.seen_at
+  claim if @sighting is some(last) and last.level is :gone | :taken_out {
+    result == (last.gone_at else last.seen_at)
   } else {
     result is none
   }
 
   sighting = try @sighting
-  if sighting.level.has_food() { none } else { sighting.seen_at }
+  if sighting.level.has_food() { none } else { sighting.gone_at else sighting.seen_at }
 }
 
 // Someone's claim on a corner. It's kept once it has lapsed, so that they can be reminded of it.

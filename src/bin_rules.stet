@@ -61,7 +61,8 @@ pub fn Change.feeds_only_open_corners(self) -> Bool {
     meal = after.meal else return false
     is_fairly_backdated = not meal.was_found
       and [1, 2, 3, 4, 5, 6, 7].any(days => meal.buried_at == @now - 24h * days)
-      and (before.meal?.sighting is not some(last) or last.seen_at <= meal.buried_at)
+      and (before.meal?.sighting is not some(last)
+        or (last.gone_at else last.seen_at) <= meal.buried_at)
     before.is_open()
       and meal.feeder_id == @user_id
       and (meal.buried_at == @now or is_fairly_backdated)

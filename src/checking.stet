@@ -2,7 +2,7 @@
 import server/backend { Tx }
 import ../share/corners { Corner }
 import ../share/signs { no_signs, Sign, Signs }
-import ./bin { Meal, Patch, SignReport }
+import ./bin { Meal, Patch, Sighting, SignReport }
 import ./lid_check { Finding, Findings }
 import ./roles { Role }
 import ./state { Event, State }
@@ -74,9 +74,23 @@ export mutation report(edit db: State, edit tx: Tx, findings: Findings, signs: S
   claim every corner: Corner {
     if was.patch(corner).meal is some(last)
         and last.ended_at() is not none
-        and db.saved_bin().patch(corner).meal != last {
+        and db.saved_bin().patch(corner).meal != last
+        and findings[Int(corner)]?.level != :taken_out {
       findings[Int(corner)]?.food
         == if db.saved_bin().patch(corner).meal?.number == last.number { :earlier } else { :new }
+    }
+  }
+
+  // Taking out what was reported gone only changes its latest report. The corner keeps its turn,
+  // its claim and the time when it reopened.
+  claim every corner: Corner {
+    if succeeds
+        and findings[Int(corner)]?.level == :taken_out
+        and was.patch(corner).meal is some(last)
+        and last.ended_at() is not none {
+      gone_at = last.sighting?.seen_at
+      sighting = Sighting { level: :taken_out, reporter_id: tx.user_id, seen_at: tx.now, gone_at }
+      db.saved_bin().patch(corner) == Patch { ..was.patch(corner), meal: Meal { ..last, sighting } }
     }
   }
 
@@ -114,8 +128,8 @@ export mutation report(edit db: State, edit tx: Tx, findings: Findings, signs: S
 
   // A housemate's check is only refused if it's empty, was made before its corner last closed,
   // disagrees with a report that they hadn't seen, finds new food in a corner that someone else
-  // holds, takes food out of an open corner, or doesn't say which food is in one that has had a
-  // feeding.
+  // holds, takes out food that was never there or is out already, or doesn't say which food is in
+  // an open corner that has had a feeding.
   claim succeeds
     == (old tx.role >= Role.housemate.rank()
       and (signs != no_signs or (any corner: Corner { findings[Int(corner)] is not none }))
@@ -127,6 +141,7 @@ export mutation report(edit db: State, edit tx: Tx, findings: Findings, signs: S
               or finding.level == latest.level)
             and (finding.level is :gone
               or not was.patch(corner).is_open()
+              or (finding.level is :taken_out and was.patch(corner).meal?.sighting?.level == :gone)
               or (finding.level is not :taken_out
                 and (was.patch(corner).meal is none or finding.food is not none)
                 and ((was.patch(corner).meal is not none and finding.food == :earlier)

@@ -593,7 +593,7 @@ test "a gone is refused after a taken out, until its reporter has looked again" 
   })
 }
 
-test "a taken out is refused once its corner has reopened, and can be left out" with test_tabs {
+test "a taken out is refused if its corner has reopened since, and can be left out" with test_tabs {
   (newer, caution) = each(
     (Level.gone, "Someone has seen something else here"),
     (Level.taken_out, "Someone else has already said that this was taken out."),
@@ -647,6 +647,47 @@ test "food that was reported gone can be said to have been taken out" with test_
     }
 
     expect sees(ann, :back_left, :taken_out) fails e and e.message.contains("no food to take out")
+  })
+}
+
+test "a taken out that missed a gone saves nothing, until it's chosen again" with test_tabs {
+  play(() => {
+    (keeper, ann) = (signed_in("keeper"), moved_in("Ann"))
+    feeds(ann, :back_left)
+    feeds(ann, :back_right)
+    if each(true, false) { sees(ann, :back_left, :untouched) }
+    tab = keeper.open_tab("/check")
+    tab.click("Back left: Taken out")
+    tab.click("Back right: Gone")
+    sees(ann, :back_left, :gone)
+    (before, entries) = (ann.send(Server.board.status()), ann.send(Server.diary.latest()))
+    wait(5s)
+    tab.click("Save what I saw")
+    expect tab.has_text(css(".form-error"), "has been reported gone since you looked.")
+    expect ann.send(Server.board.status()) == before and ann.send(Server.diary.latest()) == entries
+
+    expect not tab.is_visible("Front left: Taken out")
+    expect sees(keeper, :front_left, :taken_out) fails e and e.message.contains("no food to take")
+    tab.click("Back left: Taken out")
+    tab.click("Save what I saw")
+    expect [Corner.back_left, :back_right].map(corner => drawn_level(tab, corner))
+      == ["taken_out", "gone"]
+  })
+}
+
+test "a corner that's put right days after a gone has still been open since the gone" {
+  play(() => {
+    ann = moved_in("Ann")
+    feeds(ann, :back_left, 40)
+    wait(24h * 2)
+    sees(ann, :back_left, :gone)
+    wait(24h * 3 + 1h)
+    sees(ann, :back_left, :taken_out)
+    expect feeds(ann, :back_left, days_ago: 4) fails e and e.message.contains("still closed")
+    feeds(ann, :back_left, days_ago: 3)
+    expect ann.send(Server.history.feedings()).map(row => (row.level, row.days_taken))
+      == [(some(:taken_out), some(2)), (none, none)]
+    expect ann.send(Server.board.status()).appetite.finished == 0
   })
 }
 

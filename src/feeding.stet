@@ -61,7 +61,8 @@ export mutation release_corner(edit db: State, edit tx: Tx, corner: Corner) {
 
 spec fn could_be_fed_at(db: State, corner: Corner, time: Moment) -> Bool {
   not db.had_pause_at(time)
-    and (db.saved_bin().patch(corner).meal?.sighting is not some(last) or last.seen_at <= time)
+    and (db.saved_bin().patch(corner).meal?.sighting is not some(last)
+      or (last.gone_at else last.seen_at) <= time)
 }
 
 export mutation record(

@@ -165,8 +165,9 @@ test "an earlier feeding keeps its date through a correction, a mistaken gone an
 
 type Hours = Int where 0 <= it <= 240
 
-// If the corner is open, someone feeds it, or else finds food there and says which. Otherwise they
-// see its food gone, or take it out.
+// If the corner is open, someone feeds it, or else finds food there and says which. They may first
+// say that what was reported gone there was taken out. Otherwise they see its food gone, or take it
+// out.
 data Visit {
   corner: Corner,
   is_ann: Bool,
@@ -206,6 +207,14 @@ test "the history, the chart and the amount agree with a plain list of feedings"
     var model = List<PlainFeeding>(), hour = 0, reopened_hours = Map<Corner, Int>()
     for Visit { corner, is_ann, amount, days_ago, finds, takes_out, hours_to_next } in visits {
       name = if is_ann { "Ann" } else { "Bo" }
+      if takes_out
+          and model.find_last_where(fed => fed.corner == corner) is some(latest)
+          and model[latest].gone_hour is not none {
+        sees(signed_in(name), corner, :taken_out)
+        model[latest].gone_hour = none
+        model[latest].was_taken_out = true
+      }
+
       if model.find_where(fed => fed.corner == corner and fed.is_in_bin()) is some(i) {
         sees(signed_in(name), corner, if takes_out { :taken_out } else { :gone })
         if takes_out { model[i].was_taken_out = true } else { model[i].gone_hour = hour }

@@ -67,6 +67,7 @@ fn report(edit patch: Patch, corner: Corner, finding: Finding, reporter_id: Str,
         or finding.level == latest.level)
       and (finding.level is :gone
         or not (old patch).is_open()
+        or (finding.level is :taken_out and (old patch).meal?.sighting?.level == :gone)
         or (finding.level is not :taken_out
           and ((old patch).meal is none or finding.food is not none)
           and (((old patch).meal is not none and finding.food == :earlier)
@@ -89,7 +90,11 @@ fn report(edit patch: Patch, corner: Corner, finding: Finding, reporter_id: Str,
   if not patch.is_open() {
     if edit patch.meal is some(meal) { meal.sighting = sighting }
   } else if finding.level is :taken_out {
-    fail calls.invalid("The {corner.label} corner has no food to take out, so leave that one out.")
+    gone_at = patch.meal?.finished_at() else fail calls.invalid(
+      "The {corner.label} corner has no food to take out, so leave that one out."
+    )
+
+    if edit patch.meal is some(meal) { meal.sighting = Sighting { ..sighting, gone_at } }
   } else if finding.level is not :gone {
     meal = meal_behind(patch, corner, finding.food, sighting)
     if meal.number == patch.meal_number() {

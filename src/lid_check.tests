@@ -24,8 +24,17 @@ test "food that was taken out isn't finished, even once its corner is reported g
   expect after.meal?.ended_at() == day(3) and after.meal?.finished_at() is none
 }
 
-test "nothing can be taken out of an open corner" {
-  patch = each(Patch {}, fed_on(1, :gone), fed_on(1, :taken_out))
+test "food that's taken out after a gone isn't finished, and left the bin when it was seen gone" {
+  food: Food? = each(none, some(Food.earlier), some(Food.new))
+  after = reported(fed_on(1, :gone), :taken_out, day(5), food)
+  expect after.is_open() and after.meal?.sighting?.seen_at == day(5)
+  expect after.meal?.ended_at() == day(2) and after.meal?.finished_at() is none
+  expect reported(reported(after, :untouched, day(6), :earlier), :gone, day(7)).meal?.ended_at()
+    == day(7)
+}
+
+test "nothing can be taken out twice, or out of a corner that was never fed" {
+  patch = each(Patch {}, fed_on(1, :taken_out), reported(fed_on(1, :gone), :taken_out, day(2)))
   food: Food? = each(none, some(Food.earlier), some(Food.new))
   expect reported(patch, :taken_out, day(3), food) fails e and e.message.contains("no food to take")
 }

@@ -102,12 +102,17 @@ fn was_seen(change: Change, corner: Corner, reported: Look?) -> Bool {
   (before, after) = (change.before.patch(corner), change.after.patch(corner))
   Look { level, food } = reported else return after.meal == before.meal
   if before.is_open() and level is :gone { return after.meal == before.meal and food is none }
-  if before.is_open() and level is :taken_out { return false }
+
+  sighting = Sighting { level, reporter_id: change.user_id, seen_at: change.now }
+  if before.is_open() and level is :taken_out {
+    was = before.meal else return false
+    return was.sighting?.level == :gone
+      and after.meal == Meal { ..was, sighting: Sighting { ..sighting, gone_at: was.sighting?.seen_at } }
+      and food is none
+  }
 
   meal = after.meal else return false
-  if meal.sighting != Sighting { level, reporter_id: change.user_id, seen_at: change.now } {
-    return false
-  }
+  if meal.sighting != sighting { return false }
 
   // A look can find food, but it can't feed a corner or change an amount.
   if before.meal is some(was) and was.number == meal.number {

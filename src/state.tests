@@ -515,16 +515,23 @@ test "the diary says which food was seen in an open corner, and only there" {
   ) == if said is none { "" } else { untrue_entry }
 }
 
-test "food that has left the bin can't be changed between gone and taken out" {
-  (was, level) = each((Level.gone, Level.taken_out), (Level.taken_out, Level.gone))
+test "food that has left the bin only changes from gone to taken out, and keeps when it left" {
+  (was, level) = (each(Level.gone, Level.taken_out), each(Level.gone, Level.taken_out))
+  gone_at: Moment? = each(none, some(day(2)), some(day(3)))
+  food: Food? = each(none, some(Food.earlier))
   var before = sample_state(), tx = saved_state.fake_tx("bo", today(), Role.housemate.rank())
   before.bin.patches[has_food] = fed_on(1, was)
   var after = copy before
-  force_sighting(edit after, level, "bo")
-  event = Event.looked([Look { level, food: each(none, some(Food.earlier)) }, none, none, none])
+  if edit after.bin.patches[has_food].meal is some(meal) {
+    meal.sighting = Sighting { level, reporter_id: "bo", seen_at: today(), gone_at }
+  }
+
+  event = Event.looked([Look { level, food }, none, none, none])
   after.diary.insert("told", Entry { ..entry_by("bo"), event })
   saved_state.run_rules(before, after, edit tx)
-  expect tx.broken_rule is some(rule) and "{rule.text()}" == untrue_entry
+  is_allowed = was is :gone and level is :taken_out and gone_at == day(2) and food is none
+  expect (tx.broken_rule.map(rule => "{rule.text()}") else "")
+    == if is_allowed { "" } else { untrue_entry }
 }
 
 test "a lid check can't be written in the old way" {

@@ -56,6 +56,11 @@ fn needs_answer(status: CornerStatus, seen: Level) -> Bool {
   seen.has_food() and not status.level.has_food() and status.meal is not none
 }
 
+// Food that was reported gone may really have been dug out.
+fn may_take_out(status: CornerStatus) -> Bool {
+  status.meal is not none and status.level is not :taken_out
+}
+
 fn answers_id(corner: Corner) -> HtmlName { "which-food-{corner.name}" }
 
 view CornerChoices(status: CornerStatus, edit finding: Finding?) {
@@ -65,7 +70,7 @@ view CornerChoices(status: CornerStatus, edit finding: Finding?) {
     and @latest is some(report)
     and report.seen_at != chosen.last_report_at
     and report.level != chosen.level
-  live has_none_to_take = @finding?.level == :taken_out and not status.level.has_food()
+  live has_none_to_take = @finding?.level == :taken_out and not may_take_out(status)
   live is_out_of_date = @has_new_food or @is_contradicted or @has_none_to_take
   live chosen_level: Level? = if @is_out_of_date { none } else { @finding?.level }
 
@@ -107,7 +112,7 @@ view CornerChoices(status: CornerStatus, edit finding: Finding?) {
       </button>
     }
     <div class="choices" role="group" aria-label={status.corner.title}>
-      for level in Level.all if level is not :taken_out or status.level.has_food() {
+      for level in Level.all if level is not :taken_out or may_take_out(status) {
         <button
           type="button"
           aria-label="{status.corner.title}: {level.title}"
