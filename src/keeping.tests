@@ -3,7 +3,7 @@ import test_tabs { css }
 import server/scenarios { becomes_true, kill, start, TestClient, wait }
 import ../share/cups { WeeklyAmount }
 import ./account { joined, signed_in }
-import ./board { headline, tags, tile, troubles }
+import ./board { advice, headline, tags, tile, troubles }
 import ./checking { feeds, notices, sees }
 import ./main { play }
 import ./people { invited, moved_in }
@@ -232,6 +232,34 @@ test "the keeper sets the range, and the diary tells of each change" with test_t
       "Keeper set a week's food to a least of 40 cups and no most",
       "Keeper set a week's food to a least of 6 cups and a most of 6 cups",
     ]
+  })
+}
+
+const lingering = "Lingering: days since it was fed"
+
+test "a most or a limit that wasn't saved is gone after a reload, or Back" with test_tabs {
+  play(() => {
+    ann = moved_in("Ann")
+    feeds(ann, :back_left, 20)
+    wait(24h * 4)
+    sees(ann, :back_left, :gone)
+    tab = signed_in("keeper").open_tab("/keeper")
+    tab.type("The most", "4 cups")
+    tab.type(lingering, "5")
+    tab.click("Save")
+    wait(5s)
+    tab.reload()
+    expect tab.texts(css("option:checked")) == ["1 cup", "No most"] and tab.value(lingering) == "5"
+    expect advice(ann.open_tab("/")) == "Bury about 10 cups in the back right corner."
+
+    tab.type(lingering, "7")
+    wait(5s)
+    tab.reload()
+    expect tab.value(lingering) == "5"
+    tab.type(lingering, "7")
+    tab.click("Board")
+    tab.back()
+    expect tab.value(lingering) == "5"
   })
 }
 
