@@ -1,7 +1,8 @@
 // Scenes run the real main on a simulated network, disk and clock.
 import test_tabs { css }
-import server/scenarios { kill, start }
+import server/scenarios { kill, start, wait }
 import ./account { joined, signed_in }
+import ./checking { feeds }
 
 // Starts the server and runs a scene.
 pub fn play(scene: fn()) {
@@ -36,5 +37,67 @@ test "what that page says about adding a keeper works, even for whoever runs the
     start(["ADMIN_EMAIL={name}@example.com", "ADMIN_PASSWORD=a-password"])
     expect signed_in(name).send(Server.account.profile()).is_keeper == is_new_address
     expect advice.contains("an address that has no account here")
+  })
+}
+
+// Each field that edits something that's saved. `opener` is a button that shows it.
+data SavedField { address: Text, opener: Text = "", target: Text, unsaved: Text }
+
+fn saved_fields() -> List<SavedField> {
+  [
+    SavedField { address: "/keeper", target: "The least", unsaved: "3 cups" },
+    SavedField { address: "/keeper", target: "The most", unsaved: "4 cups" },
+    SavedField { address: "/keeper", target: "Lingering: days since it was fed", unsaved: "7" },
+    SavedField { address: "/keeper", target: "Unchecked: days since anyone looked", unsaved: "7" },
+    SavedField { address: "/account", target: "Name", unsaved: "Kim" },
+    SavedField {
+      address: "/history",
+      opener: "Correct the amount in the back left",
+      target: css("dialog select"),
+      unsaved: "9 cups",
+    },
+  ]
+}
+
+type Return = reload | back | forward | link | address | new_tab
+
+test "a screen that someone comes back to shows what's saved, and not what they typed"
+    with scenarios, test_tabs {
+  set_time_limit(120s)
+  (field, way) = (saved_fields()[each(0..6)], Return.all[each(0..6)])
+  play(() => {
+    keeper = signed_in("keeper")
+    feeds(keeper, :back_left)
+    link = css(".shell > header a[href='{field.address}']")
+    var tab = keeper.open_tab("/")
+    tab.click(link)
+    if field.opener != "" { tab.click(field.opener) }
+    saved = (tab.value(field.target), tab.screen())
+    tab.type(field.target, field.unsaved)
+    wait(5s)
+    match way {
+      :reload => tab.reload()
+      :back => {
+        if field.opener == "" { tab.click("Board") } else { tab.visit("/") }
+        tab.back()
+      }
+      :forward => {
+        tab.back()
+        tab.forward()
+      }
+      :link => {
+        tab.back()
+        tab.click(link)
+      }
+      :address => tab.visit(field.address)
+      :new_tab => {
+        tab.close()
+        tab = keeper.open_tab(field.address)
+      }
+    }
+
+    wait(5s)
+    if field.opener != "" { tab.click(field.opener) }
+    expect (tab.value(field.target), tab.screen()) == saved
   })
 }
