@@ -65,6 +65,7 @@ test "a screen that someone comes back to shows what's saved, and not what they 
     with scenarios, test_tabs {
   set_time_limit(120s)
   (field, way) = (saved_fields()[each(0..6)], Return.all[each(0..6)])
+  delay = each(0s, 5s)
   play(() => {
     keeper = signed_in("keeper")
     feeds(keeper, :back_left)
@@ -72,9 +73,9 @@ test "a screen that someone comes back to shows what's saved, and not what they 
     var tab = keeper.open_tab("/")
     tab.click(link)
     if field.opener != "" { tab.click(field.opener) }
-    saved = (tab.value(field.target), tab.screen())
+    saved = (tab.value(field.target), tab.texts(css("main")))
     tab.type(field.target, field.unsaved)
-    wait(5s)
+    wait(delay)
     match way {
       :reload => tab.reload()
       :back => {
@@ -98,6 +99,7 @@ test "a screen that someone comes back to shows what's saved, and not what they 
 
     wait(5s)
     if field.opener != "" { tab.click(field.opener) }
-    expect (tab.value(field.target), tab.screen()) == saved
+    expect (tab.value(field.target), tab.texts(css("main"))) == saved
+    expect not tab.has_text(css("body"), "put back")
   })
 }

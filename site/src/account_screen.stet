@@ -18,13 +18,16 @@ view AccountScreen() at "/account" in Shell {
   </main>
 }
 
+// As on the keeper's round, a new key and `data-never-store` keep an unsaved name from coming back.
 view NameForm(name: account.UserName) {
   var draft = Draft.of(name)
+  var opened_at = Clock.now()
 
   <form
     class="card"
     edits={edit @draft}
-    key={1}
+    key={@opened_at}
+    data-never-store=""
     on.submit={
       await Server.account.rename(form)
       toasts.show("Your name has been saved.", kind: :success)

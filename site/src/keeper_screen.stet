@@ -67,13 +67,17 @@ view WatchedCard(watched: WatchedCorner) {
   </article>
 }
 
+// A page puts unsaved choices back by itself, where they'd pass for saved ones. Here and in
+// LimitsForm, `data-never-store` stops that after a reload, and a new key after another screen.
 view RangeForm(saved: ShownRange) {
   var draft = Draft.of(saved)
+  var opened_at = Clock.now()
 
   <form
     class="card"
     edits={edit @draft}
-    key={1}
+    key={@opened_at}
+    data-never-store=""
     on.submit={
       await Server.keeping.set_range(form)
       toasts.show("Saved.", kind: :success)
@@ -101,11 +105,13 @@ view WeeklyOptions() {
 
 view LimitsForm(limits: ShownLimits) {
   var draft = Draft.of(limits)
+  var opened_at = Clock.now()
 
   <form
     class="card"
     edits={edit @draft}
-    key={1}
+    key={@opened_at}
+    data-never-store=""
     on.submit={
       await Server.keeping.set_limits(form)
       toasts.show("Saved.", kind: :success)
