@@ -59,6 +59,7 @@ There are none.
 - Each open sign shows once on everyone's board and on the keeper's round, with who last reported it and when. Clearing it is refused if it isn't open, or has been reported again since the keeper was shown it. Time, later checks and pauses clear nothing, and claims and feedings go on.
 - The keeper's range is a least and an optional most for a week's food, each from 1 to 40 cups in half cups. The most is never below the least. Every bin starts with a least of 1 cup and no most.
 - A change of the range is refused if it has been changed meanwhile, even if it was changed back. Saving the range as it is gets no diary entry.
+- The range and the day limits are saved apart, and each button and its message names what it saves.
 - After a reload, or on returning from another screen, the forms for the range, the day limits and one's name show what's saved. After another screen, a notice quotes any text that was typed and dropped.
 - A week's food is the average, raised to the least or lowered to the most. While any sign is open, that's halved, once, and rounded down to a half cup, even below the least.
 - The room is a week's food less what's in the bin. Untouched food counts in full, partly eaten food as half, and food of unknown size as one cup.

@@ -149,10 +149,10 @@ test "the keeper sees which corners are lingering or unchecked" with test_tabs {
 
     tab.type("Lingering: days since it was fed", "11")
     tab.type("Unchecked: days since anyone looked", "0")
-    tab.click("Save")
+    tab.click("Save the day limits")
     expect tab.is_visible("Choose from 1 to 60 days.")
     tab.type("Unchecked: days since anyone looked", "1")
-    tab.click("Save")
+    tab.click("Save the day limits")
     expect tab.texts(css(".watched .badge")) == ["Unchecked", "Unchecked", "Unchecked"]
   })
 }
@@ -246,7 +246,8 @@ test "a most or a limit that wasn't saved is gone after a reload, or Back" with 
     tab = signed_in("keeper").open_tab("/keeper")
     tab.type("The most", "4 cups")
     tab.type(lingering, "5")
-    tab.click("Save")
+    tab.click("Save the day limits")
+    expect tab.has_text(css(".toast"), "The day limits have been saved.")
     wait(5s)
     tab.reload()
     expect tab.texts(css("option:checked")) == ["1 cup", "No most"] and tab.value(lingering) == "5"
@@ -306,6 +307,7 @@ test "a keeper's form shows another's range before it saves over it" with test_t
     wait(1s)
     tab.click("Save the range")
     expect kim.send(Server.keeping.overview()).range.range == Range { least: 12, most: 20 }
+    expect tab.has_text(css(".toast"), "The range has been saved.")
   })
 }
 

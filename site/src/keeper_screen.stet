@@ -80,7 +80,7 @@ view RangeForm(saved: ShownRange) {
     data-never-store=""
     on.submit={
       await Server.keeping.set_range(form)
-      toasts.show("Saved.", kind: :success)
+      toasts.show("The range has been saved.", kind: :success)
     }
   >
     <h2>"A week's food"</h2>
@@ -114,7 +114,7 @@ view LimitsForm(limits: ShownLimits) {
     data-never-store=""
     on.submit={
       await Server.keeping.set_limits(form)
-      toasts.show("Saved.", kind: :success)
+      toasts.show("The day limits have been saved.", kind: :success)
     }
   >
     <h2>"When to flag a corner"</h2>
@@ -130,6 +130,6 @@ view LimitsForm(limits: ShownLimits) {
       value={edit @draft.unchecked_days}
       required
     />
-    <div><button>"Save"</button></div>
+    <div><button>"Save the day limits"</button></div>
   </form>
 }
