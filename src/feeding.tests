@@ -468,6 +468,35 @@ test "every new form starts at just now" with test_tabs {
   })
 }
 
+test "a claim that's made elsewhere, days later, has none of an earlier claim's choices"
+    with test_tabs {
+  is_on_history = each(false, true)
+  play(() => {
+    ann = moved_in("Ann")
+    tab = ann.open_tab("/")
+    tab.click("Claim the back left corner")
+    tab.type("Cups buried", "3 cups")
+    tab.type(when, "4 days ago")
+    if is_on_history { tab.click("History") }
+    tab.hide()
+    feeds(ann, :back_left, 6, days_ago: 4)
+    wait(24h)
+    sees(ann, :back_left, :gone)
+    wait(24h * 5)
+    ann.send(Server.feeding.claim_corner(:back_left))
+    tab.show()
+    if is_on_history { tab.back() }
+    wait(5s)
+    expect tab.is_visible("I buried 2 cups") and chosen_time(tab) == "Just now"
+
+    tab.type("Cups buried", "5 cups")
+    tab.type(when, "1 day ago")
+    wait(31m)
+    expect headline(tab) == "Did you feed the back left corner?"
+    expect tab.is_visible("I buried 5 cups") and chosen_time(tab) == "1 day ago"
+  })
+}
+
 test "a refused date is explained, and the form keeps what was entered" with test_tabs {
   (chosen, refusal) = each(
     ("4 days ago", "The back left corner was still closed 4 days ago. Choose a later time."),
