@@ -497,6 +497,64 @@ test "a claim that's made elsewhere, days later, has none of an earlier claim's 
   })
 }
 
+type Ending = let_go | fed | paused | overruled | lapsed | moved_on
+type Absence = in_view | hidden | offline | back | link | reloaded | closed
+
+// Ends Ann's claim on the back left, and leaves that corner free.
+fn end_claim(ann: TestClient, ending: Ending) {
+  match ending {
+    :let_go => ann.send(Server.feeding.release_corner(:back_left))
+    :fed => feeds(ann, :back_left)
+    :paused => pauses_for(1s)
+    :overruled => sees(ann, :back_left, :untouched, :earlier)
+    :lapsed => wait(31m)
+    :moved_on => ann.send(Server.feeding.claim_corner(:front_left))
+  }
+
+  sees(ann, :back_left, :gone)
+}
+
+test "a new claim's form starts afresh, however the last claim ended and wherever the tab was"
+    with test_tabs {
+  set_time_limit(120s)
+  (ending, absence) = (Ending.all[each(0..6)], Absence.all[each(0..7)])
+  play(() => {
+    ann = moved_in("Ann")
+    feeds(ann, :back_left, 2)
+    sees(ann, :back_left, :gone)
+    var tab = ann.open_tab("/")
+    tab.click("Claim back left instead")
+    tab.type("Cups buried", "3 cups")
+    tab.type(when, "4 days ago")
+    tab.type("What was it? (optional)", "kale")
+    wait(5s)
+    match absence {
+      :in_view => {}
+      :hidden | :reloaded => tab.hide()
+      :offline => tab.set_network(:offline)
+      :back | :link => tab.click("History")
+      :closed => tab.close()
+    }
+
+    end_claim(ann, ending)
+    sets_range(signed_in("keeper"), 14)
+    ann.send(Server.feeding.claim_corner(:back_left))
+    match absence {
+      :in_view => {}
+      :hidden => tab.show()
+      :reloaded => tab.reload()
+      :offline => tab.set_network(:ok)
+      :back => tab.back()
+      :link => tab.click("Board")
+      :closed => tab = ann.open_tab("/")
+    }
+
+    wait(40s)
+    expect tab.is_visible("I buried 7 cups") and chosen_time(tab) == "Just now"
+    expect tab.value("What was it? (optional)") == ""
+  })
+}
+
 test "a refused date is explained, and the form keeps what was entered" with test_tabs {
   (chosen, refusal) = each(
     ("4 days ago", "The back left corner was still closed 4 days ago. Choose a later time."),
