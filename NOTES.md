@@ -39,7 +39,7 @@ There are none.
 - Someone whose claim has lapsed is asked whether they fed that corner, and can still record it if the corner is free. They can also claim any free corner, including the one that's next. Someone who holds a corner isn't shown another as next.
 - Everyone else is told, on that corner and in an invitation to it, whose claim lapsed and to look before they bury. The corner is still suggested in its turn. The notice goes when its holder says "Never mind" or claims again, when anyone claims the corner or records food in it, and at a pause.
 - A feeding was buried "Just now", or from 1 to 7 whole days ago, and anything else is refused. Each day is 24 hours, counted back from when it's saved. That's its date everywhere but in the diary, and it can't be corrected.
-- Every new form starts at "Just now", and so does one that's reloaded. A refused feeding saves nothing, and its form says why and keeps what was entered.
+- Every new claim's form starts at "Just now" and the present suggestion, in every tab, also after Back. Claiming a corner again after a lapse is a new claim, but a claim that merely lapses keeps what was entered. A refused feeding saves nothing, and its form says why and keeps what was entered.
 - A pause, or someone else's claim on its corner, removes a feeding's form, along with what was entered.
 - Whatever its date, a feeding needs a corner that's open and that nobody else holds, and no pause, when it's recorded. An earlier date is also refused if it's before the corner last reopened, or if feeding was paused then. Past claims aren't kept, so they play no part.
 - A feeding's diary entry is dated when it's recorded. Unless it was "Just now", the entry says how many days earlier the food was buried.
@@ -85,7 +85,7 @@ There are none.
 - A second "taken out" is refused. A second "gone" is accepted.
 - A claim holds back none of the most, so two people who claim at once can each be offered all that it leaves.
 - The notice of a lapsed claim doesn't outlast the next claim on its corner.
-- A reload drops unsaved choices: a lid check starts empty, and a feeding goes back to the suggested amount.
+- A reload drops unsaved choices: a lid check starts empty, and a feeding goes back to "Just now" and the suggested amount.
 - A feeding can't be dated before its corner reopened, even if the old food was only reported gone days late.
 - A feeding can't be dated inside a pause, even one that has since been lifted.
 - Neither a feeding nor found food can be taken back. Its amount can be corrected.

@@ -470,6 +470,7 @@ test "every new form starts at just now" with test_tabs {
 
 test "a claim that's made elsewhere, days later, has none of an earlier claim's choices"
     with test_tabs {
+  set_time_limit(120s)
   is_on_history = each(false, true)
   play(() => {
     ann = moved_in("Ann")

@@ -38,7 +38,7 @@ pub view VerdictCard(status: Board) {
         lapsed_holder={status.corners[Int(corner)].lapsed_holder}
         key={corner}
       />
-      :yours(own) => <YourCorner own={own} appetite={status.appetite} key={own.corner}/>
+      :yours(own) => <YourCorner own={own} appetite={status.appetite}/>
       :all_claimed => {
         <h1>"Someone's on it"</h1>
         <p class="lead">"Every open corner is claimed. Keep your scraps for now."</p>
@@ -113,5 +113,7 @@ view YourCorner(own: OwnClaim, appetite: Appetite) {
       "It's held until {locale.moment_time(own.until)}. Bury your scraps, and say how much."
     </p>
   }
-  <FeedingForm corner={own.corner} appetite={appetite}/>
+
+  // A tab may never see one claim end before the next begins. A lapse leaves this key as it is.
+  <FeedingForm corner={own.corner} appetite={appetite} key={(own.corner, own.until)}/>
 }
