@@ -107,7 +107,8 @@ fn was_seen(change: Change, corner: Corner, reported: Look?) -> Bool {
   if before.is_open() and level is :taken_out {
     was = before.meal else return false
     return was.sighting?.level == :gone
-      and after.meal == Meal { ..was, sighting: Sighting { ..sighting, gone_at: was.sighting?.seen_at } }
+      and after.meal
+        == Meal { ..was, sighting: Sighting { ..sighting, gone_at: was.sighting?.seen_at } }
       and food is none
   }
 
