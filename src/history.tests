@@ -1,5 +1,5 @@
 import calls { Edit }
-import test_tabs { BrowserTab, css }
+import test_tabs { BoundingBox, browser_only, BrowserTab, css }
 import server/scenarios { kill, start, wait }
 import ../share/burial { DaysAgo }
 import ../share/corners { Food }
@@ -62,6 +62,37 @@ test "the chart goes back eight weeks, and fits a week when more went than came"
     tab = signed_in("Ann").open_tab("/history")
     expect tab.texts(css(".chart li"))[..2] == ["1 4 7 wk ago", "6 wk ago"]
     expect bar_heights(tab, 1)[0].contains("25%") and bar_heights(tab, 1)[1].contains("100%")
+  })
+}
+
+// Each week from the oldest, this many half cups are buried and seen gone.
+fn eats_weekly(half_cups: [Int]) {
+  _ = moved_in("Ann")
+  for i, total in half_cups {
+    if i > 0 { wait(24h * 7) }
+    for eaten in 0..total by 40 {
+      feeds(signed_in("Ann"), :back_left, min(total - eaten, 40))
+      sees(signed_in("Ann"), :back_left, :gone)
+    }
+  }
+}
+
+fn are_apart(boxes: [BoundingBox]) -> Bool {
+  boxes.all(box => boxes.count(other => box.overlaps(other)) == 1)
+}
+
+test "on a phone, a week's two numbers don't touch" with test_tabs {
+  browser_only()
+  set_time_limit(2m)
+  play(() => {
+    eats_weekly([21, 21])
+    tab = signed_in("Ann").open_tab("/history")
+    for width in [320, 375] {
+      tab.resize(width, 740)
+      expect tab.texts(css(".bar span")) == ["10½", "10½", "10½", "10½"]
+      expect are_apart(tab.bounding_boxes(css(".bar span")))
+      expect not tab.overflows_horizontally(css("html"))
+    }
   })
 }
 
