@@ -77,8 +77,10 @@ fn eats_weekly(half_cups: [Int]) {
   }
 }
 
+// Side by side, two numbers need a gap, or they read as one.
 fn are_apart(boxes: [BoundingBox]) -> Bool {
-  boxes.all(box => boxes.count(other => box.overlaps(other)) == 1)
+  widened = boxes.map(box => BoundingBox { ..box, x: box.x - 2.0, width: box.width + 4.0 })
+  widened.all(box => widened.count(other => box.overlaps(other)) == 1)
 }
 
 test "on a phone, a week's two numbers don't touch" with test_tabs {
@@ -92,6 +94,30 @@ test "on a phone, a week's two numbers don't touch" with test_tabs {
       expect tab.texts(css(".bar span")) == ["10½", "10½", "10½", "10½"]
       expect are_apart(tab.bounding_boxes(css(".bar span")))
       expect not tab.overflows_horizontally(css("html"))
+    }
+  })
+}
+
+test "at any width, each of the chart's numbers is inside it, and clear of all that's drawn there"
+    with test_tabs {
+  browser_only()
+  set_time_limit(2m)
+  totals = each([199, 199, 199, 199, 199, 199, 199, 199], [1, 199, 177, 0, 21, 64, 63, 199])
+  play(() => {
+    eats_weekly(totals)
+    tab = signed_in("Ann").open_tab("/history")
+    for width in [320, 375, 480, 640, 641, 832, 833, 1280] {
+      tab.resize(width, 740)
+      (numbers, chart) = (tab.bounding_boxes(css(".bar span")), tab.bounding_box(css(".chart")))
+      expect numbers.size == 2 * totals.count(total => total > 0) and are_apart(numbers)
+      others = tab.bounding_boxes(css(".bar, .chart small, .chart figcaption"))
+      for number in numbers {
+        expect not others.any(other => number.overlaps(other))
+        expect chart.x <= number.x and number.x + number.width <= chart.x + chart.width
+      }
+
+      expect not tab.overflows_horizontally(css(".chart"))
+        and not tab.overflows_horizontally(css("html"))
     }
   })
 }
