@@ -73,7 +73,7 @@ There are none.
 - A corner is lingering once its food is 10 days old, and unchecked once it has had food for 3 days with no report. A keeper can change both numbers. The keeper's banner names the lingering corners and the unchecked ones apart, and a corner can be both.
 - From two days on, a corner's ages are given in whole days of 24 hours, rounded down, as they are for lingering.
 - An amount can be corrected, from the history, until its corner is fed again.
-- The chart's weeks are counted back from now, and aren't calendar weeks.
+- The chart's weeks are counted back from now, and aren't calendar weeks. On a phone each week is a row, so that every number can be read by itself, from 320 pixels wide and up to 99½ cups.
 - A feeding's amount can be picked from a list, or stepped by half a cup.
 - On a phone, "Save what I saw" stays in view throughout a lid check, and the "earlier food" and "new food" buttons are brought into view when they're asked for.
 - On a short phone, the worm is hidden while a feeding's form is open, so that its button shows.

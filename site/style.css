@@ -137,8 +137,8 @@ fieldset[name=code] { display: contents }
 .chart li { margin: 0 }
 .chart small { display: block; padding: 0.35rem 0.2rem 0; color: var(--muted-foreground); line-height: 1.2 }
 .bars { display: flex; align-items: end; justify-content: center; gap: 3px; height: 10rem; padding: 1.4rem 0.15rem 0; border-bottom: 1px solid var(--border) }
-.bar { position: relative; flex: 0 1 2.2rem; border-radius: 0.3rem 0.3rem 0 0; background: var(--series) }
-.bar span { position: absolute; inset: auto -1rem 100%; font-size: 0.8rem; font-weight: 600 }
+.bar { position: relative; flex: 0 1 2.2rem; height: var(--length); border-radius: 0.3rem 0.3rem 0 0; background: var(--series) }
+.bar span { position: absolute; inset: auto auto 100% 50%; translate: -50%; white-space: nowrap; font-size: 0.8rem; font-weight: 600 }
 .key::before { content: ""; display: inline-block; width: 0.7rem; height: 0.7rem; margin-inline-end: 0.35rem; border-radius: 0.2rem; background: var(--series) }
 .buried { --series: #e09a3e }
 .finished { --series: var(--chart-1) }
@@ -162,6 +162,16 @@ fieldset[name=code] { display: contents }
   .choices { grid-template-columns: 1fr }
   .choices button { flex-direction: row; justify-content: start; gap: 0.4rem }
   .choices .soil { width: 2.6rem; height: 1.6rem }
+}
+
+/* A phone has no room for sixteen numbers side by side, so each week of the chart is a row. */
+@media (max-width: 40rem) {
+  .chart ol { grid-auto-flow: row; text-align: start }
+  .chart li { display: grid; grid-template-columns: 4.5rem minmax(0, 1fr); align-items: center }
+  .chart small { order: -1; padding: 0; font-size: 0.8rem }
+  .bars { flex-direction: column; align-items: start; gap: 2px; height: auto; padding: 0.3rem 2.2rem 0.3rem 0; border-bottom: 0; border-left: 1px solid var(--border) }
+  .bar { flex: none; width: var(--length); height: 0.9rem; border-radius: 0 0.3rem 0.3rem 0 }
+  .bar span { inset: 0 auto 0 100%; translate: 0.3rem; font-size: 0.8rem; line-height: 0.9rem }
 }
 
 /* On a short phone, the worm makes way for the feeding form's button. */

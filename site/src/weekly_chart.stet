@@ -30,7 +30,7 @@ pub view WeeklyChart(weeks: [Week]) {
 }
 
 view Bar(kind: Literal, half_cups: Int, tallest: Int) {
-  <div class="bar {kind}" style.height="{half_cups * 100 / max(tallest, 1)}%">
+  <div class="bar {kind}" style.--length="{half_cups * 100 / max(tallest, 1)}%">
     if half_cups > 0 { <span>{cups.number(half_cups)}</span> }
   </div>
 }
