@@ -515,6 +515,30 @@ test "an answer outlasts a change of level, but not another feeding" with test_t
   })
 }
 
+test "the second to report the earlier food is asked to look again, and isn't told that it's new"
+    with test_tabs {
+  play(() => {
+    (ann, bo) = (moved_in("Ann"), moved_in("Bo"))
+    feeds(ann, :back_left, 8)
+    wait(48h)
+    sees(ann, :back_left, :gone)
+    (first, second) = (ann.open_tab("/check"), bo.open_tab("/check"))
+    for tab in [first, second] {
+      tab.click("Back left: Untouched")
+      tab.click("Back left: Earlier food")
+    }
+
+    first.click("Save what I saw")
+    wait(5s)
+    second.click("Save what I saw")
+    expect not second.has_text(css("body"), "new food")
+    expect second.has_text(css(".caution"), "Look again.")
+    expect second.has_text(css(".form-error"), "Check it again.")
+    expect tile(second, :back_left)[..2] == ["4 cups", "Fed by Ann, 2 days ago"]
+    expect bo.send(Server.history.feedings()).size == 1
+  })
+}
+
 test "of two who answer differently at once, just one is saved" {
   play(() => {
     simulate(only: [], () => {
