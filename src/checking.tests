@@ -539,6 +539,42 @@ test "the second to report the earlier food is asked to look again, and isn't to
   })
 }
 
+// Something that happens in a corner, or is refused there.
+type Happening = feeding | report(Level, Food)
+type Happenings = List<Happening> where it.size <= 4
+
+fn try_each(person: TestClient, happenings: [Happening]) {
+  for happening in happenings {
+    _ = match happening {
+      :feeding => feeds(person, :back_left)
+      :report(level, food) => sees(person, :back_left, level, food)
+    } catch e {
+      expect e.kind is :invalid
+    }
+  }
+}
+
+test "a late lid check hears of new food just when the history has gained a feeding" (
+  before: Happenings,
+  meanwhile: Happenings,
+) with test_tabs {
+  set_time_limit(120s)
+  play(() => {
+    ann = moved_in("Ann")
+    feeds(ann, :back_left)
+    try_each(ann, before)
+    tab = ann.open_tab("/check")
+    tab.click("Back left: Gone")
+    feedings = ann.send(Server.history.feedings()).size
+    try_each(ann, meanwhile)
+    has_gained = ann.send(Server.history.feedings()).size > feedings
+    wait(5s)
+    expect tab.has_text(css("main"), "new food here") == has_gained
+    tab.click("Save what I saw")
+    expect tab.has_text(css("main"), "new food since you looked") == has_gained
+  })
+}
+
 test "of two who answer differently at once, just one is saved" {
   play(() => {
     simulate(only: [], () => {
