@@ -44,7 +44,7 @@ There are none.
 - Whatever its date, a feeding needs a corner that's open and that nobody else holds, and no pause, when it's recorded. An earlier date is also refused if it's before the corner last reopened, or if feeding was paused then. Past claims aren't kept, so they play no part.
 - A feeding's diary entry is dated when it's recorded. Unless it was "Just now", the entry says how many days earlier the food was buried.
 - A lid check is dated when it's recorded.
-- A lid check may leave corners out, and is allowed during a pause. If any part of it is refused, none of it is saved. A choice that disagrees with a report that has come in since has to be made again, or left out.
+- A lid check may leave corners out, and is allowed during a pause. If any part of it is refused, none of it is saved. A choice that disagrees with a report that has come in since has to be made again, or left out. So does any choice in a corner that has closed since, and its maker is only told of new food if some went in.
 - Saying "gone" of a corner that's open already goes in the diary, but doesn't count as that corner's latest report.
 - "Taken out" reopens a corner that has food, which keeps its turn. It disagrees with "gone", so whichever of them is saved late is refused.
 - While an open corner's last feeding is recorded as gone, anyone who was shown that can say that it was taken out. That becomes its latest report. The corner stays open, and keeps its turn and any claim. "Taken out" is refused in any other open corner.

@@ -532,8 +532,10 @@ test "the second to report the earlier food is asked to look again, and isn't to
     wait(5s)
     second.click("Save what I saw")
     expect not second.has_text(css("body"), "new food")
-    expect second.has_text(css(".caution"), "Look again.")
-    expect second.has_text(css(".form-error"), "Check it again.")
+    expect second.texts(css(".caution, .form-error")) == [
+      "Someone has reported the earlier food here since you chose. Look again.",
+      "Food has been reported in the back left corner since you looked. Check it again.",
+    ]
     expect tile(second, :back_left)[..2] == ["4 cups", "Fed by Ann, 2 days ago"]
     expect bo.send(Server.history.feedings()).size == 1
   })

@@ -10,7 +10,8 @@ pub data Finding {
   level: Level,
   closings: Int,
   last_report_at: Moment? = none,
-  food: Food? = none,  // This only matters for food in an open corner that has had a feeding.
+  meal_number: Int? = none,  // the corner's as it was then, which only decides a refusal's words
+  food: Food? = none,        // This only matters for food in an open corner that has had a feeding.
 }
 
 // One for each corner, in the order of `Corner.all`. It's none for a corner that was left out.
@@ -74,7 +75,14 @@ fn report(edit patch: Patch, corner: Corner, finding: Finding, reporter_id: Str,
             or not (old patch).is_held_by_another(reporter_id, now)))))
 
   if finding.closings != patch.closings {
-    fail calls.invalid("The {corner.label} corner has new food since you looked. Check it again.")
+    // The earlier food closes a corner too, when it comes back.
+    if finding.meal_number is some(number) and number != patch.meal_number() {
+      fail calls.invalid("The {corner.label} corner has new food since you looked. Check it again.")
+    }
+
+    fail calls.invalid(
+      "Food has been reported in the {corner.label} corner since you looked. Check it again."
+    )
   }
 
   // Two people may lift the lid together, so a report that they missed only matters if it differs.

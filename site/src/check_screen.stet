@@ -65,20 +65,28 @@ fn answers_id(corner: Corner) -> HtmlName { "which-food-{corner.name}" }
 
 view CornerChoices(status: CornerStatus, edit finding: Finding?) {
   live latest = status.meal?.sighting
-  live has_new_food = @finding is some(chosen) and chosen.closings != status.closings
+  live meal_number = status.meal?.number else 0
+  live has_closed = @finding is some(chosen) and chosen.closings != status.closings
   live is_contradicted = @finding is some(chosen)
     and @latest is some(report)
     and report.seen_at != chosen.last_report_at
     and report.level != chosen.level
   live has_none_to_take = @finding?.level == :taken_out and not may_take_out(status)
-  live is_out_of_date = @has_new_food or @is_contradicted or @has_none_to_take
+  live is_out_of_date = @has_closed or @is_contradicted or @has_none_to_take
   live chosen_level: Level? = if @is_out_of_date { none } else { @finding?.level }
 
   // Pressing the chosen one again leaves the corner out.
   fn choose(level: Level) {
     // An answer that's out of date may have been about another feeding.
     food: Food? = if @is_out_of_date { none } else { @finding?.food }
-    choice = Finding { level, closings: status.closings, last_report_at: @latest?.seen_at, food }
+    choice = Finding {
+      level,
+      closings: status.closings,
+      last_report_at: @latest?.seen_at,
+      meal_number: @meal_number,
+      food,
+    }
+
     @finding = if @chosen_level == level { none } else { choice }
   }
 
@@ -94,8 +102,10 @@ view CornerChoices(status: CornerStatus, edit finding: Finding?) {
     }
     if @is_out_of_date {
       <p class="caution" role="status">
-        if @has_new_food {
+        if @finding?.meal_number != @meal_number {
           "There's new food here since you chose. Look again."
+        } else if @has_closed {
+          "Someone has reported the earlier food here since you chose. Look again."
         } else if @is_contradicted {
           "Someone has seen something else here since you chose. Look again."
         } else {
