@@ -108,6 +108,21 @@ export mutation report(edit db: State, edit tx: Tx, findings: Findings, signs: S
     }
   }
 
+  // A corner that closes loses its claim. If that's for the earlier food, the claim is kept for a
+  // warning, and those last until there's new food.
+  claim every corner: Corner {
+    (before, after) = (was.patch(corner), db.saved_bin().patch(corner))
+    has_closed = before.is_open() and not after.is_open()
+    after.hold == (if has_closed { none } else { before.hold })
+      and (if after.meal?.number != before.meal?.number {
+        after.overruled.is_empty()
+      } else if has_closed and before.hold is some(hold) {
+        after.overruled == before.overruled + [hold]
+      } else {
+        after.overruled == before.overruled
+      })
+  }
+
   // Another would be a mistaken "gone" that can't be taken back. Whoever is up to date can always
   // say that the earlier food is still there, or was taken out, whatever has been claimed or
   // paused.

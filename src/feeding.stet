@@ -40,6 +40,14 @@ export mutation claim_corner(edit db: State, edit tx: Tx, corner: Corner) {
     db.saved_bin().patch(corner).hold == Hold { holder_id: tx.user_id, until: tx.now + 30m }
   }
 
+  // It ends its caller's warning about an earlier claim, and nobody else's.
+  claim if succeeds {
+    every other: Corner {
+      db.saved_bin().patch(other).overruled
+        == (old db).saved_bin().patch(other).overruled.filter(hold => hold.holder_id != tx.user_id)
+    }
+  }
+
   actor = state.acting_housemate(tx)
   var bin = copy db.bin_for(actor)
   bin.hold(corner, actor.id, tx.now)
@@ -81,6 +89,7 @@ export mutation record(
   claim if succeeds {
     db.saved_bin().patch(corner).meal is some(meal)
       and meal == Meal { number: meal.number, feeder_id: tx.user_id, buried_at, amount, scraps }
+      and db.saved_bin().patch(corner).overruled.is_empty()
   }
 
   actor = state.acting_housemate(tx)

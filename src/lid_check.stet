@@ -32,7 +32,29 @@ fn look(patch: Patch, reported: Finding?) -> Look? {
   Look { level, food: if patch.meal is none { :new } else { food } }
 }
 
+// This is one corner's part of the claim about refusals in checking.stet, whose proof needs it.
+spec fn is_acceptable(finding: Finding, patch: Patch, reporter_id: Str, now: Moment) -> Bool {
+  finding.closings == patch.closings
+    and (patch.meal?.sighting is not some(latest)
+      or finding.last_report_at == latest.seen_at
+      or finding.level == latest.level)
+    and (finding.level is :gone
+      or not patch.is_open()
+      or (finding.level is :taken_out and patch.meal?.sighting?.level == :gone)
+      or (finding.level is not :taken_out
+        and (patch.meal is none or finding.food is not none)
+        and ((patch.meal is not none and finding.food == :earlier)
+          or not patch.is_held_by_another(reporter_id, now))))
+}
+
 pub fn apply(edit bin: Bin, findings: Findings, signs: Signs, reporter_id: Str, now: Moment) {
+  claim succeeds
+    == ((signs != no_signs or (any corner: Corner { findings[Int(corner)] is not none }))
+      and (every corner: Corner {
+        findings[Int(corner)] is not some(finding)
+          or is_acceptable(finding, (old bin).patch(corner), reporter_id, now)
+      }))
+
   if findings.all(finding => finding is none) and signs == no_signs {
     fail calls.invalid("Say what you saw in at least one corner, or tick a sign of trouble.")
   }
@@ -59,20 +81,7 @@ fn report(edit patch: Patch, corner: Corner, finding: Finding, reporter_id: Str,
   spec is_up_to_date = finding.closings == old patch.closings
     and finding.last_report_at == (old patch).meal?.sighting?.seen_at
   claim if is_up_to_date and finding.level is :gone { succeeds }
-
-  // This is one corner's part of the claim in checking.stet, whose proof is slow without it.
-  claim succeeds
-    == (finding.closings == old patch.closings
-      and ((old patch).meal?.sighting is not some(latest)
-        or finding.last_report_at == latest.seen_at
-        or finding.level == latest.level)
-      and (finding.level is :gone
-        or not (old patch).is_open()
-        or (finding.level is :taken_out and (old patch).meal?.sighting?.level == :gone)
-        or (finding.level is not :taken_out
-          and ((old patch).meal is none or finding.food is not none)
-          and (((old patch).meal is not none and finding.food == :earlier)
-            or not (old patch).is_held_by_another(reporter_id, now)))))
+  claim succeeds == is_acceptable(finding, old patch, reporter_id, now)
 
   if finding.closings != patch.closings {
     // The earlier food closes a corner too, when it comes back.
