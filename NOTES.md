@@ -1,7 +1,7 @@
 # Notes
 
 ## Open questions
-There are none.
+- **Should a holder's form drop its amount when the food behind it turns out to have been taken out?** It doesn't, since a form keeps the amount that it appeared with. So someone who claimed after a wrong "gone" of 20 cups still has 20 chosen, while the board's figures say 1.
 
 ## Rules that always hold
 
@@ -14,7 +14,7 @@ There are none.
 
 ### The bin
 - A corner reopens only after someone sees that its food is gone, or says that it was taken out, however much time has passed.
-- Food that's reported taken out never counts as eaten, even if it was reported gone first.
+- Food that's reported taken out never counts as eaten, even if it was reported gone first. Only a later report that it's still there undoes that.
 - Beyond the token half cup, the board never suggests an amount that takes the last seven days past the keeper's most.
 - A sign of trouble stays until a keeper who has seen its latest report clears it.
 - A report about an earlier feeding never reopens a corner that has been fed since.
@@ -41,7 +41,7 @@ There are none.
 - A feeding was buried "Just now", or from 1 to 7 whole days ago, and anything else is refused. Each day is 24 hours, counted back from when it's saved. That's its date everywhere but in the diary, and it can't be corrected.
 - Every new claim's form starts at "Just now" and the present suggestion, in every tab, also after Back. Claiming a corner again after a lapse is a new claim, but a claim that merely lapses keeps what was entered. A refused feeding saves nothing, and its form says why and keeps what was entered.
 - A pause, or someone else's claim on its corner, removes a feeding's form, along with what was entered.
-- Whatever its date, a feeding needs a corner that's open and that nobody else holds, and no pause, when it's recorded. An earlier date is also refused if it's before the corner last reopened, or if feeding was paused then. Past claims aren't kept, so they play no part.
+- Whatever its date, a feeding needs a corner that's open and that nobody else holds, and no pause, when it's recorded. An earlier date is also refused if it's before the corner last reopened, or if feeding was paused then. Past claims play no part.
 - A feeding's diary entry is dated when it's recorded. Unless it was "Just now", the entry says how many days earlier the food was buried.
 - A lid check is dated when it's recorded.
 - A lid check may leave corners out, and is allowed during a pause. If any part of it is refused, none of it is saved. A choice that disagrees with a report that has come in since has to be made again, or left out. So does any choice in a corner that has closed since, and its maker is only told of new food if some went in.

@@ -5,7 +5,9 @@ A status board for one household's worm bin. It says whether the worms can take 
 - **Housemates** claim the suggested corner, bury their scraps, and record the cups, at once or up to seven days later. Whoever lifts the lid reports each corner as untouched, partly eaten, gone or taken out, and is asked whether food in an open corner is the earlier feeding or a new one. They can also report a bad smell, wet bedding or flies, which halves a week's food. There's a history with a weekly chart, and a diary of who did what.
 - **The keeper** also sees which corners are lingering or unchecked, sets the least and the most for a week's food, clears signs of trouble, calls and lifts a pause, and lets people in.
 
-NOTES.md has the rules, and the questions that the brief left open.
+A mistaken "gone" is put right in a lid check, even if someone has claimed the corner. Report the food as "Earlier food" if it's still there, or as "Taken out" if it was dug out. Neither mistake can be put right once the corner is fed again, or new food is reported there.
+
+NOTES.md has the rules, and what the owner has settled.
 
 ## Starting it
 
@@ -20,7 +22,7 @@ These are proved of every change, and checked again on each save (`State.rules` 
 
 - A feeding only goes in an open corner. So does a claim, which lasts 30 minutes at most unless its holder makes it again.
 - A feeding is dated when it's recorded, or 1 to 7 whole days earlier. An earlier date is never before its corner reopened, or inside a pause that the diary tells of. Food that's found is dated when it's reported.
-- While someone's claim lasts, nobody else can take it over or close that corner, unless feeding has been paused. A claim ends with a pause, with food in its corner, or with its holder's next claim.
+- While someone's claim lasts, nobody else can take it over or close that corner, unless feeding has been paused or the corner's earlier food is back. A claim ends with a pause, with food in its corner, or with its holder's next claim.
 - Only a keeper calls or lifts a pause, sets the limits or the range, or clears a sign. During a pause, nobody records a feeding or makes a claim.
 - Someone who hasn't been let in can't change the bin. Nobody feeds, claims, reports or writes in the diary under someone else's account. The page shows only names, though, and two accounts can have the same one.
 - Only its feeder or a keeper corrects a feeding's amount. For food that a lid check found, the feeder is whoever found it.
@@ -29,10 +31,13 @@ These are proved of every change, and checked again on each save (`State.rules` 
 
 These are proved of the calls that change the bin, from what the caller sent to what's saved:
 
-- A corner reopens only by a lid check whose caller said that its present food is gone or was taken out, however much time has passed. Each corner ends up as it was reported, and one that was left out is left alone. So is an open one that's reported gone, so food that was taken out stays that way.
+- A corner reopens only by a lid check whose caller said that its present food is gone or was taken out, however much time has passed. Each corner ends up as it was reported, and one that was left out is left alone. So is an open one that's reported gone, so food that was taken out stays that way, unless someone reports that it's still there.
+- A housemate who was shown a corner's latest report can always say that its last feeding is still there, or was taken out if nobody has said so yet. No claim or pause stops that.
+- Food that's reported taken out isn't finished, even if it was reported gone first. In that case only its latest report changes, and the corner keeps its turn, its claim and the time when it reopened.
+- A lid check only ends a claim by closing its corner. A claim that the earlier food ends is kept, to warn its holder. New food in that corner drops it, and so does its holder's next claim, but not anyone else's.
 - A lid check only contradicts a corner's latest report if its caller says that they were shown that report.
 - Food in an open corner that has had a feeding is taken for the earlier food, or for new food, only when the caller says which. The earlier food is then back as it was buried, and isn't finished. New food has no size, and is dated now.
-- A housemate's lid check is refused just when it's empty, was made before its corner last closed, disagrees with a report that they hadn't been shown, finds food in a corner that someone else holds, takes food out of an open corner, or doesn't say which food is in an open corner that has had a feeding.
+- A housemate's lid check is refused just when it's empty, was made before its corner last closed, disagrees with a report that they hadn't been shown, finds new food in a corner that someone else holds, takes out food that was never there or is out already, or doesn't say which food is in an open corner that has had a feeding.
 - A lid check opens each sign that it names, under its caller and its time, and leaves the others alone. A sign stays until a keeper asks to clear it and names its latest report, and that's always accepted.
 - A range is saved as it was typed. It's accepted just when a keeper sends it who saw the latest change.
 - A pause ends only when a keeper asks to lift it, having seen that very pause. A keeper can always do that, or call a pause if there's none.
@@ -46,6 +51,7 @@ These are proved of what the server tells the page, from what's saved to the rep
 - The board says that the bin is paused, full or all claimed, or that a corner is yours, only when that's so. Otherwise it invites you to a corner that's open and unclaimed, and no other such corner was fed longer ago. Ties go clockwise.
 - Each corner's tag says truly whether it's open, claimed, paused or has food. Whether the tag calls that food untouched or partly eaten is only tested. When the board invites you to a corner, that one alone is tagged "Feed next" (src/board_claims.stet).
 - A corner tells you of a lapsed claim just when it has one that isn't yours.
+- The board warns you off a corner just when it has food, and a kept claim of yours whose 30 minutes haven't run out. That a pause or "Never mind" leaves that warning alone is only tested.
 - The suggested amount follows the rule in NOTES.md, from the range, the signs, and all the food that has been in the bin in the last 21 days. The average counts whole days, rounded down. Food that was taken out, or whose size is unknown, has no effect on the average.
 - Beyond a token half cup, the suggestion never takes what was buried in the last seven days past the keeper's most. Nor does it fill the bin with more than was finished in the last 21 days, or the keeper's least if that's more. Partly eaten food fills half as much.
 - Both of those limits go by the record, where food of unknown size counts as one cup, however much there is. So that food can make the suggestion too large. So can a mistaken "gone", or food that nobody has recorded yet.
@@ -62,7 +68,7 @@ The second list only covers the calls that exist today. src/main.stet stops a ne
 - That the last sender of each open invitation is still a keeper, and isn't disabled. That leaves out invitations from before senders were recorded. Ending a removed keeper's invitations, and no others, is only tested.
 
 ## What's only tested
-- Everything that the page shows and sends, including the reasons that it gives for its figures, the amount in a form that has been left open, and that each new form starts at "Just now". Where the corners are drawn, that the screens fit a phone, that the feeding form's button and its refusal show on one, that "Save what I saw" stays in view, and that "Earlier food" and "New food" come into view, is only tested by `stet test --browser`.
+- Everything that the page shows and sends, including the reasons that it gives for its figures, the amount in a form that has been left open, that each new claim's form starts afresh, and that the keeper's forms show what's saved. So are the words of each refusal, such as whether it speaks of new food. Where the corners are drawn, that the screens fit a phone, that the chart's numbers stand apart, that the feeding form's button and its refusal show on one, that "Save what I saw" stays in view, and that "Earlier food" and "New food" come into view, is only tested by `stet test --browser`.
 - The history and the chart, which are compared with a plain list of generated feedings. So it's only tested that they don't show food that was taken out as eaten. The diary's pages, the details and ages that are shown of each feeding, and the order of the keeper's list.
 - That a stranger learns nothing of the bin from any route, even by a refusal, and that only keepers see email addresses. Accounts and roles.
 - People acting at once, stale screens, lost replies, crashes and restarts.
