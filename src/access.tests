@@ -1,13 +1,13 @@
 import server/access_test { Customer }
 import server/scenarios { anonymous, TestClient }
 import server/two_worlds
-import ./account { joined, signed_in }
-import ./checking { feeds, notices, sees }
+import ./checking
 import ./feeding
+import ./helpers { feeds, invited, joined, moved_in, notices, sees, signed_in }
 import ./keeping { ReportNumber }
 import ./lid_check { Finding, Findings }
 import ./main { play }
-import ./people { invited, moved_in }
+import ./people
 
 // This finds each export by itself, and fails if someone can use one that's above their role.
 // Housemates all work on the same bin, so it doesn't keep them apart from each other.

@@ -1,5 +1,6 @@
 import ../share/corners { Level }
-import ./bin { day, Sighting }
+import ./bin { Sighting }
+import ./helpers { day }
 
 fn meal(half_cups: Amount?, buried: Int, seen: Int, level: Level = :gone) -> Meal {
   sighting = Sighting { level, reporter_id: "bo", seen_at: day(seen) }

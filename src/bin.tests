@@ -1,10 +1,4 @@
-pub fn day(number: Int) -> Moment { Moment.epoch() + 24h * number }
-
-// A patch that Ann fed on that day, and that Bo has since seen at that level.
-pub fn fed_on(number: Int, level: Level) -> Patch {
-  sighting = Sighting { level, reporter_id: "bo", seen_at: day(number + 1) }
-  Patch { meal: Meal { number: 1, feeder_id: "ann", buried_at: day(number), amount: 4, sighting } }
-}
+import ./helpers { day, fed_on }
 
 test "a new bin starts at the back left" { expect Bin {}.next_corner(day(20)) == :back_left }
 

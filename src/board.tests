@@ -1,37 +1,14 @@
-// Helpers that read the board as a person would, and the board's own tests.
 import calls { Edit }
 import test_tabs { browser_only, BrowserTab, css }
 import server/scenarios { wait }
-import ./account { signed_in }
-import ./checking { feeds, notices, sees }
+import ./checking
 import ./feeding
-import ./keeping { clearing, seen_pause, sets_range }
+import ./helpers {
+  advice, clearing, feeds, figures, headline, history_rows, moved_in, notices, reasons, seen_pause,
+  sees, sets_range, signed_in, tags, tile, troubles,
+}
+import ./keeping
 import ./main { play }
-import ./people { moved_in }
-
-pub fn headline(tab: BrowserTab) -> Text { tab.texts(css("h1")).join(" ") }
-
-// The tag on each corner, clockwise from the back left.
-pub fn tags(tab: BrowserTab) -> List<Text> { tab.texts(css(".corner .tag")) }
-
-// The lines that are written on one corner.
-pub fn tile(tab: BrowserTab, corner: Corner) -> List<Text> {
-  tab.texts(css("[data-corner={corner.name}] p"))
-}
-
-// A week's food, what's still in the bin, and the room.
-pub fn figures(tab: BrowserTab) -> List<Text> { tab.texts(css(".appetite dd")) }
-
-pub fn advice(tab: BrowserTab) -> Text { tab.texts(css(".lead")).join(" ") }
-
-// What the board says has changed its figures.
-pub fn reasons(tab: BrowserTab) -> List<Text> { tab.texts(css(".reason")) }
-
-// Each open sign, with who last reported it and when.
-pub fn troubles(tab: BrowserTab) -> List<Text> {
-  (signs, reports) = (tab.texts(css(".trouble strong")), tab.texts(css(".trouble small")))
-  List.filled_by(signs.size, i => "{signs[i]}: {reports[i].cut_text(" · ").0}")
-}
 
 test "a new bin is hungry, and starts at the back left" with scenarios, test_tabs {
   play(() => {
@@ -40,7 +17,7 @@ test "a new bin is hungry, and starts at the back left" with scenarios, test_tab
     expect tab.texts(css(".corner h2")) == ["Back left", "Back right", "Front right", "Front left"]
     expect tags(tab) == ["Feed next", "Open", "Open", "Open"]
     expect tab.attribute(css(".mascot"), "data-mood") == "hungry"
-    expect tab.texts(css(".lead")) == ["Bury about 1 cup in the back left corner."]
+    expect advice(tab) == "Bury about 1 cup in the back left corner."
   })
 }
 
@@ -59,16 +36,16 @@ test "the amount follows what was finished, even in corners that have been fed a
 
     // 10 cups in 14 days is 5 a week, and half of the 3 in the back right are left.
     tab = ann.open_tab("/")
-    expect tab.texts(css(".appetite dd")) == ["5 cups", "1½ cups", "3½ cups"]
+    expect figures(tab) == ["5 cups", "1½ cups", "3½ cups"]
     expect tab.has_text(css(".appetite"), "They finished 10 cups in the last 14 days.")
-    expect tab.texts(css(".lead")) == ["Bury about 3½ cups in the front right corner."]
+    expect advice(tab) == "Bury about 3½ cups in the front right corner."
 
     tab.click("Claim the front right corner")
     tab.click("I buried 3½ cups")
     expect headline(tab) == "Not really, they're well fed"
     expect tab.attribute(css(".mascot"), "data-mood") == "content"
-    expect tab.has_text(css(".lead"), "bury just ½ cup in the front left corner.")
-    expect tab.texts(css(".appetite dd")) == ["5 cups", "5 cups", "0 cups"]
+    expect advice(tab).ends_with("bury just ½ cup in the front left corner.")
+    expect figures(tab) == ["5 cups", "5 cups", "0 cups"]
   })
 }
 
@@ -128,11 +105,11 @@ test "food of unknown size is left out of the average, until it's given an amoun
     sees(ann, :back_left, :gone)
     sees(ann, :front_left, :gone)
     tab = ann.open_tab("/")
-    expect tab.texts(css(".appetite dd"))[0] == "7 cups"
+    expect figures(tab)[0] == "7 cups"
 
     _ = ann.send(Server.feeding.correct_amount(:front_left, 1, Edit.of(none, 4)))
     tab.reload()
-    expect tab.texts(css(".appetite dd"))[0] == "3 cups"
+    expect figures(tab)[0] == "3 cups"
   })
 }
 
@@ -313,7 +290,7 @@ test "the average and the last seven days go by when food was buried" with scena
     feeds(ann, :back_left, 16, days_ago: 6)
     sees(ann, :back_left, :gone)
     tab = ann.open_tab("/history")
-    expect tab.texts(css("tbody tr")) == ["Feb 23, 2027 Back left Ann 8 cups Gone in 6 days"]
+    expect history_rows(tab) == ["Feb 23, 2027 Back left Ann 8 cups Gone in 6 days"]
     tab.click("Board")
     expect figures(tab)[0] == "8 cups"
     expect advice(tab) == "Bury about 2 cups in the back right corner."

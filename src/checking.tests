@@ -2,51 +2,18 @@ import tasks
 import test_tabs { browser_only, BrowserTab, css }
 import server/scenarios { becomes_true, kill, start, TestClient, wait }
 import ../share/corners { Corner, Food, Level }
-import ../share/signs { Sign }
-import ./account { signed_in }
-import ./board { advice, figures, headline, tags, tile, troubles }
+import ./board
 import ./feeding
+import ./helpers {
+  advice, chart_numbers, diary_lines, drawn_level, feeds, figures, headline, history_rows,
+  is_in_view, moved_in, notices, seen_pause, sees, signed_in, tags, tile, troubles,
+}
 import ./history
-import ./keeping { seen_pause }
+import ./keeping
 import ./main { play }
-import ./people { moved_in }
 import ./diary
 
 with scenarios
-
-// Reports one corner, from a board that's up to date.
-pub fn sees(person: TestClient, corner: Corner, level: Level, food: Food? = none) {
-  shown = person.send(Server.board.status()).corners[Int(corner)]
-  var findings: Findings = [none, none, none, none]
-  findings[Int(corner)] = Finding {
-    level,
-    closings: shown.closings,
-    last_report_at: shown.meal?.sighting?.seen_at,
-    food,
-  }
-
-  person.send(Server.checking.report(findings))
-}
-
-pub fn notices(person: TestClient, sign: Sign) {
-  var signs = no_signs
-  signs[Int(sign)] = true
-  person.send(Server.checking.report([none, none, none, none], signs))
-}
-
-pub fn feeds(
-  person: TestClient,
-  corner: Corner,
-  half_cups: Int = 4,
-  scraps: Str = "",
-  days_ago: Int = 0,
-) {
-  person.send(Server.feeding.record(corner, half_cups, scraps, days_ago))
-}
-
-fn drawn_level(tab: BrowserTab, corner: Corner) -> Text {
-  tab.attribute(css("[data-corner={corner.name}] .soil"), "data-level") else ""
-}
 
 test "a full bin stays closed for weeks, until a lid check finds food gone" with test_tabs {
   play(() => {
@@ -272,11 +239,11 @@ test "the earlier food comes back as its own feeding, and isn't finished" with t
     tab.click("Back left: Earlier food")
     tab.click("Save what I saw")
     expect headline(tab) == "Not really, they're well fed"
-    expect tab.has_text(css(".lead"), "bury just ½ cup in the back right corner.")
+    expect advice(tab).ends_with("bury just ½ cup in the back right corner.")
     tab.click("History")
-    expect tab.texts(css("tbody tr")) == ["Mar 1, 2027 Back left Ann melon 10 cups Untouched"]
-    expect tab.texts(css(".bar.buried span")) == ["10"]
-    expect tab.count(css(".bar.finished span")) == 0
+    expect history_rows(tab) == ["Mar 1, 2027 Back left Ann melon 10 cups Untouched"]
+    expect chart_numbers(tab, "buried") == ["10"]
+    expect chart_numbers(tab, "finished") == []
   })
 }
 
@@ -298,7 +265,7 @@ test "the earlier food can be reported in a claimed corner, which ends the claim
     tab.click("Back left: Untouched")
     tab.click("Back left: Earlier food")
     tab.click("Save what I saw")
-    expect tab.texts(css(".diary p")) == [
+    expect diary_lines(tab) == [
       "Bo checked the bin: back left untouched (the earlier food)",
       "Ann checked the bin: back left gone",
       "Ann buried 20 cups in the back left",
@@ -437,15 +404,15 @@ test "new food is a feeding of its own, and the earlier one stays finished" with
     expect keeper.send(Server.keeping.overview()).corners.map(it => it.watch.is_lingering)
       == [false]
     tab.click("History")
-    expect tab.texts(css("tbody tr")) == [
+    expect history_rows(tab) == [
       "Mar 13, 2027 Back left Found by Ann Unknown Untouched",
       "Mar 1, 2027 Back left Ann 4 cups Gone in 12 days",
     ]
 
     keeper.send(Server.keeping.lift_pause(seen_pause(keeper)))
     tab.click("Board")
-    expect tab.texts(css(".appetite dd")) == ["2 cups", "1 cup", "1 cup"]
-    expect tab.texts(css(".lead")) == ["Bury about 1 cup in the back right corner."]
+    expect figures(tab) == ["2 cups", "1 cup", "1 cup"]
+    expect advice(tab) == "Bury about 1 cup in the back right corner."
   })
 }
 
@@ -609,8 +576,7 @@ test "food that's taken out reopens its corner, isn't eaten, and can come back" 
     tab.click("Back left: Taken out")
     tab.click("Back right: Gone")
     tab.click("Save what I saw")
-    expect tab.texts(css(".diary p"))[0]
-      == "Ann checked the bin: back left taken out, back right gone"
+    expect diary_lines(tab)[0] == "Ann checked the bin: back left taken out, back right gone"
     expect signed_in("keeper").send(Server.keeping.overview()).corners.is_empty()
 
     for _ in 0..2 {
@@ -620,10 +586,9 @@ test "food that's taken out reopens its corner, isn't eaten, and can come back" 
       expect figures(tab) == ["3 cups", "0 cups", "3 cups"]
       expect advice(tab) == "Bury about 3 cups in the front right corner."
       tab.click("History")
-      expect tab.texts(css("tbody tr"))[1]
-        == "Mar 1, 2027 Back left Ann 10 cups Taken out after 12 days"
-      expect tab.texts(css(".bar.buried span")) == ["10", "3"]
-      expect tab.texts(css(".bar.finished span")) == ["3"]
+      expect history_rows(tab)[1] == "Mar 1, 2027 Back left Ann 10 cups Taken out after 12 days"
+      expect chart_numbers(tab, "buried") == ["10", "3"]
+      expect chart_numbers(tab, "finished") == ["3"]
       sees(ann, :back_left, :gone)
     }
 
@@ -690,7 +655,7 @@ test "food that was reported gone can be said to have been taken out" with test_
     tab.click("Lid check")
     tab.click("Back left: Taken out")
     tab.click("Save what I saw")
-    expect tab.texts(css(".diary p")) == [
+    expect diary_lines(tab) == [
       "Keeper checked the bin: back left taken out",
       "Ann checked the bin: back left gone",
       "Ann buried 20 cups in the back left",
@@ -703,8 +668,8 @@ test "food that was reported gone can be said to have been taken out" with test_
       expect advice(tab) == "Bury about 1 cup in the back right corner."
       tab.click("History")
       expect tab.texts(css("tbody .badge")) == ["Taken out after 3 days"]
-      expect tab.texts(css(".bar.buried span")) == ["20"]
-      expect tab.count(css(".bar.finished span")) == 0
+      expect chart_numbers(tab, "buried") == ["20"]
+      expect chart_numbers(tab, "finished") == []
       sees(ann, :back_left, :gone)
     }
 
@@ -760,7 +725,7 @@ test "signs alone make a check, and outlast time, other checks and a restart" wi
     tab.click("Flies")
     tab.click("Too wet")
     tab.click("Save what I saw")
-    expect tab.texts(css(".diary p")) == ["Ann checked the bin: too wet, flies"]
+    expect diary_lines(tab) == ["Ann checked the bin: too wet, flies"]
     tab.close()
 
     wait(24h * 30)
@@ -786,7 +751,7 @@ test "a sign that's reported again is shown once, under its latest report" with 
     tab.click("Back left: Untouched")
     tab.click("Save what I saw")
     expect troubles(tab) == ["A bad smell: Reported by Bo, Mar 1, 2027, 11:00 AM"]
-    expect tab.texts(css(".diary p")) == [
+    expect diary_lines(tab) == [
       "Bo checked the bin: back left untouched (new food), a bad smell",
       "Ann checked the bin: a bad smell",
     ]
@@ -814,12 +779,6 @@ test "a reload drops a sign that hasn't been saved" with test_tabs {
     tab.reload()
     expect not tab.is_checked("Flies")
   })
-}
-
-// Whether all of it shows, between the top bar and whatever is below.
-pub fn is_in_view(tab: BrowserTab, target: Str, bottom: F64) -> Bool {
-  (box, bar) = (tab.bounding_box(target), tab.bounding_box(css(".shell > header")))
-  bar.y + bar.height <= box.y and box.y + box.height <= bottom
 }
 
 test "on a phone, the button that saves and its refusal stay in view" with test_tabs {

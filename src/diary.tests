@@ -1,11 +1,10 @@
 import test_tabs { css }
 import server/scenarios { wait }
-import ./account { signed_in }
-import ./checking { feeds, sees }
-import ./keeping { seen_pause }
+import ./checking
+import ./helpers { diary_lines, feeds, moved_in, seen_pause, sees, signed_in }
+import ./keeping
 import ./lid_check { Finding }
 import ./main { play }
-import ./people { moved_in }
 
 with scenarios
 
@@ -24,7 +23,7 @@ test "the diary says who did what, newest first, and leaves out what was refused
     keeper.send(Server.keeping.call_pause("Too wet"))
     keeper.send(Server.keeping.lift_pause(seen_pause(keeper)))
     tab.reload()
-    expect tab.texts(css(".diary p")) == [
+    expect diary_lines(tab) == [
       "Keeper lifted the pause",
       "Keeper paused feeding: “Too wet”",
       "Bo checked the bin: back right partly eaten, front left gone",
@@ -48,11 +47,11 @@ test "the board has the last five entries, and the diary's pages have them all" 
 
     tab = keeper.open_tab("/")
     expect tab.count(css(".diary li")) == 5
-    expect tab.texts(css(".diary p"))[1] == "Keeper paused feeding: “16”"
+    expect diary_lines(tab)[1] == "Keeper paused feeding: “16”"
     tab.click("The whole diary")
     expect tab.count(css(".diary li")) == 30
     tab.click("Older")
-    expect tab.texts(css(".diary p")) == ["Keeper lifted the pause", "Keeper paused feeding: “1”"]
+    expect diary_lines(tab) == ["Keeper lifted the pause", "Keeper paused feeding: “1”"]
   })
 }
 
@@ -66,7 +65,7 @@ test "the diary says which food was seen in an open corner" with test_tabs {
     sees(ann, :back_left, :partly_eaten, :new)
     sees(ann, :back_left, :partly_eaten, :earlier)
     sees(ann, :front_left, :untouched, each(none, some(:earlier)))
-    expect ann.open_tab("/").texts(css(".diary p")) == [
+    expect diary_lines(ann.open_tab("/")) == [
       "Ann checked the bin: front left untouched (new food)",
       "Ann checked the bin: back left partly eaten",
       "Ann checked the bin: back left partly eaten (new food)",
@@ -83,7 +82,7 @@ test "an earlier feeding has one entry, dated when it was recorded" with test_ta
     feeds(ann, :back_left)
     feeds(ann, :back_right, 3, "kale", days_ago)
     tab = ann.open_tab("/diary")
-    expect tab.texts(css(".diary p")) == [
+    expect diary_lines(tab) == [
       "Ann buried 1½ cups of kale in the back right{ending}",
       "Ann buried 2 cups in the back left",
     ]

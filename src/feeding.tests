@@ -1,14 +1,16 @@
 import tasks
 import test_tabs { browser_only, BrowserTab, css }
 import server/scenarios { becomes_true, kill, start, TestClient, wait }
-import ./board { headline, tags, tile }
-import ./checking { feeds, is_in_view, sees }
+import ./board
+import ./helpers {
+  advice, diary_lines, feeds, headline, history_rows, is_in_view, moved_in, pauses_for, sees,
+  sets_range, signed_in, tags, tile,
+}
 import ./main { play }
-import ./people { moved_in }
 import ./diary
 import ./history
-import ./keeping { seen_pause, sets_range }
-import ./account { signed_in }
+import ./keeping
+import ./account
 
 with scenarios
 
@@ -50,7 +52,7 @@ test "the others are told whose claim lapsed, until its holder says never mind" 
     wait(29m)
     expect not bo.has_text(css("main"), "lapsed")
     wait(2m)
-    expect bo.texts(css(".lead")) == ["Bury about 1 cup in the back left corner."]
+    expect advice(bo) == "Bury about 1 cup in the back left corner."
     expect bo.texts(css(".verdict .alert")) == [anns_lapse]
     expect tile(bo, :back_left) == ["Never fed", anns_lapse]
       and tile(ann, :back_left) == ["Never fed"]
@@ -355,13 +357,6 @@ test "a feeding can't be dated while its corner still had food" {
   })
 }
 
-fn pauses_for(length: Duration) {
-  keeper = signed_in("keeper")
-  keeper.send(Server.keeping.call_pause("Too wet"))
-  wait(length)
-  keeper.send(Server.keeping.lift_pause(seen_pause(keeper)))
-}
-
 test "a feeding can be dated before, between or after pauses, but not in one" {
   days_ago = each(0..8)
   play(() => {
@@ -410,14 +405,14 @@ test "a housemate records scraps from four days ago, and every screen goes by th
     tab.click("I buried 3 cups")
     expect tags(tab) == ["Has food", "Feed next", "Open", "Open"]
     expect tile(tab, :back_left) == ["3 cups", "Fed by Ann, 4 days ago"]
-    expect tab.texts(css(".diary p")) == ["Ann buried 3 cups in the back left, 4 days earlier"]
+    expect diary_lines(tab) == ["Ann buried 3 cups in the back left, 4 days earlier"]
     expect tab.texts(css(".diary small")) == ["Mar 1, 2027, 9:00 AM · now"]
     tab.click("Claim the back right corner")
     expect chosen_time(tab) == "Just now"
     tab.click("Lid check")
     expect tile(tab, :back_left) == ["3 cups", "Fed by Ann, 4 days ago"]
     tab.click("History")
-    expect tab.texts(css("tbody tr")) == ["Feb 25, 2027 Back left Ann 3 cups Not checked yet"]
+    expect history_rows(tab) == ["Feb 25, 2027 Back left Ann 3 cups Not checked yet"]
     tab.close()
 
     for (delay, badges) in [

@@ -5,17 +5,18 @@ import ../share/burial { DaysAgo }
 import ../share/corners { Food }
 import ../share/cups { WeeklyAmount }
 import ../share/signs { Sign }
-import ./account { signed_in }
-import ./checking { feeds, notices, sees }
 import ./feeding
-import ./keeping { sets_range }
+import ./helpers {
+  chart_numbers, diary_lines, feeds, figures, history_rows, moved_in, notices, sees, sets_range,
+  signed_in, tile,
+}
 import ./main { play }
-import ./people { moved_in }
-import ./board { figures, tile }
+import ./board
 
 with scenarios
 
-fn bar_heights(tab: BrowserTab, week: Int) -> List<Text> {
+// The styles that give the lengths of a week's two bars. The oldest week is 1.
+fn bar_lengths(tab: BrowserTab, week: Int) -> List<Text> {
   ["buried", "finished"].map(kind => {
     tab.attribute(css(".chart li:nth-child({week}) .{kind}"), "style") else ""
   })
@@ -35,7 +36,7 @@ test "the history lists each feeding, and adds up each week" with test_tabs {
     wait(24h * 2)
 
     tab = bo.open_tab("/history")
-    expect tab.texts(css("tbody tr")) == [
+    expect history_rows(tab) == [
       "Mar 13, 2027 Front left Found by Ann Unknown Partly eaten",
       "Mar 5, 2027 Back left Bo kale 1 cup Not checked yet",
       "Mar 1, 2027 Back right Bo tea 1½ cups Gone in 13 days",
@@ -43,10 +44,10 @@ test "the history lists each feeding, and adds up each week" with test_tabs {
     ]
     expect tab.texts(css(".chart li"))[4..]
       == ["3 wk ago", "4 2 wk ago", "1 2½ 1 wk ago", "1½ Last 7 days"]
-    expect tab.texts(css(".bar.buried span")) == ["4", "1"]
-    expect tab.texts(css(".bar.finished span")) == ["2½", "1½"]
-    expect bar_heights(tab, 6)[0].contains("100%")
-    expect bar_heights(tab, 7)[0].contains("25%") and bar_heights(tab, 7)[1].contains("62%")
+    expect chart_numbers(tab, "buried") == ["4", "1"]
+    expect chart_numbers(tab, "finished") == ["2½", "1½"]
+    expect bar_lengths(tab, 6)[0].contains("100%")
+    expect bar_lengths(tab, 7)[0].contains("25%") and bar_lengths(tab, 7)[1].contains("62%")
   })
 }
 
@@ -61,7 +62,7 @@ test "the chart goes back eight weeks, and fits a week when more went than came"
 
     tab = signed_in("Ann").open_tab("/history")
     expect tab.texts(css(".chart li"))[..2] == ["1 4 7 wk ago", "6 wk ago"]
-    expect bar_heights(tab, 1)[0].contains("25%") and bar_heights(tab, 1)[1].contains("100%")
+    expect bar_lengths(tab, 1)[0].contains("25%") and bar_lengths(tab, 1)[1].contains("100%")
   })
 }
 
@@ -141,10 +142,10 @@ test "a feeder corrects their amount, and the board and the diary follow" with t
     tab.click("Correct the amount in the back left")
     tab.type(css("dialog select"), "1½ cups")
     tab.click("Save")
-    expect tab.texts(css("tbody tr")) == ["Mar 1, 2027 Back left Ann 1½ cups Gone within a day"]
+    expect history_rows(tab) == ["Mar 1, 2027 Back left Ann 1½ cups Gone within a day"]
     tab.click("Board")
-    expect tab.texts(css(".appetite dd")) == ["1½ cups", "0 cups", "1½ cups"]
-    expect tab.texts(css(".diary p"))[0] == "Ann corrected the back left to 1½ cups"
+    expect figures(tab) == ["1½ cups", "0 cups", "1½ cups"]
+    expect diary_lines(tab)[0] == "Ann corrected the back left to 1½ cups"
   })
 }
 
@@ -173,13 +174,13 @@ test "food from seven days ago is under “1 wk ago”, and its days count from 
     feeds(ann, :back_left, 20, days_ago: 7)
     tab = ann.open_tab("/history")
     expect tab.texts(css(".chart li"))[6..] == ["10 1 wk ago", "Last 7 days"]
-    expect tab.texts(css(".bar.buried span")) == ["10"]
+    expect chart_numbers(tab, "buried") == ["10"]
     tab.close()
 
     wait(24h * 7)
     sees(ann, :back_left, :gone)
     later = ann.open_tab("/history")
-    expect later.texts(css("tbody tr")) == ["Feb 22, 2027 Back left Ann 10 cups Gone in 14 days"]
+    expect history_rows(later) == ["Feb 22, 2027 Back left Ann 10 cups Gone in 14 days"]
     later.click("Board")
     expect figures(later)[0] == "5 cups"
   })
@@ -194,7 +195,7 @@ test "an earlier feeding leaves the one that it replaces as it was" with test_ta
     wait(24h * 5)
     feeds(ann, :back_left, 2, days_ago: 1)
     tab = ann.open_tab("/history")
-    expect tab.texts(css("tbody tr")) == [
+    expect history_rows(tab) == [
       "Mar 7, 2027 Back left Ann 1 cup Not checked yet",
       "Mar 1, 2027 Back left Ann 2 cups Gone in 2 days",
     ]
@@ -216,7 +217,7 @@ test "an earlier feeding keeps its date through a correction, a mistaken gone an
     tab = ann.open_tab("/")
     expect tile(tab, :back_left)
       == ["3 cups", "Fed by Ann, 5 days ago", "Ann saw it untouched, now"]
-    expect tab.texts(css(".diary p"))[3] == "Ann buried 4 cups in the back left, 5 days earlier"
+    expect diary_lines(tab)[3] == "Ann buried 4 cups in the back left, 5 days earlier"
   })
 }
 

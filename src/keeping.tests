@@ -1,20 +1,18 @@
 import tasks
 import test_tabs { css }
 import server/scenarios { becomes_true, kill, start, TestClient, wait }
-import ../share/cups { WeeklyAmount }
-import ./account { joined, signed_in }
-import ./board { advice, headline, tags, tile, troubles }
-import ./checking { feeds, notices, sees }
+import ./board
+import ./checking
+import ./helpers {
+  advice, clearing, diary_lines, feeds, headline, invited, joined, moved_in, notices, range_edit,
+  seen_pause, sees, sets_range, signed_in, tags, tile, troubles,
+}
 import ./main { play }
-import ./people { invited, moved_in }
+import ./people
 import ./diary
 import ./feeding
 
 with scenarios
-
-pub fn seen_pause(keeper: TestClient) -> Seen<ShownPause> {
-  Seen.of(keeper.send(Server.keeping.overview()).pause else panic("there's no pause"))
-}
 
 test "a pause stops the house and ends its claims, until the keeper lifts it" with test_tabs {
   play(() => {
@@ -203,16 +201,6 @@ test "with an empty bin, the keeper is only told who is waiting" with test_tabs 
   })
 }
 
-// An edit that begins from the range as it is now.
-fn range_edit(keeper: TestClient, range: Range) -> Edit<ShownRange> {
-  shown = keeper.send(Server.keeping.overview()).range
-  Edit.of(shown, ShownRange { ..shown, range })
-}
-
-pub fn sets_range(keeper: TestClient, least: WeeklyAmount, most: WeeklyAmount? = none) {
-  _ = keeper.send(Server.keeping.set_range(range_edit(keeper, Range { least, most })))
-}
-
 test "the keeper sets the range, and the diary tells of each change" with test_tabs {
   play(() => {
     tab = signed_in("keeper").open_tab("/keeper")
@@ -228,7 +216,7 @@ test "the keeper sets the range, and the diary tells of each change" with test_t
       tab.click("Save the range")
     }
 
-    expect moved_in("Ann").open_tab("/diary").texts(css(".diary p")) == [
+    expect diary_lines(moved_in("Ann").open_tab("/diary")) == [
       "Keeper set a week's food to a least of 40 cups and no most",
       "Keeper set a week's food to a least of 6 cups and a most of 6 cups",
     ]
@@ -325,12 +313,6 @@ test "of two keepers who set the range at once, just one is saved" {
   })
 }
 
-pub fn clearing(keeper: TestClient, sign: Sign) -> calls.ExportCall<()> {
-  listed = keeper.send(Server.keeping.overview()).troubles
-  shown = listed.first_where(it => it.sign == sign) else panic("it isn't open")
-  Server.keeping.clear_sign(Seen.of(ReportNumber { sign, reports: shown.reports }))
-}
-
 test "only a keeper clears a sign, once, and the diary says so" with test_tabs {
   address = each("/", "/keeper")
   play(() => {
@@ -346,7 +328,7 @@ test "only a keeper clears a sign, once, and the diary says so" with test_tabs {
     expect troubles(tab) == ["Too wet: Reported by Ann, Mar 1, 2027, 9:00 AM"]
     expect keeper.send(clear_flies) fails e and e.message == "That sign isn't open any more."
     tab.visit("/diary")
-    expect tab.texts(css(".diary p"))[..2]
+    expect diary_lines(tab)[..2]
       == ["Keeper cleared a sign of trouble: flies", "Ann checked the bin: flies"]
   })
 }

@@ -1,4 +1,4 @@
-import ./bin { day, fed_on }
+import ./helpers { day, fed_on }
 
 fn reported(before: Patch, level: Level, now: Moment, food: Food? = none) -> Patch {
   var patch = copy before

@@ -1,8 +1,8 @@
 // Scenes run the real main on a simulated network, disk and clock.
 import test_tabs { css }
 import server/scenarios { kill, start, wait }
-import ./account { joined, signed_in }
-import ./checking { feeds }
+import ./account
+import ./helpers { feeds, joined, signed_in }
 
 // Starts the server and runs a scene.
 pub fn play(scene: fn()) {

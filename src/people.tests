@@ -2,34 +2,21 @@ import random
 import tasks
 import test_tabs { css, open_tab }
 import server/scenarios { TestClient, anonymous, becomes_true, checkpoint }
-import ./account { join_by_form, joined, mailed_code, signed_in }
+import ./account
+import ./helpers {
+  headline, id_of, invited, join_by_form, joined, mailed_code, moved_in, signed_in,
+}
 import ./main { play }
 import ./people
 import ./reset
 import ./roles { Role }
 import ./board
 
-// Returns someone whom the keeper has invited, and their account's id.
-pub fn invited(name: Str, role: Role = :housemate) -> (TestClient, Text) {
-  (keeper, since) = (signed_in("keeper"), checkpoint())
-  keeper.send(Server.people.invite(name, "{name.lower_ascii()}@example.com", role))
-  anonymous().send(Server.reset.set_password(mailed_code(name, since), "a-password"))
-  (signed_in(name), id_of(keeper, name))
-}
-
-pub fn moved_in(name: Str) -> TestClient { invited(name).0 }
-
-fn id_of(keeper: TestClient, name: Str) -> Text {
-  everyone = keeper.send(Server.people.list())
-  copy (everyone.first_where(it => it.email == "{name.lower_ascii()}@example.com")
-    else panic("not listed")).id
-}
-
 test "a newcomer sees the board as soon as the keeper lets them in" with scenarios, test_tabs {
   play(() => {
     tab = open_tab("/")
     join_by_form(tab, "ann")
-    expect tab.texts(css("h1")) == ["Nearly there"]
+    expect headline(tab) == "Nearly there"
     expect tab.has_text(css("main"), "Ask the bin's keeper to let you in.")
     signed_in("keeper").open_tab("/people").click("Let ann@example.com in")
     expect becomes_true(15s, () => tab.has_text(css("main"), "back left"))

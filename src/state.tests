@@ -1,7 +1,8 @@
 // These tests break each rule in `State.rules` on purpose. The mutations never do, so nothing else
 // would notice if a rule were weakened or removed.
 import ../share/corners { Food, Level }
-import ./bin { day, fed_on, Hold, Meal, Patch, Pause, Sighting, SignReport, Trouble }
+import ./bin { Hold, Meal, Patch, Pause, Sighting, SignReport, Trouble }
+import ./helpers { day, fed_on }
 
 // The corners of `sample_state`.
 const has_food = 0
