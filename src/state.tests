@@ -29,6 +29,16 @@ fn sample_state() -> State {
   sample
 }
 
+fn flies() -> Pause {
+  Pause { keeper_id: "kim", since: today(), reason: "Fruit flies" }
+}
+
+fn paused() -> State {
+  var sample = sample_state()
+  sample.bin.pause = flies()
+  sample
+}
+
 // This is true of a change that does nothing else, since that corner is empty already.
 fn entry_by(author_id: Str) -> Entry {
   Entry { author_id, time: today(), event: :looked([none, none, none, Look { level: :gone }]) }
@@ -39,17 +49,15 @@ fn past_meal(half_cups: Int) -> CornerMeal {
   CornerMeal { corner: :back_left, meal }
 }
 
-// Returns the name of the first rule that this edit breaks, or "" if it breaks none. `told` is what
-// the change writes in the diary.
+// Returns the name of the first rule that this edit of `before` breaks, or "" if it breaks none.
+// `told` is what the change writes in the diary.
 fn broken_rule(
   user_id: Str,
   role: Role = :housemate,
-  pause: Pause? = none,
+  before: State = sample_state(),
   told: Event? = none,
   make_edit: fn(edit State),
 ) -> Text {
-  var before = sample_state()
-  before.bin.pause = pause
   var after = copy before, tx = saved_state.fake_tx(user_id, today(), role.rank())
   make_edit(edit after)
   if told is some(event) {
@@ -57,7 +65,7 @@ fn broken_rule(
   }
 
   saved_state.run_rules(before, after, edit tx)
-  if tx.broken_rule is some(rule) { "{rule.text()}" } else { "" }
+  tx.broken_rule.map(rule => "{rule.text()}") else ""
 }
 
 fn force_hold(edit db: State, position: Int, holder_id: Str, length: Duration = 30m) {
@@ -106,21 +114,18 @@ test "nobody takes a corner that's claimed" {
 
 // Ann holds the finished corner, and Bo reports food there.
 fn broken_by_food_in_claim(food: Food, is_holder_warned: Bool) -> Text {
-  var before = sample_state(), tx = saved_state.fake_tx("bo", today(), Role.housemate.rank())
+  var before = sample_state()
   before.bin.patches[held_by_ann].hold = none
   force_hold(edit before, finished, "ann")
   sighting = Sighting { level: :untouched, reporter_id: "bo", seen_at: today() }
   meal = Meal { ..replaced().meal, sighting, number: if food is :earlier { 1 } else { 2 } }
-  var after = copy before
-  after.bin.patches[finished] = Patch { meal, closings: 1 }
-  if is_holder_warned and before.bin.patches[finished].hold is some(hold) {
-    after.bin.patches[finished].overruled.push(hold)
-  }
-
-  event = Event.looked([none, Look { level: :untouched, food }, none, none])
-  after.diary.insert("told", Entry { ..entry_by("bo"), event })
-  saved_state.run_rules(before, after, edit tx)
-  tx.broken_rule.map(rule => "{rule.text()}") else ""
+  told = Event.looked([none, Look { level: :untouched, food }, none, none])
+  broken_rule("bo", before: before, told: told, db => {
+    db.bin.patches[finished] = Patch { meal, closings: 1 }
+    if is_holder_warned and before.bin.patches[finished].hold is some(hold) {
+      db.bin.patches[finished].overruled.push(hold)
+    }
+  })
 }
 
 test "the earlier food can end someone else's claim if they're warned, but new food can't" {
@@ -171,12 +176,11 @@ test "a feeding is dated up to seven whole days back, and the diary says how man
 }
 
 test "a feeding isn't dated before its corner reopened" {
-  var before = sample_state(), tx = saved_state.fake_tx("bo", today(), Role.housemate.rank())
+  var before = sample_state()
   before.bin.patches[finished] = fed_on(5, each(:gone, :taken_out))
-  var after = copy before
-  force_meal(edit after, finished, "bo", day(each(4, 5)))
-  saved_state.run_rules(before, after, edit tx)
-  expect tx.broken_rule is some(rule) and "{rule.text()}" == "only an open corner is fed"
+  buried_at = day(each(4, 5))
+  expect broken_rule("bo", before: before, db => force_meal(edit db, finished, "bo", buried_at))
+    == "only an open corner is fed"
 }
 
 test "food that's found isn't dated earlier" {
@@ -231,10 +235,6 @@ test "a corner counts its closings" {
   }).contains("closings")
 }
 
-fn flies() -> Pause {
-  Pause { keeper_id: "kim", since: today(), reason: "Fruit flies" }
-}
-
 fn force_pause(edit db: State) {
   db.bin.pause = flies()
   db.bin.patches[held_by_ann].hold = none
@@ -254,19 +254,19 @@ test "a claim ends with a pause, with food in its corner, or with its holder's n
 test "only a keeper calls or lifts a pause" {
   rule = "only a keeper calls or lifts a pause"
   expect broken_rule("kim", :keeper, told: :paused("Fruit flies"), db => force_pause(edit db)) == ""
-  expect broken_rule("kim", :keeper, flies(), :resumed, db => db.bin.pause = none) == ""
+  expect broken_rule("kim", :keeper, paused(), :resumed, db => db.bin.pause = none) == ""
   expect broken_rule("bo", db => force_pause(edit db)) == rule
-  expect broken_rule("bo", pause: flies(), db => db.bin.pause = none) == rule
+  expect broken_rule("bo", before: paused(), db => db.bin.pause = none) == rule
 }
 
 test "nobody feeds or claims during a pause" {
   (role, rule) = (each(Role.housemate, Role.keeper), "nobody feeds or claims during a pause")
-  expect broken_rule("bo", role, flies(), db => force_meal(edit db, never_fed, "bo")) == rule
-  expect broken_rule("bo", role, flies(), db => force_hold(edit db, never_fed, "bo")) == rule
+  expect broken_rule("bo", role, paused(), db => force_meal(edit db, never_fed, "bo")) == rule
+  expect broken_rule("bo", role, paused(), db => force_hold(edit db, never_fed, "bo")) == rule
   expect broken_rule(
     "bo",
     role,
-    flies(),
+    paused(),
     sight_of(:gone),
     db => force_sighting(edit db, :gone, "bo"),
   ) == ""
@@ -274,19 +274,14 @@ test "nobody feeds or claims during a pause" {
 
 test "no feeding is dated in an earlier pause" {
   days = each(1..8)
-  var before = sample_state(), tx = saved_state.fake_tx("bo", today(), Role.housemate.rank())
+  var before = sample_state()
   before.diary.insert("pause 1", Entry { author_id: "kim", time: day(5), event: :paused("Mites") })
   before.diary.insert("pause 2", Entry { author_id: "kim", time: day(7), event: :resumed })
-  var after = copy before
-  force_meal(edit after, never_fed, "bo", day(10 - days))
-  after.diary.insert("told", Entry {
-    ..entry_by("bo"),
-    event: :fed_earlier(:front_left, 4, "", days),
+  broken = broken_rule("bo", before: before, told: :fed_earlier(:front_left, 4, "", days), db => {
+    force_meal(edit db, never_fed, "bo", day(10 - days))
   })
 
-  saved_state.run_rules(before, after, edit tx)
-  expect (tx.broken_rule.map(rule => "{rule.text()}") else "")
-    == if days is 4 | 5 { "no feeding is dated in an earlier pause" } else { "" }
+  expect broken == if days is 4 | 5 { "no feeding is dated in an earlier pause" } else { "" }
 }
 
 // The meal in the finished corner, which was seen gone on day 3.
@@ -349,7 +344,7 @@ test "only a keeper sets the range" {
 
 test "any change to the bin but a claim gets one diary entry" {
   rule = "any change to the bin but a claim gets one diary entry"
-  expect broken_rule("kim", :keeper, flies(), db => db.bin.pause = none) == rule
+  expect broken_rule("kim", :keeper, paused(), db => db.bin.pause = none) == rule
   expect broken_rule("kim", :keeper, db => force_pause(edit db)) == rule
   expect broken_rule("bo", db => force_meal(edit db, never_fed, "bo")) == rule
   expect broken_rule("bo", db => force_sighting(edit db, :gone, "bo")) == rule
@@ -378,7 +373,7 @@ test "the diary can't tell of something that didn't happen" {
     Event.cleared(:flies),
     Event.saw_trouble([none, none, none, none], [true, false, false]),
   )
-  expect broken_rule("kim", :keeper, each(none, some(flies())), told, _ => {}) == untrue_entry
+  expect broken_rule("kim", :keeper, each(sample_state(), paused()), told, _ => {}) == untrue_entry
 }
 
 test "the diary can't get a detail wrong" {
@@ -411,9 +406,9 @@ test "a corner can't be reopened under an entry about another" {
 }
 
 test "a pause can't be lifted under an entry about something else" {
-  expect broken_rule("kim", :keeper, flies(), entry_by("kim").event, db => db.bin.pause = none)
+  expect broken_rule("kim", :keeper, paused(), entry_by("kim").event, db => db.bin.pause = none)
     == untrue_entry
-  expect broken_rule("kim", :keeper, flies(), :corrected(:back_left, 9), db => {
+  expect broken_rule("kim", :keeper, paused(), :corrected(:back_left, 9), db => {
     force_amount(edit db, 9)
     db.bin.pause = none
   }) == untrue_entry
@@ -427,7 +422,7 @@ test "a change of the range is told as it was, is counted, and changes nothing e
 
   expect broken_rule("kim", :keeper, told: told, db => db.bin.range = Range { least: 12 })
     == untrue_entry
-  expect broken_rule("kim", :keeper, flies(), told, db => {
+  expect broken_rule("kim", :keeper, paused(), told, db => {
     force_range(edit db)
     db.bin.pause = none
   }) == untrue_entry
@@ -461,9 +456,10 @@ test "a sign isn't cleared under another entry, and clearing it keeps its count"
 }
 
 test "calling or lifting a pause doesn't reopen a corner" {
-  (pause, told) = each<(Pause?, Event)>((none, :paused("Fruit flies")), (flies(), :resumed))
-  expect broken_rule("kim", :keeper, pause, told, db => {
-    if pause is none { force_pause(edit db) } else { db.bin.pause = none }
+  (before, told) =
+    each<(State, Event)>((sample_state(), :paused("Fruit flies")), (paused(), :resumed))
+  expect broken_rule("kim", :keeper, before, told, db => {
+    if told is :resumed { db.bin.pause = none } else { force_pause(edit db) }
     force_sighting(edit db, :gone, "kim")
   }) == untrue_entry
 }
@@ -473,7 +469,7 @@ test "a feeding can't get past a pause as food that was found" {
   sighting = Sighting { level: :untouched, reporter_id: "bo", seen_at: today() }
   meal = Meal { number: 1, feeder_id: "bo", buried_at: today(), amount, sighting, was_found: true }
   told = Event.looked([none, none, none, Look { level: :untouched, food: :new }])
-  broken = broken_rule("bo", pause: flies(), told: told, db => {
+  broken = broken_rule("bo", before: paused(), told: told, db => {
     db.bin.patches[never_fed] = Patch { meal, closings: 1 }
   })
 
@@ -520,25 +516,24 @@ test "food that has left the bin only changes from gone to taken out, and keeps 
   (was, level) = (each(Level.gone, Level.taken_out), each(Level.gone, Level.taken_out))
   gone_at: Moment? = each(none, some(day(2)), some(day(3)))
   food: Food? = each(none, some(Food.earlier))
-  var before = sample_state(), tx = saved_state.fake_tx("bo", today(), Role.housemate.rank())
+  var before = sample_state()
   before.bin.patches[has_food] = fed_on(1, was)
-  var after = copy before
-  if edit after.bin.patches[has_food].meal is some(meal) {
-    meal.sighting = Sighting { level, reporter_id: "bo", seen_at: today(), gone_at }
-  }
+  told = Event.looked([Look { level, food }, none, none, none])
+  broken = broken_rule("bo", before: before, told: told, db => {
+    if edit db.bin.patches[has_food].meal is some(meal) {
+      meal.sighting = Sighting { level, reporter_id: "bo", seen_at: today(), gone_at }
+    }
+  })
 
-  event = Event.looked([Look { level, food }, none, none, none])
-  after.diary.insert("told", Entry { ..entry_by("bo"), event })
-  saved_state.run_rules(before, after, edit tx)
   is_allowed = was is :gone and level is :taken_out and gone_at == day(2) and food is none
-  expect (tx.broken_rule.map(rule => "{rule.text()}") else "")
-    == if is_allowed { "" } else { untrue_entry }
+  expect broken == if is_allowed { "" } else { untrue_entry }
 }
 
 test "a lid check can't be written in the old way" {
   expect broken_rule("bo", told: :checked([none, none, none, :gone]), _ => {}) == untrue_entry
 }
 
+// This can't use `broken_rule`, since it changes accounts, which aren't in State.
 test "an open invitation's sender is still a keeper" {
   (role, is_disabled, is_recorded) = (Role.all[each(0..3)], each(true, false), each(true, false))
   var sample = sample_state(), tx = saved_state.fake_tx("kim", today(), Role.keeper.rank())
