@@ -1,5 +1,5 @@
 import calls { Edit }
-import test_tabs { browser_only, BrowserTab, css }
+import test_tabs { browser_only, css }
 import server/scenarios { wait }
 import ./checking
 import ./feeding

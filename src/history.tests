@@ -5,15 +5,17 @@ import ../share/burial { DaysAgo }
 import ../share/corners { Food }
 import ../share/cups { WeeklyAmount }
 import ../share/signs { Sign }
+import ./board
 import ./feeding
 import ./helpers {
   chart_numbers, diary_lines, feeds, figures, history_rows, moved_in, notices, sees, sets_range,
   signed_in, tile,
 }
 import ./main { play }
-import ./board
 
 with scenarios
+
+// ## The list and the chart
 
 // The styles that give the lengths of a week's two bars. The oldest week is 1.
 fn bar_lengths(tab: BrowserTab, week: Int) -> List<Text> {
@@ -51,6 +53,14 @@ test "the history lists each feeding, and adds up each week" with test_tabs {
   })
 }
 
+test "a new bin's history is empty" with test_tabs {
+  play(() => {
+    tab = moved_in("Ann").open_tab("/history")
+    expect tab.is_visible("Nothing has been buried yet.")
+    expect tab.count(css(".chart li")) == 8 and tab.count(css(".bar span")) == 0
+  })
+}
+
 test "the chart goes back eight weeks, and fits a week when more went than came" with test_tabs {
   play(() => {
     ann = moved_in("Ann")
@@ -65,6 +75,8 @@ test "the chart goes back eight weeks, and fits a week when more went than came"
     expect bar_lengths(tab, 1)[0].contains("25%") and bar_lengths(tab, 1)[1].contains("100%")
   })
 }
+
+// ## The chart's layout
 
 // Each week from the oldest, this many half cups are buried and seen gone.
 fn eats_weekly(half_cups: [Int]) {
@@ -123,13 +135,7 @@ test "at any width, each of the chart's numbers is inside it, and clear of all t
   })
 }
 
-test "a new bin's history is empty" with test_tabs {
-  play(() => {
-    tab = moved_in("Ann").open_tab("/history")
-    expect tab.is_visible("Nothing has been buried yet.")
-    expect tab.count(css(".chart li")) == 8 and tab.count(css(".bar span")) == 0
-  })
-}
+// ## Correcting an amount
 
 test "a feeder corrects their amount, and the board and the diary follow" with test_tabs {
   play(() => {
@@ -167,6 +173,8 @@ test "a correction is refused if it's someone else's, out of date, or too late" 
     expect ann.send(Server.history.feedings()).map(row => row.may_correct) == [false, true]
   })
 }
+
+// ## Feedings that were dated earlier
 
 test "food from seven days ago is under “1 wk ago”, and its days count from then" with test_tabs {
   play(() => {
@@ -220,6 +228,8 @@ test "an earlier feeding keeps its date through a correction, a mistaken gone an
     expect diary_lines(tab)[3] == "Ann buried 4 cups in the back left, 5 days earlier"
   })
 }
+
+// ## Against a plain model
 
 type Hours = Int where 0 <= it <= 240
 

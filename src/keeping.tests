@@ -3,16 +3,18 @@ import test_tabs { css }
 import server/scenarios { becomes_true, kill, start, TestClient, wait }
 import ./board
 import ./checking
+import ./diary
+import ./feeding
 import ./helpers {
   advice, clearing, diary_lines, feeds, headline, invited, joined, moved_in, notices, range_edit,
   seen_pause, sees, sets_range, signed_in, tags, tile, troubles,
 }
 import ./main { play }
 import ./people
-import ./diary
-import ./feeding
 
 with scenarios
+
+// ## Pauses
 
 test "a pause stops the house and ends its claims, until the keeper lifts it" with test_tabs {
   play(() => {
@@ -116,6 +118,8 @@ test "a claim that races a pause never outlasts it" {
   })
 }
 
+// ## The keeper's round and banner
+
 test "the keeper sees which corners are lingering or unchecked" with test_tabs {
   play(() => {
     (keeper, ann) = (signed_in("keeper"), moved_in("Ann"))
@@ -200,6 +204,8 @@ test "with an empty bin, the keeper is only told who is waiting" with test_tabs 
     expect tab.is_visible("There's no food in the bin, so there's nothing to watch.")
   })
 }
+
+// ## The range
 
 test "the keeper sets the range, and the diary tells of each change" with test_tabs {
   play(() => {
@@ -312,6 +318,8 @@ test "of two keepers who set the range at once, just one is saved" {
     })
   })
 }
+
+// ## Clearing a sign
 
 test "only a keeper clears a sign, once, and the diary says so" with test_tabs {
   address = each("/", "/keeper")

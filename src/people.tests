@@ -1,8 +1,9 @@
 import random
 import tasks
 import test_tabs { css, open_tab }
-import server/scenarios { TestClient, anonymous, becomes_true, checkpoint }
+import server/scenarios { anonymous, becomes_true, checkpoint, TestClient }
 import ./account
+import ./board
 import ./helpers {
   headline, id_of, invited, join_by_form, joined, mailed_code, moved_in, signed_in,
 }
@@ -10,7 +11,6 @@ import ./main { play }
 import ./people
 import ./reset
 import ./roles { Role }
-import ./board
 
 test "a newcomer sees the board as soon as the keeper lets them in" with scenarios, test_tabs {
   play(() => {
