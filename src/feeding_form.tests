@@ -1,6 +1,7 @@
 // The form in which a holder says what they buried.
 import test_tabs { browser_only, BrowserTab, css }
 import server/scenarios { TestClient, wait }
+import ../share/corners { Corner }
 import ./diary
 import ./feeding
 import ./helpers {
@@ -13,8 +14,22 @@ import ./main { play }
 with scenarios
 
 const when = "When did you bury it?"
+const scraps = "What was it? (optional)"
 
 fn chosen_time(tab: BrowserTab) -> Text { tab.texts(css("form label option:checked")).join(" ") }
+
+// The amount, the date and the scraps that the form has.
+fn entered(tab: BrowserTab) -> List<Text> {
+  tab.texts(css(".verdict form button.primary")) + [chosen_time(tab), tab.value(scraps)]
+}
+
+// Changes every field, and gives the page time to store them.
+fn fill_in(tab: BrowserTab) {
+  tab.type("Cups buried", "3 cups")
+  tab.type(when, "4 days ago")
+  tab.type(scraps, "kale")
+  wait(5s)
+}
 
 // ## The amount
 
@@ -137,7 +152,7 @@ test "a refused date is explained, and the form keeps what was entered" with tes
     tab.click("Claim back left instead")
     tab.type("Cups buried", "3 cups")
     tab.type(when, chosen)
-    tab.type("What was it? (optional)", "kale")
+    tab.type(scraps, "kale")
     tab.click("I buried 3 cups")
     expect tab.texts(css(".verdict .field-error")) == [refusal]
     expect chosen_time(tab) == chosen and tags(tab)[0] == "Yours"
@@ -148,92 +163,69 @@ test "a refused date is explained, and the form keeps what was entered" with tes
   })
 }
 
-test "a reload puts the amount back to the one that's suggested" with test_tabs {
+test "a claim that merely lapses keeps what was entered" with test_tabs {
   play(() => {
     tab = moved_in("Ann").open_tab("/")
     tab.click("Claim the back left corner")
-    tab.type("Cups buried", "4 cups")
+    fill_in(tab)
+    wait(31m)
+    expect headline(tab) == "Did you feed the back left corner?"
+    expect entered(tab) == ["I buried 3 cups", "4 days ago", "kale"]
+  })
+}
+
+test "a reload puts the amount back to the one that's suggested, and the date to just now"
+    with test_tabs {
+  has_filled_all = each(false, true)
+  play(() => {
+    tab = moved_in("Ann").open_tab("/")
+    tab.click("Claim the back left corner")
+    if has_filled_all { fill_in(tab) } else { tab.type("Cups buried", "4 cups") }
     wait(5s)
     tab.reload()
+    wait(5s)
     expect tab.is_visible("I buried 1 cup") and tab.value("Cups buried") == "2"
+    expect chosen_time(tab) == "Just now"
   })
 }
 
 // ## How a new claim's form starts
 
-type Restart = never_mind | other_corner | reload | record | record_and_go_back
-
-test "every new form starts at just now" with test_tabs {
-  restart = Restart.all[each(0..5)]
+test "a new form starts afresh if the last claim ended in this tab" with test_tabs {
+  (presses, suggested) = each<(List<Text>, Text)>(
+    (["Never mind", "Claim the back left corner"], "1 cup"),
+    (["Claim front left instead"], "1 cup"),
+    (["I buried 3 cups", "Claim the back right corner"], "½ cup"),
+  )
   play(() => {
-    ann = moved_in("Ann")
-    tab = ann.open_tab("/")
+    tab = moved_in("Ann").open_tab("/")
     tab.click("Claim the back left corner")
-    tab.type(when, "3 days ago")
-    tab.type("What was it? (optional)", "kale")
+    fill_in(tab)
+    for button in presses { tab.click(button) }
     wait(5s)
-    match restart {
-      :never_mind => {
-        tab.click("Never mind")
-        tab.click("Claim the back left corner")
-      }
-      :other_corner => tab.click("Claim front left instead")
-      :reload => tab.reload()
-      :record => {
-        tab.click("I buried 1 cup")
-        tab.click("Claim the back right corner")
-      }
-      :record_and_go_back => {
-        tab.click("History")
-        feeds(ann, :back_left)
-        ann.send(Server.feeding.claim_corner(:back_right))
-        tab.back()
-      }
-    }
-
-    wait(5s)
-    expect chosen_time(tab) == "Just now"
-  })
-}
-
-test "a claim that's made elsewhere, days later, has none of an earlier claim's choices"
-    with test_tabs {
-  set_time_limit(120s)
-  is_on_history = each(false, true)
-  play(() => {
-    ann = moved_in("Ann")
-    tab = ann.open_tab("/")
-    tab.click("Claim the back left corner")
-    tab.type("Cups buried", "3 cups")
-    tab.type(when, "4 days ago")
-    if is_on_history { tab.click("History") }
-    tab.hide()
-    feeds(ann, :back_left, 6, days_ago: 4)
-    wait(24h)
-    sees(ann, :back_left, :gone)
-    wait(24h * 5)
-    ann.send(Server.feeding.claim_corner(:back_left))
-    tab.show()
-    if is_on_history { tab.back() }
-    wait(5s)
-    expect tab.is_visible("I buried 2 cups") and chosen_time(tab) == "Just now"
-
-    tab.type("Cups buried", "5 cups")
-    tab.type(when, "1 day ago")
-    wait(31m)
-    expect headline(tab) == "Did you feed the back left corner?"
-    expect tab.is_visible("I buried 5 cups") and chosen_time(tab) == "1 day ago"
+    expect entered(tab) == ["I buried {suggested}", "Just now", ""]
   })
 }
 
 type Ending = let_go | fed | paused | overruled | lapsed | moved_on
-type Absence = in_view | hidden | offline | back | link | reloaded | closed
+type Absence = in_view | hidden | offline | back | hidden_then_back | link | reloaded | closed
+
+// How Ann's claim on the back left gives way to her next, and where her tab is meanwhile.
+data Handover { ending: Ending, absence: Absence, next: Corner = :back_left, days_later: Int = 0 }
+
+fn handovers() -> List<Handover> {
+  Ending.all.flat_map(ending => Absence.all.map(absence => Handover { ending, absence })) + [
+    Handover { ending: :fed, absence: :back, next: :back_right },
+    Handover { ending: :fed, absence: :hidden, days_later: 6 },
+    Handover { ending: :fed, absence: :hidden_then_back, days_later: 6 },
+  ]
+}
 
 // Ends Ann's claim on the back left, and leaves that corner free.
 fn end_claim(ann: TestClient, ending: Ending) {
   match ending {
     :let_go => ann.send(Server.feeding.release_corner(:back_left))
-    :fed => feeds(ann, :back_left)
+    :fed => feeds(ann, :back_left, 6, days_ago: 4)
     :paused => pauses_for(1s)
     :overruled => sees(ann, :back_left, :untouched, :earlier)
     :lapsed => wait(31m)
@@ -243,44 +235,47 @@ fn end_claim(ann: TestClient, ending: Ending) {
   sees(ann, :back_left, :gone)
 }
 
-test "a new claim's form starts afresh, however the last claim ended and wherever the tab was"
+test "a new form starts afresh if the last claim ended elsewhere, whatever the tab was doing"
     with test_tabs {
   set_time_limit(120s)
-  (ending, absence) = (Ending.all[each(0..6)], Absence.all[each(0..7)])
+  Handover { ending, absence, next, days_later } = each(handovers())
   play(() => {
     ann = moved_in("Ann")
     feeds(ann, :back_left, 2)
     sees(ann, :back_left, :gone)
+    wait(24h * 5)
     var tab = ann.open_tab("/")
     tab.click("Claim back left instead")
-    tab.type("Cups buried", "3 cups")
-    tab.type(when, "4 days ago")
-    tab.type("What was it? (optional)", "kale")
-    wait(5s)
+    fill_in(tab)
+    if absence is :back | :hidden_then_back | :link { tab.click("History") }
     match absence {
-      :in_view => {}
-      :hidden | :reloaded => tab.hide()
+      :in_view | :back | :link => {}
+      :hidden | :hidden_then_back | :reloaded => tab.hide()
       :offline => tab.set_network(:offline)
-      :back | :link => tab.click("History")
       :closed => tab.close()
     }
 
     end_claim(ann, ending)
+    wait(24h * days_later)
     sets_range(signed_in("keeper"), 14)
-    ann.send(Server.feeding.claim_corner(:back_left))
+    ann.send(Server.feeding.claim_corner(next))
     match absence {
-      :in_view => {}
-      :hidden => tab.show()
+      :in_view | :back => {}
+      :hidden | :hidden_then_back => tab.show()
       :reloaded => tab.reload()
       :offline => tab.set_network(:ok)
-      :back => tab.back()
       :link => tab.click("Board")
       :closed => tab = ann.open_tab("/")
     }
 
-    wait(40s)
-    expect tab.is_visible("I buried 7 cups") and chosen_time(tab) == "Just now"
-    expect tab.value("What was it? (optional)") == ""
+    if absence is :back | :hidden_then_back { tab.back() }
+
+    // A tab that was offline takes longer to catch up.
+    afresh: List<Text> = ["I buried 7 cups", "Just now", ""]
+    wait(5s)
+    expect absence is :offline or entered(tab) == afresh
+    wait(35s)
+    expect entered(tab) == afresh
   })
 }
 
