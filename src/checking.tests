@@ -7,8 +7,8 @@ import ./board
 import ./diary
 import ./feeding
 import ./helpers {
-  diary_lines, drawn_level, feeds, headline, is_in_view, moved_in, notices, sees, signed_in, tags,
-  tile, troubles,
+  diary_lines, drawn_level, feeds, figures, headline, is_in_view, moved_in, notices, sees,
+  signed_in, tags, tile, troubles,
 }
 import ./history
 import ./main { play }
@@ -50,6 +50,33 @@ test "food that nobody recorded closes its corner" with test_tabs {
     tab = bo.open_tab("/")
     expect tags(tab) == ["Partly eaten", "Feed next", "Open", "Open"]
     expect tile(tab, :back_left) == ["Some food", "Found by Bo, now", "Bo saw it partly eaten, now"]
+  })
+}
+
+test "the keeper's round says who found food that nobody recorded" with test_tabs {
+  play(() => {
+    sees(moved_in("Bo"), :front_left, :partly_eaten)
+    wait(5h)
+    tab = signed_in("keeper").open_tab("/keeper")
+    expect tab.texts(css(".watched p"))
+      == ["Some food, found by Bo under a day ago.", "Bo saw it partly eaten under a day ago."]
+    tab.click("Board")
+    expect figures(tab) == ["1 cup", "½ cup", "½ cup"]
+  })
+}
+
+test "a check names someone else who holds a corner, and a gone there leaves their claim"
+    with test_tabs {
+  play(() => {
+    (ann, bo) = (moved_in("Ann"), moved_in("Bo"))
+    ann.send(Server.feeding.claim_corner(:back_right))
+    expect tile(ann.open_tab("/check"), :back_right) == ["Never fed"]
+    tab = bo.open_tab("/check")
+    expect tile(tab, :back_right) == ["Never fed", "Ann is about to feed here."]
+    tab.click("Back right: Gone")
+    tab.click("Save what I saw")
+    expect diary_lines(tab) == ["Bo checked the bin: back right gone"]
+    expect tags(tab) == ["Feed next", "Claimed by Ann", "Open", "Open"]
   })
 }
 

@@ -1,12 +1,12 @@
 // The form in which a holder says what they buried.
 import test_tabs { browser_only, BrowserTab, css }
-import server/scenarios { TestClient, wait }
+import server/scenarios { becomes_true, TestClient, wait }
 import ../share/corners { Corner }
 import ./diary
 import ./feeding
 import ./helpers {
-  diary_lines, feeds, headline, history_rows, is_in_view, moved_in, pauses_for, sees, sets_range,
-  signed_in, tags, tile,
+  diary_lines, feeds, figures, headline, history_rows, is_in_view, moved_in, pauses_for, sees,
+  sets_range, signed_in, tags, tile,
 }
 import ./history
 import ./main { play }
@@ -75,6 +75,22 @@ test "an open form only drops its suggestion once that would go past the most" w
       == (bos_amount == 9)
     tab.click("I buried {expected}")
     expect tile(tab, :back_left)[0] == expected
+  })
+}
+
+test "an open form keeps its amount when the food behind that turns out to have been taken out"
+    with test_tabs {
+  play(() => {
+    ann = moved_in("Ann")
+    feeds(ann, :back_left, 40)
+    wait(24h * 3)
+    sees(ann, :back_left, :gone)
+    tab = ann.open_tab("/")
+    tab.click("Claim the back right corner")
+    expect tab.is_visible("I buried 20 cups")
+    sees(signed_in("keeper"), :back_left, :taken_out)
+    expect becomes_true(5s, () => figures(tab) == ["1 cup", "0 cups", "1 cup"])
+    expect tab.is_visible("I buried 20 cups")
   })
 }
 
@@ -160,6 +176,22 @@ test "a refused date is explained, and the form keeps what was entered" with tes
     tab.type(when, "1 day ago")
     tab.click("I buried 3 cups")
     expect tile(tab, :back_left) == ["3 cups of kale", "Fed by Ann, 1 day ago"]
+  })
+}
+
+test "scraps of over 80 characters are refused, and the form keeps its amount" with test_tabs {
+  play(() => {
+    tab = moved_in("Ann").open_tab("/")
+    tab.click("Claim the back left corner")
+    tab.type("Cups buried", "3 cups")
+    tab.type(scraps, "k".repeat(81))
+    tab.click("I buried 3 cups")
+    expect tab.texts(css(".verdict .field-error"))
+      == ["Describe the scraps in up to 80 characters."]
+    expect entered(tab) == ["I buried 3 cups", "Just now", "k".repeat(81)]
+    tab.type(scraps, "k".repeat(80))
+    tab.click("I buried 3 cups")
+    expect tile(tab, :back_left)[0] == "3 cups of {"k".repeat(80)}"
   })
 }
 

@@ -155,6 +155,34 @@ test "a feeder corrects their amount, and the board and the diary follow" with t
   })
 }
 
+test "an amount can be corrected to unknown, and saving it again adds no entry" with test_tabs {
+  play(() => {
+    ann = moved_in("Ann")
+    feeds(ann, :back_left, 12)
+    wait(24h * 3)
+    sees(ann, :back_left, :gone)
+    tab = ann.open_tab("/")
+    expect figures(tab)[0] == "6 cups"
+
+    for _ in 0..2 {
+      tab.click("History")
+      tab.click("Correct the amount in the back left")
+      tab.type(css("dialog select"), "Unknown")
+      tab.click("Save")
+      expect tab.count(css("dialog select")) == 0
+      expect history_rows(tab) == ["Mar 1, 2027 Back left Ann Unknown Gone in 3 days"]
+      expect chart_numbers(tab, "buried") == [] and chart_numbers(tab, "finished") == []
+      tab.click("Board")
+      expect figures(tab)[0] == "1 cup"
+      expect diary_lines(tab) == [
+        "Ann corrected the back left to an unknown amount",
+        "Ann checked the bin: back left gone",
+        "Ann buried 6 cups in the back left",
+      ]
+    }
+  })
+}
+
 fn correction(number: Int, was: Amount?, amount: Amount?) -> calls.ExportCall<Amount?> {
   Server.feeding.correct_amount(:back_left, number, Edit.of(was, amount))
 }

@@ -107,6 +107,19 @@ fn accepts(code: Str) -> Bool {
   anonymous().post_call(Server.reset.set_password(code, "a-password")).status() == 200
 }
 
+test "a withdrawn invitation's link is refused, and its address can be invited again"
+    with scenarios, test_tabs {
+  play(() => {
+    keeper = signed_in("keeper")
+    (first_link, tab) = (invites(keeper, "ann"), keeper.open_tab("/people"))
+    tab.click("Withdraw the invitation to ann@example.com")
+    expect tab.texts(css(".people small")) == ["keeper@example.com"]
+    expect not accepts(first_link)
+    expect accepts(invites(keeper, "ann"))
+    expect headline(signed_in("ann").open_tab("/")) == "Yes, they're hungry!"
+  })
+}
+
 test "a keeper's invitations end when they're disabled or demoted, and stay ended"
     with scenarios, test_tabs {
   (is_disabling, is_back) = (each(true, false), each(true, false))

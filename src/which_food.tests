@@ -214,11 +214,11 @@ test "of two who answer differently at once, just one is saved" {
 
 // ## In a claimed corner
 
-// Ann's 20 cups in the back left are reported gone a day later, and she claims that corner.
-fn claimed_after_gone() -> TestClient {
+// Ann's food in the back left is reported gone after that long, and she claims that corner.
+fn claimed_after_gone(half_cups: Int = 40, delay: Duration = 24h) -> TestClient {
   ann = moved_in("Ann")
-  feeds(ann, :back_left, 40)
-  wait(24h)
+  feeds(ann, :back_left, half_cups)
+  wait(delay)
   sees(ann, :back_left, :gone)
   ann.send(Server.feeding.claim_corner(:back_left))
   ann
@@ -268,6 +268,35 @@ test "only its holder is told why the claim ended, for the rest of its 30 minute
     expect warnings(tab) == [lost_back_left]
     wait(1m)
     expect not is_warned(ann) and becomes_true(40s, () => warnings(tab) == [])
+  })
+}
+
+test "a holder who reports the earlier food themselves is warned too" with test_tabs {
+  play(() => {
+    ann = claimed_after_gone(8, 48h)
+    wait(5m)
+    tab = ann.open_tab("/check")
+    tab.click("Back left: Partly eaten")
+    tab.click("Back left: Earlier food")
+    tab.click("Save what I saw")
+    expect warnings(tab) == [lost_back_left]
+    expect figures(tab)[..2] == ["1 cup", "2 cups"]
+    expect advice(tab).ends_with("bury just ½ cup in the back right corner.")
+  })
+}
+
+test "the earlier food ends a lapsed claim with no warning, and leaves no notice of it"
+    with test_tabs {
+  play(() => {
+    (ann, bo) = (claimed_after_gone(8, 48h), moved_in("Bo"))
+    wait(31m)
+    tab = ann.open_tab("/")
+    expect headline(tab) == "Did you feed the back left corner?"
+    sees(bo, :back_left, :untouched, :earlier)
+    expect becomes_true(5s, () => headline(tab) == "Not really, they're well fed")
+    expect warnings(tab) == [] and tab.count(css("form")) == 0
+    expect advice(tab).ends_with("bury just ½ cup in the back right corner.")
+    for board in [tab, bo.open_tab("/")] { expect not board.has_text(css("main"), "lapsed") }
   })
 }
 
