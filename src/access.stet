@@ -38,44 +38,44 @@ pub fn acting_keeper(tx: saved_state.Tx) -> Keeper { promote(acting_housemate(tx
 
 pub fn State.bin_for(self, _viewer: Housemate) -> read Bin { @bin }
 
-// Saves the bin, and files away each meal that a new one has replaced.
+// Saves the bin, and files away each feeding that a new one has replaced.
 pub fn State.save_bin(edit self, _actor: Housemate, edit tx: saved_state.Tx, take bin: Bin) {
   for corner in Corner.all {
-    meal = @bin.patch(corner).meal else continue
-    if bin.patch(corner).meal_number() == meal.number { continue }
-    ended_at = meal.ended_at() else panic("only a meal that has left the bin is replaced")
-    @past_meals.insert((ended_at, tx.new_id()), CornerMeal { corner, meal })
+    feeding = @bin.patch(corner).feeding else continue
+    if bin.patch(corner).feeding_number() == feeding.number { continue }
+    ended_at = feeding.ended_at() else panic("only a feeding that has left the bin is replaced")
+    @past_feedings.insert((ended_at, tx.new_id()), CornerFeeding { corner, feeding })
   }
 
   @bin = bin
 }
 
 // The history asks this too, so that the page offers only what the server would allow.
-pub fn State.meal_to_correct(self, actor: Housemate, corner: Corner, number: Int) -> Meal {
-  meal = @bin.patch(corner).meal else fail calls.not_found("That corner has never been fed.")
-  if meal.number != number {
+pub fn State.feeding_to_correct(self, actor: Housemate, corner: Corner, number: Int) -> Feeding {
+  feeding = @bin.patch(corner).feeding else fail calls.not_found("That corner has never been fed.")
+  if feeding.number != number {
     fail calls.invalid("That corner has been fed again, so this can't be changed any more.")
   }
 
-  if meal.feeder_id != actor.id and not actor.is_keeper {
+  if feeding.feeder_id != actor.id and not actor.is_keeper {
     fail calls.forbidden("Only the keeper can correct someone else's feeding.")
   }
 
-  meal
+  feeding
 }
 
-// Each corner's last meal, and every earlier one that left the bin at `since` or later.
-pub fn State.meals_since(self, _viewer: Housemate, since: Moment) -> List<Meal> {
-  claim identical(result, @saved_meals_since(since))
+// Each corner's last feeding, and every earlier one that left the bin at `since` or later.
+pub fn State.feedings_since(self, _viewer: Housemate, since: Moment) -> List<Feeding> {
+  claim identical(result, @saved_feedings_since(since))
 
-  rows = @past_meals.all().from(since).to_list()
+  rows = @past_feedings.all().from(since).to_list()
 
   // The walk and the filter have the same rows, and both are in the order of their keys.
-  spec wanted = @past_meals.entries().filter(row => row.0.0 >= since)
+  spec wanted = @past_feedings.entries().filter(row => row.0.0 >= since)
   prove every row in rows { row.0.0 >= since }
-  prove every row in rows { identical(@past_meals.row(row.0), some(row.1)) }
+  prove every row in rows { identical(@past_feedings.row(row.0), some(row.1)) }
   prove every row in rows {
-    any other in @past_meals.entries() { identical(other, row) }
+    any other in @past_feedings.entries() { identical(other, row) }
   }
 
   prove every row in rows {
@@ -83,7 +83,7 @@ pub fn State.meals_since(self, _viewer: Housemate, since: Moment) -> List<Meal> 
   }
 
   prove every row in wanted {
-    row.0.0 >= since and identical(@past_meals.row(row.0), some(row.1))
+    row.0.0 >= since and identical(@past_feedings.row(row.0), some(row.1))
   }
 
   prove every row in wanted {
@@ -91,17 +91,19 @@ pub fn State.meals_since(self, _viewer: Housemate, since: Moment) -> List<Meal> 
   }
 
   proof same_members_sorted(rows, wanted, (a, b) => a.0 < b.0)
-  @bin.meals() + rows.map(row => row.1.meal)
+  @bin.feedings() + rows.map(row => row.1.feeding)
 }
 
-// Every meal that there has been, in no useful order.
-pub fn State.all_meals(self, _viewer: Housemate) -> List<CornerMeal> {
-  var meals = @past_meals.all().values()
+// Every feeding that there has been, in no useful order.
+pub fn State.all_feedings(self, _viewer: Housemate) -> List<CornerFeeding> {
+  var feedings = @past_feedings.all().values()
   for corner in Corner.all {
-    if @bin.patch(corner).meal is some(meal) { meals.push(CornerMeal { corner, meal }) }
+    if @bin.patch(corner).feeding is some(feeding) {
+      feedings.push(CornerFeeding { corner, feeding })
+    }
   }
 
-  meals
+  feedings
 }
 
 // ## The keeper's limits
@@ -151,10 +153,10 @@ pub fn State.forget_invitee(edit self, _keeper: Keeper, invitee_id: Str) {
 pub spec fn State.saved_bin(self) -> Bin { @bin }
 pub spec fn State.saved_limits(self) -> Limits { @limits }
 
-// State.rules has each meal filed under the time that it left the bin.
-pub spec fn State.saved_meals_since(self, since: Moment) -> [Meal] {
-  @bin.patches.filter_map(patch => patch.meal)
-    + @past_meals.entries().filter(row => row.0.0 >= since).map(row => row.1.meal)
+// State.rules has each feeding filed under the time that it left the bin.
+pub spec fn State.saved_feedings_since(self, since: Moment) -> [Feeding] {
+  @bin.patches.filter_map(patch => patch.feeding)
+    + @past_feedings.entries().filter(row => row.0.0 >= since).map(row => row.1.feeding)
 }
 
 // More pauses had been called by then than had been lifted. State.rules has each in the diary.

@@ -70,7 +70,7 @@ fn set_up_users(name: Str) -> Customer {
   expect signed_out.post("/_calls/sign_out", "").status() == 204
   (leaver, leaver_id) = invited("left-{name}", :keeper)
 
-  // The test can't guess a meal's number, so this shows it a correction that works.
+  // The test can't guess a feeding's number, so this shows it a correction that works.
   corner: Corner = if name == access_test.names[0] { :back_left } else { :back_right }
   feeds(user, corner, 4)
   _ = user.send(Server.feeding.correct_amount(corner, 1, calls.Edit.of(4, 5)))

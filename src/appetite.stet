@@ -1,7 +1,7 @@
 // How much to suggest. The aim is to keep one week's food in the bin, so the amount grows when the
 // worms are quick, and shrinks when they're slow. Every amount here is in half cups.
 import ../share/cups { Amount, half_cup, largest_amount, one_cup }
-import ./bin { Bin, Meal, Patch, Range }
+import ./bin { Bin, Feeding, Patch, Range }
 
 const week_days = 7
 const recent_days = 21
@@ -25,19 +25,19 @@ pub data Appetite {
   suggested: Amount,
 }
 
-// Only the meals that were still in the bin after this have any effect.
+// Only the feedings that were still in the bin after this have any effect.
 pub fn recent_since(now: Moment) -> Moment { now - 24h * recent_days }
 
 // The rule in NOTES.md, with its own numbers.
-pub spec fn is_right(appetite: Appetite, bin: Bin, meals: [Meal], now: Moment) -> Bool {
-  recent = meals.filter(meal => {
-    meal.amount is not none and meal.finished_at() is some(time) and time > now - 24h * 21
+pub spec fn is_right(appetite: Appetite, bin: Bin, feedings: [Feeding], now: Moment) -> Bool {
+  recent = feedings.filter(feeding => {
+    feeding.amount is not none and feeding.finished_at() is some(time) and time > now - 24h * 21
   })
 
-  first_burial = recent.map(meal => meal.buried_at).min() else now
+  first_burial = recent.map(feeding => feeding.buried_at).min() else now
   has_trouble = any trouble in bin.troubles { trouble.open is not none }
   topping_up = appetite.per_week - appetite.uneaten
-  appetite.finished == recent.sum(meal => meal.amount else 0)
+  appetite.finished == recent.sum(feeding => feeding.amount else 0)
     and appetite.days == min(max((now - first_burial) / 24h, 7), 21)
     and appetite.average == appetite.finished * 7 / appetite.days
     and appetite.in_range
@@ -47,10 +47,10 @@ pub spec fn is_right(appetite: Appetite, bin: Bin, meals: [Meal], now: Moment) -
         max(appetite.average, bin.range.least)
       })
     and appetite.per_week == (if has_trouble { appetite.in_range / 2 } else { appetite.in_range })
-    and appetite.uneaten == bin.patches.sum(patch => left_of(patch.meal))
+    and appetite.uneaten == bin.patches.sum(patch => left_of(patch.feeding))
     and appetite.allowance?.most == bin.range.most.map(most => Int(most))
     and (if appetite.allowance is some(allowance) {
-      allowance.buried == last_seven_days(meals, now)
+      allowance.buried == last_seven_days(feedings, now)
         and allowance.left == max(allowance.most - allowance.buried, 0)
         and appetite.room == max(min(topping_up, allowance.left), 0)
     } else {
@@ -59,48 +59,50 @@ pub spec fn is_right(appetite: Appetite, bin: Bin, meals: [Meal], now: Moment) -
     and appetite.suggested == min(max(appetite.room, 1), 40)
 }
 
-pub spec fn last_seven_days(meals: [Meal], now: Moment) -> Int {
-  meals.filter(meal => meal.buried_at > now - 24h * 7).sum(meal => meal.amount else 2)
+pub spec fn last_seven_days(feedings: [Feeding], now: Moment) -> Int {
+  feedings
+    .filter(feeding => feeding.buried_at > now - 24h * 7)
+    .sum(feeding => feeding.amount else 2)
 }
 
-spec fn left_of(last_meal: Meal?) -> Int {
-  meal = last_meal else return 0
-  buried: Int = meal.amount else 2
-  match meal.sighting?.level {
+spec fn left_of(last_feeding: Feeding?) -> Int {
+  feeding = last_feeding else return 0
+  buried: Int = feeding.amount else 2
+  match feeding.sighting?.level {
     some(:gone | :taken_out) => 0
     some(:partly_eaten) => (buried + 1) / 2
     else => buried
   }
 }
 
-pub fn estimate(bin: Bin, meals: [Meal], now: Moment) -> Appetite {
-  claim is_right(result, bin, meals, now)
+pub fn estimate(bin: Bin, feedings: [Feeding], now: Moment) -> Appetite {
+  claim is_right(result, bin, feedings, now)
 
-  recent = counted(meals, now)
-  finished = recent.sum(meal => meal.amount else 0)
-  started = recent.map(meal => meal.buried_at).min() else now
+  recent = counted(feedings, now)
+  finished = recent.sum(feeding => feeding.amount else 0)
+  started = recent.map(feeding => feeding.buried_at).min() else now
   days = ((now - started) / 24h).clamp(week_days, recent_days)
-  this_week = meals.filter(meal => meal.buried_at > now - 24h * week_days)
-  buried = this_week.sum(meal => meal.amount else unknown_amount)
+  this_week = feedings.filter(feeding => feeding.buried_at > now - 24h * week_days)
+  buried = this_week.sum(feeding => feeding.amount else unknown_amount)
   has_trouble = bin.troubles.any(trouble => trouble.open is not none)
   advise(finished, days, bin.patches.sum(uneaten_part), buried, bin.range, has_trouble)
 }
 
 // The harm would be food that nobody measured making the worms look slower, or quicker.
-pub proof fn ignores_unmeasured_food(bin: Bin, meals: [Meal], now: Moment) {
-  spec measured = meals.filter(meal => meal.amount is not none)
-  claim same_pace(estimate(bin, meals, now), estimate(bin, measured, now))
-  claim if bin.range.most is none { estimate(bin, meals, now) == estimate(bin, measured, now) }
+pub proof fn ignores_unmeasured_food(bin: Bin, feedings: [Feeding], now: Moment) {
+  spec measured = feedings.filter(feeding => feeding.amount is not none)
+  claim same_pace(estimate(bin, feedings, now), estimate(bin, measured, now))
+  claim if bin.range.most is none { estimate(bin, feedings, now) == estimate(bin, measured, now) }
 
-  prove identical(counted(meals, now), counted(measured, now))
+  prove identical(counted(feedings, now), counted(measured, now))
 }
 
 // Another would be food that was dug out counting as eaten, or its days counting against them.
-pub proof fn ignores_food_taken_out(bin: Bin, meals: [Meal], now: Moment) {
-  spec others = meals.filter(meal => meal.sighting?.level != :taken_out)
-  claim same_pace(estimate(bin, meals, now), estimate(bin, others, now))
+pub proof fn ignores_food_taken_out(bin: Bin, feedings: [Feeding], now: Moment) {
+  spec others = feedings.filter(feeding => feeding.sighting?.level != :taken_out)
+  claim same_pace(estimate(bin, feedings, now), estimate(bin, others, now))
 
-  prove identical(counted(meals, now), counted(others, now))
+  prove identical(counted(feedings, now), counted(others, now))
 }
 
 spec fn same_pace(a: Appetite, b: Appetite) -> Bool {
@@ -110,17 +112,17 @@ spec fn same_pace(a: Appetite, b: Appetite) -> Bool {
     and a.per_week == b.per_week
 }
 
-// The meals that the average is taken over.
-fn counted(meals: [Meal], now: Moment) -> List<Meal> {
-  meals.filter(meal => {
-    meal.amount is not none and meal.finished_at() is some(time) and time > recent_since(now)
+// The feedings that the average is taken over.
+fn counted(feedings: [Feeding], now: Moment) -> List<Feeding> {
+  feedings.filter(feeding => {
+    feeding.amount is not none and feeding.finished_at() is some(time) and time > recent_since(now)
   })
 }
 
 fn uneaten_part(patch: Patch) -> Size {
-  meal = patch.meal else return 0
-  amount: Int = meal.amount else unknown_amount
-  match meal.level() {
+  feeding = patch.feeding else return 0
+  amount: Int = feeding.amount else unknown_amount
+  match feeding.level() {
     :untouched => amount
     :partly_eaten => amount.ceil_div(2)
     :gone | :taken_out => 0

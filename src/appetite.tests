@@ -2,9 +2,9 @@ import ../share/corners { Level }
 import ./bin { Sighting }
 import ./helpers { day }
 
-fn meal(half_cups: Amount?, buried: Int, seen: Int, level: Level = :gone) -> Meal {
+fn feeding(half_cups: Amount?, buried: Int, seen: Int, level: Level = :gone) -> Feeding {
   sighting = Sighting { level, reporter_id: "bo", seen_at: day(seen) }
-  Meal { number: 1, feeder_id: "ann", buried_at: day(buried), amount: half_cups, sighting }
+  Feeding { number: 1, feeder_id: "ann", buried_at: day(buried), amount: half_cups, sighting }
 }
 
 test "a new bin starts with one cup" {
@@ -21,8 +21,8 @@ test "a new bin starts with one cup" {
 }
 
 test "three weeks are averaged, in any order, and earlier ones are forgotten" {
-  meals = [meal(8, 20, 26), meal(40, 2, 9), meal(6, 5, 10), meal(10, 25, 30)]
-  expect estimate(Bin {}, meals, day(30)) == Appetite {
+  feedings = [feeding(8, 20, 26), feeding(40, 2, 9), feeding(6, 5, 10), feeding(10, 25, 30)]
+  expect estimate(Bin {}, feedings, day(30)) == Appetite {
     finished: 24,
     days: 21,
     average: 8,
@@ -35,23 +35,25 @@ test "three weeks are averaged, in any order, and earlier ones are forgotten" {
 }
 
 test "a young bin is averaged over its own days, but never over less than a week" {
-  expect estimate(Bin {}, [meal(6, 0, 1)], day(1)).per_week == 6
-  expect estimate(Bin {}, [meal(6, 0, 4), meal(4, 4, 9)], day(10)).per_week == 7
+  expect estimate(Bin {}, [feeding(6, 0, 1)], day(1)).per_week == 6
+  expect estimate(Bin {}, [feeding(6, 0, 4), feeding(4, 4, 9)], day(10)).per_week == 7
 }
 
 test "what's left in the bin comes off: all that's untouched, and half that's partly eaten" {
-  left = [meal(3, 4, 5, :untouched), meal(5, 2, 5, :partly_eaten), meal(none, 5, 5, :untouched)]
-  eaten = meal(14, 0, 5)
+  left = [
+    feeding(3, 4, 5, :untouched), feeding(5, 2, 5, :partly_eaten), feeding(none, 5, 5, :untouched),
+  ]
+  eaten = feeding(14, 0, 5)
   bin = Bin {
     patches: [
-      Patch { meal: left[0] },
-      Patch { meal: left[1] },
-      Patch { meal: left[2] },
-      Patch { meal: eaten },
+      Patch { feeding: left[0] },
+      Patch { feeding: left[1] },
+      Patch { feeding: left[2] },
+      Patch { feeding: eaten },
     ],
   }
 
-  expect estimate(bin, bin.meals(), day(5)) == Appetite {
+  expect estimate(bin, bin.feedings(), day(5)) == Appetite {
     finished: 14,
     days: 7,
     average: 14,
@@ -73,13 +75,15 @@ test "the suggestion is one that can be recorded, however much they eat" {
 }
 
 test "a clock that has been set back doesn't inflate the suggestion" {
-  expect estimate(Bin {}, [meal(6, 900, 903)], day(0)).suggested == 6
+  expect estimate(Bin {}, [feeding(6, 900, 903)], day(0)).suggested == 6
 }
 
 test "the last seven days count against the most, whatever became of the food" {
-  meals = [meal(40, 3, 4), meal(5, 4, 5), meal(none, 6, 7), meal(3, 9, 9, :partly_eaten)]
+  feedings = [
+    feeding(40, 3, 4), feeding(5, 4, 5), feeding(none, 6, 7), feeding(3, 9, 9, :partly_eaten),
+  ]
   bin = Bin { range: Range { most: 20 } }
-  expect estimate(bin, meals, day(10)).allowance == Allowance { most: 20, buried: 10, left: 10 }
-  expect estimate(bin, meals, day(10) - 1ms).allowance
+  expect estimate(bin, feedings, day(10)).allowance == Allowance { most: 20, buried: 10, left: 10 }
+  expect estimate(bin, feedings, day(10) - 1ms).allowance
     == Allowance { most: 20, buried: 50, left: 0 }
 }

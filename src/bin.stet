@@ -1,5 +1,6 @@
 // The bin as a plain value. Nothing here reads the clock or the store.
 import calls
+import server/store
 import ../share/burial { DaysAgo, just_now }
 import ../share/corners { claim_minutes, Corner, Level }
 import ../share/cups { Amount, one_cup, WeeklyAmount }
@@ -10,7 +11,7 @@ pub type Scraps = Text where it.char_count() <= 80, "Describe the scraps in up t
 pub type Reason = Text
   where not it.is_blank() and it.char_count() <= 200, "Say why, in up to 200 characters."
 
-// What someone saw of a meal when they lifted the lid.
+// What someone saw of a feeding when they lifted the lid.
 pub data Sighting {
   level: Level,
   reporter_id: Text,
@@ -20,8 +21,8 @@ pub data Sighting {
   gone_at: Moment? = none,
 }
 
-// One feeding of one corner. Each corner numbers its meals from 1.
-pub data Meal {
+// Food that went into one corner. Each corner numbers its feedings from 1.
+pub data Feeding {
   number: Int,
   feeder_id: Text,
   buried_at: Moment,
@@ -34,13 +35,13 @@ pub data Meal {
   was_found: Bool = false,
 }
 
-pub fn Meal.level(self) -> Level {
+pub fn Feeding.level(self) -> Level {
   claim if @sighting is some(seen) { result == seen.level } else { result is :untouched }
 
   @sighting?.level else :untouched
 }
 
-pub fn Meal.finished_at(self) -> Moment? {
+pub fn Feeding.finished_at(self) -> Moment? {
   claim if @sighting?.level == :gone { result == @sighting?.seen_at } else { result is none }
 
   sighting = try @sighting
@@ -48,7 +49,7 @@ pub fn Meal.finished_at(self) -> Moment? {
 }
 
 // When it left the bin and its corner reopened, whether it was eaten or taken out.
-pub fn Meal.ended_at(self) -> Moment? {
+pub fn Feeding.ended_at(self) -> Moment? {
   claim if @sighting is some(last) and last.level is :gone | :taken_out {
     result == (last.gone_at else last.seen_at)
   } else {
@@ -62,27 +63,29 @@ pub fn Meal.ended_at(self) -> Moment? {
 // Someone's claim on a corner. It's kept once it has lapsed, so that they can be reminded of it.
 pub data Hold { holder_id: Text, until: Moment }
 
-// The bedding in one corner, with the last meal that was buried there.
+// The bedding in one corner, with the last feeding that was buried there.
 pub data Patch {
-  meal: Meal? = none,
+  feeding: Feeding? = none,
   hold: Hold? = none,
 
   // How many times it has closed. A report says which time it's about, so that an old one can't
   // reopen a corner that has new food in it.
   closings: Int = 0,
 
-  // The claims that ended because this meal was still here, so that their holders can be warned.
-  // Each is kept until the next meal, or its holder's next claim.
+  // The claims that ended because this feeding was still here, so that their holders can be warned.
+  // Each is kept until the next feeding, or its holder's next claim.
   overruled: List<Hold> = [],
 }
 
-pub fn Patch.meal_number(self) -> Int { @meal?.number else 0 }
+pub Patch is store.Row { feeding as "meal" }
+
+pub fn Patch.feeding_number(self) -> Int { @feeding?.number else 0 }
 
 pub fn Patch.is_open(self) -> Bool {
   // The rules and the code both call this, so only this claim would notice a mistake in it.
-  claim result == (@meal is none or @meal?.sighting?.level is some(:gone | :taken_out))
+  claim result == (@feeding is none or @feeding?.sighting?.level is some(:gone | :taken_out))
 
-  if @meal is some(meal) { not meal.level().has_food() } else { true }
+  if @feeding is some(feeding) { not feeding.level().has_food() } else { true }
 }
 
 pub fn Patch.is_held(self, now: Moment) -> Bool { @hold is some(hold) and now < hold.until }
@@ -101,8 +104,8 @@ pub fn Patch.is_free(self, now: Moment) -> Bool {
 
 // A corner that has never been fed comes before any that has.
 fn Patch.was_fed_before(self, other: Patch) -> Bool {
-  theirs = other.meal else return false
-  if @meal is some(ours) { ours.buried_at < theirs.buried_at } else { true }
+  theirs = other.feeding else return false
+  if @feeding is some(ours) { ours.buried_at < theirs.buried_at } else { true }
 }
 
 pub data Pause { keeper_id: Text, since: Moment, reason: Reason }
@@ -133,23 +136,25 @@ pub fn Bin.patch(self, corner: Corner) -> read Patch { @patches[Int(corner)] }
 
 pub fn Bin.trouble(self, sign: Sign) -> read Trouble { @troubles[Int(sign)] }
 
-// The last meal of each corner that has had one.
-pub fn Bin.meals(self) -> List<Meal> { @patches.filter_map(patch => patch.meal) }
+// The last feeding of each corner that has had one.
+pub fn Bin.feedings(self) -> List<Feeding> { @patches.filter_map(patch => patch.feeding) }
 
 // The corner to suggest, which is the free one that was fed longest ago.
 pub fn Bin.next_corner(self, now: Moment) -> Corner? {
   claim (result is none) == (every corner: Corner { not @patch(corner).is_free(now) })
   claim if result is some(next) { @patch(next).is_free(now) }
   claim every other: Corner {
-    if result is some(next) and @patch(next).meal is some(meal) and @patch(other).is_free(now) {
-      @patch(other).meal is some(other_meal) and meal.buried_at <= other_meal.buried_at
+    if result is some(next)
+        and @patch(next).feeding is some(feeding)
+        and @patch(other).is_free(now) {
+      @patch(other).feeding is some(other_feeding) and feeding.buried_at <= other_feeding.buried_at
     }
   }
 
   // Ties go clockwise.
   claim every other: Corner {
     if result is some(next) and Int(other) < Int(next) and @patch(other).is_free(now) {
-      @patch(other).meal?.buried_at != @patch(next).meal?.buried_at
+      @patch(other).feeding?.buried_at != @patch(next).feeding?.buried_at
     }
   }
 
@@ -230,7 +235,7 @@ pub fn Bin.feed(
 ) {
   // The harm would be a corner that's offered again with this food still in it.
   claim if succeeds {
-    not @patch(corner).is_open() and @patch(corner).meal?.amount == amount
+    not @patch(corner).is_open() and @patch(corner).feeding?.amount == amount
   }
 
   // Any report that was made up before this is then refused.
@@ -241,7 +246,7 @@ pub fn Bin.feed(
 
   // "Just now" is left out, so that it works even if the clock has been set back.
   if days_ago != just_now
-      and @patch(corner).meal?.ended_at() is some(reopened_at)
+      and @patch(corner).feeding?.ended_at() is some(reopened_at)
       and buried_at < reopened_at {
     fail calls.invalid(
       "The {corner.label} corner was still closed {burial.label(days_ago)}. Choose a later time.",
@@ -249,9 +254,9 @@ pub fn Bin.feed(
     )
   }
 
-  number = @patch(corner).meal_number() + 1
-  meal = Meal { number, feeder_id, buried_at, amount, scraps }
-  @patches[Int(corner)] = Patch { meal, closings: @patch(corner).closings + 1, overruled: [] }
+  number = @patch(corner).feeding_number() + 1
+  feeding = Feeding { number, feeder_id, buried_at, amount, scraps }
+  @patches[Int(corner)] = Patch { feeding, closings: @patch(corner).closings + 1, overruled: [] }
 }
 
 pub fn Bin.call_pause(edit self, keeper_id: Str, now: Moment, reason: Reason) {

@@ -59,11 +59,11 @@ test "a feeding can be dated from the moment that its corner reopened, and no ea
   expect bin.feed(:back_left, "ann", day(5) - 1ms, 4, "", days_ago: 3) fails _
   expect bin.feed(:back_left, "ann", day(5), 4, "", days_ago: 7) fails _
   bin.feed(:back_left, "ann", day(5), 4, "", days_ago: 3)
-  expect bin.patch(:back_left).meal?.buried_at == day(2)
+  expect bin.patch(:back_left).feeding?.buried_at == day(2)
 }
 
 test "a feeding just now is accepted even if the clock has been set back" {
   var bin = Bin { patches: [fed_on(1, :gone), Patch {}, Patch {}, Patch {}] }
   bin.feed(:back_left, "ann", day(2) - 1h, 4, "")
-  expect bin.patch(:back_left).meal?.buried_at == day(2) - 1h
+  expect bin.patch(:back_left).feeding?.buried_at == day(2) - 1h
 }

@@ -2,7 +2,7 @@
 // and after, and share no logic with the code that changes it, apart from what "open" means.
 import ../share/corners { claim_minutes, Corner }
 import ../share/signs { Sign }
-import ./bin { Bin, Meal, Patch, Sighting }
+import ./bin { Bin, Feeding, Patch, Sighting }
 
 pub data Change { before: Bin, after: Bin, user_id: Text, now: Moment }
 
@@ -25,7 +25,7 @@ pub fn Change.respects_claims(self) -> Bool {
 }
 
 fn has_earlier_food_back(before: Patch, after: Patch) -> Bool {
-  before.is_open() and not after.is_open() and after.meal?.number == before.meal?.number
+  before.is_open() and not after.is_open() and after.feeding?.number == before.feeding?.number
 }
 
 pub fn Change.claims_fairly(self) -> Bool {
@@ -53,28 +53,28 @@ pub fn Change.ends_spent_claims(self) -> Bool {
   })
 }
 
-// A new meal only goes in an open corner, and is signed by whoever records it. It's dated now, or
-// up to seven whole days earlier if it wasn't found and the corner was open by then.
+// A new feeding only goes in an open corner, and is signed by whoever records it. It's dated now,
+// or up to seven whole days earlier if it wasn't found and the corner was open by then.
 pub fn Change.feeds_only_open_corners(self) -> Bool {
   @in_every_corner((before, after) => {
-    if after.meal?.number == before.meal?.number { return true }
-    meal = after.meal else return false
-    is_fairly_backdated = not meal.was_found
-      and [1, 2, 3, 4, 5, 6, 7].any(days => meal.buried_at == @now - 24h * days)
-      and (before.meal?.sighting is not some(last)
-        or (last.gone_at else last.seen_at) <= meal.buried_at)
+    if after.feeding?.number == before.feeding?.number { return true }
+    feeding = after.feeding else return false
+    is_fairly_backdated = not feeding.was_found
+      and [1, 2, 3, 4, 5, 6, 7].any(days => feeding.buried_at == @now - 24h * days)
+      and (before.feeding?.sighting is not some(last)
+        or (last.gone_at else last.seen_at) <= feeding.buried_at)
     before.is_open()
-      and meal.feeder_id == @user_id
-      and (meal.buried_at == @now or is_fairly_backdated)
+      and feeding.feeder_id == @user_id
+      and (feeding.buried_at == @now or is_fairly_backdated)
   })
 }
 
-pub fn Change.keeps_meals(self, is_keeper: Bool) -> Bool {
+pub fn Change.keeps_feedings(self, is_keeper: Bool) -> Bool {
   @in_every_corner((before, after) => {
-    (some(was), some(meal)) = (before.meal, after.meal) else return true
-    if meal.number != was.number { return true }
-    amount = if is_keeper or was.feeder_id == @user_id { meal.amount } else { was.amount }
-    meal == Meal { ..was, amount, sighting: meal.sighting }
+    (some(was), some(feeding)) = (before.feeding, after.feeding) else return true
+    if feeding.number != was.number { return true }
+    amount = if is_keeper or was.feeder_id == @user_id { feeding.amount } else { was.amount }
+    feeding == Feeding { ..was, amount, sighting: feeding.sighting }
   })
 }
 
@@ -85,16 +85,16 @@ pub fn Change.reopens_only_when_seen(self) -> Bool {
   @in_every_corner((before, after) => {
     before.is_open()
       or not after.is_open()
-      or after.meal?.sighting == seen_gone
-      or after.meal?.sighting == taken_out
+      or after.feeding?.sighting == seen_gone
+      or after.feeding?.sighting == taken_out
   })
 }
 
 pub fn Change.signs_sightings(self) -> Bool {
   @in_every_corner((before, after) => {
-    sighting = after.meal?.sighting else return true
+    sighting = after.feeding?.sighting else return true
     is_signed = sighting.reporter_id == @user_id and sighting.seen_at == @now
-    is_signed or before.meal?.sighting == sighting
+    is_signed or before.feeding?.sighting == sighting
   })
 }
 
@@ -109,7 +109,7 @@ pub fn Change.counts_closings(self) -> Bool {
 pub fn Change.obeys_pause(self) -> Bool {
   if @before.pause is none and @after.pause is none { return true }
   @in_every_corner((before, after) => {
-    is_unfed = after.meal?.number == before.meal?.number or after.meal?.was_found == true
+    is_unfed = after.feeding?.number == before.feeding?.number or after.feeding?.was_found == true
     is_unfed and (after.hold is none or after.hold == before.hold)
   })
 }
@@ -117,8 +117,10 @@ pub fn Change.obeys_pause(self) -> Bool {
 // The same for a pause that was over by the time that the feeding was recorded.
 pub fn Change.obeys_past_pauses(self, was_paused: fn(Moment) -> Bool) -> Bool {
   @in_every_corner((before, after) => {
-    meal = after.meal else return true
-    meal.number == before.meal?.number or meal.buried_at == @now or not was_paused(meal.buried_at)
+    feeding = after.feeding else return true
+    feeding.number == before.feeding?.number
+      or feeding.buried_at == @now
+      or not was_paused(feeding.buried_at)
   })
 }
 

@@ -1,11 +1,12 @@
 // What the status board shows.
+import json { Json }
 import server/backend { Now, User }
 import ../share/corners { Corner, Level }
 import ../share/cups { Amount }
 import ../share/signs { Sign }
 import ./account
 import ./appetite { Appetite }
-import ./bin { Bin, Meal, Pause, SignReport }
+import ./bin { Bin, Feeding, Pause, SignReport }
 import ./board_claims {
   are_true_troubles, is_true_notice, is_true_tag, is_true_verdict, is_true_warning,
 }
@@ -23,7 +24,7 @@ pub type Availability = suggested | free | held_by_you | held_by(Text) | resting
 // Each `age_days` is in whole days by the server's clock, as the keeper's limits are.
 pub data ShownSighting { level: Level, reporter: Text, seen_at: Moment, age_days: Int }
 
-pub data ShownMeal {
+pub data ShownFeeding {
   number: Int,
   feeder: Text,
   buried_at: Moment,
@@ -39,11 +40,13 @@ pub data CornerStatus {
   availability: Availability,
   level: Level,
   closings: Int,
-  meal: ShownMeal?,
+  feeding: ShownFeeding?,
 
   // Someone else whose claim here has lapsed, and who may have buried something all the same.
   lapsed_holder: Text?,
 }
+
+pub CornerStatus is Json { feeding as "meal" }
 
 // An open sign, with its latest report. `reports` counts them all.
 pub data ShownTrouble { key sign: Sign, reporter: Text, reported_at: Moment, reports: Int }
@@ -66,12 +69,13 @@ export query status(user: User, db: State, now: Now) -> Board {
   claim if succeeds { are_true_troubles(result.troubles, db) }
 
   claim if succeeds {
-    appetite.is_right(result.appetite, saved, db.saved_meals_since(now - 24h * 21), now)
+    appetite.is_right(result.appetite, saved, db.saved_feedings_since(now - 24h * 21), now)
   }
 
   // The harm would be a suggestion that takes the last seven days past the keeper's most.
   claim if succeeds and saved.range.most is some(most) and result.appetite.suggested > 1 {
-    result.appetite.suggested + appetite.last_seven_days(db.saved_meals_since(now - 24h * 21), now)
+    result.appetite.suggested
+        + appetite.last_seven_days(db.saved_feedings_since(now - 24h * 21), now)
       <= most
   }
 
@@ -83,9 +87,9 @@ export query status(user: User, db: State, now: Now) -> Board {
         shown.corner == corner
           and is_true_tag(shown.availability, db, corner, user.id, now)
           and is_true_notice(shown.lapsed_holder, db, corner, user.id, now)
-          and shown.level == (saved.patch(corner).meal?.level() else :gone)
+          and shown.level == (saved.patch(corner).feeding?.level() else :gone)
           and shown.closings == saved.patch(corner).closings
-          and shown.meal?.sighting?.seen_at == saved.patch(corner).meal?.sighting?.seen_at
+          and shown.feeding?.sighting?.seen_at == saved.patch(corner).feeding?.sighting?.seen_at
       })
   }
 
@@ -102,12 +106,12 @@ export query status(user: User, db: State, now: Now) -> Board {
     corners: Corner.all.map(corner => CornerStatus {
       corner,
       availability: availability(db, viewer, corner, now),
-      level: bin.patch(corner).meal?.level() else :gone,
+      level: bin.patch(corner).feeding?.level() else :gone,
       closings: bin.patch(corner).closings,
-      meal: bin.patch(corner).meal.map(meal => shown_meal(db, meal, now)),
+      feeding: bin.patch(corner).feeding.map(feeding => shown_feeding(db, feeding, now)),
       lapsed_holder: lapsed_holder(db, viewer, corner, now),
     }),
-    appetite: appetite.estimate(bin, db.meals_since(viewer, appetite.recent_since(now)), now),
+    appetite: appetite.estimate(bin, db.feedings_since(viewer, appetite.recent_since(now)), now),
     troubles: shown_troubles(db, bin),
     is_keeper: viewer.is_keeper,
   }
@@ -163,16 +167,16 @@ fn lapsed_holder(db: State, viewer: Housemate, corner: Corner, now: Moment) -> T
   account.name_of(db, hold.holder_id)
 }
 
-pub fn shown_meal(db: State, meal: Meal, now: Moment) -> ShownMeal {
-  ShownMeal {
-    number: meal.number,
-    feeder: account.name_of(db, meal.feeder_id),
-    buried_at: meal.buried_at,
-    age_days: (now - meal.buried_at) / 24h,
-    was_found: meal.was_found,
-    amount: meal.amount,
-    scraps: meal.scraps,
-    sighting: meal.sighting.map(sighting => ShownSighting {
+pub fn shown_feeding(db: State, feeding: Feeding, now: Moment) -> ShownFeeding {
+  ShownFeeding {
+    number: feeding.number,
+    feeder: account.name_of(db, feeding.feeder_id),
+    buried_at: feeding.buried_at,
+    age_days: (now - feeding.buried_at) / 24h,
+    was_found: feeding.was_found,
+    amount: feeding.amount,
+    scraps: feeding.scraps,
+    sighting: feeding.sighting.map(sighting => ShownSighting {
       level: sighting.level,
       reporter: account.name_of(db, sighting.reporter_id),
       seen_at: sighting.seen_at,

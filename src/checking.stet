@@ -2,19 +2,19 @@
 import server/backend { Tx }
 import ../share/corners { Corner }
 import ../share/signs { no_signs, Sign, Signs }
-import ./bin { Meal, Patch, Sighting, SignReport }
+import ./bin { Feeding, Patch, Sighting, SignReport }
 import ./lid_check { Finding, Findings }
 import ./roles { Role }
 import ./state { Event, State }
 
 // Whether this is up to date, and says that the corner's last feeding wasn't eaten.
 spec fn says_uneaten(finding: Finding, patch: Patch) -> Bool {
-  meal = patch.meal else return false
+  feeding = patch.feeding else return false
   finding.closings == patch.closings
-    and finding.last_report_at == meal.sighting?.seen_at
+    and finding.last_report_at == feeding.sighting?.seen_at
     and match finding.level {
       :untouched | :partly_eaten => finding.food == :earlier
-      :taken_out => meal.sighting?.level != :taken_out
+      :taken_out => feeding.sighting?.level != :taken_out
       :gone => false
     }
 }
@@ -35,9 +35,9 @@ export mutation report(edit db: State, edit tx: Tx, findings: Findings, signs: S
   // Another would be an older look that overturns a newer one. Only someone who knew of a corner's
   // latest report can change what it says.
   claim every corner: Corner {
-    if was.patch(corner).meal?.sighting is some(latest)
+    if was.patch(corner).feeding?.sighting is some(latest)
         and findings[Int(corner)]?.last_report_at != latest.seen_at {
-      db.saved_bin().patch(corner).meal?.sighting?.level == latest.level
+      db.saved_bin().patch(corner).feeding?.sighting?.level == latest.level
     }
   }
 
@@ -63,7 +63,7 @@ export mutation report(edit db: State, edit tx: Tx, findings: Findings, signs: S
       match findings[Int(corner)] {
         some(finding) if finding.level is :gone and was.patch(corner).is_open() =>
           db.saved_bin().patch(corner) == was.patch(corner)
-        some(finding) => (db.saved_bin().patch(corner).meal?.level() else :gone) == finding.level
+        some(finding) => (db.saved_bin().patch(corner).feeding?.level() else :gone) == finding.level
         none => db.saved_bin().patch(corner) == was.patch(corner)
       }
     }
@@ -72,12 +72,12 @@ export mutation report(edit db: State, edit tx: Tx, findings: Findings, signs: S
   // Another would be a guess at which food is in an open corner. A feeding that ended comes back
   // only if the caller says that it's the one, and is replaced only if they say that it isn't.
   claim every corner: Corner {
-    if was.patch(corner).meal is some(last)
+    if was.patch(corner).feeding is some(last)
         and last.ended_at() is not none
-        and db.saved_bin().patch(corner).meal != last
+        and db.saved_bin().patch(corner).feeding != last
         and findings[Int(corner)]?.level != :taken_out {
       findings[Int(corner)]?.food
-        == if db.saved_bin().patch(corner).meal?.number == last.number { :earlier } else { :new }
+        == if db.saved_bin().patch(corner).feeding?.number == last.number { :earlier } else { :new }
     }
   }
 
@@ -86,11 +86,12 @@ export mutation report(edit db: State, edit tx: Tx, findings: Findings, signs: S
   claim every corner: Corner {
     if succeeds
         and findings[Int(corner)]?.level == :taken_out
-        and was.patch(corner).meal is some(last)
+        and was.patch(corner).feeding is some(last)
         and last.ended_at() is not none {
       gone_at = last.sighting?.seen_at
       sighting = Sighting { level: :taken_out, reporter_id: tx.user_id, seen_at: tx.now, gone_at }
-      db.saved_bin().patch(corner) == Patch { ..was.patch(corner), meal: Meal { ..last, sighting } }
+      db.saved_bin().patch(corner)
+        == Patch { ..was.patch(corner), feeding: Feeding { ..last, sighting } }
     }
   }
 
@@ -98,13 +99,14 @@ export mutation report(edit db: State, edit tx: Tx, findings: Findings, signs: S
   // no size. By State.rules, the feeding that it replaces is filed as it was.
   claim every corner: Corner {
     if was.patch(corner).is_open() and not db.saved_bin().patch(corner).is_open() {
-      db.saved_bin().patch(corner).meal is some(meal)
-        and meal.ended_at() is none
-        and (if was.patch(corner).meal is some(last) and findings[Int(corner)]?.food == :earlier {
-          meal == Meal { ..last, sighting: meal.sighting }
-        } else {
-          meal.was_found and meal.amount is none and meal.buried_at == tx.now
-        })
+      db.saved_bin().patch(corner).feeding is some(feeding)
+        and feeding.ended_at() is none
+        and (if was.patch(corner).feeding is some(last)
+            and findings[Int(corner)]?.food == :earlier {
+              feeding == Feeding { ..last, sighting: feeding.sighting }
+            } else {
+              feeding.was_found and feeding.amount is none and feeding.buried_at == tx.now
+            })
     }
   }
 
@@ -114,7 +116,7 @@ export mutation report(edit db: State, edit tx: Tx, findings: Findings, signs: S
     (before, after) = (was.patch(corner), db.saved_bin().patch(corner))
     has_closed = before.is_open() and not after.is_open()
     after.hold == (if has_closed { none } else { before.hold })
-      and (if after.meal?.number != before.meal?.number {
+      and (if after.feeding?.number != before.feeding?.number {
         after.overruled.is_empty()
       } else if has_closed and before.hold is some(hold) {
         after.overruled == before.overruled + [hold]
@@ -137,7 +139,7 @@ export mutation report(edit db: State, edit tx: Tx, findings: Findings, signs: S
   // Another would be food that counts as eaten, though this check said that it was taken out.
   claim every corner: Corner {
     if succeeds and findings[Int(corner)]?.level == :taken_out {
-      db.saved_bin().patch(corner).meal is some(meal) and meal.finished_at() is none
+      db.saved_bin().patch(corner).feeding is some(feeding) and feeding.finished_at() is none
     }
   }
 
@@ -151,15 +153,16 @@ export mutation report(edit db: State, edit tx: Tx, findings: Findings, signs: S
       and (every corner: Corner {
         if findings[Int(corner)] is some(finding) {
           finding.closings == was.patch(corner).closings
-            and (was.patch(corner).meal?.sighting is not some(latest)
+            and (was.patch(corner).feeding?.sighting is not some(latest)
               or finding.last_report_at == latest.seen_at
               or finding.level == latest.level)
             and (finding.level is :gone
               or not was.patch(corner).is_open()
-              or (finding.level is :taken_out and was.patch(corner).meal?.sighting?.level == :gone)
+              or (finding.level is :taken_out
+                and was.patch(corner).feeding?.sighting?.level == :gone)
               or (finding.level is not :taken_out
-                and (was.patch(corner).meal is none or finding.food is not none)
-                and ((was.patch(corner).meal is not none and finding.food == :earlier)
+                and (was.patch(corner).feeding is none or finding.food is not none)
+                and ((was.patch(corner).feeding is not none and finding.food == :earlier)
                   or not was.patch(corner).is_held_by_another(old tx.user_id, old tx.now))))
         }
       }))

@@ -4,7 +4,7 @@ import server/backend { Tx }
 import ../share/burial { DaysAgo, just_now }
 import ../share/corners { Corner }
 import ../share/cups { Amount }
-import ./bin { Bin, Hold, Meal, Scraps }
+import ./bin { Bin, Hold, Feeding, Scraps }
 import ./roles { Role }
 import ./state { Event, State }
 
@@ -69,7 +69,7 @@ export mutation release_corner(edit db: State, edit tx: Tx, corner: Corner) {
 
 spec fn could_be_fed_at(db: State, corner: Corner, time: Moment) -> Bool {
   not db.had_pause_at(time)
-    and (db.saved_bin().patch(corner).meal?.sighting is not some(last)
+    and (db.saved_bin().patch(corner).feeding?.sighting is not some(last)
       or (last.gone_at else last.seen_at) <= time)
 }
 
@@ -87,8 +87,9 @@ export mutation record(
     == (may_use(old db, old tx, corner)
       and (days_ago == 0 or could_be_fed_at(old db, corner, buried_at)))
   claim if succeeds {
-    db.saved_bin().patch(corner).meal is some(meal)
-      and meal == Meal { number: meal.number, feeder_id: tx.user_id, buried_at, amount, scraps }
+    db.saved_bin().patch(corner).feeding is some(feeding)
+      and feeding
+        == Feeding { number: feeding.number, feeder_id: tx.user_id, buried_at, amount, scraps }
       and db.saved_bin().patch(corner).overruled.is_empty()
   }
 
@@ -113,12 +114,12 @@ export mutation record(
 }
 
 // This is none if the edit began from another amount.
-spec fn corrected(meal: Meal, change: Edit<Amount?>) -> Meal? {
-  amount = change.over(meal.amount) catch _ { return none }
-  Meal { ..meal, amount }
+spec fn corrected(feeding: Feeding, change: Edit<Amount?>) -> Feeding? {
+  amount = change.over(feeding.amount) catch _ { return none }
+  Feeding { ..feeding, amount }
 }
 
-// `number` says which of the corner's meals is meant. Only its last can be corrected.
+// `number` says which of the corner's feedings is meant. Only its last can be corrected.
 export mutation correct_amount(
   edit db: State,
   edit tx: Tx,
@@ -128,30 +129,30 @@ export mutation correct_amount(
 ) -> Amount? {
   claim changes_only(corner, (old db).saved_bin(), db.saved_bin())
   claim if succeeds {
-    (old db).saved_bin().patch(corner).meal is some(was)
+    (old db).saved_bin().patch(corner).feeding is some(was)
       and was.number == number
-      and db.saved_bin().patch(corner).meal == Meal { ..was, amount: result }
+      and db.saved_bin().patch(corner).feeding == Feeding { ..was, amount: result }
   }
 
   // It saves what was typed, for the feeder or a keeper who saw the present amount.
-  claim if (old db).saved_bin().patch(corner).meal is some(was) {
+  claim if (old db).saved_bin().patch(corner).feeding is some(was) {
     is_allowed = old tx.role >= Role.keeper.rank()
       or (old tx.role >= Role.housemate.rank() and was.feeder_id == old tx.user_id)
     match corrected(was, change) {
       some(typed) => succeeds == (is_allowed and was.number == number)
-        and (if succeeds { db.saved_bin().patch(corner).meal == typed })
+        and (if succeeds { db.saved_bin().patch(corner).feeding == typed })
       none => fails
     }
   }
 
   actor = state.acting_housemate(tx)
-  var meal = db.meal_to_correct(actor, corner, number)
-  amount = change.over(meal.amount)
-  if amount == meal.amount { return amount }
+  var feeding = db.feeding_to_correct(actor, corner, number)
+  amount = change.over(feeding.amount)
+  if amount == feeding.amount { return amount }
 
-  meal.amount = amount
+  feeding.amount = amount
   var bin = copy db.bin_for(actor)
-  bin.patches[Int(corner)].meal = meal
+  bin.patches[Int(corner)].feeding = feeding
   db.save_bin(actor, edit tx, bin)
   db.add_to_diary(actor, edit tx, :corrected(corner, amount))
   amount

@@ -41,7 +41,7 @@ test "the server refuses an amount that the form doesn't offer" {
 // Ann holds the back left, and nothing else has ever been saved.
 fn expect_only_claim(ann: TestClient) {
   shown = ann.send(Server.board.status()).corners[0]
-  expect shown.availability == :held_by_you and shown.meal is none
+  expect shown.availability == :held_by_you and shown.feeding is none
   expect ann.send(Server.history.feedings()).is_empty()
   expect ann.send(Server.diary.latest()).is_empty()
 }
@@ -102,7 +102,7 @@ test "a feeding can be dated before, between or after pauses, but not in one" {
       expect ann.send(Server.diary.latest()).size == 4
     } else {
       feeds(ann, :back_left, days_ago: days_ago)
-      expect ann.send(Server.board.status()).corners[0].meal?.age_days == days_ago
+      expect ann.send(Server.board.status()).corners[0].feeding?.age_days == days_ago
     }
   })
 }
@@ -140,7 +140,7 @@ test "a feeding is recorded once and with no complaint, whatever the network doe
     tab.set_network(each(:lost_request(1), :lost_reply(1), :repeat(5s)))
     tab.click("I buried 1 cup")
     wait(45s)
-    expect ann.send(Server.board.status()).corners[0].meal?.number == 1
+    expect ann.send(Server.board.status()).corners[0].feeding?.number == 1
     expect not tab.has_text(css("body"), "has food in it")
   })
 }
@@ -162,7 +162,7 @@ test "a feeding is saved once, even if the server crashes or its disk fails" {
     same_call = ann.with_header("idempotency-key", "first-feeding")
     _ = simulate(() => same_call.post_call(Server.feeding.record(:back_left, 3, "")))
     same_call.send(Server.feeding.record(:back_left, 3, ""))
-    meal = ann.send(Server.board.status()).corners[0].meal else panic("it was fed")
-    expect meal.number == 1 and meal.amount == 3
+    feeding = ann.send(Server.board.status()).corners[0].feeding else panic("it was fed")
+    expect feeding.number == 1 and feeding.amount == 3
   })
 }

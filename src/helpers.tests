@@ -10,7 +10,7 @@ import ../share/cups { WeeklyAmount }
 import ../share/joining { anyone_may_join }
 import ../share/signs { no_signs, Sign }
 import ./account
-import ./bin { Meal, Patch, Range, Sighting }
+import ./bin { Feeding, Patch, Range, Sighting }
 import ./board { ShownPause }
 import ./checking
 import ./feeding
@@ -108,7 +108,7 @@ pub fn sees(person: TestClient, corner: Corner, level: Level, food: Food? = none
   findings[Int(corner)] = Finding {
     level,
     closings: shown.closings,
-    last_report_at: shown.meal?.sighting?.seen_at,
+    last_report_at: shown.feeding?.sighting?.seen_at,
     food,
   }
 
@@ -201,5 +201,7 @@ pub fn day(number: Int) -> Moment { Moment.epoch() + 24h * number }
 // A patch that Ann fed on that day, and that Bo has since seen at that level.
 pub fn fed_on(number: Int, level: Level) -> Patch {
   sighting = Sighting { level, reporter_id: "bo", seen_at: day(number + 1) }
-  Patch { meal: Meal { number: 1, feeder_id: "ann", buried_at: day(number), amount: 4, sighting } }
+  Patch {
+    feeding: Feeding { number: 1, feeder_id: "ann", buried_at: day(number), amount: 4, sighting },
+  }
 }

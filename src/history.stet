@@ -4,11 +4,11 @@ import server/backend { Now, User }
 import ../share/corners { Corner, Level }
 import ../share/cups { Amount }
 import ./account
-import ./bin { Meal }
+import ./bin { Feeding }
 import ./roles { Role }
-import ./state { CornerMeal, Housemate, State }
+import ./state { CornerFeeding, Housemate, State }
 
-pub data Feeding {
+pub data HistoryRow {
   corner: Corner,
   number: Int,
   buried_at: Moment,
@@ -21,28 +21,28 @@ pub data Feeding {
   may_correct: Bool,
 }
 
-pub Feeding is fields.Fields
+pub HistoryRow is fields.Fields
 
-export query feedings(user: User, db: State) -> List<Feeding> {
+export query feedings(user: User, db: State) -> List<HistoryRow> {
   claim succeeds == (user.role >= Role.housemate.rank())
 
   viewer = state.housemate(user)
-  db.all_meals(viewer).map((CornerMeal { corner, meal }) => Feeding {
+  db.all_feedings(viewer).map((CornerFeeding { corner, feeding }) => HistoryRow {
     corner,
-    number: meal.number,
-    buried_at: meal.buried_at,
-    feeder: account.name_of(db, meal.feeder_id),
-    was_found: meal.was_found,
-    amount: meal.amount,
-    scraps: meal.scraps,
-    level: meal.sighting?.level,
-    days_taken: meal.ended_at().map(time => (time - meal.buried_at + 12h) / 24h),
-    may_correct: may_correct(db, viewer, corner, meal),
+    number: feeding.number,
+    buried_at: feeding.buried_at,
+    feeder: account.name_of(db, feeding.feeder_id),
+    was_found: feeding.was_found,
+    amount: feeding.amount,
+    scraps: feeding.scraps,
+    level: feeding.sighting?.level,
+    days_taken: feeding.ended_at().map(time => (time - feeding.buried_at + 12h) / 24h),
+    may_correct: may_correct(db, viewer, corner, feeding),
   })
 }
 
-fn may_correct(db: State, viewer: Housemate, corner: Corner, meal: Meal) -> Bool {
-  _ = db.meal_to_correct(viewer, corner, meal.number) catch _ { return false }
+fn may_correct(db: State, viewer: Housemate, corner: Corner, feeding: Feeding) -> Bool {
+  _ = db.feeding_to_correct(viewer, corner, feeding.number) catch _ { return false }
   true
 }
 
@@ -56,16 +56,16 @@ const week_length = 24h * 7
 export query weeks(user: User, db: State, now: Now) -> List<Week> {
   claim succeeds == (user.role >= Role.housemate.rank())
 
-  meals = db.meals_since(state.housemate(user), now - week_length * week_count)
-  List.filled_by(week_count, i => add_up_week(meals, week_count - 1 - i, now))
+  feedings = db.feedings_since(state.housemate(user), now - week_length * week_count)
+  List.filled_by(week_count, i => add_up_week(feedings, week_count - 1 - i, now))
 }
 
-fn add_up_week(meals: [Meal], weeks_ago: Int, now: Moment) -> Week {
+fn add_up_week(feedings: [Feeding], weeks_ago: Int, now: Moment) -> Week {
   var week = Week { weeks_ago, buried: 0, finished: 0 }
-  for meal in meals {
-    amount = meal.amount else continue
-    if (now - meal.buried_at) / week_length == weeks_ago { week.buried += amount }
-    if meal.finished_at() is some(time) and (now - time) / week_length == weeks_ago {
+  for feeding in feedings {
+    amount = feeding.amount else continue
+    if (now - feeding.buried_at) / week_length == weeks_ago { week.buried += amount }
+    if feeding.finished_at() is some(time) and (now - time) / week_length == weeks_ago {
       week.finished += amount
     }
   }

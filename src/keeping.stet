@@ -1,16 +1,18 @@
 // What only a keeper sees and does.
 import calls { Edit, Seen }
+import json { Json }
 import server/backend { Now, Tx, User }
 import ../share/corners { Corner }
 import ../share/signs { Sign }
 import ./bin { Bin, Pause, Range, Reason }
-import ./board { ShownMeal, ShownPause, ShownTrouble }
+import ./board { ShownFeeding, ShownPause, ShownTrouble }
 import ./board_claims { are_true_troubles }
 import ./roles { Role }
 import ./state { State }
 import ./watch { Days, Limits, Watch }
 
-pub data WatchedCorner { key corner: Corner, meal: ShownMeal, watch: Watch }
+pub data WatchedCorner { key corner: Corner, feeding: ShownFeeding, watch: Watch }
+pub WatchedCorner is Json { feeding as "meal" }
 
 pub data ShownLimits { lingering_days: Days, unchecked_days: Days }
 
@@ -34,9 +36,9 @@ pub data Overview {
 }
 
 spec fn is_rightly_flagged(listed: WatchedCorner, db: State, now: Moment) -> Bool {
-  meal = db.saved_bin().patch(listed.corner).meal else return false
-  (limits, last_seen) = (db.saved_limits(), meal.sighting?.seen_at else meal.buried_at)
-  listed.watch.is_lingering == (now - meal.buried_at >= 24h * limits.lingering_days)
+  feeding = db.saved_bin().patch(listed.corner).feeding else return false
+  (limits, last_seen) = (db.saved_limits(), feeding.sighting?.seen_at else feeding.buried_at)
+  listed.watch.is_lingering == (now - feeding.buried_at >= 24h * limits.lingering_days)
     and listed.watch.is_unchecked == (now - last_seen >= 24h * limits.unchecked_days)
 }
 
@@ -59,13 +61,17 @@ export query overview(user: User, db: State, now: Now) -> Overview {
   (bin, limits) = (db.bin_for(keeper.housemate), db.limits_for(keeper))
   var corners = List<WatchedCorner>()
   for corner in Corner.all {
-    meal = bin.patch(corner).meal else continue
-    if not meal.level().has_food() { continue }
-    shown = board.shown_meal(db, meal, now)
-    corners.push(WatchedCorner { corner, meal: shown, watch: watch.assess(meal, limits, now) })
+    feeding = bin.patch(corner).feeding else continue
+    if not feeding.level().has_food() { continue }
+    shown = board.shown_feeding(db, feeding, now)
+    corners.push(WatchedCorner {
+      corner,
+      feeding: shown,
+      watch: watch.assess(feeding, limits, now),
+    })
   }
 
-  corners.sort_by(watched => watched.meal.buried_at)
+  corners.sort_by(watched => watched.feeding.buried_at)
   pause = bin.pause.map(current => board.shown_pause(db, current))
   troubles = board.shown_troubles(db, bin)
   Overview { corners, limits: ShownLimits(limits), range: ShownRange(bin), pause, troubles }
@@ -128,7 +134,7 @@ export mutation set_range(edit db: State, edit tx: Tx, change: Edit<ShownRange>)
 spec fn changes_only_pause_and_claims(before: Bin, after: Bin) -> Bool {
   after.range == before.range
     and after.troubles == before.troubles
-    and (every corner: Corner { after.patch(corner).meal == before.patch(corner).meal })
+    and (every corner: Corner { after.patch(corner).feeding == before.patch(corner).feeding })
 }
 
 export mutation call_pause(edit db: State, edit tx: Tx, reason: Reason) {

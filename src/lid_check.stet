@@ -1,8 +1,9 @@
 // What a look under the lid does to the bin.
 import calls
+import json { Json }
 import ../share/corners { Corner, Food, Level }
 import ../share/signs { no_signs, Sign, Signs }
-import ./bin { Bin, Meal, Patch, Sighting, SignReport, Trouble }
+import ./bin { Bin, Feeding, Patch, Sighting, SignReport, Trouble }
 
 // What someone saw in one corner. It may be saved long afterward, so it has the corner's count of
 // closings, and the time of its latest report, as they were when the person said so.
@@ -10,9 +11,11 @@ pub data Finding {
   level: Level,
   closings: Int,
   last_report_at: Moment? = none,
-  meal_number: Int? = none,  // the corner's as it was then, which only decides a refusal's words
-  food: Food? = none,        // This only matters for food in an open corner that has had a feeding.
+  feeding_number: Int? = none,  // the corner's as it was then, which only decides a refusal's words
+  food: Food? = none,  // This only matters for food in an open corner that has had a feeding.
 }
+
+pub Finding is Json { feeding_number as "meal_number" }
 
 // One for each corner, in the order of `Corner.all`. It's none for a corner that was left out.
 pub type Findings = [Finding?; 4]
@@ -29,21 +32,21 @@ pub fn looks(bin: Bin, findings: Findings) -> [Look?; 4] {
 fn look(patch: Patch, reported: Finding?) -> Look? {
   Finding { level, food, .. } = try reported
   if not level.has_food() or not patch.is_open() { return Look { level } }
-  Look { level, food: if patch.meal is none { :new } else { food } }
+  Look { level, food: if patch.feeding is none { :new } else { food } }
 }
 
 // This is one corner's part of the claim about refusals in checking.stet, whose proof needs it.
 spec fn is_acceptable(finding: Finding, patch: Patch, reporter_id: Str, now: Moment) -> Bool {
   finding.closings == patch.closings
-    and (patch.meal?.sighting is not some(latest)
+    and (patch.feeding?.sighting is not some(latest)
       or finding.last_report_at == latest.seen_at
       or finding.level == latest.level)
     and (finding.level is :gone
       or not patch.is_open()
-      or (finding.level is :taken_out and patch.meal?.sighting?.level == :gone)
+      or (finding.level is :taken_out and patch.feeding?.sighting?.level == :gone)
       or (finding.level is not :taken_out
-        and (patch.meal is none or finding.food is not none)
-        and ((patch.meal is not none and finding.food == :earlier)
+        and (patch.feeding is none or finding.food is not none)
+        and ((patch.feeding is not none and finding.food == :earlier)
           or not patch.is_held_by_another(reporter_id, now))))
 }
 
@@ -79,13 +82,13 @@ fn report(edit patch: Patch, corner: Corner, finding: Finding, reporter_id: Str,
 
   // Whoever is up to date, and sees that the food is gone, can always reopen the corner.
   spec is_up_to_date = finding.closings == old patch.closings
-    and finding.last_report_at == (old patch).meal?.sighting?.seen_at
+    and finding.last_report_at == (old patch).feeding?.sighting?.seen_at
   claim if is_up_to_date and finding.level is :gone { succeeds }
   claim succeeds == is_acceptable(finding, old patch, reporter_id, now)
 
   if finding.closings != patch.closings {
     // The earlier food closes a corner too, when it comes back.
-    if finding.meal_number is some(number) and number != patch.meal_number() {
+    if finding.feeding_number is some(number) and number != patch.feeding_number() {
       fail calls.invalid("The {corner.label} corner has new food since you looked. Check it again.")
     }
 
@@ -95,7 +98,7 @@ fn report(edit patch: Patch, corner: Corner, finding: Finding, reporter_id: Str,
   }
 
   // Two people may lift the lid together, so a report that they missed only matters if it differs.
-  if patch.meal?.sighting is some(latest)
+  if patch.feeding?.sighting is some(latest)
       and latest.seen_at != finding.last_report_at
       and latest.level != finding.level {
     fail calls.invalid(
@@ -105,16 +108,16 @@ fn report(edit patch: Patch, corner: Corner, finding: Finding, reporter_id: Str,
 
   sighting = Sighting { level: finding.level, reporter_id, seen_at: now }
   if not patch.is_open() {
-    if edit patch.meal is some(meal) { meal.sighting = sighting }
+    if edit patch.feeding is some(feeding) { feeding.sighting = sighting }
   } else if finding.level is :taken_out {
-    gone_at = patch.meal?.finished_at() else fail calls.invalid(
+    gone_at = patch.feeding?.finished_at() else fail calls.invalid(
       "The {corner.label} corner has no food to take out, so leave that one out."
     )
 
-    if edit patch.meal is some(meal) { meal.sighting = Sighting { ..sighting, gone_at } }
+    if edit patch.feeding is some(feeding) { feeding.sighting = Sighting { ..sighting, gone_at } }
   } else if finding.level is not :gone {
-    meal = meal_behind(patch, corner, finding.food, sighting)
-    if meal.number == patch.meal_number() {
+    feeding = feeding_behind(patch, corner, finding.food, sighting)
+    if feeding.number == patch.feeding_number() {
       if patch.hold is some(hold) { patch.overruled.push(hold) }
     } else if patch.is_held_by_another(reporter_id, now) {
       // New food is probably the holder's, and about to be recorded.
@@ -123,22 +126,22 @@ fn report(edit patch: Patch, corner: Corner, finding: Finding, reporter_id: Str,
       patch.overruled.clear()
     }
 
-    patch = Patch { ..patch, meal, hold: none, closings: patch.closings + 1 }
+    patch = Patch { ..patch, feeding, hold: none, closings: patch.closings + 1 }
   }
 }
 
-// The meal that explains a sighting of food in an open corner.
-fn meal_behind(patch: Patch, corner: Corner, answer: Food?, sighting: Sighting) -> Meal {
-  if patch.meal is some(earlier) {
+// The feeding that explains a sighting of food in an open corner.
+fn feeding_behind(patch: Patch, corner: Corner, answer: Food?, sighting: Sighting) -> Feeding {
+  if patch.feeding is some(earlier) {
     food = answer else fail calls.invalid(
       "Say whether the {corner.label} corner has the earlier food or new food."
     )
 
-    if food is :earlier { return Meal { ..earlier, sighting } }
+    if food is :earlier { return Feeding { ..earlier, sighting } }
   }
 
-  Meal {
-    number: patch.meal_number() + 1,
+  Feeding {
+    number: patch.feeding_number() + 1,
     feeder_id: sighting.reporter_id,
     buried_at: sighting.seen_at,
     was_found: true,

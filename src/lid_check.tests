@@ -2,7 +2,7 @@ import ./helpers { day, fed_on }
 
 fn reported(before: Patch, level: Level, now: Moment, food: Food? = none) -> Patch {
   var patch = copy before
-  last_report_at = patch.meal?.sighting?.seen_at
+  last_report_at = patch.feeding?.sighting?.seen_at
   finding = Finding { level, closings: patch.closings, last_report_at, food }
   report(edit patch, :back_left, finding, "cy", now)
   patch
@@ -11,7 +11,7 @@ fn reported(before: Patch, level: Level, now: Moment, food: Food? = none) -> Pat
 test "only a report of gone or taken out reopens a corner" {
   level = each(Level.untouched, Level.partly_eaten, Level.gone, Level.taken_out)
   after = reported(fed_on(1, :partly_eaten), level, day(400))
-  expect after.is_open() == (level is :gone | :taken_out) and after.meal?.buried_at == day(1)
+  expect after.is_open() == (level is :gone | :taken_out) and after.feeding?.buried_at == day(1)
 }
 
 test "food is finished when it's first seen gone, and not again at each later look" {
@@ -21,15 +21,15 @@ test "food is finished when it's first seen gone, and not again at each later lo
 
 test "food that was taken out isn't finished, even once its corner is reported gone" {
   after = reported(reported(fed_on(1, :partly_eaten), :taken_out, day(3)), :gone, day(4))
-  expect after.meal?.ended_at() == day(3) and after.meal?.finished_at() is none
+  expect after.feeding?.ended_at() == day(3) and after.feeding?.finished_at() is none
 }
 
 test "food that's taken out after a gone isn't finished, and left the bin when it was seen gone" {
   food: Food? = each(none, some(Food.earlier), some(Food.new))
   after = reported(fed_on(1, :gone), :taken_out, day(5), food)
-  expect after.is_open() and after.meal?.sighting?.seen_at == day(5)
-  expect after.meal?.ended_at() == day(2) and after.meal?.finished_at() is none
-  expect reported(reported(after, :untouched, day(6), :earlier), :gone, day(7)).meal?.ended_at()
+  expect after.is_open() and after.feeding?.sighting?.seen_at == day(5)
+  expect after.feeding?.ended_at() == day(2) and after.feeding?.finished_at() is none
+  expect reported(reported(after, :untouched, day(6), :earlier), :gone, day(7)).feeding?.ended_at()
     == day(7)
 }
 
@@ -41,21 +41,25 @@ test "nothing can be taken out twice, or out of a corner that was never fed" {
 
 test "the earlier food is back as it was buried, whenever it's seen" (later: Moment) {
   after = reported(fed_on(1, :gone), :partly_eaten, each(day(2), day(400), later), :earlier)
-  meal = after.meal else panic("it's back")
-  expect not after.is_open() and meal.finished_at() is none
-  expect (meal.number, meal.feeder_id, meal.buried_at) == (1, "ann", day(1)) and meal.amount == 4
+  feeding = after.feeding else panic("it's back")
+  expect not after.is_open() and feeding.finished_at() is none
+  expect (feeding.number, feeding.feeder_id, feeding.buried_at) == (1, "ann", day(1))
+    and feeding.amount == 4
 }
 
 test "new food is a feeding of unknown size, whenever it's seen" (later: Moment) {
   now = each(day(2), day(400), later)
-  meal = reported(fed_on(1, :gone), :untouched, now, :new).meal else panic("it was found")
-  expect meal.number == 2 and meal.was_found and meal.amount is none and meal.buried_at == now
+  feeding = reported(fed_on(1, :gone), :untouched, now, :new).feeding else panic("it was found")
+  expect feeding.number == 2
+    and feeding.was_found
+    and feeding.amount is none
+    and feeding.buried_at == now
 }
 
 test "food where there never was any is new, whatever the answer" {
   food: Food? = each(none, some(Food.earlier), some(Food.new))
-  meal = reported(Patch {}, :untouched, day(2), food).meal else panic("it was found")
-  expect meal.was_found and meal.amount is none and meal.buried_at == day(2)
+  feeding = reported(Patch {}, :untouched, day(2), food).feeding else panic("it was found")
+  expect feeding.was_found and feeding.amount is none and feeding.buried_at == day(2)
 }
 
 test "an answer changes nothing where there was no question" {

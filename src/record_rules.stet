@@ -1,9 +1,9 @@
-// What the diary and the filed meals have to say about a change to the bin. Like bin_rules.stet,
+// What the diary and the filed feedings have to say about a change to the bin. Like bin_rules.stet,
 // this shares no logic with the code that writes them.
 import ../share/corners { Corner }
 import ../share/cups { Amount }
 import ../share/signs { Sign }
-import ./bin { Meal, Pause, Scraps, Sighting, SignReport }
+import ./bin { Feeding, Pause, Scraps, Sighting, SignReport }
 import ./bin_rules { Change }
 import ./lid_check { Look }
 import ./state { Event }
@@ -11,14 +11,14 @@ import ./state { Event }
 // Claims come and go without an entry.
 pub fn needs_entry(change: Change) -> Bool {
   change.after.pause != change.before.pause
-    or not leaves_meals(change)
+    or not leaves_feedings(change)
     or not leaves_range(change)
     or change.after.troubles != change.before.troubles
 }
 
 // Whether the event happened, and is all that happened, apart from claims.
 pub fn tells(change: Change, event: Event) -> Bool {
-  tells_of_meals_and_pause(change, event)
+  tells_of_feedings_and_pause(change, event)
     and tells_of_range(change, event)
     and Sign.all.all(sign => tells_of_sign(change, event, sign))
 }
@@ -49,7 +49,7 @@ fn leaves_range(change: Change) -> Bool {
     and change.after.range_changes == change.before.range_changes
 }
 
-fn tells_of_meals_and_pause(change: Change, event: Event) -> Bool {
+fn tells_of_feedings_and_pause(change: Change, event: Event) -> Bool {
   Change { before, after, user_id, now } = change
   leaves_pause = after.pause == before.pause
   match event {
@@ -61,26 +61,26 @@ fn tells_of_meals_and_pause(change: Change, event: Event) -> Bool {
       leaves_pause and Corner.all.all(corner => was_seen(change, corner, looks[Int(corner)]))
     }
     :corrected(corner, amount) => {
-      was = before.patch(corner).meal else return false
+      was = before.patch(corner).feeding else return false
       was.amount != amount
-        and after.patch(corner).meal == Meal { ..was, amount }
-        and leaves_meals(change, but: corner)
+        and after.patch(corner).feeding == Feeding { ..was, amount }
+        and leaves_feedings(change, but: corner)
         and leaves_pause
     }
     :paused(reason) => {
       before.pause is none
         and after.pause == Pause { keeper_id: user_id, since: now, reason }
-        and leaves_meals(change)
+        and leaves_feedings(change)
     }
-    :resumed => before.pause is not none and after.pause is none and leaves_meals(change)
-    :set_range(_) | :cleared(_) => leaves_pause and leaves_meals(change)
+    :resumed => before.pause is not none and after.pause is none and leaves_feedings(change)
+    :set_range(_) | :cleared(_) => leaves_pause and leaves_feedings(change)
     :checked(_) => false  // Only old entries have this, which doesn't say which food it was.
   }
 }
 
-fn leaves_meals(change: Change, but: Corner? = none) -> Bool {
+fn leaves_feedings(change: Change, but: Corner? = none) -> Bool {
   Corner.all.all(corner => {
-    corner == but or change.after.patch(corner).meal == change.before.patch(corner).meal
+    corner == but or change.after.patch(corner).feeding == change.before.patch(corner).feeding
   })
 }
 
@@ -91,44 +91,45 @@ fn was_fed(
   scraps: Scraps,
   buried_at: Moment,
 ) -> Bool {
-  meal = change.after.patch(corner).meal else return false
-  meal.number > (change.before.patch(corner).meal?.number else 0)
-    and meal == Meal { number: meal.number, feeder_id: change.user_id, buried_at, amount, scraps }
-    and leaves_meals(change, but: corner)
+  feeding = change.after.patch(corner).feeding else return false
+  feeding.number > (change.before.patch(corner).feeding?.number else 0)
+    and feeding
+      == Feeding { number: feeding.number, feeder_id: change.user_id, buried_at, amount, scraps }
+    and leaves_feedings(change, but: corner)
 }
 
 // `reported` is none for a corner that was left out.
 fn was_seen(change: Change, corner: Corner, reported: Look?) -> Bool {
   (before, after) = (change.before.patch(corner), change.after.patch(corner))
-  Look { level, food } = reported else return after.meal == before.meal
-  if before.is_open() and level is :gone { return after.meal == before.meal and food is none }
+  Look { level, food } = reported else return after.feeding == before.feeding
+  if before.is_open() and level is :gone { return after.feeding == before.feeding and food is none }
 
   sighting = Sighting { level, reporter_id: change.user_id, seen_at: change.now }
   if before.is_open() and level is :taken_out {
-    was = before.meal else return false
+    was = before.feeding else return false
     return was.sighting?.level == :gone
-      and after.meal
-        == Meal { ..was, sighting: Sighting { ..sighting, gone_at: was.sighting?.seen_at } }
+      and after.feeding
+        == Feeding { ..was, sighting: Sighting { ..sighting, gone_at: was.sighting?.seen_at } }
       and food is none
   }
 
-  meal = after.meal else return false
-  if meal.sighting != sighting { return false }
+  feeding = after.feeding else return false
+  if feeding.sighting != sighting { return false }
 
   // A look can find food, but it can't feed a corner or change an amount.
-  if before.meal is some(was) and was.number == meal.number {
-    return meal.amount == was.amount
+  if before.feeding is some(was) and was.number == feeding.number {
+    return feeding.amount == was.amount
       and if before.is_open() { food == :earlier } else { food is none }
   }
 
-  meal.number > (before.meal?.number else 0)
-    and meal.was_found
-    and meal.amount is none
+  feeding.number > (before.feeding?.number else 0)
+    and feeding.was_found
+    and feeding.amount is none
     and food == :new
 }
 
-// The meal that this change takes out of a corner, as it was. That's what has to be filed.
-pub fn replaced_meal(change: Change, corner: Corner) -> Meal? {
-  was = try change.before.patch(corner).meal
-  if change.after.patch(corner).meal?.number == was.number { none } else { was }
+// The feeding that this change takes out of a corner, as it was. That's what has to be filed.
+pub fn replaced_feeding(change: Change, corner: Corner) -> Feeding? {
+  was = try change.before.patch(corner).feeding
+  if change.after.patch(corner).feeding?.number == was.number { none } else { was }
 }

@@ -12,7 +12,7 @@ import ../share/corners { Corner, Level }
 import ../share/cups { Amount }
 import ../share/joining { waiting_code }
 import ../share/signs { Sign, Signs }
-import ./bin { Bin, Meal, Range, Reason, Scraps }
+import ./bin { Bin, Feeding, Range, Reason, Scraps }
 import ./bin_rules { Change }
 import ./lid_check { Look }
 import ./record_rules
@@ -23,7 +23,8 @@ import ./watch { Limits }
 pub type UserName = Text
   where not it.is_blank() and it.char_count() <= 100, "Enter a name of up to 100 characters."
 
-pub data CornerMeal { corner: Corner, meal: Meal }
+pub data CornerFeeding { corner: Corner, feeding: Feeding }
+pub CornerFeeding is store.Row { feeding as "meal" }
 
 pub type Event =
   | fed(Corner, Amount, Scraps)
@@ -46,8 +47,8 @@ pub type State {
   bin: Bin = Bin {},
   limits: Limits = Limits {},
 
-  // The meals that newer ones have replaced, by when they left the bin and then by an id.
-  past_meals: store.Table<(Moment, Text), CornerMeal> = store.Table(),
+  // The feedings that newer ones have replaced, by when they left the bin and then by an id.
+  past_feedings: store.Table<(Moment, Text), CornerFeeding> = store.Table(),
   diary: store.Table<Text, Entry> = store.Table(),  // by id, and so oldest first
 
   // Who last invited each person, both by user id. It lacks those who were invited before it was
@@ -55,7 +56,7 @@ pub type State {
   inviters: store.Table<Text, Text> = store.Table(),
 }
 
-pub State is store.Tables
+pub State is store.Tables { past_feedings as "past_meals" }
 
 pub const database = saved_state.Database<State>.new()
 
@@ -77,7 +78,7 @@ pub State is saved_state.Stored {
   // This runs after every change, whichever mutation, job or sign-up made it. If a rule is broken,
   // nothing is saved.
   fn rules(before: State, after: State, edit tx: saved_state.Tx) {
-    State { names, bin, limits, past_meals, diary, inviters } = after
+    State { names, bin, limits, past_feedings, diary, inviters } = after
     is_keeper = tx.role >= Role.keeper.rank()
 
     only_own_name = names.all_changes(before.names, (member_id, _, _) => member_id == tx.user_id)
@@ -126,11 +127,11 @@ pub State is saved_state.Stored {
     kept_feeding = tx.keeps_rule("only an open corner is fed", change.feeds_only_open_corners())
     proved require kept_feeding
 
-    kept_meals = tx.keeps_rule(
-      "only its feeder or a keeper corrects a meal, and only its amount",
-      change.keeps_meals(is_keeper),
+    kept_feedings = tx.keeps_rule(
+      "only its feeder or a keeper corrects a feeding, and only its amount",
+      change.keeps_feedings(is_keeper),
     )
-    proved require kept_meals
+    proved require kept_feedings
 
     kept_resting = tx.keeps_rule("nobody feeds or claims during a pause", change.obeys_pause())
     proved require kept_resting
@@ -159,7 +160,7 @@ pub State is saved_state.Stored {
     )
     proved require kept_endings
 
-    is_past_fixed = past_meals.all_old_rows(before.past_meals, _ => false)
+    is_past_fixed = past_feedings.all_old_rows(before.past_feedings, _ => false)
       and diary.all_old_rows(before.diary, _ => false)
     kept_past = tx.keeps_rule("the past is never rewritten", is_past_fixed)
     proved require kept_past
@@ -182,25 +183,25 @@ pub State is saved_state.Stored {
     )
     proved require kept_telling
 
-    // The suggested amount finds meals by the time in their keys.
-    is_real = past_meals.all_changes(before.past_meals, ((time, _), _, added) => {
+    // The suggested amount finds feedings by the time in their keys.
+    is_real = past_feedings.all_changes(before.past_feedings, ((time, _), _, added) => {
       added is some(filed)
-        and record_rules.replaced_meal(change, filed.corner) == filed.meal
-        and filed.meal.ended_at() == time
+        and record_rules.replaced_feeding(change, filed.corner) == filed.feeding
+        and filed.feeding.ended_at() == time
     })
 
-    kept_filing = tx.keeps_rule("only a replaced meal is filed, and as it was", is_real)
+    kept_filing = tx.keeps_rule("only a replaced feeding is filed, and as it was", is_real)
     proved require kept_filing
 
     is_all_filed = Corner.all.all(corner => {
-      past_meals.total_change(before.past_meals, filed => if filed.corner == corner {
+      past_feedings.total_change(before.past_feedings, filed => if filed.corner == corner {
         1
       } else {
         0
-      }) == if record_rules.replaced_meal(change, corner) is none { 0 } else { 1 }
+      }) == if record_rules.replaced_feeding(change, corner) is none { 0 } else { 1 }
     })
 
-    kept_history = tx.keeps_rule("a replaced meal is filed once", is_all_filed)
+    kept_history = tx.keeps_rule("a replaced feeding is filed once", is_all_filed)
     proved require kept_history
   }
 }

@@ -1,7 +1,7 @@
 // These tests break each rule in `State.rules` on purpose. The mutations never do, so nothing else
 // would notice if a rule were weakened or removed.
 import ../share/corners { Food, Level }
-import ./bin { Hold, Meal, Patch, Pause, Sighting, SignReport, Trouble }
+import ./bin { Hold, Feeding, Patch, Pause, Sighting, SignReport, Trouble }
 import ./helpers { day, fed_on }
 
 // The corners of `sample_state`.
@@ -24,7 +24,7 @@ fn sample_state() -> State {
   }
 
   sample.bin.troubles[0] = reported_by("ann", 1, day(4))
-  sample.past_meals.insert((day(1), "old"), past_meal(4))
+  sample.past_feedings.insert((day(1), "old"), past_feeding(4))
   sample.diary.insert("old", entry_by("bo"))
   sample
 }
@@ -44,9 +44,9 @@ fn entry_by(author_id: Str) -> Entry {
   Entry { author_id, time: today(), event: :looked([none, none, none, Look { level: :gone }]) }
 }
 
-fn past_meal(half_cups: Int) -> CornerMeal {
-  meal = Meal { number: 1, feeder_id: "bo", buried_at: day(0), amount: half_cups }
-  CornerMeal { corner: :back_left, meal }
+fn past_feeding(half_cups: Int) -> CornerFeeding {
+  feeding = Feeding { number: 1, feeder_id: "bo", buried_at: day(0), amount: half_cups }
+  CornerFeeding { corner: :back_left, feeding }
 }
 
 // Returns the name of the first rule that this edit of `before` breaks, or "" if it breaks none.
@@ -72,19 +72,19 @@ fn force_hold(edit db: State, position: Int, holder_id: Str, length: Duration = 
   db.bin.patches[position].hold = Hold { holder_id, until: today() + length }
 }
 
-fn force_meal(edit db: State, position: Int, feeder_id: Str, buried_at: Moment = today()) {
-  db.bin.patches[position].meal = Meal { number: 2, feeder_id, buried_at, amount: 4 }
+fn force_feeding(edit db: State, position: Int, feeder_id: Str, buried_at: Moment = today()) {
+  db.bin.patches[position].feeding = Feeding { number: 2, feeder_id, buried_at, amount: 4 }
   db.bin.patches[position].closings += 1
 }
 
 fn force_sighting(edit db: State, level: Level, reporter_id: Str, seen_at: Moment = today()) {
-  if edit db.bin.patches[has_food].meal is some(meal) {
-    meal.sighting = Sighting { level, reporter_id, seen_at }
+  if edit db.bin.patches[has_food].feeding is some(feeding) {
+    feeding.sighting = Sighting { level, reporter_id, seen_at }
   }
 }
 
 fn force_amount(edit db: State, amount: Amount) {
-  if edit db.bin.patches[has_food].meal is some(meal) { meal.amount = amount }
+  if edit db.bin.patches[has_food].feeding is some(feeding) { feeding.amount = amount }
 }
 
 fn feeding_of(position: Int) -> Event { :fed(Corner.all[position], 4, "") }
@@ -108,7 +108,7 @@ test "nobody takes a corner that's claimed" {
   (role, rule) = (each(Role.housemate, Role.keeper), "nobody takes a corner")
   expect broken_rule("bo", role, db => force_hold(edit db, held_by_ann, "bo")).contains(rule)
   expect broken_rule("bo", role, db => db.bin.patches[held_by_ann].hold = none).contains(rule)
-  expect broken_rule("bo", role, db => force_meal(edit db, held_by_ann, "bo")).contains(rule)
+  expect broken_rule("bo", role, db => force_feeding(edit db, held_by_ann, "bo")).contains(rule)
   expect broken_rule("ann", db => db.bin.patches[held_by_ann].hold = none) == ""
 }
 
@@ -118,10 +118,10 @@ fn broken_by_food_in_claim(food: Food, is_holder_warned: Bool) -> Text {
   before.bin.patches[held_by_ann].hold = none
   force_hold(edit before, finished, "ann")
   sighting = Sighting { level: :untouched, reporter_id: "bo", seen_at: today() }
-  meal = Meal { ..replaced().meal, sighting, number: if food is :earlier { 1 } else { 2 } }
+  feeding = Feeding { ..replaced().feeding, sighting, number: if food is :earlier { 1 } else { 2 } }
   told = Event.looked([none, Look { level: :untouched, food }, none, none])
   broken_rule("bo", before: before, told: told, db => {
-    db.bin.patches[finished] = Patch { meal, closings: 1 }
+    db.bin.patches[finished] = Patch { feeding, closings: 1 }
     if is_holder_warned and before.bin.patches[finished].hold is some(hold) {
       db.bin.patches[finished].overruled.push(hold)
     }
@@ -145,19 +145,22 @@ test "a claim is one's own, brief, and on an open corner" {
 
 test "only an open corner is fed" {
   rule = "only an open corner is fed"
-  expect broken_rule("bo", told: feeding_of(never_fed), db => force_meal(edit db, never_fed, "bo"))
-    == ""
-  expect broken_rule("bo", :keeper, db => force_meal(edit db, has_food, "bo")) == rule
-  expect broken_rule("bo", db => force_meal(edit db, never_fed, "cy")) == rule
-  expect broken_rule("bo", db => force_meal(edit db, never_fed, "bo", day(0))) == rule
-  expect broken_rule("bo", :keeper, db => db.bin.patches[has_food].meal = none) == rule
+  expect broken_rule(
+    "bo",
+    told: feeding_of(never_fed),
+    db => force_feeding(edit db, never_fed, "bo"),
+  ) == ""
+  expect broken_rule("bo", :keeper, db => force_feeding(edit db, has_food, "bo")) == rule
+  expect broken_rule("bo", db => force_feeding(edit db, never_fed, "cy")) == rule
+  expect broken_rule("bo", db => force_feeding(edit db, never_fed, "bo", day(0))) == rule
+  expect broken_rule("bo", :keeper, db => db.bin.patches[has_food].feeding = none) == rule
 }
 
 // Feeds a corner at that time, under an entry that says how many days earlier it was.
 fn broken_by_backdating(position: Int, buried_at: Moment, days: DaysAgo) -> Text {
   broken_rule("bo", told: :fed_earlier(Corner.all[position], 4, "", days), db => {
-    force_meal(edit db, position, "bo", buried_at)
-    if position == finished { db.past_meals.put((day(3), "new"), replaced()) }
+    force_feeding(edit db, position, "bo", buried_at)
+    if position == finished { db.past_feedings.put((day(3), "new"), replaced()) }
   })
 }
 
@@ -171,7 +174,7 @@ test "a feeding is dated up to seven whole days back, and the diary says how man
   expect broken_by_backdating(never_fed, day(10 - days), days - 1) == untrue_entry
   expect broken_by_backdating(never_fed, today(), days - 1) == untrue_entry
   expect broken_rule("bo", told: feeding_of(never_fed), db => {
-    force_meal(edit db, never_fed, "bo", day(10 - days))
+    force_feeding(edit db, never_fed, "bo", day(10 - days))
   }) == untrue_entry
 }
 
@@ -179,13 +182,13 @@ test "a feeding isn't dated before its corner reopened" {
   var before = sample_state()
   before.bin.patches[finished] = fed_on(5, each(:gone, :taken_out))
   buried_at = day(each(4, 5))
-  expect broken_rule("bo", before: before, db => force_meal(edit db, finished, "bo", buried_at))
+  expect broken_rule("bo", before: before, db => force_feeding(edit db, finished, "bo", buried_at))
     == "only an open corner is fed"
 }
 
 test "food that's found isn't dated earlier" {
   sighting = Sighting { level: :untouched, reporter_id: "bo", seen_at: today() }
-  meal = Meal {
+  feeding = Feeding {
     number: 1,
     feeder_id: "bo",
     buried_at: day(9),
@@ -196,7 +199,7 @@ test "food that's found isn't dated earlier" {
 
   told = Event.looked([none, none, none, Look { level: :untouched, food: :new }])
   expect broken_rule("bo", told: told, db => db.bin.patches[never_fed] = Patch {
-    meal,
+    feeding,
     closings: 1,
   }) == "only an open corner is fed"
 }
@@ -208,14 +211,16 @@ test "a corner reopens only when someone sees that its food is gone, or takes it
   expect broken_rule("bo", db => force_sighting(edit db, level, "bo", day(3))).contains(rule)
 }
 
-test "only its feeder or a keeper corrects a meal, and only its amount" {
-  (fed, rule) = (fed_on(1, :partly_eaten).meal else panic("it has one"), "corrects a meal")
+test "only its feeder or a keeper corrects a feeding, and only its amount" {
+  (fed, rule) = (fed_on(1, :partly_eaten).feeding else panic("it has one"), "corrects a feeding")
   told = Event.corrected(:back_left, 9)
   expect broken_rule("ann", told: told, db => force_amount(edit db, 9)) == ""
   expect broken_rule("kim", :keeper, told: told, db => force_amount(edit db, 9)) == ""
   expect broken_rule("bo", db => force_amount(edit db, 9)).contains(rule)
-  expect broken_rule("ann", db => db.bin.patches[has_food].meal = Meal { ..fed, buried_at: day(0) })
-    .contains(rule)
+  expect broken_rule("ann", db => db.bin.patches[has_food].feeding = Feeding {
+    ..fed,
+    buried_at: day(0),
+  }).contains(rule)
 }
 
 test "a report is in one's own name" {
@@ -230,7 +235,7 @@ test "a report is in one's own name" {
 test "a corner counts its closings" {
   expect broken_rule("bo", db => db.bin.patches[has_food].closings -= 1).contains("closings")
   expect broken_rule("bo", db => {
-    force_meal(edit db, never_fed, "bo")
+    force_feeding(edit db, never_fed, "bo")
     db.bin.patches[never_fed].closings = 0
   }).contains("closings")
 }
@@ -243,7 +248,7 @@ fn force_pause(edit db: State) {
 test "a claim ends with a pause, with food in its corner, or with its holder's next claim" {
   rule = "a claim ends with"
   expect broken_rule("kim", :keeper, db => db.bin.pause = flies()).contains(rule)
-  expect broken_rule("ann", db => force_meal(edit db, held_by_ann, "ann")).contains(rule)
+  expect broken_rule("ann", db => force_feeding(edit db, held_by_ann, "ann")).contains(rule)
   expect broken_rule("ann", db => force_hold(edit db, never_fed, "ann")).contains(rule)
   expect broken_rule("ann", db => {
     db.bin.patches[held_by_ann].hold = none
@@ -261,7 +266,7 @@ test "only a keeper calls or lifts a pause" {
 
 test "nobody feeds or claims during a pause" {
   (role, rule) = (each(Role.housemate, Role.keeper), "nobody feeds or claims during a pause")
-  expect broken_rule("bo", role, paused(), db => force_meal(edit db, never_fed, "bo")) == rule
+  expect broken_rule("bo", role, paused(), db => force_feeding(edit db, never_fed, "bo")) == rule
   expect broken_rule("bo", role, paused(), db => force_hold(edit db, never_fed, "bo")) == rule
   expect broken_rule(
     "bo",
@@ -278,37 +283,38 @@ test "no feeding is dated in an earlier pause" {
   before.diary.insert("pause 1", Entry { author_id: "kim", time: day(5), event: :paused("Mites") })
   before.diary.insert("pause 2", Entry { author_id: "kim", time: day(7), event: :resumed })
   broken = broken_rule("bo", before: before, told: :fed_earlier(:front_left, 4, "", days), db => {
-    force_meal(edit db, never_fed, "bo", day(10 - days))
+    force_feeding(edit db, never_fed, "bo", day(10 - days))
   })
 
   expect broken == if days is 4 | 5 { "no feeding is dated in an earlier pause" } else { "" }
 }
 
-// The meal in the finished corner, which was seen gone on day 3.
-fn replaced() -> CornerMeal {
-  CornerMeal { corner: :back_right, meal: fed_on(2, :gone).meal else panic("it has one") }
+// The feeding in the finished corner, which was seen gone on day 3.
+fn replaced() -> CornerFeeding {
+  CornerFeeding { corner: :back_right, feeding: fed_on(2, :gone).feeding else panic("it has one") }
 }
 
-// Feeds the finished corner, and files each of these meals under its time.
-fn broken_by_filing(rows: [(Moment, CornerMeal)]) -> Text {
+// Feeds the finished corner, and files each of these feedings under its time.
+fn broken_by_filing(rows: [(Moment, CornerFeeding)]) -> Text {
   broken_rule("bo", told: feeding_of(finished), db => {
-    force_meal(edit db, finished, "bo")
-    for i, (time, row) in rows { db.past_meals.put((time, "new {i}"), row) }
+    force_feeding(edit db, finished, "bo")
+    for i, (time, row) in rows { db.past_feedings.put((time, "new {i}"), row) }
   })
 }
 
-test "only a replaced meal is filed, and as it was" {
-  (rule, real) = ("only a replaced meal is filed, and as it was", replaced())
-  expect broken_by_filing([(day(3), CornerMeal { ..real, meal: Meal { ..real.meal, amount: 9 } })])
-    == rule
-  expect broken_by_filing([(day(3), CornerMeal { ..real, corner: :back_left })]) == rule
+test "only a replaced feeding is filed, and as it was" {
+  (rule, real) = ("only a replaced feeding is filed, and as it was", replaced())
+  expect broken_by_filing([
+    (day(3), CornerFeeding { ..real, feeding: Feeding { ..real.feeding, amount: 9 } }),
+  ]) == rule
+  expect broken_by_filing([(day(3), CornerFeeding { ..real, corner: :back_left })]) == rule
   expect broken_by_filing([(day(2), real)]) == rule
-  expect broken_rule("bo", db => db.past_meals.put((day(3), "new"), real)) == rule
-  expect broken_rule("bo", db => db.past_meals.put((day(1), "new"), past_meal(9))) == rule
+  expect broken_rule("bo", db => db.past_feedings.put((day(3), "new"), real)) == rule
+  expect broken_rule("bo", db => db.past_feedings.put((day(1), "new"), past_feeding(9))) == rule
 }
 
-test "a replaced meal is filed once" {
-  rule = "a replaced meal is filed once"
+test "a replaced feeding is filed once" {
+  rule = "a replaced feeding is filed once"
   expect broken_by_filing([]) == rule
   expect broken_by_filing([(day(3), replaced()), (day(3), replaced())]) == rule
 }
@@ -316,8 +322,9 @@ test "a replaced meal is filed once" {
 test "the past is never rewritten" {
   rule = "the past is never rewritten"
   expect broken_by_filing([(day(3), replaced())]) == ""
-  expect broken_rule("bo", :keeper, db => db.past_meals.put((day(1), "old"), past_meal(9))) == rule
-  expect broken_rule("bo", :keeper, db => db.past_meals.remove((day(1), "old"))) == rule
+  expect broken_rule("bo", :keeper, db => db.past_feedings.put((day(1), "old"), past_feeding(9)))
+    == rule
+  expect broken_rule("bo", :keeper, db => db.past_feedings.remove((day(1), "old"))) == rule
   expect broken_rule("bo", :keeper, db => db.diary.remove("old")) == rule
 }
 
@@ -346,7 +353,7 @@ test "any change to the bin but a claim gets one diary entry" {
   rule = "any change to the bin but a claim gets one diary entry"
   expect broken_rule("kim", :keeper, paused(), db => db.bin.pause = none) == rule
   expect broken_rule("kim", :keeper, db => force_pause(edit db)) == rule
-  expect broken_rule("bo", db => force_meal(edit db, never_fed, "bo")) == rule
+  expect broken_rule("bo", db => force_feeding(edit db, never_fed, "bo")) == rule
   expect broken_rule("bo", db => force_sighting(edit db, :gone, "bo")) == rule
   expect broken_rule("ann", db => force_amount(edit db, 9)) == rule
   expect broken_rule("kim", :keeper, db => force_range(edit db)) == rule
@@ -378,7 +385,8 @@ test "the diary can't tell of something that didn't happen" {
 
 test "the diary can't get a detail wrong" {
   for told in [Event.fed(:front_left, 5, ""), :fed(:front_left, 4, "kale"), feeding_of(finished)] {
-    expect broken_rule("bo", told: told, db => force_meal(edit db, never_fed, "bo")) == untrue_entry
+    expect broken_rule("bo", told: told, db => force_feeding(edit db, never_fed, "bo"))
+      == untrue_entry
   }
 
   expect broken_rule("bo", told: sight_of(:untouched), db => force_sighting(edit db, :gone, "bo"))
@@ -395,12 +403,12 @@ test "a corner can't be reopened under an entry about another" {
   expect broken_rule("bo", told: entry_by("bo").event, db => force_sighting(edit db, :gone, "bo"))
     == untrue_entry
   expect broken_rule("bo", told: feeding_of(never_fed), db => {
-    force_meal(edit db, never_fed, "bo")
+    force_feeding(edit db, never_fed, "bo")
     force_sighting(edit db, :gone, "bo")
   }) == untrue_entry
 
   expect broken_rule("ann", told: :corrected(:back_right, 9), db => {
-    if edit db.bin.patches[finished].meal is some(meal) { meal.amount = 9 }
+    if edit db.bin.patches[finished].feeding is some(feeding) { feeding.amount = 9 }
     force_sighting(edit db, :gone, "ann")
   }) == untrue_entry
 }
@@ -467,10 +475,18 @@ test "calling or lifting a pause doesn't reopen a corner" {
 test "a feeding can't get past a pause as food that was found" {
   amount: Amount? = each(none, some(4))
   sighting = Sighting { level: :untouched, reporter_id: "bo", seen_at: today() }
-  meal = Meal { number: 1, feeder_id: "bo", buried_at: today(), amount, sighting, was_found: true }
+  feeding = Feeding {
+    number: 1,
+    feeder_id: "bo",
+    buried_at: today(),
+    amount,
+    sighting,
+    was_found: true,
+  }
+
   told = Event.looked([none, none, none, Look { level: :untouched, food: :new }])
   broken = broken_rule("bo", before: paused(), told: told, db => {
-    db.bin.patches[never_fed] = Patch { meal, closings: 1 }
+    db.bin.patches[never_fed] = Patch { feeding, closings: 1 }
   })
 
   expect broken == if amount is none { "" } else { untrue_entry }
@@ -481,12 +497,15 @@ test "the diary says which food was seen in an open corner, and only there" {
   look = Look { level: :untouched, food: said }
   sighting = Sighting { level: :untouched, reporter_id: "bo", seen_at: today() }
   broken = broken_rule("bo", told: :looked([none, look, none, none]), db => {
-    db.bin.patches[finished] = Patch { meal: Meal { ..replaced().meal, sighting }, closings: 1 }
+    db.bin.patches[finished] = Patch {
+      feeding: Feeding { ..replaced().feeding, sighting },
+      closings: 1,
+    }
   })
 
   expect broken == if said == :earlier { "" } else { untrue_entry }
 
-  found = Meal {
+  found = Feeding {
     number: 2,
     feeder_id: "bo",
     buried_at: today(),
@@ -496,8 +515,8 @@ test "the diary says which food was seen in an open corner, and only there" {
   }
 
   broken_by_new = broken_rule("bo", told: :looked([none, look, none, none]), db => {
-    db.bin.patches[finished] = Patch { meal: found, closings: 1 }
-    db.past_meals.put((day(3), "new"), replaced())
+    db.bin.patches[finished] = Patch { feeding: found, closings: 1 }
+    db.past_feedings.put((day(3), "new"), replaced())
   })
 
   expect broken_by_new == if said == :new { "" } else { untrue_entry }
@@ -520,8 +539,8 @@ test "food that has left the bin only changes from gone to taken out, and keeps 
   before.bin.patches[has_food] = fed_on(1, was)
   told = Event.looked([Look { level, food }, none, none, none])
   broken = broken_rule("bo", before: before, told: told, db => {
-    if edit db.bin.patches[has_food].meal is some(meal) {
-      meal.sighting = Sighting { level, reporter_id: "bo", seen_at: today(), gone_at }
+    if edit db.bin.patches[has_food].feeding is some(feeding) {
+      feeding.sighting = Sighting { level, reporter_id: "bo", seen_at: today(), gone_at }
     }
   })
 

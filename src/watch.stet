@@ -1,5 +1,5 @@
 // Which corners need the keeper's attention.
-import ./bin { Meal }
+import ./bin { Feeding }
 
 pub type Days = Int where 1 <= it <= 60, "Choose from 1 to 60 days."
 
@@ -9,13 +9,13 @@ pub data Limits { lingering_days: Days = 10, unchecked_days: Days = 3 }
 pub data Watch { age_days: Int, unseen_days: Int, is_lingering: Bool, is_unchecked: Bool }
 
 // Burying food counts as seeing it.
-pub fn assess(meal: Meal, limits: Limits, now: Moment) -> Watch {
-  claim result.is_lingering == (now - meal.buried_at >= 24h * limits.lingering_days)
+pub fn assess(feeding: Feeding, limits: Limits, now: Moment) -> Watch {
+  claim result.is_lingering == (now - feeding.buried_at >= 24h * limits.lingering_days)
   claim result.is_unchecked
-    == (now - (meal.sighting?.seen_at else meal.buried_at) >= 24h * limits.unchecked_days)
+    == (now - (feeding.sighting?.seen_at else feeding.buried_at) >= 24h * limits.unchecked_days)
 
-  age_days = (now - meal.buried_at) / 24h
-  unseen_days = if meal.sighting is some(last) { (now - last.seen_at) / 24h } else { age_days }
+  age_days = (now - feeding.buried_at) / 24h
+  unseen_days = if feeding.sighting is some(last) { (now - last.seen_at) / 24h } else { age_days }
   Watch {
     age_days,
     unseen_days,

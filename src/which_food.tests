@@ -61,7 +61,7 @@ test "without an answer nothing is saved, and a corner that was never fed needs 
     tab.click("Back right: Gone")
     tab.click("Save what I saw")
     expect tab.is_visible(refusal)
-    last_report_at = before.corners[0].meal?.sighting?.seen_at
+    last_report_at = before.corners[0].feeding?.sighting?.seen_at
     unanswered = Finding { level: :partly_eaten, closings: 1, last_report_at }
     gone = Finding { level: :gone, closings: 1 }
     expect ann.send(Server.checking.report([unanswered, gone, none, none])) fails e
@@ -199,7 +199,7 @@ test "of two who answer differently at once, just one is saved" {
       house = ["Ann", "Bo"].map(moved_in)
       feeds(house[0], :back_left)
       sees(house[0], :back_left, :gone)
-      last_report_at = house[0].send(Server.board.status()).corners[0].meal?.sighting?.seen_at
+      last_report_at = house[0].send(Server.board.status()).corners[0].feeding?.sighting?.seen_at
       replies = tasks.map_index(2, i => {
         finding = Finding { level: :untouched, closings: 1, last_report_at, food: Food.all[i] }
         house[i].post_call(Server.checking.report([finding, none, none, none]))
@@ -370,7 +370,7 @@ test "of a holder's feeding and a report of the earlier food at once, just one i
   play(() => {
     simulate(only: [], () => {
       (ann, bo) = (claimed_after_gone(), moved_in("Bo"))
-      last_report_at = bo.send(Server.board.status()).corners[0].meal?.sighting?.seen_at
+      last_report_at = bo.send(Server.board.status()).corners[0].feeding?.sighting?.seen_at
       earlier = Finding { level: :untouched, closings: 1, last_report_at, food: :earlier }
       replies = tasks.map_index(2, i => match i {
         0 => ann.post_call(Server.feeding.record(:back_left, 4, ""))
@@ -378,7 +378,7 @@ test "of a holder's feeding and a report of the earlier food at once, just one i
       })
 
       expect replies.count(reply => reply.status() == 200) == 1
-      expect bo.send(Server.board.status()).corners[0].meal?.amount
+      expect bo.send(Server.board.status()).corners[0].feeding?.amount
         == if replies[0].status() == 200 { 4 } else { 40 }
     })
   })

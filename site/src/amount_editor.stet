@@ -2,10 +2,10 @@
 import editing { Draft }
 import widgets/dialog { Dialog }
 import ../../src/feeding
-import ../../src/history { Feeding }
+import ../../src/history { HistoryRow }
 import ./feeding_form { AmountOptions }
 
-pub view AmountEditor(row: Feeding, on.close) {
+pub view AmountEditor(row: HistoryRow, on.close) {
   var draft = Draft.of(row.amount)
 
   <Dialog aria-label="Correct the amount" on.close={on.close()}>

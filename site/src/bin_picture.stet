@@ -3,7 +3,7 @@ import locale
 import widgets/relative_time { RelativeTime }
 import ../../share/corners { Corner }
 import ../../share/cups
-import ../../src/board { CornerStatus, ShownMeal, Verdict }
+import ../../src/board { CornerStatus, ShownFeeding, Verdict }
 import ../../src/feeding
 import ./drawings { Soil }
 
@@ -42,7 +42,7 @@ view CornerTile(status: CornerStatus, has_invitation: Bool) {
       <CornerTag status={status}/>
     </header>
     <Soil level={status.level}/>
-    <MealFacts last_meal={status.meal}/>
+    <FeedingFacts last_feeding={status.feeding}/>
     if status.lapsed_holder is some(name) { <p class="caution">{lapse_notice(name)}</p> }
     if status.availability is :free | :suggested and not has_invitation {
       <button
@@ -60,16 +60,16 @@ pub fn lapse_notice(holder: Str) -> Text {
   "{holder}'s claim on this corner has lapsed. Look before you bury, in case they fed it."
 }
 
-pub view MealFacts(last_meal: ShownMeal?) {
-  if last_meal is some(meal) {
-    if (meal.sighting?.level else :untouched).has_food() {
-      <p><strong>{cups.describe(meal.amount, meal.scraps)}</strong></p>
+pub view FeedingFacts(last_feeding: ShownFeeding?) {
+  if last_feeding is some(feeding) {
+    if (feeding.sighting?.level else :untouched).has_food() {
+      <p><strong>{cups.describe(feeding.amount, feeding.scraps)}</strong></p>
     }
     <p class="faint">
-      if meal.was_found { "Found by {meal.feeder}, " } else { "Fed by {meal.feeder}, " }
-      <Age since={meal.buried_at} days={meal.age_days}/>
+      if feeding.was_found { "Found by {feeding.feeder}, " } else { "Fed by {feeding.feeder}, " }
+      <Age since={feeding.buried_at} days={feeding.age_days}/>
     </p>
-    if meal.sighting is some(sighting) {
+    if feeding.sighting is some(sighting) {
       <p class="faint">
         if sighting.level is :taken_out {
           "Taken out by {sighting.reporter}, "
@@ -100,6 +100,8 @@ view CornerTag(status: CornerStatus) {
     :held_by_you => <span class="tag go">"Yours"</span>
     :held_by(name) => <span class="tag held">"Claimed by {name}"</span>
     :resting => <span class="tag">"Paused"</span>
-    :closed => <span class="tag closed">{status.meal?.sighting?.level.title else "Has food"}</span>
+    :closed => <span class="tag closed">
+      {status.feeding?.sighting?.level.title else "Has food"}
+    </span>
   }
 }

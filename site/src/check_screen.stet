@@ -5,10 +5,10 @@ import widgets/toasts
 import ../../share/corners { Corner, Food, Level }
 import ../../share/cups
 import ../../share/signs { no_signs, Signs }
-import ../../src/board { CornerStatus, ShownMeal }
+import ../../src/board { CornerStatus, ShownFeeding }
 import ../../src/checking
 import ../../src/lid_check { Finding }
-import ./bin_picture { BinFrame, MealFacts }
+import ./bin_picture { BinFrame, FeedingFacts }
 import ./drawings { Soil }
 import ./layout { Shell }
 import ./trouble { SignChoices }
@@ -53,19 +53,19 @@ view CheckScreen() at "/check" in Shell {
 }
 
 fn needs_answer(status: CornerStatus, seen: Level) -> Bool {
-  seen.has_food() and not status.level.has_food() and status.meal is not none
+  seen.has_food() and not status.level.has_food() and status.feeding is not none
 }
 
 // Food that was reported gone may really have been dug out.
 fn may_take_out(status: CornerStatus) -> Bool {
-  status.meal is not none and status.level is not :taken_out
+  status.feeding is not none and status.level is not :taken_out
 }
 
 fn answers_id(corner: Corner) -> HtmlName { "which-food-{corner.name}" }
 
 view CornerChoices(status: CornerStatus, edit finding: Finding?) {
-  live latest = status.meal?.sighting
-  live meal_number = status.meal?.number else 0
+  live latest = status.feeding?.sighting
+  live feeding_number = status.feeding?.number else 0
   live has_closed = @finding is some(chosen) and chosen.closings != status.closings
   live is_contradicted = @finding is some(chosen)
     and @latest is some(report)
@@ -83,7 +83,7 @@ view CornerChoices(status: CornerStatus, edit finding: Finding?) {
       level,
       closings: status.closings,
       last_report_at: @latest?.seen_at,
-      meal_number: @meal_number,
+      feeding_number: @feeding_number,
       food,
     }
 
@@ -96,13 +96,13 @@ view CornerChoices(status: CornerStatus, edit finding: Finding?) {
 
   <article class="corner" data-corner={status.corner.name}>
     <h2>{status.corner.title}</h2>
-    <MealFacts last_meal={status.meal}/>
+    <FeedingFacts last_feeding={status.feeding}/>
     if status.availability is :held_by(name) {
       <p class="caution">"{name} is about to feed here."</p>
     }
     if @is_out_of_date {
       <p class="caution" role="status">
-        if @finding?.meal_number != @meal_number {
+        if @finding?.feeding_number != @feeding_number {
           "There's new food here since you chose. Look again."
         } else if @has_closed {
           "Someone has reported the earlier food here since you chose. Look again."
@@ -136,7 +136,7 @@ view CornerChoices(status: CornerStatus, edit finding: Finding?) {
     </div>
     if @chosen_level is some(level)
         and needs_answer(status, level)
-        and status.meal is some(earlier) {
+        and status.feeding is some(earlier) {
       <WhichFood
         corner={status.corner}
         earlier={earlier}
@@ -147,7 +147,7 @@ view CornerChoices(status: CornerStatus, edit finding: Finding?) {
   </article>
 }
 
-view WhichFood(corner: Corner, earlier: ShownMeal, chosen: Food?, on.answer: Food) {
+view WhichFood(corner: Corner, earlier: ShownFeeding, chosen: Food?, on.answer: Food) {
   task show_answers { Window.scroll_into_view(answers_id(corner)) }
 
   <div class="which-food" role="group" aria-label="{corner.title}: which food?">

@@ -4,7 +4,7 @@ import locale
 import extra/data_table { DataTable, FilterOption }
 import ../../share/corners { Corner }
 import ../../share/cups
-import ../../src/history { Feeding }
+import ../../src/history { HistoryRow }
 import ./amount_editor { AmountEditor }
 import ./layout { Shell }
 import ./weekly_chart { WeeklyChart }
@@ -22,9 +22,9 @@ view HistoryScreen() at "/history" in Shell {
   </main>
 }
 
-fn id_of(feeding: Feeding) -> Text { "{feeding.corner.name}-{feeding.number}" }
+fn id_of(feeding: HistoryRow) -> Text { "{feeding.corner.name}-{feeding.number}" }
 
-view FeedingsTable(feedings: List<Feeding>) {
+view FeedingsTable(feedings: List<HistoryRow>) {
   var editing_id: Text? = none
   live edited = feedings.first_where(feeding => @editing_id == id_of(feeding))
   live corner_options = Corner.all.map(it => FilterOption { value: it.name, label: it.title })
@@ -64,7 +64,7 @@ view FeedingsTable(feedings: List<Feeding>) {
   if @edited is some(row) { <AmountEditor row={row} on.close={@editing_id = none}/> }
 }
 
-view Outcome(feeding: Feeding) {
+view Outcome(feeding: HistoryRow) {
   match feeding.days_taken {
     some(days) if feeding.level == :taken_out => <span class="badge danger">
       if days == 0 {

@@ -42,23 +42,23 @@ fn days_ago(days: Int) -> Text {
 }
 
 view WatchedCard(watched: WatchedCorner) {
-  live meal = watched.meal
+  live feeding = watched.feeding
   live progress = watched.watch
 
   <article class="card watched">
-    <Soil level={@meal.sighting?.level else :untouched}/>
+    <Soil level={@feeding.sighting?.level else :untouched}/>
     <div class="row">
       <h2>{watched.corner.title}</h2>
       if @progress.is_lingering { <span class="badge danger">"Lingering"</span> }
       if @progress.is_unchecked { <span class="badge warning">"Unchecked"</span> }
     </div>
     <p>
-      {cups.describe(@meal.amount, @meal.scraps)}
-      if @meal.was_found { ", found" } else { ", buried" }
-      " by {@meal.feeder} {days_ago(@progress.age_days)}."
+      {cups.describe(@feeding.amount, @feeding.scraps)}
+      if @feeding.was_found { ", found" } else { ", buried" }
+      " by {@feeding.feeder} {days_ago(@progress.age_days)}."
     </p>
     <p class="muted">
-      if @meal.sighting is some(last) {
+      if @feeding.sighting is some(last) {
         "{last.reporter} saw it {last.level.label} {days_ago(@progress.unseen_days)}."
       } else {
         "Nobody has looked at it since."
