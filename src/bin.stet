@@ -61,12 +61,12 @@ pub fn Feeding.ended_at(self) -> Moment? {
 }
 
 // Someone's claim on a corner. It's kept once it has lapsed, so that they can be reminded of it.
-pub data Hold { holder_id: Text, until: Moment }
+pub data Claim { holder_id: Text, until: Moment }
 
 // The bedding in one corner, with the last feeding that was buried there.
 pub data Patch {
   feeding: Feeding? = none,
-  hold: Hold? = none,
+  claim: Claim? = none,
 
   // How many times it has closed. A report says which time it's about, so that an old one can't
   // reopen a corner that has new food in it.
@@ -74,10 +74,13 @@ pub data Patch {
 
   // The claims that ended because this feeding was still here, so that their holders can be warned.
   // Each is kept until the next feeding, or its holder's next claim.
-  overruled: List<Hold> = [],
+  overruled: List<Claim> = [],
 }
 
-pub Patch is store.Row { feeding as "meal" }
+pub Patch is store.Row {
+  feeding as "meal"
+  claim as "hold"
+}
 
 pub fn Patch.feeding_number(self) -> Int { @feeding?.number else 0 }
 
@@ -88,16 +91,16 @@ pub fn Patch.is_open(self) -> Bool {
   if @feeding is some(feeding) { not feeding.level().has_food() } else { true }
 }
 
-pub fn Patch.is_held(self, now: Moment) -> Bool { @hold is some(hold) and now < hold.until }
+pub fn Patch.is_held(self, now: Moment) -> Bool { @claim is some(held) and now < held.until }
 
 pub fn Patch.is_held_by_another(self, person_id: Str, now: Moment) -> Bool {
-  claim result != (@hold is not some(hold) or hold.until <= now or hold.holder_id == person_id)
+  claim result != (@claim is not some(held) or held.until <= now or held.holder_id == person_id)
 
-  @hold is some(hold) and now < hold.until and hold.holder_id != person_id
+  @claim is some(held) and now < held.until and held.holder_id != person_id
 }
 
 pub fn Patch.is_free(self, now: Moment) -> Bool {
-  claim result == (@is_open() and (@hold is not some(hold) or hold.until <= now))
+  claim result == (@is_open() and (@claim is not some(held) or held.until <= now))
 
   @is_open() and not @is_held(now)
 }
@@ -170,14 +173,14 @@ pub fn Bin.next_corner(self, now: Moment) -> Corner? {
 
 // The corner that this person last claimed, even if their claim has lapsed.
 pub fn Bin.corner_claimed_by(self, person_id: Str) -> Corner? {
-  Corner.all.first_where(corner => @patch(corner).hold?.holder_id == person_id)
+  Corner.all.first_where(corner => @patch(corner).claim?.holder_id == person_id)
 }
 
 // The corner where this person's claim would still be running, but for the food that's there.
 pub fn Bin.corner_lost_by(self, person_id: Str, now: Moment) -> Corner? {
   Corner.all.first_where(corner => {
     not @patch(corner).is_open()
-      and @patch(corner).overruled.any(hold => hold.holder_id == person_id and now < hold.until)
+      and @patch(corner).overruled.any(held => held.holder_id == person_id and now < held.until)
   })
 }
 
@@ -187,9 +190,9 @@ fn Bin.check_usable(self, corner: Corner, person_id: Str, now: Moment) {
   claim succeeds
     == (@pause is none
       and @patch(corner).is_open()
-      and (@patch(corner).hold is not some(hold)
-        or hold.until <= now
-        or hold.holder_id == person_id))
+      and (@patch(corner).claim is not some(held)
+        or held.until <= now
+        or held.holder_id == person_id))
 
   if @pause is not none {
     fail calls.invalid(
@@ -206,21 +209,21 @@ fn Bin.check_usable(self, corner: Corner, person_id: Str, now: Moment) {
   }
 }
 
-pub fn Bin.hold(edit self, corner: Corner, person_id: Str, now: Moment) {
-  claim if succeeds { @patch(corner).hold?.holder_id == person_id }
+pub fn Bin.claim_corner(edit self, corner: Corner, person_id: Str, now: Moment) {
+  claim if succeeds { @patch(corner).claim?.holder_id == person_id }
 
   @check_usable(corner, person_id, now)
   for any_corner in Corner.all {
     @release(any_corner, person_id)
-    @patches[Int(any_corner)].overruled.retain(hold => hold.holder_id != person_id)
+    @patches[Int(any_corner)].overruled.retain(held => held.holder_id != person_id)
   }
 
-  @patches[Int(corner)].hold = Hold { holder_id: person_id, until: now + 1m * claim_minutes }
+  @patches[Int(corner)].claim = Claim { holder_id: person_id, until: now + 1m * claim_minutes }
 }
 
 pub fn Bin.release(edit self, corner: Corner, person_id: Str) {
   edit patch = @patches[Int(corner)]
-  if patch.hold?.holder_id == person_id { patch.hold = none }
+  if patch.claim?.holder_id == person_id { patch.claim = none }
 }
 
 // A claim isn't needed, since it may have lapsed while the person was at the bin.
@@ -262,5 +265,5 @@ pub fn Bin.feed(
 pub fn Bin.call_pause(edit self, keeper_id: Str, now: Moment, reason: Reason) {
   if @pause is not none { fail calls.invalid("Feeding is already paused.") }
   @pause = Pause { keeper_id, since: now, reason }
-  for corner in Corner.all { @patches[Int(corner)].hold = none }
+  for corner in Corner.all { @patches[Int(corner)].claim = none }
 }

@@ -29,20 +29,20 @@ test "no corner is next while they all have food" {
 
 test "a claimed corner is passed over until the claim lapses" {
   var bin = Bin {}
-  bin.hold(:back_left, "ann", day(0))
+  bin.claim_corner(:back_left, "ann", day(0))
   expect bin.next_corner(day(0) + 30m - 1ms) == :back_right
-  expect bin.hold(:back_left, "bo", day(0) + 30m - 1ms) fails _
+  expect bin.claim_corner(:back_left, "bo", day(0) + 30m - 1ms) fails _
   expect bin.next_corner(day(0) + 30m) == :back_left
-  bin.hold(:back_left, "bo", day(0) + 30m)
+  bin.claim_corner(:back_left, "bo", day(0) + 30m)
   expect bin.corner_claimed_by("ann") is none
 }
 
 test "claiming another corner lets go of the first, unless it's refused" {
   var bin = Bin { patches: [Patch {}, Patch {}, Patch {}, fed_on(1, :untouched)] }
-  bin.hold(:back_left, "ann", day(3))
-  expect bin.hold(:front_left, "ann", day(3)) fails _
+  bin.claim_corner(:back_left, "ann", day(3))
+  expect bin.claim_corner(:front_left, "ann", day(3)) fails _
   expect bin.corner_claimed_by("ann") == :back_left
-  bin.hold(:front_right, "ann", day(3))
+  bin.claim_corner(:front_right, "ann", day(3))
   expect bin.corner_claimed_by("ann") == :front_right and bin.next_corner(day(3)) == :back_left
 }
 
@@ -51,7 +51,7 @@ test "a corner that has been fed stays closed, however much time passes" (later:
   bin.feed(:back_left, "ann", day(0), 4, "")
   expect bin.next_corner(later) == :back_right
   expect bin.feed(:back_left, each("ann", "bo"), later, 4, "") fails _
-  expect bin.hold(:back_left, each("ann", "bo"), later) fails _
+  expect bin.claim_corner(:back_left, each("ann", "bo"), later) fails _
 }
 
 test "a feeding can be dated from the moment that its corner reopened, and no earlier" {

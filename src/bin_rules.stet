@@ -16,11 +16,11 @@ fn Change.in_every_corner(self, rule: fn(Patch, Patch) -> Bool) -> Bool {
 // kept so that its holder is warned.
 pub fn Change.respects_claims(self) -> Bool {
   @after.pause is not none or @in_every_corner((before, after) => {
-    hold = before.hold else return true
-    is_left_alone = after.hold == hold and (after.is_open() or not before.is_open())
+    held = before.claim else return true
+    is_left_alone = after.claim == held and (after.is_open() or not before.is_open())
     is_overruled =
-      has_earlier_food_back(before, after) and after.hold is none and after.overruled.has(hold)
-    hold.holder_id == @user_id or hold.until <= @now or is_left_alone or is_overruled
+      has_earlier_food_back(before, after) and after.claim is none and after.overruled.has(held)
+    held.holder_id == @user_id or held.until <= @now or is_left_alone or is_overruled
   })
 }
 
@@ -30,9 +30,9 @@ fn has_earlier_food_back(before: Patch, after: Patch) -> Bool {
 
 pub fn Change.claims_fairly(self) -> Bool {
   @in_every_corner((before, after) => {
-    hold = after.hold else return true
-    is_brief = hold.until <= @now + 1m * claim_minutes
-    before.hold == hold or (hold.holder_id == @user_id and is_brief and after.is_open())
+    held = after.claim else return true
+    is_brief = held.until <= @now + 1m * claim_minutes
+    before.claim == held or (held.holder_id == @user_id and is_brief and after.is_open())
   })
 }
 
@@ -41,12 +41,12 @@ pub fn Change.ends_spent_claims(self) -> Bool {
   has_paused = @before.pause is none and @after.pause is not none
   Corner.all.all(corner => {
     (before, after) = (@before.patch(corner), @after.patch(corner))
-    hold = after.hold else return true
+    held = after.claim else return true
     has_closed = before.is_open() and not after.is_open()
     has_moved = Corner.all.any(other => {
       other != corner
-        and @after.patch(other).hold != @before.patch(other).hold
-        and @after.patch(other).hold?.holder_id == hold.holder_id
+        and @after.patch(other).claim != @before.patch(other).claim
+        and @after.patch(other).claim?.holder_id == held.holder_id
     })
 
     not (has_paused or has_closed or has_moved)
@@ -110,7 +110,7 @@ pub fn Change.obeys_pause(self) -> Bool {
   if @before.pause is none and @after.pause is none { return true }
   @in_every_corner((before, after) => {
     is_unfed = after.feeding?.number == before.feeding?.number or after.feeding?.was_found == true
-    is_unfed and (after.hold is none or after.hold == before.hold)
+    is_unfed and (after.claim is none or after.claim == before.claim)
   })
 }
 

@@ -138,8 +138,8 @@ fn verdict(db: State, viewer: Housemate, now: Moment) -> Verdict {
 
   bin = db.bin_for(viewer)
   if bin.pause is some(pause) { return :paused(shown_pause(db, pause)) }
-  if bin.corner_claimed_by(viewer.id) is some(corner) and bin.patch(corner).hold is some(hold) {
-    return :yours(OwnClaim { corner, until: hold.until, has_lapsed: hold.until <= now })
+  if bin.corner_claimed_by(viewer.id) is some(corner) and bin.patch(corner).claim is some(held) {
+    return :yours(OwnClaim { corner, until: held.until, has_lapsed: held.until <= now })
   }
 
   if bin.next_corner(now) is some(corner) { return :feed(corner) }
@@ -151,20 +151,20 @@ fn availability(db: State, viewer: Housemate, corner: Corner, now: Moment) -> Av
   patch = bin.patch(corner)
   if not patch.is_open() { return :closed }
   if bin.pause is not none { return :resting }
-  if patch.is_held(now) and patch.hold is some(hold) {
-    if hold.holder_id == viewer.id { return :held_by_you }
-    return :held_by(account.name_of(db, hold.holder_id))
+  if patch.is_held(now) and patch.claim is some(held) {
+    if held.holder_id == viewer.id { return :held_by_you }
+    return :held_by(account.name_of(db, held.holder_id))
   }
 
   // Someone who holds a corner is only pointed to that one.
-  holds_one = bin.patches.any(own => own.is_held(now) and own.hold?.holder_id == viewer.id)
+  holds_one = bin.patches.any(own => own.is_held(now) and own.claim?.holder_id == viewer.id)
   if bin.next_corner(now) == corner and not holds_one { :suggested } else { :free }
 }
 
 fn lapsed_holder(db: State, viewer: Housemate, corner: Corner, now: Moment) -> Text? {
-  hold = try db.bin_for(viewer).patch(corner).hold
-  if now < hold.until or hold.holder_id == viewer.id { return none }
-  account.name_of(db, hold.holder_id)
+  held = try db.bin_for(viewer).patch(corner).claim
+  if now < held.until or held.holder_id == viewer.id { return none }
+  account.name_of(db, held.holder_id)
 }
 
 pub fn shown_feeding(db: State, feeding: Feeding, now: Moment) -> ShownFeeding {

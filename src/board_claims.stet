@@ -2,13 +2,13 @@
 import ../share/corners { Corner }
 import ../share/signs { Sign }
 import ./account
-import ./bin { Bin, Hold, Patch }
+import ./bin { Bin, Claim, Patch }
 import ./board { Availability, ShownTrouble, Verdict }
 import ./state { State }
 
 // Just one case fits any bin, so the board can neither invite nor turn away someone wrongly.
 pub spec fn is_true_verdict(verdict: Verdict, bin: Bin, viewer_id: Str, now: Moment) -> Bool {
-  has_claimed = any corner: Corner { bin.patch(corner).hold?.holder_id == viewer_id }
+  has_claimed = any corner: Corner { bin.patch(corner).claim?.holder_id == viewer_id }
   needs_corner = bin.pause is none and not has_claimed
   is_any_open = any corner: Corner { bin.patch(corner).is_open() }
   is_any_free = any corner: Corner { bin.patch(corner).is_free(now) }
@@ -16,7 +16,7 @@ pub spec fn is_true_verdict(verdict: Verdict, bin: Bin, viewer_id: Str, now: Mom
     :paused(shown) => bin.pause?.reason == shown.reason and bin.pause?.since == shown.since
     :yours(own) => {
       bin.pause is none
-        and bin.patch(own.corner).hold == Hold { holder_id: viewer_id, until: own.until }
+        and bin.patch(own.corner).claim == Claim { holder_id: viewer_id, until: own.until }
         and own.has_lapsed == (own.until <= now)
     }
     :feed(corner) => needs_corner and bin.next_corner(now) == corner
@@ -58,9 +58,9 @@ pub spec fn is_true_notice(
   viewer_id: Str,
   now: Moment,
 ) -> Bool {
-  match db.saved_bin().patch(corner).hold {
-    some(hold) if hold.until <= now and hold.holder_id != viewer_id =>
-      name == account.name_of(db, hold.holder_id)
+  match db.saved_bin().patch(corner).claim {
+    some(held) if held.until <= now and held.holder_id != viewer_id =>
+      name == account.name_of(db, held.holder_id)
     else => name is none
   }
 }
@@ -75,7 +75,7 @@ pub spec fn is_true_warning(named: Corner?, bin: Bin, viewer_id: Str, now: Momen
 
 spec fn has_lost(patch: Patch, viewer_id: Str, now: Moment) -> Bool {
   not patch.is_open()
-    and (any hold in patch.overruled { hold.holder_id == viewer_id and now < hold.until })
+    and (any held in patch.overruled { held.holder_id == viewer_id and now < held.until })
 }
 
 // Each open sign is listed once, with its latest report, and no other is.
@@ -93,5 +93,5 @@ pub spec fn are_true_troubles(listed: [ShownTrouble], db: State) -> Bool {
 }
 
 spec fn holder_of(bin: Bin, corner: Corner, now: Moment) -> Text? {
-  if bin.patch(corner).hold is some(hold) and now < hold.until { hold.holder_id } else { none }
+  if bin.patch(corner).claim is some(held) and now < held.until { held.holder_id } else { none }
 }

@@ -115,11 +115,11 @@ export mutation report(edit db: State, edit tx: Tx, findings: Findings, signs: S
   claim every corner: Corner {
     (before, after) = (was.patch(corner), db.saved_bin().patch(corner))
     has_closed = before.is_open() and not after.is_open()
-    after.hold == (if has_closed { none } else { before.hold })
+    after.claim == (if has_closed { none } else { before.claim })
       and (if after.feeding?.number != before.feeding?.number {
         after.overruled.is_empty()
-      } else if has_closed and before.hold is some(hold) {
-        after.overruled == before.overruled + [hold]
+      } else if has_closed and before.claim is some(held) {
+        after.overruled == before.overruled + [held]
       } else {
         after.overruled == before.overruled
       })

@@ -4,7 +4,7 @@ import server/backend { Tx }
 import ../share/burial { DaysAgo, just_now }
 import ../share/corners { Corner }
 import ../share/cups { Amount }
-import ./bin { Bin, Hold, Feeding, Scraps }
+import ./bin { Bin, Claim, Feeding, Scraps }
 import ./roles { Role }
 import ./state { Event, State }
 
@@ -28,8 +28,8 @@ spec fn changes_only(corner: Corner, before: Bin, after: Bin) -> Bool {
 spec fn keeps_others_claims(user_id: Str, before: Bin, after: Bin, but: Corner?) -> Bool {
   every corner: Corner {
     corner == but
-      or before.patch(corner).hold?.holder_id == user_id
-      or after.patch(corner).hold == before.patch(corner).hold
+      or before.patch(corner).claim?.holder_id == user_id
+      or after.patch(corner).claim == before.patch(corner).claim
   }
 }
 
@@ -37,20 +37,20 @@ export mutation claim_corner(edit db: State, edit tx: Tx, corner: Corner) {
   claim keeps_others_claims(old tx.user_id, (old db).saved_bin(), db.saved_bin(), corner)
   claim succeeds == may_use(old db, old tx, corner)
   claim if succeeds {
-    db.saved_bin().patch(corner).hold == Hold { holder_id: tx.user_id, until: tx.now + 30m }
+    db.saved_bin().patch(corner).claim == Claim { holder_id: tx.user_id, until: tx.now + 30m }
   }
 
   // It ends its caller's warning about an earlier claim, and nobody else's.
   claim if succeeds {
     every other: Corner {
       db.saved_bin().patch(other).overruled
-        == (old db).saved_bin().patch(other).overruled.filter(hold => hold.holder_id != tx.user_id)
+        == (old db).saved_bin().patch(other).overruled.filter(held => held.holder_id != tx.user_id)
     }
   }
 
   actor = state.acting_housemate(tx)
   var bin = copy db.bin_for(actor)
-  bin.hold(corner, actor.id, tx.now)
+  bin.claim_corner(corner, actor.id, tx.now)
   db.save_bin(actor, edit tx, bin)
 }
 
@@ -59,7 +59,7 @@ export mutation release_corner(edit db: State, edit tx: Tx, corner: Corner) {
   claim changes_only(corner, (old db).saved_bin(), db.saved_bin())
   claim keeps_others_claims(old tx.user_id, (old db).saved_bin(), db.saved_bin(), none)
   claim succeeds == (old tx.role >= Role.housemate.rank())
-  claim if succeeds { db.saved_bin().patch(corner).hold?.holder_id != tx.user_id }
+  claim if succeeds { db.saved_bin().patch(corner).claim?.holder_id != tx.user_id }
 
   actor = state.acting_housemate(tx)
   var bin = copy db.bin_for(actor)

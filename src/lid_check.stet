@@ -118,7 +118,7 @@ fn report(edit patch: Patch, corner: Corner, finding: Finding, reporter_id: Str,
   } else if finding.level is not :gone {
     feeding = feeding_behind(patch, corner, finding.food, sighting)
     if feeding.number == patch.feeding_number() {
-      if patch.hold is some(hold) { patch.overruled.push(hold) }
+      if patch.claim is some(held) { patch.overruled.push(held) }
     } else if patch.is_held_by_another(reporter_id, now) {
       // New food is probably the holder's, and about to be recorded.
       fail calls.invalid("Someone is feeding the {corner.label} corner, so leave that one out.")
@@ -126,7 +126,7 @@ fn report(edit patch: Patch, corner: Corner, finding: Finding, reporter_id: Str,
       patch.overruled.clear()
     }
 
-    patch = Patch { ..patch, feeding, hold: none, closings: patch.closings + 1 }
+    patch = Patch { ..patch, feeding, claim: none, closings: patch.closings + 1 }
   }
 }
 

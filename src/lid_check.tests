@@ -76,7 +76,7 @@ test "a late gone doesn't undo a correction" {
 
 test "only its holder can report food in a claimed corner that was never fed, which ends their claim" {
   var bin = Bin {}
-  bin.hold(:back_left, "ann", day(0))
+  bin.claim_corner(:back_left, "ann", day(0))
   food: Food? = each(none, some(Food.earlier), some(Food.new))
   findings: Findings = [Finding { level: :untouched, closings: 0, food }, none, none, none]
   expect apply(edit bin, findings, no_signs, "bo", day(0)) fails e

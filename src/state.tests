@@ -1,7 +1,7 @@
 // These tests break each rule in `State.rules` on purpose. The mutations never do, so nothing else
 // would notice if a rule were weakened or removed.
 import ../share/corners { Food, Level }
-import ./bin { Hold, Feeding, Patch, Pause, Sighting, SignReport, Trouble }
+import ./bin { Claim, Feeding, Patch, Pause, Sighting, SignReport, Trouble }
 import ./helpers { day, fed_on }
 
 // The corners of `sample_state`.
@@ -18,7 +18,7 @@ fn reported_by(reporter_id: Str, reports: Int, reported_at: Moment = today()) ->
 
 // It has a bad smell, and no other sign of trouble.
 fn sample_state() -> State {
-  held = Patch { hold: Hold { holder_id: "ann", until: today() + 5m } }
+  held = Patch { claim: Claim { holder_id: "ann", until: today() + 5m } }
   var sample = State {
     bin: Bin { patches: [fed_on(1, :partly_eaten), fed_on(2, :gone), held, Patch {}] },
   }
@@ -68,8 +68,8 @@ fn broken_rule(
   tx.broken_rule.map(rule => "{rule.text()}") else ""
 }
 
-fn force_hold(edit db: State, position: Int, holder_id: Str, length: Duration = 30m) {
-  db.bin.patches[position].hold = Hold { holder_id, until: today() + length }
+fn force_claim(edit db: State, position: Int, holder_id: Str, length: Duration = 30m) {
+  db.bin.patches[position].claim = Claim { holder_id, until: today() + length }
 }
 
 fn force_feeding(edit db: State, position: Int, feeder_id: Str, buried_at: Moment = today()) {
@@ -99,31 +99,31 @@ test "only a keeper can set someone else's name" {
 }
 
 test "only a housemate changes the bin" {
-  expect broken_rule("bo", db => force_hold(edit db, never_fed, "bo")) == ""
-  expect broken_rule("bo", :waiting, db => force_hold(edit db, never_fed, "bo"))
+  expect broken_rule("bo", db => force_claim(edit db, never_fed, "bo")) == ""
+  expect broken_rule("bo", :waiting, db => force_claim(edit db, never_fed, "bo"))
     .contains("only a housemate")
 }
 
 test "nobody takes a corner that's claimed" {
   (role, rule) = (each(Role.housemate, Role.keeper), "nobody takes a corner")
-  expect broken_rule("bo", role, db => force_hold(edit db, held_by_ann, "bo")).contains(rule)
-  expect broken_rule("bo", role, db => db.bin.patches[held_by_ann].hold = none).contains(rule)
+  expect broken_rule("bo", role, db => force_claim(edit db, held_by_ann, "bo")).contains(rule)
+  expect broken_rule("bo", role, db => db.bin.patches[held_by_ann].claim = none).contains(rule)
   expect broken_rule("bo", role, db => force_feeding(edit db, held_by_ann, "bo")).contains(rule)
-  expect broken_rule("ann", db => db.bin.patches[held_by_ann].hold = none) == ""
+  expect broken_rule("ann", db => db.bin.patches[held_by_ann].claim = none) == ""
 }
 
 // Ann holds the finished corner, and Bo reports food there.
 fn broken_by_food_in_claim(food: Food, is_holder_warned: Bool) -> Text {
   var before = sample_state()
-  before.bin.patches[held_by_ann].hold = none
-  force_hold(edit before, finished, "ann")
+  before.bin.patches[held_by_ann].claim = none
+  force_claim(edit before, finished, "ann")
   sighting = Sighting { level: :untouched, reporter_id: "bo", seen_at: today() }
   feeding = Feeding { ..replaced().feeding, sighting, number: if food is :earlier { 1 } else { 2 } }
   told = Event.looked([none, Look { level: :untouched, food }, none, none])
   broken_rule("bo", before: before, told: told, db => {
     db.bin.patches[finished] = Patch { feeding, closings: 1 }
-    if is_holder_warned and before.bin.patches[finished].hold is some(hold) {
-      db.bin.patches[finished].overruled.push(hold)
+    if is_holder_warned and before.bin.patches[finished].claim is some(held) {
+      db.bin.patches[finished].overruled.push(held)
     }
   })
 }
@@ -137,10 +137,10 @@ test "the earlier food can end someone else's claim if they're warned, but new f
 
 test "a claim is one's own, brief, and on an open corner" {
   rule = "a claim is one's own"
-  expect broken_rule("bo", db => force_hold(edit db, finished, "bo")) == ""
-  expect broken_rule("bo", db => force_hold(edit db, finished, "cy")).contains(rule)
-  expect broken_rule("bo", db => force_hold(edit db, finished, "bo", 31m)).contains(rule)
-  expect broken_rule("bo", db => force_hold(edit db, has_food, "bo")).contains(rule)
+  expect broken_rule("bo", db => force_claim(edit db, finished, "bo")) == ""
+  expect broken_rule("bo", db => force_claim(edit db, finished, "cy")).contains(rule)
+  expect broken_rule("bo", db => force_claim(edit db, finished, "bo", 31m)).contains(rule)
+  expect broken_rule("bo", db => force_claim(edit db, has_food, "bo")).contains(rule)
 }
 
 test "only an open corner is fed" {
@@ -242,17 +242,17 @@ test "a corner counts its closings" {
 
 fn force_pause(edit db: State) {
   db.bin.pause = flies()
-  db.bin.patches[held_by_ann].hold = none
+  db.bin.patches[held_by_ann].claim = none
 }
 
 test "a claim ends with a pause, with food in its corner, or with its holder's next claim" {
   rule = "a claim ends with"
   expect broken_rule("kim", :keeper, db => db.bin.pause = flies()).contains(rule)
   expect broken_rule("ann", db => force_feeding(edit db, held_by_ann, "ann")).contains(rule)
-  expect broken_rule("ann", db => force_hold(edit db, never_fed, "ann")).contains(rule)
+  expect broken_rule("ann", db => force_claim(edit db, never_fed, "ann")).contains(rule)
   expect broken_rule("ann", db => {
-    db.bin.patches[held_by_ann].hold = none
-    force_hold(edit db, never_fed, "ann")
+    db.bin.patches[held_by_ann].claim = none
+    force_claim(edit db, never_fed, "ann")
   }) == ""
 }
 
@@ -267,7 +267,7 @@ test "only a keeper calls or lifts a pause" {
 test "nobody feeds or claims during a pause" {
   (role, rule) = (each(Role.housemate, Role.keeper), "nobody feeds or claims during a pause")
   expect broken_rule("bo", role, paused(), db => force_feeding(edit db, never_fed, "bo")) == rule
-  expect broken_rule("bo", role, paused(), db => force_hold(edit db, never_fed, "bo")) == rule
+  expect broken_rule("bo", role, paused(), db => force_claim(edit db, never_fed, "bo")) == rule
   expect broken_rule(
     "bo",
     role,
