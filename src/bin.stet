@@ -72,8 +72,8 @@ pub data Patch {
   // reopen a corner that has new food in it.
   closings: Int = 0,
 
-  // The claims that ended because this feeding was still here, so that their holders can be warned.
-  // Each is kept until the next feeding, or its holder's next claim.
+  // A claim is overruled when a lid check finds that the earlier food is still here. It's kept, so
+  // that the board can tell its holder, until the next feeding or their next claim.
   overruled: List<Claim> = [],
 }
 
@@ -176,8 +176,8 @@ pub fn Bin.corner_claimed_by(self, person_id: Str) -> Corner? {
   Corner.all.first_where(corner => @patch(corner).claim?.holder_id == person_id)
 }
 
-// The corner where this person's claim would still be running, but for the food that's there.
-pub fn Bin.corner_lost_by(self, person_id: Str, now: Moment) -> Corner? {
+// Where this person's claim was overruled, while that food is there and the claim had time to run.
+pub fn Bin.overruled_corner(self, person_id: Str, now: Moment) -> Corner? {
   Corner.all.first_where(corner => {
     not @patch(corner).is_open()
       and @patch(corner).overruled.any(held => held.holder_id == person_id and now < held.until)

@@ -12,8 +12,7 @@ fn Change.in_every_corner(self, rule: fn(Patch, Patch) -> Bool) -> Bool {
   rule(was[0], now[0]) and rule(was[1], now[1]) and rule(was[2], now[2]) and rule(was[3], now[3])
 }
 
-// A pause ends everyone's claims. A corner's earlier food coming back ends the one on it, which is
-// kept so that its holder is warned.
+// A pause ends everyone's claims. A corner's earlier food coming back overrules the one on it.
 pub fn Change.respects_claims(self) -> Bool {
   @after.pause is not none or @in_every_corner((before, after) => {
     held = before.claim else return true

@@ -8,7 +8,7 @@ import ./account
 import ./appetite { Appetite }
 import ./bin { Bin, Feeding, Pause, SignReport }
 import ./board_claims {
-  are_true_troubles, is_true_notice, is_true_tag, is_true_verdict, is_true_warning,
+  are_true_troubles, is_true_notice, is_true_tag, is_true_verdict, is_true_overruling,
 }
 import ./roles { Role }
 import ./state { Housemate, State }
@@ -53,19 +53,21 @@ pub data ShownTrouble { key sign: Sign, reporter: Text, reported_at: Moment, rep
 
 pub data Board {
   verdict: Verdict,
-  lost_corner: Corner?,  // where the earlier food has ended the viewer's claim
+  overruled_corner: Corner?,  // where the viewer's claim has been overruled
   corners: List<CornerStatus>,
   appetite: Appetite,
   troubles: List<ShownTrouble>,
   is_keeper: Bool,
 }
 
+pub Board is Json { overruled_corner as "lost_corner" }
+
 export query status(user: User, db: State, now: Now) -> Board {
   claim succeeds == (user.role >= Role.housemate.rank())
 
   spec saved = db.saved_bin()
   claim if succeeds { is_true_verdict(result.verdict, saved, user.id, now) }
-  claim if succeeds { is_true_warning(result.lost_corner, saved, user.id, now) }
+  claim if succeeds { is_true_overruling(result.overruled_corner, saved, user.id, now) }
   claim if succeeds { are_true_troubles(result.troubles, db) }
 
   claim if succeeds {
@@ -102,7 +104,7 @@ export query status(user: User, db: State, now: Now) -> Board {
   bin = db.bin_for(viewer)
   Board {
     verdict: verdict(db, viewer, now),
-    lost_corner: bin.corner_lost_by(viewer.id, now),
+    overruled_corner: bin.overruled_corner(viewer.id, now),
     corners: Corner.all.map(corner => CornerStatus {
       corner,
       availability: availability(db, viewer, corner, now),

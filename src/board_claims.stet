@@ -65,15 +65,15 @@ pub spec fn is_true_notice(
   }
 }
 
-// The same for the warning that the earlier food has ended the viewer's claim.
-pub spec fn is_true_warning(named: Corner?, bin: Bin, viewer_id: Str, now: Moment) -> Bool {
+// The same for the corner where the viewer is told that their claim was overruled.
+pub spec fn is_true_overruling(named: Corner?, bin: Bin, viewer_id: Str, now: Moment) -> Bool {
   match named {
-    some(corner) => has_lost(bin.patch(corner), viewer_id, now)
-    none => every corner: Corner { not has_lost(bin.patch(corner), viewer_id, now) }
+    some(corner) => is_overruled(bin.patch(corner), viewer_id, now)
+    none => every corner: Corner { not is_overruled(bin.patch(corner), viewer_id, now) }
   }
 }
 
-spec fn has_lost(patch: Patch, viewer_id: Str, now: Moment) -> Bool {
+spec fn is_overruled(patch: Patch, viewer_id: Str, now: Moment) -> Bool {
   not patch.is_open()
     and (any held in patch.overruled { held.holder_id == viewer_id and now < held.until })
 }

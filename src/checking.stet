@@ -110,8 +110,8 @@ export mutation report(edit db: State, edit tx: Tx, findings: Findings, signs: S
     }
   }
 
-  // A corner that closes loses its claim. If that's for the earlier food, the claim is kept for a
-  // warning, and those last until there's new food.
+  // A corner that closes loses its claim. If that's for the earlier food, it's kept as
+  // overruled, and those last until there's new food.
   claim every corner: Corner {
     (before, after) = (was.patch(corner), db.saved_bin().patch(corner))
     has_closed = before.is_open() and not after.is_open()

@@ -40,7 +40,7 @@ export mutation claim_corner(edit db: State, edit tx: Tx, corner: Corner) {
     db.saved_bin().patch(corner).claim == Claim { holder_id: tx.user_id, until: tx.now + 30m }
   }
 
-  // It ends its caller's warning about an earlier claim, and nobody else's.
+  // It drops its caller's overruled claims, and nobody else's.
   claim if succeeds {
     every other: Corner {
       db.saved_bin().patch(other).overruled

@@ -113,7 +113,7 @@ test "nobody takes a corner that's claimed" {
 }
 
 // Ann holds the finished corner, and Bo reports food there.
-fn broken_by_food_in_claim(food: Food, is_holder_warned: Bool) -> Text {
+fn broken_by_food_in_claim(food: Food, is_kept: Bool) -> Text {
   var before = sample_state()
   before.bin.patches[held_by_ann].claim = none
   force_claim(edit before, finished, "ann")
@@ -122,13 +122,13 @@ fn broken_by_food_in_claim(food: Food, is_holder_warned: Bool) -> Text {
   told = Event.looked([none, Look { level: :untouched, food }, none, none])
   broken_rule("bo", before: before, told: told, db => {
     db.bin.patches[finished] = Patch { feeding, closings: 1 }
-    if is_holder_warned and before.bin.patches[finished].claim is some(held) {
+    if is_kept and before.bin.patches[finished].claim is some(held) {
       db.bin.patches[finished].overruled.push(held)
     }
   })
 }
 
-test "the earlier food can end someone else's claim if they're warned, but new food can't" {
+test "the earlier food can overrule someone else's claim if it's kept, but new food can't" {
   rule = "nobody takes a corner"
   expect broken_by_food_in_claim(:earlier, true) == ""
   expect broken_by_food_in_claim(:earlier, false).contains(rule)

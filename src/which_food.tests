@@ -224,15 +224,16 @@ fn claimed_after_gone(half_cups: Int = 40, delay: Duration = 24h) -> TestClient 
   ann
 }
 
-const lost_back_left = "The earlier food is still in the back left corner, so your claim has ended. Don't bury anything there."
+const overruled_in_back_left = "The earlier food is still in the back left corner, so your claim has ended. Don't bury anything there."
 
-fn warnings(tab: BrowserTab) -> List<Text> { tab.texts(css(".lost-claim")) }
+fn overruled_alerts(tab: BrowserTab) -> List<Text> { tab.texts(css(".overruled")) }
 
-fn is_warned(person: TestClient) -> Bool {
-  person.send(Server.board.status()).lost_corner == :back_left
+fn is_overruled(person: TestClient) -> Bool {
+  person.send(Server.board.status()).overruled_corner == :back_left
 }
 
-test "the earlier food can be reported in a claimed corner, which ends the claim" with test_tabs {
+test "the earlier food can be reported in a claimed corner, which overrules the claim"
+    with test_tabs {
   play(() => {
     (ann, bo) = (claimed_after_gone(), moved_in("Bo"))
     (holder, tab) = (ann.open_tab("/"), bo.open_tab("/check"))
@@ -254,24 +255,25 @@ test "the earlier food can be reported in a claimed corner, which ends the claim
   })
 }
 
-test "only its holder is told why the claim ended, for the rest of its 30 minutes" with test_tabs {
+test "only its holder is told of an overruled claim, for the rest of its 30 minutes"
+    with test_tabs {
   play(() => {
     (ann, bo) = (claimed_after_gone(), moved_in("Bo"))
     tab = ann.open_tab("/")
     wait(10m)
     sees(bo, :back_left, :untouched, :earlier)
-    expect becomes_true(5s, () => warnings(tab) == [lost_back_left])
-    for other in [bo, signed_in("keeper")] { expect warnings(other.open_tab("/")) == [] }
+    expect becomes_true(5s, () => overruled_alerts(tab) == [overruled_in_back_left])
+    for other in [bo, signed_in("keeper")] { expect overruled_alerts(other.open_tab("/")) == [] }
 
     wait(19m)
     tab.reload()
-    expect warnings(tab) == [lost_back_left]
+    expect overruled_alerts(tab) == [overruled_in_back_left]
     wait(1m)
-    expect not is_warned(ann) and becomes_true(40s, () => warnings(tab) == [])
+    expect not is_overruled(ann) and becomes_true(40s, () => overruled_alerts(tab) == [])
   })
 }
 
-test "a holder who reports the earlier food themselves is warned too" with test_tabs {
+test "a holder who reports the earlier food themselves is told too" with test_tabs {
   play(() => {
     ann = claimed_after_gone(8, 48h)
     wait(5m)
@@ -279,14 +281,13 @@ test "a holder who reports the earlier food themselves is warned too" with test_
     tab.click("Back left: Partly eaten")
     tab.click("Back left: Earlier food")
     tab.click("Save what I saw")
-    expect warnings(tab) == [lost_back_left]
+    expect overruled_alerts(tab) == [overruled_in_back_left]
     expect figures(tab)[..2] == ["1 cup", "2 cups"]
     expect advice(tab).ends_with("bury just ½ cup in the back right corner.")
   })
 }
 
-test "the earlier food ends a lapsed claim with no warning, and leaves no notice of it"
-    with test_tabs {
+test "nobody is told of a claim that lapsed and was then overruled" with test_tabs {
   play(() => {
     (ann, bo) = (claimed_after_gone(8, 48h), moved_in("Bo"))
     wait(31m)
@@ -294,13 +295,13 @@ test "the earlier food ends a lapsed claim with no warning, and leaves no notice
     expect headline(tab) == "Did you feed the back left corner?"
     sees(bo, :back_left, :untouched, :earlier)
     expect becomes_true(5s, () => headline(tab) == "Not really, they're well fed")
-    expect warnings(tab) == [] and tab.count(css("form")) == 0
+    expect overruled_alerts(tab) == [] and tab.count(css("form")) == 0
     expect advice(tab).ends_with("bury just ½ cup in the back right corner.")
     for board in [tab, bo.open_tab("/")] { expect not board.has_text(css("main"), "lapsed") }
   })
 }
 
-test "that warning outlasts a late never mind, a restart, a pause and others' claims"
+test "an overruled claim outlasts a late never mind, a restart, a pause and others' claims"
     with test_tabs {
   play(() => {
     (ann, bo) = (claimed_after_gone(), moved_in("Bo"))
@@ -312,35 +313,35 @@ test "that warning outlasts a late never mind, a restart, a pause and others' cl
     signed_in("keeper").send(Server.keeping.call_pause("Too wet"))
     kill()
     start([])
-    expect warnings(ann.open_tab("/")) == [lost_back_left]
+    expect overruled_alerts(ann.open_tab("/")) == [overruled_in_back_left]
   })
 }
 
-test "that warning goes for good once its holder claims another corner" with test_tabs {
+test "an overruled claim goes for good once its holder claims another corner" with test_tabs {
   play(() => {
     ann = claimed_after_gone()
     sees(moved_in("Bo"), :back_left, :untouched, :earlier)
     tab = ann.open_tab("/")
     tab.click("Claim the back right corner")
-    expect warnings(tab) == []
+    expect overruled_alerts(tab) == []
     tab.click("Never mind")
-    expect warnings(tab) == []
+    expect overruled_alerts(tab) == []
   })
 }
 
-test "that warning is only given while the same food is there, to each who lost a claim to it" {
+test "each holder is told of their overruled claim, but only while the same food is there" {
   play(() => {
     (ann, bo, cy) = (claimed_after_gone(), moved_in("Bo"), moved_in("Cy"))
     sees(bo, :back_left, :untouched, :earlier)
     sees(bo, :back_left, each(:gone, :taken_out))
-    expect not is_warned(ann)
+    expect not is_overruled(ann)
     cy.send(Server.feeding.claim_corner(:back_left))
     sees(bo, :back_left, :untouched, :earlier)
-    expect [ann, bo, cy].map(is_warned) == [true, false, true]
+    expect [ann, bo, cy].map(is_overruled) == [true, false, true]
 
     sees(bo, :back_left, :gone)
     if each(true, false) { feeds(bo, :back_left) } else { sees(bo, :back_left, :untouched, :new) }
-    expect not [ann, bo, cy].any(is_warned)
+    expect not [ann, bo, cy].any(is_overruled)
   })
 }
 

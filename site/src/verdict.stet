@@ -12,8 +12,8 @@ import ./pausing { LiftPauseButton, PauseNotice }
 
 pub view VerdictCard(status: Board) {
   <div id="verdict" class="card stack verdict" tabindex="-1">
-    if status.lost_corner is some(corner) {
-      <p class="alert danger lost-claim" role="alert">
+    if status.overruled_corner is some(corner) {
+      <p class="alert danger overruled" role="alert">
         "The earlier food is still in the {corner.label} corner, so your claim has ended. Don't bury anything there."
       </p>
     }
