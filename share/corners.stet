@@ -23,5 +23,8 @@ pub table Food | label: Str         | title: Str {
   new          | "new food"         | "New food"
 }
 
+// What the diary says of one corner. `food` is only there for food that was seen in an open corner.
+pub data Look { level: Level, food: Food? = none }
+
 // How long a claim holds a corner, which is time enough to fetch some scraps and bury them.
 pub const claim_minutes = 30

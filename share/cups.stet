@@ -11,6 +11,12 @@ pub type Amount = Int where half_cup <= it <= largest_amount, "Choose from ½ to
 // The half cups at either end of the keeper's range.
 pub type WeeklyAmount = Int where one_cup <= it <= largest_week, "Choose from 1 to 40 cups."
 
+// What a keeper allows a week's food to be. Even with no history, the worms need something.
+pub data Range { least: WeeklyAmount = one_cup, most: WeeklyAmount? = none }
+  where least <= (most else least), "The most can't be below the least."
+
+pub type Scraps = Text where it.char_count() <= 80, "Describe the scraps in up to 80 characters."
+
 // Writes half cups as a number of cups, such as "2½".
 pub fn number(half_cups: Int) -> Text {
   whole = half_cups / one_cup

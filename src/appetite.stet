@@ -1,7 +1,7 @@
 // How much to suggest. The aim is to keep one week's food in the bin, so the amount grows when the
 // worms are quick, and shrinks when they're slow. Every amount here is in half cups.
-import ../share/cups { Amount, half_cup, largest_amount, one_cup }
-import ./bin { Bin, Feeding, Patch, Range }
+import ../share/cups { Amount, half_cup, largest_amount, one_cup, Range }
+import ./bin { Bin, Feeding, Patch }
 
 const week_days = 7
 const recent_days = 21

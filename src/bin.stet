@@ -3,13 +3,9 @@ import calls
 import server/store
 import ../share/burial { DaysAgo, just_now }
 import ../share/corners { claim_minutes, Corner, Level }
-import ../share/cups { Amount, one_cup, WeeklyAmount }
+import ../share/cups { Amount, Range, Scraps }
+import ../share/pauses { Reason }
 import ../share/signs { Sign }
-
-pub type Scraps = Text where it.char_count() <= 80, "Describe the scraps in up to 80 characters."
-
-pub type Reason = Text
-  where not it.is_blank() and it.char_count() <= 200, "Say why, in up to 200 characters."
 
 // What someone saw of a feeding when they lifted the lid.
 pub data Sighting {
@@ -112,10 +108,6 @@ fn Patch.was_fed_before(self, other: Patch) -> Bool {
 }
 
 pub data Pause { keeper_id: Text, since: Moment, reason: Reason }
-
-// What a keeper allows a week's food to be. Even with no history, the worms need something.
-pub data Range { least: WeeklyAmount = one_cup, most: WeeklyAmount? = none }
-  where least <= (most else least), "The most can't be below the least."
 
 pub data SignReport { reporter_id: Text, reported_at: Moment }
 

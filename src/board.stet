@@ -67,7 +67,10 @@ export query status(user: User, db: State, now: Now) -> Board {
 
   spec saved = db.saved_bin()
   claim if succeeds { is_true_verdict(result.verdict, saved, user.id, now) }
-  claim if succeeds { is_true_overruling(result.overruled_corner, saved, user.id, now) }
+  claim if succeeds {
+    is_true_overruling(result.overruled_corner, saved, user.id, now)
+  }
+
   claim if succeeds { are_true_troubles(result.troubles, db) }
 
   claim if succeeds {

@@ -3,8 +3,8 @@ import calls { Edit }
 import server/backend { Tx }
 import ../share/burial { DaysAgo, just_now }
 import ../share/corners { Corner }
-import ../share/cups { Amount }
-import ./bin { Bin, Claim, Feeding, Scraps }
+import ../share/cups { Amount, Scraps }
+import ./bin { Bin, Claim, Feeding }
 import ./roles { Role }
 import ./state { Event, State }
 

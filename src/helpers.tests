@@ -6,11 +6,11 @@ import server/scenarios {
   anonymous, as_user, becomes_true, checkpoint, Checkpoint, last_as_reply, Reply, TestClient, wait,
 }
 import ../share/corners { Corner, Food, Level }
-import ../share/cups { WeeklyAmount }
+import ../share/cups { Range, WeeklyAmount }
 import ../share/joining { anyone_may_join }
 import ../share/signs { no_signs, Sign }
 import ./account
-import ./bin { Feeding, Patch, Range, Sighting }
+import ./bin { Feeding, Patch, Sighting }
 import ./board { ShownPause }
 import ./checking
 import ./feeding

@@ -3,8 +3,10 @@ import calls { Edit, Seen }
 import json { Json }
 import server/backend { Now, Tx, User }
 import ../share/corners { Corner }
+import ../share/cups { Range }
+import ../share/pauses { Reason }
 import ../share/signs { Sign }
-import ./bin { Bin, Pause, Range, Reason }
+import ./bin { Bin, Pause }
 import ./board { ShownFeeding, ShownPause, ShownTrouble }
 import ./board_claims { are_true_troubles }
 import ./roles { Role }

@@ -1,7 +1,7 @@
 // What a look under the lid does to the bin.
 import calls
 import json { Json }
-import ../share/corners { Corner, Food, Level }
+import ../share/corners { Corner, Food, Level, Look }
 import ../share/signs { no_signs, Sign, Signs }
 import ./bin { Bin, Feeding, Patch, Sighting, SignReport, Trouble }
 
@@ -19,9 +19,6 @@ pub Finding is Json { feeding_number as "meal_number" }
 
 // One for each corner, in the order of `Corner.all`. It's none for a corner that was left out.
 pub type Findings = [Finding?; 4]
-
-// What the diary says of one corner. `food` is only there for food that was seen in an open corner.
-pub data Look { level: Level, food: Food? = none }
 
 // The diary's account of these findings, given the bin as it was before them.
 pub fn looks(bin: Bin, findings: Findings) -> [Look?; 4] {

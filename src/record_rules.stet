@@ -1,11 +1,10 @@
 // What the diary and the filed feedings have to say about a change to the bin. Like bin_rules.stet,
 // this shares no logic with the code that writes them.
-import ../share/corners { Corner }
-import ../share/cups { Amount }
+import ../share/corners { Corner, Look }
+import ../share/cups { Amount, Scraps }
 import ../share/signs { Sign }
-import ./bin { Feeding, Pause, Scraps, Sighting, SignReport }
+import ./bin { Feeding, Pause, Sighting, SignReport }
 import ./bin_rules { Change }
-import ./lid_check { Look }
 import ./state { Event }
 
 // Claims come and go without an entry.

@@ -8,13 +8,13 @@ import server/members
 import server/saved_state
 import server/store
 import ../share/burial { DaysAgo }
-import ../share/corners { Corner, Level }
-import ../share/cups { Amount }
+import ../share/corners { Corner, Level, Look }
+import ../share/cups { Amount, Range, Scraps }
 import ../share/joining { waiting_code }
+import ../share/pauses { Reason }
 import ../share/signs { Sign, Signs }
-import ./bin { Bin, Feeding, Range, Reason, Scraps }
+import ./bin { Bin, Feeding }
 import ./bin_rules { Change }
-import ./lid_check { Look }
 import ./record_rules
 import ./roles { Role }
 import ./watch { Limits }

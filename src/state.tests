@@ -1,6 +1,6 @@
 // These tests break each rule in `State.rules` on purpose. The mutations never do, so nothing else
 // would notice if a rule were weakened or removed.
-import ../share/corners { Food, Level }
+import ../share/corners { Food, Level, Look }
 import ./bin { Claim, Feeding, Patch, Pause, Sighting, SignReport, Trouble }
 import ./helpers { day, fed_on }
 

@@ -2,11 +2,10 @@
 import avatar { Avatar }
 import locale
 import widgets/relative_time { RelativeTime }
-import ../../share/corners { Corner }
+import ../../share/corners { Corner, Look }
 import ../../share/cups
 import ../../share/signs { no_signs, Sign, Signs }
 import ../../src/diary { ShownEntry }
-import ../../src/lid_check { Look }
 import ../../src/state { Event }
 import ./layout { Shell }
 

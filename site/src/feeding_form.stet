@@ -3,9 +3,8 @@ import icons { Icon }
 import widgets/toasts
 import ../../share/burial { DaysAgo, just_now }
 import ../../share/corners { Corner }
-import ../../share/cups { Amount }
+import ../../share/cups { Amount, Scraps }
 import ../../src/appetite { Appetite }
-import ../../src/bin { Scraps }
 import ../../src/feeding
 import ./layout { Field }
 
