@@ -127,8 +127,8 @@ fn State.was_paused(self, time: Moment) -> Bool {
   called > lifted
 }
 
-pub fn State.add_to_diary(edit self, actor: Housemate, edit tx: saved_state.Tx, take event: Event) {
-  @diary.insert(tx.new_id(), Entry { author_id: actor.id, time: tx.now, event })
+pub fn State.add_to_diary(edit self, actor: Housemate, edit tx: saved_state.Tx, event: Event) {
+  @diary.insert(tx.new_id(), Entry { author_id: actor.id, time: tx.now, event: event.to_saved() })
 }
 
 // ## Invitations

@@ -5,7 +5,7 @@ import ../share/signs { no_signs, Sign, Signs }
 import ./bin { Feeding, Patch, Sighting, SignReport }
 import ./lid_check { Finding, Findings }
 import ./roles { Role }
-import ./state { Event, State }
+import ./state { State }
 
 // Whether this is up to date, and says that the corner's last feeding wasn't eaten.
 spec fn says_uneaten(finding: Finding, patch: Patch) -> Bool {
@@ -172,6 +172,5 @@ export mutation report(edit db: State, edit tx: Tx, findings: Findings, signs: S
   looks = lid_check.looks(bin, findings)
   lid_check.apply(edit bin, findings, signs, actor.id, tx.now)
   db.save_bin(actor, edit tx, bin)
-  event: Event = if signs == no_signs { :looked(looks) } else { :saw_trouble(looks, signs) }
-  db.add_to_diary(actor, edit tx, event)
+  db.add_to_diary(actor, edit tx, :checked(looks, signs))
 }

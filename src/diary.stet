@@ -1,10 +1,11 @@
 // Who has done what to the bin.
 import server/backend { User }
+import ../share/events { SavedEvent }
 import ./account
 import ./roles { Role }
-import ./state { Event, State }
+import ./state { State }
 
-pub data ShownEntry { key id: Text, author: Text, time: Moment, event: Event }
+pub data ShownEntry { key id: Text, author: Text, time: Moment, event: SavedEvent }
 
 // `next` is what to pass as `before` for the following page, if there is one.
 pub data DiaryPage { entries: List<ShownEntry>, next: Text? }

@@ -6,7 +6,7 @@ import ../share/corners { Corner }
 import ../share/cups { Amount, Scraps }
 import ./bin { Bin, Claim, Feeding }
 import ./roles { Role }
-import ./state { Event, State }
+import ./state { State }
 
 // State's rules would all hold if every call were refused, so the claims here say when one isn't.
 spec fn may_use(db: State, tx: Tx, corner: Corner) -> Bool {
@@ -104,13 +104,7 @@ export mutation record(
   }
 
   db.save_bin(actor, edit tx, bin)
-  event: Event = if days_ago == just_now {
-    :fed(corner, amount, scraps)
-  } else {
-    :fed_earlier(corner, amount, scraps, days_ago)
-  }
-
-  db.add_to_diary(actor, edit tx, event)
+  db.add_to_diary(actor, edit tx, :fed(corner, amount, scraps, days_ago))
 }
 
 // This is none if the edit began from another amount.

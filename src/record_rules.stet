@@ -2,10 +2,10 @@
 // this shares no logic with the code that writes them.
 import ../share/corners { Corner, Look }
 import ../share/cups { Amount, Scraps }
+import ../share/events { Event, SavedEvent }
 import ../share/signs { Sign }
 import ./bin { Feeding, Pause, Sighting, SignReport }
 import ./bin_rules { Change }
-import ./state { Event }
 
 // Claims come and go without an entry.
 pub fn needs_entry(change: Change) -> Bool {
@@ -16,7 +16,11 @@ pub fn needs_entry(change: Change) -> Bool {
 }
 
 // Whether the event happened, and is all that happened, apart from claims.
-pub fn tells(change: Change, event: Event) -> Bool {
+pub fn tells(change: Change, saved: SavedEvent) -> Bool {
+  // Neither of these is how anything is written today.
+  if saved is :checked(_) | :fed_earlier(_, _, _, 0) { return false }
+
+  event = saved.to_event()
   tells_of_feedings_and_pause(change, event)
     and tells_of_range(change, event)
     and Sign.all.all(sign => tells_of_sign(change, event, sign))
@@ -25,7 +29,7 @@ pub fn tells(change: Change, event: Event) -> Bool {
 fn tells_of_sign(change: Change, event: Event, sign: Sign) -> Bool {
   (before, after) = (change.before.trouble(sign), change.after.trouble(sign))
   match event {
-    :saw_trouble(_, signs) if signs[Int(sign)] => {
+    :checked(_, signs) if signs[Int(sign)] => {
       after.open == SignReport { reporter_id: change.user_id, reported_at: change.now }
         and after.reports > before.reports
     }
@@ -52,11 +56,10 @@ fn tells_of_feedings_and_pause(change: Change, event: Event) -> Bool {
   Change { before, after, user_id, now } = change
   leaves_pause = after.pause == before.pause
   match event {
-    :fed(corner, amount, scraps) => leaves_pause and was_fed(change, corner, amount, scraps, now)
-    :fed_earlier(corner, amount, scraps, days) => {
-      days > 0 and leaves_pause and was_fed(change, corner, amount, scraps, now - 24h * days)
+    :fed(corner, amount, scraps, days) => {
+      leaves_pause and was_fed(change, corner, amount, scraps, now - 24h * days)
     }
-    :looked(looks) | :saw_trouble(looks, _) => {
+    :checked(looks, _) => {
       leaves_pause and Corner.all.all(corner => was_seen(change, corner, looks[Int(corner)]))
     }
     :corrected(corner, amount) => {
@@ -73,7 +76,6 @@ fn tells_of_feedings_and_pause(change: Change, event: Event) -> Bool {
     }
     :resumed => before.pause is not none and after.pause is none and leaves_feedings(change)
     :set_range(_) | :cleared(_) => leaves_pause and leaves_feedings(change)
-    :checked(_) => false  // Only old entries have this, which doesn't say which food it was.
   }
 }
 

@@ -7,12 +7,9 @@ import server/backend { User }
 import server/members
 import server/saved_state
 import server/store
-import ../share/burial { DaysAgo }
-import ../share/corners { Corner, Level, Look }
-import ../share/cups { Amount, Range, Scraps }
+import ../share/corners { Corner }
+import ../share/events { Event, SavedEvent }
 import ../share/joining { waiting_code }
-import ../share/pauses { Reason }
-import ../share/signs { Sign, Signs }
 import ./bin { Bin, Feeding }
 import ./bin_rules { Change }
 import ./record_rules
@@ -26,19 +23,7 @@ pub type UserName = Text
 pub data CornerFeeding { corner: Corner, feeding: Feeding }
 pub CornerFeeding is store.Row { feeding as "meal" }
 
-pub type Event =
-  | fed(Corner, Amount, Scraps)
-  | looked([Look?; 4])
-  | paused(Reason)
-  | resumed
-  | corrected(Corner, Amount?)
-  | checked([Level?; 4])  // a lid check that was saved before they said which food it was
-  | set_range(Range)
-  | saw_trouble([Look?; 4], Signs)  // a lid check that reported a sign
-  | cleared(Sign)
-  | fed_earlier(Corner, Amount, Scraps, DaysAgo)  // a feeding that wasn't "Just now"
-
-pub data Entry { author_id: Text, time: Moment, event: Event }
+pub data Entry { author_id: Text, time: Moment, event: SavedEvent }
 
 // Only the names are public. The rest is reached through access.stet.
 pub type State {

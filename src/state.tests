@@ -1,6 +1,9 @@
 // These tests break each rule in `State.rules` on purpose. The mutations never do, so nothing else
 // would notice if a rule were weakened or removed.
+import ../share/burial { DaysAgo }
 import ../share/corners { Food, Level, Look }
+import ../share/cups { Amount, Range }
+import ../share/events { Looks }
 import ./bin { Claim, Feeding, Patch, Pause, Sighting, SignReport, Trouble }
 import ./helpers { day, fed_on }
 
@@ -40,8 +43,10 @@ fn paused() -> State {
 }
 
 // This is true of a change that does nothing else, since that corner is empty already.
+fn idle_check() -> Event { check_of([none, none, none, Look { level: :gone }]) }
+
 fn entry_by(author_id: Str) -> Entry {
-  Entry { author_id, time: today(), event: :looked([none, none, none, Look { level: :gone }]) }
+  Entry { author_id, time: today(), event: idle_check().to_saved() }
 }
 
 fn past_feeding(half_cups: Int) -> CornerFeeding {
@@ -61,7 +66,7 @@ fn broken_rule(
   var after = copy before, tx = saved_state.fake_tx(user_id, today(), role.rank())
   make_edit(edit after)
   if told is some(event) {
-    after.diary.insert("told", Entry { author_id: user_id, time: today(), event })
+    after.diary.insert("told", Entry { author_id: user_id, time: today(), event: event.to_saved() })
   }
 
   saved_state.run_rules(before, after, edit tx)
@@ -87,10 +92,12 @@ fn force_amount(edit db: State, amount: Amount) {
   if edit db.bin.patches[has_food].feeding is some(feeding) { feeding.amount = amount }
 }
 
-fn feeding_of(position: Int) -> Event { :fed(Corner.all[position], 4, "") }
+fn feeding_of(position: Int) -> Event { :fed(Corner.all[position], 4, "", 0) }
+
+fn check_of(looks: Looks) -> Event { :checked(looks, [false, false, false]) }
 
 // A lid check of just the corner that has food.
-fn sight_of(level: Level) -> Event { :looked([Look { level }, none, none, none]) }
+fn sight_of(level: Level) -> Event { check_of([Look { level }, none, none, none]) }
 
 test "only a keeper can set someone else's name" {
   expect broken_rule("ann", db => db.names.put("ann", "Ann")) == ""
@@ -119,7 +126,7 @@ fn broken_by_food_in_claim(food: Food, is_kept: Bool) -> Text {
   force_claim(edit before, finished, "ann")
   sighting = Sighting { level: :untouched, reporter_id: "bo", seen_at: today() }
   feeding = Feeding { ..replaced().feeding, sighting, number: if food is :earlier { 1 } else { 2 } }
-  told = Event.looked([none, Look { level: :untouched, food }, none, none])
+  told = check_of([none, Look { level: :untouched, food }, none, none])
   broken_rule("bo", before: before, told: told, db => {
     db.bin.patches[finished] = Patch { feeding, closings: 1 }
     if is_kept and before.bin.patches[finished].claim is some(held) {
@@ -158,7 +165,7 @@ test "only an open corner is fed" {
 
 // Feeds a corner at that time, under an entry that says how many days earlier it was.
 fn broken_by_backdating(position: Int, buried_at: Moment, days: DaysAgo) -> Text {
-  broken_rule("bo", told: :fed_earlier(Corner.all[position], 4, "", days), db => {
+  broken_rule("bo", told: :fed(Corner.all[position], 4, "", days), db => {
     force_feeding(edit db, position, "bo", buried_at)
     if position == finished { db.past_feedings.put((day(3), "new"), replaced()) }
   })
@@ -172,7 +179,7 @@ test "a feeding is dated up to seven whole days back, and the diary says how man
   }
 
   expect broken_by_backdating(never_fed, day(10 - days), days - 1) == untrue_entry
-  expect broken_by_backdating(never_fed, today(), days - 1) == untrue_entry
+  expect broken_by_backdating(never_fed, today(), days) == untrue_entry
   expect broken_rule("bo", told: feeding_of(never_fed), db => {
     force_feeding(edit db, never_fed, "bo", day(10 - days))
   }) == untrue_entry
@@ -197,7 +204,7 @@ test "food that's found isn't dated earlier" {
     was_found: true,
   }
 
-  told = Event.looked([none, none, none, Look { level: :untouched, food: :new }])
+  told = check_of([none, none, none, Look { level: :untouched, food: :new }])
   expect broken_rule("bo", told: told, db => db.bin.patches[never_fed] = Patch {
     feeding,
     closings: 1,
@@ -282,7 +289,7 @@ test "no feeding is dated in an earlier pause" {
   var before = sample_state()
   before.diary.insert("pause 1", Entry { author_id: "kim", time: day(5), event: :paused("Mites") })
   before.diary.insert("pause 2", Entry { author_id: "kim", time: day(7), event: :resumed })
-  broken = broken_rule("bo", before: before, told: :fed_earlier(:front_left, 4, "", days), db => {
+  broken = broken_rule("bo", before: before, told: :fed(:front_left, 4, "", days), db => {
     force_feeding(edit db, never_fed, "bo", day(10 - days))
   })
 
@@ -378,13 +385,17 @@ test "the diary can't tell of something that didn't happen" {
     Event.set_range(Range {}),
     Event.cleared(:smell),
     Event.cleared(:flies),
-    Event.saw_trouble([none, none, none, none], [true, false, false]),
+    Event.checked([none, none, none, none], [true, false, false]),
   )
   expect broken_rule("kim", :keeper, each(sample_state(), paused()), told, _ => {}) == untrue_entry
 }
 
 test "the diary can't get a detail wrong" {
-  for told in [Event.fed(:front_left, 5, ""), :fed(:front_left, 4, "kale"), feeding_of(finished)] {
+  for told in [
+    Event.fed(:front_left, 5, "", 0),
+    :fed(:front_left, 4, "kale", 0),
+    feeding_of(finished),
+  ] {
     expect broken_rule("bo", told: told, db => force_feeding(edit db, never_fed, "bo"))
       == untrue_entry
   }
@@ -400,7 +411,7 @@ test "the diary can't get a detail wrong" {
 }
 
 test "a corner can't be reopened under an entry about another" {
-  expect broken_rule("bo", told: entry_by("bo").event, db => force_sighting(edit db, :gone, "bo"))
+  expect broken_rule("bo", told: idle_check(), db => force_sighting(edit db, :gone, "bo"))
     == untrue_entry
   expect broken_rule("bo", told: feeding_of(never_fed), db => {
     force_feeding(edit db, never_fed, "bo")
@@ -414,7 +425,7 @@ test "a corner can't be reopened under an entry about another" {
 }
 
 test "a pause can't be lifted under an entry about something else" {
-  expect broken_rule("kim", :keeper, paused(), entry_by("kim").event, db => db.bin.pause = none)
+  expect broken_rule("kim", :keeper, paused(), idle_check(), db => db.bin.pause = none)
     == untrue_entry
   expect broken_rule("kim", :keeper, paused(), :corrected(:back_left, 9), db => {
     force_amount(edit db, 9)
@@ -424,7 +435,7 @@ test "a pause can't be lifted under an entry about something else" {
 
 test "a change of the range is told as it was, is counted, and changes nothing else" {
   told = Event.set_range(Range { least: 12 })
-  for wrong in [Event.set_range(Range { least: 12, most: 20 }), entry_by("kim").event] {
+  for wrong in [Event.set_range(Range { least: 12, most: 20 }), idle_check()] {
     expect broken_rule("kim", :keeper, told: wrong, db => force_range(edit db)) == untrue_entry
   }
 
@@ -437,7 +448,7 @@ test "a change of the range is told as it was, is counted, and changes nothing e
 }
 
 test "a sign's report is told, signed, dated and counted" {
-  told = Event.saw_trouble([none, none, none, none], [true, false, false])
+  told = Event.checked([none, none, none, none], [true, false, false])
   expect broken_rule("bo", told: told, db => db.bin.troubles[0] = reported_by("bo", 2)) == ""
   for wrong in [reported_by("cy", 2), reported_by("bo", 2, day(5)), reported_by("bo", 1)] {
     expect broken_rule("bo", told: told, db => db.bin.troubles[0] = wrong) == untrue_entry
@@ -454,7 +465,7 @@ test "only a keeper clears a sign" {
 }
 
 test "a sign isn't cleared under another entry, and clearing it keeps its count" {
-  for told in [entry_by("kim").event, Event.cleared(:flies)] {
+  for told in [idle_check(), Event.cleared(:flies)] {
     expect broken_rule("kim", :keeper, told: told, db => db.bin.troubles[0].open = none)
       == untrue_entry
   }
@@ -484,7 +495,7 @@ test "a feeding can't get past a pause as food that was found" {
     was_found: true,
   }
 
-  told = Event.looked([none, none, none, Look { level: :untouched, food: :new }])
+  told = check_of([none, none, none, Look { level: :untouched, food: :new }])
   broken = broken_rule("bo", before: paused(), told: told, db => {
     db.bin.patches[never_fed] = Patch { feeding, closings: 1 }
   })
@@ -496,7 +507,7 @@ test "the diary says which food was seen in an open corner, and only there" {
   said: Food? = each(none, some(Food.earlier), some(Food.new))
   look = Look { level: :untouched, food: said }
   sighting = Sighting { level: :untouched, reporter_id: "bo", seen_at: today() }
-  broken = broken_rule("bo", told: :looked([none, look, none, none]), db => {
+  broken = broken_rule("bo", told: check_of([none, look, none, none]), db => {
     db.bin.patches[finished] = Patch {
       feeding: Feeding { ..replaced().feeding, sighting },
       closings: 1,
@@ -514,19 +525,19 @@ test "the diary says which food was seen in an open corner, and only there" {
     was_found: true,
   }
 
-  broken_by_new = broken_rule("bo", told: :looked([none, look, none, none]), db => {
+  broken_by_new = broken_rule("bo", told: check_of([none, look, none, none]), db => {
     db.bin.patches[finished] = Patch { feeding: found, closings: 1 }
     db.past_feedings.put((day(3), "new"), replaced())
   })
 
   expect broken_by_new == if said == :new { "" } else { untrue_entry }
 
-  told = Event.looked([look, none, none, Look { level: :gone }])
+  told = check_of([look, none, none, Look { level: :gone }])
   expect broken_rule("bo", told: told, db => force_sighting(edit db, :untouched, "bo"))
     == if said is none { "" } else { untrue_entry }
   expect broken_rule(
     "bo",
-    told: :looked([none, none, none, Look { level: :gone, food: said }]),
+    told: check_of([none, none, none, Look { level: :gone, food: said }]),
     _ => {},
   ) == if said is none { "" } else { untrue_entry }
 }
@@ -537,7 +548,7 @@ test "food that has left the bin only changes from gone to taken out, and keeps 
   food: Food? = each(none, some(Food.earlier))
   var before = sample_state()
   before.bin.patches[has_food] = fed_on(1, was)
-  told = Event.looked([Look { level, food }, none, none, none])
+  told = check_of([Look { level, food }, none, none, none])
   broken = broken_rule("bo", before: before, told: told, db => {
     if edit db.bin.patches[has_food].feeding is some(feeding) {
       feeding.sighting = Sighting { level, reporter_id: "bo", seen_at: today(), gone_at }
@@ -548,8 +559,15 @@ test "food that has left the bin only changes from gone to taken out, and keeps 
   expect broken == if is_allowed { "" } else { untrue_entry }
 }
 
-test "a lid check can't be written in the old way" {
-  expect broken_rule("bo", told: :checked([none, none, none, :gone]), _ => {}) == untrue_entry
+test "an entry can't be saved in a form that's no longer written" {
+  old_check = Entry { ..entry_by("bo"), event: :checked([none, none, none, :gone]) }
+  expect broken_rule("bo", db => db.diary.put("new", old_check)) == untrue_entry
+
+  no_days_earlier = Entry { ..entry_by("bo"), event: :fed_earlier(:front_left, 4, "", 0) }
+  expect broken_rule("bo", db => {
+    force_feeding(edit db, never_fed, "bo")
+    db.diary.put("new", no_days_earlier)
+  }) == untrue_entry
 }
 
 // This can't use `broken_rule`, since it changes accounts, which aren't in State.

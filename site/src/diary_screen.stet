@@ -2,11 +2,12 @@
 import avatar { Avatar }
 import locale
 import widgets/relative_time { RelativeTime }
+import ../../share/burial { just_now }
 import ../../share/corners { Corner, Look }
 import ../../share/cups
-import ../../share/signs { no_signs, Sign, Signs }
+import ../../share/events { Event, Looks, SavedEvent }
+import ../../share/signs { Sign, Signs }
 import ../../src/diary { ShownEntry }
-import ../../src/state { Event }
 import ./layout { Shell }
 
 view DiaryScreen(before: Text? = none) at "/diary" in Shell {
@@ -32,7 +33,7 @@ pub view DiaryList(entries: [ShownEntry]) {
         <li>
           <Avatar name={entry.author}/>
           <div>
-            <p>"{entry.author} {describe(entry.event)}"</p>
+            <p>"{entry.author} {describe(entry.event.to_event())}"</p>
             <small>
               "{locale.date_time(entry.time)} · "
               <RelativeTime at={entry.time} is_past={true}/>
@@ -46,13 +47,11 @@ pub view DiaryList(entries: [ShownEntry]) {
 
 fn describe(event: Event) -> Text {
   match event {
-    :fed(corner, amount, scraps) => "buried {cups.describe(amount, scraps)} in the {corner.label}"
-    :fed_earlier(corner, amount, scraps, days) => {
-      "{describe(:fed(corner, amount, scraps))}, {days.with_noun("day", "days")} earlier"
+    :fed(corner, amount, scraps, days) => {
+      when = if days == just_now { "" } else { ", {days.with_noun("day", "days")} earlier" }
+      "buried {cups.describe(amount, scraps)} in the {corner.label}{when}"
     }
-    :looked(looks) => describe_check(looks)
-    :saw_trouble(looks, signs) => describe_check(looks, signs)
-    :checked(levels) => describe_check(levels.map(seen => seen.map(level => Look { level })))
+    :checked(looks, signs) => describe_check(looks, signs)
     :paused(reason) => "paused feeding: “{reason}”"
     :resumed => "lifted the pause"
     :corrected(corner, some(amount)) => "corrected the {corner.label} to {cups.text(amount)}"
@@ -65,7 +64,7 @@ fn describe(event: Event) -> Text {
   }
 }
 
-fn describe_check(looks: [Look?], signs: Signs = no_signs) -> Text {
+fn describe_check(looks: Looks, signs: Signs) -> Text {
   seen: List<Text> = Corner.all.filter_map(corner => {
     Look { level, food } = try looks[Int(corner)]
     which = food.map(it => " ({it.label})") else ""
@@ -76,5 +75,5 @@ fn describe_check(looks: [Look?], signs: Signs = no_signs) -> Text {
   "checked the bin: {(seen + troubles).join(", ")}"
 }
 
-expect describe(:checked([:untouched, none, :gone, :partly_eaten]))
+expect describe(SavedEvent.checked([:untouched, none, :gone, :partly_eaten]).to_event())
   == "checked the bin: back left untouched, front right gone, front left partly eaten"
