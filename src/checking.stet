@@ -169,8 +169,7 @@ export mutation report(edit db: State, edit tx: Tx, findings: Findings, signs: S
 
   actor = state.acting_housemate(tx)
   var bin = copy db.bin_for(actor)
-  looks = lid_check.looks(bin, findings)
-  lid_check.apply(edit bin, findings, signs, actor.id, tx.now)
+  looks = lid_check.apply(edit bin, findings, signs, actor.id, tx.now)
   db.save_bin(actor, edit tx, bin)
   db.add_to_diary(actor, edit tx, :checked(looks, signs))
 }

@@ -1,7 +1,12 @@
-// What a look under the lid does to the bin.
+// What a lid check does to the bin.
+//
+// A report of one corner is written down three times. The caller sends a Finding, which also says
+// what they had been shown. The feeding keeps its latest Sighting, with who and when. The diary
+// keeps a Look, which also says whether food in an open corner was the earlier food or new.
 import calls
 import json { Json }
 import ../share/corners { Corner, Food, Level, Look }
+import ../share/events { Looks }
 import ../share/signs { no_signs, Sign, Signs }
 import ./bin { Bin, Feeding, Patch, Sighting, SignReport, Trouble }
 
@@ -20,18 +25,6 @@ pub Finding is Json { feeding_number as "meal_number" }
 // One for each corner, in the order of `Corner.all`. It's none for a corner that was left out.
 pub type Findings = [Finding?; 4]
 
-// The diary's account of these findings, given the bin as it was before them.
-pub fn looks(bin: Bin, findings: Findings) -> [Look?; 4] {
-  [a, b, c, d] = bin.patches
-  [look(a, findings[0]), look(b, findings[1]), look(c, findings[2]), look(d, findings[3])]
-}
-
-fn look(patch: Patch, reported: Finding?) -> Look? {
-  Finding { level, food, .. } = try reported
-  if not level.has_food() or not patch.is_open() { return Look { level } }
-  Look { level, food: if patch.feeding is none { :new } else { food } }
-}
-
 // This is one corner's part of the claim about refusals in checking.stet, whose proof needs it.
 spec fn is_acceptable(finding: Finding, patch: Patch, reporter_id: Str, now: Moment) -> Bool {
   finding.closings == patch.closings
@@ -47,7 +40,14 @@ spec fn is_acceptable(finding: Finding, patch: Patch, reporter_id: Str, now: Mom
           or not patch.is_held_by_another(reporter_id, now))))
 }
 
-pub fn apply(edit bin: Bin, findings: Findings, signs: Signs, reporter_id: Str, now: Moment) {
+// Returns what the diary should say of each corner. A refusal may leave `bin` partly changed.
+pub fn apply(
+  edit bin: Bin,
+  findings: Findings,
+  signs: Signs,
+  reporter_id: Str,
+  now: Moment,
+) -> Looks {
   claim succeeds
     == ((signs != no_signs or (any corner: Corner { findings[Int(corner)] is not none }))
       and (every corner: Corner {
@@ -59,9 +59,10 @@ pub fn apply(edit bin: Bin, findings: Findings, signs: Signs, reporter_id: Str, 
     fail calls.invalid("Say what you saw in at least one corner, or tick a sign of trouble.")
   }
 
+  var looks: Looks = [none, none, none, none]
   for corner in Corner.all {
     finding = findings[Int(corner)] else continue
-    report(edit bin.patches[Int(corner)], corner, finding, reporter_id, now)
+    looks[Int(corner)] = report(edit bin.patches[Int(corner)], corner, finding, reporter_id, now)
   }
 
   for sign in Sign.all {
@@ -69,20 +70,46 @@ pub fn apply(edit bin: Bin, findings: Findings, signs: Signs, reporter_id: Str, 
     open = SignReport { reporter_id, reported_at: now }
     bin.troubles[Int(sign)] = Trouble { open, reports: bin.trouble(sign).reports + 1 }
   }
+
+  looks
 }
 
-fn report(edit patch: Patch, corner: Corner, finding: Finding, reporter_id: Str, now: Moment) {
+// What a report means, given the corner that it's about. `food` is what the diary adds to it.
+table Meaning          | food: Food? {
+  present_food         | none  // anything that's said of a corner that has food
+  still_empty          | none
+  taken_out_after_gone | none
+  earlier_food         | :earlier
+  new_food             | :new
+}
+
+// Every refusal comes before any change.
+fn report(
+  edit patch: Patch,
+  corner: Corner,
+  finding: Finding,
+  reporter_id: Str,
+  now: Moment,
+) -> Look {
   // A report from before the corner last closed changes nothing. Any other leaves it as it was
   // seen.
   claim if finding.closings != old patch.closings { fails and patch == old patch }
   claim if succeeds { patch.is_open() == (finding.level is :gone | :taken_out) }
-
-  // Whoever is up to date, and sees that the food is gone, can always reopen the corner.
-  spec is_up_to_date = finding.closings == old patch.closings
-    and finding.last_report_at == (old patch).feeding?.sighting?.seen_at
-  claim if is_up_to_date and finding.level is :gone { succeeds }
   claim succeeds == is_acceptable(finding, old patch, reporter_id, now)
 
+  refuse_if_late(patch, corner, finding)
+  meaning = meaning_of(patch, corner, finding)
+
+  // New food is probably the holder's, and about to be recorded.
+  if meaning is :new_food and patch.is_held_by_another(reporter_id, now) {
+    fail calls.invalid("Someone is feeding the {corner.label} corner, so leave that one out.")
+  }
+
+  record(edit patch, meaning, Sighting { level: finding.level, reporter_id, seen_at: now })
+  Look { level: finding.level, food: meaning.food }
+}
+
+fn refuse_if_late(patch: Patch, corner: Corner, finding: Finding) {
   if finding.closings != patch.closings {
     // The earlier food closes a corner too, when it comes back.
     if finding.feeding_number is some(number) and number != patch.feeding_number() {
@@ -102,47 +129,59 @@ fn report(edit patch: Patch, corner: Corner, finding: Finding, reporter_id: Str,
       "The {corner.label} corner has been reported {latest.level.label} since you looked. Check it again."
     )
   }
+}
 
-  sighting = Sighting { level: finding.level, reporter_id, seen_at: now }
-  if not patch.is_open() {
-    if edit patch.feeding is some(feeding) { feeding.sighting = sighting }
-  } else if finding.level is :taken_out {
-    gone_at = patch.feeding?.finished_at() else fail calls.invalid(
+// This refuses a report that can't mean anything here.
+fn meaning_of(patch: Patch, corner: Corner, finding: Finding) -> Meaning {
+  if not patch.is_open() { return :present_food }
+  match (finding.level, finding.food) {
+    (:gone, _) => :still_empty
+    (:taken_out, _) if patch.feeding?.finished_at() is not none => :taken_out_after_gone
+    (:taken_out, _) => fail calls.invalid(
       "The {corner.label} corner has no food to take out, so leave that one out."
     )
-
-    if edit patch.feeding is some(feeding) { feeding.sighting = Sighting { ..sighting, gone_at } }
-  } else if finding.level is not :gone {
-    feeding = feeding_behind(patch, corner, finding.food, sighting)
-    if feeding.number == patch.feeding_number() {
-      if patch.claim is some(held) { patch.overruled.push(held) }
-    } else if patch.is_held_by_another(reporter_id, now) {
-      // New food is probably the holder's, and about to be recorded.
-      fail calls.invalid("Someone is feeding the {corner.label} corner, so leave that one out.")
-    } else {
-      patch.overruled.clear()
-    }
-
-    patch = Patch { ..patch, feeding, claim: none, closings: patch.closings + 1 }
+    _ if patch.feeding is none => :new_food
+    (_, some(:new)) => :new_food
+    (_, some(:earlier)) => :earlier_food
+    (_, none) =>
+      fail calls.invalid("Say whether the {corner.label} corner has the earlier food or new food.")
   }
 }
 
-// The feeding that explains a sighting of food in an open corner.
-fn feeding_behind(patch: Patch, corner: Corner, answer: Food?, sighting: Sighting) -> Feeding {
-  if patch.feeding is some(earlier) {
-    food = answer else fail calls.invalid(
-      "Say whether the {corner.label} corner has the earlier food or new food."
-    )
+fn record(edit patch: Patch, meaning: Meaning, sighting: Sighting) {
+  match meaning {
+    :present_food => set_sighting(edit patch, sighting)
+    :still_empty => {}
+    :taken_out_after_gone => {
+      gone_at = patch.feeding?.finished_at()
+      set_sighting(edit patch, Sighting { ..sighting, gone_at })
+    }
+    :earlier_food => {
+      set_sighting(edit patch, sighting)
+      if patch.claim is some(held) { patch.overruled.push(held) }
+      close(edit patch)
+    }
+    :new_food => {
+      patch.feeding = Feeding {
+        number: patch.feeding_number() + 1,
+        feeder_id: sighting.reporter_id,
+        buried_at: sighting.seen_at,
+        was_found: true,
+        amount: none,
+        sighting,
+      }
 
-    if food is :earlier { return Feeding { ..earlier, sighting } }
+      patch.overruled.clear()
+      close(edit patch)
+    }
   }
+}
 
-  Feeding {
-    number: patch.feeding_number() + 1,
-    feeder_id: sighting.reporter_id,
-    buried_at: sighting.seen_at,
-    was_found: true,
-    amount: none,
-    sighting,
-  }
+fn set_sighting(edit patch: Patch, sighting: Sighting) {
+  if edit patch.feeding is some(feeding) { feeding.sighting = sighting }
+}
+
+fn close(edit patch: Patch) {
+  patch.claim = none
+  patch.closings += 1
 }

@@ -4,7 +4,7 @@ fn reported(before: Patch, level: Level, now: Moment, food: Food? = none) -> Pat
   var patch = copy before
   last_report_at = patch.feeding?.sighting?.seen_at
   finding = Finding { level, closings: patch.closings, last_report_at, food }
-  report(edit patch, :back_left, finding, "cy", now)
+  _ = report(edit patch, :back_left, finding, "cy", now)
   patch
 }
 
@@ -81,7 +81,7 @@ test "only its holder can report food in a claimed corner that was never fed, wh
   findings: Findings = [Finding { level: :untouched, closings: 0, food }, none, none, none]
   expect apply(edit bin, findings, no_signs, "bo", day(0)) fails e
     and e.message.contains("is feeding")
-  apply(edit bin, findings, no_signs, "ann", day(0))
+  _ = apply(edit bin, findings, no_signs, "ann", day(0))
   expect not bin.patch(:back_left).is_open() and bin.corner_claimed_by("ann") is none
 }
 
@@ -89,6 +89,6 @@ test "a corner that's left out stays as it was, however old its food is" (later:
   patches = [fed_on(1, :untouched), fed_on(1, :partly_eaten), fed_on(1, :untouched), Patch {}]
   var bin = Bin { patches }
   gone = Finding { level: :gone, closings: 0, last_report_at: day(2) }
-  apply(edit bin, [gone, none, none, none], no_signs, "bo", each(day(50), day(4000), later))
+  _ = apply(edit bin, [gone, none, none, none], no_signs, "bo", each(day(50), day(4000), later))
   expect bin.patch(:back_left).is_open() and bin.patches[1..] == patches[1..]
 }
