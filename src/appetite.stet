@@ -97,7 +97,7 @@ pub proof fn ignores_unmeasured_food(bin: Bin, feedings: [Feeding], now: Moment)
   prove identical(counted(feedings, now), counted(measured, now))
 }
 
-// Another would be food that was dug out counting as eaten, or its days counting against them.
+// The harm would be food that was dug out counting as eaten, or its days counting against them.
 pub proof fn ignores_food_taken_out(bin: Bin, feedings: [Feeding], now: Moment) {
   spec others = feedings.filter(feeding => feeding.sighting?.level != :taken_out)
   claim same_pace(estimate(bin, feedings, now), estimate(bin, others, now))

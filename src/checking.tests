@@ -11,6 +11,7 @@ import ./helpers {
   signed_in, tags, tile, troubles,
 }
 import ./history
+import ./lid_check { Finding }
 import ./main { play }
 
 with scenarios

@@ -9,6 +9,7 @@ import ../share/corners { Corner, Food, Level, Look }
 import ../share/events { Looks }
 import ../share/signs { no_signs, Sign, Signs }
 import ./bin { Bin, Feeding, Patch, Sighting, SignReport, Trouble }
+import ./lid_check_claims { is_acceptable, is_acceptable_check }
 
 // What someone saw in one corner. It may be saved long afterward, so it has the corner's count of
 // closings, and the time of its latest report, as they were when the person said so.
@@ -25,21 +26,6 @@ pub Finding is Json { feeding_number as "meal_number" }
 // One for each corner, in the order of `Corner.all`. It's none for a corner that was left out.
 pub type Findings = [Finding?; 4]
 
-// This is one corner's part of the claim about refusals in checking.stet, whose proof needs it.
-spec fn is_acceptable(finding: Finding, patch: Patch, reporter_id: Str, now: Moment) -> Bool {
-  finding.closings == patch.closings
-    and (patch.feeding?.sighting is not some(latest)
-      or finding.last_report_at == latest.seen_at
-      or finding.level == latest.level)
-    and (finding.level is :gone
-      or not patch.is_open()
-      or (finding.level is :taken_out and patch.feeding?.sighting?.level == :gone)
-      or (finding.level is not :taken_out
-        and (patch.feeding is none or finding.food is not none)
-        and ((patch.feeding is not none and finding.food == :earlier)
-          or not patch.is_held_by_another(reporter_id, now))))
-}
-
 // Returns what the diary should say of each corner. A refusal may leave `bin` partly changed.
 pub fn apply(
   edit bin: Bin,
@@ -48,12 +34,7 @@ pub fn apply(
   reporter_id: Str,
   now: Moment,
 ) -> Looks {
-  claim succeeds
-    == ((signs != no_signs or (any corner: Corner { findings[Int(corner)] is not none }))
-      and (every corner: Corner {
-        findings[Int(corner)] is not some(finding)
-          or is_acceptable(finding, (old bin).patch(corner), reporter_id, now)
-      }))
+  claim succeeds == is_acceptable_check(old bin, findings, signs, reporter_id, now)
 
   if findings.all(finding => finding is none) and signs == no_signs {
     fail calls.invalid("Say what you saw in at least one corner, or tick a sign of trouble.")
