@@ -226,7 +226,8 @@ pub fn Bin.feed(
   now: Moment,
   amount: Amount,
   scraps: Scraps,
-  days_ago: DaysAgo = just_now,
+  days_ago: DaysAgo,
+  was_paused: fn(Moment) -> Bool,
 ) {
   // The harm would be a corner that's offered again with this food still in it.
   claim if succeeds {
@@ -237,21 +238,40 @@ pub fn Bin.feed(
   claim if succeeds { @patch(corner).closings > (old self).patch(corner).closings }
 
   @check_usable(corner, feeder_id, now)
-  buried_at = now - 24h * days_ago
+  buried_at = @burial_time(corner, now, days_ago, was_paused)
+  number = @patch(corner).feeding_number() + 1
+  feeding = Feeding { number, feeder_id, buried_at, amount, scraps }
+  @patches[Int(corner)] = Patch { feeding, closings: @patch(corner).closings + 1, overruled: [] }
+}
 
-  // "Just now" is left out, so that it works even if the clock has been set back.
-  if days_ago != just_now
-      and @patch(corner).feeding?.ended_at() is some(reopened_at)
-      and buried_at < reopened_at {
+// A feeding's date. An earlier one has to be a time when the corner could have been fed. The bin
+// doesn't remember a pause that has been lifted, so it asks `was_paused`.
+fn Bin.burial_time(
+  self,
+  corner: Corner,
+  now: Moment,
+  days_ago: DaysAgo,
+  was_paused: fn(Moment) -> Bool,
+) -> Moment {
+  // This is never refused, so that it works even if the clock has been set back.
+  if days_ago == just_now { return now }
+
+  buried_at = now - 24h * days_ago
+  if @patch(corner).feeding?.ended_at() is some(reopened_at) and buried_at < reopened_at {
     fail calls.invalid(
       "The {corner.label} corner was still closed {burial.label(days_ago)}. Choose a later time.",
       field: "days_ago",
     )
   }
 
-  number = @patch(corner).feeding_number() + 1
-  feeding = Feeding { number, feeder_id, buried_at, amount, scraps }
-  @patches[Int(corner)] = Patch { feeding, closings: @patch(corner).closings + 1, overruled: [] }
+  if was_paused(buried_at) {
+    fail calls.invalid(
+      "Feeding was paused {burial.label(days_ago)}. Choose another time, or report the food in a lid check.",
+      field: "days_ago",
+    )
+  }
+
+  buried_at
 }
 
 pub fn Bin.call_pause(edit self, keeper_id: Str, now: Moment, reason: Reason) {

@@ -1,5 +1,10 @@
 import ./helpers { day, fed_on }
 
+// Feeds the back left, in a bin that has never been paused.
+fn feed(edit bin: Bin, feeder_id: Str, now: Moment, days_ago: DaysAgo = just_now) {
+  bin.feed(:back_left, feeder_id, now, 4, "", days_ago, _ => false)
+}
+
 test "a new bin starts at the back left" { expect Bin {}.next_corner(day(20)) == :back_left }
 
 test "the open corner that was fed longest ago comes next, and not an older one with food" {
@@ -48,22 +53,32 @@ test "claiming another corner lets go of the first, unless it's refused" {
 
 test "a corner that has been fed stays closed, however much time passes" (later: Moment) {
   var bin = Bin {}
-  bin.feed(:back_left, "ann", day(0), 4, "")
+  feed(edit bin, "ann", day(0))
   expect bin.next_corner(later) == :back_right
-  expect bin.feed(:back_left, each("ann", "bo"), later, 4, "") fails _
+  expect feed(edit bin, each("ann", "bo"), later) fails _
   expect bin.claim_corner(:back_left, each("ann", "bo"), later) fails _
 }
 
 test "a feeding can be dated from the moment that its corner reopened, and no earlier" {
   var bin = Bin { patches: [fed_on(1, each(:gone, :taken_out)), Patch {}, Patch {}, Patch {}] }
-  expect bin.feed(:back_left, "ann", day(5) - 1ms, 4, "", days_ago: 3) fails _
-  expect bin.feed(:back_left, "ann", day(5), 4, "", days_ago: 7) fails _
-  bin.feed(:back_left, "ann", day(5), 4, "", days_ago: 3)
+  expect feed(edit bin, "ann", day(5) - 1ms, days_ago: 3) fails _
+  expect feed(edit bin, "ann", day(5), days_ago: 7) fails _
+  feed(edit bin, "ann", day(5), days_ago: 3)
   expect bin.patch(:back_left).feeding?.buried_at == day(2)
 }
 
 test "a feeding just now is accepted even if the clock has been set back" {
   var bin = Bin { patches: [fed_on(1, :gone), Patch {}, Patch {}, Patch {}] }
-  bin.feed(:back_left, "ann", day(2) - 1h, 4, "")
+  feed(edit bin, "ann", day(2) - 1h)
   expect bin.patch(:back_left).feeding?.buried_at == day(2) - 1h
+}
+
+test "a date in a pause is refused and changes nothing, but a closed corner is the first reason given" {
+  before = Bin { patches: [fed_on(1, :gone), Patch {}, Patch {}, Patch {}] }
+  var bin = copy before
+  for (days_ago, reason) in [(3, "Feeding was paused"), (4, "still closed")] {
+    expect bin.feed(:back_left, "ann", day(5), 4, "", days_ago, _ => true) fails e
+      and e.message.contains(reason)
+    expect bin == before
+  }
 }

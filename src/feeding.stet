@@ -95,14 +95,15 @@ export mutation record(
 
   actor = state.acting_housemate(tx)
   var bin = copy db.bin_for(actor)
-  bin.feed(corner, actor.id, tx.now, amount, scraps, days_ago)
-  if days_ago != just_now and db.was_paused_for(actor, tx.now - 24h * days_ago) {
-    fail calls.invalid(
-      "Feeding was paused {burial.label(days_ago)}. Choose another time, or report the food in a lid check.",
-      field: "days_ago",
-    )
-  }
-
+  bin.feed(
+    corner,
+    actor.id,
+    tx.now,
+    amount,
+    scraps,
+    days_ago,
+    time => db.was_paused_for(actor, time),
+  )
   db.save_bin(actor, edit tx, bin)
   db.add_to_diary(actor, edit tx, :fed(corner, amount, scraps, days_ago))
 }
