@@ -8,9 +8,14 @@ pub data Change { before: Bin, after: Bin, user_id: Text, now: Moment }
 
 // `rule` is given each corner as it was, and as it is.
 fn Change.in_every_corner(self, rule: fn(Patch, Patch) -> Bool) -> Bool {
-  (was, now) = (@before.patches, @after.patches)
-  rule(was[0], now[0]) and rule(was[1], now[1]) and rule(was[2], now[2]) and rule(was[3], now[3])
+  (before, after) = (@before.patches, @after.patches)
+  rule(before[0], after[0])
+    and rule(before[1], after[1])
+    and rule(before[2], after[2])
+    and rule(before[3], after[3])
 }
+
+// ## Claims
 
 // A pause ends everyone's claims. A corner's earlier food coming back overrules the one on it.
 pub fn Change.respects_claims(self) -> Bool {
@@ -52,6 +57,8 @@ pub fn Change.ends_spent_claims(self) -> Bool {
   })
 }
 
+// ## Feedings
+
 // A new feeding only goes in an open corner, and is signed by whoever records it. It's dated now,
 // or up to seven whole days earlier if it wasn't found and the corner was open by then.
 pub fn Change.feeds_only_open_corners(self) -> Bool {
@@ -77,6 +84,27 @@ pub fn Change.keeps_feedings(self, is_keeper: Bool) -> Bool {
   })
 }
 
+// Food that's found in a lid check was there already, so that isn't feeding.
+pub fn Change.obeys_pause(self) -> Bool {
+  if @before.pause is none and @after.pause is none { return true }
+  @in_every_corner((before, after) => {
+    is_unfed = after.feeding?.number == before.feeding?.number or after.feeding?.was_found == true
+    is_unfed and (after.claim is none or after.claim == before.claim)
+  })
+}
+
+// The same for a pause that was over by the time that the feeding was recorded.
+pub fn Change.obeys_past_pauses(self, was_paused: fn(Moment) -> Bool) -> Bool {
+  @in_every_corner((before, after) => {
+    feeding = after.feeding else return true
+    feeding.number == before.feeding?.number
+      or feeding.buried_at == @now
+      or not was_paused(feeding.buried_at)
+  })
+}
+
+// ## Lid checks
+
 // Nothing here depends on how much time has passed.
 pub fn Change.reopens_only_when_seen(self) -> Bool {
   seen_gone = Sighting { level: :gone, reporter_id: @user_id, seen_at: @now }
@@ -101,25 +129,6 @@ pub fn Change.counts_closings(self) -> Bool {
   @in_every_corner((before, after) => {
     has_closed = before.is_open() and not after.is_open()
     if has_closed { after.closings > before.closings } else { after.closings == before.closings }
-  })
-}
-
-// Food that's found in a lid check was there already, so that isn't feeding.
-pub fn Change.obeys_pause(self) -> Bool {
-  if @before.pause is none and @after.pause is none { return true }
-  @in_every_corner((before, after) => {
-    is_unfed = after.feeding?.number == before.feeding?.number or after.feeding?.was_found == true
-    is_unfed and (after.claim is none or after.claim == before.claim)
-  })
-}
-
-// The same for a pause that was over by the time that the feeding was recorded.
-pub fn Change.obeys_past_pauses(self, was_paused: fn(Moment) -> Bool) -> Bool {
-  @in_every_corner((before, after) => {
-    feeding = after.feeding else return true
-    feeding.number == before.feeding?.number
-      or feeding.buried_at == @now
-      or not was_paused(feeding.buried_at)
   })
 }
 

@@ -1,14 +1,40 @@
 // What the diary and the filed feedings have to say about a change to the bin. Like bin_rules.stet,
 // this shares no logic with the code that writes them.
+import server/store
 import ../share/corners { Corner, Look }
 import ../share/cups { Amount, Scraps }
 import ../share/events { Event, SavedEvent }
 import ../share/signs { Sign }
 import ./bin { Feeding, Pause, Sighting, SignReport }
 import ./bin_rules { Change }
+import ./state { CornerFeeding, Entry }
+
+type Diary = store.Table<Text, Entry>
+type Filed = store.Table<(Moment, Text), CornerFeeding>
+
+// ## The diary
+
+pub fn keeps_old_entries(before: Diary, after: Diary) -> Bool {
+  after.all_old_rows(before, _ => false)
+}
+
+pub fn signs_entries(change: Change, before: Diary, after: Diary) -> Bool {
+  after.all_new_values(before, entry => entry.author_id, id => id == change.user_id)
+}
+
+pub fn tells_truth(change: Change, before: Diary, after: Diary) -> Bool {
+  after.all_changes(before, (_, _, added) => {
+    added is some(entry) and entry.time == change.now and tells(change, entry.event)
+  })
+}
+
+pub fn tells_once(change: Change, before: Diary, after: Diary) -> Bool {
+  new_entries = after.total_change(before, _ => 1)
+  new_entries == 1 or (new_entries == 0 and not needs_entry(change))
+}
 
 // Claims come and go without an entry.
-pub fn needs_entry(change: Change) -> Bool {
+fn needs_entry(change: Change) -> Bool {
   change.after.pause != change.before.pause
     or not leaves_feedings(change)
     or not leaves_range(change)
@@ -16,7 +42,7 @@ pub fn needs_entry(change: Change) -> Bool {
 }
 
 // Whether the event happened, and is all that happened, apart from claims.
-pub fn tells(change: Change, saved: SavedEvent) -> Bool {
+fn tells(change: Change, saved: SavedEvent) -> Bool {
   // Neither of these is how anything is written today.
   if saved is :checked(_) | :fed_earlier(_, _, _, 0) { return false }
 
@@ -129,8 +155,30 @@ fn was_seen(change: Change, corner: Corner, reported: Look?) -> Bool {
     and food == :new
 }
 
+// ## The filed feedings
+
+pub fn keeps_filed_feedings(before: Filed, after: Filed) -> Bool {
+  after.all_old_rows(before, _ => false)
+}
+
+// The suggested amount finds feedings by the time in their keys.
+pub fn files_only_replaced(change: Change, before: Filed, after: Filed) -> Bool {
+  after.all_changes(before, ((time, _), _, added) => {
+    added is some(filed)
+      and replaced_feeding(change, filed.corner) == filed.feeding
+      and filed.feeding.ended_at() == time
+  })
+}
+
+pub fn files_once(change: Change, before: Filed, after: Filed) -> Bool {
+  Corner.all.all(corner => {
+    added = after.total_change(before, filed => if filed.corner == corner { 1 } else { 0 })
+    added == if replaced_feeding(change, corner) is none { 0 } else { 1 }
+  })
+}
+
 // The feeding that this change takes out of a corner, as it was. That's what has to be filed.
-pub fn replaced_feeding(change: Change, corner: Corner) -> Feeding? {
+fn replaced_feeding(change: Change, corner: Corner) -> Feeding? {
   was = try change.before.patch(corner).feeding
   if change.after.patch(corner).feeding?.number == was.number { none } else { was }
 }
