@@ -92,6 +92,21 @@ fn force_amount(edit db: State, amount: Amount) {
   if edit db.bin.patches[has_food].feeding is some(feeding) { feeding.amount = amount }
 }
 
+fn force_pause(edit db: State) {
+  db.bin.pause = flies()
+  db.bin.patches[held_by_ann].claim = none
+}
+
+fn force_range(edit db: State) {
+  db.bin.range = Range { least: 12 }
+  db.bin.range_changes += 1
+}
+
+// The feeding in the finished corner, which was seen gone on day 3.
+fn replaced() -> CornerFeeding {
+  CornerFeeding { corner: :back_right, feeding: fed_on(2, :gone).feeding else panic("it has one") }
+}
+
 fn feeding_of(position: Int) -> Event { :fed(Corner.all[position], 4, "", 0) }
 
 fn check_of(looks: Looks) -> Event { :checked(looks, [false, false, false]) }
@@ -99,10 +114,31 @@ fn check_of(looks: Looks) -> Event { :checked(looks, [false, false, false]) }
 // A lid check of just the corner that has food.
 fn sight_of(level: Level) -> Event { check_of([Look { level }, none, none, none]) }
 
+const untrue_entry = "a diary entry says just what happened"
+
+// ## Who may do what
+
 test "only a keeper can set someone else's name" {
   expect broken_rule("ann", db => db.names.put("ann", "Ann")) == ""
   expect broken_rule("bo", db => db.names.put("ann", "Ann")).contains("someone else's name")
   expect broken_rule("bo", :keeper, db => db.names.put("ann", "Ann")) == ""
+}
+
+// This can't use `broken_rule`, since it changes accounts, which aren't in State.
+test "an open invitation's sender is still a keeper" {
+  (role, is_disabled, is_recorded) = (Role.all[each(0..3)], each(true, false), each(true, false))
+  var sample = sample_state(), tx = saved_state.fake_tx("kim", today(), Role.keeper.rank())
+  inviter = members.add_account(edit tx, "lee@example.com", members.no_password(), database)
+  invitee = members.add_account(edit tx, "cy@example.com", members.no_password(), database)
+  members.set_role(edit tx, inviter.id, role.rank(), members.allowed_by_app(), database)
+  if is_disabled {
+    members.disable(edit tx, inviter.id, members.allowed_by_app(), database)
+  }
+
+  if is_recorded { sample.inviters.put(invitee.id, inviter.id) }
+
+  saved_state.run_rules(sample, sample, edit tx)
+  expect (tx.broken_rule is none) == (not is_recorded or (role is :keeper and not is_disabled))
 }
 
 test "only a housemate changes the bin" {
@@ -110,6 +146,33 @@ test "only a housemate changes the bin" {
   expect broken_rule("bo", :waiting, db => force_claim(edit db, never_fed, "bo"))
     .contains("only a housemate")
 }
+
+test "only a keeper calls or lifts a pause" {
+  rule = "only a keeper calls or lifts a pause"
+  expect broken_rule("kim", :keeper, told: :paused("Fruit flies"), db => force_pause(edit db)) == ""
+  expect broken_rule("kim", :keeper, paused(), :resumed, db => db.bin.pause = none) == ""
+  expect broken_rule("bo", db => force_pause(edit db)) == rule
+  expect broken_rule("bo", before: paused(), db => db.bin.pause = none) == rule
+}
+
+test "only a keeper sets the limits" {
+  expect broken_rule("kim", :keeper, db => db.limits.lingering_days = 5) == ""
+  expect broken_rule("bo", db => db.limits.lingering_days = 5) == "only a keeper sets the limits"
+}
+
+test "only a keeper sets the range" {
+  told = Event.set_range(Range { least: 12 })
+  expect broken_rule("kim", :keeper, told: told, db => force_range(edit db)) == ""
+  expect broken_rule("bo", told: told, db => force_range(edit db)) == "only a keeper sets the range"
+}
+
+test "only a keeper clears a sign" {
+  role = each(Role.housemate, Role.keeper)
+  expect broken_rule("bo", role, told: :cleared(:smell), db => db.bin.troubles[0].open = none)
+    == if role is :keeper { "" } else { "only a keeper clears a sign" }
+}
+
+// ## Claims
 
 test "nobody takes a corner that's claimed" {
   (role, rule) = (each(Role.housemate, Role.keeper), "nobody takes a corner")
@@ -149,6 +212,19 @@ test "a claim is one's own, brief, and on an open corner" {
   expect broken_rule("bo", db => force_claim(edit db, finished, "bo", 31m)).contains(rule)
   expect broken_rule("bo", db => force_claim(edit db, has_food, "bo")).contains(rule)
 }
+
+test "a claim ends with a pause, with food in its corner, or with its holder's next claim" {
+  rule = "a claim ends with"
+  expect broken_rule("kim", :keeper, db => db.bin.pause = flies()).contains(rule)
+  expect broken_rule("ann", db => force_feeding(edit db, held_by_ann, "ann")).contains(rule)
+  expect broken_rule("ann", db => force_claim(edit db, never_fed, "ann")).contains(rule)
+  expect broken_rule("ann", db => {
+    db.bin.patches[held_by_ann].claim = none
+    force_claim(edit db, never_fed, "ann")
+  }) == ""
+}
+
+// ## Feedings
 
 test "only an open corner is fed" {
   rule = "only an open corner is fed"
@@ -211,13 +287,6 @@ test "food that's found isn't dated earlier" {
   }) == "only an open corner is fed"
 }
 
-test "a corner reopens only when someone sees that its food is gone, or takes it out" {
-  (rule, level) = ("a corner reopens only", each(Level.gone, Level.taken_out))
-  expect broken_rule("bo", told: sight_of(level), db => force_sighting(edit db, level, "bo")) == ""
-  expect broken_rule("bo", :keeper, db => force_sighting(edit db, level, "cy")).contains(rule)
-  expect broken_rule("bo", db => force_sighting(edit db, level, "bo", day(3))).contains(rule)
-}
-
 test "only its feeder or a keeper corrects a feeding, and only its amount" {
   (fed, rule) = (fed_on(1, :partly_eaten).feeding else panic("it has one"), "corrects a feeding")
   told = Event.corrected(:back_left, 9)
@@ -228,47 +297,6 @@ test "only its feeder or a keeper corrects a feeding, and only its amount" {
     ..fed,
     buried_at: day(0),
   }).contains(rule)
-}
-
-test "a report is in one's own name" {
-  expect broken_rule(
-    "bo",
-    told: sight_of(:untouched),
-    db => force_sighting(edit db, :untouched, "bo"),
-  ) == ""
-  expect broken_rule("bo", db => force_sighting(edit db, :untouched, "cy")).contains("own name")
-}
-
-test "a corner counts its closings" {
-  expect broken_rule("bo", db => db.bin.patches[has_food].closings -= 1).contains("closings")
-  expect broken_rule("bo", db => {
-    force_feeding(edit db, never_fed, "bo")
-    db.bin.patches[never_fed].closings = 0
-  }).contains("closings")
-}
-
-fn force_pause(edit db: State) {
-  db.bin.pause = flies()
-  db.bin.patches[held_by_ann].claim = none
-}
-
-test "a claim ends with a pause, with food in its corner, or with its holder's next claim" {
-  rule = "a claim ends with"
-  expect broken_rule("kim", :keeper, db => db.bin.pause = flies()).contains(rule)
-  expect broken_rule("ann", db => force_feeding(edit db, held_by_ann, "ann")).contains(rule)
-  expect broken_rule("ann", db => force_claim(edit db, never_fed, "ann")).contains(rule)
-  expect broken_rule("ann", db => {
-    db.bin.patches[held_by_ann].claim = none
-    force_claim(edit db, never_fed, "ann")
-  }) == ""
-}
-
-test "only a keeper calls or lifts a pause" {
-  rule = "only a keeper calls or lifts a pause"
-  expect broken_rule("kim", :keeper, told: :paused("Fruit flies"), db => force_pause(edit db)) == ""
-  expect broken_rule("kim", :keeper, paused(), :resumed, db => db.bin.pause = none) == ""
-  expect broken_rule("bo", db => force_pause(edit db)) == rule
-  expect broken_rule("bo", before: paused(), db => db.bin.pause = none) == rule
 }
 
 test "nobody feeds or claims during a pause" {
@@ -296,10 +324,33 @@ test "no feeding is dated in an earlier pause" {
   expect broken == if days is 4 | 5 { "no feeding is dated in an earlier pause" } else { "" }
 }
 
-// The feeding in the finished corner, which was seen gone on day 3.
-fn replaced() -> CornerFeeding {
-  CornerFeeding { corner: :back_right, feeding: fed_on(2, :gone).feeding else panic("it has one") }
+// ## Lid checks
+
+test "a corner reopens only when someone sees that its food is gone, or takes it out" {
+  (rule, level) = ("a corner reopens only", each(Level.gone, Level.taken_out))
+  expect broken_rule("bo", told: sight_of(level), db => force_sighting(edit db, level, "bo")) == ""
+  expect broken_rule("bo", :keeper, db => force_sighting(edit db, level, "cy")).contains(rule)
+  expect broken_rule("bo", db => force_sighting(edit db, level, "bo", day(3))).contains(rule)
 }
+
+test "a report is in one's own name" {
+  expect broken_rule(
+    "bo",
+    told: sight_of(:untouched),
+    db => force_sighting(edit db, :untouched, "bo"),
+  ) == ""
+  expect broken_rule("bo", db => force_sighting(edit db, :untouched, "cy")).contains("own name")
+}
+
+test "a corner counts its closings" {
+  expect broken_rule("bo", db => db.bin.patches[has_food].closings -= 1).contains("closings")
+  expect broken_rule("bo", db => {
+    force_feeding(edit db, never_fed, "bo")
+    db.bin.patches[never_fed].closings = 0
+  }).contains("closings")
+}
+
+// ## Filing
 
 // Feeds the finished corner, and files each of these feedings under its time.
 fn broken_by_filing(rows: [(Moment, CornerFeeding)]) -> Text {
@@ -335,25 +386,11 @@ test "the past is never rewritten" {
   expect broken_rule("bo", :keeper, db => db.diary.remove("old")) == rule
 }
 
+// ## The diary
+
 test "a diary entry is in one's own name" {
   expect broken_rule("bo", db => db.diary.put("new", entry_by("bo"))) == ""
   expect broken_rule("bo", db => db.diary.put("new", entry_by("cy"))).contains("own name")
-}
-
-test "only a keeper sets the limits" {
-  expect broken_rule("kim", :keeper, db => db.limits.lingering_days = 5) == ""
-  expect broken_rule("bo", db => db.limits.lingering_days = 5) == "only a keeper sets the limits"
-}
-
-fn force_range(edit db: State) {
-  db.bin.range = Range { least: 12 }
-  db.bin.range_changes += 1
-}
-
-test "only a keeper sets the range" {
-  told = Event.set_range(Range { least: 12 })
-  expect broken_rule("kim", :keeper, told: told, db => force_range(edit db)) == ""
-  expect broken_rule("bo", told: told, db => force_range(edit db)) == "only a keeper sets the range"
 }
 
 test "any change to the bin but a claim gets one diary entry" {
@@ -370,8 +407,6 @@ test "any change to the bin but a claim gets one diary entry" {
     for id in ["once", "twice"] { db.diary.put(id, entry_by("bo")) }
   }) == rule
 }
-
-const untrue_entry = "a diary entry says just what happened"
 
 test "the diary can't tell of something that didn't happen" {
   told = each(
@@ -456,12 +491,6 @@ test "a sign's report is told, signed, dated and counted" {
 
   expect broken_rule("bo", told: told, db => db.bin.troubles.fill(reported_by("bo", 2)))
     == untrue_entry
-}
-
-test "only a keeper clears a sign" {
-  role = each(Role.housemate, Role.keeper)
-  expect broken_rule("bo", role, told: :cleared(:smell), db => db.bin.troubles[0].open = none)
-    == if role is :keeper { "" } else { "only a keeper clears a sign" }
 }
 
 test "a sign isn't cleared under another entry, and clearing it keeps its count" {
@@ -568,21 +597,4 @@ test "an entry can't be saved in a form that's no longer written" {
     force_feeding(edit db, never_fed, "bo")
     db.diary.put("new", no_days_earlier)
   }) == untrue_entry
-}
-
-// This can't use `broken_rule`, since it changes accounts, which aren't in State.
-test "an open invitation's sender is still a keeper" {
-  (role, is_disabled, is_recorded) = (Role.all[each(0..3)], each(true, false), each(true, false))
-  var sample = sample_state(), tx = saved_state.fake_tx("kim", today(), Role.keeper.rank())
-  inviter = members.add_account(edit tx, "lee@example.com", members.no_password(), database)
-  invitee = members.add_account(edit tx, "cy@example.com", members.no_password(), database)
-  members.set_role(edit tx, inviter.id, role.rank(), members.allowed_by_app(), database)
-  if is_disabled {
-    members.disable(edit tx, inviter.id, members.allowed_by_app(), database)
-  }
-
-  if is_recorded { sample.inviters.put(invitee.id, inviter.id) }
-
-  saved_state.run_rules(sample, sample, edit tx)
-  expect (tx.broken_rule is none) == (not is_recorded or (role is :keeper and not is_disabled))
 }
