@@ -2,7 +2,7 @@
 import editing { Draft }
 import widgets/toasts
 import ../../src/account
-import ./layout { Field, Shell }
+import ./layout { Field, Shell, ShowsSaved }
 
 view AccountScreen() at "/account" in Shell {
   live profile = await Server.account.profile()
@@ -13,21 +13,18 @@ view AccountScreen() at "/account" in Shell {
       <h1>"Your account"</h1>
       <button on.click={Server.sign_out("/")}>"Sign out"</button>
     </header>
-    <NameForm name={@profile.name}/>
+    <ShowsSaved><NameForm name={@profile.name}/></ShowsSaved>
     <PasswordForm/>
   </main>
 }
 
-// As on the keeper's round, a new key and `data-never-store` keep an unsaved name from coming back.
 view NameForm(name: account.UserName) {
   var draft = Draft.of(name)
-  var opened_at = Clock.now()
 
   <form
     class="card"
     edits={edit @draft}
-    key={@opened_at}
-    data-never-store=""
+    key={1}
     on.submit={
       await Server.account.rename(form)
       toasts.show("Your name has been saved.", kind: :success)

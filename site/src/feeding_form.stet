@@ -50,7 +50,9 @@ pub view FeedingForm(corner: Corner, appetite: Appetite) {
   </form>
 }
 
-// A refusal that names this field is shown after its label, inside the div.
+// A refusal that names this field is shown after its label, inside the div. `data-never-store` has
+// a reload go back to "Just now", since an old choice that came back could be saved as a date that
+// can't be corrected.
 view WhenField(edit days_ago: DaysAgo) {
   <div>
     <label>
@@ -64,6 +66,7 @@ view WhenField(edit days_ago: DaysAgo) {
   </div>
 }
 
+// `data-never-store` has a reload go back to the present suggestion, and not to an earlier pick.
 pub view AmountStepper(amount: Amount, on.change: Amount) {
   fn step(half_cups: Int) {
     if Amount.of(amount + half_cups) is some(stepped) { on.change(stepped) }

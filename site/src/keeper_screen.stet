@@ -4,7 +4,7 @@ import widgets/toasts
 import ../../share/cups
 import ../../src/keeping { ShownLimits, ShownRange, WatchedCorner }
 import ./drawings { Soil }
-import ./layout { Field, Shell }
+import ./layout { Field, Shell, ShowsSaved }
 import ./pausing { PauseCard }
 import ./trouble { TroubleCard }
 
@@ -30,8 +30,8 @@ view KeeperScreen() at "/keeper" in Shell {
       </div>
       <div class="stack">
         <PauseCard current={@overview.pause}/>
-        <RangeForm saved={@overview.range}/>
-        <LimitsForm limits={@overview.limits}/>
+        <ShowsSaved><RangeForm saved={@overview.range}/></ShowsSaved>
+        <ShowsSaved><LimitsForm limits={@overview.limits}/></ShowsSaved>
       </div>
     </div>
   </main>
@@ -67,17 +67,13 @@ view WatchedCard(watched: WatchedCorner) {
   </article>
 }
 
-// A page puts unsaved choices back by itself, where they'd pass for saved ones. Here and in
-// LimitsForm, `data-never-store` stops that after a reload, and a new key after another screen.
 view RangeForm(saved: ShownRange) {
   var draft = Draft.of(saved)
-  var opened_at = Clock.now()
 
   <form
     class="card"
     edits={edit @draft}
-    key={@opened_at}
-    data-never-store=""
+    key={1}
     on.submit={
       await Server.keeping.set_range(form)
       toasts.show("The range has been saved.", kind: :success)
@@ -105,13 +101,11 @@ view WeeklyOptions() {
 
 view LimitsForm(limits: ShownLimits) {
   var draft = Draft.of(limits)
-  var opened_at = Clock.now()
 
   <form
     class="card"
     edits={edit @draft}
-    key={@opened_at}
-    data-never-store=""
+    key={1}
     on.submit={
       await Server.keeping.set_limits(form)
       toasts.show("The day limits have been saved.", kind: :success)

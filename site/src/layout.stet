@@ -60,3 +60,12 @@ view NavLink(to: Href, section: Str, icon: icons.Drawing, label: Str) {
 // An input and its label. If what's typed is refused, Stet puts the reason after the label, inside
 // the div.
 pub view Field(label: Str, ...input) {<div><label>{label} <input .../></label></div>}
+
+// Goes around a form that edits something saved. A page puts unsaved typing back by itself, where
+// it would pass for what's saved. `data-never-store` stops that after a reload, and a new key stops
+// it after another screen.
+pub view ShowsSaved(children: view()) {
+  var opened_at = Clock.now()
+
+  <div key={@opened_at} data-never-store="">children()</div>
+}

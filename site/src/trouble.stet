@@ -6,6 +6,8 @@ import ../../share/signs { Sign, Signs }
 import ../../src/board { ShownTrouble }
 import ../../src/keeping { ReportNumber }
 
+// A reload empties a lid check's corners. `data-never-store` keeps its signs from coming back
+// alone.
 pub view SignChoices(edit signs: Signs) {
   <fieldset class="signs" data-never-store="">
     <legend>"Any signs of trouble?"</legend>
