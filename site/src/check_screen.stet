@@ -63,31 +63,47 @@ fn may_take_out(status: CornerStatus) -> Bool {
 
 fn answers_id(corner: Corner) -> HtmlName { "which-food-{corner.name}" }
 
+fn feeding_number(status: CornerStatus) -> Int { status.feeding?.number else 0 }
+
+// What to tell someone whose choice the server would now refuse. It's none while the choice stands.
+fn why_out_of_date(finding: Finding?, status: CornerStatus) -> Text? {
+  chosen = try finding
+  if chosen.closings != status.closings {
+    if chosen.feeding_number != feeding_number(status) {
+      return "There's new food here since you chose. Look again."
+    }
+
+    return "Someone has reported the earlier food here since you chose. Look again."
+  }
+
+  if status.feeding?.sighting is some(latest)
+      and latest.seen_at != chosen.last_report_at
+      and latest.level != chosen.level {
+    return "Someone has seen something else here since you chose. Look again."
+  }
+
+  if chosen.level is :taken_out and not may_take_out(status) {
+    return "Someone else has already said that this was taken out."
+  }
+
+  none
+}
+
 view CornerChoices(status: CornerStatus, edit finding: Finding?) {
-  live latest = status.feeding?.sighting
-  live feeding_number = status.feeding?.number else 0
-  live has_closed = @finding is some(chosen) and chosen.closings != status.closings
-  live is_contradicted = @finding is some(chosen)
-    and @latest is some(report)
-    and report.seen_at != chosen.last_report_at
-    and report.level != chosen.level
-  live has_none_to_take = @finding?.level == :taken_out and not may_take_out(status)
-  live is_out_of_date = @has_closed or @is_contradicted or @has_none_to_take
-  live chosen_level: Level? = if @is_out_of_date { none } else { @finding?.level }
+  live caution = why_out_of_date(@finding, status)
+  live current: Finding? = if @caution is none { @finding } else { none }
 
   // Pressing the chosen one again leaves the corner out.
   fn choose(level: Level) {
-    // An answer that's out of date may have been about another feeding.
-    food: Food? = if @is_out_of_date { none } else { @finding?.food }
     choice = Finding {
       level,
       closings: status.closings,
-      last_report_at: @latest?.seen_at,
-      feeding_number: @feeding_number,
-      food,
+      last_report_at: status.feeding?.sighting?.seen_at,
+      feeding_number: feeding_number(status),
+      food: @current?.food,  // An answer that's out of date may have been about another feeding.
     }
 
-    @finding = if @chosen_level == level { none } else { choice }
+    @finding = if @current?.level == level { none } else { choice }
   }
 
   fn answer(food: Food) {
@@ -100,18 +116,8 @@ view CornerChoices(status: CornerStatus, edit finding: Finding?) {
     if status.availability is :held_by(name) {
       <p class="caution">"{name} is about to feed here."</p>
     }
-    if @is_out_of_date {
-      <p class="caution" role="status">
-        if @finding?.feeding_number != @feeding_number {
-          "There's new food here since you chose. Look again."
-        } else if @has_closed {
-          "Someone has reported the earlier food here since you chose. Look again."
-        } else if @is_contradicted {
-          "Someone has seen something else here since you chose. Look again."
-        } else {
-          "Someone else has already said that this was taken out."
-        }
-      </p>
+    if @caution is some(reason) {
+      <p class="caution" role="status">{reason}</p>
       <button
         type="button"
         class="small"
@@ -126,7 +132,7 @@ view CornerChoices(status: CornerStatus, edit finding: Finding?) {
         <button
           type="button"
           aria-label="{status.corner.title}: {level.title}"
-          aria-pressed={@chosen_level == level}
+          aria-pressed={@current?.level == level}
           on.click={choose(level)}
         >
           <Soil level={level}/>
@@ -134,7 +140,7 @@ view CornerChoices(status: CornerStatus, edit finding: Finding?) {
         </button>
       }
     </div>
-    if @chosen_level is some(level)
+    if @current?.level is some(level)
         and needs_answer(status, level)
         and status.feeding is some(earlier) {
       <WhichFood
