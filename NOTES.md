@@ -5,7 +5,7 @@
 ### Who may see and do what
 - A visitor can only sign in, ask to join, or reset a password. Someone who has asked to join sees nothing of the bin, and changes nothing in it, until a keeper lets them in.
 - A housemate sees the board, the history and the diary. They claim, feed and report, never under someone else's account, and correct the amounts of their own feedings.
-- Only a keeper sees the keeper's round and email addresses, sets the day limits and the range, clears a sign, calls or lifts a pause, corrects someone else's amount, and lets people in or out.
+- A keeper does all that too. Only a keeper sees the keeper's round and email addresses, sets the day limits and the range, clears a sign, calls or lifts a pause, corrects someone else's amount, and lets people in or out.
 - Nobody gets in by an invitation whose sender has since stopped being a keeper.
 
 ### The bin
@@ -26,7 +26,7 @@
 ### Claims
 - A corner that has never been fed counts as fed longest ago. Ties go clockwise from the back left.
 - Each person holds one corner at a time, and isn't shown another as next. Claiming another lets go of the first, and a pause ends every claim.
-- Someone whose claim has lapsed is asked whether they fed that corner. They can still record it if it's free, or claim any free corner.
+- A claim lapses after 30 minutes, and its holder is then asked whether they fed that corner. They can still record it if it's free, or claim any free corner.
 - Everyone else is told, on that corner and in an invitation to it, whose claim lapsed and to look before they bury. It's still suggested in its turn. The notice goes when its holder says "Never mind" or claims again, when anyone claims the corner or records food in it, and at a pause.
 
 ### Feedings
@@ -38,7 +38,7 @@
 - A lid check may leave corners out, may have only signs of trouble, and is allowed during a pause. If any part of it is refused, none of it is saved.
 - A choice has to be made again, or left out, if its corner has closed since, or if it disagrees with a report that has come in since. "Gone" and "taken out" disagree. Its maker is only told of new food if some went in.
 - "Gone" in an open corner goes in the diary, but isn't that corner's latest report.
-- "Taken out" is accepted where there's food, or where the last feeding is recorded as gone, and is refused anywhere else. The corner keeps its turn and any claim. The food counts as buried but never as finished, and the picture, the history and the diary say that it was taken out. If it was reported gone first, that's when it left the bin, both for the history and for the next feeding's date.
+- "Taken out" is accepted where there's food, or where the last feeding is recorded as gone, and is refused anywhere else. It becomes the latest report, and the corner keeps its turn and any claim. The food counts as buried but never as finished, and the picture, the history and the diary say that it was taken out. If it was reported gone first, that's when it left the bin, both for the history and for the next feeding's date.
 - Food that's reported in an open corner closes it. If the corner has had a feeding, the lid check describes that and asks whether this is the earlier food or new food, with neither chosen. It's refused without an answer, whatever the clock says. The diary gives the answer, except in older entries.
 - The earlier food is back with its own feeder, date and amount, and no longer counts as finished or taken out. It overrules any claim on that corner. While that food is there, for the rest of the claim's 30 minutes, only the holder's board says why the claim ended, and not to bury there. That's so during a pause too, and if they reported it themselves, and it ends for good at their next claim.
 - New food is a feeding of unknown size, dated when it was found, and the earlier one stays as it ended. Food in a corner that has never been fed is new. It's refused in a corner that someone else holds, since it's probably theirs.

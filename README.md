@@ -1,84 +1,55 @@
 # Are the Worms Hungry?
 
-A status board for one household's worm bin. It says whether the worms can take scraps, in which corner, and how much, from how earlier feedings are disappearing.
+This is a status board for a household that shares a worm bin. It tells you whether the worms can take your scraps, which of the bin's four corners to use, and how much to bury. It learns that from how quickly earlier feedings have disappeared. Each server has one bin.
 
-- **Housemates** claim the suggested corner, bury their scraps, and record the cups, at once or up to seven days later. Whoever lifts the lid reports each corner as untouched, partly eaten, gone or taken out, and is asked whether food in an open corner is the earlier feeding or a new one. They can also report a bad smell, wet bedding or flies, which halves a week's food. There's a history with a weekly chart, and a diary of who did what.
-- **The keeper** also sees which corners are lingering or unchecked, sets the least and the most for a week's food, clears signs of trouble, calls and lifts a pause, and lets people in.
+Housemates record what they bury, and what they see when they lift the lid. The bin's keeper also watches for corners that are lingering or unchecked, sets the least and the most for a week's food, pauses feeding, and lets people in. NOTES.md has the detailed rules.
 
-A mistaken "gone" is put right in a lid check, even if someone has claimed the corner. Report the food as "Earlier food" if it's still there, or as "Taken out" if it was dug out. Neither mistake can be put right once the corner is fed again, or new food is reported there.
+## Trying it
+You need Stet, and Node 22.15 or later. Run this in the project's folder:
 
-NOTES.md has the rules, and what the owner has settled.
+    ADMIN_EMAIL=you@example.com ADMIN_PASSWORD=feed-the-worms stet run --watch
 
-## Starting it
+1. Open http://127.0.0.1:8081, and sign in with that address and password. You're the keeper. The board says "Yes, they're hungry!" and "Bury about 1 cup in the back left corner."
+2. Press "Claim the back left corner", which holds it for you for 30 minutes.
+3. Choose 2 cups, and press "I buried 2 cups". That corner is now closed, and the board says "Not really, they're well fed".
+4. Press "Lid check". In a real bin you'd do this a few days later. Choose "Gone" for the back left, and press "Save what I saw".
+5. The corner is open again, and the board has learned from it. It says "Bury about 2 cups in the back right corner." The History screen lists your feeding, and the diary says who did what.
 
-    ADMIN_EMAIL=you@example.com ADMIN_PASSWORD=… stet run --watch
+A lid check can also say that food is untouched, is partly eaten or was taken out, and can report a bad smell, wet bedding or flies. If a "gone" was a mistake, do another check. Choose "Untouched" or "Partly eaten" and then "Earlier food" if it's still there, or "Taken out" if it was dug out. That works until the corner is fed again, or new food is reported there.
 
-Open http://127.0.0.1:8081 and sign in with those, as the keeper. Housemates create their own accounts and wait to be let in, or you invite them under People. `stet run` prints the mail that it would send. The server also starts with no settings, but then it has no keeper to let anyone in.
-
-`stet test` runs the tests, and `stet prove` the proofs. The tests and `--watch` need Node 22.15 or later.
+To add a housemate, invite them under People, or let them in there once they've created an account. While you're trying it, `stet run` prints the mail that it would send. Without the two settings above, a new server has no keeper to let anyone in.
 
 ## What's proved
-These are proved of every change, and checked again on each save (`State.rules` in src/state.stet, with src/bin_rules.stet and src/record_rules.stet):
+`stet prove` proves these things about the server.
 
-- A feeding only goes in an open corner. So does a claim, which lasts 30 minutes at most unless its holder makes it again.
-- A feeding is dated when it's recorded, or 1 to 7 whole days earlier. An earlier date is never before its corner reopened, or inside a pause that the diary tells of. Food that's found is dated when it's reported.
-- While someone's claim lasts, nobody else can take it over or close that corner, unless feeding has been paused or the corner's earlier food is back. A claim ends with a pause, with food in its corner, or with its holder's next claim.
-- Only a keeper calls or lifts a pause, sets the limits or the range, or clears a sign. During a pause, nobody records a feeding or makes a claim.
-- Someone who hasn't been let in can't change the bin. Nobody feeds, claims, reports or writes in the diary under someone else's account. The page shows only names, though, and two accounts can have the same one.
-- Only its feeder or a keeper corrects a feeding's amount. For food that a lid check found, the feeder is whoever found it.
-- Each change to the food, the pause, the range or the signs gets one diary entry, and each entry says just what happened to them, and when. That includes which food was seen in an open corner. An entry is dated when it's recorded, and a feeding's says how many days earlier it was buried, unless that was just now.
-- When a corner gets new food, its last feeding is filed once, just as it was. Nothing else is filed. Filed feedings and diary entries are never edited or removed.
+- A corner only reopens when someone reports that its present food is gone or was taken out. A late report can't overturn a newer one that its maker hadn't seen.
+- The board only invites you to the open, unclaimed corner that was fed longest ago. It only says that the bin is paused, full or claimed when that's so.
+- Nobody feeds or claims a corner that has food in it or that someone else holds, or any corner during a pause. Otherwise a housemate always can, unless they date the feeding before the corner reopened or inside a pause.
+- Feedings, lid checks and corrections are saved as they were sent. A mistaken "gone" can be put right despite any claim or pause, and food that's taken out doesn't count as eaten.
+- The suggested amount follows the rule in NOTES.md. Beyond a token half cup, it never takes the last seven days past the keeper's most.
+- Only a keeper calls or lifts a pause, clears a sign of trouble, changes the range or the day limits, or corrects someone else's amount. Their list flags just the corners that are lingering or unchecked.
+- Someone who hasn't been let in can't change the bin, and is refused the board, the history and the diary. Nobody feeds, claims or reports under another's account.
+- Each change to the food, the pause, the range or the signs gets one true diary entry. Entries and replaced feedings are never rewritten.
 
-These are proved of the calls that change the bin, from what the caller sent to what's saved:
+The proofs have limits.
 
-- A corner reopens only by a lid check whose caller said that its present food is gone or was taken out, however much time has passed. Each corner ends up as it was reported, and one that was left out is left alone. So is an open one that's reported gone, so food that was taken out stays that way, unless someone reports that it's still there.
-- A housemate who was shown a corner's latest report can always say that its last feeding is still there, or was taken out if nobody has said so yet. No claim or pause stops that.
-- Food that's reported taken out isn't finished, even if it was reported gone first. In that case only its latest report changes, and the corner keeps its turn, its claim and the time when it reopened.
-- A lid check only ends a claim by closing its corner. A claim that the earlier food ends is kept, to warn its holder. New food in that corner drops it, and so does its holder's next claim, but not anyone else's.
-- A lid check only contradicts a corner's latest report if its caller says that they were shown that report.
-- Food in an open corner that has had a feeding is taken for the earlier food, or for new food, only when the caller says which. The earlier food is then back as it was buried, and isn't finished. New food has no size, and is dated now.
-- A housemate's lid check is refused just when it's empty, was made before its corner last closed, disagrees with a report that they hadn't been shown, finds new food in a corner that someone else holds, takes out food that was never there or is out already, or doesn't say which food is in an open corner that has had a feeding.
-- A lid check opens each sign that it names, under its caller and its time, and leaves the others alone. A sign stays until a keeper asks to clear it and names its latest report, and that's always accepted.
-- A range is saved as it was typed. It's accepted just when a keeper sends it who saw the latest change.
-- A pause ends only when a keeper asks to lift it, having seen that very pause. A keeper can always do that, or call a pause if there's none.
-- Outside a pause, a housemate can claim or feed any open corner that nobody else holds. The one exception is a feeding that's dated before the corner reopened, or inside an earlier pause.
-- A feeding closes its corner, and is saved with the amount, the scraps and the day that were chosen. Each day back is 24 hours.
-- Claiming or letting go leaves other people's claims alone, even lapsed ones, apart from a lapsed one on the corner that's claimed.
-- A corrected amount or a new limit is saved as it was typed. It's accepted just when the caller may change it and saw its present value, and for an amount, until its corner is fed again.
+- They go by what people record, and count food of unknown size as one cup. So that food, a mistaken "gone" or unrecorded food can make the suggestion too large.
+- They're about accounts. The page shows names, and two people can have the same one.
+- They trust Stet's store, including who it says is calling, their role and the time. They don't cover data that an earlier build saved, or a call that panics, which saves nothing.
+- Those in `State.rules` cover every change, but the rest only cover today's calls. AGENTS.md says what a new call could get around.
 
-These are proved of what the server tells the page, from what's saved to the reply:
-
-- The board says that the bin is paused, full or all claimed, or that a corner is yours, only when that's so. Otherwise it invites you to a corner that's open and unclaimed, and no other such corner was fed longer ago. Ties go clockwise.
-- Each corner's tag says truly whether it's open, claimed, paused or has food. Whether the tag calls that food untouched or partly eaten is only tested. When the board invites you to a corner, that one alone is tagged "Feed next" (src/board_claims.stet).
-- A corner tells you of a lapsed claim just when it has one that isn't yours.
-- The board warns you off a corner just when it has food, and a kept claim of yours whose 30 minutes haven't run out. That a pause or "Never mind" leaves that warning alone is only tested.
-- The suggested amount follows the rule in NOTES.md, from the range, the signs, and all the food that has been in the bin in the last 21 days. The average counts whole days, rounded down. Food that was taken out, or whose size is unknown, has no effect on the average.
-- Beyond a token half cup, the suggestion never takes what was buried in the last seven days past the keeper's most. Nor does it fill the bin with more than was finished in the last 21 days, or the keeper's least if that's more. Partly eaten food fills half as much.
-- Both of those limits go by the record, where food of unknown size counts as one cup, however much there is. So that food can make the suggestion too large. So can a mistaken "gone", or food that nobody has recorded yet.
-- The board and the keeper's round list each open sign once, with who last reported it and when, and no other.
-- The keeper's list has just the corners with food. Each is lingering or unchecked exactly when the keeper's number of days has passed.
-- The board, the history and the diary refuse anyone who hasn't been let in, and the keeper's list anyone but a keeper.
-
-The proofs stop at the server's calls, so none covers the page. Where they say who did something, they mean the account, and looking up its name is only tested. They assume that Stet's store works as it says, and take its word for who is calling, their role and the time. They say nothing of a call that panics, which saves nothing. The rules are about changes, so they don't vouch for rows that an earlier build saved.
-
-The second list only covers the calls that exist today. src/main.stet stops a new call from changing the food, the pause, the range or the signs, but there are two ways around that. One is to write to the diary's table from inside src/access.stet or state.stet. The other is to use one of today's calls, though only checking.stet may use `report`, and only keeping.stet `lift_pause` and `clear_sign`.
-
-## What's only checked on each save
-- That only a keeper sets someone else's name.
-- That the last sender of each open invitation is still a keeper, and isn't disabled. That leaves out invitations from before senders were recorded. Ending a removed keeper's invitations, and no others, is only tested.
+Two more rules aren't proved, but are checked on each save. Only a keeper sets someone else's name. An open invitation's sender is still a keeper, unless it dates from before senders were recorded.
 
 ## What's only tested
-- Everything that the page shows and sends, including the reasons that it gives for its figures, the amount in a form that has been left open, that each new claim's form starts afresh, and that the keeper's forms show what's saved. So are the words of each refusal, such as whether it speaks of new food. Where the corners are drawn, that the screens fit a phone, that the chart's numbers stand apart, that the feeding form's button and its refusal show on one, that "Save what I saw" stays in view, and that "Earlier food" and "New food" come into view, is only tested by `stet test --browser`.
-- The history and the chart, which are compared with a plain list of generated feedings. So it's only tested that they don't show food that was taken out as eaten. The diary's pages, the details and ages that are shown of each feeding, and the order of the keeper's list.
-- That a stranger learns nothing of the bin from any route, even by a refusal, and that only keepers see email addresses. Accounts and roles.
-- People acting at once, stale screens, lost replies, crashes and restarts.
+`stet test` runs the tests. Add `--browser` for those of the layout, such as that the screens fit a phone.
 
-The app takes people's word for what they bury and when, and for what they see.
+- Everything that the page shows and sends is only tested, and so are the words of each refusal.
+- So are the history and its chart, the diary's pages, people's names, the details shown of each feeding, and the order of the keeper's list. So is that a pause or "Never mind" doesn't hide the notice that the earlier food has ended a claim.
+- So are accounts, roles, the ending of a removed keeper's invitations, and that no route leaks the bin to a stranger or an email address to a housemate.
+- So are people acting at once, stale screens, lost replies, crashes and restarts.
 
 ## Finding your way
-- src/bin.stet, lid_check.stet, appetite.stet and watch.stet are the bin's logic, on plain values.
-- src/state.stet is what's saved, and src/access.stet says who may see and do what. The files that src/routes.stet lists have the queries and mutations.
-- site/src/ is the page, which starts in app.stet. share/ has what both sides use.
+The server is in src/, the page is in site/src/, and share/ has what both use. Read AGENTS.md before you change them.
 
 The page uses Stet's look, data table, dialogs, toasts, relative times, avatars and icons. Stet has no chart, so that's drawn by hand. The tabs widget was left out because each screen has its own address, and menus and tooltips because no screen has enough controls to hide any.
 

@@ -1,8 +1,8 @@
 // Scenes run the real main on a simulated network, disk and clock.
-import test_tabs { css }
+import test_tabs { css, open_tab }
 import server/scenarios { kill, start, wait }
 import ./account
-import ./helpers { feeds, joined, signed_in }
+import ./helpers { advice, feeds, headline, history_rows, joined, sign_in_by_form, signed_in, tags }
 
 // Starts the server and runs a scene.
 pub fn play(scene: fn()) {
@@ -37,6 +37,25 @@ test "what that page says about adding a keeper works, even for whoever runs the
     start(["ADMIN_EMAIL={name}@example.com", "ADMIN_PASSWORD=a-password"])
     expect signed_in(name).send(Server.account.profile()).is_keeper == is_new_address
     expect advice.contains("an address that has no account here")
+  })
+}
+
+test "the first feeding and lid check go as README.md says" with scenarios, test_tabs {
+  play_with(["ADMIN_EMAIL=you@example.com", "ADMIN_PASSWORD=feed-the-worms"], () => {
+    tab = open_tab("/")
+    sign_in_by_form(tab, "you", "feed-the-worms")
+    expect headline(tab) == "Yes, they're hungry!"
+    expect advice(tab) == "Bury about 1 cup in the back left corner."
+    tab.click("Claim the back left corner")
+    tab.type("Cups buried", "2 cups")
+    tab.click("I buried 2 cups")
+    expect headline(tab) == "Not really, they're well fed" and tags(tab)[0] == "Has food"
+    tab.click("Lid check")
+    tab.click("Back left: Gone")
+    tab.click("Save what I saw")
+    expect tags(tab)[0] == "Open" and advice(tab) == "Bury about 2 cups in the back right corner."
+    tab.click("History")
+    expect history_rows(tab) == ["Mar 1, 2027 Back left Keeper 2 cups Gone within a day"]
   })
 }
 
