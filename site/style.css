@@ -20,6 +20,9 @@ fieldset[name=code] { display: contents }
 .with-side { display: grid; grid-template-columns: minmax(0, 1fr) 23rem; gap: 1.5rem; align-items: start }
 .card > p { margin-block: 0 }
 
+/* The look only narrows a form that's directly in main. */
+main > .shows-saved { max-width: 32rem }
+
 /* The worm */
 .mascot { width: 13rem; max-width: 100% }
 .sign-in .mascot { margin-inline: auto }

@@ -1,4 +1,4 @@
-import test_tabs { open_tab }
+import test_tabs { browser_only, css, open_tab }
 import server/scenarios { anonymous, checkpoint }
 import ./helpers { joined, mailed_code, post_join, sign_in_by_form, signed_in }
 import ./main { play }
@@ -35,5 +35,18 @@ test "people choose the name that their housemates see" with scenarios, test_tab
     tab.type("Name", "Kim")
     tab.click("Save name")
     expect keeper.send(Server.account.profile()).name == "Kim"
+  })
+}
+
+test "the form for one's name lines up with the one for a password" with scenarios, test_tabs {
+  browser_only()
+  set_time_limit(2m)
+  play(() => {
+    tab = signed_in("keeper").open_tab("/account")
+    for width in [375, 700, 1200] {
+      tab.resize(width, 740)
+      [name, password] = tab.bounding_boxes(css("main form")) else panic("there are two")
+      expect (name.x, name.width) == (password.x, password.width)
+    }
   })
 }

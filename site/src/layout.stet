@@ -67,5 +67,5 @@ pub view Field(label: Str, ...input) {<div><label>{label} <input .../></label></
 pub view ShowsSaved(children: view()) {
   var opened_at = Clock.now()
 
-  <div key={@opened_at} data-never-store="">children()</div>
+  <div class="shows-saved" key={@opened_at} data-never-store="">children()</div>
 }
